@@ -1,0 +1,23 @@
+# Notes
+
+## Open questions about the spec
+- **May clips on one track overlap?** The spec lists trimming, repeating, reversing and amplifying,
+  and not mixing. The extremes of a sum can't be worked out from summaries, so a track whose clips
+  overlap is refused. A workstation draws a crossfade as two tracks.
+- **What is an amplified integer sample?** Here it's the sample times the gain, rounded to the
+  nearest integer, with halves away from zero. It isn't clipped, or there would be no overload to find.
+- **What is an overload?** The spec gives no level, so each hunt names the lowest and highest sample
+  that it allows.
+- **When has a request been scrolled past?** Here it's when the view moves on and leaves its stretch
+  behind, or its track leaves the screen. What's still ahead of the scrolling is kept.
+- **Who may connect, and is anything saved?** The spec has no accounts, and the workstation has the
+  originals. So the server listens only on this machine, and keeps everything in memory.
+
+## Rules that must always hold
+1. A final column shows exactly the lowest and highest edited sample under it.
+2. A single loud click shows at every zoom, and a rough outline never hides it.
+3. Sound that I trimmed out of a clip never appears in its final outline.
+4. Once my cancellation is confirmed, nothing more is sent for that call.
+5. What I can see is drawn before what I can't, and rough comes before exact.
+6. Scrolling drops what I've scrolled past, and never what I can see.
+7. A hunt misses no overload, and reports none that isn't there.
