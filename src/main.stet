@@ -1,0 +1,30 @@
+// waveforms --port PORT
+//
+// Draws the waveforms of edited tracks for a workstation on this machine. README.md describes the
+// protocol.
+import cli
+import net
+import tasks
+import server/listener
+import ./studio { Shared }
+import ./talk
+
+data Options is cli.Cli {
+  port: net.Port,  // where to listen, on this machine
+}
+
+// The exit code is 2 for a bad option, and 1 for any other failure.
+fn main() {
+  Options { port } = cli.read<Options>("waveforms")
+  with Shared = studio.new() {
+    has_listened = listener.serve(
+      "127.0.0.1",
+      port,
+      talk.options,
+      number => Console.line("listening on 127.0.0.1:{number}"),
+      connection => talk.handle_connection(edit connection),
+      talk.send_goodbye,
+    )
+    if not has_listened { tasks.quit(1) }
+  }
+}

@@ -1,0 +1,77 @@
+// These tests run the real main on a simulated network and clock, so a wait takes no time and a
+// race can be repeated.
+import tasks
+import server/scenarios { checkpoint, close, send_sigterm, wait, write_bytes }
+
+with scenarios
+
+fn with_server(scenario: fn()) { scenarios.run(main, settings: ["--port", "8090"], scenario) }
+
+// Sends bytes on the named connection, which stays open, and returns what arrives within a second.
+fn send(connection: Str, bytes: [u8]) -> Text {
+  write_bytes(connection, bytes, 1s).bytes().utf8_lossy()
+}
+
+fn source_request(id: Int, name: Str, samples: [i16]) -> List<u8> {
+  var bytes = concat(["{id} source {name} s16 {samples.size}\n"])
+  for sample in samples { bytes.put_le16(u16.wrap(sample)) }
+  bytes
+}
+
+// ## Sources
+
+test "a source's name is taken once, and a refusal leaves the connection usable" {
+  with_server(() => {
+    expect send("a", source_request(1, "kick", [10, 10, -3])) == "1 ok\n"
+    expect send("b", source_request(1, "kick", [10]) + source_request(2, "snare", [1]))
+      == "1 error source_exists\n2 ok\n"
+  })
+}
+
+test "of the clients that supply a source at once, just one gets its name" {
+  with_server(() => {
+    request = source_request(1, "kick", [1, 2, 3])
+    replies = simulate(only: [], () => tasks.map_index(3, i => send("client-{i}", request)))
+    expect replies.sorted() == ["1 error source_exists\n", "1 error source_exists\n", "1 ok\n"]
+  })
+}
+
+test "a source that's cut off isn't kept" {
+  with_server(() => {
+    expect send("a", "1 source kick s16 2\nab") == ""
+    close("a")
+    expect send("b", source_request(1, "kick", [1])) == "1 ok\n"
+  })
+}
+
+// ## Connections
+
+test "a line that isn't a request closes the connection" {
+  line = each("", "hello", "0 source a s16 1", "1 source a s8 1", "1 source a s16 1073741825")
+  with_server(() => {
+    reply = write_bytes("a", "{line}\n2 source b s16 1\nab", 1s)
+    expect reply.bytes() == "0 bye bad_request\n"
+    expect reply.is_closed()
+  })
+}
+
+test "a client may be silent between requests, but not in the middle of one" {
+  with_server(() => {
+    expect send("still", source_request(1, "kick", [1])) == "1 ok\n"
+    expect send("stuck", "1 source snare s16 2\nab") == ""
+    wait(5m)
+    expect send("still", source_request(2, "hat", [1])) == "2 ok\n"
+    expect send("stuck", "") == "0 bye too_slow\n"
+  })
+}
+
+test "a shutdown doesn't wait for an idle client" {
+  with_server(() => {
+    expect send("a", source_request(1, "kick", [1])) == "1 ok\n"
+    since = checkpoint()
+    send_sigterm()
+    expect since.exit_codes() == [0]
+    expect checkpoint().at - since.at < 1000
+    expect send("a", "") == "0 bye shutdown\n"
+  })
+}

@@ -1,0 +1,75 @@
+// Handles one connection: it reads each request, carries it out, and sends the replies.
+import net
+import shared_state
+import tasks
+import server/config
+import server/listener { Connection, EndReason }
+import ./pcm
+import ./refusal { Refusal }
+import ./request { Command, SampleCount }
+import ./source { Source }
+import ./studio { Shared }
+
+const samples_per_read = 16 << 10
+
+pub const options: listener.Options = listener.Options {
+  idle_timeout: forever,  // A workstation asks for nothing while its screen is still.
+  read_timeout: 60s,
+  shutdown_timeout: 4s,
+  files_per_connection: 0,
+  memory_per_connection: 1 << 20,
+}
+
+pub fn handle_connection(edit connection: Connection) fails EndReason {
+  loop {
+    connection.mark_idle()
+    line = connection.read_line(request.max_line_size)
+
+    // What follows a bad line may be samples, or some other protocol, so it can't be read.
+    parsed = request.parse(line) else return connection.send("0 bye bad_request\n")
+    reply = {
+      carry_out(edit connection, parsed.command)
+      "{parsed.id} ok\n"
+    } catch Refusal(why) {
+      "{parsed.id} error {why.name}\n"
+    }
+
+    connection.send(reply)
+  }
+}
+
+fn carry_out(edit connection: Connection, command: Command) fails EndReason | Refusal {
+  match command {
+    :source(name, format, count) => {
+      source = Frozen.of(Source(read_samples(edit connection, format, count)))
+      shared_state.change(Shared, (studio, _) => studio.add_source(name, source))
+    }
+  }
+}
+
+// Memory is only taken for samples that have arrived. If they don't fit, the rest are still read,
+// so that the next request can be.
+fn read_samples(edit connection: Connection, format: pcm.Format, count: SampleCount) -> List<i32> {
+  var samples = List<i32>(), has_room = true
+  for done in 0..count by samples_per_read {
+    bytes = connection.read_exact(min(samples_per_read, count - done) * format.bytes_per_sample)
+    has_room = has_room and config.has_memory_for_growth(4 * count)
+    if has_room { pcm.decode(format, bytes, edit samples) } else { samples = [] }
+    _ = tasks.yield_now()
+  }
+
+  if not has_room { fail Refusal.full }
+  samples
+}
+
+pub fn send_goodbye(socket: net.Conn, reason: EndReason) {
+  why = match reason {
+    :full => "full"
+    :draining => "shutdown"
+    :idle => "too_slow"
+    :too_long => "too_long"
+    :stopped(_) | :closed | :aborted => return
+  }
+
+  _ = Net.write(socket, "0 bye {why}\n")
+}
