@@ -1,0 +1,61 @@
+// A slow, plain model of editing, for tests. It cuts, copies and scales real lists of samples, and
+// calls none of the code that it checks.
+import random
+import ./clip { Clip, Edits, Span }
+import ./extent { Extent }
+import ./gain { Gain }
+import ./source { Source }
+import ./track { Track }
+
+// A track, and all of its edited samples, with some silence after the last clip.
+pub data Example { track: Track, samples: List<Int> }
+
+pub fn extent_of(samples: [Int]) -> Extent {
+  var low = samples[0], high = samples[0]
+  for sample in samples { (low, high) = (min(low, sample), max(high, sample)) }
+  Extent { low, high }
+}
+
+fn render(raw: [i32], edits: Edits) -> List<Int> {
+  var pass = raw[edits.kept.from..edits.kept.to].map(sample => {
+    Int(sample).mul_div(edits.gain.units, 1_000_000, :half_up) else panic("it fits")
+  })
+
+  if edits.direction is :reversed { pass.reverse() }
+
+  var samples = List<Int>()
+  while samples.size < edits.span.to - edits.span.from { samples.extend(pass) }
+  samples.truncate(edits.span.to - edits.span.from)
+  samples
+}
+
+// Makes up to six clips, in which some sound never crosses zero, so that a silence can be told.
+pub fn example(edit rng: random.Rng) -> Example {
+  gains: List<Gain> = [1, 1, -1, 0, 0.5, -0.333333, 2.5, 1000]
+  scale = [3, 40, 700][rng.below(3)]
+  var clips = List<Clip>(), samples = List<Int>()
+  for _ in 0..rng.below(7) {
+    floor = [-500_000, 1, -2_147_483_648, 2_146_483_647][rng.below(4)]
+    raw = List.filled_by(1 + rng.below(scale), _ => i32(floor + rng.below(1_000_000)))
+    start = rng.below(raw.size)
+    samples.grow_by(rng.below(2) * rng.below(scale), 0)
+    edits = Edits {
+      span: Span { from: samples.size, to: samples.size + 1 + rng.below(2 * scale) },
+      kept: Span { from: start, to: start + 1 + rng.below(raw.size - start) },
+      direction: if rng.below(2) == 0 { :forward } else { :reversed },
+      gain: gains[rng.below(gains.size)],
+    }
+
+    samples.append(render(raw, edits))
+    clips.push(Clip(Frozen.of(Source(raw)), edits))
+  }
+
+  samples.grow_by(3, 0)
+  rng.shuffle(edit clips)
+  Example { track: Track(clips), samples }
+}
+
+pub fn Example.some_span(self, edit rng: random.Rng) -> Span {
+  from = rng.below(@samples.size)
+  Span { from, to: from + 1 + rng.below(1 + rng.below(@samples.size - from)) }
+}
