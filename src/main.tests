@@ -44,6 +44,31 @@ test "a source that's cut off isn't kept" {
   })
 }
 
+// ## Tracks
+
+test "a track's clips are checked, and a refusal leaves the connection usable" {
+  (clip, reply) = each(
+    ("kick 10 20 0 3 reversed -0.5", "ok"),
+    ("kick 10 1099511627776 2 3 forward 1000", "ok"),
+    ("snare 10 20 0 3 forward 1", "error no_such_source"),
+    ("kick 10 20 0 4 forward 1", "error outside_source"),
+    ("kick 9 20 0 3 forward 1", "error clips_overlap"),
+    ("kick 10 10 0 3 forward 1", "error bad_clip"),
+    ("kick 10 20 3 3 forward 1", "error bad_clip"),
+    ("kick 10 20 -1 3 forward 1", "error bad_clip"),
+    ("kick 10 1099511627777 0 3 forward 1", "error bad_clip"),
+    ("kick 10 20 0 3 sideways 1", "error bad_clip"),
+    ("kick 10 20 0 3 forward 1000.5", "error bad_clip"),
+    ("kick 10 20 0 3 forward 0.1234567", "error bad_clip"),
+    ("kick 10 20 0 3 forward", "error bad_clip"),
+  )
+  with_server(() => {
+    expect send("a", source_request(1, "kick", [1, 2, 3])) == "1 ok\n"
+    expect send("a", "2 track drums 2\n{clip}\nkick 0 10 0 3 forward 1\n3 track bare 0\n")
+      == "2 {reply}\n3 ok\n"
+  })
+}
+
 // ## Connections
 
 test "a line that isn't a request closes the connection" {

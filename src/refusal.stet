@@ -1,3 +1,3 @@
 // Why a request wasn't carried out. The client is sent the case's name, and the connection stays
 // open.
-pub type Refusal = source_exists | outside_source | clips_overlap | full
+pub type Refusal = bad_clip | no_such_source | source_exists | outside_source | clips_overlap | full

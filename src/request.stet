@@ -1,17 +1,26 @@
 // Parses the lines that a client sends. Every number's range is checked here.
+import ./clip { Direction, Edits, Position, Span }
+import ./gain { Factor, Gain }
 import ./pcm
 import ./source
 
 pub const max_line_size = 64 << 10
 const max_name_size = 128
+const max_clips = 100_000
 
 pub type Id = Int where 1 <= it
 pub type Name = Text where 1 <= it.size <= max_name_size
 pub type SampleCount = Int where 1 <= it <= source.max_samples
+pub type ClipCount = Int where 0 <= it <= max_clips
 
 pub data Request { id: Id, command: Command }
 
-pub type Command = | source(name: Name, format: pcm.Format, count: SampleCount)
+pub type Command =
+  | source(name: Name, format: pcm.Format, count: SampleCount)
+  | track(name: Name, count: ClipCount)
+
+// One of the lines that follow a `track` request.
+pub data ClipLine { source: Name, edits: Edits }
 
 // Returns none if the line isn't a request.
 pub fn parse(line: [u8]) -> Request? {
@@ -23,8 +32,28 @@ pub fn parse(line: [u8]) -> Request? {
       try pcm.Format.from_name(format),
       try SampleCount.of(try count.to_int()),
     )
+    ["track", name, count] => :track(try Name.of(name), try ClipCount.of(try count.to_int()))
     else => return none
   }
 
   Request { id, command }
+}
+
+pub fn parse_clip(line: [u8]) -> ClipLine? {
+  words = (try line.utf8()).words().list()
+  [name, from, to, kept_from, kept_to, direction, factor] = words else return none
+  edits = Edits {
+    span: try parse_span(from, to),
+    kept: try parse_span(kept_from, kept_to),
+    direction: try Direction.from_name(direction),
+    gain: try Gain.of(try Factor.read(factor)),
+  }
+
+  ClipLine { source: try Name.of(name), edits }
+}
+
+fn parse_span(from_text: Str, to_text: Str) -> Span? {
+  from = try Position.of(try from_text.to_int())
+  to = try Position.of(try to_text.to_int())
+  if from < to { Span { from, to } } else { none }
 }

@@ -6,7 +6,7 @@ import server/config
 import server/listener { Connection, EndReason }
 import ./pcm
 import ./refusal { Refusal }
-import ./request { Command, SampleCount }
+import ./request { ClipCount, ClipLine, Command, SampleCount }
 import ./source { Source }
 import ./studio { Shared }
 
@@ -44,6 +44,11 @@ fn carry_out(edit connection: Connection, command: Command) fails EndReason | Re
       source = Frozen.of(Source(read_samples(edit connection, format, count)))
       shared_state.change(Shared, (studio, _) => studio.add_source(name, source))
     }
+    :track(name, count) => {
+      lines = read_clips(edit connection, count)
+      if not config.has_memory_for_growth() { fail Refusal.full }
+      shared_state.change(Shared, (studio, _) => studio.set_track(name, lines))
+    }
   }
 }
 
@@ -60,6 +65,17 @@ fn read_samples(edit connection: Connection, format: pcm.Format, count: SampleCo
 
   if not has_room { fail Refusal.full }
   samples
+}
+
+fn read_clips(edit connection: Connection, count: ClipCount) -> List<ClipLine> {
+  var lines = List<ClipLine>()
+  for _ in 0..count {
+    line = connection.read_line(request.max_line_size)
+    if request.parse_clip(line) is some(parsed) { lines.push(parsed) }
+  }
+
+  if lines.size < count { fail Refusal.bad_clip }
+  lines
 }
 
 pub fn send_goodbye(socket: net.Conn, reason: EndReason) {
