@@ -69,6 +69,34 @@ test "a track's clips are checked, and a refusal leaves the connection usable" {
   })
 }
 
+// ## Drawing
+
+// Supplies the track `loop`, which plays 1, -2, 3 forward and then backward at twice the level,
+// with a silence between. The clicks on each side of those samples are trimmed out.
+fn with_loop(scenario: fn()) {
+  with_server(() => {
+    clips = "take 0 6 1 4 forward 1\ntake 8 12 1 4 reversed 2\n"
+    take_request = source_request(1, "take", [30_000, 1, -2, 3, -30_000])
+    expect send("setup", concat([take_request, "2 track loop 2\n{clips}"])) == "1 ok\n2 ok\n"
+    scenario()
+  })
+}
+
+test "a draw gives the lowest and highest edited sample under each column" {
+  with_loop(() => {
+    expect send("a", "1 draw loop 0 12 6\n") == "1 exact 0 -2 1 1 3 -2 3 0 0 -4 6 2 6\n1 done\n"
+    expect send("a", "2 draw loop 11 13 4\n") == "2 exact 0 6 6 6 6 0 0 0 0\n2 done\n"
+  })
+}
+
+test "a draw that can't be made is refused" {
+  arguments = each("loop 5 5 1", "loop -1 5 1", "loop 0 5 0", "loop 0 5 65537", "loop 0 5", "")
+  with_loop(() => {
+    expect send("a", "1 draw {arguments}\n2 draw lead 0 5 1\n")
+      == "1 error bad_arguments\n2 error no_such_track\n"
+  })
+}
+
 // ## Connections
 
 test "a line that isn't a request closes the connection" {

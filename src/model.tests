@@ -16,6 +16,14 @@ pub fn extent_of(samples: [Int]) -> Extent {
   Extent { low, high }
 }
 
+pub fn outline(samples: [Int], columns: Int) -> List<Extent> {
+  List.filled_by(columns, column => {
+    rest = samples[column * samples.size / columns..]
+    count = (column + 1) * samples.size / columns - column * samples.size / columns
+    extent_of(rest[..max(count, 1)])
+  })
+}
+
 fn render(raw: [i32], edits: Edits) -> List<Int> {
   var pass = raw[edits.kept.from..edits.kept.to].map(sample => {
     Int(sample).mul_div(edits.gain.units, 1_000_000, :half_up) else panic("it fits")

@@ -1,3 +1,11 @@
 // Why a request wasn't carried out. The client is sent the case's name, and the connection stays
 // open.
-pub type Refusal = bad_clip | no_such_source | source_exists | outside_source | clips_overlap | full
+pub type Refusal =
+  | bad_arguments
+  | bad_clip
+  | no_such_track
+  | no_such_source
+  | source_exists
+  | outside_source
+  | clips_overlap
+  | full

@@ -2,6 +2,7 @@
 import ./clip { Direction, Edits, Position, Span }
 import ./gain { Factor, Gain }
 import ./pcm
+import ./picture { Columns, Picture }
 import ./source
 
 pub const max_line_size = 64 << 10
@@ -18,11 +19,13 @@ pub data Request { id: Id, command: Command }
 pub type Command =
   | source(name: Name, format: pcm.Format, count: SampleCount)
   | track(name: Name, count: ClipCount)
+  | draw(track: Name, picture: Picture)
+  | bad_arguments
 
 // One of the lines that follow a `track` request.
 pub data ClipLine { source: Name, edits: Edits }
 
-// Returns none if the line isn't a request.
+// Returns none if the line isn't a request, or doesn't say how much follows it.
 pub fn parse(line: [u8]) -> Request? {
   words = (try line.utf8()).words().list()
   id = try Id.of(try (try words.first()).to_int())
@@ -33,10 +36,21 @@ pub fn parse(line: [u8]) -> Request? {
       try SampleCount.of(try count.to_int()),
     )
     ["track", name, count] => :track(try Name.of(name), try ClipCount.of(try count.to_int()))
+    ["draw", ..] => parse_draw(words[2..]) else :bad_arguments
     else => return none
   }
 
   Request { id, command }
+}
+
+fn parse_draw(words: [Str]) -> Command? {
+  [name, from, to, columns] = words else return none
+  picture = Picture {
+    span: try parse_span(from, to),
+    columns: try Columns.of(try columns.to_int()),
+  }
+
+  :draw(try Name.of(name), picture)
 }
 
 pub fn parse_clip(line: [u8]) -> ClipLine? {

@@ -35,3 +35,8 @@ pub fn Studio.set_track(edit self, name: Str, lines: [ClipLine]) fails Refusal {
 
   @tracks.put(name, Frozen.of(Track(clips)))
 }
+
+// A call keeps the track that it gets here, so later edits don't change it halfway.
+pub fn Studio.track(self, name: Str) -> Frozen<Track> fails Refusal {
+  @tracks.get(name) else fail :no_such_track
+}

@@ -6,7 +6,8 @@ import server/config
 import server/listener { Connection, EndReason }
 import ./pcm
 import ./refusal { Refusal }
-import ./request { ClipCount, ClipLine, Command, SampleCount }
+import ./reply { Body, Reply }
+import ./request { ClipCount, ClipLine, Request, SampleCount }
 import ./source { Source }
 import ./studio { Shared }
 
@@ -27,28 +28,31 @@ pub fn handle_connection(edit connection: Connection) fails EndReason {
 
     // What follows a bad line may be samples, or some other protocol, so it can't be read.
     parsed = request.parse(line) else return connection.send("0 bye bad_request\n")
-    reply = {
-      carry_out(edit connection, parsed.command)
-      "{parsed.id} ok\n"
-    } catch Refusal(why) {
-      "{parsed.id} error {why.name}\n"
-    }
-
-    connection.send(reply)
+    body = carry_out(edit connection, parsed) catch Refusal(why) { :error(why) }
+    connection.send(Reply { id: parsed.id, body }.line())
   }
 }
 
-fn carry_out(edit connection: Connection, command: Command) fails EndReason | Refusal {
-  match command {
+fn carry_out(edit connection: Connection, parsed: Request) -> Body fails EndReason | Refusal {
+  match parsed.command {
     :source(name, format, count) => {
       source = Frozen.of(Source(read_samples(edit connection, format, count)))
       shared_state.change(Shared, (studio, _) => studio.add_source(name, source))
+      :ok
     }
     :track(name, count) => {
       lines = read_clips(edit connection, count)
       if not config.has_memory_for_growth() { fail Refusal.full }
       shared_state.change(Shared, (studio, _) => studio.set_track(name, lines))
+      :ok
     }
+    :draw(name, picture) => {
+      track = shared_state.read(Shared, studio => studio.track(name))
+      extents = picture.exact(track.value, 0, picture.columns)
+      connection.send(Reply { id: parsed.id, body: :exact(0, extents) }.line())
+      :done
+    }
+    :bad_arguments => fail Refusal.bad_arguments
   }
 }
 

@@ -1,0 +1,22 @@
+// The lines that the server sends. Each begins with the id of the request that it answers.
+import ./extent { Extent }
+import ./refusal { Refusal }
+
+pub data Reply { id: Int, body: Body }
+
+pub type Body = ok | error(Refusal) | exact(first_column: Int, extents: List<Extent>) | done
+
+pub fn Reply.line(self) -> Text {
+  match @body {
+    :ok => "{@id} ok\n"
+    :error(why) => "{@id} error {why.name}\n"
+    :exact(first_column, extents) => "{@id} exact {first_column}{pairs(extents)}\n"
+    :done => "{@id} done\n"
+  }
+}
+
+fn pairs(extents: [Extent]) -> Text {
+  var text = ""
+  for extent in extents { text.add(" {extent.low} {extent.high}") }
+  text
+}
