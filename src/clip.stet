@@ -22,16 +22,14 @@ pub type Clip {
   pub readonly edits: Edits,
   whole_pass: Extent,  // Any stretch that's as long as a pass has this extent.
 }
-  claim @edits.kept.to <= @source.samples.size
-  claim is_pass_extent(@whole_pass, @source.samples, @edits, 0, @edits.pass_size())
+  claim @edits.kept.to <= @source.size()
+  claim is_pass_extent(@whole_pass, @source.value, @edits, 0, @edits.pass_size())
 
 pub fn Clip.new(take source: Frozen<Source>, edits: Edits) -> Clip fails Refusal {
-  claim succeeds == (edits.kept.to <= (old source).samples.size)
-  claim if succeeds {
-    result.edits == edits and result.source.samples == (old source).samples
-  }
+  claim succeeds == (edits.kept.to <= (old source).size())
+  claim if succeeds { result.edits == edits and result.source == old source }
 
-  if edits.kept.to > source.samples.size { fail :outside_source }
+  if edits.kept.to > source.size() { fail :outside_source }
   whole_pass = pass_extent(source.value, edits, 0, edits.pass_size())
   Clip { source, edits, whole_pass }
 }
@@ -40,16 +38,16 @@ fn Edits.pass_size(self) -> Int { @kept.to - @kept.from }
 
 // The edited sample at a position on the track.
 pub spec fn Clip.sample_at(self, position: Int) -> Int {
-  pass_sample(@source.samples, @edits, (position - @edits.span.from) % @edits.pass_size())
+  pass_sample(@source.value, @edits, (position - @edits.span.from) % @edits.pass_size())
 }
 
-spec fn pass_sample(samples: [i32], edits: Edits, offset: Int) -> Int {
+spec fn pass_sample(source: Source, edits: Edits, offset: Int) -> Int {
   index = match edits.direction {
     :forward => edits.kept.from + offset
     :reversed => edits.kept.to - 1 - offset
   }
 
-  amplified(samples.get(index) else 0, edits.gain)
+  amplified(source.sample_at(index), edits.gain)
 }
 
 pub spec fn Clip.has_extent(self, extent: Extent, from: Int, to: Int) -> Bool {
@@ -58,12 +56,12 @@ pub spec fn Clip.has_extent(self, extent: Extent, from: Int, to: Int) -> Bool {
     and (any position in from..to { @sample_at(position) == extent.high })
 }
 
-spec fn is_pass_extent(extent: Extent, samples: [i32], edits: Edits, from: Int, to: Int) -> Bool {
+spec fn is_pass_extent(extent: Extent, source: Source, edits: Edits, from: Int, to: Int) -> Bool {
   (every offset in from..to {
-    extent.low <= pass_sample(samples, edits, offset) <= extent.high
+    extent.low <= pass_sample(source, edits, offset) <= extent.high
   })
-    and (any offset in from..to { pass_sample(samples, edits, offset) == extent.low })
-    and (any offset in from..to { pass_sample(samples, edits, offset) == extent.high })
+    and (any offset in from..to { pass_sample(source, edits, offset) == extent.low })
+    and (any offset in from..to { pass_sample(source, edits, offset) == extent.high })
 }
 
 // Measures the clip between two positions on the track.
@@ -85,7 +83,7 @@ pub fn Clip.extent(self, from: Int, to: Int) -> Extent {
   }
 
   prove every offset in 0..size {
-    @sample_at(next_playing(@edits, from, offset)) == pass_sample(@source.samples, @edits, offset)
+    @sample_at(next_playing(@edits, from, offset)) == pass_sample(@source.value, @edits, offset)
   }
 
   extent
@@ -102,8 +100,8 @@ spec fn next_playing(edits: Edits, from: Int, offset: Int) -> Int {
 
 // Measures between two offsets in one pass through the part that's kept.
 fn pass_extent(source: Source, edits: Edits, from: Int, to: Int) -> Extent {
-  require 0 <= from < to <= edits.pass_size(), edits.kept.to <= source.samples.size
-  claim is_pass_extent(result, source.samples, edits, from, to)
+  require 0 <= from < to <= edits.pass_size(), edits.kept.to <= source.size()
+  claim is_pass_extent(result, source, edits, from, to)
 
   raw = match edits.direction {
     :forward => source.extent(edits.kept.from + from, edits.kept.from + to)
@@ -112,10 +110,10 @@ fn pass_extent(source: Source, edits: Edits, from: Int, to: Int) -> Extent {
 
   prove every index in edits.kept.from..edits.kept.to {
     pass_sample(
-      source.samples,
+      source,
       edits,
       if edits.direction is :forward { index - edits.kept.from } else { edits.kept.to - 1 - index },
-    ) == amplified(source.samples[index], edits.gain)
+    ) == amplified(source.sample_at(index), edits.gain)
   }
 
   amplify_extent(raw, edits.gain)

@@ -1,3 +1,5 @@
+import ./model
+
 // The clip is at 100 to 108, and keeps 1, 2, 3 from between two clicks.
 fn looped(direction: Direction, gain: Gain) -> Clip {
   edits = Edits {
@@ -7,7 +9,7 @@ fn looped(direction: Direction, gain: Gain) -> Clip {
     gain,
   }
 
-  Clip(Frozen.of(Source([99, 1, 2, 3, -99])), edits)
+  Clip(model.source_of([99, 1, 2, 3, -99]), edits)
 }
 
 fn samples_of(clip: Clip) -> List<Int> { List.filled_by(8, i => clip.extent(100 + i, 101 + i).low) }
@@ -32,5 +34,5 @@ test "every stretch has the extent of its samples" {
 test "a clip can't keep more than its source has" {
   span = Span { from: 0, to: 3 }
   edits = Edits { span, kept: span, direction: :forward, gain: 1 }
-  expect Clip(Frozen.of(Source([1, 2])), edits) fails :outside_source
+  expect Clip(model.source_of([1, 2]), edits) fails :outside_source
 }

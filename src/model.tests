@@ -4,11 +4,15 @@ import random
 import ./clip { Clip, Edits, Span }
 import ./extent { Extent }
 import ./gain { Gain }
-import ./source { Source }
+import ./source { Page, Source, page_size }
 import ./track { Track }
 
 // A track, and all of its edited samples, with some silence after the last clip.
 pub data Example { track: Track, samples: List<Int> }
+
+pub fn source_of(samples: [i32]) -> Frozen<Source> {
+  Frozen.of(Source(samples.chunks(page_size).map(chunk => Frozen.of(Page(chunk)))))
+}
 
 pub fn extent_of(samples: [Int]) -> Extent {
   var low = samples[0], high = samples[0]
@@ -55,7 +59,7 @@ pub fn example(edit rng: random.Rng) -> Example {
     }
 
     samples.append(render(raw, edits))
-    clips.push(Clip(Frozen.of(Source(raw)), edits))
+    clips.push(Clip(source_of(raw), edits))
   }
 
   samples.grow_by(3, 0)

@@ -6,14 +6,14 @@ pub table Format | bytes_per_sample: Int {
   s32            | 4
 }
 
-pub fn decode(format: Format, bytes: [u8], edit samples: List<i32>) {
+pub fn decode(format: Format, bytes: [u8]) -> List<i32> {
   require bytes.size % format.bytes_per_sample == 0
 
   match format {
-    :s16 => for i in 0..bytes.size / 2 { samples.push(i16.wrap(bytes.load_le16(2 * i))) }
-    :s24 => for i in 0..bytes.size / 3 {
-      samples.push(i32(i8.wrap(bytes[3 * i + 2])) * 65_536 + i32(bytes.load_le16(3 * i)))
-    }
-    :s32 => for i in 0..bytes.size / 4 { samples.push(i32.wrap(bytes.load_le32(4 * i))) }
+    :s16 => List.filled_by(bytes.size / 2, i => i32(i16.wrap(bytes.load_le16(2 * i))))
+    :s24 => List.filled_by(bytes.size / 3, i => {
+      i32(i8.wrap(bytes[3 * i + 2])) * 65_536 + i32(bytes.load_le16(3 * i))
+    })
+    :s32 => List.filled_by(bytes.size / 4, i => i32.wrap(bytes.load_le32(4 * i)))
   }
 }

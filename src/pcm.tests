@@ -1,18 +1,12 @@
-fn decoded(format: Format, bytes: [u8]) -> List<i32> {
-  var samples = List<i32>()
-  decode(format, bytes, edit samples)
-  samples
-}
-
 test "each format reads its lowest and highest sample, and minus one" {
-  expect decoded(:s16, [0, 128, 255, 127, 255, 255]) == [-32_768, 32_767, -1]
-  expect decoded(:s24, [0, 0, 128, 255, 255, 127, 255, 255, 255]) == [-8_388_608, 8_388_607, -1]
-  expect decoded(:s32, [0, 0, 0, 128, 255, 255, 255, 127, 255, 255, 255, 255])
+  expect decode(:s16, [0, 128, 255, 127, 255, 255]) == [-32_768, 32_767, -1]
+  expect decode(:s24, [0, 0, 128, 255, 255, 127, 255, 255, 255]) == [-8_388_608, 8_388_607, -1]
+  expect decode(:s32, [0, 0, 0, 128, 255, 255, 255, 127, 255, 255, 255, 255])
     == [-2_147_483_648, 2_147_483_647, -1]
 }
 
 test "the lowest byte comes first" {
-  expect decoded(:s16, [1, 2]) == [0x0201]
-  expect decoded(:s24, [1, 2, 3]) == [0x030201]
-  expect decoded(:s32, [1, 2, 3, 4]) == [0x04030201]
+  expect decode(:s16, [1, 2]) == [0x0201]
+  expect decode(:s24, [1, 2, 3]) == [0x030201]
+  expect decode(:s32, [1, 2, 3, 4]) == [0x04030201]
 }

@@ -1,140 +1,122 @@
-// A recording of one channel, as the workstation supplied it, with summaries at several scales.
+// A recording of one channel, as the workstation supplied it.
 //
-// The first layer has the lowest and highest of every 16 samples, the second of every 16 entries in
-// the first, and so on. Entries at the end that don't fill a block aren't summarized. A stretch is
-// measured by its ragged ends in one layer, and by the whole blocks between them in the next. So
-// the answer is exact, and takes at most 30 entries from each layer.
+// It's kept in pages, which are summarized and frozen as they arrive. Freezing copies a value, and
+// copying hours of sound at once would hold up every client and need twice the memory. The pages'
+// own extents are the bottom layer of another summary.
 import ./extent { Extent }
+import ./summary { Layer, climb, is_extent, is_pyramid, layers_above }
 
 pub const max_samples = 1 << 30  // That's over six hours at 48 kHz.
-const block_size = 16
+pub const page_size = 16 << 10
 
-data Layer { lows: List<i32>, highs: List<i32> }
+pub type Page { pub readonly samples: List<i32>, layers: List<Layer> }
+  claim 1 <= @samples.size <= page_size and is_pyramid(@samples, @samples, @layers)
 
-pub type Source { pub readonly samples: List<i32>, layers: List<Layer> }
-  claim is_pyramid(@samples, @samples, @layers)
-
-pub fn Source.new(take samples: List<i32>) -> Source {
+pub fn Page.new(take samples: List<i32>) -> Page {
+  require 1 <= samples.size <= page_size
   claim result.samples == old samples
 
   layers = layers_above(samples, samples)
-  Source { samples, layers }
+  Page { samples, layers }
 }
 
-pub fn Source.extent(self, from: Int, to: Int) -> Extent {
+fn Page.extent(self, from: Int, to: Int) -> Extent {
   require 0 <= from < to <= @samples.size
   claim is_extent(result, @samples, @samples, from, to)
 
   climb(@samples, @samples, @layers, from, to)
 }
 
-// Whether `extent` has the lowest of `lows[from..to]` and the highest of `highs[from..to]`. The
-// samples are the bottom layer, and are their own lows and highs.
-pub spec fn is_extent(extent: Extent, lows: [i32], highs: [i32], from: Int, to: Int) -> Bool {
-  0 <= from
-    and to <= lows.size
-    and to <= highs.size
-    and (every i in from..to { extent.low <= lows[i] and highs[i] <= extent.high })
-    and (any i in from..to { lows[i] == extent.low })
-    and (any i in from..to { highs[i] == extent.high })
+pub type Source {
+  pub readonly pages: List<Frozen<Page>>,
+  full_pages: Layer,  // It has an entry for each page but the last.
+  layers: List<Layer>,
+}
+  claim @pages.size >= 1
+  claim @full_pages.lows.size == @pages.size - 1 and @full_pages.highs.size == @pages.size - 1
+  claim every i in 0..@pages.size - 1 {
+    is_page_extent(@pages[i].value, @full_pages.lows[i], @full_pages.highs[i])
+  }
+  claim is_pyramid(@full_pages.lows, @full_pages.highs, @layers)
+
+spec fn is_page_extent(page: Page, low: Int, high: Int) -> Bool {
+  is_extent(Extent { low, high }, page.samples, page.samples, 0, page_size)
 }
 
-spec fn summarizes(layer: Layer, lows: [i32], highs: [i32]) -> Bool {
-  layer.lows.size == lows.size / block_size
-    and layer.highs.size == layer.lows.size
-    and every i in 0..layer.lows.size {
-      is_extent(
-        Extent { low: layer.lows[i], high: layer.highs[i] },
-        lows,
-        highs,
-        i * block_size,
-        (i + 1) * block_size,
-      )
-    }
-}
+// Every page but the last has to be full.
+pub fn Source.new(take pages: List<Frozen<Page>>) -> Source {
+  require pages.size >= 1, every i in 0..pages.size - 1 { pages[i].samples.size == page_size }
+  claim result.pages == old pages
 
-spec fn is_pyramid(lows: [i32], highs: [i32], above: [Layer]) -> Bool {
-  decreases above.size
-
-  next = above.first() else return true
-  summarizes(next, lows, highs) and is_pyramid(next.lows, next.highs, above[1..])
-}
-
-fn layers_above(lows: [i32], highs: [i32]) -> List<Layer> {
-  require lows.size == highs.size
-  claim is_pyramid(lows, highs, result)
-  claim terminates
-
-  if lows.size < block_size { return [] }
-  next = summarize(lows, highs)
-
-  // allow(deep-input): each layer is a sixteenth the size of the one below.
-  var layers = layers_above(next.lows, next.highs)
-  layers.insert(0, next)
-  layers
-}
-
-fn summarize(lows: [i32], highs: [i32]) -> Layer {
-  require lows.size == highs.size
-  claim summarizes(result, lows, highs)
-
-  blocks = lows.size / block_size
-  var layer = Layer { lows: List.filled(blocks, i32(0)), highs: List.filled(blocks, i32(0)) }
-  for i in 0..blocks {
-    block = scan(lows, highs, i * block_size, (i + 1) * block_size)
-    layer.lows[i] = i32(block.low)
-    layer.highs[i] = i32(block.high)
+  extents = List.filled_by(pages.size - 1, i => pages[i].extent(0, page_size))
+  full_pages = Layer {
+    lows: extents.map(extent => i32(extent.low)),
+    highs: extents.map(extent => i32(extent.high)),
   }
 
-  layer
+  layers = layers_above(full_pages.lows, full_pages.highs)
+  Source { pages, full_pages, layers }
 }
 
-fn climb(lows: [i32], highs: [i32], above: [Layer], from: Int, to: Int) -> Extent {
-  require 0 <= from < to <= lows.size, lows.size == highs.size
-  proved require is_pyramid(lows, highs, above)
-  claim is_extent(result, lows, highs, from, to)
-  claim terminates
-
-  first_block = from.ceil_div(block_size)
-  end_block = to / block_size
-  if above.is_empty() or first_block >= end_block { return scan(lows, highs, from, to) }
-
-  // allow(deep-input): there's one call for each layer.
-  var extent = climb(above[0].lows, above[0].highs, above[1..], first_block, end_block)
-  proof blocks_stand_for_entries(extent, above[0], lows, highs, first_block, end_block)
-  (left, right) = (first_block * block_size, end_block * block_size)
-  if from < left { extent = extent.union(scan(lows, highs, from, left)) }
-  if right < to { extent = extent.union(scan(lows, highs, right, to)) }
-  extent
+pub fn Source.size(self) -> Int {
+  (@pages.size - 1) * page_size + @pages[@pages.size - 1].samples.size
 }
 
-fn scan(lows: [i32], highs: [i32], from: Int, to: Int) -> Extent {
-  require 0 <= from < to <= lows.size, lows.size == highs.size
-  claim is_extent(result, lows, highs, from, to)
-
-  var low = lows[from], high = highs[from]
-  for i in from + 1..to {
-    low = min(low, lows[i])
-    high = max(high, highs[i])
-  }
-
-  Extent { low, high }
+pub spec fn Source.sample_at(self, index: Int) -> Int {
+  page = @pages.get(index / page_size) else return 0
+  page.samples.get(index % page_size) else 0
 }
 
-proof fn blocks_stand_for_entries(
-  extent: Extent,
-  layer: Layer,
-  lows: [i32],
-  highs: [i32],
-  from: Int,
-  to: Int,
-) {
-  require summarizes(layer, lows, highs), is_extent(extent, layer.lows, layer.highs, from, to)
-  claim is_extent(extent, lows, highs, from * block_size, to * block_size)
+pub spec fn Source.has_extent(self, extent: Extent, from: Int, to: Int) -> Bool {
+  (every index in from..to { extent.low <= @sample_at(index) <= extent.high })
+    and (any index in from..to { @sample_at(index) == extent.low })
+    and (any index in from..to { @sample_at(index) == extent.high })
+}
 
-  prove every i in from * block_size..to * block_size {
-    extent.low <= lows[i] and highs[i] <= extent.high
+pub fn Source.extent(self, from: Int, to: Int) -> Extent {
+  require 0 <= from < to <= @size()
+  claim @has_extent(result, from, to)
+
+  (first, last) = (from / page_size, (to - 1) / page_size)
+  if first == last { return @extent_in_page(from, to) }
+
+  head = @extent_in_page(from, (first + 1) * page_size)
+  ends = head.union(@extent_in_page(last * page_size, to))
+  if first + 1 == last { ends } else { ends.union(@extent_of_pages(first + 1, last)) }
+}
+
+fn Source.extent_in_page(self, from: Int, to: Int) -> Extent {
+  require 0 <= from < to <= @size(), from / page_size == (to - 1) / page_size
+  claim @has_extent(result, from, to)
+
+  number = from / page_size
+  start = number * page_size
+  prove every i, sample in @pages[number].samples { @sample_at(start + i) == sample }
+  @pages[number].extent(from - start, to - start)
+}
+
+fn Source.extent_of_pages(self, first: Int, end: Int) -> Extent {
+  require 0 <= first < end < @pages.size
+  claim @has_extent(result, first * page_size, end * page_size)
+
+  prove every number in first..end {
+    @has_extent(
+      Extent { low: @full_pages.lows[number], high: @full_pages.highs[number] },
+      number * page_size,
+      (number + 1) * page_size,
+    )
   } by {
-    prove layer.lows[i / block_size] <= lows[i] and highs[i] <= layer.highs[i / block_size]
+    prove every i, sample in @pages[number].samples { @sample_at(number * page_size + i) == sample }
   }
+
+  extent = climb(@full_pages.lows, @full_pages.highs, @layers, first, end)
+  prove every index in first * page_size..end * page_size {
+    extent.low <= @sample_at(index) <= extent.high
+  } by {
+    prove @full_pages.lows[index / page_size]
+      <= @sample_at(index)
+      <= @full_pages.highs[index / page_size]
+  }
+
+  extent
 }

@@ -1,28 +1,25 @@
-import random
+import ./model
 
-fn plain_extent(samples: [i32]) -> Extent {
-  sorted = samples.sorted()
-  Extent { low: sorted[0], high: sorted[sorted.size - 1] }
-}
+// In a rising ramp, a stretch's extent gives away both of its ends.
+test "stretches that end on each side of a page's edge are measured exactly" {
+  size = 34 * page_size + each(0, 5)
+  source = model.source_of(List.filled_by(size, i => i32(i)))
+  expect source.size() == size
 
-test "the summaries agree with the samples" (seed: u32) {
-  var rng = random.new(seed)
-  size = 1 + rng.below(5000)
-  samples = List.filled_by(size, _ => i32(rng.below(1 << 32) - (1 << 31)))
-  source = Source(samples)
-  for _ in 0..10 {
-    from = rng.below(size)
-    to = from + 1 + rng.below(size - from)
-    expect source.extent(from, to) == plain_extent(samples[from..to])
+  edges =
+    [0, 1, 2, 16, 17, 33, 34].flat_map(page => [-1, 0, 1].map(step => page * page_size + step))
+  for from in edges {
+    for to in edges + [size] {
+      if 0 <= from < to <= size {
+        expect source.extent(from, to) == Extent { low: from, high: to - 1 }
+      }
+    }
   }
 }
 
-test "a click at the edge of a block shows in just the stretches that hold it" {
-  click = each(0, 15, 16, 255, 256, 4095, 4096, 8191, 8192, 8199)
-  source = Source(List.filled_by(8200, i => i32(if i == click { 9 } else { 1 })))
-  expect source.layers.size == 3
-  expect source.extent(0, click + 1).high == 9
-  expect source.extent(click, 8200).high == 9
-  expect click == 0 or source.extent(0, click).high == 1
-  expect click == 8199 or source.extent(click + 1, 8200).high == 1
+test "a click in a page between the ends of a stretch is found" {
+  (up, down) = (20 * page_size + 77, 2 * page_size)
+  source = model.source_of(List.filled_by(34 * page_size, i => i32(Int(i == up) - Int(i == down))))
+  expect source.extent(1, source.size()) == Extent { low: -1, high: 1 }
+  expect source.extent(down + 1, up) == Extent { low: 0, high: 0 }
 }

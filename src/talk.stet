@@ -8,10 +8,8 @@ import ./pcm
 import ./refusal { Refusal }
 import ./reply { Body, Reply }
 import ./request { ClipCount, ClipLine, Request, SampleCount }
-import ./source { Source }
+import ./source { Page, Source, page_size }
 import ./studio { Shared }
-
-const samples_per_read = 16 << 10
 
 pub const options: listener.Options = listener.Options {
   idle_timeout: forever,  // A workstation asks for nothing while its screen is still.
@@ -36,7 +34,7 @@ pub fn handle_connection(edit connection: Connection) fails EndReason {
 fn carry_out(edit connection: Connection, parsed: Request) -> Body fails EndReason | Refusal {
   match parsed.command {
     :source(name, format, count) => {
-      source = Frozen.of(Source(read_samples(edit connection, format, count)))
+      source = Frozen.of(read_source(edit connection, format, count))
       shared_state.change(Shared, (studio, _) => studio.add_source(name, source))
       :ok
     }
@@ -58,17 +56,17 @@ fn carry_out(edit connection: Connection, parsed: Request) -> Body fails EndReas
 
 // Memory is only taken for samples that have arrived. If they don't fit, the rest are still read,
 // so that the next request can be.
-fn read_samples(edit connection: Connection, format: pcm.Format, count: SampleCount) -> List<i32> {
-  var samples = List<i32>(), has_room = true
-  for done in 0..count by samples_per_read {
-    bytes = connection.read_exact(min(samples_per_read, count - done) * format.bytes_per_sample)
-    has_room = has_room and config.has_memory_for_growth(4 * count)
-    if has_room { pcm.decode(format, bytes, edit samples) } else { samples = [] }
+fn read_source(edit connection: Connection, format: pcm.Format, count: SampleCount) -> Source {
+  var pages = List<Frozen<Page>>(), has_room = true
+  for done in 0..count by page_size {
+    bytes = connection.read_exact(min(page_size, count - done) * format.bytes_per_sample)
+    has_room = has_room and config.has_memory_for_growth(4 * (count - done))
+    if has_room { pages.push(Frozen.of(Page(pcm.decode(format, bytes)))) } else { pages.clear() }
     _ = tasks.yield_now()
   }
 
   if not has_room { fail Refusal.full }
-  samples
+  Source(pages)
 }
 
 fn read_clips(edit connection: Connection, count: ClipCount) -> List<ClipLine> {

@@ -1,7 +1,6 @@
 import random
 import ./clip { Edits, Span }
 import ./model
-import ./source { Source }
 
 test "a track agrees with its rendered samples" (seed: u32) {
   var rng = random.new(seed)
@@ -14,12 +13,7 @@ test "a track agrees with its rendered samples" (seed: u32) {
 
 fn steady(from: Int, to: Int) -> Clip {
   kept = Span { from: 0, to: 1 }
-  Clip(Frozen.of(Source([7])), Edits {
-    span: Span { from, to },
-    kept,
-    direction: :forward,
-    gain: 1,
-  })
+  Clip(model.source_of([7]), Edits { span: Span { from, to }, kept, direction: :forward, gain: 1 })
 }
 
 test "clips may touch, with no silence between them" {
