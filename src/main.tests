@@ -84,8 +84,43 @@ fn with_loop(scenario: fn()) {
 
 test "a draw gives the lowest and highest edited sample under each column" {
   with_loop(() => {
-    expect send("a", "1 draw loop 0 12 6\n") == "1 exact 0 -2 1 1 3 -2 3 0 0 -4 6 2 6\n1 done\n"
-    expect send("a", "2 draw loop 11 13 4\n") == "2 exact 0 6 6 6 6 0 0 0 0\n2 done\n"
+    expect send("a", "1 draw loop 0 12 6\n")
+      == "1 rough -4 6\n1 exact 0 -2 1 1 3 -2 3 0 0 -4 6 2 6\n1 done\n"
+    expect send("a", "2 draw loop 11 13 4\n") == "2 rough 0 6\n2 exact 0 6 6 6 6 0 0 0 0\n2 done\n"
+  })
+}
+
+test "every rough outline comes before any exact one" {
+  with_loop(() => {
+    expect send("a", "1 draw loop 0 3 1\n2 draw loop 8 9 1\n")
+      == "1 rough -2 3\n2 rough 6 6\n1 exact 0 -2 3\n1 done\n2 exact 0 6 6\n2 done\n"
+  })
+}
+
+test "half a request doesn't hold up the calls before it" {
+  with_loop(() => {
+    expect send("a", "1 draw loop 0 1 1\n2 draw lo") == "1 rough 1 1\n1 exact 0 1 1\n1 done\n"
+    expect send("a", "op 8 9 1\n") == "2 rough 6 6\n2 exact 0 6 6\n2 done\n"
+  })
+}
+
+test "a draw keeps the track that it began with" {
+  with_loop(() => {
+    expect send("a", "1 draw loop 0 1 1\n2 track loop 0\n3 draw loop 0 1 1\n")
+      == "2 ok\n1 rough 1 1\n3 rough 0 0\n1 exact 0 1 1\n1 done\n3 exact 0 0 0\n3 done\n"
+  })
+}
+
+test "a draw that races with edits shows one version of the track" {
+  with_loop(() => {
+    requests = [
+      "1 draw loop 0 1 1\n",
+      "1 track loop 0\n",
+      "1 track loop 1\ntake 0 1 3 4 forward 1\n",
+    ]
+    replies = simulate(only: [], () => tasks.map_index(3, i => send("client-{i}", requests[i])))
+    expect [0, 1, 3].any(n => replies[0] == "1 rough {n} {n}\n1 exact 0 {n} {n}\n1 done\n")
+    expect replies[1..] == ["1 ok\n", "1 ok\n"]
   })
 }
 
@@ -104,6 +139,15 @@ test "a line that isn't a request closes the connection" {
   with_server(() => {
     reply = write_bytes("a", "{line}\n2 source b s16 1\nab", 1s)
     expect reply.bytes() == "0 bye bad_request\n"
+    expect reply.is_closed()
+  })
+}
+
+test "an id that isn't higher than the last closes the connection" {
+  id = each(4, 5)
+  with_server(() => {
+    reply = write_bytes("a", "5 track a 0\n{id} track b 0\n", 1s)
+    expect reply.bytes() == "5 ok\n0 bye bad_id\n"
     expect reply.is_closed()
   })
 }

@@ -8,4 +8,5 @@ pub type Refusal =
   | source_exists
   | outside_source
   | clips_overlap
+  | too_many_calls
   | full

@@ -4,12 +4,18 @@ import ./refusal { Refusal }
 
 pub data Reply { id: Int, body: Body }
 
-pub type Body = ok | error(Refusal) | exact(first_column: Int, extents: List<Extent>) | done
+pub type Body =
+  | ok
+  | error(Refusal)
+  | rough(List<Extent>)
+  | exact(first_column: Int, extents: List<Extent>)
+  | done
 
 pub fn Reply.line(self) -> Text {
   match @body {
     :ok => "{@id} ok\n"
     :error(why) => "{@id} error {why.name}\n"
+    :rough(extents) => "{@id} rough{pairs(extents)}\n"
     :exact(first_column, extents) => "{@id} exact {first_column}{pairs(extents)}\n"
     :done => "{@id} done\n"
   }

@@ -4,12 +4,16 @@ import shared_state
 import tasks
 import server/config
 import server/listener { Connection, EndReason }
+import ./calls { Calls }
 import ./pcm
 import ./refusal { Refusal }
-import ./reply { Body, Reply }
+import ./reply { Reply }
 import ./request { ClipCount, ClipLine, Request, SampleCount }
 import ./source { Page, Source, page_size }
 import ./studio { Shared }
+
+// Only a connection's own requests give it work, so no other task has to wake it.
+const never_woken = tasks.Notify.new()
 
 pub const options: listener.Options = listener.Options {
   idle_timeout: forever,  // A workstation asks for nothing while its screen is still.
@@ -19,36 +23,62 @@ pub const options: listener.Options = listener.Options {
   memory_per_connection: 1 << 20,
 }
 
+// Requests that have arrived come before work, since they may change what's worth doing.
 pub fn handle_connection(edit connection: Connection) fails EndReason {
+  var calls = Calls()
   loop {
     connection.mark_idle()
-    line = connection.read_line(request.max_line_size)
+    has_work = calls.has_work()
+    next_line = connection.read_line_or(
+      request.max_line_size,
+      never_woken,
+      () => has_work,
+    ) catch :closed {
+      // A client that has closed only its sending side still wants its answers.
+      while calls.has_work() { work(edit connection, edit calls) }
+      return
+    }
+
+    line = next_line else {
+      work(edit connection, edit calls)
+      continue
+    }
 
     // What follows a bad line may be samples, or some other protocol, so it can't be read.
     parsed = request.parse(line) else return connection.send("0 bye bad_request\n")
-    body = carry_out(edit connection, parsed) catch Refusal(why) { :error(why) }
-    connection.send(Reply { id: parsed.id, body }.line())
+    if not calls.admit(parsed.id) { return connection.send("0 bye bad_id\n") }
+    replies = carry_out(edit connection, edit calls, parsed) catch Refusal(why) {
+      [Reply { id: parsed.id, body: :error(why) }]
+    }
+
+    for reply in replies { connection.send(reply.line()) }
   }
 }
 
-fn carry_out(edit connection: Connection, parsed: Request) -> Body fails EndReason | Refusal {
+fn work(edit connection: Connection, edit calls: Calls) fails EndReason {
+  connection.send(calls.step().line())
+  if not tasks.yield_now() { fail :aborted }
+}
+
+// Returns the replies that are due at once. A call's come later.
+fn carry_out(edit connection: Connection, edit calls: Calls, parsed: Request) -> List<Reply>
+    fails EndReason | Refusal {
+  ok = Reply { id: parsed.id, body: :ok }
   match parsed.command {
     :source(name, format, count) => {
       source = Frozen.of(read_source(edit connection, format, count))
       shared_state.change(Shared, (studio, _) => studio.add_source(name, source))
-      :ok
+      [ok]
     }
     :track(name, count) => {
       lines = read_clips(edit connection, count)
       if not config.has_memory_for_growth() { fail Refusal.full }
       shared_state.change(Shared, (studio, _) => studio.set_track(name, lines))
-      :ok
+      [ok]
     }
     :draw(name, picture) => {
-      track = shared_state.read(Shared, studio => studio.track(name))
-      extents = picture.exact(track.value, 0, picture.columns)
-      connection.send(Reply { id: parsed.id, body: :exact(0, extents) }.line())
-      :done
+      calls.start(shared_state.read(Shared, studio => studio.track(name)), :rough(picture))
+      []
     }
     :bad_arguments => fail Refusal.bad_arguments
   }
