@@ -19,6 +19,17 @@ pub type Calls { pub readonly waiting: List<Call> = [], pub readonly latest_id: 
     call.id <= @latest_id and every i in 0..j { @waiting[i].id < call.id }
   }
 
+  // **An ended call stays ended.**
+  claim every method {
+    every id: Int {
+      if (old self).has_ended(id) { @has_ended(id) }
+    }
+  }
+
+pub spec fn Calls.has_ended(self, id: Int) -> Bool {
+  id < @latest_id and every call in @waiting { call.id != id }
+}
+
 pub fn Calls.new() -> Calls { Calls {} }
 
 pub fn Calls.has_work(self) -> Bool { not @waiting.is_empty() }
@@ -38,8 +49,24 @@ pub fn Calls.start(edit self, take track: Frozen<Track>, work: Work) fails Refus
   @waiting.push(Call { id: @latest_id, track, work })
 }
 
+// Ends the call of an earlier request. Returns its last reply, or none if it had already ended.
+pub fn Calls.cancel(edit self, id: Int) -> Reply? {
+  require id < @latest_id
+  claim @has_ended(id)
+  claim (result is none) == (old self).has_ended(id)
+  claim if result is some(reply) { reply.id == id }
+  claim every call in old @waiting { call.id == id or @waiting.has(call) }
+
+  index = try @waiting.find_where(call => call.id == id)
+  _ = @waiting.remove(index)
+  Reply { id, body: :canceled }
+}
+
 pub fn Calls.step(edit self) -> Reply {
   require @has_work()
+
+  // **Silence after a cancellation.** No step is for a call that has ended.
+  claim not (old self).has_ended(result.id)
 
   index = @waiting.find_min_by(call => rank(call.work)) else panic("there's a call")
   id = @waiting[index].id

@@ -1,5 +1,6 @@
 // These tests run the real main on a simulated network and clock, so a wait takes no time and a
 // race can be repeated.
+import net
 import tasks
 import server/scenarios { checkpoint, close, send_sigterm, wait, write_bytes }
 
@@ -129,6 +130,60 @@ test "a draw that can't be made is refused" {
   with_loop(() => {
     expect send("a", "1 draw {arguments}\n2 draw lead 0 5 1\n")
       == "1 error bad_arguments\n2 error no_such_track\n"
+  })
+}
+
+// ## Canceling
+
+test "a canceled call sends nothing more, and the others carry on" {
+  with_loop(() => {
+    expect send("a", "1 draw loop 0 1 1\n2 draw loop 8 9 1\n3 cancel 1\n")
+      == "1 canceled\n3 ok\n2 rough 6 6\n2 exact 0 6 6\n2 done\n"
+  })
+}
+
+test "a call that has ended can be canceled, and one that's yet to come can't" {
+  with_loop(() => {
+    _ = send("a", "1 draw loop 0 1 1\n")
+    expect send("a", "2 cancel 1\n3 cancel 3\n4 cancel 5\n5 cancel\n")
+      == "2 ok\n3 error bad_arguments\n4 error bad_arguments\n5 error bad_arguments\n"
+  })
+}
+
+// Asks for an outline that's too large for the connection's buffers, and doesn't read it.
+fn begin_wide_draw(requests: Str = "1 draw loop 0 12 65536\n") -> net.Conn {
+  socket = net.connect("127.0.0.1", 8090)
+  socket.add(requests)
+  wait(1s)
+  socket
+}
+
+// Closes the sending side, and returns all that the server sends until it closes too.
+fn read_to_end(socket: net.Conn) -> Text {
+  Net.shutdown(socket)
+  var received = List<u8>()
+  while socket.next() is some(bytes) { received.extend(bytes) }
+  received.utf8_lossy()
+}
+
+test "a call can be canceled partway through" {
+  with_loop(() => {
+    socket = begin_wide_draw()
+    socket.add("2 cancel 1\n")
+    received = read_to_end(socket)
+    expect 0 < received.count("1 exact ") < 128
+    expect received.ends_with("\n1 canceled\n2 ok\n")
+  })
+}
+
+test "a client that stops reading holds nobody up, and only it can cancel its calls" {
+  with_loop(() => {
+    slow = begin_wide_draw()
+    expect send("other", "2 cancel 1\n3 draw loop 0 1 1\n")
+      == "2 ok\n3 rough 1 1\n3 exact 0 1 1\n3 done\n"
+    received = read_to_end(slow)
+    expect received.count("1 exact ") == 128
+    expect received.ends_with("\n1 done\n")
   })
 }
 

@@ -10,6 +10,7 @@ pub type Body =
   | rough(List<Extent>)
   | exact(first_column: Int, extents: List<Extent>)
   | done
+  | canceled
 
 pub fn Reply.line(self) -> Text {
   match @body {
@@ -18,6 +19,7 @@ pub fn Reply.line(self) -> Text {
     :rough(extents) => "{@id} rough{pairs(extents)}\n"
     :exact(first_column, extents) => "{@id} exact {first_column}{pairs(extents)}\n"
     :done => "{@id} done\n"
+    :canceled => "{@id} canceled\n"
   }
 }
 

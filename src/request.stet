@@ -20,6 +20,7 @@ pub type Command =
   | source(name: Name, format: pcm.Format, count: SampleCount)
   | track(name: Name, count: ClipCount)
   | draw(track: Name, picture: Picture)
+  | cancel(Id)
   | bad_arguments
 
 // One of the lines that follow a `track` request.
@@ -37,6 +38,7 @@ pub fn parse(line: [u8]) -> Request? {
     )
     ["track", name, count] => :track(try Name.of(name), try ClipCount.of(try count.to_int()))
     ["draw", ..] => parse_draw(words[2..]) else :bad_arguments
+    ["cancel", ..] => parse_cancel(words[2..], id) else :bad_arguments
     else => return none
   }
 
@@ -51,6 +53,13 @@ fn parse_draw(words: [Str]) -> Command? {
   }
 
   :draw(try Name.of(name), picture)
+}
+
+// Only an earlier request can be canceled, since a later one would be answered after all.
+fn parse_cancel(words: [Str], own_id: Id) -> Command? {
+  [word] = words else return none
+  id = try Id.of(try word.to_int())
+  if id < own_id { :cancel(id) } else { none }
 }
 
 pub fn parse_clip(line: [u8]) -> ClipLine? {

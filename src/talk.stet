@@ -80,6 +80,7 @@ fn carry_out(edit connection: Connection, edit calls: Calls, parsed: Request) ->
       calls.start(shared_state.read(Shared, studio => studio.track(name)), :rough(picture))
       []
     }
+    :cancel(id) => if calls.cancel(id) is some(last) { [last, ok] } else { [ok] }
     :bad_arguments => fail Refusal.bad_arguments
   }
 }
