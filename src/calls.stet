@@ -4,6 +4,7 @@ import ./picture { Picture }
 import ./refusal { Refusal }
 import ./reply { Body, Reply }
 import ./track { Track }
+import ./view { View, has_scrolled_past }
 
 const max_calls = 4096
 const columns_per_step = 512
@@ -11,10 +12,33 @@ const columns_per_step = 512
 // What a call has to do next.
 pub type Work = rough(Picture) | exact(picture: Picture, first_column: Size) | finish
 
-pub data Call { id: Int, track: Frozen<Track>, work: Work }
+pub data Call { id: Int, track_name: Text, track: Frozen<Track>, work: Work }
+
+// The picture that's still being drawn, if any.
+fn Call.picture(self) -> Picture? {
+  match @work {
+    :rough(picture) | :exact(picture, _) => picture
+    :finish => none
+  }
+}
+
+// Until a client says what it shows, it's taken to show everything.
+pub fn Call.is_visible_draw(self, view: View?) -> Bool {
+  picture = @picture() else return false
+  (view else return true).shows(@track_name, picture.span)
+}
+
+fn Call.is_scrolled_past(self, before: View?, after: View) -> Bool {
+  picture = @picture() else return false
+  has_scrolled_past(before else return false, after, @track_name, picture.span)
+}
 
 // Ids only go up, so a late reply can't be taken for the answer to a newer request.
-pub type Calls { pub readonly waiting: List<Call> = [], pub readonly latest_id: Int = 0 }
+pub type Calls {
+  pub readonly waiting: List<Call> = [],
+  pub readonly latest_id: Int = 0,
+  pub readonly view: View? = none,
+}
   claim every j, call in @waiting {
     call.id <= @latest_id and every i in 0..j { @waiting[i].id < call.id }
   }
@@ -42,11 +66,12 @@ pub fn Calls.admit(edit self, id: Int) -> Bool {
 }
 
 // Makes a call of the request that was admitted last.
-pub fn Calls.start(edit self, take track: Frozen<Track>, work: Work) fails Refusal {
+pub fn Calls.start(edit self, track_name: Str, take track: Frozen<Track>, work: Work)
+    fails Refusal {
   require @waiting.is_empty() or @waiting[@waiting.size - 1].id < @latest_id
 
   if @waiting.size >= max_calls { fail :too_many_calls }
-  @waiting.push(Call { id: @latest_id, track, work })
+  @waiting.push(Call { id: @latest_id, track_name, track, work })
 }
 
 // Ends the call of an earlier request. Returns its last reply, or none if it had already ended.
@@ -62,13 +87,45 @@ pub fn Calls.cancel(edit self, id: Int) -> Reply? {
   Reply { id, body: :canceled }
 }
 
+// Moves the view, and returns the last reply of each draw that it has scrolled past.
+pub fn Calls.scroll(edit self, take view: View) -> List<Reply> {
+  claim every call in old @waiting {
+    if call.is_visible_draw(@view) { @waiting.has(call) }
+  }
+
+  claim every call in old @waiting {
+    if old @view is not none
+        and call.is_visible_draw(old @view)
+        and not call.is_visible_draw(@view) {
+      not @waiting.has(call)
+    }
+  }
+
+  claim every reply in result { not (old self).has_ended(reply.id) }
+  claim @view == old view
+
+  dropped = @waiting.filter_map(call => {
+    if call.is_scrolled_past(@view, view) { Reply { id: call.id, body: :dropped } } else { none }
+  })
+
+  @waiting.retain(call => not call.is_scrolled_past(@view, view))
+  @view = view
+  dropped
+}
+
 pub fn Calls.step(edit self) -> Reply {
   require @has_work()
 
   // **Silence after a cancellation.** No step is for a call that has ended.
   claim not (old self).has_ended(result.id)
 
-  index = @waiting.find_min_by(call => rank(call.work)) else panic("there's a call")
+  // **Order.** No call that should go before this one was waiting.
+  claim any call in old @waiting {
+    call.id == result.id and every other in old @waiting { not goes_before(other, call, old @view) }
+  }
+
+  index = @waiting.find_min_by(call => rank(call.work, call.is_visible_draw(@view)))
+    else panic("there's a call")
   id = @waiting[index].id
   (body, rest) = advance(@waiting[index].track.value, @waiting[index].work)
   if rest is some(work) { @waiting[index].work = work } else { _ = @waiting.remove(index) }
@@ -76,10 +133,21 @@ pub fn Calls.step(edit self) -> Reply {
 }
 
 // The lowest rank goes first, and the oldest call within a rank.
-table rank(work: Work) -> Int {
-  :finish      => 0
-  :rough(_)    => 1
-  :exact(_, _) => 2
+table rank(work: Work, is_visible: Bool) -> Int {
+  :finish      | _     => 0
+  :rough(_)    | true  => 1
+  :exact(_, _) | true  => 2
+  :rough(_)    | false => 3
+  :exact(_, _) | false => 4
+}
+
+// A visible draw goes before any other work, and otherwise rough goes before exact.
+spec fn goes_before(a: Call, b: Call, view: View?) -> Bool {
+  if a.is_visible_draw(view) != b.is_visible_draw(view) {
+    a.is_visible_draw(view) and b.work is not :finish
+  } else {
+    a.work is :rough(_) and b.work is :exact(_, _)
+  }
 }
 
 // Does one step, and returns its reply and the work that's left.

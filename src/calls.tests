@@ -5,7 +5,11 @@ import ./model
 
 fn Calls.draw(edit self, from: Int = 0, columns: Int = 1) {
   expect @admit(@latest_id + 1)
-  @start(Frozen.of(Track([])), :rough(Picture { span: Span { from, to: from + 10 }, columns }))
+  @start(
+    "drums",
+    Frozen.of(Track([])),
+    :rough(Picture { span: Span { from, to: from + 10 }, columns }),
+  )
 }
 
 test "a wide outline comes in pieces that join up" {
@@ -15,7 +19,7 @@ test "a wide outline comes in pieces that join up" {
   var calls = Calls(), joined = List<Extent>()
   expect calls.admit(1)
   span = Span { from: 0, to: example.samples.size }
-  calls.start(Frozen.of(example.track), :rough(Picture { span, columns }))
+  calls.start("drums", Frozen.of(example.track), :rough(Picture { span, columns }))
 
   expect calls.step().body is :rough(_)
   while joined.size < columns {

@@ -11,6 +11,7 @@ pub type Body =
   | exact(first_column: Int, extents: List<Extent>)
   | done
   | canceled
+  | dropped
 
 pub fn Reply.line(self) -> Text {
   match @body {
@@ -20,6 +21,7 @@ pub fn Reply.line(self) -> Text {
     :exact(first_column, extents) => "{@id} exact {first_column}{pairs(extents)}\n"
     :done => "{@id} done\n"
     :canceled => "{@id} canceled\n"
+    :dropped => "{@id} dropped\n"
   }
 }
 

@@ -4,6 +4,7 @@ import ./gain { Factor, Gain }
 import ./pcm
 import ./picture { Columns, Picture }
 import ./source
+import ./view { View }
 
 pub const max_line_size = 64 << 10
 const max_name_size = 128
@@ -21,6 +22,7 @@ pub type Command =
   | track(name: Name, count: ClipCount)
   | draw(track: Name, picture: Picture)
   | cancel(Id)
+  | view(View)
   | bad_arguments
 
 // One of the lines that follow a `track` request.
@@ -39,6 +41,7 @@ pub fn parse(line: [u8]) -> Request? {
     ["track", name, count] => :track(try Name.of(name), try ClipCount.of(try count.to_int()))
     ["draw", ..] => parse_draw(words[2..]) else :bad_arguments
     ["cancel", ..] => parse_cancel(words[2..], id) else :bad_arguments
+    ["view", ..] => parse_view(words[2..]) else :bad_arguments
     else => return none
   }
 
@@ -53,6 +56,13 @@ fn parse_draw(words: [Str]) -> Command? {
   }
 
   :draw(try Name.of(name), picture)
+}
+
+fn parse_view(words: [Str]) -> Command? {
+  [from, to, ..] = words else return none
+  var tracks = Set<Text>()
+  for name in words[2..] { tracks.add(try Name.of(name)) }
+  :view(View { span: try parse_span(from, to), tracks })
 }
 
 // Only an earlier request can be canceled, since a later one would be answered after all.

@@ -1,6 +1,7 @@
 // Handles one connection: it reads each request, carries it out, and sends the replies.
 import net
 import shared_state
+import sockets
 import tasks
 import server/config
 import server/listener { Connection, EndReason }
@@ -11,6 +12,8 @@ import ./reply { Reply }
 import ./request { ClipCount, ClipLine, Request, SampleCount }
 import ./source { Page, Source, page_size }
 import ./studio { Shared }
+
+const max_unsent_bytes = 16 << 10
 
 // Only a connection's own requests give it work, so no other task has to wake it.
 const never_woken = tasks.Notify.new()
@@ -25,6 +28,10 @@ pub const options: listener.Options = listener.Options {
 
 // Requests that have arrived come before work, since they may change what's worth doing.
 pub fn handle_connection(edit connection: Connection) fails EndReason {
+  // Replies that wait in the system's buffer can't be dropped or overtaken, so keep few there.
+  // Where there's no such option, scrolling just takes effect later.
+  _ = Sockets.set_option(connection.socket, :unsent_limit, :number(max_unsent_bytes))
+
   var calls = Calls()
   loop {
     connection.mark_idle()
@@ -77,10 +84,11 @@ fn carry_out(edit connection: Connection, edit calls: Calls, parsed: Request) ->
       [ok]
     }
     :draw(name, picture) => {
-      calls.start(shared_state.read(Shared, studio => studio.track(name)), :rough(picture))
+      calls.start(name, shared_state.read(Shared, studio => studio.track(name)), :rough(picture))
       []
     }
     :cancel(id) => if calls.cancel(id) is some(last) { [last, ok] } else { [ok] }
+    :view(view) => calls.scroll(view) + [ok]
     :bad_arguments => fail Refusal.bad_arguments
   }
 }

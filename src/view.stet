@@ -1,0 +1,19 @@
+// What's on a workstation's screen.
+import ./clip { Span }
+
+pub data View { span: Span, tracks: Set<Text> }
+
+pub fn View.shows(self, track: Str, span: Span) -> Bool {
+  @tracks.has(track) and span.from < @span.to and @span.from < span.to
+}
+
+// Whether a move from `before` to `after` leaves a stretch of a track behind. One that's off the
+// screen but still ahead is kept, since it was asked for early.
+pub fn has_scrolled_past(before: View, after: View, track: Str, span: Span) -> Bool {
+  // **Scrolling** drops all that has just left the screen, and nothing that's on it.
+  claim if after.shows(track, span) { not result } else if before.shows(track, span) { result }
+
+  (before.span.from < after.span.from and span.to <= after.span.from)
+    or (after.span.to < before.span.to and after.span.to <= span.from)
+    or (before.tracks.has(track) and not after.tracks.has(track))
+}
