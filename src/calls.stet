@@ -1,5 +1,6 @@
 // One connection's unfinished calls. They're worked on a step at a time, most urgent first, and
 // each step makes one reply.
+import ./hunt { Hunt }
 import ./picture { Picture }
 import ./refusal { Refusal }
 import ./reply { Body, Reply }
@@ -10,7 +11,7 @@ const max_calls = 4096
 const columns_per_step = 512
 
 // What a call has to do next.
-pub type Work = rough(Picture) | exact(picture: Picture, first_column: Size) | finish
+pub type Work = rough(Picture) | exact(picture: Picture, first_column: Size) | hunt(Hunt) | finish
 
 pub data Call { id: Int, track_name: Text, track: Frozen<Track>, work: Work }
 
@@ -18,14 +19,24 @@ pub data Call { id: Int, track_name: Text, track: Frozen<Track>, work: Work }
 fn Call.picture(self) -> Picture? {
   match @work {
     :rough(picture) | :exact(picture, _) => picture
-    :finish => none
+    :hunt(_) | :finish => none
   }
 }
 
 // Until a client says what it shows, it's taken to show everything.
-pub fn Call.is_visible_draw(self, view: View?) -> Bool {
-  picture = @picture() else return false
-  (view else return true).shows(@track_name, picture.span)
+fn Call.is_visible(self, view: View?) -> Bool {
+  span = match @work {
+    :rough(picture) | :exact(picture, _) => picture.span
+    :hunt(hunt) => hunt.span
+    :finish => return false
+  }
+
+  (view else return true).shows(@track_name, span)
+}
+
+pub spec fn Call.is_visible_draw(self, view: View?) -> Bool {
+  @picture() is some(picture)
+    and (view is not some(screen) or screen.shows(@track_name, picture.span))
 }
 
 fn Call.is_scrolled_past(self, before: View?, after: View) -> Bool {
@@ -90,7 +101,7 @@ pub fn Calls.cancel(edit self, id: Int) -> Reply? {
 // Moves the view, and returns the last reply of each draw that it has scrolled past.
 pub fn Calls.scroll(edit self, take view: View) -> List<Reply> {
   claim every call in old @waiting {
-    if call.is_visible_draw(@view) { @waiting.has(call) }
+    if call.is_visible_draw(@view) or call.work is :hunt(_) { @waiting.has(call) }
   }
 
   claim every call in old @waiting {
@@ -124,7 +135,7 @@ pub fn Calls.step(edit self) -> Reply {
     call.id == result.id and every other in old @waiting { not goes_before(other, call, old @view) }
   }
 
-  index = @waiting.find_min_by(call => rank(call.work, call.is_visible_draw(@view)))
+  index = @waiting.find_min_by(call => rank(call.work, call.is_visible(@view)))
     else panic("there's a call")
   id = @waiting[index].id
   (body, rest) = advance(@waiting[index].track.value, @waiting[index].work)
@@ -139,6 +150,8 @@ table rank(work: Work, is_visible: Bool) -> Int {
   :exact(_, _) | true  => 2
   :rough(_)    | false => 3
   :exact(_, _) | false => 4
+  :hunt(_)     | true  => 5
+  :hunt(_)     | false => 6
 }
 
 // A visible draw goes before any other work, and otherwise rough goes before exact.
@@ -158,6 +171,10 @@ fn advance(track: Track, work: Work) -> (Body, Work?) {
       end = min(first + columns_per_step, picture.columns)
       rest: Work = if end < picture.columns { :exact(picture, end) } else { :finish }
       (:exact(first, picture.exact(track, first, end)), rest)
+    }
+    :hunt(hunt) => {
+      found = hunt.first_overload(track) else return (:done, none)
+      (:overload(found), if hunt.after(found) is some(rest) { :hunt(rest) } else { :finish })
     }
     :finish => (:done, none)
   }

@@ -150,8 +150,11 @@ test "a call that has ended can be canceled, and one that's yet to come can't" {
   })
 }
 
-// Asks for an outline that's too large for the connection's buffers, and doesn't read it.
-fn begin_wide_draw(requests: Str = "1 draw loop 0 12 65536\n") -> net.Conn {
+// Its outline is too large for a connection's buffers.
+const wide_draw = "1 draw loop 0 12 65536\n"
+
+// Sends requests on a new connection, and leaves the replies unread.
+fn send_unread(requests: Str) -> net.Conn {
   socket = net.connect("127.0.0.1", 8090)
   socket.add(requests)
   wait(1s)
@@ -168,7 +171,7 @@ fn read_to_end(socket: net.Conn) -> Text {
 
 test "a call can be canceled partway through" {
   with_loop(() => {
-    socket = begin_wide_draw()
+    socket = send_unread(wide_draw)
     socket.add("2 cancel 1\n")
     received = read_to_end(socket)
     expect 0 < received.count("1 exact ") < 128
@@ -178,7 +181,7 @@ test "a call can be canceled partway through" {
 
 test "a client that stops reading holds nobody up, and only it can cancel its calls" {
   with_loop(() => {
-    slow = begin_wide_draw()
+    slow = send_unread(wide_draw)
     expect send("other", "2 cancel 1\n3 draw loop 0 1 1\n")
       == "2 ok\n3 rough 1 1\n3 exact 0 1 1\n3 done\n"
     received = read_to_end(slow)
@@ -201,7 +204,7 @@ test "a visible track is finished before a hidden one is begun" {
 
 test "a draw that comes into view overtakes one that's under way" {
   with_loop(() => {
-    socket = begin_wide_draw()
+    socket = send_unread(wide_draw)
     socket.add("2 draw loop 20 30 1\n3 view 20 30 loop\n")
     received = read_to_end(socket)
     expect received.contains("\n3 ok\n2 rough 0 0\n2 exact 0 0 0\n2 done\n1 exact ")
@@ -211,7 +214,7 @@ test "a draw that comes into view overtakes one that's under way" {
 
 test "a draw that's scrolled past is dropped, even partway through" {
   with_loop(() => {
-    socket = begin_wide_draw("1 view 0 12 loop\n2 draw loop 0 12 65536\n3 draw loop 24 36 1\n")
+    socket = send_unread("1 view 0 12 loop\n2 draw loop 0 12 65536\n3 draw loop 24 36 1\n")
     socket.add("4 view 12 24 loop\n")
     received = read_to_end(socket)
     expect 0 < received.count("2 exact ") < 128
@@ -223,6 +226,44 @@ test "a view needs a stretch, and may have no tracks" {
   with_server(() => {
     expect send("a", "1 view 5 5 a\n2 view 5\n3 view 5 6\n")
       == "1 error bad_arguments\n2 error bad_arguments\n3 ok\n"
+  })
+}
+
+// ## Hunting
+
+test "a hunt reports the overloads in the edited sound, and not those that were trimmed out" {
+  with_loop(() => {
+    expect send("a", "1 hunt loop 0 99 -3 3 1\n")
+      == "1 overload 8 9 6 6\n1 overload 9 10 -4 -4\n1 overload 11 12 6 6\n1 done\n"
+    expect send("a", "2 hunt loop 0 12 -3 3 3\n")
+      == "2 overload 8 11 -4 6\n2 overload 11 12 6 6\n2 done\n"
+    expect send("a", "3 hunt loop 0 1099511627776 -4 6 1\n") == "3 done\n"
+  })
+}
+
+test "hunts wait for draws, go visible first, and outlast scrolling" {
+  with_loop(() => {
+    hunts = "2 hunt loop 8 9 0 0 1\n3 hunt loop 0 99 -4 6 1\n"
+    expect send("a", "1 view 0 12 loop\n{hunts}4 view 20 30 loop\n5 draw loop 0 1 1\n")
+      == "1 ok\n4 ok\n5 rough 1 1\n5 exact 0 1 1\n5 done\n3 done\n2 overload 8 9 6 6\n2 done\n"
+  })
+}
+
+test "a hunt that would go on for days can be canceled" {
+  with_loop(() => {
+    socket = send_unread(
+      "1 track drone 1\ntake 0 1099511627776 0 1 forward 1\n2 hunt drone 0 1099511627776 0 0 1\n"
+    )
+    socket.add("3 cancel 2\n")
+    expect read_to_end(socket).ends_with(" 30000 30000\n2 canceled\n3 ok\n")
+  })
+}
+
+test "a hunt that can't be made is refused" {
+  arguments = each("loop 5 5 0 0 1", "loop 0 5 1 0 1", "loop 0 5 0 0 0", "loop 0 5 0 0")
+  with_loop(() => {
+    expect send("a", "1 hunt {arguments}\n2 hunt lead 0 5 0 0 1\n")
+      == "1 error bad_arguments\n2 error no_such_track\n"
   })
 }
 

@@ -1,6 +1,8 @@
 // Parses the lines that a client sends. Every number's range is checked here.
 import ./clip { Direction, Edits, Position, Span }
+import ./extent { Extent }
 import ./gain { Factor, Gain }
+import ./hunt { Hold, Hunt }
 import ./pcm
 import ./picture { Columns, Picture }
 import ./source
@@ -21,6 +23,7 @@ pub type Command =
   | source(name: Name, format: pcm.Format, count: SampleCount)
   | track(name: Name, count: ClipCount)
   | draw(track: Name, picture: Picture)
+  | hunt(track: Name, hunt: Hunt)
   | cancel(Id)
   | view(View)
   | bad_arguments
@@ -40,6 +43,7 @@ pub fn parse(line: [u8]) -> Request? {
     )
     ["track", name, count] => :track(try Name.of(name), try ClipCount.of(try count.to_int()))
     ["draw", ..] => parse_draw(words[2..]) else :bad_arguments
+    ["hunt", ..] => parse_hunt(words[2..]) else :bad_arguments
     ["cancel", ..] => parse_cancel(words[2..], id) else :bad_arguments
     ["view", ..] => parse_view(words[2..]) else :bad_arguments
     else => return none
@@ -56,6 +60,14 @@ fn parse_draw(words: [Str]) -> Command? {
   }
 
   :draw(try Name.of(name), picture)
+}
+
+fn parse_hunt(words: [Str]) -> Command? {
+  [name, from, to, low, high, hold] = words else return none
+  allowed = Extent { low: try low.to_int(), high: try high.to_int() }
+  if allowed.low > allowed.high { return none }
+  hunt = Hunt { span: try parse_span(from, to), allowed, hold: try Hold.of(try hold.to_int()) }
+  :hunt(try Name.of(name), hunt)
 }
 
 fn parse_view(words: [Str]) -> Command? {

@@ -87,6 +87,10 @@ fn carry_out(edit connection: Connection, edit calls: Calls, parsed: Request) ->
       calls.start(name, shared_state.read(Shared, studio => studio.track(name)), :rough(picture))
       []
     }
+    :hunt(name, hunt) => {
+      calls.start(name, shared_state.read(Shared, studio => studio.track(name)), :hunt(hunt))
+      []
+    }
     :cancel(id) => if calls.cancel(id) is some(last) { [last, ok] } else { [ok] }
     :view(view) => calls.scroll(view) + [ok]
     :bad_arguments => fail Refusal.bad_arguments
