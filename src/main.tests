@@ -105,6 +105,15 @@ test "half a request doesn't hold up the calls before it" {
   })
 }
 
+test "a track that's refused leaves the old one as it was" {
+  with_loop(() => {
+    expect send(
+      "a",
+      "1 track loop 2\ntake 0 2 0 1 forward 1\ntake 1 3 0 1 forward 1\n2 draw loop 0 3 1\n",
+    ) == "1 error clips_overlap\n2 rough -2 3\n2 exact 0 -2 3\n2 done\n"
+  })
+}
+
 test "a draw keeps the track that it began with" {
   with_loop(() => {
     expect send("a", "1 draw loop 0 1 1\n2 track loop 0\n3 draw loop 0 1 1\n")
@@ -264,6 +273,35 @@ test "a hunt that can't be made is refused" {
   with_loop(() => {
     expect send("a", "1 hunt {arguments}\n2 hunt lead 0 5 0 0 1\n")
       == "1 error bad_arguments\n2 error no_such_track\n"
+  })
+}
+
+// ## Forgetting
+
+test "a source can be forgotten once no track uses it, and its name is then free" {
+  with_loop(() => {
+    expect send("a", "1 forget source take\n") == "1 error source_in_use\n"
+    expect send("a", "2 forget track loop\n3 forget source take\n") == "2 ok\n3 ok\n"
+    expect send("a", "4 forget track loop\n5 forget source take\n6 forget take\n")
+      == "4 error no_such_track\n5 error no_such_source\n6 error bad_arguments\n"
+    expect send("a", source_request(7, "take", [1])) == "7 ok\n"
+  })
+}
+
+test "a draw outlives its track and its source" {
+  with_loop(() => {
+    expect send("a", "1 draw loop 0 3 1\n2 forget track loop\n3 forget source take\n")
+      == "2 ok\n3 ok\n1 rough -2 3\n1 exact 0 -2 3\n1 done\n"
+  })
+}
+
+test "a source isn't both forgotten and put to use at once" {
+  with_server(() => {
+    _ = send("setup", source_request(1, "kick", [1]))
+    requests = ["1 forget source kick\n", "1 track drums 1\nkick 0 1 0 1 forward 1\n"]
+    replies = simulate(only: [], () => tasks.map_index(2, i => send("client-{i}", requests[i])))
+    expect replies == ["1 ok\n", "1 error no_such_source\n"]
+      or replies == ["1 error source_in_use\n", "1 ok\n"]
   })
 }
 

@@ -6,6 +6,7 @@ pub type Refusal =
   | no_such_track
   | no_such_source
   | source_exists
+  | source_in_use
   | outside_source
   | clips_overlap
   | too_many_calls

@@ -22,6 +22,8 @@ pub data Request { id: Id, command: Command }
 pub type Command =
   | source(name: Name, format: pcm.Format, count: SampleCount)
   | track(name: Name, count: ClipCount)
+  | forget_source(Name)
+  | forget_track(Name)
   | draw(track: Name, picture: Picture)
   | hunt(track: Name, hunt: Hunt)
   | cancel(Id)
@@ -42,6 +44,7 @@ pub fn parse(line: [u8]) -> Request? {
       try SampleCount.of(try count.to_int()),
     )
     ["track", name, count] => :track(try Name.of(name), try ClipCount.of(try count.to_int()))
+    ["forget", ..] => parse_forget(words[2..]) else :bad_arguments
     ["draw", ..] => parse_draw(words[2..]) else :bad_arguments
     ["hunt", ..] => parse_hunt(words[2..]) else :bad_arguments
     ["cancel", ..] => parse_cancel(words[2..], id) else :bad_arguments
@@ -50,6 +53,14 @@ pub fn parse(line: [u8]) -> Request? {
   }
 
   Request { id, command }
+}
+
+fn parse_forget(words: [Str]) -> Command? {
+  match words {
+    ["source", name] => :forget_source(try Name.of(name))
+    ["track", name] => :forget_track(try Name.of(name))
+    else => none
+  }
 }
 
 fn parse_draw(words: [Str]) -> Command? {

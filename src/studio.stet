@@ -8,9 +8,11 @@ import ./track { Track }
 
 pub shared port Shared = SharedState<Studio>
 
+data TrackEntry { track: Frozen<Track>, source_names: Set<Text> }
+
 pub type Studio {
   sources: Table<Text, Frozen<Source>> = Table(),
-  tracks: Table<Text, Frozen<Track>> = Table(),
+  tracks: Table<Text, TrackEntry> = Table(),
 }
 
 fn Studio.visit_tables(edit self, edit visitor: Visitor) {
@@ -25,18 +27,31 @@ pub fn Studio.add_source(edit self, name: Str, take source: Frozen<Source>) fail
   @sources.put(name, source)
 }
 
+// A source that's in use stays, so that a name in a track always means the sound that's drawn.
+pub fn Studio.forget_source(edit self, name: Str) fails Refusal {
+  if not @sources.has(name) { fail :no_such_source }
+  if @tracks.any((_, entry) => entry.source_names.has(name)) { fail :source_in_use }
+  @sources.remove(name)
+}
+
 // Adds a track, or replaces all of its clips.
 pub fn Studio.set_track(edit self, name: Str, lines: [ClipLine]) fails Refusal {
-  var clips = List<Clip>()
+  var clips = List<Clip>(), source_names = Set<Text>()
   for line in lines {
     source = @sources.get(line.source) else fail :no_such_source
     clips.push(Clip(source, line.edits))
+    source_names.add(line.source)
   }
 
-  @tracks.put(name, Frozen.of(Track(clips)))
+  @tracks.put(name, TrackEntry { track: Frozen.of(Track(clips)), source_names })
+}
+
+pub fn Studio.forget_track(edit self, name: Str) fails Refusal {
+  if not @tracks.has(name) { fail :no_such_track }
+  @tracks.remove(name)
 }
 
 // A call keeps the track that it gets here, so later edits don't change it halfway.
 pub fn Studio.track(self, name: Str) -> Frozen<Track> fails Refusal {
-  @tracks.get(name) else fail :no_such_track
+  @tracks.get(name)?.track else fail :no_such_track
 }

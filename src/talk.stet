@@ -83,6 +83,14 @@ fn carry_out(edit connection: Connection, edit calls: Calls, parsed: Request) ->
       shared_state.change(Shared, (studio, _) => studio.set_track(name, lines))
       [ok]
     }
+    :forget_source(name) => {
+      shared_state.change(Shared, (studio, _) => studio.forget_source(name))
+      [ok]
+    }
+    :forget_track(name) => {
+      shared_state.change(Shared, (studio, _) => studio.forget_track(name))
+      [ok]
+    }
     :draw(name, picture) => {
       calls.start(name, shared_state.read(Shared, studio => studio.track(name)), :rough(picture))
       []
