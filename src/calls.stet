@@ -135,6 +135,11 @@ pub fn Calls.step(edit self) -> Reply {
     call.id == result.id and every other in old @waiting { not goes_before(other, call, old @view) }
   }
 
+  // The columns in a reply are those of its own call's track and picture.
+  claim every call in old @waiting {
+    if call.id == result.id { has_true_columns(result.body, call.track.value, call.work) }
+  }
+
   index = @waiting.find_min_by(call => rank(call.work, call.is_visible(@view)))
     else panic("there's a call")
   id = @waiting[index].id
@@ -163,8 +168,18 @@ spec fn goes_before(a: Call, b: Call, view: View?) -> Bool {
   }
 }
 
+spec fn has_true_columns(body: Body, track: Track, work: Work) -> Bool {
+  :exact(first, extents) = body else return work is not :exact(_, _)
+  :exact(picture, next) = work else return false
+  first == next and first + extents.size <= picture.columns and every i, extent in extents {
+    track.has_extent(extent, picture.column_start(first + i), picture.column_end(first + i))
+  }
+}
+
 // Does one step, and returns its reply and the work that's left.
 fn advance(track: Track, work: Work) -> (Body, Work?) {
+  claim has_true_columns(result.0, track, work)
+
   match work {
     :rough(picture) => (:rough(picture.rough(track)), :exact(picture, 0))
     :exact(picture, first) => {

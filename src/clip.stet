@@ -41,6 +41,14 @@ pub spec fn Clip.sample_at(self, position: Int) -> Int {
   pass_sample(@source.value, @edits, (position - @edits.span.from) % @edits.pass_size())
 }
 
+// **What's trimmed out is never heard.** A clip plays only samples from the part that it keeps.
+pub proof fn only_kept_sound_is_played(clip: Clip, position: Int) {
+  require clip.edits.span.from <= position
+  claim any index in clip.edits.kept.from..clip.edits.kept.to {
+    clip.sample_at(position) == amplified(clip.source.sample_at(index), clip.edits.gain)
+  }
+}
+
 spec fn pass_sample(source: Source, edits: Edits, offset: Int) -> Int {
   index = match edits.direction {
     :forward => edits.kept.from + offset

@@ -52,6 +52,14 @@ pub fn Hunt.first_overload(self, track: Track) -> Overload? {
 
 // What's left to search once an overload has been reported.
 pub fn Hunt.after(self, found: Overload) -> Hunt? {
+  claim match result {
+    some(rest) => rest.span.from == found.span.to
+      and rest.span.to == @span.to
+      and rest.allowed == @allowed
+      and rest.hold == @hold
+    none => found.span.to >= @span.to
+  }
+
   if found.span.to >= @span.to { return none }
   Hunt { ..self, span: Span { from: found.span.to, to: @span.to } }
 }
