@@ -21,3 +21,17 @@
 5. What I can see is drawn before what I can't, and rough comes before exact.
 6. Scrolling drops what I've scrolled past, and never what I can see.
 7. A hunt misses no overload, and reports none that isn't there.
+
+## Other rules that a user would notice
+- A call uses its track as it was when the request was read, even if it's then replaced or forgotten.
+- A source can't be replaced, or forgotten while a track uses it. One whose upload is cut off isn't kept.
+- Sources and tracks outlast the connection that supplied them, and any client may replace or forget them.
+- Until its first `view`, a connection is taken to show everything, and that first view drops nothing.
+- A draw whose columns have all been sent ends with `done`, even if the view then moves.
+- The `ok` for a `cancel` confirms it, whether or not the call had already ended.
+- A reversed clip reverses each pass, so it starts with the last sample that it keeps. Its last pass
+  may be cut short.
+- A client that closes only its sending side still gets the answers to its calls.
+- A client may be silent between requests for as long as it likes. It's disconnected if it stops for a
+  minute in the middle of a request, or leaves replies unread for that long.
+- A shutdown doesn't promise to finish calls.
