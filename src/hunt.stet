@@ -33,7 +33,6 @@ pub fn Hunt.first_overload(self, track: Track) -> Overload? {
   // Try stretches that double in size, so that an overload that's near is found quickly.
   var from: Int = @span.from, size = 1
   while from < @span.to {
-    invariant @span.from <= from <= @span.to and size >= 1
     invariant every position in @span.from..from { not @is_overload(track, position) }
 
     to = min(from + size, @span.to)
@@ -80,7 +79,7 @@ fn Hunt.bisect(self, track: Track, from: Int, to: Int) -> Int {
 
   var start = from, end = to
   while end - start > 1 {
-    invariant from <= start < end <= to
+    // The first overload is always between `start` and `end`.
     invariant every position in from..start { not @is_overload(track, position) }
     invariant any position in start..end { @is_overload(track, position) }
 

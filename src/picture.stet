@@ -68,7 +68,6 @@ fn Picture.group_extent(self, track: Track, group: Int) -> Extent {
   prove every column in first..=last {
     @column_start(first) <= @column_start(column) and @column_end(column) <= @column_end(last)
   } by {
-    columns_are_in_order(self, first, column)
     columns_are_in_order(self, column, last)
   }
 

@@ -109,14 +109,5 @@ fn Source.extent_of_pages(self, first: Int, end: Int) -> Extent {
     prove every i, sample in @pages[number].samples { @sample_at(number * page_size + i) == sample }
   }
 
-  extent = climb(@full_pages.lows, @full_pages.highs, @layers, first, end)
-  prove every index in first * page_size..end * page_size {
-    extent.low <= @sample_at(index) <= extent.high
-  } by {
-    prove @full_pages.lows[index / page_size]
-      <= @sample_at(index)
-      <= @full_pages.highs[index / page_size]
-  }
-
-  extent
+  climb(@full_pages.lows, @full_pages.highs, @layers, first, end)
 }

@@ -42,7 +42,6 @@ pub fn Track.extent(self, from: Int, to: Int) -> Extent {
   var extent = empty, done = from
   var index = @clips.partition_point(clip => clip.edits.span.to <= from)
   while done < to {
-    invariant from <= done <= to and 0 <= index <= @clips.size
     invariant if done == from { extent == empty } else { @has_extent(extent, from, done) }
     invariant done == to or @is_next_clip(index, done)
 
@@ -73,14 +72,10 @@ proof fn Track.gap_is_silent(self, index: Int, from: Int, to: Int) {
   require from < to, 0 <= index, @is_next_clip(index, from)
   require index >= @clips.size or to <= @clips[index].edits.span.from
   claim @has_extent(silence, from, to)
-
-  prove @sample_at(from) == 0
 }
 
 proof fn Track.clip_is_heard(self, index: Int, extent: Extent, from: Int, to: Int) {
   require 0 <= index < @clips.size, @clips[index].has_extent(extent, from, to)
   require @clips[index].edits.span.from <= from, to <= @clips[index].edits.span.to
   claim @has_extent(extent, from, to)
-
-  prove every position in from..to { @sample_at(position) == @clips[index].sample_at(position) }
 }

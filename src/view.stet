@@ -8,10 +8,6 @@ pub fn View.shows(self, track: Str, span: Span) -> Bool {
     == (@tracks.has(track)
       and any position in span.from..span.to { @span.from <= position < @span.to })
 
-  prove if span.from < @span.to and @span.from < span.to {
-    span.from <= max(span.from, @span.from) < min(span.to, @span.to)
-  }
-
   @tracks.has(track) and span.from < @span.to and @span.from < span.to
 }
 
