@@ -136,7 +136,7 @@ pub fn Calls.step(edit self) -> Reply {
   }
 
   // The columns in a reply are those of its own call's track and picture.
-  claim every call in old @waiting {
+  tested claim every call in old @waiting {
     if call.id == result.id { has_true_columns(result.body, call.track.value, call.work) }
   }
 
@@ -178,7 +178,7 @@ spec fn has_true_columns(body: Body, track: Track, work: Work) -> Bool {
 
 // Does one step, and returns its reply and the work that's left.
 fn advance(track: Track, work: Work) -> (Body, Work?) {
-  claim has_true_columns(result.0, track, work)
+  tested claim has_true_columns(result.0, track, work)
 
   match work {
     :rough(picture) => (:rough(picture.rough(track)), :exact(picture, 0))

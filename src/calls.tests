@@ -7,7 +7,7 @@ fn Calls.draw(edit self, from: Int = 0, columns: Int = 1) {
   expect @admit(@latest_id + 1)
   @start(
     "drums",
-    Frozen.of(Track([])),
+    Frozen.of(Track([], [])),
     :rough(Picture { span: Span { from, to: from + 10 }, columns }),
   )
 }

@@ -1,7 +1,9 @@
+import ./extent { Extent }
 import ./model
+import ./track { Track }
 
 // The clip is at 100 to 108, and keeps 1, 2, 3 from between two clicks.
-fn looped(direction: Direction, gain: Gain) -> Clip {
+fn looped(direction: Direction, gain: Gain) -> Track {
   edits = Edits {
     span: Span { from: 100, to: 108 },
     kept: Span { from: 1, to: 4 },
@@ -9,10 +11,12 @@ fn looped(direction: Direction, gain: Gain) -> Clip {
     gain,
   }
 
-  Clip(model.source_of([99, 1, 2, 3, -99]), edits)
+  Track([model.source_of([99, 1, 2, 3, -99])], [Clip { source: 0, edits }])
 }
 
-fn samples_of(clip: Clip) -> List<Int> { List.filled_by(8, i => clip.extent(100 + i, 101 + i).low) }
+fn samples_of(clip: Track) -> List<Int> {
+  List.filled_by(8, i => clip.extent(100 + i, 101 + i).low)
+}
 
 test "a clip repeats what it keeps, and its last pass may be cut short" {
   expect samples_of(looped(:forward, 1)) == [1, 2, 3, 1, 2, 3, 1, 2]
@@ -34,5 +38,5 @@ test "every stretch has the extent of its samples" {
 test "a clip can't keep more than its source has" {
   span = Span { from: 0, to: 3 }
   edits = Edits { span, kept: span, direction: :forward, gain: 1 }
-  expect Clip(model.source_of([1, 2]), edits) fails :outside_source
+  expect Track([model.source_of([1, 2])], [Clip { source: 0, edits }]) fails :outside_source
 }

@@ -14,28 +14,44 @@ pub spec fn amplified(sample: Int, gain: Gain) -> Int {
   if product >= 0 { (product + unity / 2) / unity } else { -((unity / 2 - product) / unity) }
 }
 
-fn amplify(sample: i32, gain: Gain) -> Int {
-  claim result == amplified(sample, gain)
+// A gain times 2^52, rounded away from zero, by which vectors can amplify without dividing. The
+// error is under half a millionth for any 32-bit sample, so it never changes how a product rounds.
+pub type Scale = Int where -1000 << 52 <= it <= 1000 << 52
 
-  product = Int(sample) * gain.units
-  (product + product.sign() * (unity / 2)) / unity
+pub fn scale_of(gain: Gain) -> Scale {
+  // A million is 15,625 times 2^6.
+  size = gain.units.abs()
+  gain.units.sign() * (((size / 15_625) << 46) + ((size % 15_625) << 46).ceil_div(15_625))
 }
 
-// Amplifying keeps samples in order, or reverses it, so only the two extremes need amplifying.
-pub fn amplify_extent(extent: Extent, gain: Gain) -> Extent {
-  claim every sample in extent.low..=extent.high {
-    result.low <= amplified(sample, gain) <= result.high
+// **Scales are exact.**
+pub proof fn a_scale_amplifies_exactly(sample: i32, gain: Gain) {
+  claim amplify(sample, scale_of(gain)) == amplified(sample, gain)
+}
+
+// **Amplifying keeps samples in order, or reverses it,** so only the two extremes need amplifying.
+pub proof fn extremes_stay_extreme(low: i32, high: i32, gain: Gain) {
+  claim every sample in Int(low)..=Int(high) {
+    min(amplified(low, gain), amplified(high, gain))
+      <= amplified(sample, gain)
+      <= max(amplified(low, gain), amplified(high, gain))
   }
+}
 
-  claim result.low == amplified(extent.low, gain) or result.low == amplified(extent.high, gain)
-  claim result.high == amplified(extent.low, gain) or result.high == amplified(extent.high, gain)
+pub inline fn amplify(sample: i32, scale: Scale) -> Int {
+  (size, factor) = (u64(u32(Int(sample).abs())), u64(scale.abs()))
+  product = size * (factor >> 32) + ((size * (factor & 0xffff_ffff)) >> 32)
+  rounded = Int((product + (1 << 19)) >> 20)
+  if (sample < 0) == (scale < 0) { rounded } else { -rounded }
+}
 
-  (a, b) = (amplify(i32(extent.low), gain), amplify(i32(extent.high), gain))
+pub inline fn amplify_extent(low: i32, high: i32, scale: Scale) -> Extent {
+  (a, b) = (amplify(low, scale), amplify(high, scale))
   Extent { low: min(a, b), high: max(a, b) }
 }
 
-expect amplify(3, 0.5) == 2
-expect amplify(-3, 0.5) == -2
-expect amplify(1, 0.499999) == 0
-expect amplify(-2_147_483_648, -1000) == 2_147_483_648_000
-expect amplify_extent(Extent { low: -1, high: 5 }, -2) == Extent { low: -10, high: 2 }
+expect amplify(3, scale_of(0.5)) == 2
+expect amplify(-3, scale_of(0.5)) == -2
+expect amplify(1, scale_of(0.499999)) == 0
+expect amplify(-2_147_483_648, scale_of(-1000)) == 2_147_483_648_000
+expect amplify_extent(-1, 5, scale_of(-2)) == Extent { low: -10, high: 2 }

@@ -19,11 +19,11 @@ pub spec fn Hunt.is_overload(self, track: Track, position: Int) -> Bool {
 
 pub fn Hunt.first_overload(self, track: Track) -> Overload? {
   // **No overload is missed, and none is made up.**
-  claim every position in @span.from..(result?.span.from else @span.to) {
+  tested claim every position in @span.from..(result?.span.from else @span.to) {
     not @is_overload(track, position)
   }
 
-  claim if result is some(found) {
+  tested claim if result is some(found) {
     @span.from <= found.span.from
       and @is_overload(track, found.span.from)
       and found.span.to == min(found.span.from + @hold, @span.to)

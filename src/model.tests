@@ -45,10 +45,15 @@ fn render(raw: [i32], edits: Edits) -> List<Int> {
 pub fn example(edit rng: random.Rng) -> Example {
   gains: List<Gain> = [1, 1, -1, 0, 0.5, -0.333333, 2.5, 1000]
   scale = [3, 40, 700][rng.below(3)]
-  var clips = List<Clip>(), samples = List<Int>()
+  var raws = List<List<i32>>(), clips = List<Clip>(), samples = List<Int>()
   for _ in 0..rng.below(7) {
     floor = [-500_000, 1, -2_147_483_648, 2_146_483_647][rng.below(4)]
-    raw = List.filled_by(1 + rng.below(scale), _ => i32(floor + rng.below(1_000_000)))
+    source = rng.below(raws.size + 1)
+    if source == raws.size {
+      raws.push(List.filled_by(1 + rng.below(scale), _ => i32(floor + rng.below(1_000_000))))
+    }
+
+    raw = raws[source]
     start = rng.below(raw.size)
     samples.grow_by(rng.below(2) * rng.below(scale), 0)
     edits = Edits {
@@ -59,12 +64,12 @@ pub fn example(edit rng: random.Rng) -> Example {
     }
 
     samples.append(render(raw, edits))
-    clips.push(Clip(source_of(raw), edits))
+    clips.push(Clip { source, edits })
   }
 
   samples.grow_by(3, 0)
   rng.shuffle(edit clips)
-  Example { track: Track(clips), samples }
+  Example { track: Track(raws.map(raw => source_of(raw)), clips), samples }
 }
 
 pub fn Example.some_span(self, edit rng: random.Rng) -> Span {

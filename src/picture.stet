@@ -31,20 +31,64 @@ pub fn Picture.exact(self, track: Track, first: Int, end: Int) -> List<Extent> {
   require 0 <= first <= end <= @columns
 
   // **Exact columns.** Each has the lowest and the highest edited sample under it.
-  claim result.size == end - first
-  claim every i, extent in result {
+  tested claim result.size == end - first
+  tested claim every i, extent in result {
     track.has_extent(extent, @column_start(first + i), @column_end(first + i))
   }
 
-  List.filled_by(end - first, i => track.extent(@column_start(first + i), @column_end(first + i)))
+  if first == end { return [] }
+  starts = @column_starts(first, 1, end - first + 1)
+  if not @repeats_samples() { return track.extents(starts) }
+
+  // Each column has one sample, so measure those and share them out.
+  from = starts[0]
+  samples = track.extents(List.filled_by(starts[end - first - 1] - from + 2, i => from + i))
+  starts[..end - first].map(start => samples[start - from])
+}
+
+fn Picture.repeats_samples(self) -> Bool { @span.to - @span.from < @columns }
+
+// Returns where `count` columns start, from `first` on and `step` apart. Each lane carries its
+// remainder forward, so there's no division for a column.
+simd fn Picture.column_starts(self, first: Int, step: Int, count: Size) -> List<Int> {
+  require 0 <= first, 1 <= step <= rough_width, count >= 1, first + (count - 1) * step <= @columns
+  tested claim result == List.filled_by(count, i => @column_start(first + i * step))
+
+  (size, columns) = (@span.to - @span.from, @columns)
+  var starts = [0; 8], remainders = [0; 8]
+  for k in 0..8 {
+    share = (first + k * step) * size
+    (starts[k], remainders[k]) = (@span.from + share / columns, share % columns)
+  }
+
+  // Nothing here comes near to wrapping, since a position has 40 bits.
+  (stride, spare) = (8 * step * size / columns, 8 * step * size % columns)
+  var all = List<Int>()
+  all.reserve(count + 16)
+  all.grow_by(count.round_up(8), 0)
+  for at in 0..all.size / 8 {
+    edit part = all.chunk(at, 8)
+    for k in 0..8 { part[k] = starts[k] }
+    for k in 0..8 { remainders[k] = remainders[k] +% spare }
+    for k in 0..8 {
+      starts[k] = starts[k] +% stride +% if remainders[k] >= columns { 1 } else { 0 }
+    }
+
+    for k in 0..8 {
+      remainders[k] = remainders[k] -% if remainders[k] >= columns { columns } else { 0 }
+    }
+  }
+
+  all.truncate(count)
+  all
 }
 
 // Returns an outline with one extent for each `rough_width` columns, so it takes a fraction of the
 // work and the bytes.
 pub fn Picture.rough(self, track: Track) -> List<Extent> {
   // **Rough outlines hide nothing.** Each extent covers every sample under its columns.
-  claim result.size == @columns.ceil_div(rough_width)
-  claim every column in 0..@columns {
+  tested claim result.size == @columns.ceil_div(rough_width)
+  tested claim every column in 0..@columns {
     every position in @column_start(column)..@column_end(column) {
       result[column / rough_width].low
         <= track.sample_at(position)
@@ -52,32 +96,39 @@ pub fn Picture.rough(self, track: Track) -> List<Extent> {
     }
   }
 
-  List.filled_by(@columns.ceil_div(rough_width), group => @group_extent(track, group))
+  if @repeats_samples() { return @rough_with_repeats(track) }
+  var edges = @column_starts(0, rough_width, @columns.ceil_div(rough_width))
+  edges.push(@span.to)
+  track.extents(edges)
 }
 
-fn Picture.group_extent(self, track: Track, group: Int) -> Extent {
-  require 0 <= group * rough_width < @columns
-  claim every column in group * rough_width..min((group + 1) * rough_width, @columns) {
-    every position in @column_start(column)..@column_end(column) {
-      result.low <= track.sample_at(position) <= result.high
+// A group's last sample may be in the groups after it too, so it's measured by itself.
+fn Picture.rough_with_repeats(self, track: Track) -> List<Extent> {
+  starts = @column_starts(0, rough_width, @columns.ceil_div(rough_width))
+  var lasts = if @columns >= rough_width {
+    @column_starts(rough_width - 1, rough_width, @columns / rough_width)
+  } else {
+    List<Int>()
+  }
+
+  lasts.grow_to(starts.size, @span.to - 1)
+
+  // A group has its first part and its last sample, and at most one part between those.
+  var edges = List<Int>(), parts = List<(Int, Int)>()
+  edges.push(@span.from)
+  for i, start in starts {
+    first = edges.size - if edges[edges.size - 1] == start { 1 } else { 2 }
+    for edge in [lasts[i], lasts[i] + 1] {
+      if edge > edges[edges.size - 1] { edges.push(edge) }
     }
+
+    parts.push((first, edges.size - 2))
   }
 
-  first = group * rough_width
-  last = min(first + rough_width, @columns) - 1
-  prove every column in first..=last {
-    @column_start(first) <= @column_start(column) and @column_end(column) <= @column_end(last)
-  } by {
-    columns_are_in_order(self, column, last)
-  }
-
-  track.extent(@column_start(first), @column_end(last))
-}
-
-proof fn columns_are_in_order(picture: Picture, left: Int, right: Int) {
-  require 0 <= left <= right < picture.columns
-  claim picture.column_start(left) <= picture.column_start(right)
-  claim picture.column_end(left) <= picture.column_end(right)
+  extents = track.extents(edges)
+  parts.map(
+    ((first, last)) => extents[first].union(extents[(first + last) / 2]).union(extents[last])
+  )
 }
 
 spec fn Picture.column_of(self, position: Int) -> Int {

@@ -1,4 +1,5 @@
 // The lines that the server sends. Each begins with the id of the request that it answers.
+import ./digits { write_pairs }
 import ./extent { Extent }
 import ./hunt { Overload }
 import ./refusal { Refusal }
@@ -15,22 +16,29 @@ pub type Body =
   | canceled
   | dropped
 
-pub fn Reply.line(self) -> Text {
+// Appends the reply's line.
+pub fn Reply.write(self, edit out: List<u8>) {
+  out.extend_number(@id, 10)
   match @body {
-    :ok => "{@id} ok\n"
-    :error(why) => "{@id} error {why.name}\n"
-    :rough(extents) => "{@id} rough{pairs(extents)}\n"
-    :exact(first_column, extents) => "{@id} exact {first_column}{pairs(extents)}\n"
-    :overload(Overload { span, extent }) =>
-      "{@id} overload {span.from} {span.to}{pairs([extent])}\n"
-    :done => "{@id} done\n"
-    :canceled => "{@id} canceled\n"
-    :dropped => "{@id} dropped\n"
+    :ok => out.extend(" ok")
+    :error(why) => out.extend(" error {why.name}")
+    :rough(extents) => {
+      out.extend(" rough")
+      write_pairs(edit out, extents)
+    }
+    :exact(first_column, extents) => {
+      out.extend(" exact ")
+      out.extend_number(first_column, 10)
+      write_pairs(edit out, extents)
+    }
+    :overload(Overload { span, extent }) => {
+      out.extend(" overload")
+      write_pairs(edit out, [Extent { low: span.from, high: span.to }, extent])
+    }
+    :done => out.extend(" done")
+    :canceled => out.extend(" canceled")
+    :dropped => out.extend(" dropped")
   }
-}
 
-fn pairs(extents: [Extent]) -> Text {
-  var text = ""
-  for extent in extents { text.add(" {extent.low} {extent.high}") }
-  text
+  out.push('\n')
 }

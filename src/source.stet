@@ -73,6 +73,17 @@ pub spec fn Source.has_extent(self, extent: Extent, from: Int, to: Int) -> Bool 
     and (any index in from..to { @sample_at(index) == extent.high })
 }
 
+// The lowest and highest sample in a stretch of a source.
+pub data Peaks { low: i32, high: i32 }
+
+// Measures each stretch from `froms[i]` up to `tos[i]`.
+pub fn Source.measure(self, froms: [u32], tos: [u32]) -> List<Peaks> {
+  List.filled_by(froms.size, i => {
+    extent = @extent(froms[i], tos[i])
+    Peaks { low: i32(extent.low), high: i32(extent.high) }
+  })
+}
+
 pub fn Source.extent(self, from: Int, to: Int) -> Extent {
   require 0 <= from < to <= @size()
   claim @has_extent(result, from, to)

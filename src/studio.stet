@@ -36,14 +36,20 @@ pub fn Studio.forget_source(edit self, name: Str) fails Refusal {
 
 // Adds a track, or replaces all of its clips.
 pub fn Studio.set_track(edit self, name: Str, lines: [ClipLine]) fails Refusal {
-  var clips = List<Clip>(), source_names = Set<Text>()
+  var sources = List<Frozen<Source>>(), numbers = Map<Text, Size>(), clips = List<Clip>()
   for line in lines {
-    source = @sources.get(line.source) else fail :no_such_source
-    clips.push(Clip(source, line.edits))
-    source_names.add(line.source)
+    number = numbers.get_or_insert(line.source, sources.size)
+    if number == sources.size {
+      sources.push(@sources.get(line.source) else fail :no_such_source)
+    }
+
+    // The first clip that's wrong decides the refusal.
+    if line.edits.kept.to > sources[number].size() { fail :outside_source }
+    clips.push(Clip { source: number, edits: line.edits })
   }
 
-  @tracks.put(name, TrackEntry { track: Frozen.of(Track(clips)), source_names })
+  track = Frozen.of(Track(sources, clips))
+  @tracks.put(name, TrackEntry { track, source_names: Set.of(numbers.keys()) })
 }
 
 pub fn Studio.forget_track(edit self, name: Str) fails Refusal {

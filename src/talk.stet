@@ -15,6 +15,10 @@ import ./studio { Shared }
 
 const max_unsent_bytes = 16 << 10
 
+// A batch of replies ends at either of these, so that new requests and other clients get a turn.
+const batch_bytes = 64 << 10
+const batch_time = 1ms
+
 // Only a connection's own requests give it work, so no other task has to wake it.
 const never_woken = tasks.Notify.new()
 
@@ -58,12 +62,21 @@ pub fn handle_connection(edit connection: Connection) fails EndReason {
       [Reply { id: parsed.id, body: :error(why) }]
     }
 
-    for reply in replies { connection.send(reply.line()) }
+    var out = List<u8>()
+    for reply in replies { reply.write(edit out) }
+    if not out.is_empty() { connection.send(out) }
   }
 }
 
+// Sends a batch of replies in one write.
 fn work(edit connection: Connection, edit calls: Calls) fails EndReason {
-  connection.send(calls.step().line())
+  var out = List<u8>()
+  start = Clock.monotonic()
+  while calls.has_work() and out.size < batch_bytes and Clock.monotonic() - start < batch_time {
+    calls.step().write(edit out)
+  }
+
+  connection.send(out)
   if not tasks.yield_now() { fail :aborted }
 }
 

@@ -1,31 +1,62 @@
 // A list of clips, with silence between them.
 import ./clip { Clip }
 import ./extent { Extent, empty, silence }
+import ./gain { scale_of }
+import ./pieces { Pass, Pieces, lanes }
 import ./refusal { Refusal }
+import ./source { Source }
 
-pub type Track { pub readonly clips: List<Clip> }
+pub type Track {
+  pub readonly sources: List<Frozen<Source>>,
+  pub readonly clips: List<Clip>,
+  // Any stretch of a clip that's as long as a pass has this.
+  pub readonly whole_passes: List<Extent>,
+}
   claim every j in 0..@clips.size {
     every i in 0..j { @clips[i].edits.span.to <= @clips[j].edits.span.from }
   }
+  claim every clip in @clips {
+    clip.source < @sources.size and clip.edits.kept.to <= @sources[clip.source].size()
+  }
+  tested claim @whole_passes.size == @clips.size and every i, clip in @clips {
+    clip.source < @sources.size
+      and clip.edits.is_pass_extent(@sources[clip.source].value, @whole_passes[i])
+  }
 
 // The clips may come in any order.
-pub fn Track.new(take clips: List<Clip>) -> Track fails Refusal {
+pub fn Track.new(take sources: List<Frozen<Source>>, take clips: List<Clip>) -> Track
+    fails Refusal {
+  require every clip in clips { clip.source < sources.size }
   claim if succeeds { is_permutation(result.clips, old clips) }
 
+  if clips.any(clip => clip.edits.kept.to > sources[clip.source].size()) { fail :outside_source }
   var sorted = clips
   sorted.sort_by(clip => clip.edits.span.from)
   for i in 1..sorted.size {
     if sorted[i].edits.span.from < sorted[i - 1].edits.span.to { fail :clips_overlap }
   }
 
-  Track { clips: sorted }
+  whole_passes = measure_passes(sources, sorted)
+  Track { sources, clips: sorted, whole_passes }
+}
+
+fn measure_passes(sources: [Frozen<Source>], clips: [Clip]) -> List<Extent> {
+  var extents = List.filled(clips.size, empty), pieces = Pieces(min(clips.size, 512))
+  for i, Clip { source, edits } in clips {
+    if not pieces.has_room_for(source) { pieces.flush(sources, edit extents) }
+    pieces.add_one(source, edits.kept.from, edits.kept.to, scale_of(edits.gain), i)
+  }
+
+  pieces.flush(sources, edit extents)
+  extents
 }
 
 // The edited sample at a position. Every claim about an outline or an overload is in terms of this.
 pub spec fn Track.sample_at(self, position: Int) -> Int {
   index =
     @clips.find_where(clip => clip.edits.span.from <= position < clip.edits.span.to) else return 0
-  @clips[index].sample_at(position)
+  source = @sources.get(@clips[index].source) else return 0
+  @clips[index].edits.sample_at(source.value, position)
 }
 
 // Whether `extent` has exactly the lowest and the highest edited sample in a stretch.
@@ -37,45 +68,60 @@ pub spec fn Track.has_extent(self, extent: Extent, from: Int, to: Int) -> Bool {
 
 pub fn Track.extent(self, from: Int, to: Int) -> Extent {
   require from < to
-  claim @has_extent(result, from, to)
+  tested claim @has_extent(result, from, to)
 
-  var extent = empty, done = from
-  var index = @clips.partition_point(clip => clip.edits.span.to <= from)
-  while done < to {
-    invariant if done == from { extent == empty } else { @has_extent(extent, from, done) }
-    invariant done == to or @is_next_clip(index, done)
+  @extents([from, to])[0]
+}
 
-    gap_end = if index < @clips.size { min(@clips[index].edits.span.from, to) } else { to }
-    if done < gap_end {
-      proof @gap_is_silent(index, done, gap_end)
-      extent = extent.union(silence)
-      done = gap_end
-    } else {
-      end = min(@clips[index].edits.span.to, to)
-      piece = @clips[index].extent(done, end)
-      proof @clip_is_heard(index, piece, done, end)
-      extent = extent.union(piece)
-      done = end
-      index += 1
+// Measures the column between each edge and the next. The edges have to rise.
+pub simd fn Track.extents(self, take edges: List<Int>) -> List<Extent> {
+  require edges.size >= 2
+
+  (size, end) = (edges.size - 1, edges[edges.size - 1])
+  edges.grow_by(lanes, Int.max_value())
+  var extents = List.filled(size, empty), pieces = Pieces(min(size + size / 8, 640))
+
+  // Each time around, `column` has `position`, and `index` is the first clip that ends after it.
+  var position = edges[0], column: Size = 0
+  var index = @clips.partition_point(clip => clip.edits.span.to <= position)
+  while position < end {
+    gap_end = if index < @clips.size { min(@clips[index].edits.span.from, end) } else { end }
+    if position < gap_end {
+      while edges[column] < gap_end {
+        extents[column] = extents[column].union(silence)
+        column += 1
+      }
+
+      column -= Int(edges[column] > gap_end)
+      position = gap_end
+      continue
     }
+
+    Clip { source, edits } = @clips[index]
+    column_end = min(edges[column + 1], edits.span.to)
+    if column_end - position >= edits.pass_size() {
+      extents[column] = extents[column].union(@whole_passes[index])
+      column += Int(column_end == edges[column + 1])
+      position = column_end
+    } else {
+      pass_start = position - edits.offset_at(position)
+      pass_end = min(min(pass_start + edits.pass_size(), edits.span.to), end)
+      is_reversed = edits.direction is :reversed
+      origin = if is_reversed { edits.kept.to + pass_start } else { edits.kept.from - pass_start }
+      pass = Pass { source, origin, is_reversed, scale: scale_of(edits.gain) }
+      loop {
+        if not pieces.has_room_for(source) { pieces.flush(@sources, edit extents) }
+        ended = pieces.add(pass, position, pass_end, column, edges[column..column + lanes + 1])
+        column += ended
+        if ended < lanes or edges[column] == pass_end { break }
+      }
+
+      position = pass_end
+    }
+
+    index += Int(position == edits.span.to)
   }
 
-  extent
-}
-
-// Whether the clips before `index` are just those that have ended by `position`.
-spec fn Track.is_next_clip(self, index: Int, position: Int) -> Bool {
-  every i, clip in @clips { (i < index) == (clip.edits.span.to <= position) }
-}
-
-proof fn Track.gap_is_silent(self, index: Int, from: Int, to: Int) {
-  require from < to, 0 <= index, @is_next_clip(index, from)
-  require index >= @clips.size or to <= @clips[index].edits.span.from
-  claim @has_extent(silence, from, to)
-}
-
-proof fn Track.clip_is_heard(self, index: Int, extent: Extent, from: Int, to: Int) {
-  require 0 <= index < @clips.size, @clips[index].has_extent(extent, from, to)
-  require @clips[index].edits.span.from <= from, to <= @clips[index].edits.span.to
-  claim @has_extent(extent, from, to)
+  pieces.flush(@sources, edit extents)
+  extents
 }
