@@ -3,6 +3,7 @@
 // Draws the waveforms of edited tracks for a workstation on this machine. README.md describes the
 // protocol.
 import cli
+import cores
 import net
 import tasks
 import server/listener
@@ -16,6 +17,7 @@ data Options is cli.Cli {
 // The exit code is 2 for a bad option, and 1 for any other failure.
 fn main() {
   Options { port } = cli.read<Options>("waveforms")
+  cores.use_huge_pages()  // Faults on small pages would take longer than the rest of an upload.
   with Shared = studio.new() {
     has_listened = listener.serve(
       "127.0.0.1",

@@ -4,14 +4,32 @@ import random
 import ./clip { Clip, Edits, Span }
 import ./extent { Extent }
 import ./gain { Gain }
-import ./source { Page, Source, page_size }
+import ./pcm { Format }
+import ./source { Draft, Source, overlap, page_size, samples_in_page }
 import ./track { Track }
 
 // A track, and all of its edited samples, with some silence after the last clip.
 pub data Example { track: Track, samples: List<Int> }
 
-pub fn source_of(samples: [i32]) -> Frozen<Source> {
-  Frozen.of(Source(samples.chunks(page_size).map(chunk => Frozen.of(Page(chunk)))))
+pub fn source_of(samples: [i32], format: Format = :s32) -> Frozen<Source> {
+  width = format.bytes_per_sample
+  var bytes = List<u8>(), draft = Draft(format, samples.size)
+  for sample in samples { bytes.extend(u32.wrap(sample).le_bytes()[..width]) }
+  bytes.grow_by(overlap * width, 0)
+  for start in 0..samples.size by page_size {
+    end = start + samples_in_page(samples.size, start) + overlap
+    draft.add(Frozen.of(copy bytes[start * width..end * width]))
+  }
+
+  Frozen.of(draft.finish())
+}
+
+// Noise that crosses zero, or doesn't, or is at either end of what the format can hold.
+pub fn noise(edit rng: random.Rng, format: Format, size: Size) -> List<i32> {
+  limit = 1 << (8 * format.bytes_per_sample - 1)
+  range = min(1_000_000, limit - 1)
+  floor = [-range / 2, 1, -limit, limit - range][rng.below(4)]
+  List.filled_by(size, _ => i32(floor + rng.below(range)))
 }
 
 pub fn extent_of(samples: [Int]) -> Extent {
@@ -45,12 +63,14 @@ fn render(raw: [i32], edits: Edits) -> List<Int> {
 pub fn example(edit rng: random.Rng) -> Example {
   gains: List<Gain> = [1, 1, -1, 0, 0.5, -0.333333, 2.5, 1000]
   scale = [3, 40, 700][rng.below(3)]
-  var raws = List<List<i32>>(), clips = List<Clip>(), samples = List<Int>()
+  var raws = List<List<i32>>(), sources = List<Frozen<Source>>()
+  var clips = List<Clip>(), samples = List<Int>()
   for _ in 0..rng.below(7) {
-    floor = [-500_000, 1, -2_147_483_648, 2_146_483_647][rng.below(4)]
     source = rng.below(raws.size + 1)
     if source == raws.size {
-      raws.push(List.filled_by(1 + rng.below(scale), _ => i32(floor + rng.below(1_000_000))))
+      format = Format.all[rng.below(3)]
+      raws.push(noise(edit rng, format, 1 + rng.below(scale)))
+      sources.push(source_of(raws[source], format))
     }
 
     raw = raws[source]
@@ -69,7 +89,7 @@ pub fn example(edit rng: random.Rng) -> Example {
 
   samples.grow_by(3, 0)
   rng.shuffle(edit clips)
-  Example { track: Track(raws.map(raw => source_of(raw)), clips), samples }
+  Example { track: Track(sources, clips), samples }
 }
 
 pub fn Example.some_span(self, edit rng: random.Rng) -> Span {

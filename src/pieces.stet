@@ -3,6 +3,7 @@
 import hint
 import ./extent { Extent }
 import ./gain { Scale, amplify_extent }
+import ./measure { measure }
 import ./source { Source }
 
 // Pieces are written this many at a time, and those that weren't wanted are then written over.
@@ -92,7 +93,7 @@ pub simd fn Pieces.flush(edit self, sources: [Frozen<Source>], edit extents: [Ex
   hint.no_inline()
   if @size == 0 { return }
 
-  peaks = sources[@source].measure(@froms[..@size], @tos[..@size])
+  peaks = measure(sources[@source].value, @froms[..@size], @tos[..@size])
   (scales, columns) = (@scales[..peaks.size], @columns[..peaks.size])
   amplified =
     List.filled_by(peaks.size, i => amplify_extent(peaks[i].low, peaks[i].high, scales[i]))

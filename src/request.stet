@@ -5,7 +5,7 @@ import ./gain { Factor, Gain }
 import ./hunt { Hold, Hunt }
 import ./pcm
 import ./picture { Columns, Picture }
-import ./source
+import ./source { SampleCount }
 import ./view { View }
 
 pub const max_line_size = 64 << 10
@@ -14,7 +14,6 @@ const max_clips = 100_000
 
 pub type Id = Int where 1 <= it
 pub type Name = Text where 1 <= it.size <= max_name_size
-pub type SampleCount = Int where 1 <= it <= source.max_samples
 pub type ClipCount = Int where 0 <= it <= max_clips
 
 pub data Request { id: Id, command: Command }

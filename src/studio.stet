@@ -44,7 +44,7 @@ pub fn Studio.set_track(edit self, name: Str, lines: [ClipLine]) fails Refusal {
     }
 
     // The first clip that's wrong decides the refusal.
-    if line.edits.kept.to > sources[number].size() { fail :outside_source }
+    if line.edits.kept.to > sources[number].size { fail :outside_source }
     clips.push(Clip { source: number, edits: line.edits })
   }
 

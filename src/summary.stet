@@ -1,122 +1,158 @@
-// Summaries of a list of samples, at several scales.
+// Summaries of samples, at several scales, and the vector code that makes and reads them.
 //
-// The first layer has the lowest and highest of every 16 samples, the second of every 16 entries in
-// the first, and so on. Entries at the end that don't fill a block aren't summarized. A stretch is
-// measured by its ragged ends in one layer, and by the whole blocks between them in the next. So
-// the answer is exact, and takes at most 30 entries from each layer.
-import ./extent { Extent }
+// The first layer has an entry for every 64 samples, and each other layer has one for every 8
+// entries of the layer below. An entry is its block's lowest sample and then its highest, in the
+// source's own format. The highest has its bits flipped, which reverses its order, so that taking
+// the minimum of two entries joins both of their parts.
+import ./pcm { Row, from_lane, load, load_row, row_bytes, row_size, store }
 
-const block_size = 16
+pub const block_size = 64
+pub const fan_out = 8
 
-pub data Layer { lows: List<i32>, highs: List<i32> }
+// The lowest and highest sample in a stretch of a source.
+pub data Peaks { low: i32, high: i32 }
 
-// Whether `extent` has the lowest of `lows[from..to]` and the highest of `highs[from..to]`. The
-// samples are the bottom layer, and are their own lows and highs.
-pub spec fn is_extent(extent: Extent, lows: [i32], highs: [i32], from: Int, to: Int) -> Bool {
-  0 <= from
-    and to <= lows.size
-    and to <= highs.size
-    and (every i in from..to { extent.low <= lows[i] and highs[i] <= extent.high })
-    and (any i in from..to { lows[i] == extent.low })
-    and (any i in from..to { highs[i] == extent.high })
+pub const no_peaks = Peaks { low: i32.max_value(), high: i32.min_value() }
+
+pub inline fn Peaks.union(self, other: Peaks) -> Peaks {
+  Peaks { low: min(@low, other.low), high: max(@high, other.high) }
 }
 
-spec fn summarizes(layer: Layer, lows: [i32], highs: [i32]) -> Bool {
-  layer.lows.size == lows.size / block_size
-    and layer.highs.size == layer.lows.size
-    and every i in 0..layer.lows.size {
-      is_extent(
-        Extent { low: layer.lows[i], high: layer.highs[i] },
-        lows,
-        highs,
-        i * block_size,
-        (i + 1) * block_size,
-      )
-    }
+// It has no branch, since the answer is hard to predict.
+pub inline fn Peaks.exceeds(self, other: Peaks) -> Bool {
+  (@low < other.low) | (@high > other.high)
 }
 
-pub spec fn is_pyramid(lows: [i32], highs: [i32], above: [Layer]) -> Bool {
-  decreases above.size
+// An entry in this layer, counting from 0, covers 2 to this power samples.
+pub fn block_bits(layer: Size) -> Size { 6 + 3 * layer }
 
-  next = above.first() else return true
-  summarizes(next, lows, highs) and is_pyramid(next.lows, next.highs, above[1..])
+pub inline fn entry<width>(layer: [u8], index: Size) -> Peaks {
+  part = layer[2 * width * index..2 * width * index + 8]
+  Peaks { low: load<width>(part, 0), high: ~load<width>(part, 1) }
 }
 
-pub fn layers_above(lows: [i32], highs: [i32]) -> List<Layer> {
-  require lows.size == highs.size
-  claim is_pyramid(lows, highs, result)
-  claim terminates
+// Appends the first layer's entries for `count` samples, and a few more that mean nothing.
+pub simd fn summarize_samples<width>(samples: [u8], count: Size, edit layer: List<u8>) {
+  whole_groups = count / (8 * block_size)
+  append_groups<width>(edit layer, whole_groups, block => {
+    part = samples[width * block_size * block..][..width * block_size + row_bytes]
+    sample_row<width>(part, 0, block_size, block_size)
+  })
 
-  if lows.size < block_size { return [] }
-  next = summarize(lows, highs)
-
-  // allow(deep-input): each layer is a sixteenth the size of the one below.
-  var layers = layers_above(next.lows, next.highs)
-  layers.insert(0, next)
-  layers
+  rest = whole_groups * 8 * block_size
+  append_groups<width>(edit layer, Int(rest < count), block => {
+    from = min(rest + block * block_size, count - 1)
+    sample_row<width>(samples, from, min(from + block_size, count), block_size)
+  })
 }
 
-fn summarize(lows: [i32], highs: [i32]) -> Layer {
-  require lows.size == highs.size
-  claim summarizes(result, lows, highs)
+// Returns the layer above one that has `count` entries.
+pub simd fn summarize_layer<width>(below: [u8], count: Size) -> List<u8> {
+  var layer = List<u8>()
+  layer.reserve_exact(layer_bytes(width, count.ceil_div(fan_out)))
+  append_groups<width>(edit layer, count.ceil_div(8 * fan_out), block => {
+    from = min(block * fan_out, count - 1)
+    entry_row<width>(below, from, count - from)
+  })
 
-  blocks = lows.size / block_size
-  var layer = Layer { lows: List.filled(blocks, i32(0)), highs: List.filled(blocks, i32(0)) }
-  for i in 0..blocks {
-    block = scan(lows, highs, i * block_size, (i + 1) * block_size)
-    layer.lows[i] = i32(block.low)
-    layer.highs[i] = i32(block.high)
-  }
-
+  layer.grow_by(padding, 0)
   layer
 }
 
-pub fn climb(lows: [i32], highs: [i32], above: [Layer], from: Int, to: Int) -> Extent {
-  require 0 <= from < to <= lows.size, lows.size == highs.size
-  proved require is_pyramid(lows, highs, above)
-  claim is_extent(result, lows, highs, from, to)
-  claim terminates
+// What follows a layer's entries, so that two rows can be loaded from any of them.
+pub const padding = 2 * row_bytes
 
-  first_block = from.ceil_div(block_size)
-  end_block = to / block_size
-  if above.is_empty() or first_block >= end_block { return scan(lows, highs, from, to) }
+pub fn layer_bytes(width: Int, entries: Size) -> Size { 2 * width * entries.round_up(8) + padding }
 
-  // allow(deep-input): there's one call for each layer.
-  var extent = climb(above[0].lows, above[0].highs, above[1..], first_block, end_block)
-  proof blocks_stand_for_entries(extent, above[0], lows, highs, first_block, end_block)
-  (left, right) = (first_block * block_size, end_block * block_size)
-  if from < left { extent = extent.union(scan(lows, highs, from, left)) }
-  if right < to { extent = extent.union(scan(lows, highs, right, to)) }
-  extent
-}
-
-fn scan(lows: [i32], highs: [i32], from: Int, to: Int) -> Extent {
-  require 0 <= from < to <= lows.size, lows.size == highs.size
-  claim is_extent(result, lows, highs, from, to)
-
-  var low = lows[from], high = highs[from]
-  for i in from + 1..to {
-    low = min(low, lows[i])
-    high = max(high, highs[i])
+inline fn append_groups<width>(edit layer: List<u8>, groups: Size, row_of: fn(Size) -> Row) {
+  (start, group_bytes) = (layer.size, width * row_size)
+  layer.grow_by(groups * group_bytes + 4, 0)
+  for group in 0..groups {
+    entries = fold_rows<width>(i => row_of(8 * group + i))
+    edit part = layer[start + group * group_bytes..][..group_bytes + 4]
+    for k in 0..row_size { store<width>(edit part, k, entries[k]) }
   }
 
-  Extent { low, high }
+  layer.truncate(start + groups * group_bytes)
 }
 
-proof fn blocks_stand_for_entries(
-  extent: Extent,
-  layer: Layer,
-  lows: [i32],
-  highs: [i32],
-  from: Int,
-  to: Int,
-) {
-  require summarizes(layer, lows, highs), is_extent(extent, layer.lows, layer.highs, from, to)
-  claim is_extent(extent, lows, highs, from * block_size, to * block_size)
-
-  prove every i in from * block_size..to * block_size {
-    extent.low <= lows[i] and highs[i] <= extent.high
-  } by {
-    prove layer.lows[i / block_size] <= lows[i] and highs[i] <= layer.highs[i / block_size]
+// Returns eight entries that together cover some samples. There may be at most `widest` of those,
+// which is at most a block. The loads overlap, so that their number doesn't depend on the stretch.
+pub inline fn sample_row<width>(samples: [u8], from: Size, to: Size, widest: Int) -> Row {
+  last = max(to - row_size, from)
+  var lows = load_row<width>(samples, last), highs = copy lows
+  for step in 0..block_size / row_size - 1 {
+    if (step + 1) * row_size < widest {
+      row = load_row<width>(samples, min(from + step * row_size, last))
+      for k in 0..row_size { lows[k] = min(lows[k], row[k]) }
+      for k in 0..row_size { highs[k] = max(highs[k], row[k]) }
+    }
   }
+
+  count = i32.wrap(to - from)
+  for k in 0..row_size {
+    lows[k] = if i32(k) < count { lows[k] } else { i32.max_value() }
+  }
+
+  for k in 0..row_size {
+    highs[k] = if i32(k) < count { ~highs[k] } else { i32.max_value() }
+  }
+
+  var a = [i32(0); row_size], b = [i32(0); row_size]
+  for k in 0..row_size {
+    a[k] = if k % 2 == 0 { lows[k / 4 * 4 + k % 4 / 2] } else { highs[k / 4 * 4 + k % 4 / 2] }
+  }
+
+  for k in 0..row_size {
+    b[k] = if k % 2 == 0 {
+      lows[k / 4 * 4 + k % 4 / 2 + 2]
+    } else {
+      highs[k / 4 * 4 + k % 4 / 2 + 2]
+    }
+  }
+
+  least(a, b)
+}
+
+// Returns eight entries of a layer, of which all after the first `count` are empty.
+pub inline fn entry_row<width>(layer: [u8], from: Size, count: Int) -> Row {
+  var row = load_row<width>(layer, 2 * from)
+  wanted = i32.wrap(count)
+  for k in 0..row_size {
+    row[k] = if i32(k / 2) < wanted { row[k] } else { i32.max_value() }
+  }
+
+  row
+}
+
+pub inline fn least(a: Row, b: Row) -> Row {
+  var row = [i32(0); row_size]
+  for k in 0..row_size { row[k] = min(a[k], b[k]) }
+  row
+}
+
+// Joins the eight entries of each of eight rows, and returns one entry for each row. That takes far
+// fewer shuffles than reducing the rows one by one.
+pub inline fn fold_rows<width>(row_of: fn(Size) -> Row) -> Row {
+  var rows = [[i32(0); row_size]; 8]
+  for i in 0..8 { rows[i] = row_of(i) }
+  for i in 0..4 { rows[i] = fold_pair(rows[2 * i], rows[2 * i + 1]) }
+  for i in 0..2 { rows[i] = fold_pair(rows[2 * i], rows[2 * i + 1]) }
+  var row = fold_pair(rows[0], rows[1])
+  for k in 0..row_size { row[k] = from_lane<width>(row[k]) }
+  row
+}
+
+// Joins each entry with its neighbor. The first half of the result is from `a`.
+inline fn fold_pair(a: Row, b: Row) -> Row {
+  var evens = [i32(0); row_size], odds = [i32(0); row_size]
+  for k in 0..row_size {
+    evens[k] = if k < 8 { a[k % 8 / 2 * 4 + k % 2] } else { b[k % 8 / 2 * 4 + k % 2] }
+  }
+
+  for k in 0..row_size {
+    odds[k] = if k < 8 { a[k % 8 / 2 * 4 + k % 2 + 2] } else { b[k % 8 / 2 * 4 + k % 2 + 2] }
+  }
+
+  least(evens, odds)
 }

@@ -9,8 +9,8 @@ import ./calls { Calls }
 import ./pcm
 import ./refusal { Refusal }
 import ./reply { Reply }
-import ./request { ClipCount, ClipLine, Request, SampleCount }
-import ./source { Page, Source, page_size }
+import ./request { ClipCount, ClipLine, Request }
+import ./source { Draft, SampleCount, Source, overlap, page_size, samples_in_page }
 import ./studio { Shared }
 
 const max_unsent_bytes = 16 << 10
@@ -121,16 +121,19 @@ fn carry_out(edit connection: Connection, edit calls: Calls, parsed: Request) ->
 // Memory is only taken for samples that have arrived. If they don't fit, the rest are still read,
 // so that the next request can be.
 fn read_source(edit connection: Connection, format: pcm.Format, count: SampleCount) -> Source {
-  var pages = List<Frozen<Page>>(), has_room = true
-  for done in 0..count by page_size {
-    bytes = connection.read_exact(min(page_size, count - done) * format.bytes_per_sample)
-    has_room = has_room and config.has_memory_for_growth(4 * (count - done))
-    if has_room { pages.push(Frozen.of(Page(pcm.decode(format, bytes)))) } else { pages.clear() }
+  width = format.bytes_per_sample
+  var draft: Draft? = Draft(format, count), page = List<u8>()
+  for start in 0..count by page_size {
+    page.append(connection.read_exact(min(page_size + overlap, count - start) * width - page.size))
+    next = copy page[samples_in_page(count, start) * width..]
+    page.grow_to((samples_in_page(count, start) + overlap) * width, 0)
+    if not config.has_memory_for_growth(width * (count - start)) { draft = none }
+    if edit draft is some(kept) { kept.add(Frozen.of(page)) }
+    page = next
     _ = tasks.yield_now()
   }
 
-  if not has_room { fail Refusal.full }
-  Source(pages)
+  (draft else fail Refusal.full).finish()
 }
 
 fn read_clips(edit connection: Connection, count: ClipCount) -> List<ClipLine> {

@@ -16,7 +16,7 @@ pub type Track {
     every i in 0..j { @clips[i].edits.span.to <= @clips[j].edits.span.from }
   }
   claim every clip in @clips {
-    clip.source < @sources.size and clip.edits.kept.to <= @sources[clip.source].size()
+    clip.source < @sources.size and clip.edits.kept.to <= @sources[clip.source].size
   }
   tested claim @whole_passes.size == @clips.size and every i, clip in @clips {
     clip.source < @sources.size
@@ -29,7 +29,7 @@ pub fn Track.new(take sources: List<Frozen<Source>>, take clips: List<Clip>) -> 
   require every clip in clips { clip.source < sources.size }
   claim if succeeds { is_permutation(result.clips, old clips) }
 
-  if clips.any(clip => clip.edits.kept.to > sources[clip.source].size()) { fail :outside_source }
+  if clips.any(clip => clip.edits.kept.to > sources[clip.source].size) { fail :outside_source }
   var sorted = clips
   sorted.sort_by(clip => clip.edits.span.from)
   for i in 1..sorted.size {
