@@ -5,16 +5,16 @@
 // samples themselves are seldom read. Each layer is done for all stretches before the next, which
 // lets the processor fetch memory for many at a time.
 import hint
-import ./pcm { Row, load, row_size }
+import ./pcm { Row, from_lane, load, load_row, row_bytes, row_size }
 import ./source { Source, page_size }
 import ./summary {
-  Peaks, block_bits, block_size, entry, entry_row, fold_rows, least, no_peaks, sample_row,
+  Peaks, block_bits, block_size, entry_row, fold_rows, least, no_peaks, sample_row,
 }
 
-const look_ahead = 16  // The stretches between a prefetch and its use.
+const chunk_size = 32  // The stretches in one pass, whose ends have a bit each in a u64.
 
-// A part of the stretch that's numbered `owner`.
-data Part { from: u32, to: u32, owner: u32 }
+// Stretches that are still to be measured. Each is part of the one that's numbered by its owner.
+type Parts { froms: List<u32> = [], tos: List<u32> = [], owners: List<u32> = [] }
 
 // Returns the peaks of each stretch from `froms[i]` up to `tos[i]`.
 pub fn measure(source: Source, froms: [u32], tos: [u32]) -> List<Peaks> {
@@ -32,125 +32,291 @@ simd fn measure_as<width>(source: Source, froms: [u32], tos: [u32]) -> List<Peak
 
   var widest = u32(0)
   for i in 0..froms.size { widest = max(widest, tos[i] -% froms[i]) }
-  if widest <= 1 {
-    return froms.map(at => {
-      sample = load<width>(source.pages[at / page_size].value, at % page_size)
-      Peaks { low: sample, high: sample }
-    })
-  }
 
-  var peaks = List.filled(froms.size, no_peaks)
-  var parts =
-    List.filled_by(froms.size, i => Part { from: froms[i], to: tos[i], owner: u32.wrap(i) })
-  if widest > block_size {
+  // There's room to store whole rows, and for the caller to add padding.
+  var peaks = List.filled(froms.size + chunk_size, Peaks { low: 0, high: 0 })
+  if widest <= 1 {
+    read_single_samples<width>(source, froms, edit peaks[..froms.size])
+  } else if widest <= block_size {
+    read_samples<width>(source, widest, froms, tos, [], edit peaks)
+  } else {
     // Start in the lowest layer where no stretch has more than two rows of entries.
     var top: Size = 0
     while Int(widest) >> block_bits(top) > 16 { top += 1 }
-    for layer in reverse 0..=top {
-      needs_two_rows = layer == top and Int(widest) >> block_bits(top) > 8
+    has_two_rows = Int(widest) >> block_bits(top) > 8
+    var parts = read_layer<width>(
+      source.layers[top],
+      block_bits(top),
+      has_two_rows,
+      froms,
+      tos,
+      [],
+      edit peaks,
+    )
+    for layer in reverse 0..top {
       parts = read_layer<width>(
         source.layers[layer],
         block_bits(layer),
-        needs_two_rows,
-        edit parts,
+        false,
+        parts.froms,
+        parts.tos,
+        parts.owners,
         edit peaks,
       )
     }
+
+    read_samples<width>(source, block_size, parts.froms, parts.tos, parts.owners, edit peaks)
   }
 
-  read_samples<width>(source, min(widest, block_size), edit parts, edit peaks)
+  peaks.truncate(froms.size)
   peaks
 }
 
-// Repeats the last part, so that groups of eight and prefetches needn't watch for the end.
-inline fn pad(edit parts: List<Part>) {
-  if parts.last() is some(last) { parts.grow_by(8 + look_ahead, last) }
+inline fn read_single_samples<width>(source: Source, places: [u32], edit peaks: [Peaks]) {
+  require places.size == peaks.size
+
+  var page = source.pages[0].value[..], page_start = u32(0)
+  for i, place in places {
+    if place -% page_start >= page_size {
+      (page, page_start) =
+        (source.pages[place / page_size].value[..], place / page_size * page_size)
+    }
+
+    sample = load<width>(page, place -% page_start)
+    peaks[i] = Peaks { low: sample, high: sample }
+  }
 }
 
-// Widens the peaks by each part's whole blocks, and returns the ends that might widen them more.
+// Widens the peaks by each stretch's whole blocks, and returns the ends that might widen them more.
+// With no `owners`, these are the stretches that were asked for, and nothing is known of them yet.
 simd fn read_layer<width>(
   layer: [u8],
   bits: Int,
-  needs_two_rows: Bool,
-  edit parts: List<Part>,
+  has_two_rows: Bool,
+  all_froms: [u32],
+  all_tos: [u32],
+  owners: [u32],
   edit peaks: [Peaks],
-) -> List<Part> {
+) -> Parts {
   require 0 <= bits <= 30
 
   hint.no_inline()
 
-  (count, mask) = (parts.size, (1 << bits) - 1)
-  pad(edit parts)
-  for part in parts.first_items(look_ahead) { layer.prefetch(2 * width * (Int(part.from) >> bits)) }
+  mask = u32((1 << bits) - 1)
+  room = 2 * all_froms.size + 1
+  var below = Parts {
+    froms: List.filled(room, u32(0)),
+    tos: List.filled(room, u32(0)),
+    owners: List.filled(room, u32(0)),
+  }
 
-  // An end is noted as twice its part's index, and one more if it's on the right.
-  var ends = List.filled(2 * count + 2, u32(0)), end_count = 0
-  for start in 0..count by 8 {
-    group = parts[start..start + 8 + look_ahead]
-    found = fold_rows<width>(i => {
-      layer.prefetch(2 * width * (Int(group[i + look_ahead].from) >> bits))
-      layer.prefetch(2 * width * (Int(group[i + look_ahead].to) >> bits))
-      first = (Int(group[i].from) + mask) >> bits
-      blocks = (Int(group[i].to) >> bits) - first
-      row = entry_row<width>(layer, first, blocks)
-      if needs_two_rows { least(row, entry_row<width>(layer, first + 8, blocks - 8)) } else { row }
-    })
+  var below_size = 0
+  var froms = [u32(0); chunk_size], tos = [u32(1); chunk_size], known = [no_peaks; chunk_size]
+  var lefts = [u32(0); chunk_size], rights = [u32(0); chunk_size]
+  var firsts = [u32(0); chunk_size], counts = [i32(0); chunk_size]
+  var next_starts = [u32(0); chunk_size], next_ends = [u32(0); chunk_size]
+  var left_entries = [u8(0); 8 * chunk_size + row_bytes]
+  var right_entries = [u8(0); 8 * chunk_size + row_bytes]
+  for start in 0..all_froms.size by chunk_size {
+    size = min(chunk_size, all_froms.size - start)
+    load_chunk(all_froms[start..], edit froms)
+    load_chunk(all_tos[start..], edit tos)
+    for i in 0..chunk_size { lefts[i] = froms[i] >> bits }
+    for i in 0..chunk_size { rights[i] = (tos[i] -% 1) >> bits }
+    for i in 0..chunk_size { firsts[i] = (froms[i] +% mask) >> bits }
+    for i in 0..chunk_size { counts[i] = i32.wrap((tos[i] >> bits) -% firsts[i]) }
 
-    for i in 0..min(8, count - start) {
-      Part { from, to, owner } = group[i]
-      known = peaks[owner].union(Peaks { low: found[2 * i], high: ~found[2 * i + 1] })
-      peaks[owner] = known
-      (left, right) = (Int(from) >> bits, Int(to -% 1) >> bits)
-      ends[end_count] = u32.wrap(2 * (start + i))
-      end_count += Int(entry<width>(layer, left).exceeds(known))
-      ends[end_count] = u32.wrap(2 * (start + i) + 1)
-      end_count += Int(entry<width>(layer, right).exceeds(known) & (left != right))
+    // The next chunk's entries are fetched a few at a time, among the work on this one.
+    load_chunk(all_froms[start + size..], edit next_starts)
+    load_chunk(all_tos[start + size..], edit next_ends)
+    for i in 0..chunk_size { next_starts[i] = (next_starts[i] >> bits) *% u32(2 * width) }
+    for i in 0..chunk_size { next_ends[i] = (next_ends[i] >> bits) *% u32(2 * width) }
+    for i in 0..chunk_size {
+      next_ends[i] =
+        max(next_ends[i] +% 7, next_starts[i] +% u32(2 * width + loaded_bytes(width) - 1))
+    }
+
+    for i in 0..size {
+      left_entries.store_le64(2 * width * i, layer.load_le64(2 * width * Int(lefts[i])))
+      right_entries.store_le64(2 * width * i, layer.load_le64(2 * width * Int(rights[i])))
+    }
+
+    if not owners.is_empty() {
+      for i, owner in owners[start..start + size] { known[i] = peaks[owner] }
+    }
+
+    // Each stretch has a bit for its left end, and then one for its right.
+    var ends = u64(0)
+    for at in 0..size by 8 {
+      inner = fold_rows<width>(i => {
+        layer.prefetch(next_starts[at + i])
+        layer.prefetch(next_ends[at + i])
+        (first, count) = (Int(firsts[at + i]), counts[at + i])
+        row = entry_row<width>(layer, first, count)
+        if has_two_rows { least(row, entry_row<width>(layer, first + 8, count -% 8)) } else { row }
+      })
+
+      found = least(inner, row_of(known[at..at + 8]))
+      store_row(
+        found,
+        edit (if owners.is_empty() {
+          peaks[start + at..start + at + 8]
+        } else {
+          known[at..at + 8]
+        }),
+      )
+      left = exceeding<width>(load_row<width>(left_entries, 2 * at), found)
+      right = exceeding<width>(load_row<width>(right_entries, 2 * at), found)
+      ends |= u64(left | (right << 1)) << (2 * at)
+    }
+
+    if not owners.is_empty() { widen(edit peaks, owners[start..start + size], known) }
+    ends &= u64.max_value() >> (64 - 2 * size)
+    while ends != 0 {
+      (i, side) = (ends.trailing_zeros() / 2, u32(ends.trailing_zeros() % 2))
+      ends &= ends - 1
+
+      // There's no branch on the side, which can't be predicted. One block isn't read twice.
+      apart = rights[i] -% lefts[i]
+      block = (lefts[i] +% side *% apart) <<% bits
+      below.froms[below_size] = max(froms[i], block)
+      below.tos[below_size] = min(tos[i], block +% mask +% 1)
+      below.owners[below_size] = if owners.is_empty() {
+        u32.wrap(start + i)
+      } else {
+        owners[start + i]
+      }
+
+      below_size += Int(side <= apart)
     }
   }
 
-  var below = List<Part>()
-  below.reserve(end_count + 8 + look_ahead)
-  for end in ends[..end_count] {
-    Part { from, to, owner } = parts[end / 2]
-    block = (if end % 2 == 0 { from } else { to -% 1 }) & ~u32(mask)
-    below.push(Part { from: max(from, block), to: min(to, block +% u32(mask + 1)), owner })
-  }
-
+  below.froms.truncate(below_size)
+  below.tos.truncate(below_size)
+  below.owners.truncate(below_size)
   below
 }
 
-// Widens the peaks by each part's samples, of which there are at most `widest`.
+// Widens the peaks by each stretch's samples, of which there are at most `widest`.
 simd fn read_samples<width>(
   source: Source,
   widest: Int,
-  edit parts: List<Part>,
+  all_froms: [u32],
+  all_tos: [u32],
+  owners: [u32],
   edit peaks: [Peaks],
 ) {
   hint.no_inline()
 
-  count = parts.size
-  pad(edit parts)
-  for part in parts.first_items(look_ahead) { prefetch<width>(source, part) }
-  for start in 0..count by 8 {
-    group = parts[start..start + 8 + look_ahead]
-    found = fold_rows<width>(i => {
-      prefetch<width>(source, group[i + look_ahead])
-      Part { from, to, .. } = group[i]
-      at = from % page_size
-      sample_row<width>(source.pages[from / page_size].value, at, Int(at) + Int(to -% from), widest)
-    })
-
-    for i in 0..8 {
-      edit known = peaks[group[i].owner]
-      known = known.union(Peaks { low: found[2 * i], high: ~found[2 * i + 1] })
+  var froms = [u32(0); chunk_size], tos = [u32(1); chunk_size], found = [no_peaks; chunk_size]
+  var next_froms = [u32(0); chunk_size], next_tos = [u32(1); chunk_size]
+  var pages = [u32(0); chunk_size], offsets = [u32(0); chunk_size], counts = [i32(0); chunk_size]
+  for start in 0..all_froms.size by chunk_size {
+    size = min(chunk_size, all_froms.size - start)
+    load_chunk(all_froms[start..], edit froms)
+    load_chunk(all_tos[start..], edit tos)
+    for i in 0..chunk_size { pages[i] = froms[i] / page_size }
+    for i in 0..chunk_size {
+      offsets[i] = (froms[i] -% pages[i] *% page_size) *% u32(width)
     }
+
+    for i in 0..chunk_size { counts[i] = i32.wrap(tos[i] -% froms[i]) }
+
+    // The next chunk's samples are fetched a few at a time, among the work on this one.
+    load_chunk(all_froms[start + size..], edit next_froms)
+    load_chunk(all_tos[start + size..], edit next_tos)
+    var next_pages = [u32(0); chunk_size]
+    var next_starts = [u32(0); chunk_size]
+    var next_ends = [u32(0); chunk_size]
+    var next_middles = [u32(0); chunk_size]
+    for i in 0..chunk_size { next_pages[i] = next_froms[i] / page_size }
+    for i in 0..chunk_size {
+      next_starts[i] = (next_froms[i] -% next_pages[i] *% page_size) *% u32(width)
+    }
+
+    for i in 0..chunk_size {
+      next_ends[i] = next_starts[i]
+        +% (max(next_tos[i] -% next_froms[i], row_size) -% row_size) *% u32(width)
+        +% u32(loaded_bytes(width) - 1)
+    }
+
+    for i in 0..chunk_size { next_middles[i] = (next_starts[i] +% next_ends[i]) >> 1 }
+
+    for at in 0..size by 8 {
+      row = fold_rows<width>(i => {
+        next_page = source.pages[next_pages[at + i]].value
+        next_page.prefetch(next_starts[at + i])
+        next_page.prefetch(next_middles[at + i])
+        next_page.prefetch(next_ends[at + i])
+        sample_row<width>(
+          source.pages[pages[at + i]].value,
+          offsets[at + i],
+          counts[at + i],
+          widest,
+        )
+      })
+
+      store_row(
+        row,
+        edit (if owners.is_empty() {
+          peaks[start + at..start + at + 8]
+        } else {
+          found[at..at + 8]
+        }),
+      )
+    }
+
+    if not owners.is_empty() { widen(edit peaks, owners[start..start + size], found) }
   }
 }
 
-inline fn prefetch<width>(source: Source, part: Part) {
-  page = source.pages[part.from / page_size].value
-  (start, size) = (width * Int(part.from % page_size), width * Int(part.to -% part.from))
-  page.prefetch(start)
-  page.prefetch(start + size / 2)
-  page.prefetch(start + size)
+inline fn loaded_bytes(width: Int) -> Int {
+  if width == 2 { 32 } else { 64 }
+}
+
+// If there are too few numbers, the rest of the chunk keeps what it had.
+inline fn load_chunk(numbers: [u32], edit chunk: [u32; chunk_size]) {
+  if numbers.size >= chunk_size {
+    for i in 0..chunk_size { chunk[i] = numbers[i] }
+  } else {
+    chunk[..numbers.size].copy_from(numbers)
+  }
+}
+
+inline fn widen(edit peaks: [Peaks], owners: [u32], found: [Peaks]) {
+  for i, owner in owners { peaks[owner] = peaks[owner].union(found[i]) }
+}
+
+// Returns every other bit, set for the entries that reach beyond those in `found`.
+inline fn exceeding<width>(entries: Row, found: Row) -> u32 {
+  var bits = u32(0)
+  for k in 0..row_size {
+    bits |= if from_lane<width>(entries[k]) < found[k] { u32(1) << k } else { 0 }
+  }
+
+  (bits | (bits >> 1)) & 0x5555
+}
+
+inline fn row_of(peaks: [Peaks]) -> Row {
+  require peaks.size == 8
+
+  var row = [i32(0); row_size]
+  for k in 0..row_size {
+    row[k] = if k % 2 == 0 { peaks[k / 2].low } else { peaks[k / 2].high }
+  }
+
+  flip_highs(row)
+}
+
+inline fn store_row(entries: Row, edit peaks: [Peaks]) {
+  require peaks.size == 8
+
+  row = flip_highs(entries)
+  for k in 0..8 { peaks[k] = Peaks { low: row[2 * k], high: row[2 * k + 1] } }
+}
+
+inline fn flip_highs(entries: Row) -> Row {
+  var row = [i32(0); row_size]
+  for k in 0..row_size { row[k] = entries[k] ^ -i32(k % 2) }
+  row
 }

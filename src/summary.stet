@@ -4,7 +4,7 @@
 // entries of the layer below. An entry is its block's lowest sample and then its highest, in the
 // source's own format. The highest has its bits flipped, which reverses its order, so that taking
 // the minimum of two entries joins both of their parts.
-import ./pcm { Row, from_lane, load, load_row, row_bytes, row_size, store }
+import ./pcm { Row, from_lane, load_row, row_bytes, row_size, store }
 
 pub const block_size = 64
 pub const fan_out = 8
@@ -18,31 +18,20 @@ pub inline fn Peaks.union(self, other: Peaks) -> Peaks {
   Peaks { low: min(@low, other.low), high: max(@high, other.high) }
 }
 
-// It has no branch, since the answer is hard to predict.
-pub inline fn Peaks.exceeds(self, other: Peaks) -> Bool {
-  (@low < other.low) | (@high > other.high)
-}
-
 // An entry in this layer, counting from 0, covers 2 to this power samples.
 pub fn block_bits(layer: Size) -> Size { 6 + 3 * layer }
-
-pub inline fn entry<width>(layer: [u8], index: Size) -> Peaks {
-  part = layer[2 * width * index..2 * width * index + 8]
-  Peaks { low: load<width>(part, 0), high: ~load<width>(part, 1) }
-}
 
 // Appends the first layer's entries for `count` samples, and a few more that mean nothing.
 pub simd fn summarize_samples<width>(samples: [u8], count: Size, edit layer: List<u8>) {
   whole_groups = count / (8 * block_size)
   append_groups<width>(edit layer, whole_groups, block => {
-    part = samples[width * block_size * block..][..width * block_size + row_bytes]
-    sample_row<width>(part, 0, block_size, block_size)
+    sample_row<width>(samples, width * block_size * block, block_size, block_size)
   })
 
   rest = whole_groups * 8 * block_size
   append_groups<width>(edit layer, Int(rest < count), block => {
     from = min(rest + block * block_size, count - 1)
-    sample_row<width>(samples, from, min(from + block_size, count), block_size)
+    sample_row<width>(samples, width * from, i32(min(count - from, block_size)), block_size)
   })
 }
 
@@ -52,7 +41,7 @@ pub simd fn summarize_layer<width>(below: [u8], count: Size) -> List<u8> {
   layer.reserve_exact(layer_bytes(width, count.ceil_div(fan_out)))
   append_groups<width>(edit layer, count.ceil_div(8 * fan_out), block => {
     from = min(block * fan_out, count - 1)
-    entry_row<width>(below, from, count - from)
+    entry_row<width>(below, from, i32(count - from))
   })
 
   layer.grow_by(padding, 0)
@@ -76,20 +65,22 @@ inline fn append_groups<width>(edit layer: List<u8>, groups: Size, row_of: fn(Si
   layer.truncate(start + groups * group_bytes)
 }
 
-// Returns eight entries that together cover some samples. There may be at most `widest` of those,
-// which is at most a block. The loads overlap, so that their number doesn't depend on the stretch.
-pub inline fn sample_row<width>(samples: [u8], from: Size, to: Size, widest: Int) -> Row {
-  last = max(to - row_size, from)
+// Returns eight entries that together cover `count` samples, from the byte at `start`. There may be
+// at most `widest`, which is at most a block. The loads overlap, so their number needn't vary.
+pub inline fn sample_row<width>(page: [u8], start: Size, count: i32, widest: Int) -> Row {
+  require count <= block_size
+
+  samples = page[start..start + width * (block_size - row_size) + row_bytes]
+  last = max(Int(count) - row_size, 0)
   var lows = load_row<width>(samples, last), highs = copy lows
   for step in 0..block_size / row_size - 1 {
-    if (step + 1) * row_size < widest {
-      row = load_row<width>(samples, min(from + step * row_size, last))
+    if step < 2 or widest > (step + 1) * row_size {
+      row = load_row<width>(samples, min(step * row_size, last))
       for k in 0..row_size { lows[k] = min(lows[k], row[k]) }
       for k in 0..row_size { highs[k] = max(highs[k], row[k]) }
     }
   }
 
-  count = i32.wrap(to - from)
   for k in 0..row_size {
     lows[k] = if i32(k) < count { lows[k] } else { i32.max_value() }
   }
@@ -115,11 +106,10 @@ pub inline fn sample_row<width>(samples: [u8], from: Size, to: Size, widest: Int
 }
 
 // Returns eight entries of a layer, of which all after the first `count` are empty.
-pub inline fn entry_row<width>(layer: [u8], from: Size, count: Int) -> Row {
+pub inline fn entry_row<width>(layer: [u8], from: Size, count: i32) -> Row {
   var row = load_row<width>(layer, 2 * from)
-  wanted = i32.wrap(count)
   for k in 0..row_size {
-    row[k] = if i32(k / 2) < wanted { row[k] } else { i32.max_value() }
+    row[k] = if i32(k / 2) < count { row[k] } else { i32.max_value() }
   }
 
   row

@@ -9,6 +9,7 @@ import ./source { Source }
 pub type Track {
   pub readonly sources: List<Frozen<Source>>,
   pub readonly clips: List<Clip>,
+  clip_ends: List<Int>,  // A search of these reads far less memory than one of the clips.
   // Any stretch of a clip that's as long as a pass has this.
   pub readonly whole_passes: List<Extent>,
 }
@@ -18,6 +19,8 @@ pub type Track {
   claim every clip in @clips {
     clip.source < @sources.size and clip.edits.kept.to <= @sources[clip.source].size
   }
+  claim @clip_ends.size == @clips.size
+    and every i, clip in @clips { @clip_ends[i] == clip.edits.span.to }
   tested claim @whole_passes.size == @clips.size and every i, clip in @clips {
     clip.source < @sources.size
       and clip.edits.is_pass_extent(@sources[clip.source].value, @whole_passes[i])
@@ -37,17 +40,23 @@ pub fn Track.new(take sources: List<Frozen<Source>>, take clips: List<Clip>) -> 
   }
 
   whole_passes = measure_passes(sources, sorted)
-  Track { sources, clips: sorted, whole_passes }
+  Track {
+    sources,
+    clip_ends: sorted.map(clip => Int(clip.edits.span.to)),
+    clips: sorted,
+    whole_passes,
+  }
 }
 
 fn measure_passes(sources: [Frozen<Source>], clips: [Clip]) -> List<Extent> {
-  var extents = List.filled(clips.size, empty), pieces = Pieces(min(clips.size, 512))
+  var extents = List.filled(clips.size + lanes, empty), pieces = Pieces(min(clips.size, 512))
   for i, Clip { source, edits } in clips {
     if not pieces.has_room_for(source) { pieces.flush(sources, edit extents) }
     pieces.add_one(source, edits.kept.from, edits.kept.to, scale_of(edits.gain), i)
   }
 
   pieces.flush(sources, edit extents)
+  extents.truncate(clips.size)
   extents
 }
 
@@ -79,12 +88,14 @@ pub simd fn Track.extents(self, take edges: List<Int>) -> List<Extent> {
 
   (size, end) = (edges.size - 1, edges[edges.size - 1])
   edges.grow_by(lanes, Int.max_value())
-  var extents = List.filled(size, empty), pieces = Pieces(min(size + size / 8, 640))
+  var extents = List.filled(size + lanes, empty), pieces = Pieces(min(size + size / 8, 640))
 
   // Each time around, `column` has `position`, and `index` is the first clip that ends after it.
   var position = edges[0], column: Size = 0
-  var index = @clips.partition_point(clip => clip.edits.span.to <= position)
+  var index = @clip_ends.partition_point(to => to <= position)
   while position < end {
+    @clips.prefetch(index + 8)
+    @whole_passes.prefetch(index + 16)
     gap_end = if index < @clips.size { min(@clips[index].edits.span.from, end) } else { end }
     if position < gap_end {
       while edges[column] < gap_end {
@@ -109,19 +120,14 @@ pub simd fn Track.extents(self, take edges: List<Int>) -> List<Extent> {
       is_reversed = edits.direction is :reversed
       origin = if is_reversed { edits.kept.to + pass_start } else { edits.kept.from - pass_start }
       pass = Pass { source, origin, is_reversed, scale: scale_of(edits.gain) }
-      loop {
-        if not pieces.has_room_for(source) { pieces.flush(@sources, edit extents) }
-        ended = pieces.add(pass, position, pass_end, column, edges[column..column + lanes + 1])
-        column += ended
-        if ended < lanes or edges[column] == pass_end { break }
-      }
-
-      position = pass_end
+      if not pieces.has_room_for(source) { pieces.flush(@sources, edit extents) }
+      (column, position) = pieces.add_pass(pass, position, pass_end, edges, column)
     }
 
     index += Int(position == edits.span.to)
   }
 
   pieces.flush(@sources, edit extents)
+  extents.truncate(size)
   extents
 }
