@@ -27,6 +27,11 @@ pub fn Edits.offset_at(self, position: Int) -> Int {
   if played < @pass_size() { played } else { played % @pass_size() }
 }
 
+// Where in the source the sample is that plays this far into a pass.
+pub fn Edits.index_at(self, offset: Int) -> Int {
+  if @direction is :forward { @kept.from + offset } else { @kept.to - 1 - offset }
+}
+
 // `source` is a place in the track's list of sources.
 pub data Clip { source: Size, edits: Edits }
 

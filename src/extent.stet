@@ -9,3 +9,5 @@ pub fn Extent.union(self, other: Extent) -> Extent {
 // The extent of no samples, which a union ignores.
 pub const empty = Extent { low: Int.max_value(), high: Int.min_value() }
 pub const silence = Extent { low: 0, high: 0 }
+
+pub fn Extent.covers(self, other: Extent) -> Bool { @low <= other.low and other.high <= @high }

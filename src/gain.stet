@@ -1,5 +1,5 @@
 // How much a clip is amplified. A negative gain also turns the sound upside down.
-import ./extent { Extent }
+import ./extent { Extent, empty }
 
 pub type Factor = Decimal(6)
 pub type Gain = Factor where -1000 <= it <= 1000  // That's up to 60 dB.
@@ -48,6 +48,33 @@ pub inline fn amplify(sample: i32, scale: Scale) -> Int {
 pub inline fn amplify_extent(low: i32, high: i32, scale: Scale) -> Extent {
   (a, b) = (amplify(low, scale), amplify(high, scale))
   Extent { low: min(a, b), high: max(a, b) }
+}
+
+// Returns the samples that are within `allowed` once they're amplified. There may be none.
+pub fn unamplified_limits(allowed: Extent, gain: Gain) -> Extent {
+  claim every sample: i32 {
+    (result.low <= sample <= result.high)
+      == (allowed.low <= amplified(sample, gain) <= allowed.high)
+  }
+
+  // No edited sample comes near these, so a limit beyond them means the same.
+  (low, high) = (allowed.low.clamp(-1 << 42, 1 << 42), allowed.high.clamp(-1 << 42, 1 << 42))
+  if gain.units > 0 {
+    Extent { low: -highest_within(-low, gain.units), high: highest_within(high, gain.units) }
+  } else if gain.units < 0 {
+    Extent { low: -highest_within(high, -gain.units), high: highest_within(-low, -gain.units) }
+  } else if low <= 0 <= high {
+    Extent { low: Int.min_value(), high: Int.max_value() }
+  } else {
+    empty
+  }
+}
+
+// The highest sample that isn't amplified past `limit`. A half rounds past one that isn't negative.
+fn highest_within(limit: Int, units: Int) -> Int {
+  require -1 << 42 <= limit <= 1 << 42, units > 0
+
+  (limit * unity + unity / 2 - Int(limit >= 0)).floor_div(units)
 }
 
 expect amplify(3, scale_of(0.5)) == 2

@@ -14,3 +14,18 @@ test "the loudest samples round properly on each side of a half" {
     expect amplify(sample, scale_of(gain)) == plain_amplify(sample, gain)
   }
 }
+
+test "the limits on a sample are where its amplified value passes them" (
+  gain: Gain,
+  a: i32,
+  b: i32,
+) {
+  (x, y) = (plain_amplify(a, gain), plain_amplify(b, gain))
+  allowed = Extent { low: min(x, y) + each(0, 1), high: max(x, y) - each(0, 1) }
+  limits = unamplified_limits(allowed, gain)
+  for near in [-1, 0, 1].flat_map(step => [Int(a) + step, Int(b) + step]) {
+    sample = i32.of(near) else continue
+    expect (limits.low <= near <= limits.high)
+      == (allowed.low <= plain_amplify(sample, gain) <= allowed.high)
+  }
+}

@@ -30,23 +30,9 @@ pub fn Hunt.first_overload(self, track: Track) -> Overload? {
       and track.has_extent(found.extent, found.span.from, found.span.to)
   }
 
-  // Try stretches that double in size, so that an overload that's near is found quickly.
-  var from: Int = @span.from, size = 1
-  while from < @span.to {
-    invariant every position in @span.from..from { not @is_overload(track, position) }
-
-    to = min(from + size, @span.to)
-    if @has_overload(track, from, to) {
-      start = @bisect(track, from, to)
-      span = Span { from: start, to: min(start + @hold, @span.to) }
-      return Overload { span, extent: track.extent(span.from, span.to) }
-    }
-
-    from = to
-    size *= 2
-  }
-
-  none
+  start = try track.first_outside(@allowed, @span.from, @span.to)
+  span = Span { from: start, to: min(start + @hold, @span.to) }
+  Overload { span, extent: track.extent(span.from, span.to) }
 }
 
 // What's left to search once an overload has been reported.
@@ -61,31 +47,4 @@ pub fn Hunt.after(self, found: Overload) -> Hunt? {
 
   if found.span.to >= @span.to { return none }
   Hunt { ..self, span: Span { from: found.span.to, to: @span.to } }
-}
-
-fn Hunt.has_overload(self, track: Track, from: Int, to: Int) -> Bool {
-  require from < to
-  claim result == any position in from..to { @is_overload(track, position) }
-
-  extent = track.extent(from, to)
-  extent.low < @allowed.low or extent.high > @allowed.high
-}
-
-// Returns the position of the first overload in a stretch that has one.
-fn Hunt.bisect(self, track: Track, from: Int, to: Int) -> Int {
-  proved require any position in from..to { @is_overload(track, position) }
-  claim from <= result < to and @is_overload(track, result)
-  claim every position in from..result { not @is_overload(track, position) }
-
-  var start = from, end = to
-  while end - start > 1 {
-    // The first overload is always between `start` and `end`.
-    invariant every position in from..start { not @is_overload(track, position) }
-    invariant any position in start..end { @is_overload(track, position) }
-
-    middle = start + (end - start) / 2
-    if @has_overload(track, start, middle) { end = middle } else { start = middle }
-  }
-
-  start
 }

@@ -1,5 +1,7 @@
 import random
+import ./clip { Clip, Direction, Edits }
 import ./model
+import ./source { page_size }
 
 fn all_overloads(hunt: Hunt, track: Track) -> List<Overload> {
   var overloads = List<Overload>(), rest = hunt
@@ -41,4 +43,20 @@ test "a hunt agrees with a look at each rendered sample" (seed: u32) {
 
   expect all_overloads(Hunt { span, allowed: Extent { low, high }, hold }, example.track)
     == expected
+}
+
+test "a click at the edge of a block or a page is found from either direction, unless it's trimmed" {
+  (size, direction) = (page_size + 5000, each(Direction.all))
+  clicks = [9, 10, 63, 64, 4095, 4096, 32_768, page_size - 1, page_size, size - 11, size - 10]
+  var samples = List.filled(size, i32(3))
+  for click in clicks { samples[click] = -7 }
+  kept = Span { from: 10, to: size - 10 }
+  edits = Edits { span: Span { from: 0, to: size - 20 }, kept, direction, gain: -0.5 }
+  track = Track([model.source_of(samples, :s24)], [Clip { source: 0, edits }])
+
+  hunt = Hunt { span: Span { from: 0, to: size }, allowed: Extent { low: -2, high: 3 }, hold: 1 }
+  expect all_overloads(hunt, track).map(found => Int(found.span.from))
+    == clicks[1..10]
+      .map(at => if direction is :forward { at - 10 } else { size - 11 - at })
+      .sorted()
 }

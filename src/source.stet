@@ -72,6 +72,10 @@ pub fn Draft.finish(take self) -> Source {
   Source { format, size, pages, layers }
 }
 
+pub fn Source.sample(self, index: Size) -> i32 {
+  @format.sample_at(@pages[index / page_size].value, index % page_size)
+}
+
 // A sample as the workstation sent it.
 pub spec fn Source.sample_at(self, index: Int) -> Int {
   page = @pages.get(index / page_size) else return 0

@@ -1,9 +1,10 @@
 // A list of clips, with silence between them.
-import ./clip { Clip }
+import ./clip { Clip, Edits }
 import ./extent { Extent, empty, silence }
-import ./gain { scale_of }
+import ./gain { amplify_extent, scale_of, unamplified_limits }
 import ./pieces { Pass, Pieces, lanes }
 import ./refusal { Refusal }
+import ./search { find_outside }
 import ./source { Source }
 
 pub type Track {
@@ -79,7 +80,50 @@ pub fn Track.extent(self, from: Int, to: Int) -> Extent {
   require from < to
   tested claim @has_extent(result, from, to)
 
-  @extents([from, to])[0]
+  if to - from > 1 { return @extents([from, to])[0] }
+  Clip { source, edits } = @clips.get(@next_clip(from)) else return silence
+  if from < edits.span.from { return silence }
+  sample = @sources[source].sample(edits.index_at(edits.offset_at(from)))
+  amplify_extent(sample, sample, scale_of(edits.gain))
+}
+
+// The index of the first clip that ends after a position.
+fn Track.next_clip(self, position: Int) -> Size { @clip_ends.partition_point(to => to <= position) }
+
+// Returns the first position in a stretch whose edited sample isn't allowed.
+pub fn Track.first_outside(self, allowed: Extent, from: Int, to: Int) -> Int? {
+  var position = from
+  for index in @next_clip(from)..@clips.size {
+    Clip { source, edits } = @clips[index]
+    if edits.span.from >= to { break }
+    if position < edits.span.from and not allowed.covers(silence) { return position }
+    if not allowed.covers(@whole_passes[index]) {
+      (start, end) = (max(position, edits.span.from), min(to, edits.span.to))
+      found = first_in_clip(@sources[source].value, edits, allowed, start, end)
+      if found is not none { return found }
+    }
+
+    position = edits.span.to
+  }
+
+  if position < to and not allowed.covers(silence) { position } else { none }
+}
+
+// After one pass's length there's nothing new, so this looks at two parts of passes at most.
+fn first_in_clip(source: Source, edits: Edits, allowed: Extent, from: Int, to: Int) -> Int? {
+  limits = unamplified_limits(allowed, edits.gain)
+  end = min(to, from + edits.pass_size())
+  var position = from
+  while position < end {
+    offset = edits.offset_at(position)
+    size = min(edits.pass_size() - offset, end - position)
+    (first, last) = (edits.index_at(offset), edits.index_at(offset + size - 1))
+    found = find_outside(source, limits, edits.direction, min(first, last), max(first, last) + 1)
+    if found is some(index) { return position + (index - first).abs() }
+    position += size
+  }
+
+  none
 }
 
 // Measures the column between each edge and the next. The edges have to rise.
@@ -92,7 +136,7 @@ pub simd fn Track.extents(self, take edges: List<Int>) -> List<Extent> {
 
   // Each time around, `column` has `position`, and `index` is the first clip that ends after it.
   var position = edges[0], column: Size = 0
-  var index = @clip_ends.partition_point(to => to <= position)
+  var index = @next_clip(position)
   while position < end {
     @clips.prefetch(index + 8)
     @whole_passes.prefetch(index + 16)
