@@ -9,6 +9,7 @@ import tasks
 import server/listener
 import ./studio { Shared }
 import ./talk
+import ./upload { Intake, OpenPages }
 
 data Options is cli.Cli {
   port: net.Port,  // where to listen, on this machine
@@ -18,7 +19,7 @@ data Options is cli.Cli {
 fn main() {
   Options { port } = cli.read<Options>("waveforms")
   cores.use_huge_pages()  // Faults on small pages would take longer than the rest of an upload.
-  with Shared = studio.new() {
+  with Shared = studio.new(), Intake = OpenPages() {
     has_listened = listener.serve(
       "127.0.0.1",
       port,

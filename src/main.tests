@@ -3,6 +3,7 @@
 import net
 import tasks
 import server/scenarios { checkpoint, close, send_sigterm, wait, write_bytes }
+import ./source { overlap, page_size }
 
 with scenarios
 
@@ -42,6 +43,34 @@ test "a source that's cut off isn't kept" {
     expect send("a", "1 source kick s16 2\nab") == ""
     close("a")
     expect send("b", source_request(1, "kick", [1])) == "1 ok\n"
+  })
+}
+
+// Samples on each side of a page's edge, and of the end of its overlap, and the last of all.
+fn clicks_in(size: Int) -> List<Int> {
+  [-1, 0, overlap - 1, overlap].map(step => page_size + step).filter(at => at < size - 1)
+    + [size - 1]
+}
+
+test "long sources that arrive at once, in pieces, each keep their own samples in order" {
+  size = page_size + each(0, 1, overlap, overlap + 2)
+  with_server(() => {
+    _ = tasks.map_index(2, n => {
+      width = 2 + n
+      var samples = List.filled(width * size, u8(0))
+      for at in clicks_in(size) { samples[width * at] = u8(5 + n) }
+      expect send("client-{n}", concat([
+        "1 source take-{n} s{8 * width} {size}\n",
+        samples[..1001],
+      ])) == ""
+      expect send("client-{n}", concat([
+        samples[1001..],
+        "2 track t-{n} 1\ntake-{n} 0 {size} 0 {size} forward 1\n",
+      ])) == "1 ok\n2 ok\n"
+      expect send("client-{n}", "3 hunt t-{n} 0 {size} 0 0 1\n")
+        == clicks_in(size).map(at => "3 overload {at} {at + 1} {5 + n} {5 + n}\n").join("")
+          + "3 done\n"
+    })
   })
 }
 

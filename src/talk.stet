@@ -6,12 +6,11 @@ import tasks
 import server/config
 import server/listener { Connection, EndReason }
 import ./calls { Calls }
-import ./pcm
 import ./refusal { Refusal }
 import ./reply { Reply }
 import ./request { ClipCount, ClipLine, Request }
-import ./source { Draft, SampleCount, Source, overlap, page_size, samples_in_page }
 import ./studio { Shared }
+import ./upload
 
 const max_unsent_bytes = 16 << 10
 
@@ -86,7 +85,7 @@ fn carry_out(edit connection: Connection, edit calls: Calls, parsed: Request) ->
   ok = Reply { id: parsed.id, body: :ok }
   match parsed.command {
     :source(name, format, count) => {
-      source = Frozen.of(read_source(edit connection, format, count))
+      source = Frozen.of(upload.read_source(edit connection, format, count))
       shared_state.change(Shared, (studio, _) => studio.add_source(name, source))
       [ok]
     }
@@ -116,24 +115,6 @@ fn carry_out(edit connection: Connection, edit calls: Calls, parsed: Request) ->
     :view(view) => calls.scroll(view) + [ok]
     :bad_arguments => fail Refusal.bad_arguments
   }
-}
-
-// Memory is only taken for samples that have arrived. If they don't fit, the rest are still read,
-// so that the next request can be.
-fn read_source(edit connection: Connection, format: pcm.Format, count: SampleCount) -> Source {
-  width = format.bytes_per_sample
-  var draft: Draft? = Draft(format, count), page = List<u8>()
-  for start in 0..count by page_size {
-    page.append(connection.read_exact(min(page_size + overlap, count - start) * width - page.size))
-    next = copy page[samples_in_page(count, start) * width..]
-    page.grow_to((samples_in_page(count, start) + overlap) * width, 0)
-    if not config.has_memory_for_growth(width * (count - start)) { draft = none }
-    if edit draft is some(kept) { kept.add(Frozen.of(page)) }
-    page = next
-    _ = tasks.yield_now()
-  }
-
-  (draft else fail Refusal.full).finish()
 }
 
 fn read_clips(edit connection: Connection, count: ClipCount) -> List<ClipLine> {

@@ -1,0 +1,101 @@
+// Receives a source's samples.
+//
+// A connection has a heap of its own, and whatever it freezes is copied out of that. So each page
+// is filled inside a shared value instead, where the socket is read straight into its final place.
+import net
+import tasks
+import server/config
+import server/listener { Connection, EndReason }
+import ./pcm { Format }
+import ./refusal { Refusal }
+import ./source { Draft, Page, SampleCount, Source, overlap, page_size, samples_in_page }
+
+pub shared port Intake = OpenPages { open, add, receive, close, discard }
+
+// The page that each upload is filling. A panic in one of these methods would end the server, so
+// they do nothing for a key that they don't know.
+pub type OpenPages { pages: Map<Int, List<u8>> = Map(), last_key: Int = 0 }
+
+pub fn OpenPages.new() -> OpenPages { OpenPages {} }
+
+// However a connection ends, the page that it was filling is freed.
+unique type OpenPage { key: Int } cleanup Intake.discard(key)
+
+fn OpenPages.open(edit self, size: Size) -> OpenPage {
+  @last_key +%= 1
+  @pages.get_or_insert(@last_key, []).reserve_exact(size)
+  OpenPage { key: @last_key }
+}
+
+fn OpenPages.add(edit self, key: Int, bytes: [u8]) {
+  if edit @pages.get(key) is some(page) { page.extend(bytes) }
+}
+
+// Adds what has already arrived, and returns its size. An ending is left for the connection to
+// find.
+fn OpenPages.receive(edit self, key: Int, socket: net.ConnId, max_bytes: Int) -> Int {
+  edit page = @pages.get(key) else return 0
+  if Net.read_some(socket, edit page, max_bytes) is :ok(size) { size } else { 0 }
+}
+
+fn OpenPages.close(edit self, key: Int, size: Size) -> Page {
+  var page = @pages.swap_remove(key) else List<u8>()
+  page.grow_to(size, 0)
+  Frozen.of(page)
+}
+
+fn OpenPages.discard(edit self, key: Int) { @pages.swap_remove(key) }
+
+// Memory is only taken a page at a time, as samples arrive. If they don't fit, the rest are still
+// read, so that the next request can be.
+pub fn read_source(edit connection: Connection, format: Format, count: SampleCount) -> Source
+    fails EndReason | Refusal {
+  width = format.bytes_per_sample
+  var draft = Draft(format, count), read_ahead = List<u8>()
+  for start in 0..count by page_size {
+    left = (count - start) * width - read_ahead.size
+    if not config.has_memory_for_growth(left) {
+      draft = Draft(format, count)
+      skip(edit connection, left)
+      fail Refusal.full
+    }
+
+    own_bytes = samples_in_page(count, start) * width
+    wanted = min(left, (page_size + overlap) * width - read_ahead.size)
+    page = read_page(edit connection, read_ahead, wanted, own_bytes + overlap * width)
+    read_ahead = copy page[own_bytes..read_ahead.size + wanted]
+    draft.add(page)
+    _ = tasks.yield_now()
+  }
+
+  draft.finish()
+}
+
+// Returns a page of `size` bytes, which has `first`, then `wanted` bytes of input, and then zeros.
+fn read_page(edit connection: Connection, first: [u8], wanted: Int, size: Size) -> Page
+    fails EndReason {
+  page = Intake.open(size)
+  Intake.add(page.key, first)
+  var left = wanted
+  while left > 0 {
+    if connection.buffered_size() > 0 {
+      bytes = connection.buffered().first_items(left)
+      Intake.add(page.key, bytes)
+      left -= bytes.size
+      connection.skip(bytes.size)
+    } else {
+      received = Intake.receive(page.key, connection.socket, left)
+      left -= received
+
+      // All waiting is the connection's, so that its time limits and its shutdown apply.
+      if received == 0 { connection.fill_buffer() }
+    }
+  }
+
+  Intake.close(page.key, size)
+}
+
+fn skip(edit connection: Connection, size: Int) fails EndReason {
+  var left = size
+  while left > 0 { left -= connection.read_some(left).size }
+}
