@@ -3,12 +3,12 @@
 import ./hunt { Hunt }
 import ./picture { Picture }
 import ./refusal { Refusal }
-import ./reply { Body, Reply }
+import ./reply { Reply }
+import ./step { Output, Step, end_column }
 import ./track { Track }
 import ./view { View, has_scrolled_past }
 
 const max_calls = 4096
-const columns_per_step = 512
 
 // What a call has to do next.
 pub type Work = rough(Picture) | exact(picture: Picture, first_column: Size) | hunt(Hunt) | finish
@@ -49,7 +49,9 @@ pub type Calls {
   pub readonly waiting: List<Call> = [],
   pub readonly latest_id: Int = 0,
   pub readonly view: View? = none,
+  ranks: List<u8> = [],  // These are kept so that a step only has to look at a byte for each call.
 }
+  claim @ranks.size == @waiting.size and every i, call in @waiting { @ranks[i] == call.rank(@view) }
   claim every j, call in @waiting {
     call.id <= @latest_id and every i in 0..j { @waiting[i].id < call.id }
   }
@@ -82,7 +84,9 @@ pub fn Calls.start(edit self, track_name: Str, take track: Frozen<Track>, work: 
   require @waiting.is_empty() or @waiting[@waiting.size - 1].id < @latest_id
 
   if @waiting.size >= max_calls { fail :too_many_calls }
-  @waiting.push(Call { id: @latest_id, track_name, track, work })
+  call = Call { id: @latest_id, track_name, track, work }
+  @ranks.push(call.rank(@view))
+  @waiting.push(call)
 }
 
 // Ends the call of an earlier request. Returns its last reply, or none if it had already ended.
@@ -95,6 +99,7 @@ pub fn Calls.cancel(edit self, id: Int) -> Reply? {
 
   index = try @waiting.find_where(call => call.id == id)
   _ = @waiting.remove(index)
+  _ = @ranks.remove(index)
   Reply { id, body: :canceled }
 }
 
@@ -121,10 +126,11 @@ pub fn Calls.scroll(edit self, take view: View) -> List<Reply> {
 
   @waiting.retain(call => not call.is_scrolled_past(@view, view))
   @view = view
+  @ranks = @waiting.map(call => call.rank(@view))
   dropped
 }
 
-pub fn Calls.step(edit self) -> Reply {
+pub fn Calls.step(edit self) -> Step {
   require @has_work()
 
   // **Silence after a cancellation.** No step is for a call that has ended.
@@ -135,21 +141,41 @@ pub fn Calls.step(edit self) -> Reply {
     call.id == result.id and every other in old @waiting { not goes_before(other, call, old @view) }
   }
 
-  // The columns in a reply are those of its own call's track and picture.
-  tested claim every call in old @waiting {
-    if call.id == result.id { has_true_columns(result.body, call.track.value, call.work) }
+  // A step draws its own call's track and picture.
+  claim every call in old @waiting {
+    if call.id == result.id {
+      result.track == call.track and carries_on(result.output, call.work)
+    }
   }
 
-  index = @waiting.find_min_by(call => rank(call.work, call.is_visible(@view)))
-    else panic("there's a call")
-  id = @waiting[index].id
-  (body, rest) = advance(@waiting[index].track.value, @waiting[index].work)
-  if rest is some(work) { @waiting[index].work = work } else { _ = @waiting.remove(index) }
-  Reply { id, body }
+  index = first_lowest(@ranks)
+  (id, track) = (@waiting[index].id, copy @waiting[index].track)
+  (output, rest) = advance(track.value, @waiting[index].work)
+  if rest is some(work) {
+    is_same_rank = work is :exact(_, _) and output is :exact(_, _)
+    @waiting[index].work = work
+    if not is_same_rank { @ranks[index] = @waiting[index].rank(@view) }
+  } else {
+    _ = @waiting.remove(index)
+    _ = @ranks.remove(index)
+  }
+
+  Step { id, track, output }
 }
 
+simd fn first_lowest(ranks: [u8]) -> Int {
+  require not ranks.is_empty()
+  claim 0 <= result < ranks.size and every rank in ranks { ranks[result] <= rank }
+
+  var lowest = ranks[0]
+  for rank in ranks { lowest = min(lowest, rank) }
+  ranks.find(lowest) else panic("it's one of them")
+}
+
+fn Call.rank(self, view: View?) -> u8 { rank_of(@work, @is_visible(view)) }
+
 // The lowest rank goes first, and the oldest call within a rank.
-table rank(work: Work, is_visible: Bool) -> Int {
+table rank_of(work: Work, is_visible: Bool) -> u8 {
   :finish      | _     => 0
   :rough(_)    | true  => 1
   :exact(_, _) | true  => 2
@@ -168,24 +194,22 @@ spec fn goes_before(a: Call, b: Call, view: View?) -> Bool {
   }
 }
 
-spec fn has_true_columns(body: Body, track: Track, work: Work) -> Bool {
-  :exact(first, extents) = body else return work is not :exact(_, _)
-  :exact(picture, next) = work else return false
-  first == next and first + extents.size <= picture.columns and every i, extent in extents {
-    track.has_extent(extent, picture.column_start(first + i), picture.column_end(first + i))
+spec fn carries_on(output: Output, work: Work) -> Bool {
+  match work {
+    :rough(picture) => output == :rough(picture)
+    :exact(picture, first) => output == :exact(picture, first)
+    :hunt(_) | :finish => output is :overload(_) | :done
   }
 }
 
-// Does one step, and returns its reply and the work that's left.
-fn advance(track: Track, work: Work) -> (Body, Work?) {
-  tested claim has_true_columns(result.0, track, work)
-
+// Does one step, and returns its output and the work that's left.
+fn advance(track: Track, work: Work) -> (Output, Work?) {
   match work {
-    :rough(picture) => (:rough(picture.rough(track)), :exact(picture, 0))
+    :rough(picture) => (:rough(picture), :exact(picture, 0))
     :exact(picture, first) => {
-      end = min(first + columns_per_step, picture.columns)
+      end = end_column(picture, first)
       rest: Work = if end < picture.columns { :exact(picture, end) } else { :finish }
-      (:exact(first, picture.exact(track, first, end)), rest)
+      (:exact(picture, first), rest)
     }
     :hunt(hunt) => {
       found = hunt.first_overload(track) else return (:done, none)

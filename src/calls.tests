@@ -21,15 +21,15 @@ test "a wide outline comes in pieces that join up" {
   span = Span { from: 0, to: example.samples.size }
   calls.start("drums", Frozen.of(example.track), :rough(Picture { span, columns }))
 
-  expect calls.step().body is :rough(_)
+  expect calls.step().reply().body is :rough(_)
   while joined.size < columns {
-    :exact(first, extents) = calls.step().body else panic("some columns are missing")
+    :exact(first, extents) = calls.step().reply().body else panic("some columns are missing")
     expect first == joined.size
     joined.extend(extents)
   }
 
   expect joined == model.outline(example.samples, columns)
-  expect calls.step().body == :done
+  expect calls.step().reply().body == :done
   expect not calls.has_work()
 }
 

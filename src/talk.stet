@@ -72,7 +72,7 @@ fn work(edit connection: Connection, edit calls: Calls) fails EndReason {
   var out = List<u8>()
   start = Clock.monotonic()
   while calls.has_work() and out.size < batch_bytes and Clock.monotonic() - start < batch_time {
-    calls.step().write(edit out)
+    calls.step().reply().write(edit out)
   }
 
   connection.send(out)

@@ -1,0 +1,43 @@
+// One reply of a call. An outline isn't drawn until its reply is asked for, so any core can do
+// that.
+import ./hunt { Overload }
+import ./picture { Picture }
+import ./reply { Body, Reply }
+import ./track { Track }
+
+const columns_per_step = 512
+
+pub type Output =
+  | rough(Picture)
+  | exact(picture: Picture, first_column: Size)
+  | overload(Overload)
+  | done
+
+pub data Step { id: Int, track: Frozen<Track>, output: Output }
+
+// Where the columns of one `exact` reply end.
+pub fn end_column(picture: Picture, first_column: Size) -> Int {
+  min(first_column + columns_per_step, picture.columns)
+}
+
+pub fn Step.reply(self) -> Reply {
+  tested claim result.id == @id and has_true_columns(result.body, @track.value, @output)
+
+  body: Body = match @output {
+    :rough(picture) => :rough(picture.rough(@track.value))
+    :exact(picture, first) =>
+      :exact(first, picture.exact(@track.value, first, end_column(picture, first)))
+    :overload(found) => :overload(found)
+    :done => :done
+  }
+
+  Reply { id: @id, body }
+}
+
+spec fn has_true_columns(body: Body, track: Track, output: Output) -> Bool {
+  :exact(first, extents) = body else return output is not :exact(_, _)
+  :exact(picture, next) = output else return false
+  first == next and first + extents.size <= picture.columns and every i, extent in extents {
+    track.has_extent(extent, picture.column_start(first + i), picture.column_end(first + i))
+  }
+}
