@@ -71,6 +71,11 @@ pub fn Calls.new() -> Calls { Calls {} }
 
 pub fn Calls.has_work(self) -> Bool { not @waiting.is_empty() }
 
+// Whether there's a next step, and it needs no hunting.
+pub fn Calls.is_drawing_next(self) -> Bool {
+  @has_work() and @waiting[first_lowest(@ranks)].work is not :hunt(_)
+}
+
 // Takes note of a request's id. Returns false if it isn't higher than all before it.
 pub fn Calls.admit(edit self, id: Int) -> Bool {
   if id <= @latest_id { return false }

@@ -1,7 +1,7 @@
 // One reply of a call. An outline isn't drawn until its reply is asked for, so any core can do
 // that.
 import ./hunt { Overload }
-import ./picture { Picture }
+import ./picture { Picture, rough_width }
 import ./reply { Body, Reply }
 import ./track { Track }
 
@@ -32,6 +32,22 @@ pub fn Step.reply(self) -> Reply {
   }
 
   Reply { id: @id, body }
+}
+
+pub fn write_all(steps: [Step]) -> List<u8> {
+  var out = List<u8>()
+  out.reserve(20 * steps.sum(step => step.work()) + 4096)
+  for step in steps { step.reply().write(edit out) }
+  out
+}
+
+// Roughly how long a step takes, counted in columns. Even a narrow outline may cross many clips.
+pub fn Step.work(self) -> Int {
+  match @output {
+    :rough(picture) => max(picture.columns / rough_width, 256)
+    :exact(picture, first) => max(end_column(picture, first) - first, 128)
+    :overload(_) | :done => 2
+  }
 }
 
 spec fn has_true_columns(body: Body, track: Track, output: Output) -> Bool {

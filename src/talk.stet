@@ -6,6 +6,7 @@ import tasks
 import server/config
 import server/listener { Connection, EndReason }
 import ./calls { Calls }
+import ./forecast { Forecast }
 import ./refusal { Refusal }
 import ./reply { Reply }
 import ./request { ClipCount, ClipLine, Request }
@@ -14,7 +15,7 @@ import ./upload
 
 const max_unsent_bytes = 16 << 10
 
-// A batch of replies ends at either of these, so that new requests and other clients get a turn.
+// A batch of overloads ends at either of these, so that new requests and other clients get a turn.
 const batch_bytes = 64 << 10
 const batch_time = 1ms
 
@@ -35,22 +36,23 @@ pub fn handle_connection(edit connection: Connection) fails EndReason {
   // Where there's no such option, scrolling just takes effect later.
   _ = Sockets.set_option(connection.socket, :unsent_limit, :number(max_unsent_bytes))
 
-  var calls = Calls()
+  var calls = Calls(), forecast = Forecast()
   loop {
     connection.mark_idle()
     has_work = calls.has_work()
+    if not has_work { forecast = Forecast() }
     next_line = connection.read_line_or(
       request.max_line_size,
       never_woken,
       () => has_work,
     ) catch :closed {
       // A client that has closed only its sending side still wants its answers.
-      while calls.has_work() { work(edit connection, edit calls) }
+      while calls.has_work() { work(edit connection, edit calls, edit forecast) }
       return
     }
 
     line = next_line else {
-      work(edit connection, edit calls)
+      work(edit connection, edit calls, edit forecast)
       continue
     }
 
@@ -68,14 +70,19 @@ pub fn handle_connection(edit connection: Connection) fails EndReason {
 }
 
 // Sends a batch of replies in one write.
-fn work(edit connection: Connection, edit calls: Calls) fails EndReason {
-  var out = List<u8>()
-  start = Clock.monotonic()
-  while calls.has_work() and out.size < batch_bytes and Clock.monotonic() - start < batch_time {
-    calls.step().reply().write(edit out)
+fn work(edit connection: Connection, edit calls: Calls, edit forecast: Forecast) fails EndReason {
+  if calls.is_drawing_next() {
+    forecast.draw_batch(edit calls, lines => connection.send(lines))
+  } else {
+    var out = List<u8>()
+    start = Clock.monotonic()
+    while calls.has_work() and out.size < batch_bytes and Clock.monotonic() - start < batch_time {
+      calls.step().reply().write(edit out)
+    }
+
+    connection.send(out)
   }
 
-  connection.send(out)
   if not tasks.yield_now() { fail :aborted }
 }
 

@@ -1,0 +1,78 @@
+import random
+import tasks
+import ./calls { Work }
+import ./clip { Span }
+import ./crew { Board }
+import ./model
+import ./picture { Picture }
+import ./track { Track }
+import ./view { View }
+
+with Crew = Board()
+
+// Starts a draw, cancels one or moves the view.
+fn make_request(edit rng: random.Rng, edit calls: Calls, track: Frozen<Track>) {
+  expect calls.admit(calls.latest_id + 1)
+  (name, from) = ("track-{rng.below(2)}", rng.below(20))
+  span = Span { from, to: from + 1 + rng.below(20) }
+  match rng.below(6) {
+    0 => _ = calls.cancel(rng.below(calls.latest_id))
+    1 => _ = calls.scroll(View { span, tracks: Set.of([name]) })
+    else => {
+      picture = Picture { span, columns: 1 + rng.below(9) }
+      calls.start(name, track, Work.rough(picture))
+    }
+  }
+}
+
+// Makes requests between batches, and checks each batch against one that's drawn with no forecast.
+fn play_client(seed: Int, track: Frozen<Track>) {
+  var rng = random.new(seed), calls = Calls(), forecast = Forecast()
+  for _ in 0..60 { make_request(edit rng, edit calls, track) }
+  var requests_left = 3
+  while calls.has_work() {
+    var plain = copy calls
+    expected = write_all(next_batch(edit plain))
+    forecast.draw_batch(edit calls, lines => { expect lines == expected })
+    expect calls.waiting.size == plain.waiting.size
+    if requests_left > 0 and rng.below(2) == 0 {
+      requests_left -= 1
+      make_request(edit rng, edit calls, track)
+    }
+
+    _ = tasks.yield_now()
+  }
+}
+
+test "clients that share the helpers get their own replies, in order, as their plans change" {
+  helpers = each(0, 1, 2)
+  for _ in 0..helpers { Crew.count_helper() }
+  tracks = List.filled_by(2, n => {
+    var rng = random.new(n + 1)
+    Frozen.of(model.example(edit rng).track)
+  })
+
+  seed = each(10, 20)
+  _ = tasks.all(
+    () => {
+      tasks.each_index(2, n => play_client(seed + n, tracks[n]))
+      Crew.close()
+    },
+    () => tasks.each_index(helpers, _ => crew.help()),
+  )
+}
+
+test "a batch that a helper has begun is waited for, and drawn here if the helper gives up" {
+  gives_up = each(false, true)
+  Crew.count_helper()
+  _ = tasks.all(
+    () => {
+      play_client(1, Frozen.of(Track([], [])))
+      Crew.close()
+    },
+    () => crew.work_through_jobs(steps => {
+      _ = tasks.sleep(5ms)
+      if gives_up { none } else { Frozen.of(write_all(steps)) }
+    }),
+  )
+}
