@@ -1,4 +1,5 @@
-// The other cores, which draw batches of replies before the connections need them.
+// The other cores, which do two jobs before the connections need them done. They draw batches of
+// replies, and they get pages of memory from the system, which takes as long as filling them.
 import tasks
 import ./step { Step, write_all }
 
@@ -13,6 +14,10 @@ pub locked port Crew = Board {
   has_ended,
   collect,
   withdraw,
+  order_blanks,
+  take_blank,
+  cancel_blanks,
+  add_blank,
   next,
   finish,
   close,
@@ -23,11 +28,15 @@ pub type Lines = Frozen<List<u8>>
 // A job that a helper gave up on is left for its connection to do.
 type Stage = waiting(List<Step>) | begun | finished(Lines) | given_up
 
+// The blank pages for one upload.
+type Supply { size: Size, to_make: Size = 0, ready: Deque<List<u8>> = Deque() }
+
 // A panic in one of these methods would end the server, so they ignore a job that they don't know.
 pub type Board {
   helper_count: u8 = 0,
   jobs: Map<Int, Stage> = Map(),
   queue: Deque<Int> = Deque(),  // It may have jobs that were since claimed or withdrawn.
+  supplies: Map<Int, Supply> = Map(),
   last_number: Int = 0,
   is_closed: Bool = false,
 }
@@ -64,14 +73,39 @@ fn Board.collect(self, number: Int) -> Lines? {
 
 fn Board.withdraw(edit self, number: Int) { @jobs.swap_remove(number) }
 
-// A helper's next job, if there is one.
-type Job = draw(number: Int, steps: List<Step>) | stop
+fn Board.order_blanks(edit self, upload: Int, size: Size, count: u8) {
+  if @helper_count == 0 { return }
+  @supplies.get_or_insert(upload, Supply { size }).to_make += count
+  posted.wake_one()
+}
+
+// Returns an empty list, which has room for a page if one was ready.
+fn Board.take_blank(edit self, upload: Int) -> List<u8> {
+  edit supply = @supplies.get(upload) else return []
+  supply.ready.pop_front() else List<u8>()
+}
+
+fn Board.cancel_blanks(edit self, upload: Int) { @supplies.swap_remove(upload) }
+
+fn Board.add_blank(edit self, upload: Int, take page: List<u8>) {
+  page.clear()
+  if edit @supplies.get(upload) is some(supply) { supply.ready.push_back(page) }
+}
+
+type Job = draw(number: Int, steps: List<Step>) | make_blank(upload: Int, size: Size) | stop
 
 fn Board.next(edit self) -> Job? {
   if @is_closed { return :stop }
   while @queue.pop_front() is some(number) {
     edit stage = @jobs.get(number) else continue
     if take replace(edit stage, :begun) is :waiting(steps) { return :draw(number, steps) }
+  }
+
+  for upload, edit supply in @supplies {
+    if supply.to_make > 0 {
+      supply.to_make -= 1
+      return :make_blank(upload, supply.size)
+    }
   }
 
   none
@@ -101,7 +135,19 @@ pub fn help() {
 }
 
 pub fn work_through_jobs(draw: fn([Step]) -> Lines?) {
-  while posted.wait_for_item(() => Crew.next()) is :ok(:draw(number, steps)) {
-    Crew.finish(number, draw(steps))
+  while posted.wait_for_item(() => Crew.next()) is :ok(job) {
+    match job {
+      :draw(number, steps) => Crew.finish(number, draw(steps))
+      :make_blank(upload, size) => Crew.add_blank(upload, blank_page(size))
+      :stop => return
+    }
   }
+}
+
+// Writing one byte makes the system provide the whole huge page around it.
+fn blank_page(size: Size) -> List<u8> {
+  var page = List<u8>()
+  page.reserve_exact(size)
+  page.push(0)
+  page
 }

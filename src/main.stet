@@ -26,8 +26,8 @@ fn main() {
   Options { port } = cli.read<Options>("waveforms")
   cores.use_huge_pages()  // Faults on small pages would take longer than the rest of an upload.
   with Shared = studio.new(),
-      Intake = OpenPages(),
       Crew = Board(),
+      Intake = OpenPages(),
       Threads = cores.Crew<Int>.new() {
     cores.with_threads(
       Threads,

@@ -6,11 +6,15 @@ import net
 import tasks
 import server/config
 import server/listener { Connection, EndReason }
+import ./crew { Crew }
 import ./pcm { Format }
 import ./refusal { Refusal }
 import ./source { Draft, Page, SampleCount, Source, overlap, page_size, samples_in_page }
 
-pub shared port Intake = OpenPages { open, add, receive, close, discard }
+// The blank pages that an upload orders at a time. It's about one of the system's huge pages.
+const blanks_per_order = 6
+
+pub shared port Intake = OpenPages { begin, open, add, receive, close, end }
 
 // The page that each upload is filling. A panic in one of these methods would end the server, so
 // they do nothing for a key that they don't know.
@@ -18,13 +22,18 @@ pub type OpenPages { pages: Map<Int, List<u8>> = Map(), last_key: Int = 0 }
 
 pub fn OpenPages.new() -> OpenPages { OpenPages {} }
 
-// However a connection ends, the page that it was filling is freed.
-unique type OpenPage { key: Int } cleanup Intake.discard(key)
+// However a connection ends, the pages that it hadn't filled are freed.
+unique type Upload { key: Int } cleanup Intake.end(key)
 
-fn OpenPages.open(edit self, size: Size) -> OpenPage {
+fn OpenPages.begin(edit self) -> Upload {
   @last_key +%= 1
-  @pages.get_or_insert(@last_key, []).reserve_exact(size)
-  OpenPage { key: @last_key }
+  Upload { key: @last_key }
+}
+
+fn OpenPages.open(edit self, key: Int, size: Size, is_full_size: Bool) {
+  var page = if is_full_size { Crew.take_blank(key) } else { List<u8>() }
+  page.reserve_exact(size)
+  @pages[key] = page
 }
 
 fn OpenPages.add(edit self, key: Int, bytes: [u8]) {
@@ -44,14 +53,18 @@ fn OpenPages.close(edit self, key: Int, size: Size) -> Page {
   Frozen.of(page)
 }
 
-fn OpenPages.discard(edit self, key: Int) { @pages.swap_remove(key) }
+fn OpenPages.end(edit self, key: Int) {
+  @pages.swap_remove(key)
+  Crew.cancel_blanks(key)
+}
 
 // Memory is only taken a page at a time, as samples arrive. If they don't fit, the rest are still
 // read, so that the next request can be.
 pub fn read_source(edit connection: Connection, format: Format, count: SampleCount) -> Source
     fails EndReason | Refusal {
   width = format.bytes_per_sample
-  var draft = Draft(format, count), read_ahead = List<u8>()
+  upload = Intake.begin()
+  var draft = Draft(format, count), read_ahead = List<u8>(), ordered = 2
   for start in 0..count by page_size {
     left = (count - start) * width - read_ahead.size
     if not config.has_memory_for_growth(left) {
@@ -60,9 +73,20 @@ pub fn read_source(edit connection: Connection, format: Format, count: SampleCou
       fail Refusal.full
     }
 
+    number = start / page_size
+    if number >= 1 and ordered < min(number + 2 * blanks_per_order, count / page_size) {
+      more = min(blanks_per_order, count / page_size - ordered)
+      Crew.order_blanks(upload.key, (page_size + overlap) * width, u8(more))
+      ordered += more
+    }
+
     own_bytes = samples_in_page(count, start) * width
     wanted = min(left, (page_size + overlap) * width - read_ahead.size)
-    page = read_page(edit connection, read_ahead, wanted, own_bytes + overlap * width)
+    size = own_bytes + overlap * width
+    Intake.open(upload.key, size, own_bytes == page_size * width)
+    Intake.add(upload.key, read_ahead)
+    fill(edit connection, upload, wanted)
+    page = Intake.close(upload.key, size)
     read_ahead = copy page[own_bytes..read_ahead.size + wanted]
     draft.add(page)
     _ = tasks.yield_now()
@@ -71,28 +95,23 @@ pub fn read_source(edit connection: Connection, format: Format, count: SampleCou
   draft.finish()
 }
 
-// Returns a page of `size` bytes, which has `first`, then `wanted` bytes of input, and then zeros.
-fn read_page(edit connection: Connection, first: [u8], wanted: Int, size: Size) -> Page
-    fails EndReason {
-  page = Intake.open(size)
-  Intake.add(page.key, first)
+// Adds `wanted` bytes of input to the upload's page.
+fn fill(edit connection: Connection, upload: Upload, wanted: Int) fails EndReason {
   var left = wanted
   while left > 0 {
     if connection.buffered_size() > 0 {
       bytes = connection.buffered().first_items(left)
-      Intake.add(page.key, bytes)
+      Intake.add(upload.key, bytes)
       left -= bytes.size
       connection.skip(bytes.size)
     } else {
-      received = Intake.receive(page.key, connection.socket, left)
+      received = Intake.receive(upload.key, connection.socket, left)
       left -= received
 
       // All waiting is the connection's, so that its time limits and its shutdown apply.
       if received == 0 { connection.fill_buffer() }
     }
   }
-
-  Intake.close(page.key, size)
 }
 
 fn skip(edit connection: Connection, size: Int) fails EndReason {
