@@ -99,6 +99,19 @@ test "a track's clips are checked, and a refusal leaves the connection usable" {
   })
 }
 
+test "a track may use several sources, and its first clip that's wrong decides a refusal" {
+  with_server(() => {
+    _ = send("a", source_request(1, "kick", [1]) + source_request(2, "hat", [2]))
+    (outside, missing) = ("kick 0 1 0 2 forward 1\n", "snare 1 2 0 1 forward 1\n")
+    expect send("a", "3 track t 2\n{outside}{missing}4 track t 2\n{missing}{outside}")
+      == "3 error outside_source\n4 error no_such_source\n"
+
+    clips = "hat 0 1 0 1 forward 1\r\n kick  1 2 0 1 forward 1\nhat 2 3 0 1 forward 2\n"
+    expect send("a", "5 track t 3\n{clips}6 draw t 0 3 3\n")
+      == "5 ok\n6 rough 1 4\n6 exact 0 2 2 1 1 4 4\n6 done\n"
+  })
+}
+
 // ## Drawing
 
 // Supplies the track `loop`, which plays 1, -2, 3 forward and then backward at twice the level,

@@ -1,5 +1,5 @@
 // Parses the lines that a client sends. Every number's range is checked here.
-import ./clip { Direction, Edits, Position, Span }
+import ./clip { Clip, Direction, Edits, Position, Span }
 import ./extent { Extent }
 import ./gain { Factor, Gain }
 import ./hunt { Hold, Hunt }
@@ -9,7 +9,7 @@ import ./source { SampleCount }
 import ./view { View }
 
 pub const max_line_size = 64 << 10
-const max_name_size = 128
+pub const max_name_size = 128
 const max_clips = 100_000
 
 pub type Id = Int where 1 <= it
@@ -31,6 +31,25 @@ pub type Command =
 
 // One of the lines that follow a `track` request.
 pub data ClipLine { source: Name, edits: Edits }
+
+// The clips of a `track` request. A clip's source is the number that its name has here.
+pub type ClipList {
+  pub readonly numbers: Map<Text, Size> = Map(),
+  pub readonly clips: List<Clip> = [],
+  last_name: Text = "",
+  last_number: Size = 0,
+}
+
+pub fn ClipList.new() -> ClipList { ClipList {} }
+
+pub fn ClipList.add(edit self, source: Str, edits: Edits) {
+  if source != @last_name {
+    @last_number = @numbers.get_or_insert(source, @numbers.size)
+    @last_name = source
+  }
+
+  @clips.push(Clip { source: @last_number, edits })
+}
 
 // Returns none if the line isn't a request, or doesn't say how much follows it.
 pub fn parse(line: [u8]) -> Request? {

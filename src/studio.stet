@@ -2,7 +2,7 @@
 import shared_state { SharedState, Table, Visitor }
 import ./clip { Clip }
 import ./refusal { Refusal }
-import ./request { ClipLine }
+import ./request { ClipList }
 import ./source { Source }
 import ./track { Track }
 
@@ -35,21 +35,19 @@ pub fn Studio.forget_source(edit self, name: Str) fails Refusal {
 }
 
 // Adds a track, or replaces all of its clips.
-pub fn Studio.set_track(edit self, name: Str, lines: [ClipLine]) fails Refusal {
-  var sources = List<Frozen<Source>>(), numbers = Map<Text, Size>(), clips = List<Clip>()
-  for line in lines {
-    number = numbers.get_or_insert(line.source, sources.size)
-    if number == sources.size {
-      sources.push(@sources.get(line.source) else fail :no_such_source)
+pub fn Studio.set_track(edit self, name: Str, list: ClipList) fails Refusal {
+  // Sources are numbered as they first appear, so the first clip that's wrong decides the refusal.
+  var sources = List<Frozen<Source>>()
+  for Clip { source, edits } in list.clips {
+    if source == sources.size {
+      sources.push(@sources.get(list.numbers.key_at(source)) else fail :no_such_source)
     }
 
-    // The first clip that's wrong decides the refusal.
-    if line.edits.kept.to > sources[number].size { fail :outside_source }
-    clips.push(Clip { source: number, edits: line.edits })
+    if edits.kept.to > sources[source].size { fail :outside_source }
   }
 
-  track = Frozen.of(Track(sources, clips))
-  @tracks.put(name, TrackEntry { track, source_names: Set.of(numbers.keys()) })
+  track = Frozen.of(Track(sources, list.clips))
+  @tracks.put(name, TrackEntry { track, source_names: Set.of(list.numbers.keys()) })
 }
 
 pub fn Studio.forget_track(edit self, name: Str) fails Refusal {

@@ -7,9 +7,10 @@ import server/config
 import server/listener { Connection, EndReason }
 import ./calls { Calls }
 import ./forecast { Forecast }
+import ./quick_clip
 import ./refusal { Refusal }
 import ./reply { Reply }
-import ./request { ClipCount, ClipLine, Request }
+import ./request { ClipCount, ClipList, Request }
 import ./studio { Shared }
 import ./upload
 
@@ -97,9 +98,9 @@ fn carry_out(edit connection: Connection, edit calls: Calls, parsed: Request) ->
       [ok]
     }
     :track(name, count) => {
-      lines = read_clips(edit connection, count)
+      clips = read_clips(edit connection, count)
       if not config.has_memory_for_growth() { fail Refusal.full }
-      shared_state.change(Shared, (studio, _) => studio.set_track(name, lines))
+      shared_state.change(Shared, (studio, _) => studio.set_track(name, clips))
       [ok]
     }
     :forget_source(name) => {
@@ -124,15 +125,27 @@ fn carry_out(edit connection: Connection, edit calls: Calls, parsed: Request) ->
   }
 }
 
-fn read_clips(edit connection: Connection, count: ClipCount) -> List<ClipLine> {
-  var lines = List<ClipLine>()
-  for _ in 0..count {
+fn read_clips(edit connection: Connection, count: ClipCount) -> ClipList {
+  var list = ClipList(), left: Int = count
+  while left > 0 {
+    var used = 0
+    while left > 0 and quick_clip.read(connection.buffered()[used..]) is some(found) {
+      list.add(found.source, found.edits)
+      used += found.size
+      left -= 1
+    }
+
+    connection.skip(used)
+    if left == 0 { break }
+
+    // The next line is unusual, or hasn't all arrived.
     line = connection.read_line(request.max_line_size)
-    if request.parse_clip(line) is some(parsed) { lines.push(parsed) }
+    if request.parse_clip(line) is some(parsed) { list.add(parsed.source, parsed.edits) }
+    left -= 1
   }
 
-  if lines.size < count { fail Refusal.bad_clip }
-  lines
+  if list.clips.size < count { fail Refusal.bad_clip }
+  list
 }
 
 pub fn send_goodbye(socket: net.Conn, reason: EndReason) {
