@@ -25,7 +25,7 @@ test "a wide outline comes in pieces that join up" {
   while joined.size < columns {
     :exact(first, extents) = calls.step().reply().body else panic("some columns are missing")
     expect first == joined.size
-    joined.extend(extents)
+    joined.extend(extents.list())
   }
 
   expect joined == model.outline(example.samples, columns)

@@ -1,55 +1,57 @@
 // Writes outlines in decimal. Numbers of up to eight characters, which covers 24-bit sound, are
 // worked out sixteen at a time in vectors, and each is then stored as one word.
-import ./extent { Extent }
 
-const group_size = 8  // The extents in one vector.
+const group_size = 16
 const batch_size = 16 * group_size
 
 // The characters of sixteen numbers, padded with spaces. A size counts one space as well.
 type Spelled { words: [u64; 16], sizes: [u8; 16] }
 
-// Appends " LOW HIGH" for each extent.
-fn plain_write_pairs(edit out: List<u8>, extents: [Extent]) {
-  for extent in extents {
+// Appends each number, after a space.
+fn plain_write_numbers(edit out: List<u8>, numbers: [Int]) {
+  for number in numbers {
     out.push(' ')
-    out.extend_number(extent.low, 10)
-    out.push(' ')
-    out.extend_number(extent.high, 10)
+    out.extend_number(number, 10)
   }
 }
 
-pub fn write_pairs(edit out: List<u8>, extents: [Extent]) {
-  tested claim same as plain_write_pairs
+pub fn write_numbers(edit out: List<u8>, numbers: [Int]) {
+  tested claim same as plain_write_numbers
 
-  for batch in extents.chunks(batch_size) {
-    written = if batch.size < group_size { 0 } else { write_short_groups(edit out, batch) }
-    plain_write_pairs(edit out, batch[written..])
+  var done = 0
+  while done < numbers.size {
+    batch = numbers[done..].first_items(batch_size)
+    short = if batch.size < group_size { 0 } else { write_short_groups(edit out, batch) }
+
+    // One long number is usually a click. If the batch began with one, the sound may all be loud.
+    others = if short == 0 { batch } else { batch[short..].first_items(group_size) }
+    plain_write_numbers(edit out, others)
+    done += short + others.size
   }
 }
 
-// Writes whole groups until one has a number that's too long, and returns the extents written.
-simd fn write_short_groups(edit out: List<u8>, extents: [Extent]) -> Size {
+// Writes whole groups until one has a number that's too long, and returns the numbers written.
+simd fn write_short_groups(edit out: List<u8>, numbers: [Int]) -> Size {
   var at = out.size, done: Size = 0
-  out.grow_by(2 * 9 * extents.size + 256, ' ')
-  while done + group_size <= extents.size {
-    group = extents[done..done + group_size]
-    var numbers = [0; 16]
-    for k in 0..16 {
-      numbers[k] = if k % 2 == 0 { group[k / 2].low } else { group[k / 2].high }
-    }
-
-    if not are_short(numbers) { break }
+  out.grow_by(9 * numbers.size + 264, ' ')
+  while done + group_size <= numbers.size {
+    var group = [0; 16]
+    for k in 0..16 { group[k] = numbers[done + k] }
+    if not are_short(group) { break }
 
     // Each word is stored over the padding of the one before, and leaves one space between them.
-    spelled = spell(numbers)
-    edit window = out[at..at + 256]
-    var offset = 0
-    for k in 0..16 {
-      window.store_le64(offset + 1, spelled.words[k])
-      offset += Int(spelled.sizes[k] & 15)
+    spelled = spell(group)
+    for half in 0..2 {
+      // Multiplying adds up the sizes, so that each byte says where its word ends.
+      ends = spelled.sizes.load_le64(8 * half) *% 0x0101_0101_0101_0101
+      edit window = out[at..at + 264]
+      for k in 0..8 {
+        window.store_le64(Int(((ends <<% 8) >> (8 * k)) & 255) + 1, spelled.words[8 * half + k])
+      }
+
+      at += Int(ends >> 56)
     }
 
-    at += offset
     done += group_size
   }
 

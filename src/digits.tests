@@ -1,10 +1,9 @@
 import random
 
 fn check_against_printing(numbers: [Int]) {
-  extents = numbers.chunks(2).map(pair => Extent { low: pair[0], high: pair[pair.size - 1] })
   var out = concat(["7 rough"])
-  write_pairs(edit out, extents)
-  expect out.utf8_lossy() == "7 rough" + extents.map(each => " {each.low} {each.high}").join("")
+  write_numbers(edit out, numbers)
+  expect out.utf8_lossy() == "7 rough" + numbers.map(number => " {number}").join("")
 }
 
 test "a number on each side of every power of ten is written in full, wherever it is in a group" {

@@ -7,17 +7,16 @@
 import hint
 import ./pcm { Row, from_lane, load, load_row, row_bytes, row_size }
 import ./source { Source, page_size }
-import ./summary {
-  Peaks, block_bits, block_size, entry_row, fold_rows, least, no_peaks, sample_row,
-}
+import ./summary { block_bits, block_size, entry_row, fold_rows, least, sample_row }
 
 const chunk_size = 32  // The stretches in one pass, whose ends have a bit each in a u64.
 
 // Stretches that are still to be measured. Each is part of the one that's numbered by its owner.
 type Parts { froms: List<u32> = [], tos: List<u32> = [], owners: List<u32> = [] }
 
-// Returns the peaks of each stretch from `froms[i]` up to `tos[i]`.
-pub fn measure(source: Source, froms: [u32], tos: [u32]) -> List<Peaks> {
+// Returns the peaks of each stretch from `froms[i]` up to `tos[i]`. As in a layer, those are two
+// numbers: its lowest sample, and its highest with the bits flipped.
+pub fn measure(source: Source, froms: [u32], tos: [u32]) -> List<i32> {
   require froms.size == tos.size
 
   match source.format {
@@ -27,16 +26,16 @@ pub fn measure(source: Source, froms: [u32], tos: [u32]) -> List<Peaks> {
   }
 }
 
-simd fn measure_as<width>(source: Source, froms: [u32], tos: [u32]) -> List<Peaks> {
+simd fn measure_as<width>(source: Source, froms: [u32], tos: [u32]) -> List<i32> {
   require froms.size == tos.size
 
   var widest = u32(0)
   for i in 0..froms.size { widest = max(widest, tos[i] -% froms[i]) }
 
   // There's room to store whole rows, and for the caller to add padding.
-  var peaks = List.filled(froms.size + chunk_size, Peaks { low: 0, high: 0 })
+  var peaks = List.filled(2 * (froms.size + chunk_size), i32(0))
   if widest <= 1 {
-    read_single_samples<width>(source, froms, edit peaks[..froms.size])
+    read_single_samples<width>(source, froms, edit peaks[..2 * froms.size])
   } else if widest <= block_size {
     read_samples<width>(source, widest, froms, tos, [], edit peaks)
   } else {
@@ -68,12 +67,12 @@ simd fn measure_as<width>(source: Source, froms: [u32], tos: [u32]) -> List<Peak
     read_samples<width>(source, block_size, parts.froms, parts.tos, parts.owners, edit peaks)
   }
 
-  peaks.truncate(froms.size)
+  peaks.truncate(2 * froms.size)
   peaks
 }
 
-inline fn read_single_samples<width>(source: Source, places: [u32], edit peaks: [Peaks]) {
-  require places.size == peaks.size
+inline fn read_single_samples<width>(source: Source, places: [u32], edit peaks: [i32]) {
+  require peaks.size == 2 * places.size
 
   var page = source.pages[0].value[..], page_start = u32(0)
   for i, place in places {
@@ -83,7 +82,7 @@ inline fn read_single_samples<width>(source: Source, places: [u32], edit peaks: 
     }
 
     sample = load<width>(page, place -% page_start)
-    peaks[i] = Peaks { low: sample, high: sample }
+    (peaks[2 * i], peaks[2 * i + 1]) = (sample, ~sample)
   }
 }
 
@@ -96,22 +95,20 @@ simd fn read_layer<width>(
   all_froms: [u32],
   all_tos: [u32],
   owners: [u32],
-  edit peaks: [Peaks],
+  edit peaks: [i32],
 ) -> Parts {
   require 0 <= bits <= 30
 
   hint.no_inline()
 
   mask = u32((1 << bits) - 1)
-  room = 2 * all_froms.size + 1
-  var below = Parts {
-    froms: List.filled(room, u32(0)),
-    tos: List.filled(room, u32(0)),
-    owners: List.filled(room, u32(0)),
-  }
-
-  var below_size = 0
-  var froms = [u32(0); chunk_size], tos = [u32(1); chunk_size], known = [no_peaks; chunk_size]
+  var below = Parts {}
+  below.froms.reserve(all_froms.size)
+  below.tos.reserve(all_froms.size)
+  below.owners.reserve(all_froms.size)
+  var froms = [u32(0); chunk_size]
+  var tos = [u32(1); chunk_size]
+  var known = [i32.max_value(); 2 * chunk_size]
   var lefts = [u32(0); chunk_size], rights = [u32(0); chunk_size]
   var firsts = [u32(0); chunk_size], counts = [i32(0); chunk_size]
   var next_starts = [u32(0); chunk_size], next_ends = [u32(0); chunk_size]
@@ -127,8 +124,8 @@ simd fn read_layer<width>(
     for i in 0..chunk_size { counts[i] = i32.wrap((tos[i] >> bits) -% firsts[i]) }
 
     // The next chunk's entries are fetched a few at a time, among the work on this one.
-    load_chunk(all_froms[start + size..], edit next_starts)
-    load_chunk(all_tos[start + size..], edit next_ends)
+    load_chunk(all_froms[min(start + 2 * chunk_size, all_froms.size)..], edit next_starts)
+    load_chunk(all_tos[min(start + 2 * chunk_size, all_tos.size)..], edit next_ends)
     for i in 0..chunk_size { next_starts[i] = (next_starts[i] >> bits) *% u32(2 * width) }
     for i in 0..chunk_size { next_ends[i] = (next_ends[i] >> bits) *% u32(2 * width) }
     for i in 0..chunk_size {
@@ -142,7 +139,9 @@ simd fn read_layer<width>(
     }
 
     if not owners.is_empty() {
-      for i, owner in owners[start..start + size] { known[i] = peaks[owner] }
+      for i, owner in owners[start..start + size] {
+        known.chunk(i, 2).copy_from(peaks.chunk(owner, 2))
+      }
     }
 
     // Each stretch has a bit for its left end, and then one for its right.
@@ -156,18 +155,21 @@ simd fn read_layer<width>(
         if has_two_rows { least(row, entry_row<width>(layer, first + 8, count -% 8)) } else { row }
       })
 
-      found = least(inner, row_of(known[at..at + 8]))
+      found = least(inner, row_of(known[2 * at..][..row_size]))
       store_row(
         found,
-        edit (if owners.is_empty() {
-          peaks[start + at..start + at + 8]
-        } else {
-          known[at..at + 8]
-        }),
+        edit (if owners.is_empty() { peaks[2 * (start + at)..] } else { known[2 * at..] }),
       )
       left = exceeding<width>(load_row<width>(left_entries, 2 * at), found)
       right = exceeding<width>(load_row<width>(right_entries, 2 * at), found)
-      ends |= u64(left | (right << 1)) << (2 * at)
+
+      // A stretch that's inside one block has only one end.
+      var apart = u32(0)
+      for k in 0..row_size {
+        apart |= if lefts[at + k / 2] != rights[at + k / 2] { u32(1) << k } else { 0 }
+      }
+
+      ends |= u64(left | ((right << 1) & apart)) << (2 * at)
     }
 
     if not owners.is_empty() { widen(edit peaks, owners[start..start + size], known) }
@@ -176,24 +178,14 @@ simd fn read_layer<width>(
       (i, side) = (ends.trailing_zeros() / 2, u32(ends.trailing_zeros() % 2))
       ends &= ends - 1
 
-      // There's no branch on the side, which can't be predicted. One block isn't read twice.
-      apart = rights[i] -% lefts[i]
-      block = (lefts[i] +% side *% apart) <<% bits
-      below.froms[below_size] = max(froms[i], block)
-      below.tos[below_size] = min(tos[i], block +% mask +% 1)
-      below.owners[below_size] = if owners.is_empty() {
-        u32.wrap(start + i)
-      } else {
-        owners[start + i]
-      }
-
-      below_size += Int(side <= apart)
+      // There's no branch on the side, which can't be predicted.
+      block = (lefts[i] +% side *% (rights[i] -% lefts[i])) <<% bits
+      below.froms.push(max(froms[i], block))
+      below.tos.push(min(tos[i], block +% mask +% 1))
+      below.owners.push(if owners.is_empty() { u32.wrap(start + i) } else { owners[start + i] })
     }
   }
 
-  below.froms.truncate(below_size)
-  below.tos.truncate(below_size)
-  below.owners.truncate(below_size)
   below
 }
 
@@ -204,11 +196,13 @@ simd fn read_samples<width>(
   all_froms: [u32],
   all_tos: [u32],
   owners: [u32],
-  edit peaks: [Peaks],
+  edit peaks: [i32],
 ) {
   hint.no_inline()
 
-  var froms = [u32(0); chunk_size], tos = [u32(1); chunk_size], found = [no_peaks; chunk_size]
+  var froms = [u32(0); chunk_size]
+  var tos = [u32(1); chunk_size]
+  var found = [i32.max_value(); 2 * chunk_size]
   var next_froms = [u32(0); chunk_size], next_tos = [u32(1); chunk_size]
   var pages = [u32(0); chunk_size], offsets = [u32(0); chunk_size], counts = [i32(0); chunk_size]
   for start in 0..all_froms.size by chunk_size {
@@ -258,11 +252,7 @@ simd fn read_samples<width>(
 
       store_row(
         row,
-        edit (if owners.is_empty() {
-          peaks[start + at..start + at + 8]
-        } else {
-          found[at..at + 8]
-        }),
+        edit (if owners.is_empty() { peaks[2 * (start + at)..] } else { found[2 * at..] }),
       )
     }
 
@@ -283,8 +273,11 @@ inline fn load_chunk(numbers: [u32], edit chunk: [u32; chunk_size]) {
   }
 }
 
-inline fn widen(edit peaks: [Peaks], owners: [u32], found: [Peaks]) {
-  for i, owner in owners { peaks[owner] = peaks[owner].union(found[i]) }
+inline fn widen(edit peaks: [i32], owners: [u32], found: [i32]) {
+  for i, owner in owners {
+    edit pair = peaks.chunk(owner, 2)
+    (pair[0], pair[1]) = (min(pair[0], found[2 * i]), min(pair[1], found[2 * i + 1]))
+  }
 }
 
 // Returns every other bit, set for the entries that reach beyond those in `found`.
@@ -297,26 +290,16 @@ inline fn exceeding<width>(entries: Row, found: Row) -> u32 {
   (bits | (bits >> 1)) & 0x5555
 }
 
-inline fn row_of(peaks: [Peaks]) -> Row {
-  require peaks.size == 8
+inline fn row_of(numbers: [i32]) -> Row {
+  require numbers.size == row_size
 
   var row = [i32(0); row_size]
-  for k in 0..row_size {
-    row[k] = if k % 2 == 0 { peaks[k / 2].low } else { peaks[k / 2].high }
-  }
-
-  flip_highs(row)
-}
-
-inline fn store_row(entries: Row, edit peaks: [Peaks]) {
-  require peaks.size == 8
-
-  row = flip_highs(entries)
-  for k in 0..8 { peaks[k] = Peaks { low: row[2 * k], high: row[2 * k + 1] } }
-}
-
-inline fn flip_highs(entries: Row) -> Row {
-  var row = [i32(0); row_size]
-  for k in 0..row_size { row[k] = entries[k] ^ -i32(k % 2) }
+  for k in 0..row_size { row[k] = numbers[k] }
   row
+}
+
+inline fn store_row(row: Row, edit numbers: [i32]) {
+  require numbers.size >= row_size
+
+  for k in 0..row_size { numbers[k] = row[k] }
 }

@@ -3,8 +3,14 @@ import ./model
 import ./pcm { Format }
 import ./source { overlap }
 
+data Peaks { low: i32, high: i32 }
+
+fn measure_all(source: Frozen<Source>, froms: [u32], tos: [u32]) -> List<Peaks> {
+  measure(source.value, froms, tos).chunks(2).map(pair => Peaks { low: pair[0], high: ~pair[1] })
+}
+
 fn peaks_of(source: Frozen<Source>, from: Int, to: Int) -> Peaks {
-  measure(source.value, [u32(from)], [u32(to)])[0]
+  measure_all(source, [u32(from)], [u32(to)])[0]
 }
 
 fn plain_peaks(samples: [i32]) -> Peaks {
@@ -24,7 +30,7 @@ test "the summaries agree with the samples, for stretches of mixed sizes" (seed:
   widest = 1 + rng.below(1 << rng.below(15))
   froms = List.filled_by(rng.below(40), _ => u32(rng.below(size)))
   tos = froms.map(from => from + 1 + u32(rng.below(min(widest, size - Int(from)))))
-  expect measure(model.source_of(samples, format).value, froms, tos)
+  expect measure_all(model.source_of(samples, format), froms, tos)
     == List.filled_by(froms.size, i => plain_peaks(samples[froms[i]..tos[i]]))
 }
 

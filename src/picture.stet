@@ -1,6 +1,6 @@
 // Which samples are under each column of the screen, and the outline that they make.
 import ./clip { Span }
-import ./extent { Extent }
+import ./extent { Outline }
 import ./track { Track }
 
 pub const max_columns = 65_536
@@ -27,23 +27,28 @@ pub fn Picture.column_end(self, column: Int) -> Int {
 }
 
 // Returns the final outline of the columns from `first` up to `end`.
-pub fn Picture.exact(self, track: Track, first: Int, end: Int) -> List<Extent> {
+pub fn Picture.exact(self, track: Track, first: Int, end: Int) -> Outline {
   require 0 <= first <= end <= @columns
 
   // **Exact columns.** Each has the lowest and the highest edited sample under it.
-  tested claim result.size == end - first
-  tested claim every i, extent in result {
-    track.has_extent(extent, @column_start(first + i), @column_end(first + i))
+  tested claim result.size() == end - first
+  tested claim every i in 0..end - first {
+    track.has_extent(result.at(i), @column_start(first + i), @column_end(first + i))
   }
 
-  if first == end { return [] }
+  if first == end { return Outline.empty(0) }
   starts = @column_starts(first, 1, end - first + 1)
-  if not @repeats_samples() { return track.extents(starts) }
+  if not @repeats_samples() { return track.outline(starts) }
 
   // Each column has one sample, so measure those and share them out.
   from = starts[0]
-  samples = track.extents(List.filled_by(starts[end - first - 1] - from + 2, i => from + i))
-  starts[..end - first].map(start => samples[start - from])
+  samples = track.outline(List.filled_by(starts[end - first - 1] - from + 2, i => from + i))
+  var numbers = List.filled(2 * (end - first), 0)
+  for i, start in starts[..end - first] {
+    numbers.chunk(i, 2).copy_from(samples.numbers.chunk(start - from, 2))
+  }
+
+  Outline { numbers }
 }
 
 fn Picture.repeats_samples(self) -> Bool { @span.to - @span.from < @columns }
@@ -85,25 +90,25 @@ simd fn Picture.column_starts(self, first: Int, step: Int, count: Size) -> List<
 
 // Returns an outline with one extent for each `rough_width` columns, so it takes a fraction of the
 // work and the bytes.
-pub fn Picture.rough(self, track: Track) -> List<Extent> {
+pub fn Picture.rough(self, track: Track) -> Outline {
   // **Rough outlines hide nothing.** Each extent covers every sample under its columns.
-  tested claim result.size == @columns.ceil_div(rough_width)
+  tested claim result.size() == @columns.ceil_div(rough_width)
   tested claim every column in 0..@columns {
     every position in @column_start(column)..@column_end(column) {
-      result[column / rough_width].low
+      result.at(column / rough_width).low
         <= track.sample_at(position)
-        <= result[column / rough_width].high
+        <= result.at(column / rough_width).high
     }
   }
 
   if @repeats_samples() { return @rough_with_repeats(track) }
   var edges = @column_starts(0, rough_width, @columns.ceil_div(rough_width))
   edges.push(@span.to)
-  track.extents(edges)
+  track.outline(edges)
 }
 
 // A group's last sample may be in the groups after it too, so it's measured by itself.
-fn Picture.rough_with_repeats(self, track: Track) -> List<Extent> {
+fn Picture.rough_with_repeats(self, track: Track) -> Outline {
   starts = @column_starts(0, rough_width, @columns.ceil_div(rough_width))
   var lasts = if @columns >= rough_width {
     @column_starts(rough_width - 1, rough_width, @columns / rough_width)
@@ -125,10 +130,13 @@ fn Picture.rough_with_repeats(self, track: Track) -> List<Extent> {
     parts.push((first, edges.size - 2))
   }
 
-  extents = track.extents(edges)
-  parts.map(
-    ((first, last)) => extents[first].union(extents[(first + last) / 2]).union(extents[last])
-  )
+  measured = track.outline(edges)
+  var outline = Outline.empty(parts.size)
+  for group, (first, last) in parts {
+    for part in first..=last { outline.widen(group, measured.at(part)) }
+  }
+
+  outline
 }
 
 spec fn Picture.column_of(self, position: Int) -> Int {

@@ -16,7 +16,7 @@ test "final columns agree with the rendered samples" (seed: u32, width: u8) {
   var rng = random.new(seed)
   example = model.example(edit rng)
   picture = Picture { span: example.some_span(edit rng), columns: Int(width) + 1 }
-  expect picture.exact(example.track, 0, picture.columns)
+  expect picture.exact(example.track, 0, picture.columns).list()
     == model.outline(example.samples[picture.span.from..picture.span.to], picture.columns)
 }
 
@@ -25,7 +25,7 @@ test "a rough extent is the union of its final columns" (seed: u32, width: u8) {
   example = model.example(edit rng)
   picture = Picture { span: example.some_span(edit rng), columns: Int(width) + 1 }
   columns = model.outline(example.samples[picture.span.from..picture.span.to], picture.columns)
-  expect picture.rough(example.track)
+  expect picture.rough(example.track).list()
     == columns.chunks(16)
       .map(group => model.extent_of(group.flat_map(each => [each.low, each.high])))
 }

@@ -1,11 +1,10 @@
 // Stretches of a source that are waiting to be measured, amplified and added to their columns.
 // They're gathered first, so that many are measured together.
 import hint
-import ./extent { Extent }
+import ./extent { Outline }
 import ./gain { Scale, amplify, amplify_extent }
 import ./measure { measure }
 import ./source { Source }
-import ./summary { Peaks, no_peaks }
 
 // Pieces and columns are written this many at a time, so their lists have this much padding.
 pub const lanes = 8
@@ -93,24 +92,19 @@ pub fn Pieces.add_one(edit self, source: Size, from: Int, to: Int, scale: Scale,
 }
 
 // Widens each piece's column to cover it, and leaves no pieces.
-pub simd fn Pieces.flush(edit self, sources: [Frozen<Source>], edit extents: [Extent]) {
+pub simd fn Pieces.flush(edit self, sources: [Frozen<Source>], edit outline: Outline) {
   hint.no_inline()
   if @size == 0 { return }
 
   var peaks = measure(sources[@source].value, @froms[..@size], @tos[..@size]), done = 0
-  peaks.grow_by(lanes, no_peaks)
+  peaks.grow_by(2 * lanes, 0)
   for Run { size, first_column, scale } in @runs {
     if size == 1 {
-      edit extent = extents[first_column]
-      extent = extent.union(amplify_extent(peaks[done].low, peaks[done].high, scale))
+      outline.widen(first_column, amplify_extent(peaks[2 * done], ~peaks[2 * done + 1], scale))
     } else {
       for at in 0..size by lanes {
-        widen(
-          edit extents[first_column + at..][..lanes],
-          peaks[done + at..][..lanes],
-          size - at,
-          scale,
-        )
+        edit numbers = outline.numbers[2 * (first_column + at)..][..2 * lanes]
+        widen(edit numbers, peaks[2 * (done + at)..][..2 * lanes], size - at, scale)
       }
     }
 
@@ -121,31 +115,23 @@ pub simd fn Pieces.flush(edit self, sources: [Frozen<Source>], edit extents: [Ex
   @runs.clear()
 }
 
-// Widens the first `count` extents by their amplified peaks. A negative gain swaps the extremes.
-inline fn widen(edit extents: [Extent], peaks: [Peaks], count: Int, scale: Scale) {
-  require extents.size == lanes, peaks.size == lanes
+// Widens the first `count` columns by their amplified peaks. A negative gain swaps the extremes.
+inline fn widen(edit numbers: [Int], peaks: [i32], count: Int, scale: Scale) {
+  require numbers.size == 2 * lanes, peaks.size == 2 * lanes
 
   var samples = [i32(0); 2 * lanes], edited = [0; 2 * lanes], known = [0; 2 * lanes]
-  for k in 0..2 * lanes {
-    samples[k] = if k % 2 == 0 { peaks[k / 2].low } else { peaks[k / 2].high }
-  }
-
+  for k in 0..2 * lanes { samples[k] = peaks[k] ^ -i32(k % 2) }
   if scale < 0 {
     unswapped = copy samples
     for k in 0..2 * lanes { samples[k] = unswapped[k ^ 1] }
   }
 
   for k in 0..2 * lanes { edited[k] = amplify(samples[k], scale) }
-  for k in 0..2 * lanes {
-    known[k] = if k % 2 == 0 { extents[k / 2].low } else { extents[k / 2].high }
-  }
-
+  for k in 0..2 * lanes { known[k] = numbers[k] }
   for k in 0..2 * lanes {
     wider = if k % 2 == 0 { min(known[k], edited[k]) } else { max(known[k], edited[k]) }
     known[k] = if k / 2 < count { wider } else { known[k] }
   }
 
-  for k in 0..lanes {
-    extents[k] = Extent { low: known[2 * k], high: known[2 * k + 1] }
-  }
+  for k in 0..2 * lanes { numbers[k] = known[k] }
 }

@@ -1,6 +1,6 @@
 // The lines that the server sends. Each begins with the id of the request that it answers.
-import ./digits { write_pairs }
-import ./extent { Extent }
+import ./digits { write_numbers }
+import ./extent { Outline }
 import ./hunt { Overload }
 import ./refusal { Refusal }
 
@@ -9,8 +9,8 @@ pub data Reply { id: Int, body: Body }
 pub type Body =
   | ok
   | error(Refusal)
-  | rough(List<Extent>)
-  | exact(first_column: Int, extents: List<Extent>)
+  | rough(Outline)
+  | exact(first_column: Int, outline: Outline)
   | overload(Overload)
   | done
   | canceled
@@ -18,27 +18,26 @@ pub type Body =
 
 // Appends the reply's line.
 pub fn Reply.write(self, edit out: List<u8>) {
-  out.extend_number(@id, 10)
   match @body {
-    :ok => out.extend(" ok")
-    :error(why) => out.extend(" error {why.name}")
-    :rough(extents) => {
-      out.extend(" rough")
-      write_pairs(edit out, extents)
-    }
-    :exact(first_column, extents) => {
-      out.extend(" exact ")
-      out.extend_number(first_column, 10)
-      write_pairs(edit out, extents)
-    }
-    :overload(Overload { span, extent }) => {
-      out.extend(" overload")
-      write_pairs(edit out, [Extent { low: span.from, high: span.to }, extent])
-    }
-    :done => out.extend(" done")
-    :canceled => out.extend(" canceled")
-    :dropped => out.extend(" dropped")
+    :ok => write_line(edit out, @id, " ok", [])
+    :error(why) => write_line(edit out, @id, " error {why.name}", [])
+    :rough(outline) => write_line(edit out, @id, " rough", outline.numbers)
+    :exact(first_column, outline) => write_exact(edit out, @id, first_column, outline.numbers)
+    :overload(Overload { span, extent }) =>
+      write_line(edit out, @id, " overload", [span.from, span.to, extent.low, extent.high])
+    :done => write_line(edit out, @id, " done", [])
+    :canceled => write_line(edit out, @id, " canceled", [])
+    :dropped => write_line(edit out, @id, " dropped", [])
   }
+}
 
+pub fn write_exact(edit out: List<u8>, id: Int, first_column: Int, numbers: [Int]) {
+  write_line(edit out, id, " exact {first_column}", numbers)
+}
+
+fn write_line(edit out: List<u8>, id: Int, words: Str, numbers: [Int]) {
+  out.extend_number(id, 10)
+  out.extend(words)
+  write_numbers(edit out, numbers)
   out.push('\n')
 }

@@ -34,10 +34,33 @@ pub fn Step.reply(self) -> Reply {
   Reply { id: @id, body }
 }
 
+// Returns the lines of some steps from one queue, in which an id always has the same track.
+// Neighboring parts of an outline are drawn as one, which is
+// faster.
 pub fn write_all(steps: [Step]) -> List<u8> {
-  var out = List<u8>()
+  var out = List<u8>(), done = 0
   out.reserve(20 * steps.sum(step => step.work()) + 4096)
-  for step in steps { step.reply().write(edit out) }
+  while steps.get(done) is some(step) {
+    done += 1
+    :exact(picture, first) = step.output else {
+      step.reply().write(edit out)
+      continue
+    }
+
+    var end = end_column(picture, first)
+    while steps.get(done) is some(next)
+        and next.id == step.id
+        and next.output == :exact(picture, end) {
+      end = end_column(picture, end)
+      done += 1
+    }
+
+    for i, part in picture.exact(step.track.value, first, end).numbers
+        .chunks(2 * columns_per_step) {
+      reply.write_exact(edit out, step.id, first + i * columns_per_step, part)
+    }
+  }
+
   out
 }
 
@@ -51,9 +74,9 @@ pub fn Step.work(self) -> Int {
 }
 
 spec fn has_true_columns(body: Body, track: Track, output: Output) -> Bool {
-  :exact(first, extents) = body else return output is not :exact(_, _)
+  :exact(first, outline) = body else return output is not :exact(_, _)
   :exact(picture, next) = output else return false
-  first == next and first + extents.size <= picture.columns and every i, extent in extents {
-    track.has_extent(extent, picture.column_start(first + i), picture.column_end(first + i))
+  first == next and first + outline.size() <= picture.columns and every i in 0..outline.size() {
+    track.has_extent(outline.at(i), picture.column_start(first + i), picture.column_end(first + i))
   }
 }

@@ -9,15 +9,6 @@ import ./pcm { Row, from_lane, load_row, row_bytes, row_size, store }
 pub const block_size = 64
 pub const fan_out = 8
 
-// The lowest and highest sample in a stretch of a source.
-pub data Peaks { low: i32, high: i32 }
-
-pub const no_peaks = Peaks { low: i32.max_value(), high: i32.min_value() }
-
-pub inline fn Peaks.union(self, other: Peaks) -> Peaks {
-  Peaks { low: min(@low, other.low), high: max(@high, other.high) }
-}
-
 // An entry in this layer, counting from 0, covers 2 to this power samples.
 pub fn block_bits(layer: Size) -> Size { 6 + 3 * layer }
 

@@ -1,6 +1,6 @@
 // A list of clips, with silence between them.
 import ./clip { Clip, Edits }
-import ./extent { Extent, empty, silence }
+import ./extent { Extent, Outline, silence }
 import ./gain { amplify_extent, scale_of, unamplified_limits }
 import ./pieces { Pass, Pieces, lanes }
 import ./refusal { Refusal }
@@ -50,15 +50,15 @@ pub fn Track.new(take sources: List<Frozen<Source>>, take clips: List<Clip>) -> 
 }
 
 fn measure_passes(sources: [Frozen<Source>], clips: [Clip]) -> List<Extent> {
-  var extents = List.filled(clips.size + lanes, empty), pieces = Pieces(min(clips.size, 512))
+  var outline = Outline.empty(clips.size + lanes), pieces = Pieces(min(clips.size, 512))
   for i, Clip { source, edits } in clips {
-    if not pieces.has_room_for(source) { pieces.flush(sources, edit extents) }
+    if not pieces.has_room_for(source) { pieces.flush(sources, edit outline) }
     pieces.add_one(source, edits.kept.from, edits.kept.to, scale_of(edits.gain), i)
   }
 
-  pieces.flush(sources, edit extents)
-  extents.truncate(clips.size)
-  extents
+  pieces.flush(sources, edit outline)
+  outline.numbers.truncate(2 * clips.size)
+  outline.list()
 }
 
 // The edited sample at a position. Every claim about an outline or an overload is in terms of this.
@@ -80,7 +80,7 @@ pub fn Track.extent(self, from: Int, to: Int) -> Extent {
   require from < to
   tested claim @has_extent(result, from, to)
 
-  if to - from > 1 { return @extents([from, to])[0] }
+  if to - from > 1 { return @outline([from, to]).at(0) }
   Clip { source, edits } = @clips.get(@next_clip(from)) else return silence
   if from < edits.span.from { return silence }
   sample = @sources[source].sample(edits.index_at(edits.offset_at(from)))
@@ -127,12 +127,12 @@ fn first_in_clip(source: Source, edits: Edits, allowed: Extent, from: Int, to: I
 }
 
 // Measures the column between each edge and the next. The edges have to rise.
-pub simd fn Track.extents(self, take edges: List<Int>) -> List<Extent> {
+pub simd fn Track.outline(self, take edges: List<Int>) -> Outline {
   require edges.size >= 2
 
   (size, end) = (edges.size - 1, edges[edges.size - 1])
   edges.grow_by(lanes, Int.max_value())
-  var extents = List.filled(size + lanes, empty), pieces = Pieces(min(size + size / 8, 640))
+  var outline = Outline.empty(size + lanes), pieces = Pieces(min(size + size / 8, 1536))
 
   // Each time around, `column` has `position`, and `index` is the first clip that ends after it.
   var position = edges[0], column: Size = 0
@@ -143,7 +143,7 @@ pub simd fn Track.extents(self, take edges: List<Int>) -> List<Extent> {
     gap_end = if index < @clips.size { min(@clips[index].edits.span.from, end) } else { end }
     if position < gap_end {
       while edges[column] < gap_end {
-        extents[column] = extents[column].union(silence)
+        outline.widen(column, silence)
         column += 1
       }
 
@@ -155,7 +155,7 @@ pub simd fn Track.extents(self, take edges: List<Int>) -> List<Extent> {
     Clip { source, edits } = @clips[index]
     column_end = min(edges[column + 1], edits.span.to)
     if column_end - position >= edits.pass_size() {
-      extents[column] = extents[column].union(@whole_passes[index])
+      outline.widen(column, @whole_passes[index])
       column += Int(column_end == edges[column + 1])
       position = column_end
     } else {
@@ -164,14 +164,14 @@ pub simd fn Track.extents(self, take edges: List<Int>) -> List<Extent> {
       is_reversed = edits.direction is :reversed
       origin = if is_reversed { edits.kept.to + pass_start } else { edits.kept.from - pass_start }
       pass = Pass { source, origin, is_reversed, scale: scale_of(edits.gain) }
-      if not pieces.has_room_for(source) { pieces.flush(@sources, edit extents) }
+      if not pieces.has_room_for(source) { pieces.flush(@sources, edit outline) }
       (column, position) = pieces.add_pass(pass, position, pass_end, edges, column)
     }
 
     index += Int(position == edits.span.to)
   }
 
-  pieces.flush(@sources, edit extents)
-  extents.truncate(size)
-  extents
+  pieces.flush(@sources, edit outline)
+  outline.numbers.truncate(2 * size)
+  outline
 }
