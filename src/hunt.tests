@@ -46,8 +46,8 @@ test "a hunt agrees with a look at each rendered sample" (seed: u32) {
 }
 
 test "a click at the edge of a block or a page is found from either direction, unless it's trimmed" {
-  (size, direction) = (page_size + 5000, each(Direction.all))
-  clicks = [9, 10, 63, 64, 4095, 4096, 32_768, page_size - 1, page_size, size - 11, size - 10]
+  (size, direction) = (page_size(3) + 5000, each(Direction.all))
+  clicks = [9, 10, 63, 64, 4095, 4096, 32_768, page_size(3) - 1, page_size(3), size - 11, size - 10]
   var samples = List.filled(size, i32(3))
   for click in clicks { samples[click] = -7 }
   kept = Span { from: 10, to: size - 10 }

@@ -47,18 +47,18 @@ test "a source that's cut off isn't kept" {
 }
 
 // Samples on each side of a page's edge, and of the end of its overlap, and the last of all.
-fn clicks_in(size: Int) -> List<Int> {
-  [-1, 0, overlap - 1, overlap].map(step => page_size + step).filter(at => at < size - 1)
+fn clicks_in(width: Int, size: Int) -> List<Int> {
+  [-1, 0, overlap - 1, overlap].map(step => page_size(width) + step).filter(at => at < size - 1)
     + [size - 1]
 }
 
 test "long sources that arrive at once, in pieces, each keep their own samples in order" {
-  size = page_size + each(0, 1, overlap, overlap + 2)
+  extra = each(0, 1, overlap, overlap + 2)
   with_server(() => {
     _ = tasks.map_index(2, n => {
-      width = 2 + n
+      (width, size) = (2 + n, page_size(2 + n) + extra)
       var samples = List.filled(width * size, u8(0))
-      for at in clicks_in(size) { samples[width * at] = u8(5 + n) }
+      for at in clicks_in(width, size) { samples[width * at] = u8(5 + n) }
       expect send("client-{n}", concat([
         "1 source take-{n} s{8 * width} {size}\n",
         samples[..1001],
@@ -68,7 +68,7 @@ test "long sources that arrive at once, in pieces, each keep their own samples i
         "2 track t-{n} 1\ntake-{n} 0 {size} 0 {size} forward 1\n",
       ])) == "1 ok\n2 ok\n"
       expect send("client-{n}", "3 hunt t-{n} 0 {size} 0 0 1\n")
-        == clicks_in(size).map(at => "3 overload {at} {at + 1} {5 + n} {5 + n}\n").join("")
+        == clicks_in(width, size).map(at => "3 overload {at} {at + 1} {5 + n} {5 + n}\n").join("")
           + "3 done\n"
     })
   })

@@ -74,11 +74,11 @@ simd fn measure_as<width>(source: Source, froms: [u32], tos: [u32]) -> List<i32>
 inline fn read_single_samples<width>(source: Source, places: [u32], edit peaks: [i32]) {
   require peaks.size == 2 * places.size
 
+  per_page = u32(page_size(width))
   var page = source.pages[0].value[..], page_start = u32(0)
   for i, place in places {
-    if place -% page_start >= page_size {
-      (page, page_start) =
-        (source.pages[place / page_size].value[..], place / page_size * page_size)
+    if place -% page_start >= per_page {
+      (page, page_start) = (source.pages[place / per_page].value[..], place / per_page * per_page)
     }
 
     sample = load<width>(page, place -% page_start)
@@ -201,6 +201,7 @@ simd fn read_samples<width>(
   hint.no_inline()
 
   var froms = [u32(0); chunk_size]
+  per_page = u32(page_size(width))
   var tos = [u32(1); chunk_size]
   var found = [i32.max_value(); 2 * chunk_size]
   var next_froms = [u32(0); chunk_size], next_tos = [u32(1); chunk_size]
@@ -209,9 +210,9 @@ simd fn read_samples<width>(
     size = min(chunk_size, all_froms.size - start)
     load_chunk(all_froms[start..], edit froms)
     load_chunk(all_tos[start..], edit tos)
-    for i in 0..chunk_size { pages[i] = froms[i] / page_size }
+    for i in 0..chunk_size { pages[i] = froms[i] / per_page }
     for i in 0..chunk_size {
-      offsets[i] = (froms[i] -% pages[i] *% page_size) *% u32(width)
+      offsets[i] = (froms[i] -% pages[i] *% per_page) *% u32(width)
     }
 
     for i in 0..chunk_size { counts[i] = i32.wrap(tos[i] -% froms[i]) }
@@ -223,9 +224,9 @@ simd fn read_samples<width>(
     var next_starts = [u32(0); chunk_size]
     var next_ends = [u32(0); chunk_size]
     var next_middles = [u32(0); chunk_size]
-    for i in 0..chunk_size { next_pages[i] = next_froms[i] / page_size }
+    for i in 0..chunk_size { next_pages[i] = next_froms[i] / per_page }
     for i in 0..chunk_size {
-      next_starts[i] = (next_froms[i] -% next_pages[i] *% page_size) *% u32(width)
+      next_starts[i] = (next_froms[i] -% next_pages[i] *% per_page) *% u32(width)
     }
 
     for i in 0..chunk_size {

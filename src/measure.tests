@@ -47,11 +47,13 @@ test "a click at the edge of a block shows in just the stretches that hold it" {
 
 // In a rising ramp, a stretch's extent gives away both of its ends.
 test "stretches that end on each side of a page's edge are measured exactly" {
-  size = 4 * page_size + each(0, 5, overlap + 1)
-  source = model.source_of(List.filled_by(size, i => i32(i)), each(Format.s24, Format.s32))
+  format = each(Format.s24, Format.s32)
+  per_page = page_size(format.bytes_per_sample)
+  size = 4 * per_page + each(0, 5, overlap + 1)
+  source = model.source_of(List.filled_by(size, i => i32(i)), format)
   expect source.size == size
 
-  edges = [0, 1, 2, 3, 4].flat_map(page => [-63, -1, 0, 1, 63].map(step => page * page_size + step))
+  edges = [0, 1, 2, 3, 4].flat_map(page => [-63, -1, 0, 1, 63].map(step => page * per_page + step))
   for from in edges {
     for to in edges + [size] {
       if 0 <= from < to <= size {
@@ -62,8 +64,8 @@ test "stretches that end on each side of a page's edge are measured exactly" {
 }
 
 test "a click in a page between the ends of a stretch is found" {
-  (up, down) = (3 * page_size + 77, page_size)
-  samples = List.filled_by(5 * page_size, i => i32(Int(i == up) - Int(i == down)))
+  (up, down) = (3 * page_size(2) + 77, page_size(2))
+  samples = List.filled_by(5 * page_size(2), i => i32(Int(i == up) - Int(i == down)))
   source = model.source_of(samples, :s16)
   expect peaks_of(source, 1, source.size) == Peaks { low: -1, high: 1 }
   expect peaks_of(source, down + 1, up) == Peaks { low: 0, high: 0 }

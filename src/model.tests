@@ -16,8 +16,8 @@ pub fn source_of(samples: [i32], format: Format = :s32) -> Frozen<Source> {
   var bytes = List<u8>(), draft = Draft(format, samples.size)
   for sample in samples { bytes.extend(u32.wrap(sample).le_bytes()[..width]) }
   bytes.grow_by(overlap * width, 0)
-  for start in 0..samples.size by page_size {
-    end = start + samples_in_page(samples.size, start) + overlap
+  for start in 0..samples.size by page_size(width) {
+    end = start + samples_in_page(format, samples.size, start) + overlap
     draft.add(Frozen.of(copy bytes[start * width..end * width]))
   }
 

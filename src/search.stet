@@ -53,7 +53,7 @@ fn in_layer<width>(search: Search, layer: Size, from: Int, to: Int) -> Int? {
 }
 
 fn in_block<width>(search: Search, from: Int, to: Int) -> Int? {
-  samples = search.source.pages[from / page_size][width * (from % page_size)..]
+  samples = search.source.pages[from / page_size(width)][width * (from % page_size(width))..]
   samples.prefetch(width * (to - from) / 2)
   samples.prefetch(width * (to - from))
   for step in 0..to - from {

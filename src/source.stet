@@ -6,8 +6,13 @@ import ./summary { block_size, fan_out, summarize_layer, summarize_samples }
 
 pub const max_samples = 1 << 30  // That's over six hours at 48 kHz.
 
-// It's just under a power of two so that a page, with its overlap, suits the allocator.
-pub const page_size = (1 << 17) - 8 * block_size
+// The samples in a page, where each takes `width` bytes. With its overlap it just fits in 384 KB,
+// which is the large size that the allocator wastes least on.
+pub inline fn page_size(width: Int) -> Size {
+  require 2 <= width <= 4
+
+  (384 << 10) / width - 8 * block_size
+}
 
 // A page ends with this many samples of the next, or with zeros where there are no more. So a
 // stretch of up to a block can be loaded from the page that it starts in.
@@ -34,11 +39,13 @@ pub type Draft {
 pub fn Draft.new(format: Format, size: SampleCount) -> Draft { Draft { format, size } }
 
 // The samples in the page that starts at `start`, apart from its overlap.
-pub fn samples_in_page(size: SampleCount, start: Size) -> Int { min(size - start, page_size) }
+pub fn samples_in_page(format: Format, size: SampleCount, start: Size) -> Int {
+  min(size - start, page_size(format.bytes_per_sample))
+}
 
 // A page is summarized as it arrives, while it's still in the processor's cache.
 pub fn Draft.add(edit self, take page: Page) {
-  count = samples_in_page(@size, @pages.size * page_size)
+  count = samples_in_page(@format, @size, @pages.size * page_size(@format.bytes_per_sample))
   if count <= 0 or page.size != (count + overlap) * @format.bytes_per_sample {
     panic("a page is the wrong size")
   }
@@ -53,7 +60,7 @@ pub fn Draft.add(edit self, take page: Page) {
 }
 
 pub fn Draft.finish(take self) -> Source {
-  require @pages.size == @size.ceil_div(page_size)
+  require @pages.size == @size.ceil_div(page_size(@format.bytes_per_sample))
 
   Draft { format, size, pages, first_layer } = take self
   var layers: List<List<u8>> = [first_layer], count = size.ceil_div(block_size)
@@ -73,13 +80,15 @@ pub fn Draft.finish(take self) -> Source {
 }
 
 pub fn Source.sample(self, index: Size) -> i32 {
-  @format.sample_at(@pages[index / page_size].value, index % page_size)
+  size = page_size(@format.bytes_per_sample)
+  @format.sample_at(@pages[index / size].value, index % size)
 }
 
 // A sample as the workstation sent it.
 pub spec fn Source.sample_at(self, index: Int) -> Int {
-  page = @pages.get(index / page_size) else return 0
-  start = index % page_size * @format.bytes_per_sample
+  size = page_size(@format.bytes_per_sample)
+  page = @pages.get(index / size) else return 0
+  start = index % size * @format.bytes_per_sample
   match @format {
     :s16 => i16.wrap(page.le16(start) else 0)
     :s24 => Int(i8.wrap(page.get(start + 2) else 0)) * 65_536 + Int(page.le16(start) else 0)

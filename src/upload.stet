@@ -65,7 +65,7 @@ pub fn read_source(edit connection: Connection, format: Format, count: SampleCou
   width = format.bytes_per_sample
   upload = Intake.begin()
   var draft = Draft(format, count), read_ahead = List<u8>(), ordered = 2
-  for start in 0..count by page_size {
+  for start in 0..count by page_size(width) {
     left = (count - start) * width - read_ahead.size
     if not config.has_memory_for_growth(left) {
       draft = Draft(format, count)
@@ -73,17 +73,17 @@ pub fn read_source(edit connection: Connection, format: Format, count: SampleCou
       fail Refusal.full
     }
 
-    number = start / page_size
-    if number >= 1 and ordered < min(number + 2 * blanks_per_order, count / page_size) {
-      more = min(blanks_per_order, count / page_size - ordered)
-      Crew.order_blanks(upload.key, (page_size + overlap) * width, u8(more))
+    number = start / page_size(width)
+    if number >= 1 and ordered < min(number + 2 * blanks_per_order, count / page_size(width)) {
+      more = min(blanks_per_order, count / page_size(width) - ordered)
+      Crew.order_blanks(upload.key, (page_size(width) + overlap) * width, u8(more))
       ordered += more
     }
 
-    own_bytes = samples_in_page(count, start) * width
-    wanted = min(left, (page_size + overlap) * width - read_ahead.size)
+    own_bytes = samples_in_page(format, count, start) * width
+    wanted = min(left, (page_size(width) + overlap) * width - read_ahead.size)
     size = own_bytes + overlap * width
-    Intake.open(upload.key, size, own_bytes == page_size * width)
+    Intake.open(upload.key, size, own_bytes == page_size(width) * width)
     Intake.add(upload.key, read_ahead)
     fill(edit connection, upload, wanted)
     page = Intake.close(upload.key, size)
