@@ -13,6 +13,11 @@ pub type Row = [i32; row_size]
 // Loading a row may read this many bytes, so a list of samples ends with that much padding.
 pub const row_bytes = 64
 
+// The bytes that a row really loads, which are the ones worth fetching early.
+pub inline fn bytes_loaded(width: Int) -> Int {
+  if width == 2 { 2 * row_size } else { row_bytes }
+}
+
 // In all of these, `width` is a format's `bytes_per_sample`.
 pub inline fn load<width>(bytes: [u8], index: Size) -> i32 {
   match width {
