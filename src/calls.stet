@@ -173,7 +173,12 @@ simd fn first_lowest(ranks: [u8]) -> Int {
   claim 0 <= result < ranks.size and every rank in ranks { ranks[result] <= rank }
 
   var lowest = ranks[0]
-  for rank in ranks { lowest = min(lowest, rank) }
+  for i, rank in ranks {
+    invariant every j in 0..i { lowest <= ranks[j] }
+
+    lowest = min(lowest, rank)
+  }
+
   ranks.find(lowest) else panic("it's one of them")
 }
 

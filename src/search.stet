@@ -30,6 +30,8 @@ type Search { source: read Source, allowed: Extent, direction: Direction }
 
 // A block at either end may be outside the limits only in the part that isn't searched.
 fn in_layer<width>(search: Search, layer: Size, from: Int, to: Int) -> Int? {
+  decreases layer
+
   (entries, bits) = (search.source.layers[layer][..], block_bits(layer))
   (first, last) = (from >> bits, (to - 1) >> bits)
   for step in 0..=last - first {

@@ -21,7 +21,8 @@ pub fn end_column(picture: Picture, first_column: Size) -> Int {
 }
 
 pub fn Step.reply(self) -> Reply {
-  tested claim result.id == @id and has_true_columns(result.body, @track.value, @output)
+  claim result.id == @id
+  tested claim has_true_columns(result.body, @track.value, @output)
 
   body: Body = match @output {
     :rough(picture) => :rough(picture.rough(@track.value))

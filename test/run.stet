@@ -117,13 +117,13 @@ fn draw_the_largest_track(port: net.Port) {
   Console.print("the largest draw and hunt took {Clock.monotonic() - start}")
 }
 
-// This server has 256 MB, and a sample takes nearly five bytes.
+// This server has 256 MB, and a 16-bit sample takes just over two bytes.
 fn run_out_of_memory(port: net.Port) {
   var client = Client(port)
   for (id, count, reply) in [
-    (1, 1 << 26, "error full"),
-    (2, 24 << 20, "ok"),
-    (3, 24 << 20, "error full"),
+    (1, 1 << 27, "error full"),
+    (2, 54 << 20, "ok"),
+    (3, 54 << 20, "error full"),
   ] {
     client.send_source(id, "take-{id}", count)
     client.read_expected("{id} {reply}")
@@ -131,7 +131,7 @@ fn run_out_of_memory(port: net.Port) {
 
   client.socket.add("4 forget source take-2\n")
   client.read_expected("4 ok")
-  client.send_source(5, "take-5", 24 << 20)
+  client.send_source(5, "take-5", 54 << 20)
   client.read_expected("5 ok")
 }
 
