@@ -82,7 +82,11 @@ fn Board.order_blanks(edit self, upload: Int, size: Size, count: u8) {
 // Returns an empty list, which has room for a page if one was ready.
 fn Board.take_blank(edit self, upload: Int) -> List<u8> {
   edit supply = @supplies.get(upload) else return []
-  supply.ready.pop_front() else List<u8>()
+  if supply.ready.pop_front() is some(page) { return page }
+
+  // The upload gets this page for itself, so busy helpers don't run up a debt of them.
+  if supply.to_make > 0 { supply.to_make -= 1 }
+  []
 }
 
 fn Board.cancel_blanks(edit self, upload: Int) { @supplies.swap_remove(upload) }

@@ -6,6 +6,8 @@ import ./calls { Calls }
 import ./crew { Crew, Lines, Ticket }
 import ./step { Step, write_all }
 
+// A batch is about 60 KB of replies, which is small enough for a new request to be heard soon.
+const batch_work = 4096
 const batches_per_core = 3
 
 // `lines` is set if this connection drew the batch itself, while it waited for an earlier one.
@@ -55,7 +57,6 @@ fn Forecast.await(edit self, ticket: Ticket) -> Lines? {
   Crew.collect(ticket.number)
 }
 
-// A batch is about 60 KB of replies, which is small enough for a new request to be heard soon.
 fn next_batch(edit calls: Calls) -> List<Step> {
   var steps = List<Step>(), work = 0
   while calls.is_drawing_next() and work < batch_work {
@@ -66,8 +67,6 @@ fn next_batch(edit calls: Calls) -> List<Step> {
 
   steps
 }
-
-const batch_work = 4096
 
 // A call keeps one track, so there's no need to compare those.
 fn are_same(a: [Step], b: [Step]) -> Bool {

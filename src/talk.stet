@@ -93,7 +93,7 @@ fn carry_out(edit connection: Connection, edit calls: Calls, parsed: Request) ->
   ok = Reply { id: parsed.id, body: :ok }
   match parsed.command {
     :source(name, format, count) => {
-      source = Frozen.of(upload.read_source(edit connection, format, count))
+      source = upload.read_source(edit connection, format, count)
       shared_state.change(Shared, (studio, _) => studio.add_source(name, source))
       [ok]
     }

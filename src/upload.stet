@@ -2,6 +2,7 @@
 //
 // A connection has a heap of its own, and whatever it freezes is copied out of that. So each page
 // is filled inside a shared value instead, where the socket is read straight into its final place.
+import cores
 import net
 import tasks
 import server/config
@@ -13,6 +14,8 @@ import ./source { Draft, Page, SampleCount, Source, overlap, page_size, samples_
 
 // The blank pages that an upload orders at a time. It's about one of the system's huge pages.
 const blanks_per_order = 6
+
+const max_quick_samples = 1 << 25  // Their summaries are finished in about a millisecond.
 
 pub shared port Intake = OpenPages { begin, open, add, receive, close, end }
 
@@ -58,17 +61,21 @@ fn OpenPages.end(edit self, key: Int) {
   Crew.cancel_blanks(key)
 }
 
-// Memory is only taken a page at a time, as samples arrive. If they don't fit, the rest are still
-// read, so that the next request can be.
-pub fn read_source(edit connection: Connection, format: Format, count: SampleCount) -> Source
-    fails EndReason | Refusal {
+// Memory is only taken as samples arrive, and a few pages ahead. If they don't fit, the rest are
+// still read, so that the next request can be.
+pub fn read_source(
+  edit connection: Connection,
+  format: Format,
+  count: SampleCount,
+) -> Frozen<Source> fails EndReason | Refusal {
   width = format.bytes_per_sample
   upload = Intake.begin()
-  var draft = Draft(format, count), read_ahead = List<u8>(), ordered = 2
+  var draft = Draft(format, count), read_ahead = List<u8>(), ordered = 1
   for start in 0..count by page_size(width) {
     left = (count - start) * width - read_ahead.size
     if not config.has_memory_for_growth(left) {
       draft = Draft(format, count)
+      Intake.end(upload.key)
       skip(edit connection, left)
       fail Refusal.full
     }
@@ -92,7 +99,12 @@ pub fn read_source(edit connection: Connection, format: Format, count: SampleCou
     _ = tasks.yield_now()
   }
 
-  draft.finish()
+  // Freezing copies the summaries, which for hours of sound would hold up the other clients.
+  if count > max_quick_samples and cores.compute(() => Frozen.of(draft.finish())) is some(source) {
+    return source
+  }
+
+  Frozen.of(draft.finish())
 }
 
 // Adds `wanted` bytes of input to the upload's page.
