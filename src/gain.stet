@@ -29,8 +29,6 @@ pub proof fn a_scale_amplifies_exactly(sample: i32, gain: Gain) {
   claim amplify(sample, scale_of(gain)) == amplified(sample, gain)
 
   (size, units, factor) = (Int(sample).abs(), gain.units.abs(), scale_of(gain).abs())
-  prove 0 <= factor * 15_625 - (units << 46) < 15_625
-  prove size * (factor >> 32) + ((size * (factor % (1 << 32))) >> 32) == (size * factor) >> 32
   prove 0 <= size * factor * 15_625 - ((size * units) << 46) <= size * 15_625
   prove (((size * factor) >> 32) + (1 << 19)) >> 20 == (size * units + unity / 2) / unity
 }
