@@ -100,7 +100,8 @@ pub fn read_source(
   }
 
   // Freezing copies the summaries, which for hours of sound would hold up the other clients.
-  if count > max_quick_samples and cores.compute(() => Frozen.of(draft.finish())) is some(source) {
+  if count > max_quick_samples
+      and cores.compute(() => Frozen.of((copy draft).finish())) is some(source) {
     return source
   }
 
