@@ -6,7 +6,6 @@
 // lets the processor fetch memory for many at a time.
 //
 // An index has at most 30 bits, so the wrapping operators here only save vectors their guards.
-import hint
 import ./pcm { Row, bytes_loaded, from_lane, load, load_row, row_bytes, row_size }
 import ./source { Source, page_size }
 import ./summary { block_bits, block_size, entry_row, fold_rows, least, sample_row }
@@ -129,8 +128,6 @@ simd fn read_layer<width>(
 ) -> Ends {
   require number <= 8
 
-  hint.no_inline()
-
   (layer, bits, owners) = (source.layers[number][..], block_bits(number), stretches.owners)
   var ends = Ends {}
   ends.reserve(stretches.froms.size)
@@ -243,8 +240,6 @@ inline fn Stretches.places<width>(self, start: Size) -> Places {
 
 // Widens the peaks by each stretch's samples, of which there are at most `widest`.
 simd fn read_samples<width>(source: Source, widest: Int, stretches: Stretches, edit peaks: [i32]) {
-  hint.no_inline()
-
   owners = stretches.owners
   var found = [i32.max_value(); 2 * chunk_size]
   for start in 0..stretches.froms.size by chunk_size {

@@ -1,6 +1,5 @@
 // Stretches of a source that are waiting to be measured, amplified and added to their columns.
 // They're gathered first, so that many are measured together.
-import hint
 import ./extent { Outline }
 import ./gain { Scale, amplify, amplify_extent }
 import ./measure { measure }
@@ -93,7 +92,6 @@ pub fn Pieces.add_one(edit self, source: Size, from: Int, to: Int, scale: Scale,
 
 // Widens each piece's column to cover it, and leaves no pieces.
 pub simd fn Pieces.flush(edit self, sources: [Frozen<Source>], edit outline: Outline) {
-  hint.no_inline()
   if @size == 0 { return }
 
   var peaks = measure(sources[@source].value, @froms[..@size], @tos[..@size]), done = 0
