@@ -56,6 +56,19 @@ pub spec fn joined(width: Int, layer: [u8], side: Int, from: Int, to: Int) -> In
   min(joined(width, layer, side, from, to - 1), number_at(width, layer, 2 * (to - 1) + side))
 }
 
+pub proof fn joined_splits(width: Int, layer: [u8], side: Int, from: Int, middle: Int, to: Int) {
+  require from <= middle
+  decreases to - middle
+  claim joined(width, layer, side, from, to) == min(
+    joined(width, layer, side, from, min(middle, to)),
+    joined(width, layer, side, middle, to),
+  )
+
+  unfold joined(width, layer, side, from, to)
+  unfold joined(width, layer, side, middle, to)
+  if middle < to { joined_splits(width, layer, side, from, middle, to - 1) }
+}
+
 // One side of the entry that joins a row's eight entries. A lane that's empty may be out of range.
 pub spec fn row_peak(width: Int, row: Row, side: Int) -> Int {
   lane_value(width, least_lane(row, if side == 0 { 0 } else { 1 }))
