@@ -1,5 +1,4 @@
 // A part of a source, which is trimmed, and may be repeated, reversed and amplified.
-import ./extent { Extent }
 import ./gain { Gain, amplified }
 import ./source { Source }
 
@@ -44,14 +43,6 @@ pub spec fn Edits.sample_at(self, source: Source, position: Int) -> Int {
   }
 
   amplified(source.sample_at(index), @gain)
-}
-
-// Whether `extent` has exactly the lowest and the highest edited sample in a whole pass.
-pub spec fn Edits.is_pass_extent(self, source: Source, extent: Extent) -> Bool {
-  (from, to) = (@span.from, @span.from + @pass_size())
-  (every position in from..to { extent.low <= @sample_at(source, position) <= extent.high })
-    and (any position in from..to { @sample_at(source, position) == extent.low })
-    and (any position in from..to { @sample_at(source, position) == extent.high })
 }
 
 // **What's trimmed out is never heard.** A clip plays only samples from the part that it keeps.

@@ -42,16 +42,77 @@ pub proof fn extremes_stay_extreme(low: i32, high: i32, gain: Gain) {
   }
 }
 
+// What `amplify` works out.
+pub spec fn scaled(sample: Int, scale: Scale) -> Int {
+  opaque
+
+  claim if -1 << 31 <= sample < 1 << 31 { -1 << 42 <= result <= 1 << 42 }
+
+  rounded = (sample.abs() * scale.abs() + (1 << 51)) >> 52
+  if (sample < 0) == (scale < 0) { rounded } else { -rounded }
+}
+
+pub proof fn scaling_is_amplifying(sample: i32, gain: Gain) {
+  claim scaled(sample, scale_of(gain)) == amplified(sample, gain)
+
+  a_scale_amplifies_exactly(sample, gain)
+}
+
+pub proof fn scaling_keeps_order(low: Int, high: Int, scale: Scale) {
+  require low <= high
+  claim if scale < 0 {
+    scaled(high, scale) <= scaled(low, scale)
+  } else {
+    scaled(low, scale) <= scaled(high, scale)
+  }
+
+  unfold scaled(low, scale)
+  unfold scaled(high, scale)
+  prove if low.abs() <= high.abs() {
+    low.abs() * scale.abs() <= high.abs() * scale.abs()
+  } else {
+    low.abs() * scale.abs() >= high.abs() * scale.abs()
+  }
+}
+
 pub inline fn amplify(sample: i32, scale: Scale) -> Int {
+  claim result == scaled(sample, scale)
+
   (size, factor) = (u64(u32(Int(sample).abs())), u64(scale.abs()))
   product = size * (factor >> 32) + ((size * (factor & 0xffff_ffff)) >> 32)
   rounded = Int((product + (1 << 19)) >> 20)
   if (sample < 0) == (scale < 0) { rounded } else { -rounded }
 }
 
+// A negative gain swaps the extremes.
+pub spec fn scaled_extreme(side: Int, low: Int, high: Int, scale: Scale) -> Int {
+  scaled(if (side == 0) == (scale >= 0) { low } else { high }, scale)
+}
+
 pub inline fn amplify_extent(low: i32, high: i32, scale: Scale) -> Extent {
+  claim if low <= high {
+    result.low == scaled_extreme(0, low, high, scale)
+      and result.high == scaled_extreme(1, low, high, scale)
+  }
+
+  proof if low <= high { scaling_keeps_order(low, high, scale) }
   (a, b) = (amplify(low, scale), amplify(high, scale))
   Extent { low: min(a, b), high: max(a, b) }
+}
+
+// **An amplified extent is exact.** It covers each sample between the two, and its ends are theirs.
+pub proof fn amplified_extent_is_exact(low: i32, high: i32, gain: Gain, sample: i32) {
+  require low <= sample <= high
+
+  spec extent = amplify_extent(low, high, scale_of(gain))
+  claim extent.low <= amplified(sample, gain) <= extent.high
+  claim extent.low == min(amplified(low, gain), amplified(high, gain))
+  claim extent.high == max(amplified(low, gain), amplified(high, gain))
+
+  scaling_is_amplifying(low, gain)
+  scaling_is_amplifying(high, gain)
+  scaling_keeps_order(low, high, scale_of(gain))
+  extremes_stay_extreme(low, high, gain)
 }
 
 // Returns the samples that are within `allowed` once they're amplified. There may be none.

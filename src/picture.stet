@@ -1,7 +1,9 @@
 // Which samples are under each column of the screen, and the outline that they make.
+part proofs/picture
+
 import ./clip { Span }
-import ./extent { Outline }
-import ./track { Track }
+import ./extent { Extent, Outline }
+import ./track { Track, are_edges }
 
 pub const max_columns = 65_536
 pub const rough_width = 16  // The number of columns that share one extent in a rough outline.
@@ -13,6 +15,7 @@ pub data Picture { span: Span, columns: Columns }
 
 pub fn Picture.column_start(self, column: Int) -> Int {
   require 0 <= column <= @columns
+  claim result == @edge(column)
 
   @span.from + column * (@span.to - @span.from) / @columns
 }
@@ -31,24 +34,66 @@ pub fn Picture.exact(self, track: Track, first: Int, end: Int) -> Outline {
   require 0 <= first <= end <= @columns
 
   // **Exact columns.** Each has the lowest and the highest edited sample under it.
-  tested claim result.size() == end - first
-  tested claim every i in 0..end - first {
-    track.has_extent(result.at(i), @column_start(first + i), @column_end(first + i))
-  }
+  claim result.numbers.size == 2 * (end - first)
+  claim every i in 0..end - first { @is_exact(track, first + i, result.at(i)) }
 
   if first == end { return Outline.empty(0) }
   starts = @column_starts(first, 1, end - first + 1)
-  if not @repeats_samples() { return track.outline(starts) }
+  if @repeats_samples() { return @exact_with_repeats(track, first, starts) }
+  proof starts_are_edges(self, first, 1, starts)
+  spec edges = starts
+  outline = track.outline(starts)
+  prove every i in 0..end - first { @is_exact(track, first + i, outline.at(i)) } by {
+    prove edges[i] < edges[i + 1]
+  }
 
-  // Each column has one sample, so measure those and share them out.
-  from = starts[0]
-  samples = track.outline(List.filled_by(starts[end - first - 1] - from + 2, i => from + i))
-  var numbers = List.filled(2 * (end - first), 0)
-  for i, start in starts[..end - first] {
+  outline
+}
+
+// Whether an extent has exactly the lowest and the highest edited sample under a column.
+pub spec fn Picture.is_exact(self, track: Track, column: Int, extent: Extent) -> Bool {
+  0 <= column < @columns and track.has_extent(extent, @column_start(column), @column_end(column))
+}
+
+// Each column has one sample, so this measures those and shares them out.
+fn Picture.exact_with_repeats(self, track: Track, first: Int, starts: [Int]) -> Outline {
+  proved require @repeats_samples(), starts.size >= 2, @are_starts(first, 1, starts)
+  claim result.numbers.size == 2 * (starts.size - 1)
+  claim every i in 0..starts.size - 1 { @is_exact(track, first + i, result.at(i)) }
+
+  (from, count) = (starts[0], starts.size - 1)
+  prove every i in 0..count {
+    from <= starts[i] <= starts[count - 1] and @column_end(first + i) == starts[i] + 1
+  } by {
+    starts_rise(self, first, first + i)
+    starts_rise(self, first + i, first + count - 1)
+    starts_rise(self, first + i, first + i + 1)
+  }
+
+  edges = List.filled_by(starts[count - 1] - from + 2, i => from + i)
+  spec each = edges
+  samples = track.outline(edges)
+  var numbers = List.filled(2 * count, 0)
+  for i, start in starts[..count] {
+    invariant numbers.size == 2 * count and every j in 0..i {
+      numbers[2 * j] == samples.numbers[2 * (starts[j] - from)]
+        and numbers[2 * j + 1] == samples.numbers[2 * (starts[j] - from) + 1]
+    }
+
     numbers.chunk(i, 2).copy_from(samples.numbers.chunk(start - from, 2))
   }
 
-  Outline { numbers }
+  outline = Outline { numbers }
+  prove every i in 0..count { @is_exact(track, first + i, outline.at(i)) } by {
+    prove outline.at(i) == samples.at(starts[i] - from)
+    prove track.has_extent(
+      samples.at(starts[i] - from),
+      each[starts[i] - from],
+      each[starts[i] - from + 1],
+    )
+  }
+
+  outline
 }
 
 fn Picture.repeats_samples(self) -> Bool { @span.to - @span.from < @columns }
@@ -57,30 +102,55 @@ fn Picture.repeats_samples(self) -> Bool { @span.to - @span.from < @columns }
 // remainder forward, so there's no division for a column.
 simd fn Picture.column_starts(self, first: Int, step: Int, count: Size) -> List<Int> {
   require 0 <= first, 1 <= step <= rough_width, count >= 1, first + (count - 1) * step <= @columns
-  tested claim result == List.filled_by(count, i => @column_start(first + i * step))
+  claim result.size == count and @are_starts(first, step, result)
 
   (size, columns) = (@span.to - @span.from, @columns)
   var starts = [0; 8], remainders = [0; 8]
   for k in 0..8 {
+    invariant every j in 0..k { @is_divided(first + j * step, starts[j], remainders[j]) }
+
     share = (first + k * step) * size
     (starts[k], remainders[k]) = (@span.from + share / columns, share % columns)
+    proof unfold @is_divided(first + k * step, starts[k], remainders[k])
   }
 
-  // Nothing here comes near to wrapping, since a position has 40 bits.
   (stride, spare) = (8 * step * size / columns, 8 * step * size % columns)
   var all = List<Int>()
   all.reserve(count + 16)
   all.grow_by(count.round_up(8), 0)
   for at in 0..all.size / 8 {
-    edit part = all.chunk(at, 8)
-    for k in 0..8 { part[k] = starts[k] }
-    for k in 0..8 { remainders[k] = remainders[k] +% spare }
-    for k in 0..8 {
-      starts[k] = starts[k] +% stride +% if remainders[k] >= columns { 1 } else { 0 }
+    invariant all.size == count.round_up(8)
+    invariant every k in 0..8 {
+      @is_divided(first + (8 * at + k) * step, starts[k], remainders[k])
     }
 
-    for k in 0..8 {
-      remainders[k] = remainders[k] -% if remainders[k] >= columns { columns } else { 0 }
+    invariant every i in 0..8 * at { all[i] == @edge(first + i * step) }
+
+    edit part = all.chunk(at, 8)
+    for k in 0..8 { part[k] = starts[k] }
+    prove every i in 8 * at..8 * at + 8 { all[i] == @edge(first + i * step) } by {
+      prove @is_divided(
+        first + (8 * at + (i - 8 * at)) * step,
+        starts[i - 8 * at],
+        remainders[i - 8 * at],
+      )
+    }
+
+    spec (earlier, left) = (starts, remainders)
+    add_strides(edit starts, edit remainders, stride, spare, columns)
+    prove every k in 0..8 {
+      @is_divided(first + (8 * (at + 1) + k) * step, starts[k], remainders[k])
+    } by {
+      prove (8 * at + k) * step <= (count + 8) * step <= max_columns + 9 * rough_width
+      dividing_carries(
+        self,
+        first + (8 * at + k) * step,
+        8 * step,
+        earlier[k],
+        left[k],
+        starts[k],
+        remainders[k],
+      )
     }
   }
 
@@ -88,27 +158,91 @@ simd fn Picture.column_starts(self, first: Int, step: Int, count: Size) -> List<
   all
 }
 
+// Nothing here comes near to wrapping, since a position has 40 bits.
+inline fn add_strides(
+  edit starts: [Int; 8],
+  edit remainders: [Int; 8],
+  stride: Int,
+  spare: Int,
+  columns: Int,
+) {
+  claim every k in 0..8 {
+    is_carried(
+      (old starts)[k],
+      (old remainders)[k],
+      stride,
+      spare,
+      columns,
+      starts[k],
+      remainders[k],
+    )
+  }
+
+  for k in 0..8 { remainders[k] = remainders[k] +% spare }
+  for k in 0..8 {
+    starts[k] = starts[k] +% stride +% if remainders[k] >= columns { 1 } else { 0 }
+  }
+
+  for k in 0..8 {
+    remainders[k] = remainders[k] -% if remainders[k] >= columns { columns } else { 0 }
+  }
+}
+
 // Returns an outline with one extent for each `rough_width` columns, so it takes a fraction of the
 // work and the bytes.
 pub fn Picture.rough(self, track: Track) -> Outline {
-  // **Rough outlines hide nothing.** Each extent covers every sample under its columns.
-  tested claim result.size() == @columns.ceil_div(rough_width)
-  tested claim every column in 0..@columns {
-    every position in @column_start(column)..@column_end(column) {
-      result.at(column / rough_width).low
-        <= track.sample_at(position)
-        <= result.at(column / rough_width).high
-    }
+  // **Rough outlines hide nothing,** and show nothing that isn't under their columns.
+  claim result.numbers.size == 2 * @columns.ceil_div(rough_width)
+  claim every group in 0..@columns.ceil_div(rough_width) {
+    @is_rough(track, group, result.at(group))
   }
 
   if @repeats_samples() { return @rough_with_repeats(track) }
-  var edges = @column_starts(0, rough_width, @columns.ceil_div(rough_width))
+  groups = @columns.ceil_div(rough_width)
+  var edges = @column_starts(0, rough_width, groups)
+  proof starts_are_edges(self, 0, rough_width, edges)
+  prove every g in 0..groups {
+    edges[g] == @group_start(g) < @span.to
+      and @group_end(g) == if g + 1 < groups { edges[g + 1] } else { @span.to }
+  } by {
+    starts_rise(self, @last_in_group(g), @last_in_group(g) + 1)
+    starts_rise(self, g * rough_width, @columns)
+  }
+
   edges.push(@span.to)
   track.outline(edges)
 }
 
+// Whether an extent has exactly the lowest and the highest edited sample under a group of columns.
+pub spec fn Picture.is_rough(self, track: Track, group: Int, extent: Extent) -> Bool {
+  0 <= group * rough_width < @columns
+    and track.has_extent(extent, @group_start(group), @group_end(group))
+}
+
+spec fn Picture.group_start(self, group: Int) -> Int {
+  require 0 <= group * rough_width < @columns
+
+  @column_start(group * rough_width)
+}
+
+spec fn Picture.group_end(self, group: Int) -> Int {
+  require 0 <= group * rough_width < @columns
+
+  @column_end(@last_in_group(group))
+}
+
+spec fn Picture.last_in_group(self, group: Int) -> Int {
+  min((group + 1) * rough_width, @columns) - 1
+}
+
 // A group's last sample may be in the groups after it too, so it's measured by itself.
 fn Picture.rough_with_repeats(self, track: Track) -> Outline {
+  proved require @repeats_samples()
+  claim result.numbers.size == 2 * @columns.ceil_div(rough_width)
+  claim every group in 0..@columns.ceil_div(rough_width) {
+    @is_rough(track, group, result.at(group))
+  }
+
   starts = @column_starts(0, rough_width, @columns.ceil_div(rough_width))
   var lasts = if @columns >= rough_width {
     @column_starts(rough_width - 1, rough_width, @columns / rough_width)
@@ -117,26 +251,91 @@ fn Picture.rough_with_repeats(self, track: Track) -> Outline {
   }
 
   lasts.grow_to(starts.size, @span.to - 1)
-
-  // A group has its first part and its last sample, and at most one part between those.
-  var edges = List<Int>(), parts = List<(Int, Int)>()
-  edges.push(@span.from)
-  for i, start in starts {
-    first = edges.size - if edges[edges.size - 1] == start { 1 } else { 2 }
-    for edge in [lasts[i], lasts[i] + 1] {
-      if edge > edges[edges.size - 1] { edges.push(edge) }
-    }
-
-    parts.push((first, edges.size - 2))
+  prove every g in 0..starts.size {
+    starts[g] == @group_start(g)
+      and lasts[g] + 1 == @group_end(g)
+      and lasts[g] == @edge(@last_in_group(g))
+  } by {
+    starts_rise(self, @last_in_group(g), @last_in_group(g) + 1)
+    last_column_has_last_sample(self)
   }
 
+  prove are_groups(starts, lasts) by {
+    prove every g in 0..starts.size { is_group(starts, lasts, g) } by {
+      starts_rise(self, g * rough_width, @last_in_group(g))
+      if g > 0 { starts_rise(self, g * rough_width - 1, g * rough_width) }
+    }
+  }
+
+  (edges, parts) = cut_groups(starts, lasts)
+  spec cuts = edges
   measured = track.outline(edges)
   var outline = Outline.empty(parts.size)
   for group, (first, last) in parts {
-    for part in first..=last { outline.widen(group, measured.at(part)) }
+    invariant outline.numbers.size == 2 * parts.size
+      and every g in 0..group { @is_rough(track, g, outline.at(g)) }
+
+    extent = join_parts(measured, first, last, proof_only(track), proof_only(cuts))
+    spec before = outline
+    (outline.numbers[2 * group], outline.numbers[2 * group + 1]) = (extent.low, extent.high)
+    prove outline.at(group) == extent and every g in 0..group { outline.at(g) == before.at(g) }
   }
 
   outline
+}
+
+// Returns edges that cut the groups into parts, and each group's first and last part. A group has
+// its first part and its last sample, and at most one part between those.
+fn cut_groups(starts: [Int], lasts: [Int]) -> (List<Int>, List<(Int, Int)>) {
+  proved require are_groups(starts, lasts)
+  claim are_edges(result.0)
+    and result.1.size == starts.size
+    and are_parts(result.0, result.1, starts, lasts)
+
+  var edges: List<Int> = [starts[0]], parts = List<(Int, Int)>()
+  for i, start in starts {
+    invariant are_edges(edges) and parts.size == i and are_parts(edges, parts, starts, lasts)
+    invariant if i == 0 {
+      edges == [starts[0]]
+    } else {
+      edges.size >= 2
+        and edges[edges.size - 2] == lasts[i - 1]
+        and edges[edges.size - 1] == lasts[i - 1] + 1
+    }
+
+    prove is_group(starts, lasts, i)
+    first = edges.size - if edges[edges.size - 1] == start { 1 } else { 2 }
+    if lasts[i] > edges[edges.size - 1] { edges.push(lasts[i]) }
+    if lasts[i] == edges[edges.size - 1] { edges.push(lasts[i] + 1) }
+    parts.push((first, edges.size - 2))
+  }
+
+  (edges, parts)
+}
+
+fn join_parts(
+  measured: Outline,
+  first: Int,
+  last: Int,
+  track: ProofOnly<Track>,
+  edges: ProofOnly<List<Int>>,
+) -> Extent {
+  proved require 0 <= first <= last < edges.size - 1, measured.numbers.size == 2 * (edges.size - 1)
+  proved require every i in 0..edges.size - 1 {
+    track.has_extent(measured.at(i), edges[i], edges[i + 1])
+  }
+
+  claim track.has_extent(result, edges[first], edges[last + 1])
+
+  var extent = measured.at(first)
+  for part in first + 1..last + 1 {
+    invariant track.has_extent(extent, edges[first], edges[part])
+
+    proof extents_join(track, extent, measured.at(part), edges[first], edges[part], edges[part + 1])
+    extent = extent.union(measured.at(part))
+  }
+
+  extent
 }
 
 spec fn Picture.column_of(self, position: Int) -> Int {

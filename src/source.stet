@@ -76,7 +76,7 @@ spec fn summarizes(layer: [u8], per_entry: Int, width: Int, pages: [Page], count
   require 2 <= width <= 4, per_entry >= 1
 
   blocks = count.ceil_div(per_entry)
-  layer.size >= 2 * width * blocks.round_up(8) and every n in 0..2 * blocks {
+  layer.size >= 2 * width * 8 * blocks.ceil_div(8) and every n in 0..2 * blocks {
     number_at(width, layer, n) == block_peak(width, pages, count, per_entry, n / 2, n % 2)
   }
 }
@@ -112,7 +112,7 @@ spec fn is_draft(width: Int, size: Int, pages: [Page], first_layer: [u8]) -> Boo
   count = min(size, pages.size * page_size(width))
   are_pages(width, pages, count)
     and summarizes(first_layer, block_size, width, pages, count)
-    and first_layer.size == 2 * width * count.ceil_div(block_size).round_up(8)
+    and first_layer.size == 2 * width * 8 * count.ceil_div(8 * block_size)
 }
 
 pub fn Draft.new(format: Format, size: SampleCount) -> Draft { Draft { format, size } }

@@ -1,0 +1,463 @@
+// Why a walk along a track's clips draws just its edited samples.
+part of track
+
+// ## A track's peaks
+
+// One side of the extent of some edited samples.
+spec fn Track.peak(self, side: Int, from: Int, to: Int) -> Int {
+  opaque
+
+  decreases to - from
+  claim result <= no_peak and (from < to or result == no_peak)
+
+  if to <= from { return no_peak }
+  min(@peak(side, from, to - 1), on_side(side, @sample_at(to - 1)))
+}
+
+proof fn samples_are_bounded(track: Track, position: Int) {
+  claim -1 << 42 <= track.sample_at(position) <= 1 << 42
+
+  unfold track.sample_at(position)
+}
+
+proof fn peak_is_least(track: Track, side: Int, from: Int, to: Int) {
+  require from < to
+  decreases to - from
+  claim every position in from..to {
+    track.peak(side, from, to) <= on_side(side, track.sample_at(position))
+  }
+
+  claim any position in from..to {
+    track.peak(side, from, to) == on_side(side, track.sample_at(position))
+  }
+
+  unfold track.peak(side, from, to)
+  samples_are_bounded(track, to - 1)
+  if from < to - 1 { peak_is_least(track, side, from, to - 1) }
+}
+
+proof fn peak_splits(track: Track, side: Int, from: Int, middle: Int, to: Int) {
+  require from <= middle <= to
+  decreases to - middle
+  claim track.peak(side, from, to)
+    == min(track.peak(side, from, middle), track.peak(side, middle, to))
+
+  unfold track.peak(side, from, to)
+  unfold track.peak(side, middle, to)
+  if middle < to { peak_splits(track, side, from, middle, to - 1) }
+}
+
+// ## Clips and gaps
+
+spec fn Track.is_next_clip(self, index: Int, position: Int) -> Bool {
+  0 <= index <= @clips.size
+    and (index == 0 or @clips[index - 1].edits.span.to <= position)
+    and (index == @clips.size or position < @clips[index].edits.span.to)
+}
+
+proof fn sample_is_next_clips(track: Track, index: Int, position: Int) {
+  require track.is_next_clip(index, position)
+  claim if index == track.clips.size or position < track.clips[index].edits.span.from {
+    track.sample_at(position) == 0
+  } else {
+    track.sample_at(position) == track.clips[index].edits.sample_at(
+      track.sources[track.clips[index].source].value,
+      position,
+    )
+  }
+
+  unfold track.sample_at(position)
+  prove every i in 0..track.clips.size {
+    i == index or not (track.clips[i].edits.span.from <= position < track.clips[i].edits.span.to)
+  }
+}
+
+// The sample that plays this far into a pass.
+proof fn sample_in_pass(track: Track, index: Int, position: Int, offset: Int) {
+  require 0 <= index < track.clips.size
+
+  spec edits = track.clips[index].edits
+
+  require edits.span.from <= position < edits.span.to,
+    offset == (position - edits.span.from) % edits.pass_size()
+
+  claim 0 <= offset < edits.pass_size()
+  claim track.sample_at(position) == amplified(
+    track.sources[track.clips[index].source].sample_at(edits.index_at(offset)),
+    edits.gain,
+  )
+
+  sample_is_next_clips(track, index, position)
+}
+
+proof fn offsets_count_up(played: Int, more: Int, size: Int) {
+  require 0 <= played, 0 <= more < size
+  claim (played + more) % size
+    == if played % size + more < size { played % size + more } else { played % size + more - size }
+}
+
+// Whether a pass is the one of a clip that plays from `from` up to `to`.
+spec fn is_pass_of(clip: Clip, pass: Pass, from: Int, to: Int) -> Bool {
+  edits = clip.edits
+  offset = (from - edits.span.from) % edits.pass_size()
+  edits.span.from <= from
+    and to <= edits.span.to
+    and 0 <= offset
+    and offset + to - from <= edits.pass_size()
+    and pass.source == clip.source
+    and pass.scale == scale_of(edits.gain)
+    and pass.is_reversed == (edits.direction is :reversed)
+    and pass.origin
+      == if pass.is_reversed {
+        edits.kept.to + from - offset
+      } else {
+        edits.kept.from - from + offset
+      }
+}
+
+proof fn pass_has_peak(
+  track: Track,
+  index: Int,
+  pass: Pass,
+  pass_from: Int,
+  pass_to: Int,
+  side: Int,
+  from: Int,
+  to: Int,
+) {
+  require 0 <= index < track.clips.size,
+    0 <= side <= 1,
+    is_pass_of(track.clips[index], pass, pass_from, pass_to)
+  require pass_from <= from < to <= pass_to
+
+  spec source = track.sources[pass.source].value
+  claim track.peak(side, from, to) == pass.peak(source, side, from, to)
+
+  edits = track.clips[index].edits
+  (start, played) = (pass.start(from, to), pass_from - edits.span.from)
+  prove every position in from..to {
+    track.sample_at(position)
+      == amplified(source.sample_at(pass.start(position, position + 1)), edits.gain)
+  } by {
+    offsets_count_up(played, position - pass_from, edits.pass_size())
+    sample_in_pass(track, index, position, played % edits.pass_size() + position - pass_from)
+  }
+
+  peak_is_least(track, side, from, to)
+  scaled_peak_is_least(source, edits.gain, side, start, start + to - from)
+  prove every i in start..start + to - from {
+    track.peak(side, from, to) <= on_side(side, amplified(source.sample_at(i), edits.gain))
+  } by {
+    position = if pass.is_reversed { pass.origin - 1 - i } else { i - pass.origin }
+    prove track.sample_at(position) == amplified(source.sample_at(i), edits.gain)
+  }
+}
+
+// Any stretch of a clip that's as long as a pass plays all that the clip keeps.
+proof fn long_stretch_has_peak(track: Track, index: Int, side: Int, from: Int, to: Int) {
+  require 0 <= index < track.clips.size, 0 <= side <= 1
+
+  spec edits = track.clips[index].edits
+
+  require edits.span.from <= from, from + edits.pass_size() <= to <= edits.span.to
+
+  claim track.peak(side, from, to) == track.whole_passes[index].peak(side)
+
+  (source, size) = (track.sources[track.clips[index].source].value, edits.pass_size())
+  peak_is_least(track, side, from, to)
+  scaled_peak_is_least(source, edits.gain, side, edits.kept.from, edits.kept.to)
+  prove every position in from..to {
+    track.whole_passes[index].peak(side) <= on_side(side, track.sample_at(position))
+  } by {
+    whole_pass_covers(track, index, position)
+  }
+
+  prove every i in edits.kept.from..edits.kept.to {
+    track.peak(side, from, to) <= on_side(side, amplified(source.sample_at(i), edits.gain))
+  } by {
+    offset = if edits.direction is :forward { i - edits.kept.from } else { edits.kept.to - 1 - i }
+    first = (from - edits.span.from) % size
+    more = if offset >= first { offset - first } else { offset + size - first }
+    offsets_count_up(from - edits.span.from, more, size)
+    sample_in_pass(track, index, from + more, offset)
+  }
+}
+
+proof fn whole_pass_covers(track: Track, index: Int, position: Int) {
+  require 0 <= index < track.clips.size
+
+  spec edits = track.clips[index].edits
+
+  require edits.span.from <= position < edits.span.to
+
+  claim track.whole_passes[index].low <= track.sample_at(position) <= track.whole_passes[index].high
+
+  source = track.sources[track.clips[index].source].value
+  sample_in_pass(track, index, position, (position - edits.span.from) % edits.pass_size())
+  scaled_peak_is_least(source, edits.gain, 0, edits.kept.from, edits.kept.to)
+  scaled_peak_is_least(source, edits.gain, 1, edits.kept.from, edits.kept.to)
+}
+
+// ## Drawing
+
+// Whether these are the edges of `size` columns, and then padding.
+spec fn are_padded(edges: [Int], size: Int) -> Bool {
+  1 <= size
+    and edges.size == size + 1 + lanes
+    and 0 <= edges[0]
+    and edges[size] <= max_position
+    and are_rising(edges, max_position)
+    and edges[size + 1] == Int.max_value()
+}
+
+spec fn is_under(edges: [Int], size: Int, column: Int, position: Int) -> Bool {
+  0 <= column <= size
+    and size + 1 < edges.size
+    and edges[column] <= position < edges[column + 1]
+    and edges[0] <= position <= edges[size]
+}
+
+proof fn padding_keeps_edges(edges: [Int], padded: [Int]) {
+  require edges.size >= 2,
+    are_edges(edges),
+    padded.size == edges.size + lanes,
+    edges.is_prefix_of(padded)
+  require every i in edges.size..padded.size { padded[i] == Int.max_value() }
+  claim are_padded(padded, edges.size - 1)
+}
+
+// Whether the outline and the waiting pieces have just the samples before `position`.
+spec fn Track.is_drawn(
+  self,
+  edges: [Int],
+  size: Int,
+  position: Int,
+  outline: Outline,
+  pieces: Pieces,
+) -> Bool {
+  opaque
+
+  claim if result {
+    0 <= size < edges.size and outline.numbers.size >= 2 * size and pieces.are_in(@sources)
+  }
+
+  0 <= size < edges.size
+    and outline.numbers.size >= 2 * size
+    and pieces.are_in(@sources)
+    and every k in 0..2 * size {
+      min(outline.peak(k), pieces.peak(@sources, k))
+        == @peak(k % 2, edges[k / 2], min(edges[k / 2 + 1], position))
+    }
+}
+
+proof fn nothing_is_drawn(track: Track, edges: [Int], size: Int, outline: Outline, pieces: Pieces) {
+  require are_padded(edges, size),
+    pieces.is_empty(),
+    pieces.are_in(track.sources),
+    outline.numbers.size >= 2 * size
+  require every k in 0..2 * size { outline.peak(k) == no_peak }
+  claim track.is_drawn(edges, size, edges[0], outline, pieces)
+
+  unfold track.is_drawn(edges, size, edges[0], outline, pieces)
+}
+
+// Adding the samples from `from` up to `to` carries a drawing on.
+proof fn more_is_drawn(
+  track: Track,
+  edges: [Int],
+  size: Int,
+  from: Int,
+  to: Int,
+  before: Outline,
+  waiting: Pieces,
+  outline: Outline,
+  pieces: Pieces,
+) {
+  require track.is_drawn(edges, size, from, before, waiting), from <= to
+  require outline.numbers.size == before.numbers.size, pieces.are_in(track.sources)
+  require every k in 0..2 * size {
+    min(outline.peak(k), pieces.peak(track.sources, k)) == min(
+      min(before.peak(k), waiting.peak(track.sources, k)),
+      track.peak(k % 2, max(edges[k / 2], from), min(edges[k / 2 + 1], to)),
+    )
+  }
+
+  claim track.is_drawn(edges, size, to, outline, pieces)
+
+  unfold track.is_drawn(edges, size, from, before, waiting)
+  unfold track.is_drawn(edges, size, to, outline, pieces)
+  prove every k in 0..2 * size {
+    min(outline.peak(k), pieces.peak(track.sources, k))
+      == track.peak(k % 2, edges[k / 2], min(edges[k / 2 + 1], to))
+  } by {
+    if edges[k / 2] <= from <= edges[k / 2 + 1] {
+      peak_splits(track, k % 2, edges[k / 2], from, min(edges[k / 2 + 1], to))
+    }
+  }
+}
+
+proof fn flushing_keeps_drawn(
+  track: Track,
+  edges: [Int],
+  size: Int,
+  position: Int,
+  before: Outline,
+  waiting: Pieces,
+  outline: Outline,
+  pieces: Pieces,
+) {
+  require track.is_drawn(edges, size, position, before, waiting)
+  require pieces.is_empty(),
+    pieces.are_in(track.sources),
+    outline.numbers.size == before.numbers.size
+  require every k in 0..outline.numbers.size {
+    outline.peak(k) == min(before.peak(k), waiting.peak(track.sources, k))
+  }
+
+  claim track.is_drawn(edges, size, position, outline, pieces)
+
+  more_is_drawn(track, edges, size, position, position, before, waiting, outline, pieces)
+}
+
+proof fn gap_is_drawn(
+  track: Track,
+  edges: [Int],
+  size: Int,
+  index: Int,
+  from: Int,
+  to: Int,
+  before: Outline,
+  outline: Outline,
+  pieces: Pieces,
+) {
+  require track.is_drawn(edges, size, from, before, pieces),
+    track.is_next_clip(index, from),
+    from < to
+  require index == track.clips.size or to <= track.clips[index].edits.span.from
+  require outline.numbers.size == before.numbers.size
+  require every k in 0..2 * size {
+    outline.peak(k)
+      == if max(edges[k / 2], from) < min(edges[k / 2 + 1], to) {
+        min(before.peak(k), silence.peak(k % 2))
+      } else {
+        before.peak(k)
+      }
+  }
+
+  claim track.is_drawn(edges, size, to, outline, pieces)
+
+  prove every position in from..to { track.sample_at(position) == 0 } by {
+    sample_is_next_clips(track, index, position)
+  }
+
+  prove every k in 0..2 * size {
+    if max(edges[k / 2], from) < min(edges[k / 2 + 1], to) {
+      track.peak(k % 2, max(edges[k / 2], from), min(edges[k / 2 + 1], to)) == silence.peak(k % 2)
+    }
+  } by {
+    peak_is_least(track, k % 2, max(edges[k / 2], from), min(edges[k / 2 + 1], to))
+  }
+
+  more_is_drawn(track, edges, size, from, to, before, pieces, outline, pieces)
+}
+
+proof fn whole_pass_is_drawn(
+  track: Track,
+  edges: [Int],
+  size: Int,
+  index: Int,
+  column: Int,
+  from: Int,
+  to: Int,
+  before: Outline,
+  outline: Outline,
+  pieces: Pieces,
+) {
+  require are_padded(edges, size), is_under(edges, size, column, from), to <= edges[column + 1]
+  require track.is_drawn(edges, size, from, before, pieces), 0 <= index < track.clips.size
+
+  spec edits = track.clips[index].edits
+
+  require edits.span.from <= from, from + edits.pass_size() <= to <= edits.span.to
+  require outline.numbers.size == before.numbers.size
+  require every k in 0..outline.numbers.size {
+    outline.peak(k)
+      == if k / 2 == column {
+        min(before.peak(k), track.whole_passes[index].peak(k % 2))
+      } else {
+        before.peak(k)
+      }
+  }
+
+  claim track.is_drawn(edges, size, to, outline, pieces)
+
+  long_stretch_has_peak(track, index, 0, from, to)
+  long_stretch_has_peak(track, index, 1, from, to)
+  prove every c in 0..size { c == column or max(edges[c], from) >= min(edges[c + 1], to) }
+  more_is_drawn(track, edges, size, from, to, before, pieces, outline, pieces)
+}
+
+proof fn pass_is_drawn(
+  track: Track,
+  edges: [Int],
+  size: Int,
+  index: Int,
+  pass: Pass,
+  from: Int,
+  to: Int,
+  pass_end: Int,
+  outline: Outline,
+  waiting: Pieces,
+  pieces: Pieces,
+) {
+  require track.is_drawn(edges, size, from, outline, waiting), 0 <= index < track.clips.size
+  require is_pass_of(track.clips[index], pass, from, pass_end),
+    from < to <= pass_end,
+    pieces.are_in(track.sources)
+
+  spec source = track.sources[pass.source].value
+
+  require every k in 0..2 * (edges.size - 1) {
+    pieces.peak(track.sources, k) == min(
+      waiting.peak(track.sources, k),
+      pass.peak(source, k % 2, max(edges[k / 2], from), min(edges[k / 2 + 1], to)),
+    )
+  }
+
+  claim track.is_drawn(edges, size, to, outline, pieces)
+
+  prove every k in 0..2 * size {
+    track.peak(k % 2, max(edges[k / 2], from), min(edges[k / 2 + 1], to))
+      == pass.peak(source, k % 2, max(edges[k / 2], from), min(edges[k / 2 + 1], to))
+  } by {
+    if max(edges[k / 2], from) < min(edges[k / 2 + 1], to) {
+      pass_has_peak(
+        track,
+        index,
+        pass,
+        from,
+        pass_end,
+        k % 2,
+        max(edges[k / 2], from),
+        min(edges[k / 2 + 1], to),
+      )
+    }
+  }
+
+  more_is_drawn(track, edges, size, from, to, outline, waiting, outline, pieces)
+}
+
+proof fn all_is_drawn(track: Track, edges: [Int], size: Int, outline: Outline, pieces: Pieces) {
+  require are_padded(edges, size),
+    track.is_drawn(edges, size, edges[size], outline, pieces),
+    pieces.is_empty()
+  claim every c in 0..size { track.has_extent(outline.at(c), edges[c], edges[c + 1]) } by {
+    unfold track.is_drawn(edges, size, edges[size], outline, pieces)
+    unfold track.has_extent(outline.at(c), edges[c], edges[c + 1])
+    prove edges[c] < edges[c + 1] <= edges[size]
+    peak_is_least(track, 0, edges[c], edges[c + 1])
+    peak_is_least(track, 1, edges[c], edges[c + 1])
+    prove outline.peak(2 * c) == track.peak(0, edges[c], edges[c + 1])
+    prove outline.peak(2 * c + 1) == track.peak(1, edges[c], edges[c + 1])
+  }
+}
