@@ -17,18 +17,22 @@ pub spec fn Hunt.is_overload(self, track: Track, position: Int) -> Bool {
   track.sample_at(position) < @allowed.low or track.sample_at(position) > @allowed.high
 }
 
+// Whether this is the report for the hunt's first overload, or none if it has no overload.
+pub spec fn Hunt.finds(self, track: Track, found: Overload?) -> Bool {
+  (every position in @span.from..(found?.span.from else @span.to) {
+    not @is_overload(track, position)
+  })
+    and if found is some(Overload { span, extent }) {
+      @span.from <= span.from
+        and @is_overload(track, span.from)
+        and span.to == min(span.from + @hold, @span.to)
+        and track.has_extent(extent, span.from, span.to)
+    }
+}
+
 pub fn Hunt.first_overload(self, track: Track) -> Overload? {
   // **No overload is missed, and none is made up.**
-  tested claim every position in @span.from..(result?.span.from else @span.to) {
-    not @is_overload(track, position)
-  }
-
-  tested claim if result is some(found) {
-    @span.from <= found.span.from
-      and @is_overload(track, found.span.from)
-      and found.span.to == min(found.span.from + @hold, @span.to)
-      and track.has_extent(found.extent, found.span.from, found.span.to)
-  }
+  claim @finds(track, result)
 
   start = try track.first_outside(@allowed, @span.from, @span.to)
   span = Span { from: start, to: min(start + @hold, @span.to) }

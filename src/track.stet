@@ -6,7 +6,7 @@ import ./extent { Extent, Outline, no_peak, silence }
 import ./gain { amplified, amplify, scale_of, scaling_is_amplifying, unamplified_limits }
 import ./pieces { Pass, Pieces, are_rising, lanes, scaled_peak, scaled_peak_is_least }
 import ./refusal { Refusal }
-import ./search { find_outside }
+import ./search { find_outside, is_first_outside }
 import ./source { Source }
 import ./summary { on_side }
 
@@ -174,39 +174,80 @@ fn Track.next_clip(self, position: Int) -> Size {
   @clip_ends.partition_point(to => to <= position)
 }
 
-// Returns the first position in a stretch whose edited sample isn't allowed.
+pub spec fn Track.stays_within(self, allowed: Extent, from: Int, to: Int) -> Bool {
+  every position in from..to { allowed.low <= @sample_at(position) <= allowed.high }
+}
+
+// Whether this is the first position in a stretch whose edited sample isn't allowed, if there's
+// one.
+pub spec fn Track.is_first_outside(self, found: Int?, allowed: Extent, from: Int, to: Int) -> Bool {
+  position = found else return @stays_within(allowed, from, to)
+  from <= position < to
+    and not (allowed.low <= @sample_at(position) <= allowed.high)
+    and @stays_within(allowed, from, position)
+}
+
 pub fn Track.first_outside(self, allowed: Extent, from: Int, to: Int) -> Int? {
-  var position = from
-  for index in @next_clip(from)..@clips.size {
-    Clip { source, edits } = @clips[index]
-    if edits.span.from >= to { break }
-    if position < edits.span.from and not allowed.covers(silence) { return position }
+  require from < to
+  claim @is_first_outside(result, allowed, from, to)
+
+  var position = from, index = @next_clip(from)
+  while index < @clips.size and @clips[index].edits.span.from < to {
+    invariant from <= position
+      and @is_next_clip(index, position)
+      and @stays_within(allowed, from, min(position, to))
+    invariant position == from or (index > 0 and position == @clips[index - 1].edits.span.to)
+
+    span = @clips[index].edits.span
+    proof gap_is_silent(self, index, position, span.from)
+    if position < span.from and not allowed.covers(silence) { return position }
+    (start, end) = (max(position, span.from), min(to, span.to))
     if not allowed.covers(@whole_passes[index]) {
-      (start, end) = (max(position, edits.span.from), min(to, edits.span.to))
-      found = first_in_clip(@sources[source].value, edits, allowed, start, end)
+      found = @first_in_clip(index, allowed, start, end)
       if found is not none { return found }
+    } else {
+      prove every at in start..end { allowed.low <= @sample_at(at) <= allowed.high } by {
+        whole_pass_covers(self, index, at)
+      }
     }
 
-    position = edits.span.to
+    position = span.to
+    index += 1
   }
 
+  proof gap_is_silent(self, index, position, to)
   if position < to and not allowed.covers(silence) { position } else { none }
 }
 
 // After one pass's length there's nothing new, so this looks at two parts of passes at most.
-fn first_in_clip(source: Source, edits: Edits, allowed: Extent, from: Int, to: Int) -> Int? {
+fn Track.first_in_clip(self, index: Size, allowed: Extent, from: Int, to: Int) -> Int? {
+  proved require index < @clips.size,
+    @clips[index].edits.span.from <= from < to <= @clips[index].edits.span.to
+  claim @is_first_outside(result, allowed, from, to)
+
+  Clip { source, edits } = @clips[index]
   limits = unamplified_limits(allowed, edits.gain)
   end = min(to, from + edits.pass_size())
   var position = from
   while position < end {
+    invariant from <= position <= end and @stays_within(allowed, from, position)
+
     offset = edits.offset_at(position)
     size = min(edits.pass_size() - offset, end - position)
     (first, last) = (edits.index_at(offset), edits.index_at(offset + size - 1))
-    found = find_outside(source, limits, edits.direction, min(first, last), max(first, last) + 1)
-    if found is some(index) { return position + (index - first).abs() }
+    found = find_outside(
+      @sources[source].value,
+      limits,
+      edits.direction,
+      min(first, last),
+      max(first, last) + 1,
+    )
+    proof pass_is_searched(self, index, allowed, limits, position, size, found)
+    if found is some(at) { return position + (at - first).abs() }
     position += size
   }
 
+  proof if end < to { one_pass_is_enough(self, index, allowed, from, to) }
   none
 }
 

@@ -1,4 +1,4 @@
-// Why a walk along a track's clips draws just its edited samples.
+// Why a walk along a track's clips draws and searches just its edited samples.
 part of track
 
 // ## A track's peaks
@@ -70,6 +70,16 @@ proof fn sample_is_next_clips(track: Track, index: Int, position: Int) {
   prove every i in 0..track.clips.size {
     i == index or not (track.clips[i].edits.span.from <= position < track.clips[i].edits.span.to)
   }
+}
+
+proof fn gap_is_silent(track: Track, index: Int, from: Int, to: Int) {
+  require track.is_next_clip(index, from)
+  require index == track.clips.size or to <= track.clips[index].edits.span.from
+  claim every position in from..to { track.sample_at(position) == 0 } by {
+    sample_is_next_clips(track, index, position)
+  }
+
+  claim if from < to { track.sample_at(from) == 0 }
 }
 
 // The sample that plays this far into a pass.
@@ -196,6 +206,80 @@ proof fn whole_pass_covers(track: Track, index: Int, position: Int) {
   sample_in_pass(track, index, position, (position - edits.span.from) % edits.pass_size())
   scaled_peak_is_least(source, edits.gain, 0, edits.kept.from, edits.kept.to)
   scaled_peak_is_least(source, edits.gain, 1, edits.kept.from, edits.kept.to)
+}
+
+// ## Searching
+
+// A search of the source, with the limits before amplifying, is a search of `size` edited samples.
+proof fn pass_is_searched(
+  track: Track,
+  index: Int,
+  allowed: Extent,
+  limits: Extent,
+  from: Int,
+  size: Int,
+  found: Int?,
+) {
+  require 0 <= index < track.clips.size
+
+  spec edits = track.clips[index].edits
+  spec source = track.sources[track.clips[index].source].value
+  spec offset = (from - edits.span.from) % edits.pass_size()
+
+  require edits.span.from <= from < from + size <= edits.span.to,
+    0 <= offset,
+    offset + size <= edits.pass_size()
+
+  spec (first, last) = (edits.index_at(offset), edits.index_at(offset + size - 1))
+
+  require limits == unamplified_limits(allowed, edits.gain)
+  require is_first_outside(
+    found,
+    source,
+    limits,
+    edits.direction,
+    min(first, last),
+    max(first, last) + 1,
+  )
+
+  claim track.is_first_outside(
+    found.map(at => from + (at - first).abs()),
+    allowed,
+    from,
+    from + size,
+  )
+
+  prove every position in from..from + size {
+    (allowed.low <= track.sample_at(position) <= allowed.high)
+      == (limits.low <= source.sample_at(edits.index_at(offset + position - from)) <= limits.high)
+  } by {
+    offsets_count_up(from - edits.span.from, position - from, edits.pass_size())
+    sample_in_pass(track, index, position, offset + position - from)
+    sample = i32(source.sample_at(edits.index_at(offset + position - from)))
+    prove (limits.low <= sample <= limits.high)
+      == (allowed.low <= amplified(sample, edits.gain) <= allowed.high)
+  }
+}
+
+proof fn one_pass_is_enough(track: Track, index: Int, allowed: Extent, from: Int, to: Int) {
+  require 0 <= index < track.clips.size
+
+  spec edits = track.clips[index].edits
+  spec end = from + edits.pass_size()
+
+  require edits.span.from <= from,
+    end <= to <= edits.span.to,
+    track.stays_within(allowed, from, end)
+
+  claim track.stays_within(allowed, from, to)
+
+  long_stretch_has_peak(track, index, 0, from, end)
+  long_stretch_has_peak(track, index, 1, from, end)
+  peak_is_least(track, 0, from, end)
+  peak_is_least(track, 1, from, end)
+  prove every position in from..to { allowed.low <= track.sample_at(position) <= allowed.high } by {
+    whole_pass_covers(track, index, position)
+  }
 }
 
 // ## Drawing
@@ -346,10 +430,7 @@ proof fn gap_is_drawn(
 
   claim track.is_drawn(edges, size, to, outline, pieces)
 
-  prove every position in from..to { track.sample_at(position) == 0 } by {
-    sample_is_next_clips(track, index, position)
-  }
-
+  gap_is_silent(track, index, from, to)
   prove every k in 0..2 * size {
     if max(edges[k / 2], from) < min(edges[k / 2 + 1], to) {
       track.peak(k % 2, max(edges[k / 2], from), min(edges[k / 2 + 1], to)) == silence.peak(k % 2)
