@@ -3,7 +3,7 @@ part proofs/picture
 
 import ./clip { Span }
 import ./extent { Extent, Outline }
-import ./track { Track, are_edges }
+import ./track { Track, are_edges, extent_has_extremes }
 
 pub const max_columns = 65_536
 pub const rough_width = 16  // The number of columns that share one extent in a rough outline.
@@ -53,6 +53,26 @@ pub fn Picture.exact(self, track: Track, first: Int, end: Int) -> Outline {
 // Whether an extent has exactly the lowest and the highest edited sample under a column.
 pub spec fn Picture.is_exact(self, track: Track, column: Int, extent: Extent) -> Bool {
   0 <= column < @columns and track.has_extent(extent, @column_start(column), @column_end(column))
+}
+
+// The lowest and the highest edited sample under each column from `first` up to `end`.
+pub spec fn Picture.exact_numbers(self, track: Track, first: Int, end: Int) -> [Int] {
+  opaque
+
+  claim result.size == max(2 * (end - first), 0)
+  claim every k in 0..result.size { result[k] == @column_extreme(track, first + k / 2, k % 2) }
+
+  range_list(0, 2 * (end - first)).map(k => @column_extreme(track, first + k / 2, k % 2))
+}
+
+spec fn Picture.column_extreme(self, track: Track, column: Int, side: Int) -> Int {
+  opaque
+
+  if 0 <= column < @columns {
+    track.extreme(side, @column_start(column), @column_end(column))
+  } else {
+    0
+  }
 }
 
 // Each column has one sample, so this measures those and shares them out.
@@ -217,6 +237,26 @@ pub fn Picture.rough(self, track: Track) -> Outline {
 pub spec fn Picture.is_rough(self, track: Track, group: Int, extent: Extent) -> Bool {
   0 <= group * rough_width < @columns
     and track.has_extent(extent, @group_start(group), @group_end(group))
+}
+
+// The lowest and the highest edited sample under each group of columns.
+pub spec fn Picture.rough_numbers(self, track: Track) -> [Int] {
+  opaque
+
+  claim result.size == 2 * @columns.ceil_div(rough_width)
+  claim every k in 0..result.size { result[k] == @group_extreme(track, k / 2, k % 2) }
+
+  range_list(0, 2 * @columns.ceil_div(rough_width)).map(k => @group_extreme(track, k / 2, k % 2))
+}
+
+spec fn Picture.group_extreme(self, track: Track, group: Int, side: Int) -> Int {
+  opaque
+
+  if 0 <= group * rough_width < @columns {
+    track.extreme(side, @group_start(group), @group_end(group))
+  } else {
+    0
+  }
 }
 
 spec fn Picture.group_start(self, group: Int) -> Int {

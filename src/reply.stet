@@ -1,5 +1,5 @@
 // The lines that the server sends. Each begins with the id of the request that it answers.
-import ./digits { write_numbers }
+import ./digits { spaced, write_numbers }
 import ./extent { Outline }
 import ./hunt { Overload }
 import ./refusal { Refusal }
@@ -16,8 +16,33 @@ pub type Body =
   | canceled
   | dropped
 
-// Appends the reply's line.
+pub spec fn line_of(id: Int, words: [u8], numbers: [Int]) -> [u8] {
+  opaque
+
+  signed_decimal(id) + words + spaced(numbers) + "\n"
+}
+
+pub spec fn exact_line_of(id: Int, first_column: Int, numbers: [Int]) -> [u8] {
+  line_of(id, " exact " + signed_decimal(first_column), numbers)
+}
+
+pub spec fn Reply.line(self) -> [u8] {
+  match @body {
+    :ok => line_of(@id, " ok", [])
+    :error(why) => line_of(@id, " error " + why.name, [])
+    :rough(outline) => line_of(@id, " rough", outline.numbers)
+    :exact(first_column, outline) => exact_line_of(@id, first_column, outline.numbers)
+    :overload(Overload { span, extent }) =>
+      line_of(@id, " overload", [span.from, span.to, extent.low, extent.high])
+    :done => line_of(@id, " done", [])
+    :canceled => line_of(@id, " canceled", [])
+    :dropped => line_of(@id, " dropped", [])
+  }
+}
+
 pub fn Reply.write(self, edit out: List<u8>) {
+  claim out == old out + @line()
+
   match @body {
     :ok => write_line(edit out, @id, " ok", [])
     :error(why) => write_line(edit out, @id, " error {why.name}", [])
@@ -32,10 +57,14 @@ pub fn Reply.write(self, edit out: List<u8>) {
 }
 
 pub fn write_exact(edit out: List<u8>, id: Int, first_column: Int, numbers: [Int]) {
+  claim out == old out + exact_line_of(id, first_column, numbers)
+
   write_line(edit out, id, " exact {first_column}", numbers)
 }
 
 fn write_line(edit out: List<u8>, id: Int, words: Str, numbers: [Int]) {
+  claim out == old out + line_of(id, words, numbers)
+
   out.extend_number(id, 10)
   out.extend(words)
   write_numbers(edit out, numbers)

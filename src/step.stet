@@ -1,8 +1,9 @@
 // One reply of a call. An outline isn't drawn until its reply is asked for, so any core can do
 // that.
+import ./extent { Outline }
 import ./hunt { Overload }
-import ./picture { Picture, rough_width }
-import ./reply { Body, Reply }
+import ./picture { Picture, exact_has_numbers, numbers_split, rough_has_numbers, rough_width }
+import ./reply { Body, Reply, exact_line_of, line_of }
 import ./track { Track }
 
 const columns_per_step = 512
@@ -20,14 +21,37 @@ pub fn end_column(picture: Picture, first_column: Size) -> Int {
   min(first_column + columns_per_step, picture.columns)
 }
 
-pub fn Step.reply(self) -> Reply {
-  claim result.id == @id
-  tested claim has_true_columns(result.body, @track.value, @output)
+// The line that a client should get for a step. It's defined by the track's edited samples alone.
+pub spec fn Step.line(self) -> [u8] {
+  opaque
 
+  match @output {
+    :rough(picture) => line_of(@id, " rough", picture.rough_numbers(@track.value))
+    :exact(picture, first) => exact_line_of(
+      @id,
+      first,
+      picture.exact_numbers(@track.value, first, min(first + 512, picture.columns)),
+    )
+    :overload(Overload { span, extent }) =>
+      line_of(@id, " overload", [span.from, span.to, extent.low, extent.high])
+    :done => line_of(@id, " done", [])
+  }
+}
+
+pub spec fn lines_of(steps: [Step]) -> [u8] { steps.flat_map(step => step.line()) }
+
+pub fn Step.reply(self) -> Reply {
+  claim result.id == @id and result.line() == @line()
+
+  proof unfold @line()
   body: Body = match @output {
-    :rough(picture) => :rough(picture.rough(@track.value))
+    :rough(picture) => {
+      outline = picture.rough(@track.value)
+      proof rough_has_numbers(picture, @track.value, outline)
+      :rough(outline)
+    }
     :exact(picture, first) =>
-      :exact(first, picture.exact(@track.value, first, end_column(picture, first)))
+      :exact(first, exact_outline(picture, @track.value, first, end_column(picture, first)))
     :overload(found) => :overload(found)
     :done => :done
   }
@@ -35,34 +59,85 @@ pub fn Step.reply(self) -> Reply {
   Reply { id: @id, body }
 }
 
-// Returns the lines of some steps from one queue, in which an id always has the same track.
-// Neighboring parts of an outline are drawn as one, which is
-// faster.
+fn exact_outline(picture: Picture, track: Track, first: Int, end: Int) -> Outline {
+  claim result.numbers == picture.exact_numbers(track, first, end)
+
+  outline = picture.exact(track, first, end)
+  proof exact_has_numbers(picture, track, first, end, outline)
+  outline
+}
+
+// Neighboring parts of an outline are drawn as one, which is faster.
 pub fn write_all(steps: [Step]) -> List<u8> {
-  var out = List<u8>(), done = 0
+  // **The lines that are written are those of the steps,** each once and in order.
+  claim result == lines_of(steps)
+
+  var out = List<u8>(), done: Size = 0
   out.reserve(20 * steps.sum(step => step.work()) + 4096)
   while steps.get(done) is some(step) {
-    done += 1
+    invariant done <= steps.size and out == lines_of(steps[..done])
+
     :exact(picture, first) = step.output else {
       step.reply().write(edit out)
+      proof lines_grow(steps, done)
+      done += 1
       continue
     }
 
-    var end = end_column(picture, first)
-    while steps.get(done) is some(next)
-        and next.id == step.id
-        and next.output == :exact(picture, end) {
-      end = end_column(picture, end)
-      done += 1
+    count = count_parts(steps[done..], picture, first)
+    end = min(first + count * columns_per_step, picture.columns)
+    numbers = exact_outline(picture, step.track.value, first, end).numbers
+    for i in 0..count {
+      invariant out == lines_of(steps[..done + i])
+
+      (from, to) = (first + i * columns_per_step, end_column(picture, first + i * columns_per_step))
+      reply.write_exact(edit out, step.id, from, numbers[2 * (from - first)..2 * (to - first)])
+      prove steps[done..][i] == steps[done + i]
+      proof numbers_split(picture, step.track.value, first, end, from, to)
+      proof unfold steps[done + i].line()
+      proof lines_grow(steps, done + i)
     }
 
-    for i, part in picture.exact(step.track.value, first, end).numbers
-        .chunks(2 * columns_per_step) {
-      reply.write_exact(edit out, step.id, first + i * columns_per_step, part)
-    }
+    done += count
   }
 
   out
+}
+
+// Counts the steps that carry on one call's outline, from the first. Comparing a Frozen with itself
+// takes no time.
+fn count_parts(steps: [Step], picture: Picture, first: Size) -> Size {
+  proved require steps.size > 0, steps[0].output == :exact(picture, first)
+  claim 1 <= result <= steps.size and every i in 0..result {
+    is_part(steps[i], steps[0], picture, first + i * columns_per_step)
+  }
+
+  var count: Size = 1
+  while steps.get(count) is some(next)
+      and is_part(next, steps[0], picture, first + count * columns_per_step) {
+    invariant 1 <= count <= steps.size and every i in 0..count {
+      is_part(steps[i], steps[0], picture, first + i * columns_per_step)
+    }
+
+    count += 1
+  }
+
+  count
+}
+
+fn is_part(step: Step, leader: Step, picture: Picture, column: Int) -> Bool {
+  step.id == leader.id
+    and step.output is :exact(own, first)
+    and own == picture
+    and first == column
+    and step.track == leader.track
+}
+
+pub proof fn lines_grow(steps: [Step], done: Int) {
+  require 0 <= done < steps.size
+  claim lines_of(steps[..done + 1]) == lines_of(steps[..done]) + steps[done].line()
+
+  prove steps[..done + 1] == steps[..done] + [steps[done]]
 }
 
 // Roughly how long a step takes, counted in columns. Even a narrow outline may cross many clips.
@@ -71,13 +146,5 @@ pub fn Step.work(self) -> Int {
     :rough(picture) => max(picture.columns / rough_width, 256)
     :exact(picture, first) => max(end_column(picture, first) - first, 128)
     :overload(_) | :done => 2
-  }
-}
-
-spec fn has_true_columns(body: Body, track: Track, output: Output) -> Bool {
-  :exact(first, outline) = body else return output is not :exact(_, _)
-  :exact(picture, next) = output else return false
-  first == next and first + outline.size() <= picture.columns and every i in 0..outline.size() {
-    track.has_extent(outline.at(i), picture.column_start(first + i), picture.column_end(first + i))
   }
 }

@@ -145,6 +145,11 @@ pub spec fn Track.has_extent(self, extent: Extent, from: Int, to: Int) -> Bool {
     and (any position in from..to { @sample_at(position) == extent.high })
 }
 
+// The lowest edited sample in a stretch, for side 0, or the highest, for side 1.
+pub spec fn Track.extreme(self, side: Int, from: Int, to: Int) -> Int {
+  on_side(side, @peak(side, from, to))
+}
+
 pub fn Track.extent(self, from: Int, to: Int) -> Extent {
   require 0 <= from < to <= max_position
   claim @has_extent(result, from, to)

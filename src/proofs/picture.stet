@@ -50,6 +50,69 @@ proof fn starts_are_edges(picture: Picture, first: Int, step: Int, starts: [Int]
   }
 }
 
+// ## Outlines as numbers
+
+pub proof fn exact_has_numbers(
+  picture: Picture,
+  track: Track,
+  first: Int,
+  end: Int,
+  outline: Outline,
+) {
+  require outline.numbers.size == 2 * (end - first)
+  require every i in 0..end - first { picture.is_exact(track, first + i, outline.at(i)) }
+  claim outline.numbers == picture.exact_numbers(track, first, end)
+
+  prove every k in 0..outline.numbers.size {
+    outline.numbers[k] == picture.column_extreme(track, first + k / 2, k % 2)
+  } by {
+    column = first + k / 2
+    prove picture.is_exact(track, column, outline.at(k / 2))
+    unfold picture.column_extreme(track, column, k % 2)
+    extent_has_extremes(
+      track,
+      outline.at(k / 2),
+      picture.column_start(column),
+      picture.column_end(column),
+    )
+  }
+}
+
+pub proof fn rough_has_numbers(picture: Picture, track: Track, outline: Outline) {
+  require outline.numbers.size == 2 * picture.columns.ceil_div(rough_width)
+  require every group in 0..picture.columns.ceil_div(rough_width) {
+    picture.is_rough(track, group, outline.at(group))
+  }
+
+  claim outline.numbers == picture.rough_numbers(track)
+
+  prove every k in 0..outline.numbers.size {
+    outline.numbers[k] == picture.group_extreme(track, k / 2, k % 2)
+  } by {
+    prove picture.is_rough(track, k / 2, outline.at(k / 2))
+    unfold picture.group_extreme(track, k / 2, k % 2)
+    extent_has_extremes(
+      track,
+      outline.at(k / 2),
+      picture.group_start(k / 2),
+      picture.group_end(k / 2),
+    )
+  }
+}
+
+pub proof fn numbers_split(
+  picture: Picture,
+  track: Track,
+  first: Int,
+  end: Int,
+  from: Int,
+  to: Int,
+) {
+  require first <= from <= to <= end
+  claim picture.exact_numbers(track, first, end)[2 * (from - first)..2 * (to - first)]
+    == picture.exact_numbers(track, from, to)
+}
+
 // ## Carrying remainders
 
 spec fn Picture.is_divided(self, column: Int, start: Int, remainder: Int) -> Bool {

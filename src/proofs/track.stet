@@ -47,6 +47,15 @@ proof fn peak_splits(track: Track, side: Int, from: Int, middle: Int, to: Int) {
   if middle < to { peak_splits(track, side, from, middle, to - 1) }
 }
 
+pub proof fn extent_has_extremes(track: Track, extent: Extent, from: Int, to: Int) {
+  require track.has_extent(extent, from, to)
+  claim extent.low == track.extreme(0, from, to) and extent.high == track.extreme(1, from, to)
+
+  unfold track.has_extent(extent, from, to)
+  peak_is_least(track, 0, from, to)
+  peak_is_least(track, 1, from, to)
+}
+
 // ## Clips and gaps
 
 spec fn Track.is_next_clip(self, index: Int, position: Int) -> Bool {
