@@ -3,7 +3,9 @@ part proofs/picture
 
 import ./clip { Span }
 import ./extent { Extent, Outline }
-import ./track { Track, are_edges, extent_has_extremes }
+import ./track {
+  Track, are_edges, extent_has_extremes, extremes_are_samples, same_sound_has_same_extremes,
+}
 
 pub const max_columns = 65_536
 pub const rough_width = 16  // The number of columns that share one extent in a rough outline.
@@ -378,15 +380,91 @@ fn join_parts(
   extent
 }
 
-spec fn Picture.column_of(self, position: Int) -> Int {
+pub spec fn Picture.column_of(self, position: Int) -> Int {
   ((position - @span.from + 1) * @columns - 1) / (@span.to - @span.from)
 }
 
-// **No click is lost.** At any zoom, each sample in the stretch is under some column.
+// At any zoom, each sample in the stretch is under some column.
 pub proof fn no_sample_falls_between_columns(picture: Picture, position: Int) {
   require picture.span.from <= position < picture.span.to
 
   spec column = picture.column_of(position)
   claim 0 <= column < picture.columns
   claim picture.column_start(column) <= position < picture.column_end(column)
+}
+
+// **No click is lost.** Each sample is within its column's numbers, in any part that has the
+// column, and within those of the rough outline.
+pub proof fn every_sample_shows(
+  picture: Picture,
+  track: Track,
+  position: Int,
+  first: Int,
+  end: Int,
+) {
+  spec column = picture.column_of(position)
+
+  require picture.span.from <= position < picture.span.to, first <= column < end
+
+  spec (exact, at) = (picture.exact_numbers(track, first, end), 2 * (column - first))
+  spec (rough, group) = (picture.rough_numbers(track), column / rough_width)
+  claim exact[at] <= track.sample_at(position) <= exact[at + 1]
+  claim rough[2 * group] <= track.sample_at(position) <= rough[2 * group + 1]
+
+  no_sample_falls_between_columns(picture, position)
+  unfold picture.column_extreme(track, column, 0)
+  unfold picture.column_extreme(track, column, 1)
+  extremes_are_samples(track, picture.column_start(column), picture.column_end(column))
+  starts_rise(picture, group * rough_width, column)
+  starts_rise(picture, column, picture.last_in_group(group))
+  starts_rise(picture, column + 1, picture.last_in_group(group) + 1)
+  unfold picture.group_extreme(track, group, 0)
+  unfold picture.group_extreme(track, group, 1)
+  extremes_are_samples(track, picture.group_start(group), picture.group_end(group))
+}
+
+// **Nothing is made up.** Each of a column's two numbers is an edited sample under it.
+pub proof fn only_samples_show(picture: Picture, track: Track, first: Int, end: Int, k: Int) {
+  require 0 <= first, end <= picture.columns, 0 <= k < 2 * (end - first)
+
+  spec column = first + k / 2
+  claim any position in picture.column_start(column)..picture.column_end(column) {
+    picture.exact_numbers(track, first, end)[k] == track.sample_at(position)
+  }
+
+  unfold picture.column_extreme(track, column, k % 2)
+  extremes_are_samples(track, picture.column_start(column), picture.column_end(column))
+}
+
+// **Trimmed sound never shows.** Whatever the trimmed samples are, the numbers are the same.
+pub proof fn trimmed_sound_never_shows(picture: Picture, a: Track, b: Track, first: Int, end: Int) {
+  require a.keeps_same_sound(b)
+  claim picture.exact_numbers(a, first, end) == picture.exact_numbers(b, first, end)
+  claim picture.rough_numbers(a) == picture.rough_numbers(b)
+
+  prove every k in 0..2 * (end - first) {
+    picture.column_extreme(a, first + k / 2, k % 2)
+      == picture.column_extreme(b, first + k / 2, k % 2)
+  } by {
+    column = first + k / 2
+    unfold picture.column_extreme(a, column, k % 2)
+    unfold picture.column_extreme(b, column, k % 2)
+    if 0 <= column < picture.columns {
+      same_sound_has_same_extremes(
+        a,
+        b,
+        k % 2,
+        picture.column_start(column),
+        picture.column_end(column),
+      )
+    }
+  }
+
+  prove every k in 0..2 * picture.columns.ceil_div(rough_width) {
+    picture.group_extreme(a, k / 2, k % 2) == picture.group_extreme(b, k / 2, k % 2)
+  } by {
+    unfold picture.group_extreme(a, k / 2, k % 2)
+    unfold picture.group_extreme(b, k / 2, k % 2)
+    same_sound_has_same_extremes(a, b, k % 2, picture.group_start(k / 2), picture.group_end(k / 2))
+  }
 }

@@ -150,6 +150,15 @@ pub spec fn Track.extreme(self, side: Int, from: Int, to: Int) -> Int {
   on_side(side, @peak(side, from, to))
 }
 
+// Whether two tracks have the same clips, and differ at most in samples that those trim out.
+pub spec fn Track.keeps_same_sound(self, other: Track) -> Bool {
+  @clips == other.clips and every clip in @clips {
+    every index in clip.edits.kept.from..clip.edits.kept.to {
+      @sources[clip.source].sample_at(index) == other.sources[clip.source].sample_at(index)
+    }
+  }
+}
+
 pub fn Track.extent(self, from: Int, to: Int) -> Extent {
   require 0 <= from < to <= max_position
   claim @has_extent(result, from, to)

@@ -56,6 +56,37 @@ pub proof fn extent_has_extremes(track: Track, extent: Extent, from: Int, to: In
   peak_is_least(track, 1, from, to)
 }
 
+pub proof fn extremes_are_samples(track: Track, from: Int, to: Int) {
+  require from < to
+
+  spec (low, high) = (track.extreme(0, from, to), track.extreme(1, from, to))
+  claim every position in from..to { low <= track.sample_at(position) <= high }
+  claim any position in from..to { track.sample_at(position) == low }
+  claim any position in from..to { track.sample_at(position) == high }
+
+  peak_is_least(track, 0, from, to)
+  peak_is_least(track, 1, from, to)
+}
+
+pub proof fn same_sound_has_same_samples(a: Track, b: Track, position: Int) {
+  require a.keeps_same_sound(b)
+  claim a.sample_at(position) == b.sample_at(position)
+
+  unfold a.sample_at(position)
+  unfold b.sample_at(position)
+}
+
+pub proof fn same_sound_has_same_extremes(a: Track, b: Track, side: Int, from: Int, to: Int) {
+  require a.keeps_same_sound(b)
+  decreases to - from
+  claim a.extreme(side, from, to) == b.extreme(side, from, to)
+
+  unfold a.peak(side, from, to)
+  unfold b.peak(side, from, to)
+  same_sound_has_same_samples(a, b, to - 1)
+  if from < to { same_sound_has_same_extremes(a, b, side, from, to - 1) }
+}
+
 // ## Clips and gaps
 
 spec fn Track.is_next_clip(self, index: Int, position: Int) -> Bool {
