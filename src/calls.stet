@@ -1,5 +1,6 @@
 // One connection's unfinished calls. They're worked on a step at a time, most urgent first, and
 // each step makes one reply.
+import ./clip { Span }
 import ./hunt { Hunt }
 import ./picture { Picture }
 import ./refusal { Refusal }
@@ -13,6 +14,10 @@ const max_calls = 4096
 // What a call has to do next.
 pub type Work = rough(Picture) | exact(picture: Picture, first_column: Size) | hunt(Hunt) | finish
 
+spec fn Work.has_columns_left(self) -> Bool {
+  if self is :exact(picture, first) { first < picture.columns }
+}
+
 pub data Call { id: Int, track_name: Text, track: Frozen<Track>, work: Work }
 
 // The picture that's still being drawn, if any.
@@ -23,7 +28,8 @@ fn Call.picture(self) -> Picture? {
   }
 }
 
-// Until a client says what it shows, it's taken to show everything.
+// Until a client says what it shows, it's taken to show everything. A hunt's span is what it has
+// left to search, so one that has got past the screen is hidden.
 fn Call.is_visible(self, view: View?) -> Bool {
   span = match @work {
     :rough(picture) | :exact(picture, _) => picture.span
@@ -55,6 +61,7 @@ pub type Calls {
   claim every j, call in @waiting {
     call.id <= @latest_id and every i in 0..j { @waiting[i].id < call.id }
   }
+  claim every call in @waiting { call.work.has_columns_left() }
 
   // **An ended call stays ended.**
   claim every method {
@@ -78,6 +85,9 @@ pub fn Calls.is_drawing_next(self) -> Bool {
 
 // Takes note of a request's id. Returns false if it isn't higher than all before it.
 pub fn Calls.admit(edit self, id: Int) -> Bool {
+  claim result == (id > old @latest_id) and @latest_id == max(id, old @latest_id)
+  claim @waiting == old @waiting and identical(@view, old @view)
+
   if id <= @latest_id { return false }
   @latest_id = id
   true
@@ -87,6 +97,13 @@ pub fn Calls.admit(edit self, id: Int) -> Bool {
 pub fn Calls.start(edit self, track_name: Str, take track: Frozen<Track>, work: Work)
     fails Refusal {
   require @waiting.is_empty() or @waiting[@waiting.size - 1].id < @latest_id
+  proved require work is :rough(_) | :hunt(_)
+  claim @latest_id == old @latest_id and identical(@view, old @view)
+  claim if old @waiting.size < 4096 {
+    succeeds and @waiting == old @waiting + [Call { id: @latest_id, track_name, track, work }]
+  } else {
+    fails :too_many_calls and @waiting == old @waiting
+  }
 
   if @waiting.size >= max_calls { fail :too_many_calls }
   call = Call { id: @latest_id, track_name, track, work }
@@ -99,8 +116,9 @@ pub fn Calls.cancel(edit self, id: Int) -> Reply? {
   require id < @latest_id
   claim @has_ended(id)
   claim (result is none) == (old self).has_ended(id)
-  claim if result is some(reply) { reply.id == id }
+  claim if result is some(reply) { reply.id == id and reply.body is :canceled }
   claim every call in old @waiting { call.id == id or @waiting.has(call) }
+  claim every call in @waiting { (old @waiting).has(call) }
 
   index = try @waiting.find_where(call => call.id == id)
   _ = @waiting.remove(index)
@@ -125,6 +143,17 @@ pub fn Calls.scroll(edit self, take view: View) -> List<Reply> {
   claim every reply in result { not (old self).has_ended(reply.id) }
   claim @view == old view
 
+  // **Each draw that's removed gets its `dropped`,** and no other call does.
+  claim every call in old @waiting {
+    @waiting.has(call) != result.has(Reply { id: call.id, body: :dropped })
+  }
+
+  claim result
+    == (old @waiting)
+      .filter(call => call.is_scrolled_past(old @view, old view))
+      .map(call => Reply { id: call.id, body: :dropped })
+  claim @waiting == (old @waiting).filter(call => not call.is_scrolled_past(old @view, old view))
+
   dropped = @waiting.filter_map(call => {
     if call.is_scrolled_past(@view, view) { Reply { id: call.id, body: :dropped } } else { none }
   })
@@ -146,12 +175,8 @@ pub fn Calls.step(edit self) -> Step {
     call.id == result.id and every other in old @waiting { not goes_before(other, call, old @view) }
   }
 
-  // A step draws its own call's track and picture.
-  claim every call in old @waiting {
-    if call.id == result.id {
-      result.track == call.track and carries_on(result.output, call.work)
-    }
-  }
+  // **Calls are carried out in full,** in the order that README.md gives.
+  claim (old self).gives(result, self)
 
   index = first_lowest(@ranks)
   (id, track) = (@waiting[index].id, copy @waiting[index].track)
@@ -165,12 +190,52 @@ pub fn Calls.step(edit self) -> Step {
     _ = @ranks.remove(index)
   }
 
-  Step { id, track, output }
+  step = Step { id, track, output }
+  prove (old self).is_next(index)
+  prove (old self).advances(index, step, self)
+  proof unfold (old self).gives(step, self)
+  step
+}
+
+// Whether this is the queue's next step, and `after` is the queue that it leaves.
+pub spec fn Calls.gives(self, step: Step, after: Calls) -> Bool {
+  opaque
+
+  after.latest_id == @latest_id
+    and identical(after.view, @view)
+    and any index in 0..@waiting.size { @is_next(index) and @advances(index, step, after) }
+}
+
+// The most urgent call is next, and of those the oldest.
+spec fn Calls.is_next(self, index: Int) -> Bool {
+  require 0 <= index < @waiting.size
+
+  every other in @waiting {
+    not is_more_urgent(other, @waiting[index], @view)
+      and (@waiting[index].id <= other.id or is_more_urgent(@waiting[index], other, @view))
+  }
+}
+
+// Whether a step is the next of one call, which only leaves the queue with its `done`.
+spec fn Calls.advances(self, index: Int, step: Step, after: Calls) -> Bool {
+  require 0 <= index < @waiting.size
+
+  call = @waiting[index]
+  step.id == call.id
+    and step.track == call.track
+    and if step.output is :done {
+      is_over(call.work, call.track.value) and after.waiting == @waiting.without(index)
+    } else {
+      after.waiting.get(index) is some(next)
+        and carries_on(call.work, call.track.value, step.output, next.work)
+        and after.waiting == @waiting.with_item_at(index, Call { ..call, work: next.work })
+    }
 }
 
 simd fn first_lowest(ranks: [u8]) -> Int {
   require not ranks.is_empty()
   claim 0 <= result < ranks.size and every rank in ranks { ranks[result] <= rank }
+  claim every i in 0..result { ranks[result] < ranks[i] }
 
   var lowest = ranks[0]
   for i, rank in ranks {
@@ -204,16 +269,58 @@ spec fn goes_before(a: Call, b: Call, view: View?) -> Bool {
   }
 }
 
-spec fn carries_on(output: Output, work: Work) -> Bool {
+// A last reply goes first, then draws and then hunts. Within those, what's visible goes before
+// what's hidden, and then rough before exact.
+spec fn is_more_urgent(a: Call, b: Call, view: View?) -> Bool {
+  match (a.work, b.work) {
+    (_, :finish) => false
+    (:finish, _) => true
+    (:hunt(first), :hunt(second)) => view is some(screen)
+      and screen.shows(a.track_name, first.span)
+      and not screen.shows(b.track_name, second.span)
+    (_, :hunt(_)) => true
+    (:hunt(_), _) => false
+    else => goes_before(a, b, view)
+  }
+}
+
+// Whether some work has just its `done` left to send.
+spec fn is_over(work: Work, track: Track) -> Bool {
   match work {
-    :rough(picture) => output == :rough(picture)
+    :rough(_) | :exact(_, _) => false
+    :hunt(hunt) => hunt.finds(track, none)
+    :finish => true
+  }
+}
+
+// Whether `output` is the next reply of some work, and `rest` is all the work that follows it.
+spec fn carries_on(work: Work, track: Track, output: Output, rest: Work) -> Bool {
+  match work {
+    :rough(picture) => output == :rough(picture) and rest == :exact(picture, 0)
     :exact(picture, first) => output == :exact(picture, first)
-    :hunt(_) | :finish => output is :overload(_) | :done
+      and if first + 512 < picture.columns {
+        rest is :exact(same, next) and same == picture and next == first + 512
+      } else {
+        rest is :finish
+      }
+    :hunt(hunt) => output is :overload(found)
+      and hunt.finds(track, found)
+      and if found.span.to < hunt.span.to {
+        rest == :hunt(Hunt { ..hunt, span: Span { from: found.span.to, to: hunt.span.to } })
+      } else {
+        rest is :finish
+      }
+    :finish => false
   }
 }
 
 // Does one step, and returns its output and the work that's left.
 fn advance(track: Track, work: Work) -> (Output, Work?) {
+  claim match result.1 {
+    some(rest) => carries_on(work, track, result.0, rest)
+    none => result.0 is :done and is_over(work, track)
+  }
+
   match work {
     :rough(picture) => (:rough(picture), :exact(picture, 0))
     :exact(picture, first) => {

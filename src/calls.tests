@@ -1,5 +1,4 @@
 import random
-import ./clip { Span }
 import ./extent { Extent }
 import ./model
 

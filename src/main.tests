@@ -300,6 +300,21 @@ test "hunts wait for draws, go visible first, and outlast scrolling" {
   })
 }
 
+test "a hunt is only visible while what it has left to search is on the screen" {
+  with_loop(() => {
+    hunts = "2 hunt loop 8 9 0 0 1\n3 hunt loop 0 12 -3 3 1\n"
+    expect send("a", "1 view 9 10 loop\n{hunts}").lines() == [
+      "1 ok",
+      "3 overload 8 9 6 6",
+      "3 overload 9 10 -4 -4",
+      "2 overload 8 9 6 6",
+      "2 done",
+      "3 overload 11 12 6 6",
+      "3 done",
+    ]
+  })
+}
+
 test "a hunt that would go on for days can be canceled" {
   with_loop(() => {
     socket = send_unread(
