@@ -5,7 +5,7 @@ import ./hunt { Hunt }
 import ./picture { Picture }
 import ./refusal { Refusal }
 import ./reply { Reply }
-import ./step { Output, Step, end_column }
+import ./step { Output, Step, end_column, lines_of }
 import ./track { Track }
 import ./view { View, has_scrolled_past }
 
@@ -119,6 +119,7 @@ pub fn Calls.cancel(edit self, id: Int) -> Reply? {
   claim if result is some(reply) { reply.id == id and reply.body is :canceled }
   claim every call in old @waiting { call.id == id or @waiting.has(call) }
   claim every call in @waiting { (old @waiting).has(call) }
+  claim @latest_id == old @latest_id and identical(@view, old @view)
 
   index = try @waiting.find_where(call => call.id == id)
   _ = @waiting.remove(index)
@@ -204,6 +205,77 @@ pub spec fn Calls.gives(self, step: Step, after: Calls) -> Bool {
   after.latest_id == @latest_id
     and identical(after.view, @view)
     and any index in 0..@waiting.size { @is_next(index) and @advances(index, step, after) }
+}
+
+// Whether these are the queue's next steps, and `after` is the queue that they leave.
+pub spec fn Calls.gives_all(self, steps: [Step], after: Calls) -> Bool {
+  opaque
+
+  decreases steps.size
+
+  last = steps.last() else return identical(self, after)
+  any earlier: Calls {
+    @gives_all(steps[..steps.size - 1], earlier) and earlier.gives(last, after)
+  }
+}
+
+pub spec data Steps { list: List<Step> }
+
+// Whether some bytes are just the lines of the queue's next steps, and `after` is the queue that's
+// left.
+pub spec fn Calls.sends(self, bytes: [u8], after: Calls) -> Bool {
+  any steps: Steps {
+    @gives_all(steps.list, after) and bytes == lines_of(steps.list)
+  }
+}
+
+pub proof fn one_more_step(first: Calls, steps: [Step], earlier: Calls, step: Step, after: Calls) {
+  require first.gives_all(steps, earlier), earlier.gives(step, after)
+  claim first.gives_all(steps + [step], after)
+  claim lines_of(steps + [step]) == lines_of(steps) + step.line()
+
+  unfold first.gives_all(steps + [step], after)
+  prove (steps + [step])[..steps.size] == steps
+}
+
+pub proof fn steps_are_sent(first: Calls, steps: [Step], after: Calls) {
+  require first.gives_all(steps, after)
+  claim first.sends(lines_of(steps), after)
+
+  sent = Steps { list: steps }
+  prove first.gives_all(sent.list, after)
+}
+
+// **Silence after a cancellation.** However many steps follow, none is for a call that had ended.
+pub proof fn ended_calls_are_silent(first: Calls, steps: [Step], after: Calls, id: Int) {
+  require first.gives_all(steps, after), first.has_ended(id)
+  decreases steps.size
+  claim after.has_ended(id) and every step in steps { step.id != id }
+
+  unfold first.gives_all(steps, after)
+  if steps.last() is some(last) {
+    prove every earlier: Calls {
+      if first.gives_all(steps[..steps.size - 1], earlier) and earlier.gives(last, after) {
+        after.has_ended(id) and every step in steps { step.id != id }
+      }
+    } by {
+      ended_calls_are_silent(first, steps[..steps.size - 1], earlier, id)
+      unfold earlier.gives(last, after)
+    }
+  }
+}
+
+pub proof fn ended_calls_stay_ended(first: Calls, bytes: [u8], after: Calls) {
+  require first.sends(bytes, after)
+  claim every id: Int {
+    if first.has_ended(id) { after.has_ended(id) }
+  } by {
+    prove every steps: Steps {
+      if first.has_ended(id) and first.gives_all(steps.list, after) { after.has_ended(id) }
+    } by {
+      ended_calls_are_silent(first, steps.list, after, id)
+    }
+  }
 }
 
 // The most urgent call is next, and of those the oldest.

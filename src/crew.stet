@@ -1,7 +1,8 @@
 // The other cores, which do two jobs before the connections need them done. They draw batches of
 // replies, and they get pages of memory from the system, which takes as long as filling them.
 import tasks
-import ./step { Step, write_all }
+import ./lines { Drawing }
+import ./step { Step }
 
 const posted = tasks.Notify.new()
 const ended = tasks.Notify.new()
@@ -23,10 +24,8 @@ pub locked port Crew = Board {
   close,
 }
 
-pub type Lines = Frozen<List<u8>>
-
 // A job that a helper gave up on is left for its connection to do.
-type Stage = waiting(List<Step>) | begun | finished(Lines) | given_up
+type Stage = waiting(List<Step>) | begun | finished(Frozen<Drawing>) | given_up
 
 // The blank pages for one upload.
 type Supply { size: Size, to_make: Size = 0, ready: Deque<List<u8>> = Deque() }
@@ -67,8 +66,8 @@ fn Board.claim_job(edit self, number: Int) -> Bool {
 
 fn Board.has_ended(self, number: Int) -> Bool { @jobs.get(number) is not some(:begun) }
 
-fn Board.collect(self, number: Int) -> Lines? {
-  if @jobs.get(number) is some(:finished(lines)) { lines } else { none }
+fn Board.collect(self, number: Int) -> Frozen<Drawing>? {
+  if @jobs.get(number) is some(:finished(drawing)) { drawing } else { none }
 }
 
 fn Board.withdraw(edit self, number: Int) { @jobs.swap_remove(number) }
@@ -115,9 +114,9 @@ fn Board.next(edit self) -> Job? {
   none
 }
 
-fn Board.finish(edit self, number: Int, take lines: Lines?) {
+fn Board.finish(edit self, number: Int, take drawn: Frozen<Drawing>?) {
   edit stage = @jobs.get(number) else return
-  stage = if lines is some(text) { :finished(text) } else { :given_up }
+  stage = if drawn is some(drawing) { :finished(drawing) } else { :given_up }
   ended.derive(number).wake_all()
 }
 
@@ -134,11 +133,11 @@ pub fn await_job(ticket: Ticket) {
 // Does jobs until the board is closed. A panic ends only the job.
 pub fn help() {
   work_through_jobs(
-    steps => tasks.isolated(() => Frozen.of(write_all(steps))) catch tasks.StopReport(_) { none }
+    steps => tasks.isolated(() => Frozen.of(Drawing(steps))) catch tasks.StopReport(_) { none }
   )
 }
 
-pub fn work_through_jobs(draw: fn([Step]) -> Lines?) {
+pub fn work_through_jobs(draw: fn([Step]) -> Frozen<Drawing>?) {
   while posted.wait_for_item(() => Crew.next()) is :ok(job) {
     match job {
       :draw(number, steps) => Crew.finish(number, draw(steps))

@@ -33,7 +33,7 @@ fn play_client(seed: Int, track: Frozen<Track>) {
   while calls.has_work() {
     var plain = copy calls
     expected = write_all(next_batch(edit plain))
-    forecast.draw_batch(edit calls, lines => { expect lines == expected })
+    expect forecast.draw_batch(edit calls).bytes() == expected
     expect calls.waiting.size == plain.waiting.size
     if requests_left > 0 and rng.below(2) == 0 {
       requests_left -= 1
@@ -72,7 +72,29 @@ test "a batch that a helper has begun is waited for, and drawn here if the helpe
     },
     () => crew.work_through_jobs(steps => {
       _ = tasks.sleep(5ms)
-      if gives_up { none } else { Frozen.of(write_all(steps)) }
+      if gives_up { none } else { Frozen.of(Drawing(steps)) }
+    }),
+  )
+}
+
+test "lines that a helper drew for other steps, or from another track, aren't sent" {
+  is_other_track = each(false, true)
+  var rng = random.new(1)
+  other = Frozen.of(model.example(edit rng).track)
+  Crew.count_helper()
+  _ = tasks.all(
+    () => {
+      play_client(1, Frozen.of(Track([], [])))
+      Crew.close()
+    },
+    () => crew.work_through_jobs(steps => {
+      wrong = steps.map(step => if is_other_track {
+        Step { ..step, track: other }
+      } else {
+        Step { ..step, id: step.id + 1 }
+      })
+
+      Frozen.of(Drawing(wrong))
     }),
   )
 }

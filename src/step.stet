@@ -133,7 +133,7 @@ fn is_part(step: Step, leader: Step, picture: Picture, column: Int) -> Bool {
     and step.track == leader.track
 }
 
-pub proof fn lines_grow(steps: [Step], done: Int) {
+proof fn lines_grow(steps: [Step], done: Int) {
   require 0 <= done < steps.size
   claim lines_of(steps[..done + 1]) == lines_of(steps[..done]) + steps[done].line()
 

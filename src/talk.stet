@@ -5,12 +5,14 @@ import sockets
 import tasks
 import server/config
 import server/listener { Connection, EndReason }
-import ./calls { Calls }
+import ./calls { Calls, ended_calls_stay_ended, one_more_step, steps_are_sent }
 import ./forecast { Forecast }
+import ./lines { Lines }
 import ./quick_clip
 import ./refusal { Refusal }
 import ./reply { Reply }
 import ./request { ClipCount, ClipList, Request }
+import ./step { Step, lines_of }
 import ./studio { Shared }
 import ./upload
 
@@ -33,12 +35,24 @@ pub const options: listener.Options = listener.Options {
 
 // Requests that have arrived come before work, since they may change what's worth doing.
 pub fn handle_connection(edit connection: Connection) fails EndReason {
+  // **Once a cancel has been carried out, every later batch and request finds that its call has
+  // ended.**
+  claim before work(_, calls, _) { cancels_hold(calls) }
+  claim before carry_out(_, calls, _) { cancels_hold(calls) }
+  claim never uses Calls.step except [work]
+  claim never uses Connection.send except [work, send_replies, say_bye]
+  claim before send_replies(_, replies) {
+    (last carry_out returned due and replies == due) or replies is [Reply { body: :error(_), .. }]
+  }
+
   // Replies that wait in the system's buffer can't be dropped or overtaken, so keep few there.
   // Where there's no such option, scrolling just takes effect later.
   _ = Sockets.set_option(connection.socket, :unsent_limit, :number(max_unsent_bytes))
 
   var calls = Calls(), forecast = Forecast()
   loop {
+    invariant cancels_hold(calls)
+
     connection.mark_idle()
     has_work = calls.has_work()
     if not has_work { forecast = Forecast() }
@@ -48,7 +62,12 @@ pub fn handle_connection(edit connection: Connection) fails EndReason {
       () => has_work,
     ) catch :closed {
       // A client that has closed only its sending side still wants its answers.
-      while calls.has_work() { work(edit connection, edit calls, edit forecast) }
+      while calls.has_work() {
+        invariant cancels_hold(calls)
+
+        work(edit connection, edit calls, edit forecast)
+      }
+
       return
     }
 
@@ -58,38 +77,109 @@ pub fn handle_connection(edit connection: Connection) fails EndReason {
     }
 
     // What follows a bad line may be samples, or some other protocol, so it can't be read.
-    parsed = request.parse(line) else return connection.send("0 bye bad_request\n")
-    if not calls.admit(parsed.id) { return connection.send("0 bye bad_id\n") }
+    parsed = request.parse(line) else return say_bye(edit connection, "bad_request")
+    if not calls.admit(parsed.id) { return say_bye(edit connection, "bad_id") }
     replies = carry_out(edit connection, edit calls, parsed) catch Refusal(why) {
       [Reply { id: parsed.id, body: :error(why) }]
     }
 
-    var out = List<u8>()
-    for reply in replies { reply.write(edit out) }
-    if not out.is_empty() { connection.send(out) }
+    send_replies(edit connection, replies)
+  }
+}
+
+fn say_bye(edit connection: Connection, why: Str) fails EndReason {
+  connection.send("0 bye {why}\n")
+}
+
+fn send_replies(edit connection: Connection, replies: [Reply]) fails EndReason {
+  claim before Connection.send(_, bytes) { bytes == replies.flat_map(reply => reply.line()) }
+  claim if succeeds { Connection.send.calls.size == Int(not replies.is_empty()) }
+
+  if replies.is_empty() { return }
+  var out = List<u8>()
+  for i, reply in replies {
+    invariant out == replies[..i].flat_map(each => each.line())
+
+    reply.write(edit out)
+  }
+
+  connection.send(out)
+}
+
+spec fn cancels_hold(calls: Calls) -> Bool {
+  every carry_out(_, _, parsed) returned _ {
+    if parsed.command is :cancel(id) { calls.has_ended(id) }
   }
 }
 
 // Sends a batch of replies in one write.
 fn work(edit connection: Connection, edit calls: Calls, edit forecast: Forecast) fails EndReason {
-  if calls.is_drawing_next() {
-    forecast.draw_batch(edit calls, lines => connection.send(lines))
-  } else {
-    var out = List<u8>()
-    start = Clock.monotonic()
-    while calls.has_work() and out.size < batch_bytes and Clock.monotonic() - start < batch_time {
-      calls.step().reply().write(edit out)
-    }
-
-    connection.send(out)
+  // **What's sent for calls is just the true lines of the queue's next steps.**
+  claim before Connection.send(_, bytes) {
+    any after: Calls { (old calls).sends(bytes, after) }
   }
 
+  claim every Connection.send(_, bytes) returned _ { (old calls).sends(bytes, calls) }
+  claim if succeeds { Connection.send.calls.size == 1 }
+  claim every id: Int {
+    if (old calls).has_ended(id) { calls.has_ended(id) }
+  }
+
+  lines = if calls.is_drawing_next() {
+    forecast.draw_batch(edit calls)
+  } else {
+    hunt_batch(edit calls)
+  }
+
+  proof ended_calls_stay_ended(old calls, lines.bytes(), calls)
+  connection.send(lines.bytes())
   if not tasks.yield_now() { fail :aborted }
+}
+
+fn hunt_batch(edit calls: Calls) -> Lines {
+  claim (old calls).sends(result.bytes(), calls)
+
+  var out = List<u8>()
+  spec var steps = List<Step>()
+  start = Clock.monotonic()
+  while calls.has_work() and out.size < batch_bytes and Clock.monotonic() - start < batch_time {
+    invariant (old calls).gives_all(steps, calls) and out == lines_of(steps)
+
+    spec earlier = calls
+    step = calls.step()
+    step.reply().write(edit out)
+    proof one_more_step(old calls, steps, earlier, step, calls)
+    spec steps = steps + [step]
+  }
+
+  proof steps_are_sent(old calls, steps, calls)
+  :own(out)
 }
 
 // Returns the replies that are due at once. A call's come later.
 fn carry_out(edit connection: Connection, edit calls: Calls, parsed: Request) -> List<Reply>
     fails EndReason | Refusal {
+  proved require parsed.id == calls.latest_id
+  claim every id: Int {
+    if (old calls).has_ended(id) { calls.has_ended(id) }
+  }
+
+  claim if succeeds {
+    every reply in result { not (old calls).has_ended(reply.id) }
+  }
+
+  // The `ok` of a cancel is its last reply, and by then the call has ended.
+  claim if parsed.command is :cancel(id) {
+    succeeds and calls.has_ended(id) and result.last() == Reply { id: parsed.id, body: :ok }
+  }
+
+  // A call only leaves the queue with its last reply.
+  claim every call in old calls.waiting {
+    calls.waiting.has(call)
+      or (succeeds
+        and any reply in result { reply.id == call.id and reply.body is :canceled | :dropped })
+  }
+
   ok = Reply { id: parsed.id, body: :ok }
   match parsed.command {
     :source(name, format, count) => {
