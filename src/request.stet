@@ -39,10 +39,25 @@ pub type ClipList {
   last_name: Text = "",
   last_number: Size = 0,
 }
+  claim every i, entry in @numbers.entry_list() { entry.value == i }
+  claim @last_name.is_empty() or @numbers.get(@last_name) == @last_number
+  claim every clip in @clips { clip.source < @numbers.size }
 
 pub fn ClipList.new() -> ClipList { ClipList {} }
 
+// The name of a clip's source.
+pub spec fn ClipList.name_of(self, clip: Clip) -> Text? {
+  @numbers.entry_list().get(clip.source)?.key
+}
+
 pub fn ClipList.add(edit self, source: Str, edits: Edits) {
+  require not source.is_empty()
+
+  // **A clip keeps the source that its line names,** and so do those before it.
+  claim @clips.size == old @clips.size + 1 and (old @clips).is_prefix_of(@clips)
+  claim @clips[@clips.size - 1].edits == edits and @name_of(@clips[@clips.size - 1]) == source
+  claim every clip in old @clips { @name_of(clip) == (old self).name_of(clip) }
+
   if source != @last_name {
     @last_number = @numbers.get_or_insert(source, @numbers.size)
     @last_name = source

@@ -23,6 +23,12 @@ fn Studio.visit_tables(edit self, edit visitor: Visitor) {
 pub fn new() -> SharedState<Studio> { shared_state.new(Studio {}, Studio.visit_tables) }
 
 pub fn Studio.add_source(edit self, name: Str, take source: Frozen<Source>) fails Refusal {
+  claim if (old @sources).has(name) {
+    fails :source_exists and identical(self, old self)
+  } else {
+    succeeds and @sources.get(name) == source
+  }
+
   if @sources.has(name) { fail :source_exists }
   @sources.put(name, source)
 }
@@ -36,9 +42,27 @@ pub fn Studio.forget_source(edit self, name: Str) fails Refusal {
 
 // Adds a track, or replaces all of its clips.
 pub fn Studio.set_track(edit self, name: Str, list: ClipList) fails Refusal {
+  // **A track has the clips that were sent, each with the source that it names.**
+  claim if succeeds {
+    @tracks.get(name) is some(entry)
+      and is_permutation(entry.track.clips, list.clips)
+      and every clip in list.clips {
+        list.name_of(clip) is some(source)
+          and @sources.get(source) == entry.track.sources.get(clip.source)
+      }
+  }
+
+  claim if fails { identical(self, old self) }
+  claim every other: Text {
+    other == name or identical(@tracks.get(other), (old @tracks).get(other))
+  }
+
   // Sources are numbered as they first appear, so the first clip that's wrong decides the refusal.
   var sources = List<Frozen<Source>>()
   for Clip { source, edits } in list.clips {
+    invariant sources.size <= list.numbers.size
+      and every i in 0..sources.size { @sources.get(list.numbers.key_at(i)) == sources[i] }
+
     if source == sources.size {
       sources.push(@sources.get(list.numbers.key_at(source)) else fail :no_such_source)
     }
@@ -57,5 +81,11 @@ pub fn Studio.forget_track(edit self, name: Str) fails Refusal {
 
 // A call keeps the track that it gets here, so later edits don't change it halfway.
 pub fn Studio.track(self, name: Str) -> Frozen<Track> fails Refusal {
+  claim if @tracks.get(name) is some(entry) {
+    succeeds and result == entry.track
+  } else {
+    fails :no_such_track
+  }
+
   @tracks.get(name)?.track else fail :no_such_track
 }
