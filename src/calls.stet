@@ -1,11 +1,13 @@
 // One connection's unfinished calls. They're worked on a step at a time, most urgent first, and
 // each step makes one reply.
+part proofs/calls
+
 import ./clip { Span }
 import ./hunt { Hunt }
 import ./picture { Picture }
 import ./refusal { Refusal }
 import ./reply { Reply }
-import ./step { Output, Step, end_column, lines_of }
+import ./step { Output, Step, are_alike, end_column, have_own_tracks, lines_of }
 import ./track { Track }
 import ./view { View, has_scrolled_past }
 
@@ -219,62 +221,50 @@ pub spec fn Calls.gives_all(self, steps: [Step], after: Calls) -> Bool {
   }
 }
 
-pub spec data Steps { list: List<Step> }
+// `drawn` is the steps that some lines were really drawn from.
+pub spec data Steps { given: List<Step>, drawn: List<Step> }
 
-// Whether some bytes are just the lines of the queue's next steps, and `after` is the queue that's
-// left.
-pub spec fn Calls.sends(self, bytes: [u8], after: Calls) -> Bool {
+// Whether some bytes are the lines of steps with the ids and outputs of the queue's next ones, and
+// `after` is the queue that's left. If `has_tracks`, they're just those steps.
+pub spec fn Calls.sends(self, bytes: [u8], after: Calls, has_tracks: Bool) -> Bool {
   any steps: Steps {
-    @gives_all(steps.list, after) and bytes == lines_of(steps.list)
+    @gives_all(steps.given, after)
+      and bytes == lines_of(steps.drawn)
+      and are_alike(steps.drawn, steps.given)
+      and if has_tracks { steps.drawn == steps.given }
   }
 }
 
-pub proof fn one_more_step(first: Calls, steps: [Step], earlier: Calls, step: Step, after: Calls) {
-  require first.gives_all(steps, earlier), earlier.gives(step, after)
-  claim first.gives_all(steps + [step], after)
-  claim lines_of(steps + [step]) == lines_of(steps) + step.line()
-
-  unfold first.gives_all(steps + [step], after)
-  prove (steps + [step])[..steps.size] == steps
+// Whether an id has been used, and this is its call's track if that's still waiting.
+pub spec fn Calls.knows(self, id: Int, track: Frozen<Track>) -> Bool {
+  id <= @latest_id and every call in @waiting { call.id != id or call.track == track }
 }
 
-pub proof fn steps_are_sent(first: Calls, steps: [Step], after: Calls) {
-  require first.gives_all(steps, after)
-  claim first.sends(lines_of(steps), after)
-
-  sent = Steps { list: steps }
-  prove first.gives_all(sent.list, after)
+// Whether each call is new, or has the track that it had in an earlier queue.
+pub spec fn Calls.follows(self, earlier: Calls) -> Bool {
+  earlier.latest_id <= @latest_id and every call in @waiting {
+    call.id > earlier.latest_id or earlier.has_call(call.id, call.track)
+  }
 }
 
-// **Silence after a cancellation.** However many steps follow, none is for a call that had ended.
-pub proof fn ended_calls_are_silent(first: Calls, steps: [Step], after: Calls, id: Int) {
-  require first.gives_all(steps, after), first.has_ended(id)
-  decreases steps.size
-  claim after.has_ended(id) and every step in steps { step.id != id }
+pub spec fn Calls.has_call(self, id: Int, track: Frozen<Track>) -> Bool {
+  any call in @waiting { call.id == id and call.track == track }
+}
 
-  unfold first.gives_all(steps, after)
-  if steps.last() is some(last) {
-    prove every earlier: Calls {
-      if first.gives_all(steps[..steps.size - 1], earlier) and earlier.gives(last, after) {
-        after.has_ended(id) and every step in steps { step.id != id }
-      }
-    } by {
-      ended_calls_are_silent(first, steps[..steps.size - 1], earlier, id)
-      unfold earlier.gives(last, after)
+// **Silence after a cancellation.** No line that's sent is that of a step for a call that had
+// ended.
+pub proof fn no_line_follows_the_end(first: Calls, bytes: [u8], after: Calls, id: Int) {
+  require first.sends(bytes, after, false), first.has_ended(id)
+  claim any steps: Steps {
+    bytes == lines_of(steps.drawn) and every step in steps.drawn { step.id != id }
+  }
+
+  prove every steps: Steps {
+    if first.gives_all(steps.given, after) and are_alike(steps.drawn, steps.given) {
+      every step in steps.drawn { step.id != id }
     }
-  }
-}
-
-pub proof fn ended_calls_stay_ended(first: Calls, bytes: [u8], after: Calls) {
-  require first.sends(bytes, after)
-  claim every id: Int {
-    if first.has_ended(id) { after.has_ended(id) }
   } by {
-    prove every steps: Steps {
-      if first.has_ended(id) and first.gives_all(steps.list, after) { after.has_ended(id) }
-    } by {
-      ended_calls_are_silent(first, steps.list, after, id)
-    }
+    ended_calls_are_silent(first, steps.given, after, id)
   }
 }
 

@@ -1,8 +1,7 @@
 // The other cores, which do two jobs before the connections need them done. They draw batches of
 // replies, and they get pages of memory from the system, which takes as long as filling them.
 import tasks
-import ./lines { Drawing }
-import ./step { Step }
+import ./lines { Drawing, Plan }
 
 const posted = tasks.Notify.new()
 const ended = tasks.Notify.new()
@@ -25,7 +24,7 @@ pub locked port Crew = Board {
 }
 
 // A job that a helper gave up on is left for its connection to do.
-type Stage = waiting(List<Step>) | begun | finished(Frozen<Drawing>) | given_up
+type Stage = waiting(Plan) | begun | finished(Frozen<Drawing>) | given_up
 
 // The blank pages for one upload.
 type Supply { size: Size, to_make: Size = 0, ready: Deque<List<u8>> = Deque() }
@@ -49,9 +48,9 @@ fn Board.count_helper(edit self) { @helper_count = @helper_count.saturating_add(
 
 fn Board.helpers(self) -> Size { @helper_count }
 
-fn Board.post(edit self, take steps: List<Step>) -> Ticket {
+fn Board.post(edit self, take plan: Plan) -> Ticket {
   @last_number +%= 1
-  @jobs[@last_number] = :waiting(steps)
+  @jobs[@last_number] = :waiting(plan)
   @queue.push_back(@last_number)
   posted.wake_one()
   Ticket { number: @last_number }
@@ -95,13 +94,13 @@ fn Board.add_blank(edit self, upload: Int, take page: List<u8>) {
   if edit @supplies.get(upload) is some(supply) { supply.ready.push_back(page) }
 }
 
-type Job = draw(number: Int, steps: List<Step>) | make_blank(upload: Int, size: Size) | stop
+type Job = draw(number: Int, plan: Plan) | make_blank(upload: Int, size: Size) | stop
 
 fn Board.next(edit self) -> Job? {
   if @is_closed { return :stop }
   while @queue.pop_front() is some(number) {
     edit stage = @jobs.get(number) else continue
-    if take replace(edit stage, :begun) is :waiting(steps) { return :draw(number, steps) }
+    if take replace(edit stage, :begun) is :waiting(plan) { return :draw(number, plan) }
   }
 
   for upload, edit supply in @supplies {
@@ -132,15 +131,13 @@ pub fn await_job(ticket: Ticket) {
 
 // Does jobs until the board is closed. A panic ends only the job.
 pub fn help() {
-  work_through_jobs(
-    steps => tasks.isolated(() => Frozen.of(Drawing(steps))) catch tasks.StopReport(_) { none }
-  )
+  work_through_jobs(plan => tasks.isolated(() => plan.draw()) catch tasks.StopReport(_) { none })
 }
 
-pub fn work_through_jobs(draw: fn([Step]) -> Frozen<Drawing>?) {
+pub fn work_through_jobs(draw: fn(Plan) -> Frozen<Drawing>?) {
   while posted.wait_for_item(() => Crew.next()) is :ok(job) {
     match job {
-      :draw(number, steps) => Crew.finish(number, draw(steps))
+      :draw(number, plan) => Crew.finish(number, draw(plan))
       :make_blank(upload, size) => Crew.add_blank(upload, blank_page(size))
       :stop => return
     }

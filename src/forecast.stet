@@ -2,60 +2,112 @@
 //
 // The connection's own queue still decides every reply. A batch that was drawn early is only used
 // if it has just the steps that the queue then gives, so a forecast can't change what's sent.
-import ./calls { Calls, one_more_step, steps_are_sent }
+import ./calls { Calls, one_more_step, steps_are_sent, steps_have_their_tracks }
 import ./crew { Crew, Ticket }
-import ./lines { Drawing, Lines }
-import ./step { Step, write_all }
+import ./lines { Drawing, Lines, Plan }
+import ./step { Step, are_alike, write_all }
 
 // A batch is about 60 KB of replies, which is small enough for a new request to be heard soon.
 const batch_work = 4096
 const batches_per_core = 3
 
 // `drawing` is set if this connection drew the batch itself, while it waited for an earlier one.
-unique type Batch { steps: List<Step>, ticket: Ticket, drawing: Frozen<Drawing>? = none }
+unique type Batch { plan: Plan, ticket: Ticket, drawing: Frozen<Drawing>? = none }
+  claim if @drawing is some(drawing) { drawing.steps == @plan.steps }
 
 pub unique type Forecast {
   batches: Deque<Batch> = Deque(),
   calls: Calls = Calls(),  // The queue as it will be after those batches.
 }
 
-pub fn Forecast.new() -> Forecast { Forecast {} }
+// Whether each id in the forecast has the track that it has in the queue.
+pub spec fn Forecast.is_for(self, calls: Calls) -> Bool {
+  (every batch in @batches {
+    every step in batch.plan.steps { calls.knows(step.id, step.track) }
+  }) and every call in @calls.waiting { calls.knows(call.id, call.track) }
+}
+
+pub proof fn forecast_stays(forecast: Forecast, earlier: Calls, calls: Calls) {
+  require forecast.is_for(earlier), calls.follows(earlier)
+  claim forecast.is_for(calls)
+}
+
+// All that the proofs take on trust from the crew: it doesn't hand back a drawing of other tracks,
+// such as another connection's. Ids and outputs are checked.
+pub spec fn crew_keeps_tracks(calls: Calls) -> Bool {
+  every Crew.collect(_) returned found {
+    if found is some(drawing) {
+      every step in drawing.steps { calls.knows(step.id, step.track) }
+    }
+  }
+}
+
+pub fn Forecast.new() -> Forecast {
+  claim result.batches.is_empty() and result.calls.waiting.is_empty()
+
+  Forecast {}
+}
 
 // Takes the next batch of draws from the queue, and returns its lines.
 pub fn Forecast.draw_batch(edit self, edit calls: Calls) -> Lines {
-  // **A forecast can't change what's sent,** whatever it holds, and whatever the crew answers.
-  claim (old calls).sends(result.bytes(), calls)
+  proved require @is_for(calls)
+  claim @is_for(calls)
+
+  // **A forecast doesn't change what's sent,** whatever requests came after it was made.
+  claim (old calls).sends(result.bytes(), calls, false)
+  claim if crew_keeps_tracks(old calls) { (old calls).sends(result.bytes(), calls, true) }
 
   steps = next_batch(edit calls)
-  proof steps_are_sent(old calls, steps, calls)
-  if @batches.pop_front() is some(batch) and are_same(batch.steps, steps) {
-    @extend()
-    drawn = batch.drawing else @await(batch.ticket)
-    if drawn is some(drawing) and are_same(drawing.steps, steps) { return :shared(drawing) }
+  proof steps_have_their_tracks(old calls, steps, calls)
+  proof forecast_stays(self, old calls, calls)
+  if @batches.pop_front() is some(batch) and are_same(batch.plan.steps, steps) {
+    @extend(proof_only(calls))
+    drawn = batch.drawing else @await(batch.ticket, proof_only(calls))
+    if drawn is some(drawing) and are_same(drawing.steps, steps) {
+      proof steps_are_sent(old calls, steps, drawing.steps, calls)
+      return :shared(drawing)
+    }
   } else {
     @batches.clear()
     @calls = if calls.is_drawing_next() and Crew.helpers() > 0 { calls } else { Calls() }
-    @extend()
+    @extend(proof_only(calls))
   }
 
+  proof steps_are_sent(old calls, steps, steps, calls)
   :own(write_all(steps))
 }
 
-fn Forecast.extend(edit self) {
+fn Forecast.extend(edit self, calls: ProofOnly<Calls>) {
+  proved require @is_for(calls)
+  claim @is_for(calls)
+
   depth = batches_per_core * (Crew.helpers() + 1)
   while @batches.size < depth and @calls.is_drawing_next() {
+    invariant @is_for(calls)
+
+    spec earlier = @calls
     steps = next_batch(edit @calls)
-    @batches.push_back(Batch { ticket: Crew.post(steps), steps })
+    proof steps_have_their_tracks(earlier, steps, @calls)
+    plan = Plan(steps)
+    @batches.push_back(Batch { ticket: Crew.post(plan), plan })
   }
 }
 
 // Returns the lines that a helper drew, or none if the caller has to draw them.
-fn Forecast.await(edit self, ticket: Ticket) -> Frozen<Drawing>? {
+fn Forecast.await(edit self, ticket: Ticket, calls: ProofOnly<Calls>) -> Frozen<Drawing>? {
+  proved require @is_for(calls)
+  claim @is_for(calls)
+  claim if result is not none {
+    any Crew.collect(_) returned found { found == result }
+  }
+
   if Crew.claim_job(ticket.number) { return none }
   for i in 0..@batches.size {
+    invariant @is_for(calls)
+
     if Crew.has_ended(ticket.number) { break }
     edit later = @batches[i]
-    if Crew.claim_job(later.ticket.number) { later.drawing = Frozen.of(Drawing(later.steps)) }
+    if Crew.claim_job(later.ticket.number) { later.drawing = later.plan.draw() }
   }
 
   crew.await_job(ticket)
@@ -79,13 +131,13 @@ fn next_batch(edit calls: Calls) -> List<Step> {
   steps
 }
 
-// Tracks are compared last. A call keeps one Frozen, and comparing that with itself takes no time.
+// A call keeps one track, so there's no need to compare those.
 fn are_same(a: [Step], b: [Step]) -> Bool {
-  claim result == (a == b)
+  claim result == are_alike(a, b)
 
   if a.size != b.size { return false }
   for i, step in a {
-    if step.id != b[i].id or step.output != b[i].output or step.track != b[i].track { return false }
+    if step.id != b[i].id or step.output != b[i].output { return false }
   }
 
   true

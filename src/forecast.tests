@@ -1,7 +1,7 @@
 import random
 import tasks
 import ./calls { Work }
-import ./clip { Span }
+import ./clip { Clip, Edits, Span }
 import ./crew { Board }
 import ./model
 import ./picture { Picture }
@@ -70,31 +70,44 @@ test "a batch that a helper has begun is waited for, and drawn here if the helpe
       play_client(1, Frozen.of(Track([], [])))
       Crew.close()
     },
-    () => crew.work_through_jobs(steps => {
+    () => crew.work_through_jobs(plan => {
       _ = tasks.sleep(5ms)
-      if gives_up { none } else { Frozen.of(Drawing(steps)) }
+      if gives_up { none } else { plan.draw() }
     }),
   )
 }
 
-test "lines that a helper drew for other steps, or from another track, aren't sent" {
-  is_other_track = each(false, true)
-  var rng = random.new(1)
-  other = Frozen.of(model.example(edit rng).track)
+test "lines that a helper drew for other steps aren't sent" {
   Crew.count_helper()
+  var jobs = 0
   _ = tasks.all(
+    () => crew.work_through_jobs(plan => {
+      jobs += 1
+      Plan(plan.steps.map(step => Step { ..step, id: step.id + 1 })).draw()
+    }),
     () => {
       play_client(1, Frozen.of(Track([], [])))
       Crew.close()
     },
-    () => crew.work_through_jobs(steps => {
-      wrong = steps.map(step => if is_other_track {
-        Step { ..step, track: other }
-      } else {
-        Step { ..step, id: step.id + 1 }
-      })
+  )
+  expect jobs > 0
+}
 
-      Frozen.of(Drawing(wrong))
-    }),
+// The proofs don't cover this: only the tracks tell these clients' steps apart.
+test "clients that make the same requests of different tracks each get their own lines" {
+  helpers = each(1, 2)
+  for _ in 0..helpers { Crew.count_helper() }
+  tracks = List.filled_by(3, n => {
+    span = Span { from: 0, to: 40 }
+    edits = Edits { span, kept: Span { from: 0, to: 1 }, direction: :forward, gain: 1 }
+    Frozen.of(Track([model.source_of([i32(n)])], [Clip { source: 0, edits }]))
+  })
+
+  _ = tasks.all(
+    () => {
+      tasks.each_index(3, n => play_client(10, tracks[n]))
+      Crew.close()
+    },
+    () => tasks.each_index(helpers, _ => crew.help()),
   )
 }

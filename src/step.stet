@@ -67,8 +67,22 @@ fn exact_outline(picture: Picture, track: Track, first: Int, end: Int) -> Outlin
   outline
 }
 
+// Whether two lists of steps have the same ids and outputs. Comparing tracks would take too long.
+pub spec fn are_alike(a: [Step], b: [Step]) -> Bool {
+  a.size == b.size and every i in 0..a.size { a[i].id == b[i].id and a[i].output == b[i].output }
+}
+
+// Whether an id always has the same track, as it does in the steps of one queue.
+pub spec fn have_own_tracks(steps: [Step]) -> Bool {
+  every a in steps {
+    every b in steps { a.id != b.id or a.track == b.track }
+  }
+}
+
 // Neighboring parts of an outline are drawn as one, which is faster.
 pub fn write_all(steps: [Step]) -> List<u8> {
+  proved require have_own_tracks(steps)
+
   // **The lines that are written are those of the steps,** each once and in order.
   claim result == lines_of(steps)
 
@@ -92,7 +106,7 @@ pub fn write_all(steps: [Step]) -> List<u8> {
 
       (from, to) = (first + i * columns_per_step, end_column(picture, first + i * columns_per_step))
       reply.write_exact(edit out, step.id, from, numbers[2 * (from - first)..2 * (to - first)])
-      prove steps[done..][i] == steps[done + i]
+      prove steps[done..][i] == steps[done + i] and steps[done + i].track == step.track
       proof numbers_split(picture, step.track.value, first, end, from, to)
       proof unfold steps[done + i].line()
       proof lines_grow(steps, done + i)
@@ -104,8 +118,7 @@ pub fn write_all(steps: [Step]) -> List<u8> {
   out
 }
 
-// Counts the steps that carry on one call's outline, from the first. Comparing a Frozen with itself
-// takes no time.
+// Counts the steps that carry on one call's outline, from the first.
 fn count_parts(steps: [Step], picture: Picture, first: Size) -> Size {
   proved require steps.size > 0, steps[0].output == :exact(picture, first)
   claim 1 <= result <= steps.size and every i in 0..result {
@@ -126,11 +139,7 @@ fn count_parts(steps: [Step], picture: Picture, first: Size) -> Size {
 }
 
 fn is_part(step: Step, leader: Step, picture: Picture, column: Int) -> Bool {
-  step.id == leader.id
-    and step.output is :exact(own, first)
-    and own == picture
-    and first == column
-    and step.track == leader.track
+  step.id == leader.id and step.output is :exact(own, first) and own == picture and first == column
 }
 
 proof fn lines_grow(steps: [Step], done: Int) {

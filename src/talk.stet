@@ -5,8 +5,8 @@ import sockets
 import tasks
 import server/config
 import server/listener { Connection, EndReason }
-import ./calls { Calls, ended_calls_stay_ended, one_more_step, steps_are_sent }
-import ./forecast { Forecast }
+import ./calls { Calls, one_more_step, sending_keeps_calls, steps_are_sent }
+import ./forecast { Forecast, crew_keeps_tracks, forecast_stays }
 import ./lines { Lines }
 import ./quick_clip
 import ./refusal { Refusal }
@@ -51,7 +51,7 @@ pub fn handle_connection(edit connection: Connection) fails EndReason {
 
   var calls = Calls(), forecast = Forecast()
   loop {
-    invariant cancels_hold(calls)
+    invariant cancels_hold(calls) and forecast.is_for(calls)
 
     connection.mark_idle()
     has_work = calls.has_work()
@@ -63,7 +63,7 @@ pub fn handle_connection(edit connection: Connection) fails EndReason {
     ) catch :closed {
       // A client that has closed only its sending side still wants its answers.
       while calls.has_work() {
-        invariant cancels_hold(calls)
+        invariant cancels_hold(calls) and forecast.is_for(calls)
 
         work(edit connection, edit calls, edit forecast)
       }
@@ -78,11 +78,13 @@ pub fn handle_connection(edit connection: Connection) fails EndReason {
 
     // What follows a bad line may be samples, or some other protocol, so it can't be read.
     parsed = request.parse(line) else return say_bye(edit connection, "bad_request")
+    spec earlier = calls
     if not calls.admit(parsed.id) { return say_bye(edit connection, "bad_id") }
     replies = carry_out(edit connection, edit calls, parsed) catch Refusal(why) {
       [Reply { id: parsed.id, body: :error(why) }]
     }
 
+    proof forecast_stays(forecast, earlier, calls)
     send_replies(edit connection, replies)
   }
 }
@@ -114,12 +116,19 @@ spec fn cancels_hold(calls: Calls) -> Bool {
 
 // Sends a batch of replies in one write.
 fn work(edit connection: Connection, edit calls: Calls, edit forecast: Forecast) fails EndReason {
+  proved require forecast.is_for(calls)
+  claim forecast.is_for(calls)
+
   // **What's sent for calls is just the true lines of the queue's next steps.**
   claim before Connection.send(_, bytes) {
-    any after: Calls { (old calls).sends(bytes, after) }
+    any after: Calls { (old calls).sends(bytes, after, false) }
   }
 
-  claim every Connection.send(_, bytes) returned _ { (old calls).sends(bytes, calls) }
+  claim every Connection.send(_, bytes) returned _ {
+    (old calls).sends(bytes, calls, false)
+      and if crew_keeps_tracks(old calls) { (old calls).sends(bytes, calls, true) }
+  }
+
   claim if succeeds { Connection.send.calls.size == 1 }
   claim every id: Int {
     if (old calls).has_ended(id) { calls.has_ended(id) }
@@ -131,13 +140,15 @@ fn work(edit connection: Connection, edit calls: Calls, edit forecast: Forecast)
     hunt_batch(edit calls)
   }
 
-  proof ended_calls_stay_ended(old calls, lines.bytes(), calls)
+  proof sending_keeps_calls(old calls, lines.bytes(), calls)
+  proof if not forecast.is_for(calls) { forecast_stays(forecast, old calls, calls) }
   connection.send(lines.bytes())
   if not tasks.yield_now() { fail :aborted }
 }
 
 fn hunt_batch(edit calls: Calls) -> Lines {
-  claim (old calls).sends(result.bytes(), calls)
+  claim (old calls).sends(result.bytes(), calls, false)
+  claim (old calls).sends(result.bytes(), calls, true)
 
   var out = List<u8>()
   spec var steps = List<Step>()
@@ -152,7 +163,7 @@ fn hunt_batch(edit calls: Calls) -> Lines {
     spec steps = steps + [step]
   }
 
-  proof steps_are_sent(old calls, steps, calls)
+  proof steps_are_sent(old calls, steps, steps, calls)
   :own(out)
 }
 
@@ -160,6 +171,8 @@ fn hunt_batch(edit calls: Calls) -> Lines {
 fn carry_out(edit connection: Connection, edit calls: Calls, parsed: Request) -> List<Reply>
     fails EndReason | Refusal {
   proved require parsed.id == calls.latest_id
+  claim calls.latest_id == parsed.id
+    and every call in calls.waiting { call.id == parsed.id or (old calls.waiting).has(call) }
   claim every id: Int {
     if (old calls).has_ended(id) { calls.has_ended(id) }
   }

@@ -1,0 +1,85 @@
+// What holds of a run of steps.
+part of calls
+
+pub proof fn one_more_step(first: Calls, steps: [Step], earlier: Calls, step: Step, after: Calls) {
+  require first.gives_all(steps, earlier), earlier.gives(step, after)
+  claim first.gives_all(steps + [step], after)
+  claim lines_of(steps + [step]) == lines_of(steps) + step.line()
+
+  unfold first.gives_all(steps + [step], after)
+  prove (steps + [step])[..steps.size] == steps
+}
+
+pub proof fn steps_are_sent(first: Calls, given: [Step], drawn: [Step], after: Calls) {
+  require first.gives_all(given, after), are_alike(drawn, given)
+  claim first.sends(lines_of(drawn), after, false)
+  claim if every step in drawn { first.knows(step.id, step.track) } {
+    first.sends(lines_of(drawn), after, true)
+  }
+
+  claim if drawn == given { first.sends(lines_of(drawn), after, true) }
+
+  steps_have_their_tracks(first, given, after)
+  steps = Steps { given, drawn }
+  prove first.gives_all(steps.given, after)
+  prove if every step in drawn { first.knows(step.id, step.track) } { drawn == given } by {
+    prove every i in 0..given.size { drawn[i] == given[i] }
+  }
+}
+
+pub proof fn steps_have_their_tracks(first: Calls, steps: [Step], after: Calls) {
+  require first.gives_all(steps, after)
+  decreases steps.size
+  claim every step in steps { first.has_call(step.id, step.track) }
+  claim after.latest_id == first.latest_id
+    and every call in after.waiting { first.has_call(call.id, call.track) }
+  claim have_own_tracks(steps)
+
+  unfold first.gives_all(steps, after)
+  if steps.last() is some(last) {
+    prove every earlier: Calls {
+      if first.gives_all(steps[..steps.size - 1], earlier) and earlier.gives(last, after) {
+        (every step in steps { first.has_call(step.id, step.track) })
+          and after.latest_id == first.latest_id
+          and every call in after.waiting { first.has_call(call.id, call.track) }
+      }
+    } by {
+      steps_have_their_tracks(first, steps[..steps.size - 1], earlier)
+      unfold earlier.gives(last, after)
+    }
+  }
+}
+
+// However many steps follow, none is for a call that had ended.
+proof fn ended_calls_are_silent(first: Calls, steps: [Step], after: Calls, id: Int) {
+  require first.gives_all(steps, after), first.has_ended(id)
+  decreases steps.size
+  claim after.has_ended(id) and every step in steps { step.id != id }
+
+  unfold first.gives_all(steps, after)
+  if steps.last() is some(last) {
+    prove every earlier: Calls {
+      if first.gives_all(steps[..steps.size - 1], earlier) and earlier.gives(last, after) {
+        after.has_ended(id) and every step in steps { step.id != id }
+      }
+    } by {
+      ended_calls_are_silent(first, steps[..steps.size - 1], earlier, id)
+      unfold earlier.gives(last, after)
+    }
+  }
+}
+
+pub proof fn sending_keeps_calls(first: Calls, bytes: [u8], after: Calls) {
+  require first.sends(bytes, after, false)
+  claim after.follows(first) by {
+    prove every steps: Steps {
+      if first.gives_all(steps.given, after) { after.follows(first) }
+    } by {
+      steps_have_their_tracks(first, steps.given, after)
+    }
+  }
+
+  claim every id: Int {
+    if first.has_ended(id) { after.has_ended(id) }
+  }
+}
