@@ -48,6 +48,10 @@ pub spec fn Call.is_visible_draw(self, view: View?) -> Bool {
 }
 
 fn Call.is_scrolled_past(self, before: View?, after: View) -> Bool {
+  claim if before is some(view) and @work is :rough(picture) | :exact(picture, _) {
+    result == has_scrolled_past(view, after, @track_name, picture.span)
+  }
+
   picture = @picture() else return false
   has_scrolled_past(before else return false, after, @track_name, picture.span)
 }
@@ -132,8 +136,10 @@ pub fn Calls.cancel(edit self, id: Int) -> Reply? {
 // Moves the view, and returns the last reply of each draw that it has scrolled past.
 pub fn Calls.scroll(edit self, take view: View) -> List<Reply> {
   claim every call in old @waiting {
-    if call.is_visible_draw(@view) or call.work is :hunt(_) { @waiting.has(call) }
+    if call.is_visible_draw(@view) or call.work is :hunt(_) | :finish { @waiting.has(call) }
   }
+
+  claim if old @view is none { @waiting == old @waiting }
 
   claim every call in old @waiting {
     if old @view is not none

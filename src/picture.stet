@@ -27,6 +27,8 @@ pub fn Picture.column_start(self, column: Int) -> Int {
 pub fn Picture.column_end(self, column: Int) -> Int {
   require 0 <= column < @columns
   claim @span.from <= @column_start(column) < result <= @span.to
+  claim result
+    == if @edge(column) < @edge(column + 1) { @edge(column + 1) } else { @edge(column) + 1 }
 
   max(@column_start(column + 1), @column_start(column) + 1)
 }

@@ -5,7 +5,7 @@ import sockets
 import tasks
 import server/config
 import server/listener { Connection, EndReason }
-import ./calls { Calls, one_more_step, sending_keeps_calls, steps_are_sent }
+import ./calls { Calls, Work, one_more_step, sending_keeps_calls, steps_are_sent }
 import ./forecast { Forecast, crew_keeps_tracks, forecast_stays }
 import ./lines { Lines }
 import ./quick_clip
@@ -186,6 +186,16 @@ fn carry_out(edit connection: Connection, edit calls: Calls, parsed: Request) ->
     succeeds and calls.has_ended(id) and result.last() == Reply { id: parsed.id, body: :ok }
   }
 
+  // A draw, a hunt or a view reaches the queue as it was parsed.
+  claim if succeeds {
+    match parsed.command {
+      :draw(name, picture) => has_started(calls, name, :rough(picture)) and result.is_empty()
+      :hunt(name, hunt) => has_started(calls, name, :hunt(hunt)) and result.is_empty()
+      :view(view) => calls.view == view
+      else => true
+    }
+  }
+
   // A call only leaves the queue with its last reply.
   claim every call in old calls.waiting {
     calls.waiting.has(call)
@@ -226,6 +236,13 @@ fn carry_out(edit connection: Connection, edit calls: Calls, parsed: Request) ->
     :view(view) => calls.scroll(view) + [ok]
     :bad_arguments => fail Refusal.bad_arguments
   }
+}
+
+spec fn has_started(calls: Calls, name: Str, work: Work) -> Bool {
+  calls.waiting.last() is some(call)
+    and call.id == calls.latest_id
+    and call.track_name == name
+    and call.work == work
 }
 
 fn read_clips(edit connection: Connection, count: ClipCount) -> ClipList {
