@@ -2,8 +2,10 @@
 // Tests of behavior, races and failures are in src/main.tests.
 import exec
 import net
+import random
 import settings
 import streams
+import tasks
 
 const hour = 48_000 * 3600
 
@@ -117,6 +119,99 @@ fn draw_the_largest_track(port: net.Port) {
   Console.print("the largest draw and hunt took {Clock.monotonic() - start}")
 }
 
+// Supplies noise that fills a format, and a track that cuts it up. Returns all its edited samples.
+fn Client.send_noisy_track(edit self, edit rng: random.Rng, name: Str, width: Int) -> List<Int> {
+  limit = 1 << (8 * width - 1)
+  raw = List.filled_by(2_000_000 + rng.below(1000), _ => rng.below(2 * limit) - limit)
+  var bytes = concat(["1 source {name} s{8 * width} {raw.size}\n"])
+  for sample in raw { bytes.extend(u32.wrap(sample).le_bytes()[..width]) }
+  @socket.add(bytes)
+  @read_expected("1 ok")
+
+  // The first clip is the whole source, so that each of its pages is drawn.
+  var samples = copy raw, lines = "2 track {name} 301\n{name} 0 {raw.size} 0 {raw.size} forward 1\n"
+  for _ in 0..300 {
+    (from, is_reversed, eighths) = (rng.below(raw.size), rng.below(2) == 0, rng.below(41) - 20)
+    to = min(from + 1 + rng.below(1 << rng.below(15)), raw.size)
+    var pass =
+      raw[from..to].map(sample => sample.mul_div(eighths, 8, :half_up) else panic("it fits"))
+    if is_reversed { pass.reverse() }
+
+    samples.grow_by(rng.below(2) * rng.below(500), 0)
+    size = 1 + rng.below(1 << rng.below(15))
+    direction = if is_reversed { "reversed" } else { "forward" }
+    lines.add(
+      "{name} {samples.size} {samples.size + size} {from} {to} {direction} {F64(eighths) / 8.0}\n"
+    )
+    for i in 0..size { samples.push(pass[i % pass.size]) }
+  }
+
+  @socket.add(lines)
+  @read_expected("2 ok")
+  samples
+}
+
+fn extremes(samples: [Int]) -> Text { " {samples.min() else 0} {samples.max() else 0}" }
+
+// Reads the replies to a draw, and compares each with the samples under its columns.
+fn Client.check_draw(edit self, id: Int, samples: [Int], columns: Int) {
+  starts = List.filled_by(columns + 1, column => column * samples.size / columns)
+  ends = List.filled_by(columns, column => max(starts[column + 1], starts[column] + 1))
+  var rough = "{id} rough"
+  for first in 0..columns by 16 {
+    rough.add(extremes(samples[starts[first]..ends[min(first + 16, columns) - 1]]))
+  }
+
+  @read_expected(rough)
+  for first in 0..columns by 512 {
+    var exact = "{id} exact {first}"
+    for column in first..min(first + 512, columns) {
+      exact.add(extremes(samples[starts[column]..ends[column]]))
+    }
+
+    @read_expected(exact)
+  }
+
+  @read_expected("{id} done")
+}
+
+// Three clients upload and draw at once, with the same ids and pictures. This covers what the
+// proofs don't: reading samples from a real socket, the real vector instructions, and the helpers'
+// threads.
+fn compare_with_rendered_samples(port: net.Port) {
+  tasks.each_index(3, n => {
+    var client = Client(port), rng = random.new(n), id = 2
+    name = "noise-{n}"
+    samples = client.send_noisy_track(edit rng, name, 2 + n)
+    var pictures: List<(Int, Int, Int)> = [
+      (0, samples.size, 65_536),
+      (0, samples.size, 3),
+      (2_001_000, 2_004_000, 20_000),
+    ]
+    for from in 0..2_000_000 by 500_000 { pictures.push((from, from + 500_000, 65_536)) }
+    for bits in 0..19 {
+      pictures.push((1_990_000 - bits, 1_990_000 + (1 << bits), 1 + 97 * bits))
+    }
+
+    for (from, to, columns) in pictures {
+      id += 1
+      client.socket.add("{id} draw {name} {from} {to} {columns}\n")
+      client.check_draw(id, samples[from..to], columns)
+    }
+
+    limit = (1 << (8 * (2 + n) - 1)) / 1000 * 999
+    client.socket.add("{id + 1} hunt {name} 0 {samples.size} {-limit} {limit} 50\n")
+    var at = 0
+    while samples[at..].find_where(sample => sample.abs() > limit) is some(quiet) {
+      (from, to) = (at + quiet, min(at + quiet + 50, samples.size))
+      client.read_expected("{id + 1} overload {from} {to}{extremes(samples[from..to])}")
+      at = to
+    }
+
+    client.read_expected("{id + 1} done")
+  })
+}
+
 // This server has 256 MB, and a 16-bit sample takes just over two bytes.
 fn run_out_of_memory(port: net.Port) {
   var client = Client(port)
@@ -149,6 +244,7 @@ fn with_server<E>(variables: List<exec.EnvVar>, scenario: fn(net.Port) fails E) 
 
 fn main() {
   with_server([], port => {
+    compare_with_rendered_samples(port)
     draw_a_session(port)
     scroll_past_the_most_calls(port)
     draw_the_largest_track(port)
