@@ -93,7 +93,7 @@ test "lines that a helper drew for other steps aren't sent" {
   expect jobs > 0
 }
 
-// The proofs don't cover this: only the tracks tell these clients' steps apart.
+// Only the tracks tell these clients' steps apart.
 test "clients that make the same requests of different tracks each get their own lines" {
   helpers = each(1, 2)
   for _ in 0..helpers { Crew.count_helper() }
