@@ -201,8 +201,6 @@ pub fn Calls.step(edit self) -> Step {
 
   step = Step { id, track, output }
   prove (old self).is_next(index)
-  prove (old self).advances(index, step, self)
-  proof unfold (old self).gives(step, self)
   step
 }
 

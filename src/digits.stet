@@ -16,9 +16,7 @@ pub spec fn spaced(numbers: [Int]) -> [u8] {
 fn plain_write_numbers(edit out: List<u8>, numbers: [Int]) {
   claim out == old out + spaced(numbers)
 
-  for i, number in numbers {
-    invariant out == old out + spaced(numbers[..i])
-
+  for number in numbers {
     out.push(' ')
     out.extend_number(number, 10)
   }
@@ -40,10 +38,6 @@ pub fn write_numbers(edit out: List<u8>, numbers: [Int]) {
     // One long number is usually a click. If the batch began with one, the sound may all be loud.
     others = if short == 0 { batch } else { batch[short..].first_items(group_size) }
     plain_write_numbers(edit out, others)
-    prove batch[..short] == numbers[done..done + short]
-      and others == numbers[done + short..done + short + others.size]
-    proof spaced_joins(numbers, done, done + short)
-    proof spaced_joins(numbers, done + short, done + short + others.size)
     done += short + others.size
   }
 }
@@ -55,8 +49,6 @@ simd fn write_short_groups(edit out: List<u8>, numbers: [Int]) -> Size {
   var at = out.size, done: Size = 0
   out.grow_by(9 * numbers.size + 264, ' ')
   while done + group_size <= numbers.size {
-    invariant done <= numbers.size and is_written(out, at, old out + spaced(numbers[..done]))
-
     var group = [0; 16]
     for k in 0..16 { group[k] = numbers[done + k] }
     if not are_short(group) { break }
@@ -65,18 +57,8 @@ simd fn write_short_groups(edit out: List<u8>, numbers: [Int]) -> Size {
     for half in 0..2 {
       invariant is_written(out, at, old out + spaced(numbers[..done + 8 * half]))
 
-      spec before = out
       size = spelled.write(half, edit out[at..at + 264], proof_only(group))
       prove group[8 * half..8 * half + 8] == numbers[done + 8 * half..done + 8 * half + 8]
-      proof spaced_joins(numbers, done + 8 * half, done + 8 * half + 8)
-      proof window_is_written(
-        before,
-        out,
-        at,
-        size,
-        old out + spaced(numbers[..done + 8 * half]),
-        spaced(group[8 * half..8 * half + 8]),
-      )
       at += size
     }
 
@@ -107,9 +89,8 @@ inline fn Spelled.write(
 
     spec before = window
     start = Int(((ends <<% 8) >> (8 * k)) & 255)
-    prove start == start_of(ends, k) by { cases k }
+    prove start == start_of(ends, k)
     window.store_le64(start + 1, @words[8 * half + k])
-    prove every j in 0..8 { window[start + 1 + j] == byte_of(@words[8 * half + k], j) }
     proof word_is_written(
       before,
       window,
@@ -171,8 +152,6 @@ inline fn spell(numbers: [Int; 16]) -> Spelled {
     proof loaded_word_has_bytes(digits, 8 * k)
     prove every j in 0..8 {
       byte_of(digits.load_le64(8 * k), j) == digit_at(numbers[k].abs(), 7 - j)
-    } by {
-      prove digits[8 * k + j] == digit_at(magnitudes[(8 * k + j) / 8], 7 - (8 * k + j) % 8)
     }
 
     words[k] = word_of(digits.load_le64(8 * k), counts[k], numbers[k] < 0)
@@ -242,10 +221,6 @@ inline fn eight_digits(numbers: [u32; 16]) -> [u8; 128] {
 
   fours = halves_of(numbers)
   digits = four_digits(fours)
-  prove every i in 0..128 { digits[i] == digit_at(numbers[i / 8], 7 - i % 8) } by {
-    halves_have_digits(numbers[i / 8], 3 - i % 4)
-    prove fours[i / 4] == if i % 8 < 4 { numbers[i / 8] / 10_000 } else { numbers[i / 8] % 10_000 }
-  }
 
   digits
 }
@@ -293,11 +268,7 @@ inline fn interleave(firsts: [u16; 32], seconds: [u16; 32]) -> [u8; 128] {
 
   var bytes = [u8(0); 128]
   for k in 0..32 {
-    invariant every i in 0..4 * k { bytes[i] == byte_in(firsts[i / 4], seconds[i / 4], i % 4) }
-
     bytes.store_le32(4 * k, u32(firsts[k]) | (u32(seconds[k]) << 16))
-    prove bytes[4 * k] == firsts[k] % 256 and bytes[4 * k + 1] == firsts[k] / 256
-    prove bytes[4 * k + 2] == seconds[k] % 256 and bytes[4 * k + 3] == seconds[k] / 256
   }
 
   bytes

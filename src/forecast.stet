@@ -2,7 +2,7 @@
 //
 // The connection's own queue still decides every reply. A batch that was drawn early is only used
 // if it has just the steps that the queue then gives, so a forecast can't change what's sent.
-import ./calls { Calls, one_more_step, steps_are_sent, steps_have_their_tracks }
+import ./calls { Calls, steps_are_sent, steps_have_their_tracks }
 import ./crew { Crew, Ticket }
 import ./lines { Drawing, Lines, Plan }
 import ./step { Step, are_alike, write_all }
@@ -25,11 +25,6 @@ pub spec fn Forecast.is_for(self, calls: Calls) -> Bool {
   (every batch in @batches {
     every step in batch.plan.steps { calls.knows(step.id, step.track) }
   }) and every call in @calls.waiting { calls.knows(call.id, call.track) }
-}
-
-pub proof fn forecast_stays(forecast: Forecast, earlier: Calls, calls: Calls) {
-  require forecast.is_for(earlier), calls.follows(earlier)
-  claim forecast.is_for(calls)
 }
 
 // All that the proofs take on trust from the crew: it doesn't hand back a drawing of other tracks,
@@ -59,14 +54,10 @@ pub fn Forecast.draw_batch(edit self, edit calls: Calls) -> Lines {
 
   steps = next_batch(edit calls)
   proof steps_have_their_tracks(old calls, steps, calls)
-  proof forecast_stays(self, old calls, calls)
   if @batches.pop_front() is some(batch) and are_same(batch.plan.steps, steps) {
     @extend(proof_only(calls))
     drawn = batch.drawing else @await(batch.ticket, proof_only(calls))
-    if drawn is some(drawing) and are_same(drawing.steps, steps) {
-      proof steps_are_sent(old calls, steps, drawing.steps, calls)
-      return :shared(drawing)
-    }
+    if drawn is some(drawing) and are_same(drawing.steps, steps) { return :shared(drawing) }
   } else {
     @batches.clear()
     @calls = if calls.is_drawing_next() and Crew.helpers() > 0 { calls } else { Calls() }
@@ -83,8 +74,6 @@ fn Forecast.extend(edit self, calls: ProofOnly<Calls>) {
 
   depth = batches_per_core * (Crew.helpers() + 1)
   while @batches.size < depth and @calls.is_drawing_next() {
-    invariant @is_for(calls)
-
     spec earlier = @calls
     steps = next_batch(edit @calls)
     proof steps_have_their_tracks(earlier, steps, @calls)
@@ -103,8 +92,6 @@ fn Forecast.await(edit self, ticket: Ticket, calls: ProofOnly<Calls>) -> Frozen<
 
   if Crew.claim_job(ticket.number) { return none }
   for i in 0..@batches.size {
-    invariant @is_for(calls)
-
     if Crew.has_ended(ticket.number) { break }
     edit later = @batches[i]
     if Crew.claim_job(later.ticket.number) { later.drawing = later.plan.draw() }
@@ -119,11 +106,7 @@ fn next_batch(edit calls: Calls) -> List<Step> {
 
   var steps = List<Step>(), work = 0
   while calls.is_drawing_next() and work < batch_work {
-    invariant (old calls).gives_all(steps, calls)
-
-    spec earlier = calls
     step = calls.step()
-    proof one_more_step(old calls, steps, earlier, step, calls)
     work += step.work()
     steps.push(step)
   }

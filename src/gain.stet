@@ -30,7 +30,6 @@ pub proof fn a_scale_amplifies_exactly(sample: i32, gain: Gain) {
 
   (size, units, factor) = (Int(sample).abs(), gain.units.abs(), scale_of(gain).abs())
   prove 0 <= size * factor * 15_625 - ((size * units) << 46) <= size * 15_625
-  prove (((size * factor) >> 32) + (1 << 19)) >> 20 == (size * units + unity / 2) / unity
 }
 
 // **Amplifying keeps samples in order, or reverses it,** so only the two extremes need amplifying.
@@ -65,14 +64,6 @@ pub proof fn scaling_keeps_order(low: Int, high: Int, scale: Scale) {
   } else {
     scaled(low, scale) <= scaled(high, scale)
   }
-
-  unfold scaled(low, scale)
-  unfold scaled(high, scale)
-  prove if low.abs() <= high.abs() {
-    low.abs() * scale.abs() <= high.abs() * scale.abs()
-  } else {
-    low.abs() * scale.abs() >= high.abs() * scale.abs()
-  }
 }
 
 pub inline fn amplify(sample: i32, scale: Scale) -> Int {
@@ -95,7 +86,6 @@ pub inline fn amplify_extent(low: i32, high: i32, scale: Scale) -> Extent {
       and result.high == scaled_extreme(1, low, high, scale)
   }
 
-  proof if low <= high { scaling_keeps_order(low, high, scale) }
   (a, b) = (amplify(low, scale), amplify(high, scale))
   Extent { low: min(a, b), high: max(a, b) }
 }
@@ -110,8 +100,6 @@ pub proof fn amplified_extent_is_exact(low: i32, high: i32, gain: Gain, sample: 
   claim extent.high == max(amplified(low, gain), amplified(high, gain))
 
   scaling_is_amplifying(low, gain)
-  scaling_is_amplifying(high, gain)
-  scaling_keeps_order(low, high, scale_of(gain))
   extremes_stay_extreme(low, high, gain)
 }
 

@@ -11,11 +11,10 @@ part proofs/measure
 import masks
 import ./pcm {
   Row, bytes_loaded, from_lane, highest, lane_value, load, load_row, number_at, row_bytes, row_size,
-  same_numbers,
 }
 import ./source {
   Source, layer_has_joined_peak, layer_has_peak, page_has_peak, page_has_sample, page_size,
-  peak_is_least, peak_of_part, peak_splits, samples_per_entry,
+  peak_of_part, peak_splits, samples_per_entry,
 }
 import ./summary {
   block_bits, block_size, entry_row, fold_rows, is_joined, joined, joined_splits, least, on_side,
@@ -85,15 +84,9 @@ simd fn measure_as<width>(source: Source, froms: [u32], tos: [u32]) -> List<i32>
   var peaks = List.filled(2 * (froms.size + chunk_size), i32.max_value())
   if widest <= 1 {
     read_single_samples<width>(source, froms, edit peaks[..2 * froms.size])
-    prove every k in 0..2 * froms.size {
-      peaks[k] == source.peak(k % 2, froms[k / 2], tos[k / 2])
-    } by {
-      peak_is_least(source, k % 2, froms[k / 2], tos[k / 2])
-    }
   } else {
     answer: Answer = proof_only(true_peaks(source, froms, tos))
     asked = Stretches { froms, tos, owners: [] }
-    proof all_is_left(source, answer, asked, peaks)
     if widest <= block_size {
       read_samples<width>(source, widest, asked, edit peaks, answer)
     } else {
@@ -120,20 +113,12 @@ inline fn read_layers<width>(
 
   // Start in the lowest layer where no stretch has more than two rows of entries.
   var top: Size = 0
-  while widest >> block_bits(top) > 16 {
-    invariant top <= 7
-
-    top += 1
-  }
+  while widest >> block_bits(top) > 16 { top += 1 }
 
   has_two_rows = widest >> block_bits(top) > 8
-  prove widest <= widest_in(top, has_two_rows) by { cases top }
+  prove widest <= widest_in(top, has_two_rows)
   var ends = read_layer<width>(source, top, has_two_rows, asked, edit peaks, answer)
   for layer in reverse 0..top {
-    invariant ends.stretches().are_left(source, answer, peaks)
-    invariant are_stretches(source, ends.froms, ends.tos, samples_per_entry(layer))
-
-    prove samples_per_entry(layer + 1) <= widest_in(layer, false) by { cases layer }
     ends = read_layer<width>(source, layer, false, ends.stretches(), edit peaks, answer)
   }
 
@@ -152,7 +137,6 @@ inline fn read_single_samples<width>(source: Source, indexes: [u32], edit peaks:
     invariant 0 <= number < source.pages.size
       and page_start == number * per_page
       and page == source.pages[number].value
-    invariant every k in 0..2 * i { peaks[k] == on_side(k % 2, source.sample_at(indexes[k / 2])) }
 
     // An index before the page wraps, and so counts as beyond it.
     if index -% page_start >= per_page {
@@ -230,8 +214,8 @@ simd fn read_layer<width>(
   ends.reserve(stretches.froms.size)
   var known = [i32.max_value(); 2 * chunk_size], found = [i32.max_value(); 2 * chunk_size]
   var lefts = [u8(0); 8 * chunk_size + row_bytes], rights = [u8(0); 8 * chunk_size + row_bytes]
-  proof layer_begins(source, answer, number, stretches, ends, peaks)
   for start in 0..stretches.froms.size by chunk_size {
+    // Each true peak has been found, or is in a later stretch, or in an end that's been kept.
     invariant is_partway(source, answer, number, stretches, start, ends, peaks)
     invariant if stretches.owners.is_empty() {
       every peak in known { peak == i32.max_value() }
@@ -252,12 +236,6 @@ simd fn read_layer<width>(
       source, answer, number, stretches, start, blocks, known, found, wanted, earlier, ends, before,
       peaks,
     )
-    prove if start + chunk_size >= stretches.froms.size {
-      ends.stretches().are_left(source, answer, peaks)
-        and are_stretches(source, ends.froms, ends.tos, samples_per_entry(number))
-    } by {
-      layer_ends(source, answer, number, stretches, start + chunk_size, ends, peaks)
-    }
   }
 
   ends
@@ -276,9 +254,6 @@ inline fn Blocks.copy_end_entries<width>(
     and are_entries(width, rights, layer, @rights, size)
 
   for i in 0..size {
-    invariant are_entries(width, lefts, layer, @lefts, i)
-      and are_entries(width, rights, layer, @rights, i)
-
     copy_entry<width>(layer, @lefts[i], edit lefts, i)
     copy_entry<width>(layer, @rights[i], edit rights, i)
   }
@@ -294,9 +269,6 @@ inline fn copy_entry<width>(layer: [u8], block: Size, edit entries: [u8], index:
   claim number_at(width, entries, 2 * index + 1) == number_at(width, layer, 2 * block + 1)
 
   entries.store_le64(2 * width * index, layer.load_le64(2 * width * block))
-  prove entries[2 * width * index..][..8] == layer[2 * width * block..][..8]
-  proof same_numbers(width, entries, 2 * index, layer, 2 * block, 2)
-  proof same_numbers(width, entries, 0, old entries, 0, 2 * index)
 }
 
 // Finds the peaks of what's known and the whole blocks, for the first `size` stretches. Returns a
@@ -344,19 +316,6 @@ inline fn Blocks.read<width>(
     inner = @whole_blocks<width>(layer, at, has_two_rows, soon)
     row = least(inner, row_at(known, 2 * at))
     store_row(row, edit found, 2 * at)
-    prove every k in 2 * at..2 * at + row_size {
-      @is_found(width, layer, k, known[k], found[k])
-    } by {
-      unfold @is_found(width, layer, k, known[k], found[k])
-      prove is_joined(
-        inner[k - 2 * at],
-        width,
-        layer,
-        k % 2,
-        @firsts[k / 2],
-        @firsts[k / 2] + @counts[k / 2],
-      )
-    }
 
     more = @wanted_ends<width>(proof_only(layer), size, at, lefts, rights, row)
     wanted = with_bits(wanted, more, 2 * at)
@@ -443,20 +402,6 @@ inline fn Blocks.wanted_ends<width>(
   right = exceeding<width>(load_row<width>(rights, 2 * at), found)
   two_ends = @have_two_ends(at)
   wanted = either_side(left, right, two_ends)
-  prove every end in 2 * at..min(2 * at + row_size, 2 * size) {
-    if @is_wanted(width, layer, end, found[end / 2 * 2 - 2 * at], found[end / 2 * 2 + 1 - 2 * at]) {
-      has_bit32(wanted, end - 2 * at)
-    }
-  } by {
-    k = end / 2 * 2 - 2 * at
-    unfold @is_wanted(width, layer, end, found[k], found[k + 1])
-    prove has_bit32(left, k) == (number_at(width, layer, 2 * @lefts[end / 2]) < found[k])
-    prove has_bit32(left, k + 1)
-      == (number_at(width, layer, 2 * @lefts[end / 2] + 1) < found[k + 1])
-    prove has_bit32(right, k) == (number_at(width, layer, 2 * @rights[end / 2]) < found[k])
-    prove has_bit32(right, k + 1)
-      == (number_at(width, layer, 2 * @rights[end / 2] + 1) < found[k + 1])
-  }
 
   wanted
 }
@@ -566,12 +511,6 @@ inline fn Ends.add(
       }
     }
 
-    invariant every e in old @froms.size..@froms.size {
-      any end in 0..64 {
-        has_bit(wanted, end) and @is_end(e, blocks, bits, end, stretches, start)
-      }
-    }
-
     next = masks.first_set_bit(rest)
     rest = masks.clear_first_set_bit(rest)
     (from, to) = blocks.end(bits, next)
@@ -597,7 +536,6 @@ inline fn Blocks.end(self, bits: Int, end: Size) -> (u32, u32) {
   // There's no branch on the side, which can't be predicted.
   (i, side) = (end / 2, u32(end % 2))
   block = @lefts[i] +% side *% (@rights[i] -% @lefts[i])
-  prove block == @block_of(end) by { cases end % 2 }
   (max(@froms[i], block <<% bits), min(@tos[i], (block +% 1) <<% bits))
 }
 
@@ -641,13 +579,9 @@ simd fn read_samples<width>(
   claim is_answer(peaks, answer)
 
   var found = [i32.max_value(); 2 * chunk_size]
-  proof samples_begin(source, answer, stretches, peaks)
   for start in 0..stretches.froms.size by chunk_size {
-    invariant stretches.are_left_from(start, source, answer, peaks)
-
     size = min(chunk_size, stretches.froms.size - start)
     (now, soon) = (stretches.places<width>(start), stretches.places<width>(start + chunk_size))
-    prove every i in 0..chunk_size { now.is_readable(width, widest, i) }
     for group in 0..size.ceil_div(8) {
       invariant every k in 0..row_size * group { found[k] == now.peak(source, k) }
 
@@ -708,8 +642,6 @@ inline fn Stretches.recall(self, start: Size, size: Size, peaks: [i32], edit kno
 
   if @owners.is_empty() { return }
   for i, owner in @owners[start..start + size] {
-    invariant @are_recalled(start, i, peaks, known)
-
     known.chunk(i, 2).copy_from(peaks.chunk(owner, 2))
   }
 }
@@ -726,11 +658,8 @@ inline fn Stretches.keep(self, start: Size, size: Size, found: ChunkPeaks, edit 
   }
 
   for i, owner in @owners[start..start + size] {
-    invariant @are_kept(start, i, found, old peaks, peaks)
-
     edit pair = peaks.chunk(owner, 2)
     (pair[0], pair[1]) = (min(pair[0], found[2 * i]), min(pair[1], found[2 * i + 1]))
-    prove @slot(start, 2 * i) == 2 * owner and @slot(start, 2 * i + 1) == 2 * owner + 1
   }
 }
 

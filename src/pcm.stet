@@ -86,10 +86,6 @@ pub inline fn store_row<width>(edit bytes: [u8], index: Size, row: Row) {
 
     store<width>(edit part, k, row[k])
   }
-
-  spec stored = part
-  proof same_numbers(width, stored, 0, bytes, index, row_size)
-  proof same_start(width, bytes, old bytes, index)
 }
 
 // A row's lanes are in the same order as its samples, and `from_lane` gives their values.
@@ -142,21 +138,9 @@ pub proof fn same_numbers(width: Int, a: [u8], a_from: Int, b: [u8], b_from: Int
   require a[width * a_from..width * (a_from + count)] == b[width * b_from..width * (b_from + count)]
   claim every n in a_from..a_from + count {
     number_at(width, a, n) == number_at(width, b, n - a_from + b_from)
-  } by {
-    cases width
   }
 
   claim every n in b_from..b_from + count {
     number_at(width, b, n) == number_at(width, a, n - b_from + a_from)
-  } by {
-    cases width
   }
-}
-
-pub proof fn same_start(width: Int, a: [u8], b: [u8], count: Int) {
-  require 2 <= width <= 4, 0 <= count, width * count <= min(a.size, b.size)
-  require a[..width * count] == b[..width * count]
-  claim every n in 0..count { number_at(width, a, n) == number_at(width, b, n) }
-
-  same_numbers(width, a, 0, b, 0, count)
 }

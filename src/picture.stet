@@ -44,12 +44,7 @@ pub fn Picture.exact(self, track: Track, first: Int, end: Int) -> Outline {
   if first == end { return Outline.empty(0) }
   starts = @column_starts(first, 1, end - first + 1)
   if @repeats_samples() { return @exact_with_repeats(track, first, starts) }
-  proof starts_are_edges(self, first, 1, starts)
-  spec edges = starts
   outline = track.outline(starts)
-  prove every i in 0..end - first { @is_exact(track, first + i, outline.at(i)) } by {
-    prove edges[i] < edges[i + 1]
-  }
 
   outline
 }
@@ -89,33 +84,18 @@ fn Picture.exact_with_repeats(self, track: Track, first: Int, starts: [Int]) -> 
   prove every i in 0..count {
     from <= starts[i] <= starts[count - 1] and @column_end(first + i) == starts[i] + 1
   } by {
-    starts_rise(self, first, first + i)
     starts_rise(self, first + i, first + count - 1)
     starts_rise(self, first + i, first + i + 1)
   }
 
   edges = List.filled_by(starts[count - 1] - from + 2, i => from + i)
-  spec each = edges
   samples = track.outline(edges)
   var numbers = List.filled(2 * count, 0)
   for i, start in starts[..count] {
-    invariant numbers.size == 2 * count and every j in 0..i {
-      numbers[2 * j] == samples.numbers[2 * (starts[j] - from)]
-        and numbers[2 * j + 1] == samples.numbers[2 * (starts[j] - from) + 1]
-    }
-
     numbers.chunk(i, 2).copy_from(samples.numbers.chunk(start - from, 2))
   }
 
   outline = Outline { numbers }
-  prove every i in 0..count { @is_exact(track, first + i, outline.at(i)) } by {
-    prove outline.at(i) == samples.at(starts[i] - from)
-    prove track.has_extent(
-      samples.at(starts[i] - from),
-      each[starts[i] - from],
-      each[starts[i] - from + 1],
-    )
-  }
 
   outline
 }
@@ -131,11 +111,8 @@ simd fn Picture.column_starts(self, first: Int, step: Int, count: Size) -> List<
   (size, columns) = (@span.to - @span.from, @columns)
   var starts = [0; 8], remainders = [0; 8]
   for k in 0..8 {
-    invariant every j in 0..k { @is_divided(first + j * step, starts[j], remainders[j]) }
-
     share = (first + k * step) * size
     (starts[k], remainders[k]) = (@span.from + share / columns, share % columns)
-    proof unfold @is_divided(first + k * step, starts[k], remainders[k])
   }
 
   (stride, spare) = (8 * step * size / columns, 8 * step * size % columns)
@@ -143,7 +120,6 @@ simd fn Picture.column_starts(self, first: Int, step: Int, count: Size) -> List<
   all.reserve(count + 16)
   all.grow_by(count.round_up(8), 0)
   for at in 0..all.size / 8 {
-    invariant all.size == count.round_up(8)
     invariant every k in 0..8 {
       @is_divided(first + (8 * at + k) * step, starts[k], remainders[k])
     }
@@ -152,20 +128,12 @@ simd fn Picture.column_starts(self, first: Int, step: Int, count: Size) -> List<
 
     edit part = all.chunk(at, 8)
     for k in 0..8 { part[k] = starts[k] }
-    prove every i in 8 * at..8 * at + 8 { all[i] == @edge(first + i * step) } by {
-      prove @is_divided(
-        first + (8 * at + (i - 8 * at)) * step,
-        starts[i - 8 * at],
-        remainders[i - 8 * at],
-      )
-    }
 
     spec (earlier, left) = (starts, remainders)
     add_strides(edit starts, edit remainders, stride, spare, columns)
     prove every k in 0..8 {
       @is_divided(first + (8 * (at + 1) + k) * step, starts[k], remainders[k])
     } by {
-      prove (8 * at + k) * step <= (count + 8) * step <= max_columns + 9 * rough_width
       dividing_carries(
         self,
         first + (8 * at + k) * step,
@@ -225,13 +193,6 @@ pub fn Picture.rough(self, track: Track) -> Outline {
   groups = @columns.ceil_div(rough_width)
   var edges = @column_starts(0, rough_width, groups)
   proof starts_are_edges(self, 0, rough_width, edges)
-  prove every g in 0..groups {
-    edges[g] == @group_start(g) < @span.to
-      and @group_end(g) == if g + 1 < groups { edges[g + 1] } else { @span.to }
-  } by {
-    starts_rise(self, @last_in_group(g), @last_in_group(g) + 1)
-    starts_rise(self, g * rough_width, @columns)
-  }
 
   edges.push(@span.to)
   track.outline(edges)
@@ -301,7 +262,6 @@ fn Picture.rough_with_repeats(self, track: Track) -> Outline {
       and lasts[g] == @edge(@last_in_group(g))
   } by {
     starts_rise(self, @last_in_group(g), @last_in_group(g) + 1)
-    last_column_has_last_sample(self)
   }
 
   prove are_groups(starts, lasts) by {
@@ -320,9 +280,7 @@ fn Picture.rough_with_repeats(self, track: Track) -> Outline {
       and every g in 0..group { @is_rough(track, g, outline.at(g)) }
 
     extent = join_parts(measured, first, last, proof_only(track), proof_only(cuts))
-    spec before = outline
     (outline.numbers[2 * group], outline.numbers[2 * group + 1]) = (extent.low, extent.high)
-    prove outline.at(group) == extent and every g in 0..group { outline.at(g) == before.at(g) }
   }
 
   outline
@@ -338,7 +296,6 @@ fn cut_groups(starts: [Int], lasts: [Int]) -> (List<Int>, List<(Int, Int)>) {
 
   var edges: List<Int> = [starts[0]], parts = List<(Int, Int)>()
   for i, start in starts {
-    invariant are_edges(edges) and parts.size == i and are_parts(edges, parts, starts, lasts)
     invariant if i == 0 {
       edges == [starts[0]]
     } else {
@@ -347,7 +304,6 @@ fn cut_groups(starts: [Int], lasts: [Int]) -> (List<Int>, List<(Int, Int)>) {
         and edges[edges.size - 1] == lasts[i - 1] + 1
     }
 
-    prove is_group(starts, lasts, i)
     first = edges.size - if edges[edges.size - 1] == start { 1 } else { 2 }
     if lasts[i] > edges[edges.size - 1] { edges.push(lasts[i]) }
     if lasts[i] == edges[edges.size - 1] { edges.push(lasts[i] + 1) }
@@ -372,12 +328,7 @@ fn join_parts(
   claim track.has_extent(result, edges[first], edges[last + 1])
 
   var extent = measured.at(first)
-  for part in first + 1..last + 1 {
-    invariant track.has_extent(extent, edges[first], edges[part])
-
-    proof extents_join(track, extent, measured.at(part), edges[first], edges[part], edges[part + 1])
-    extent = extent.union(measured.at(part))
-  }
+  for part in first + 1..last + 1 { extent = extent.union(measured.at(part)) }
 
   extent
 }
@@ -414,14 +365,9 @@ pub proof fn every_sample_shows(
   claim rough[2 * group] <= track.sample_at(position) <= rough[2 * group + 1]
 
   no_sample_falls_between_columns(picture, position)
-  unfold picture.column_extreme(track, column, 0)
-  unfold picture.column_extreme(track, column, 1)
   extremes_are_samples(track, picture.column_start(column), picture.column_end(column))
   starts_rise(picture, group * rough_width, column)
   starts_rise(picture, column, picture.last_in_group(group))
-  starts_rise(picture, column + 1, picture.last_in_group(group) + 1)
-  unfold picture.group_extreme(track, group, 0)
-  unfold picture.group_extreme(track, group, 1)
   extremes_are_samples(track, picture.group_start(group), picture.group_end(group))
 }
 
@@ -434,7 +380,6 @@ pub proof fn only_samples_show(picture: Picture, track: Track, first: Int, end: 
     picture.exact_numbers(track, first, end)[k] == track.sample_at(position)
   }
 
-  unfold picture.column_extreme(track, column, k % 2)
   extremes_are_samples(track, picture.column_start(column), picture.column_end(column))
 }
 
@@ -449,8 +394,6 @@ pub proof fn trimmed_sound_never_shows(picture: Picture, a: Track, b: Track, fir
       == picture.column_extreme(b, first + k / 2, k % 2)
   } by {
     column = first + k / 2
-    unfold picture.column_extreme(a, column, k % 2)
-    unfold picture.column_extreme(b, column, k % 2)
     if 0 <= column < picture.columns {
       same_sound_has_same_extremes(
         a,
@@ -460,13 +403,5 @@ pub proof fn trimmed_sound_never_shows(picture: Picture, a: Track, b: Track, fir
         picture.column_end(column),
       )
     }
-  }
-
-  prove every k in 0..2 * picture.columns.ceil_div(rough_width) {
-    picture.group_extreme(a, k / 2, k % 2) == picture.group_extreme(b, k / 2, k % 2)
-  } by {
-    unfold picture.group_extreme(a, k / 2, k % 2)
-    unfold picture.group_extreme(b, k / 2, k % 2)
-    same_sound_has_same_extremes(a, b, k % 2, picture.group_start(k / 2), picture.group_end(k / 2))
   }
 }

@@ -7,7 +7,7 @@ import ./gain {
   Gain, Scale, amplified, amplify, amplify_extent, scale_of, scaled, scaled_extreme,
   scaling_is_amplifying, scaling_keeps_order,
 }
-import ./measure { are_stretches, measure }
+import ./measure { measure }
 import ./source { Source, peak_is_least }
 import ./summary { on_side }
 
@@ -136,7 +136,6 @@ pub inline fn Pieces.add_pass(
   (count, column, reached) = pass.cut(from, to, edges, first_column, edit @froms, edit @tos, @size)
   @runs.push(Run { size: count, first_column, scale: pass.scale })
   (@source, @size) = (pass.source, @size + count)
-  proof starts_stay(old @runs, @runs, old @runs.size)
   proof pass_is_added(old self, self, sources, pass, from, to, edges, first_column, reached)
   (column, reached)
 }
@@ -169,25 +168,11 @@ inline fn Pass.cut(
   var count: Size = 0
   loop {
     invariant first_column + count < edges.size and edges[first_column + count] < to
-    invariant @is_cut(from, to, edges, first_column, count, froms, tos, start)
-    invariant every i in 0..start { froms[i] == (old froms)[i] and tos[i] == (old tos)[i] }
 
     (column, at) = (first_column + count, start + count)
     some_edges = edges[column..column + lanes + 1]
     @cut_row(from, to, some_edges, edit froms[at..at + lanes], edit tos[at..at + lanes])
-    prove every i in at..at + lanes {
-      @is_piece(
-        max(edges[column + i - at], from),
-        min(edges[column + i - at + 1], to),
-        froms[i],
-        tos[i],
-      )
-    } by {
-      prove some_edges[i - at] == edges[column + i - at]
-        and some_edges[i - at + 1] == edges[column + i - at + 1]
-    }
 
-    prove @is_cut(from, to, edges, first_column, count + lanes, froms, tos, start)
     if some_edges[lanes] >= to or at + 2 * lanes > froms.size {
       (begun, ended) = count_columns(some_edges, to)
       return (count + begun, column + ended, min(some_edges[lanes], to))
@@ -269,7 +254,6 @@ pub fn Pieces.add_one(
   @runs.push(Run { size: 1, first_column: column, scale })
   @source = source
   @size += 1
-  proof starts_stay(old @runs, @runs, old @runs.size)
   proof run_is_added(old self, self, sources)
 }
 
@@ -284,36 +268,21 @@ pub simd fn Pieces.flush(edit self, sources: [Frozen<Source>], edit outline: Out
   if @size == 0 { return }
 
   source = sources[@source].value
-  proof unfold @are_in(sources)
   var peaks = measure(source, @froms[..@size], @tos[..@size]), done: Size = 0
   peaks.grow_by(2 * lanes, 0)
-  prove are_measured(source, @froms, @tos, @size, peaks)
   for number, run in @runs {
     invariant done == start_of(@runs, number) and outline.numbers.size == old outline.numbers.size
-    invariant every k in 0..outline.numbers.size {
-      outline.peak(k)
-        == min((old outline).peak(k), runs_peak(source, @runs, number, @froms, @tos, k))
-    }
 
     spec before = outline
-    proof starts_rise(@runs, number + 1, @runs.size)
-    proof if run.size == 1 { piece_is_measured(source, @froms, @tos, @size, peaks, done) }
     run.widen(peaks, done, edit outline)
     prove every k in 0..outline.numbers.size {
       outline.peak(k)
         == min((old outline).peak(k), runs_peak(source, @runs, number + 1, @froms, @tos, k))
     } by {
-      unfold runs_peak(source, @runs, number + 1, @froms, @tos, k)
       run_is_measured(source, @froms, @tos, @size, peaks, run, done, k)
     }
 
     done += run.size
-  }
-
-  prove every k in 0..outline.numbers.size {
-    outline.peak(k) == min((old outline).peak(k), @peak(sources, k))
-  } by {
-    unfold @peak(sources, k)
   }
 
   @size = 0
@@ -335,24 +304,14 @@ inline fn Run.widen(self, peaks: [i32], first: Size, edit outline: Outline) {
   }
 
   for row in 0..@size.ceil_div(lanes) {
-    invariant outline.numbers.size == old outline.numbers.size
     invariant every k in 0..outline.numbers.size {
       outline.peak(k)
         == min((old outline).peak(k), @measured_peak(peaks, first, min(lanes * row, @size), k))
     }
 
     at = lanes * row
-    spec before = outline
     edit numbers = outline.numbers[2 * (@first_column + at)..][..2 * lanes]
     widen(edit numbers, peaks[2 * (first + at)..][..2 * lanes], @size - at, @scale)
-    prove every k in 0..outline.numbers.size {
-      outline.peak(k)
-        == if @first_column + at <= k / 2 < @first_column + min(at + lanes, @size) {
-          min(before.peak(k), amplified_peak(peaks, first + k / 2 - @first_column, k % 2, @scale))
-        } else {
-          before.peak(k)
-        }
-    }
   }
 }
 
@@ -390,15 +349,6 @@ inline fn amplify_peaks(peaks: [i32], scale: Scale) -> [Int; 2 * lanes] {
   if scale < 0 {
     unswapped = copy samples
     for k in 0..2 * lanes { samples[k] = unswapped[k ^ 1] }
-  }
-
-  prove every k in 0..2 * lanes {
-    samples[k]
-      == if (k % 2 == 0) == (scale >= 0) {
-        Int(peaks[k / 2 * 2])
-      } else {
-        -1 - peaks[k / 2 * 2 + 1]
-      }
   }
 
   for k in 0..2 * lanes { edited[k] = amplify(samples[k], scale) }

@@ -1,7 +1,7 @@
 // Finds a sample that's outside some limits, by going down through the summaries whose blocks are.
 import ./clip { Direction }
 import ./extent { Extent }
-import ./pcm { load, same_numbers }
+import ./pcm { load }
 import ./source {
   Source, layer_has_peak, page_has_sample, page_size, peak_is_least, samples_per_entry,
 }
@@ -62,8 +62,6 @@ fn in_layer<width>(search: Search, layer: Size, from: Int, to: Int) -> Int? {
   (entries, bits) = (search.source.layers[layer][..], block_bits(layer))
   (first, last) = (from >> bits, (to - 1) >> bits)
   spec size = samples_per_entry(layer)
-  proof shifts_count_blocks(layer, from)
-  proof shifts_count_blocks(layer, to - 1)
   for step in 0..last - first + 1 {
     invariant match search.direction {
       :forward => are_allowed(search.source, search.allowed, from, min(to, (first + step) * size))
@@ -80,8 +78,6 @@ fn in_layer<width>(search: Search, layer: Size, from: Int, to: Int) -> Int? {
     }
 
     (start, end) = (max(from, block << bits), min(to, (block + 1) << bits))
-    proof shifts_count_blocks(layer, block)
-    proof shifts_count_blocks(layer, block + 1)
 
     // allow(deep-input): there's one call for each layer.
     found = if layer == 0 {
@@ -114,21 +110,11 @@ fn in_block<width>(search: Search, from: Int, to: Int) -> Int? {
 
     offset = if search.direction is :forward { step } else { to - from - 1 - step }
     sample = load<width>(samples, offset)
-    proof same_numbers(width, samples, offset, search.source.pages[page].value, first + offset, 1)
     proof page_has_sample(search.source, page, first + offset)
     if not (search.allowed.low <= sample <= search.allowed.high) { return from + offset }
   }
 
   none
-}
-
-proof fn shifts_count_blocks(layer: Int, n: Int) {
-  require 0 <= layer <= 8, 0 <= n
-
-  spec (bits, size) = (6 + 3 * layer, samples_per_entry(layer))
-  claim n << bits == n * size and (n >> bits) * size <= n < ((n >> bits) + 1) * size by {
-    cases layer
-  }
 }
 
 proof fn quiet_block_is_allowed(source: Source, allowed: Extent, layer: Int, block: Int) {

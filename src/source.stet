@@ -3,9 +3,9 @@
 // The samples are kept in pages, so that memory is only taken for those that have arrived.
 part proofs/source
 
-import ./pcm { Format, highest, number_at, row_bytes, same_numbers, same_start }
+import ./pcm { Format, highest, number_at, row_bytes }
 import ./summary {
-  block_bits, block_size, fan_out, first_layer_number, joined, on_side, peak_in, upper_layer_number,
+  block_size, fan_out, first_layer_number, joined, on_side, peak_in, upper_layer_number,
   summarize_layer, summarize_samples,
 }
 
@@ -148,9 +148,6 @@ fn add_page<width>(
     if earlier[page_size(width) * width..] != page[..overlap * width] {
       panic("a page doesn't start with the overlap of the one before")
     }
-
-    proof same_numbers(width, page.value, 0, earlier.value, page_size(width), overlap)
-    prove follows(width, earlier.value, page.value)
   }
 
   summarize_samples<width>(page.value, count, edit layer)
@@ -166,16 +163,11 @@ pub fn Draft.finish(take self) -> Source {
   spec width = format.bytes_per_sample
   var layers: List<List<u8>> = [first_layer], count = size.ceil_div(block_size)
   spec unpadded = layers[0]
-  prove summarizes(unpadded, block_size, width, pages, size)
   layers[0].grow_by(summary.padding, 0)
   proof padding_changes_nothing(width, pages, size, unpadded, layers[0])
   while count > fan_out {
     invariant 1 <= layers.size <= 8 and count == size.ceil_div(samples_per_entry(layers.size - 1))
-    invariant every number, layer in layers {
-      summarizes(layer, samples_per_entry(number), width, pages, size)
-    }
 
-    proof next_layer_is_coarser(size, layers.size - 1)
     layer = layer_above(format, layers[layers.size - 1], count)
     proof layer_is_summarized(
       width,

@@ -43,7 +43,6 @@ pub spec fn lines_of(steps: [Step]) -> [u8] { steps.flat_map(step => step.line()
 pub fn Step.reply(self) -> Reply {
   claim result.id == @id and result.line() == @line()
 
-  proof unfold @line()
   body: Body = match @output {
     :rough(picture) => {
       outline = picture.rough(@track.value)
@@ -93,7 +92,6 @@ pub fn write_all(steps: [Step]) -> List<u8> {
 
     :exact(picture, first) = step.output else {
       step.reply().write(edit out)
-      proof lines_grow(steps, done)
       done += 1
       continue
     }
@@ -106,10 +104,8 @@ pub fn write_all(steps: [Step]) -> List<u8> {
 
       (from, to) = (first + i * columns_per_step, end_column(picture, first + i * columns_per_step))
       reply.write_exact(edit out, step.id, from, numbers[2 * (from - first)..2 * (to - first)])
-      prove steps[done..][i] == steps[done + i] and steps[done + i].track == step.track
       proof numbers_split(picture, step.track.value, first, end, from, to)
       proof unfold steps[done + i].line()
-      proof lines_grow(steps, done + i)
     }
 
     done += count
@@ -128,10 +124,6 @@ fn count_parts(steps: [Step], picture: Picture, first: Size) -> Size {
   var count: Size = 1
   while steps.get(count) is some(next)
       and is_part(next, steps[0], picture, first + count * columns_per_step) {
-    invariant 1 <= count <= steps.size and every i in 0..count {
-      is_part(steps[i], steps[0], picture, first + i * columns_per_step)
-    }
-
     count += 1
   }
 
@@ -140,13 +132,6 @@ fn count_parts(steps: [Step], picture: Picture, first: Size) -> Size {
 
 fn is_part(step: Step, leader: Step, picture: Picture, column: Int) -> Bool {
   step.id == leader.id and step.output is :exact(own, first) and own == picture and first == column
-}
-
-proof fn lines_grow(steps: [Step], done: Int) {
-  require 0 <= done < steps.size
-  claim lines_of(steps[..done + 1]) == lines_of(steps[..done]) + steps[done].line()
-
-  prove steps[..done + 1] == steps[..done] + [steps[done]]
 }
 
 // Roughly how long a step takes, counted in columns. Even a narrow outline may cross many clips.

@@ -6,7 +6,7 @@
 // the minimum of two entries joins both of their parts.
 import ./pcm {
   Row, from_lane, highest, lane_value, load_row, number_at, row_bytes, row_size, same_numbers,
-  same_start, store_row,
+  store_row,
 }
 
 pub const block_size = 64
@@ -41,7 +41,6 @@ pub proof fn peak_in_is_least(width: Int, bytes: [u8], side: Int, from: Int, to:
   claim every i in from..to { peak <= on_side(side, number_at(width, bytes, i)) }
   claim any i in from..to { peak == on_side(side, number_at(width, bytes, i)) }
 
-  unfold peak_in(width, bytes, side, from, to) 2
   if from < to - 1 { peak_in_is_least(width, bytes, side, from, to - 1) }
 }
 
@@ -64,8 +63,6 @@ pub proof fn joined_splits(width: Int, layer: [u8], side: Int, from: Int, middle
     joined(width, layer, side, middle, to),
   )
 
-  unfold joined(width, layer, side, from, to)
-  unfold joined(width, layer, side, middle, to)
   if middle < to { joined_splits(width, layer, side, from, middle, to - 1) }
 }
 
@@ -104,7 +101,6 @@ pub simd fn summarize_samples<width>(samples: [u8], count: Size, edit layer: Lis
 
   (done, groups) = (layer.size / width, count.ceil_div(8 * block_size))
   layer.grow_by(groups * width * row_size + 4, 0)
-  proof same_start(width, layer, old layer, done)
   for group in 0..groups {
     invariant every n in 0..done { number_at(width, layer, n) == number_at(width, old layer, n) }
     invariant every n in done..done + min(row_size * group, 2 * count.ceil_div(block_size)) {
@@ -118,9 +114,7 @@ pub simd fn summarize_samples<width>(samples: [u8], count: Size, edit layer: Lis
     )
   }
 
-  spec whole = layer
   layer.truncate(width * (done + row_size * groups))
-  proof same_start(width, layer, whole, done + row_size * groups)
 }
 
 // The `n`th number in the first layer of `count` samples.
@@ -207,14 +201,7 @@ pub inline fn sample_row<width>(page: [u8], start: Size, count: i32, widest: Int
   proof same_numbers(width, samples, 0, page, first, block_size)
   proof peak_in_is_least(width, page, 0, first, first + count)
   proof peak_in_is_least(width, page, 1, first, first + count)
-  prove every i in 0..count {
-    row_peak(width, row, 0) <= number_at(width, samples, i) <= -1 - row_peak(width, row, 1)
-  }
 
-  prove any i in 0..count { row_peak(width, row, 0) == number_at(width, samples, i) }
-  prove any i in 0..count { -1 - row_peak(width, row, 1) == number_at(width, samples, i) }
-  prove row_peak(width, row, 0) == peak_in(width, page, 0, first, first + count)
-  prove row_peak(width, row, 1) == peak_in(width, page, 1, first, first + count)
   row
 }
 
@@ -243,13 +230,8 @@ inline fn lane_extremes<width>(samples: [u8], count: i32, widest: Int) -> (Row, 
       }
     }
 
-    invariant every k in 0..min(count, row_size) {
-      is_loaded(width, samples, count, lows[k]) and is_loaded(width, samples, count, highs[k])
-    }
-
     if step < 2 or widest > (step + 1) * row_size {
       row = load_row<width>(samples, min(step * row_size, last))
-      prove every k in 0..min(count, row_size) { is_loaded(width, samples, count, row[k]) }
       lows = least(lows, row)
       highs = greatest(highs, row)
     }

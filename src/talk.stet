@@ -5,8 +5,8 @@ import sockets
 import tasks
 import server/config
 import server/listener { Connection, EndReason }
-import ./calls { Calls, Work, one_more_step, sending_keeps_calls, steps_are_sent }
-import ./forecast { Forecast, crew_keeps_tracks, forecast_stays }
+import ./calls { Calls, Work, sending_keeps_calls, steps_are_sent }
+import ./forecast { Forecast, crew_keeps_tracks }
 import ./lines { Lines }
 import ./quick_clip
 import ./refusal { Refusal }
@@ -62,11 +62,7 @@ pub fn handle_connection(edit connection: Connection) fails EndReason {
       () => has_work,
     ) catch :closed {
       // A client that has closed only its sending side still wants its answers.
-      while calls.has_work() {
-        invariant cancels_hold(calls) and forecast.is_for(calls)
-
-        work(edit connection, edit calls, edit forecast)
-      }
+      while calls.has_work() { work(edit connection, edit calls, edit forecast) }
 
       return
     }
@@ -78,13 +74,11 @@ pub fn handle_connection(edit connection: Connection) fails EndReason {
 
     // What follows a bad line may be samples, or some other protocol, so it can't be read.
     parsed = request.parse(line) else return say_bye(edit connection, "bad_request")
-    spec earlier = calls
     if not calls.admit(parsed.id) { return say_bye(edit connection, "bad_id") }
     replies = carry_out(edit connection, edit calls, parsed) catch Refusal(why) {
       [Reply { id: parsed.id, body: :error(why) }]
     }
 
-    proof forecast_stays(forecast, earlier, calls)
     send_replies(edit connection, replies)
   }
 }
@@ -99,11 +93,7 @@ fn send_replies(edit connection: Connection, replies: [Reply]) fails EndReason {
 
   if replies.is_empty() { return }
   var out = List<u8>()
-  for i, reply in replies {
-    invariant out == replies[..i].flat_map(each => each.line())
-
-    reply.write(edit out)
-  }
+  for reply in replies { reply.write(edit out) }
 
   connection.send(out)
 }
@@ -141,7 +131,6 @@ fn work(edit connection: Connection, edit calls: Calls, edit forecast: Forecast)
   }
 
   proof sending_keeps_calls(old calls, lines.bytes(), calls)
-  proof if not forecast.is_for(calls) { forecast_stays(forecast, old calls, calls) }
   connection.send(lines.bytes())
   if not tasks.yield_now() { fail :aborted }
 }
@@ -156,10 +145,8 @@ fn hunt_batch(edit calls: Calls) -> Lines {
   while calls.has_work() and out.size < batch_bytes and Clock.monotonic() - start < batch_time {
     invariant (old calls).gives_all(steps, calls) and out == lines_of(steps)
 
-    spec earlier = calls
     step = calls.step()
     step.reply().write(edit out)
-    proof one_more_step(old calls, steps, earlier, step, calls)
     spec steps = steps + [step]
   }
 

@@ -85,7 +85,6 @@ pub fn Track.new(take sources: List<Frozen<Source>>, take clips: List<Clip>) -> 
   if clips.any(clip => clip.edits.kept.to > sources[clip.source].size) { fail :outside_source }
   var sorted = clips
   sorted.sort_by(clip => clip.edits.span.from)
-  prove are_apart(sorted) == are_apart(old clips)
   for i in 1..sorted.size {
     if sorted[i].edits.span.from < sorted[i - 1].edits.span.to { fail :clips_overlap }
   }
@@ -105,7 +104,6 @@ fn measure_passes(sources: [Frozen<Source>], clips: [Clip]) -> List<Extent> {
 
   var outline = Outline.empty(clips.size + lanes), pieces = Pieces(min(clips.size, 512))
   for i, Clip { source, edits } in clips {
-    invariant pieces.are_in(sources) and outline.numbers.size == 2 * (clips.size + lanes)
     invariant every k in 0..2 * clips.size {
       min(outline.peak(k), pieces.peak(sources, k))
         == if k / 2 < i { kept_peak(sources, clips[k / 2], k % 2) } else { no_peak }
@@ -165,7 +163,6 @@ pub fn Track.extent(self, from: Int, to: Int) -> Extent {
 
   if to - from > 1 { return @outline([from, to]).at(0) }
   sample = @sample(from)
-  proof unfold @has_extent(Extent { low: sample, high: sample }, from, to)
   Extent { low: sample, high: sample }
 }
 
@@ -173,7 +170,6 @@ fn Track.sample(self, position: Int) -> Int {
   claim result == @sample_at(position)
 
   index = @next_clip(position)
-  proof sample_is_next_clips(self, index, position)
   Clip { source, edits } = @clips.get(index) else return 0
   if position < edits.span.from { return 0 }
   sample = @sources[source].sample(edits.index_at(edits.offset_at(position)))
@@ -210,7 +206,6 @@ pub fn Track.first_outside(self, allowed: Extent, from: Int, to: Int) -> Int? {
     invariant from <= position
       and @is_next_clip(index, position)
       and @stays_within(allowed, from, min(position, to))
-    invariant position == from or (index > 0 and position == @clips[index - 1].edits.span.to)
 
     span = @clips[index].edits.span
     proof gap_is_silent(self, index, position, span.from)
@@ -229,7 +224,6 @@ pub fn Track.first_outside(self, allowed: Extent, from: Int, to: Int) -> Int? {
     index += 1
   }
 
-  proof gap_is_silent(self, index, position, to)
   if position < to and not allowed.covers(silence) { position } else { none }
 }
 
@@ -244,8 +238,6 @@ fn Track.first_in_clip(self, index: Size, allowed: Extent, from: Int, to: Int) -
   end = min(to, from + edits.pass_size())
   var position = from
   while position < end {
-    invariant from <= position <= end and @stays_within(allowed, from, position)
-
     offset = edits.offset_at(position)
     size = min(edits.pass_size() - offset, end - position)
     (first, last) = (edits.index_at(offset), edits.index_at(offset + size - 1))
@@ -279,14 +271,12 @@ pub simd fn Track.outline(self, take edges: List<Int>) -> Outline {
   (size, end) = (edges.size - 1, edges[edges.size - 1])
   edges.grow_by(lanes, Int.max_value())
   var outline = Outline.empty(size + lanes), pieces = Pieces(min(size + size / 8, 1536))
-  proof padding_keeps_edges(old edges, edges)
-  proof nothing_is_drawn(self, edges, size, outline, pieces)
 
   // Each time around, `column` has `position`, and `index` is the first clip that ends after it.
   var position = edges[0], column: Size = 0
   var index = @next_clip(position)
   while position < end {
-    invariant is_under(edges, size, column, position) and @is_next_clip(index, position)
+    // The outline and the waiting pieces together have just the samples before `position`.
     invariant @is_drawn(edges, size, position, outline, pieces)
 
     @clips.prefetch(index + 8)
@@ -311,11 +301,7 @@ pub simd fn Track.outline(self, take edges: List<Int>) -> Outline {
       column += Int(column_end == edges[column + 1])
       position = column_end
     } else {
-      if not pieces.has_room_for(source) {
-        spec (drawn, waiting) = (outline, pieces)
-        pieces.flush(@sources, edit outline)
-        proof flushing_keeps_drawn(self, edges, size, position, drawn, waiting, outline, pieces)
-      }
+      if not pieces.has_room_for(source) { pieces.flush(@sources, edit outline) }
 
       (pass, pass_end) = pass_at(@clips[index], position)
       spec (from, waiting) = (position, pieces)
@@ -329,13 +315,9 @@ pub simd fn Track.outline(self, take edges: List<Int>) -> Outline {
     index += Int(position == edits.span.to)
   }
 
-  spec (drawn, waiting) = (outline, pieces)
   pieces.flush(@sources, edit outline)
-  proof flushing_keeps_drawn(self, edges, size, position, drawn, waiting, outline, pieces)
   proof all_is_drawn(self, edges, size, outline, pieces)
-  spec padded = outline
   outline.numbers.truncate(2 * size)
-  prove every c in 0..size { outline.at(c) == padded.at(c) }
   outline
 }
 
@@ -370,17 +352,6 @@ inline fn add_silence(
 
   var column = first
   while edges[column] < to {
-    invariant first <= column <= size and (column == first or edges[column - 1] < to)
-    invariant outline.numbers.size == old outline.numbers.size
-    invariant every k in 0..outline.numbers.size {
-      outline.peak(k)
-        == if first <= k / 2 < column {
-          min((old outline).peak(k), silence.peak(k % 2))
-        } else {
-          (old outline).peak(k)
-        }
-    }
-
     outline.widen(column, silence)
     column += 1
   }

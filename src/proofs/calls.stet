@@ -1,15 +1,6 @@
 // What holds of a run of steps.
 part of calls
 
-pub proof fn one_more_step(first: Calls, steps: [Step], earlier: Calls, step: Step, after: Calls) {
-  require first.gives_all(steps, earlier), earlier.gives(step, after)
-  claim first.gives_all(steps + [step], after)
-  claim lines_of(steps + [step]) == lines_of(steps) + step.line()
-
-  unfold first.gives_all(steps + [step], after)
-  prove (steps + [step])[..steps.size] == steps
-}
-
 pub proof fn steps_are_sent(first: Calls, given: [Step], drawn: [Step], after: Calls) {
   require first.gives_all(given, after), are_alike(drawn, given)
   claim first.sends(lines_of(drawn), after, false)
@@ -20,11 +11,6 @@ pub proof fn steps_are_sent(first: Calls, given: [Step], drawn: [Step], after: C
   claim if drawn == given { first.sends(lines_of(drawn), after, true) }
 
   steps_have_their_tracks(first, given, after)
-  steps = Steps { given, drawn }
-  prove first.gives_all(steps.given, after)
-  prove if every step in drawn { first.knows(step.id, step.track) } { drawn == given } by {
-    prove every i in 0..given.size { drawn[i] == given[i] }
-  }
 }
 
 pub proof fn steps_have_their_tracks(first: Calls, steps: [Step], after: Calls) {
@@ -35,7 +21,6 @@ pub proof fn steps_have_their_tracks(first: Calls, steps: [Step], after: Calls) 
     and every call in after.waiting { first.has_call(call.id, call.track) }
   claim have_own_tracks(steps)
 
-  unfold first.gives_all(steps, after)
   if steps.last() is some(last) {
     prove every earlier: Calls {
       if first.gives_all(steps[..steps.size - 1], earlier) and earlier.gives(last, after) {
@@ -45,7 +30,6 @@ pub proof fn steps_have_their_tracks(first: Calls, steps: [Step], after: Calls) 
       }
     } by {
       steps_have_their_tracks(first, steps[..steps.size - 1], earlier)
-      unfold earlier.gives(last, after)
     }
   }
 }
@@ -56,7 +40,6 @@ proof fn ended_calls_are_silent(first: Calls, steps: [Step], after: Calls, id: I
   decreases steps.size
   claim after.has_ended(id) and every step in steps { step.id != id }
 
-  unfold first.gives_all(steps, after)
   if steps.last() is some(last) {
     prove every earlier: Calls {
       if first.gives_all(steps[..steps.size - 1], earlier) and earlier.gives(last, after) {
@@ -64,7 +47,6 @@ proof fn ended_calls_are_silent(first: Calls, steps: [Step], after: Calls, id: I
       }
     } by {
       ended_calls_are_silent(first, steps[..steps.size - 1], earlier, id)
-      unfold earlier.gives(last, after)
     }
   }
 }

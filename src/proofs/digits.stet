@@ -35,15 +35,9 @@ proof fn decimal_has_digits(number: Int) {
   claim decimal(number).size == size_of(number)
   claim every j in 0..size_of(number) {
     decimal(number)[j] == '0' + digit_at(number, size_of(number) - 1 - j)
-  } by {
-    unfold digit_at(number, size_of(number) - 1 - j)
   }
 
-  unfold decimal(number)
-  if number >= 10 {
-    decimal_has_digits(number / 10)
-    prove size_of(number) == size_of(number / 10) + 1
-  }
+  if number >= 10 { decimal_has_digits(number / 10) }
 }
 
 spec fn are_pairs_of(first: Int, second: Int, number: Int) -> Bool {
@@ -55,26 +49,7 @@ spec fn are_pairs_of(first: Int, second: Int, number: Int) -> Bool {
 
 proof fn pairs_have_digits(first: Int, second: Int, number: Int, j: Int) {
   require 0 <= number < 10_000, 0 <= j < 4, are_pairs_of(first, second, number)
-  claim byte_in(first, second, j) == digit_at(number, 3 - j) by { cases j }
-
-  unfold digit_at(number, 3) 4
-  unfold digit_at(number, 2) 3
-  unfold digit_at(number, 1) 2
-  unfold digit_at(number, 0)
-}
-
-proof fn halves_have_digits(number: Int, place: Int) {
-  require 0 <= number, 0 <= place < 4
-  claim digit_at(number, place + 4) == digit_at(number / 10_000, place) by {
-    unfold digit_at(number, place + 4) 4
-    prove number / 10 / 10 / 10 / 10 == number / 10_000
-  }
-
-  claim digit_at(number, place) == digit_at(number % 10_000, place) by {
-    cases place
-    unfold digit_at(number, place) 4
-    unfold digit_at(number % 10_000, place) 4
-  }
+  claim byte_in(first, second, j) == digit_at(number, 3 - j)
 }
 
 spec fn byte_in(first: Int, second: Int, j: Int) -> Int {
@@ -130,7 +105,6 @@ proof fn word_has_text(number: Int, digits: u64, word: u64) {
   require is_word_of(word, digits, size_of(number.abs()), number < 0)
   claim has_text(word, signed_decimal(number))
 
-  unfold has_text(word, signed_decimal(number))
   decimal_has_digits(number.abs())
 }
 
@@ -153,40 +127,10 @@ proof fn word_is_written(before: [u8], after: [u8], at: Int, earlier: [u8], word
   require every j in 0..8 { after[at + 1 + j] == byte_of(word, j) }
   require every i in 0..after.size { at < i <= at + 8 or after[i] == before[i] }
   claim is_written(after, at + 1 + text.size, earlier + " " + text)
-
-  unfold has_text(word, text)
-  prove every i in at + 1..at + 9 {
-    after[i] == if i - at - 1 < text.size { text[i - at - 1] } else { ' ' }
-  } by {
-    prove after[at + 1 + (i - at - 1)] == byte_of(word, i - at - 1)
-  }
-}
-
-proof fn window_is_written(
-  before: [u8],
-  after: [u8],
-  at: Int,
-  size: Int,
-  earlier: [u8],
-  text: [u8],
-) {
-  require is_written(before, at, earlier), at + 264 <= after.size == before.size
-  require is_written(after[at..at + 264], size, text)
-  require every i in 0..after.size { at <= i < at + 264 or after[i] == before[i] }
-  claim is_written(after, at + size, earlier + text)
-}
-
-proof fn spaced_joins(numbers: [Int], middle: Int, end: Int) {
-  require 0 <= middle <= end <= numbers.size
-  claim spaced(numbers[..end]) == spaced(numbers[..middle]) + spaced(numbers[middle..end])
-
-  prove numbers[..end] == numbers[..middle] + numbers[middle..end]
 }
 
 proof fn spaced_grows(numbers: [Int], from: Int, at: Int) {
   require 0 <= from <= at < numbers.size
   claim spaced(numbers[from..at + 1])
     == spaced(numbers[from..at]) + " " + signed_decimal(numbers[at])
-
-  prove numbers[from..at + 1] == numbers[from..at] + [numbers[at]]
 }

@@ -83,19 +83,6 @@ spec fn Stretches.are_left(self, source: Source, answer: [Int], peaks: [i32]) ->
   @are_left_from(0, source, answer, peaks)
 }
 
-proof fn all_is_left(source: Source, answer: [Int], asked: Stretches, peaks: [i32]) {
-  require asked.owners.is_empty(),
-    asked.froms.size == asked.tos.size,
-    answer == true_peaks(source, asked.froms, asked.tos)
-  require answer.size <= peaks.size, every peak in peaks { peak == i32.max_value() }
-  claim asked.are_left(source, answer, peaks)
-
-  unfold asked.are_left(source, answer, peaks)
-  prove every k in 0..answer.size { asked.hold(0, source, k, answer[k]) } by {
-    prove asked.owner(k / 2) == k / 2 and asked.peak(source, k / 2, k % 2) == answer[k]
-  }
-}
-
 // ## Keeping what's found
 
 spec fn Stretches.are_recalled(
@@ -161,12 +148,6 @@ proof fn keeping_is_sound(
   claim stretches.are_sound(start + chunk_size, source, answer, after)
   claim every n in 0..answer.size { after[n] <= before[n] }
   claim every k in 0..2 * size { after[stretches.slot(start, k)] <= found[k] }
-
-  prove every n in 0..answer.size { answer[n] <= after[n] <= before[n] } by {
-    if stretches.owners.is_empty() and 2 * start <= n < 2 * (start + chunk_size) {
-      prove stretches.slot(start, n - 2 * start) == n
-    }
-  }
 }
 
 // ## Samples
@@ -199,19 +180,9 @@ proof fn place_has_peak(source: Source, places: Places, k: Int, from: Int, to: I
   require 0 <= k < 2 * chunk_size, 0 <= from < to <= source.size, to - from <= block_size
   require places.is_place(source.width(), k / 2, from, to)
   claim places.peak(source, k) == source.peak(k % 2, from, to) by {
-    cases source.format
     per_page = page_size(source.width())
-    page_has_sample(source, from / per_page, from % per_page)
     page_has_peak(source, k % 2, from / per_page, from % per_page, from % per_page + to - from)
   }
-}
-
-proof fn samples_begin(source: Source, answer: [Int], stretches: Stretches, peaks: [i32]) {
-  require stretches.are_left(source, answer, peaks)
-  claim stretches.are_left_from(0, source, answer, peaks)
-  claim if stretches.froms.is_empty() { is_answer(peaks, answer) }
-
-  unfold stretches.are_left(source, answer, peaks)
 }
 
 proof fn samples_are_done(
@@ -232,7 +203,6 @@ proof fn samples_are_done(
   claim stretches.are_left_from(start + chunk_size, source, answer, after)
   claim if start + chunk_size >= stretches.froms.size { is_answer(after, answer) }
 
-  keeping_is_sound(source, answer, stretches, start, found, before, after)
   prove every n in 0..answer.size {
     after[n] == answer[n] or stretches.hold(start + chunk_size, source, n, answer[n])
   } by {
@@ -242,7 +212,6 @@ proof fn samples_are_done(
       }
     } by {
       prove stretches.slot(start, 2 * (i - start) + n % 2) == n
-      prove found[2 * (i - start) + n % 2] == answer[n]
     }
   }
 }
@@ -317,14 +286,7 @@ proof fn block_is_placed(blocks: Blocks, layer: Int, has_two_rows: Bool, i: Int)
   require blocks.tos[i] - blocks.froms[i] <= widest_in(layer, has_two_rows)
 
   claim blocks.is_placed(bits, samples_per_entry(layer), i)
-      and -1 <= blocks.counts[i] <= if has_two_rows { 16 } else { 8 } by {
-    cases layer
-    unfold blocks.is_placed(bits, samples_per_entry(layer), i)
-    unfold blocks.end_from(bits, 2 * i)
-    unfold blocks.end_to(bits, 2 * i)
-    unfold blocks.end_from(bits, 2 * i + 1)
-    unfold blocks.end_to(bits, 2 * i + 1)
-  }
+    and -1 <= blocks.counts[i] <= if has_two_rows { 16 } else { 8 }
 }
 
 spec fn Blocks.are_chunk(
@@ -422,7 +384,6 @@ proof fn end_is_part(source: Source, layer: Int, blocks: Blocks, end: Int, side:
   unfold blocks.is_placed(bits, size, i)
   (block, from, to) =
     (Int(blocks.block_of(end)), blocks.end_from(bits, end), blocks.end_to(bits, end))
-  prove block * size <= from < to <= (block + 1) * size by { cases end % 2 }
   layer_has_peak(source, layer, side, block)
   peak_of_part(source, side, blocks.froms[i], blocks.tos[i], from, to)
   peak_of_part(source, side, block * size, min((block + 1) * size, source.size), from, to)
@@ -457,18 +418,13 @@ proof fn stretch_has_three_parts(source: Source, layer: Int, blocks: Blocks, i: 
     (first + blocks.counts[i], (blocks.lefts[i] + 1) * size, blocks.rights[i] * size)
   if first < last {
     layer_has_joined_peak(source, layer, side, first, last)
-    prove from <= first * size <= last * size <= to
     peak_of_part(source, side, from, to, first * size, last * size)
-  } else {
-    unfold joined(source.width(), source.layers[layer], side, first, last)
   }
 
   if blocks.lefts[i] != blocks.rights[i] {
-    prove left_to <= right_from
     peak_splits(source, side, from, left_to, to)
     peak_splits(source, side, left_to, right_from, to)
     if left_to < right_from {
-      prove first < last and first * size <= left_to and right_from <= last * size
       peak_of_part(source, side, first * size, last * size, left_to, right_from)
     }
   }
@@ -531,45 +487,6 @@ spec fn is_partway(
     }
 }
 
-proof fn layer_begins(
-  source: Source,
-  answer: [Int],
-  layer: Int,
-  stretches: Stretches,
-  ends: Ends,
-  peaks: [i32],
-) {
-  require 0 <= layer <= 8,
-    stretches.are_left(source, answer, peaks),
-    ends.is_even(),
-    ends.froms.is_empty()
-  claim is_partway(source, answer, layer, stretches, 0, ends, peaks)
-  claim if stretches.froms.is_empty() { ends.stretches().are_left(source, answer, peaks) }
-
-  unfold stretches.are_left(source, answer, peaks)
-  unfold is_partway(source, answer, layer, stretches, 0, ends, peaks)
-  if stretches.froms.is_empty() { layer_ends(source, answer, layer, stretches, 0, ends, peaks) }
-}
-
-proof fn layer_ends(
-  source: Source,
-  answer: [Int],
-  layer: Int,
-  stretches: Stretches,
-  start: Int,
-  ends: Ends,
-  peaks: [i32],
-) {
-  require 0 <= layer <= 8,
-    start >= stretches.froms.size,
-    is_partway(source, answer, layer, stretches, start, ends, peaks)
-  claim ends.stretches().are_left(source, answer, peaks)
-  claim are_stretches(source, ends.froms, ends.tos, samples_per_entry(layer))
-
-  unfold is_partway(source, answer, layer, stretches, start, ends, peaks)
-  unfold ends.stretches().are_left(source, answer, peaks)
-}
-
 proof fn chunk_is_done(
   source: Source,
   answer: [Int],
@@ -630,17 +547,13 @@ proof fn chunk_is_done(
 
   claim is_partway(source, answer, layer, stretches, start + chunk_size, ends, after)
 
-  unfold is_partway(source, answer, layer, stretches, start, earlier, before)
-  unfold is_partway(source, answer, layer, stretches, start + chunk_size, ends, after)
   (width, entries, left) = (source.width(), source.layers[layer], ends.stretches())
 
   // Nothing that was found is beyond a true peak.
   prove every k in 0..2 * size {
     0 <= stretches.slot(start, k) < answer.size and answer[stretches.slot(start, k)] <= found[k]
   } by {
-    unfold blocks.is_found(width, entries, k, known[k], found[k])
     stretch_has_three_parts(source, layer, blocks, k / 2, k % 2)
-    prove answer[stretches.slot(start, k)] <= stretches.peak(source, start + k / 2, k % 2)
   }
 
   keeping_is_sound(source, answer, stretches, start, found, before, after)
@@ -739,9 +652,6 @@ proof fn peak_is_found_or_wanted(
     or (blocks.is_wanted(source.width(), source.layers[layer], 2 * i + 1, low, high)
       and blocks.end_peak(source, bits, 2 * i + 1, side) == peak)
 
-  unfold blocks.is_found(source.width(), source.layers[layer], 2 * i + side, known, found)
-  unfold blocks.is_wanted(source.width(), source.layers[layer], 2 * i, low, high)
-  unfold blocks.is_wanted(source.width(), source.layers[layer], 2 * i + 1, low, high)
   stretch_has_three_parts(source, layer, blocks, i, side)
   end_is_part(source, layer, blocks, 2 * i, side)
   end_is_part(source, layer, blocks, 2 * i + 1, side)

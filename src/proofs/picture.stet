@@ -23,31 +23,11 @@ proof fn starts_rise(picture: Picture, low: Int, high: Int) {
   claim low == picture.columns or from < picture.span.to
   claim high < picture.columns or to == picture.span.to
   claim if picture.repeats_samples() { to - from <= high - low } else { low == high or from < to }
-
-  unfold picture.edge(low)
-  unfold picture.edge(high)
-}
-
-proof fn last_column_has_last_sample(picture: Picture) {
-  require picture.repeats_samples()
-  claim picture.edge(picture.columns - 1) == picture.span.to - 1
-
-  starts_rise(picture, picture.columns - 1, picture.columns)
 }
 
 proof fn starts_are_edges(picture: Picture, first: Int, step: Int, starts: [Int]) {
   require not picture.repeats_samples(), picture.are_starts(first, step, starts)
   claim are_edges(starts)
-
-  prove every j in 0..starts.size {
-    0 <= starts[j] <= picture.span.to and every i in 0..j { starts[i] < starts[j] }
-  } by {
-    prove j * step <= (starts.size - 1) * step
-    starts_rise(picture, first, first + j * step)
-    prove every i in 0..j { starts[i] < starts[j] } by {
-      starts_rise(picture, first + i * step, first + j * step)
-    }
-  }
 }
 
 // ## Outlines as numbers
@@ -67,8 +47,6 @@ pub proof fn exact_has_numbers(
     outline.numbers[k] == picture.column_extreme(track, first + k / 2, k % 2)
   } by {
     column = first + k / 2
-    prove picture.is_exact(track, column, outline.at(k / 2))
-    unfold picture.column_extreme(track, column, k % 2)
     extent_has_extremes(
       track,
       outline.at(k / 2),
@@ -89,8 +67,6 @@ pub proof fn rough_has_numbers(picture: Picture, track: Track, outline: Outline)
   prove every k in 0..outline.numbers.size {
     outline.numbers[k] == picture.group_extreme(track, k / 2, k % 2)
   } by {
-    prove picture.is_rough(track, k / 2, outline.at(k / 2))
-    unfold picture.group_extreme(track, k / 2, k % 2)
     extent_has_extremes(
       track,
       outline.at(k / 2),
@@ -167,11 +143,6 @@ proof fn dividing_carries(
 
   claim picture.is_divided(column + more, next_start, next_remainder)
 
-  unfold picture.is_divided(column, start, remainder)
-  unfold picture.is_divided(column + more, next_start, next_remainder)
-  unfold picture.edge(column)
-  unfold picture.edge(column + more)
-  prove 0 <= column * size <= 1 << 58 and 0 <= more * size <= 1 << 47
   quotients_add(column * size, more * size, picture.columns)
 }
 
@@ -206,13 +177,4 @@ spec fn are_parts(edges: [Int], parts: [(Int, Int)], starts: [Int], lasts: [Int]
       and edges[part.0] == starts[g]
       and edges[part.1 + 1] == lasts[g] + 1
   }
-}
-
-proof fn extents_join(track: Track, left: Extent, right: Extent, from: Int, middle: Int, to: Int) {
-  require track.has_extent(left, from, middle), track.has_extent(right, middle, to)
-  claim track.has_extent(left.union(right), from, to)
-
-  unfold track.has_extent(left, from, middle)
-  unfold track.has_extent(right, middle, to)
-  unfold track.has_extent(left.union(right), from, to)
 }

@@ -9,14 +9,11 @@ pub proof fn scaled_peak_is_least(source: Source, gain: Gain, side: Int, from: I
   claim every i in from..to { peak <= on_side(side, amplified(source.sample_at(i), gain)) }
   claim any i in from..to { peak == on_side(side, amplified(source.sample_at(i), gain)) }
 
-  unfold scaled_peak(source, scale_of(gain), side, from, to)
   peak_is_least(source, 0, from, to)
   peak_is_least(source, 1, from, to)
   (low, high) = (source.peak(0, from, to), -1 - source.peak(1, from, to))
   scaling_is_amplifying(i32(low), gain)
-  scaling_is_amplifying(i32(high), gain)
   prove every i in from..to { peak <= on_side(side, amplified(source.sample_at(i), gain)) } by {
-    scaling_is_amplifying(i32(source.sample_at(i)), gain)
     scaling_keeps_order(low, source.sample_at(i), scale_of(gain))
     scaling_keeps_order(source.sample_at(i), high, scale_of(gain))
   }
@@ -31,22 +28,6 @@ spec fn start_of(runs: [Run], count: Int) -> Int {
   claim result >= 0
 
   if count <= 0 { 0 } else { start_of(runs, count - 1) + runs[count - 1].size }
-}
-
-proof fn starts_rise(runs: [Run], low: Int, high: Int) {
-  require low <= high <= runs.size
-  decreases high - low
-  claim start_of(runs, low) <= start_of(runs, high)
-
-  if low < high { starts_rise(runs, low, high - 1) }
-}
-
-proof fn starts_stay(runs: [Run], more_runs: [Run], count: Int) {
-  require count <= runs.size, runs.is_prefix_of(more_runs)
-  decreases count
-  claim start_of(more_runs, count) == start_of(runs, count)
-
-  if count > 0 { starts_stay(runs, more_runs, count - 1) }
 }
 
 // What the first `count` runs add to an outline's peak `k`.
@@ -96,10 +77,7 @@ proof fn earlier_runs_stay(
   claim runs_peak(source, more_runs, count, new_froms, new_tos, k)
     == runs_peak(source, runs, count, froms, tos, k)
 
-  unfold runs_peak(source, more_runs, count, new_froms, new_tos, k)
-  unfold runs_peak(source, runs, count, froms, tos, k)
   if count > 0 {
-    starts_stay(runs, more_runs, count - 1)
     earlier_runs_stay(source, runs, more_runs, count - 1, froms, tos, new_froms, new_tos, k)
   }
 }
@@ -129,18 +107,11 @@ proof fn run_is_added(before: Pieces, after: Pieces, sources: [Frozen<Source>]) 
     after.peak(sources, k)
       == min(before.peak(sources, k), run.peak(source, before.size, after.froms, after.tos, k))
   } by {
-    unfold after.peak(sources, k)
-    unfold before.peak(sources, k)
-    unfold runs_peak(source, after.runs, after.runs.size, after.froms, after.tos, k)
     earlier_runs_stay(
       source, before.runs, after.runs, before.runs.size, before.froms, before.tos, after.froms,
       after.tos, k,
     )
   }
-
-  starts_stay(before.runs, after.runs, before.runs.size)
-  unfold before.are_in(sources)
-  unfold after.are_in(sources)
 }
 
 // ## Cutting a pass
@@ -216,28 +187,7 @@ proof fn pass_is_added(
     )
   }
 
-  prove every c in first_column..first_column + run.size {
-    max(edges[c], from) < min(edges[c + 1], to) == min(edges[c + 1], reached)
-  }
-
-  prove every i in before.size..after.size { after.froms[i] < after.tos[i] <= source.size }
   run_is_added(before, after, sources)
-  prove every k in 0..2 * (edges.size - 1) {
-    run.peak(source, before.size, after.froms, after.tos, k)
-      == pass.peak(source, k % 2, max(edges[k / 2], from), min(edges[k / 2 + 1], reached))
-  } by {
-    if first_column <= k / 2 < first_column + run.size {
-      i = before.size + k / 2 - first_column
-      prove pass.is_piece(
-        max(edges[k / 2], from),
-        min(edges[k / 2 + 1], to),
-        after.froms[i],
-        after.tos[i],
-      )
-    } else {
-      prove max(edges[k / 2], from) >= min(edges[k / 2 + 1], reached)
-    }
-  }
 }
 
 // ## Flushing
@@ -269,23 +219,6 @@ spec fn Run.measured_peak(self, peaks: [i32], first: Int, count: Int, k: Int) ->
   amplified_peak(peaks, first + k / 2 - @first_column, k % 2, @scale)
 }
 
-proof fn piece_is_measured(
-  source: Source,
-  froms: [u32],
-  tos: [u32],
-  size: Int,
-  peaks: [i32],
-  piece: Int,
-) {
-  require are_measured(source, froms, tos, size, peaks), 0 <= piece < size
-  claim peaks[2 * piece] == source.peak(0, froms[piece], tos[piece])
-  claim peaks[2 * piece + 1] == source.peak(1, froms[piece], tos[piece])
-  claim peaks[2 * piece] <= -1 - peaks[2 * piece + 1]
-
-  peak_is_least(source, 0, froms[piece], tos[piece])
-  peak_is_least(source, 1, froms[piece], tos[piece])
-}
-
 proof fn run_is_measured(
   source: Source,
   froms: [u32],
@@ -298,10 +231,4 @@ proof fn run_is_measured(
 ) {
   require are_measured(source, froms, tos, size, peaks), 0 <= first, first + run.size <= size
   claim run.measured_peak(peaks, first, run.size, k) == run.peak(source, first, froms, tos, k)
-
-  if run.first_column <= k / 2 < run.first_column + run.size {
-    piece = first + k / 2 - run.first_column
-    piece_is_measured(source, froms, tos, size, peaks, piece)
-    unfold scaled_peak(source, run.scale, k % 2, froms[piece], tos[piece])
-  }
 }

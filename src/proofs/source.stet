@@ -14,7 +14,6 @@ pub proof fn peak_is_least(source: Source, side: Int, from: Int, to: Int) {
     source.peak(side, from, to) == on_side(side, source.sample_at(i))
   }
 
-  unfold peak_of(source.width(), source.pages, side, from, to) 2
   if from < to - 1 { peak_is_least(source, side, from, to - 1) }
 }
 
@@ -47,8 +46,6 @@ proof fn peak_of_splits(width: Int, pages: [Page], side: Int, from: Int, middle:
   claim peak_of(width, pages, side, from, to)
     == min(peak_of(width, pages, side, from, middle), peak_of(width, pages, side, middle, to))
 
-  unfold peak_of(width, pages, side, from, to)
-  unfold peak_of(width, pages, side, middle, to)
   if middle < to { peak_of_splits(width, pages, side, from, middle, to - 1) }
 }
 
@@ -61,17 +58,8 @@ pub proof fn page_has_sample(source: Source, page: Int, offset: Int) {
   require 0 <= page, 0 <= offset < per_page + overlap, page * per_page + offset < source.size
 
   claim page < source.pages.size
-      and number_at(source.width(), source.pages[page].value, offset)
-        == source.sample_at(page * per_page + offset) by {
-    cases source.format
-    unfold sample_in(source.width(), source.pages, page * per_page + offset)
-    if offset >= per_page {
-      prove page + 1 < source.pages.size
-      unfold follows(source.width(), source.pages[page].value, source.pages[page + 1].value)
-      prove number_at(source.width(), source.pages[page].value, offset)
-        == number_at(source.width(), source.pages[page + 1].value, offset - per_page)
-    }
-  }
+    and number_at(source.width(), source.pages[page].value, offset)
+      == source.sample_at(page * per_page + offset)
 }
 
 pub proof fn page_has_peak(source: Source, side: Int, page: Int, from: Int, to: Int) {
@@ -86,11 +74,7 @@ pub proof fn page_has_peak(source: Source, side: Int, page: Int, from: Int, to: 
     == source.peak(side, start + from, start + to)
 
   unfold peak_in(source.width(), source.pages[page].value, side, from, to)
-  unfold peak_of(source.width(), source.pages, side, start + from, start + to)
-  if from < to {
-    page_has_sample(source, page, to - 1)
-    page_has_peak(source, side, page, from, to - 1)
-  }
+  if from < to { page_has_peak(source, side, page, from, to - 1) }
 }
 
 pub proof fn layer_has_peak(source: Source, layer: Int, side: Int, block: Int) {
@@ -149,10 +133,6 @@ proof fn entry_has_peak(
   require 0 <= side <= 1, 0 <= block, block * per_entry < count
   claim number_at(width, layer, 2 * block + side)
     == peak_of(width, pages, side, block * per_entry, min((block + 1) * per_entry, count))
-
-  unfold summarizes(layer, per_entry, width, pages, count)
-  unfold block_peak(width, pages, count, per_entry, block, side)
-  prove block < count.ceil_div(per_entry)
 }
 
 proof fn entries_have_peak(
@@ -171,7 +151,6 @@ proof fn entries_have_peak(
   claim joined(width, layer, side, from, to)
     == peak_of(width, pages, side, from * per_entry, min(to * per_entry, count))
 
-  unfold joined(width, layer, side, from, to) 2
   entry_has_peak(width, pages, count, per_entry, layer, side, to - 1)
   if from < to - 1 {
     entries_have_peak(width, pages, count, per_entry, layer, side, from, to - 1)
@@ -193,14 +172,7 @@ proof fn earlier_peaks_stay(width: Int, pages: [Page], page: Page, side: Int, fr
   decreases to - from
   claim peak_of(width, pages + [page], side, from, to) == peak_of(width, pages, side, from, to)
 
-  unfold peak_of(width, pages + [page], side, from, to)
-  unfold peak_of(width, pages, side, from, to)
-  if from < to {
-    earlier_peaks_stay(width, pages, page, side, from, to - 1)
-    prove sample_in(width, pages + [page], to - 1) == sample_in(width, pages, to - 1) by {
-      cases width
-    }
-  }
+  if from < to { earlier_peaks_stay(width, pages, page, side, from, to - 1) }
 }
 
 proof fn last_page_has_peak(width: Int, pages: [Page], page: Page, side: Int, from: Int, to: Int) {
@@ -213,15 +185,7 @@ proof fn last_page_has_peak(width: Int, pages: [Page], page: Page, side: Int, fr
   claim peak_of(width, pages + [page], side, start + from, start + to)
     == peak_in(width, page.value, side, from, to)
 
-  unfold peak_of(width, pages + [page], side, start + from, start + to)
-  unfold peak_in(width, page.value, side, from, to)
-  if from < to {
-    last_page_has_peak(width, pages, page, side, from, to - 1)
-    prove sample_in(width, pages + [page], start + to - 1)
-        == number_at(width, page.value, to - 1) by {
-      cases width
-    }
-  }
+  if from < to { last_page_has_peak(width, pages, page, side, from, to - 1) }
 }
 
 proof fn page_is_summarized(
@@ -246,10 +210,11 @@ proof fn page_is_summarized(
 
   claim summarizes(after, block_size, width, pages + [page], done + count)
 
-  prove done % 512 == 0 by { cases width }
-  unfold summarizes(before, block_size, width, pages, done)
-  unfold summarizes(after, block_size, width, pages + [page], done + count)
-  prove after.size >= 2 * width * (done + count).ceil_div(block_size).round_up(8) by { cases width }
+  prove done % 512 == 0
+  prove after.size >= 2 * width * 8 * (done + count).ceil_div(block_size).ceil_div(8) by {
+    cases width
+  }
+
   prove every n in 0..2 * (done + count).ceil_div(block_size) {
     number_at(width, after, n)
       == block_peak(width, pages + [page], done + count, block_size, n / 2, n % 2)
@@ -273,23 +238,10 @@ proof fn padding_changes_nothing(width: Int, pages: [Page], count: Int, before: 
     summarizes(before, block_size, width, pages, count),
     before.is_prefix_of(after)
   claim summarizes(after, block_size, width, pages, count)
-
-  unfold summarizes(before, block_size, width, pages, count)
-  unfold summarizes(after, block_size, width, pages, count)
-  same_start(width, after, before, 2 * count.ceil_div(block_size))
-}
-
-proof fn next_layer_is_coarser(size: Int, layer: Int) {
-  require 0 <= layer <= 7, 1 <= size <= max_samples
-
-  spec count = size.ceil_div(samples_per_entry(layer))
-  claim samples_per_entry(layer + 1) == fan_out * samples_per_entry(layer) by { cases layer }
-  claim size.ceil_div(samples_per_entry(layer + 1)) == count.ceil_div(fan_out) by { cases layer }
-  claim layer < 7 or count <= fan_out
 }
 
 spec fn is_layer_above(width: Int, below: [u8], count: Int, layer: [u8]) -> Bool {
-  layer.size >= 2 * width * count.ceil_div(fan_out).round_up(8)
+  layer.size >= 2 * width * 8 * count.ceil_div(fan_out).ceil_div(8)
     and every n in 0..2 * count.ceil_div(fan_out) {
       number_at(width, layer, n) == upper_layer_number(width, below, count, n)
     }
@@ -315,14 +267,45 @@ proof fn layer_is_summarized(
 
   claim summarizes(layer, fan_out * per_entry, width, pages, size)
 
+  blocks = count.ceil_div(fan_out)
   unfold summarizes(layer, fan_out * per_entry, width, pages, size)
-  prove (count - 1) * per_entry < size <= count * per_entry
-  prove every n in 0..2 * count.ceil_div(fan_out) {
+  prove every n in 0..2 * blocks {
     number_at(width, layer, n) == block_peak(width, pages, size, fan_out * per_entry, n / 2, n % 2)
   } by {
-    unfold block_peak(width, pages, size, fan_out * per_entry, n / 2, n % 2)
-    to = min((n / 2 + 1) * fan_out, count)
-    entries_have_peak(width, pages, size, per_entry, below, n % 2, n / 2 * fan_out, to)
-    prove min(to * per_entry, size) == min((n / 2 + 1) * (fan_out * per_entry), size)
+    block_joins_entries(width, pages, size, per_entry, below, n / 2, n % 2)
   }
+}
+
+proof fn block_joins_entries(
+  width: Int,
+  pages: [Page],
+  size: Int,
+  per_entry: Int,
+  below: [u8],
+  block: Int,
+  side: Int,
+) {
+  require 2 <= width <= 4,
+    per_entry >= 1,
+    size >= 1,
+    summarizes(below, per_entry, width, pages, size)
+
+  spec (from, to) = (block * fan_out, min((block + 1) * fan_out, size.ceil_div(per_entry)))
+
+  require 0 <= side <= 1, 0 <= from < to
+
+  claim joined(width, below, side, from, to)
+    == block_peak(width, pages, size, fan_out * per_entry, block, side)
+
+  entries_end_with_block(size, per_entry, block)
+  entries_have_peak(width, pages, size, per_entry, below, side, from, to)
+}
+
+// This has a lemma of its own since multiplying makes a larger proof slow.
+proof fn entries_end_with_block(size: Int, per_entry: Int, block: Int) {
+  require per_entry >= 1, size >= 1, block >= 0
+
+  spec to = min((block + 1) * fan_out, size.ceil_div(per_entry))
+  claim (to - 1) * per_entry < size
+  claim min(to * per_entry, size) == min((block + 1) * (fan_out * per_entry), size)
 }

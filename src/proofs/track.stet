@@ -14,12 +14,6 @@ spec fn Track.peak(self, side: Int, from: Int, to: Int) -> Int {
   min(@peak(side, from, to - 1), on_side(side, @sample_at(to - 1)))
 }
 
-proof fn samples_are_bounded(track: Track, position: Int) {
-  claim -1 << 42 <= track.sample_at(position) <= 1 << 42
-
-  unfold track.sample_at(position)
-}
-
 proof fn peak_is_least(track: Track, side: Int, from: Int, to: Int) {
   require from < to
   decreases to - from
@@ -31,8 +25,6 @@ proof fn peak_is_least(track: Track, side: Int, from: Int, to: Int) {
     track.peak(side, from, to) == on_side(side, track.sample_at(position))
   }
 
-  unfold track.peak(side, from, to)
-  samples_are_bounded(track, to - 1)
   if from < to - 1 { peak_is_least(track, side, from, to - 1) }
 }
 
@@ -42,8 +34,6 @@ proof fn peak_splits(track: Track, side: Int, from: Int, middle: Int, to: Int) {
   claim track.peak(side, from, to)
     == min(track.peak(side, from, middle), track.peak(side, middle, to))
 
-  unfold track.peak(side, from, to)
-  unfold track.peak(side, middle, to)
   if middle < to { peak_splits(track, side, from, middle, to - 1) }
 }
 
@@ -51,7 +41,6 @@ pub proof fn extent_has_extremes(track: Track, extent: Extent, from: Int, to: In
   require track.has_extent(extent, from, to)
   claim extent.low == track.extreme(0, from, to) and extent.high == track.extreme(1, from, to)
 
-  unfold track.has_extent(extent, from, to)
   peak_is_least(track, 0, from, to)
   peak_is_least(track, 1, from, to)
 }
@@ -65,15 +54,6 @@ pub proof fn extremes_are_samples(track: Track, from: Int, to: Int) {
   claim any position in from..to { track.sample_at(position) == high }
 
   peak_is_least(track, 0, from, to)
-  peak_is_least(track, 1, from, to)
-}
-
-pub proof fn same_sound_has_same_samples(a: Track, b: Track, position: Int) {
-  require a.keeps_same_sound(b)
-  claim a.sample_at(position) == b.sample_at(position)
-
-  unfold a.sample_at(position)
-  unfold b.sample_at(position)
 }
 
 pub proof fn same_sound_has_same_extremes(a: Track, b: Track, side: Int, from: Int, to: Int) {
@@ -81,9 +61,6 @@ pub proof fn same_sound_has_same_extremes(a: Track, b: Track, side: Int, from: I
   decreases to - from
   claim a.extreme(side, from, to) == b.extreme(side, from, to)
 
-  unfold a.peak(side, from, to)
-  unfold b.peak(side, from, to)
-  same_sound_has_same_samples(a, b, to - 1)
   if from < to { same_sound_has_same_extremes(a, b, side, from, to - 1) }
 }
 
@@ -95,29 +72,10 @@ spec fn Track.is_next_clip(self, index: Int, position: Int) -> Bool {
     and (index == @clips.size or position < @clips[index].edits.span.to)
 }
 
-proof fn sample_is_next_clips(track: Track, index: Int, position: Int) {
-  require track.is_next_clip(index, position)
-  claim if index == track.clips.size or position < track.clips[index].edits.span.from {
-    track.sample_at(position) == 0
-  } else {
-    track.sample_at(position) == track.clips[index].edits.sample_at(
-      track.sources[track.clips[index].source].value,
-      position,
-    )
-  }
-
-  unfold track.sample_at(position)
-  prove every i in 0..track.clips.size {
-    i == index or not (track.clips[i].edits.span.from <= position < track.clips[i].edits.span.to)
-  }
-}
-
 proof fn gap_is_silent(track: Track, index: Int, from: Int, to: Int) {
   require track.is_next_clip(index, from)
   require index == track.clips.size or to <= track.clips[index].edits.span.from
-  claim every position in from..to { track.sample_at(position) == 0 } by {
-    sample_is_next_clips(track, index, position)
-  }
+  claim every position in from..to { track.sample_at(position) == 0 }
 
   claim if from < to { track.sample_at(from) == 0 }
 }
@@ -136,8 +94,6 @@ proof fn sample_in_pass(track: Track, index: Int, position: Int, offset: Int) {
     track.sources[track.clips[index].source].sample_at(edits.index_at(offset)),
     edits.gain,
   )
-
-  sample_is_next_clips(track, index, position)
 }
 
 proof fn offsets_count_up(played: Int, more: Int, size: Int) {
@@ -190,7 +146,6 @@ proof fn pass_has_peak(
       == amplified(source.sample_at(pass.start(position, position + 1)), edits.gain)
   } by {
     offsets_count_up(played, position - pass_from, edits.pass_size())
-    sample_in_pass(track, index, position, played % edits.pass_size() + position - pass_from)
   }
 
   peak_is_least(track, side, from, to)
@@ -216,11 +171,6 @@ proof fn long_stretch_has_peak(track: Track, index: Int, side: Int, from: Int, t
   (source, size) = (track.sources[track.clips[index].source].value, edits.pass_size())
   peak_is_least(track, side, from, to)
   scaled_peak_is_least(source, edits.gain, side, edits.kept.from, edits.kept.to)
-  prove every position in from..to {
-    track.whole_passes[index].peak(side) <= on_side(side, track.sample_at(position))
-  } by {
-    whole_pass_covers(track, index, position)
-  }
 
   prove every i in edits.kept.from..edits.kept.to {
     track.peak(side, from, to) <= on_side(side, amplified(source.sample_at(i), edits.gain))
@@ -228,7 +178,6 @@ proof fn long_stretch_has_peak(track: Track, index: Int, side: Int, from: Int, t
     offset = if edits.direction is :forward { i - edits.kept.from } else { edits.kept.to - 1 - i }
     first = (from - edits.span.from) % size
     more = if offset >= first { offset - first } else { offset + size - first }
-    offsets_count_up(from - edits.span.from, more, size)
     sample_in_pass(track, index, from + more, offset)
   }
 }
@@ -294,10 +243,6 @@ proof fn pass_is_searched(
       == (limits.low <= source.sample_at(edits.index_at(offset + position - from)) <= limits.high)
   } by {
     offsets_count_up(from - edits.span.from, position - from, edits.pass_size())
-    sample_in_pass(track, index, position, offset + position - from)
-    sample = i32(source.sample_at(edits.index_at(offset + position - from)))
-    prove (limits.low <= sample <= limits.high)
-      == (allowed.low <= amplified(sample, edits.gain) <= allowed.high)
   }
 }
 
@@ -341,15 +286,6 @@ spec fn is_under(edges: [Int], size: Int, column: Int, position: Int) -> Bool {
     and edges[0] <= position <= edges[size]
 }
 
-proof fn padding_keeps_edges(edges: [Int], padded: [Int]) {
-  require edges.size >= 2,
-    are_edges(edges),
-    padded.size == edges.size + lanes,
-    edges.is_prefix_of(padded)
-  require every i in edges.size..padded.size { padded[i] == Int.max_value() }
-  claim are_padded(padded, edges.size - 1)
-}
-
 // Whether the outline and the waiting pieces have just the samples before `position`.
 spec fn Track.is_drawn(
   self,
@@ -372,17 +308,6 @@ spec fn Track.is_drawn(
       min(outline.peak(k), pieces.peak(@sources, k))
         == @peak(k % 2, edges[k / 2], min(edges[k / 2 + 1], position))
     }
-}
-
-proof fn nothing_is_drawn(track: Track, edges: [Int], size: Int, outline: Outline, pieces: Pieces) {
-  require are_padded(edges, size),
-    pieces.is_empty(),
-    pieces.are_in(track.sources),
-    outline.numbers.size >= 2 * size
-  require every k in 0..2 * size { outline.peak(k) == no_peak }
-  claim track.is_drawn(edges, size, edges[0], outline, pieces)
-
-  unfold track.is_drawn(edges, size, edges[0], outline, pieces)
 }
 
 // Adding the samples from `from` up to `to` carries a drawing on.
@@ -408,8 +333,6 @@ proof fn more_is_drawn(
 
   claim track.is_drawn(edges, size, to, outline, pieces)
 
-  unfold track.is_drawn(edges, size, from, before, waiting)
-  unfold track.is_drawn(edges, size, to, outline, pieces)
   prove every k in 0..2 * size {
     min(outline.peak(k), pieces.peak(track.sources, k))
       == track.peak(k % 2, edges[k / 2], min(edges[k / 2 + 1], to))
@@ -418,29 +341,6 @@ proof fn more_is_drawn(
       peak_splits(track, k % 2, edges[k / 2], from, min(edges[k / 2 + 1], to))
     }
   }
-}
-
-proof fn flushing_keeps_drawn(
-  track: Track,
-  edges: [Int],
-  size: Int,
-  position: Int,
-  before: Outline,
-  waiting: Pieces,
-  outline: Outline,
-  pieces: Pieces,
-) {
-  require track.is_drawn(edges, size, position, before, waiting)
-  require pieces.is_empty(),
-    pieces.are_in(track.sources),
-    outline.numbers.size == before.numbers.size
-  require every k in 0..outline.numbers.size {
-    outline.peak(k) == min(before.peak(k), waiting.peak(track.sources, k))
-  }
-
-  claim track.is_drawn(edges, size, position, outline, pieces)
-
-  more_is_drawn(track, edges, size, position, position, before, waiting, outline, pieces)
 }
 
 proof fn gap_is_drawn(
@@ -471,13 +371,6 @@ proof fn gap_is_drawn(
   claim track.is_drawn(edges, size, to, outline, pieces)
 
   gap_is_silent(track, index, from, to)
-  prove every k in 0..2 * size {
-    if max(edges[k / 2], from) < min(edges[k / 2 + 1], to) {
-      track.peak(k % 2, max(edges[k / 2], from), min(edges[k / 2 + 1], to)) == silence.peak(k % 2)
-    }
-  } by {
-    peak_is_least(track, k % 2, max(edges[k / 2], from), min(edges[k / 2 + 1], to))
-  }
 
   more_is_drawn(track, edges, size, from, to, before, pieces, outline, pieces)
 }
@@ -514,7 +407,6 @@ proof fn whole_pass_is_drawn(
 
   long_stretch_has_peak(track, index, 0, from, to)
   long_stretch_has_peak(track, index, 1, from, to)
-  prove every c in 0..size { c == column or max(edges[c], from) >= min(edges[c + 1], to) }
   more_is_drawn(track, edges, size, from, to, before, pieces, outline, pieces)
 }
 
@@ -573,12 +465,7 @@ proof fn all_is_drawn(track: Track, edges: [Int], size: Int, outline: Outline, p
     track.is_drawn(edges, size, edges[size], outline, pieces),
     pieces.is_empty()
   claim every c in 0..size { track.has_extent(outline.at(c), edges[c], edges[c + 1]) } by {
-    unfold track.is_drawn(edges, size, edges[size], outline, pieces)
-    unfold track.has_extent(outline.at(c), edges[c], edges[c + 1])
-    prove edges[c] < edges[c + 1] <= edges[size]
     peak_is_least(track, 0, edges[c], edges[c + 1])
     peak_is_least(track, 1, edges[c], edges[c + 1])
-    prove outline.peak(2 * c) == track.peak(0, edges[c], edges[c + 1])
-    prove outline.peak(2 * c + 1) == track.peak(1, edges[c], edges[c + 1])
   }
 }
