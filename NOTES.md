@@ -10,6 +10,8 @@
   that it allows.
 - **When has a request been scrolled past?** Here it's when the view moves on and leaves its stretch
   behind, or its track leaves the screen. What's still ahead of the scrolling is kept.
+- **Is a hunt visible once it has searched past the screen?** Here it isn't. Only what it has left to
+  search counts, so it then waits for the hunts that can still report something on the screen.
 - **Who may connect, and is anything saved?** The spec has no accounts, and the workstation has the
   originals. So the server listens only on this machine, and keeps everything in memory.
 
