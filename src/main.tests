@@ -392,6 +392,13 @@ test "a client may be silent between requests, but not in the middle of one" {
   })
 }
 
+test "a client that gives up an upload by closing its sending side still gets its outline" {
+  with_loop(() => {
+    socket = send_unread("1 draw loop 0 1 1\n2 source snare s16 2\nab")
+    expect read_to_end(socket) == "1 rough 1 1\n1 exact 0 1 1\n1 done\n"
+  })
+}
+
 test "a shutdown doesn't wait for an idle client" {
   with_server(() => {
     expect send("a", source_request(1, "kick", [1])) == "1 ok\n"
