@@ -399,6 +399,35 @@ test "a client that gives up an upload by closing its sending side still gets it
   })
 }
 
+// One request of each kind, with the reply that ends it.
+const session: List<(Text, Text)> = [
+  ("1 draw loop 0 9 2\n", "1 done"),
+  ("2 hunt loop 0 9 0 2 9\n", "2 done"),
+  ("3 source a s16 2\nabcd", "3 ok"),
+  ("4 track b 2\na 0 1 0 1 forward 1\n a 1 2 0 1 forward 1\n", "4 ok"),
+  ("5 view 0 9 loop\n", "5 ok"),
+  ("6 cancel 5\n", "6 ok"),
+  ("7 forget track b\n", "7 ok"),
+]
+
+test "wherever a client stops sending, just the requests that it finished are answered" {
+  script = session.map(((request, _)) => request).join("")
+  size = each(1..=script.size)
+  with_loop(() => {
+    endings = read_to_end(send_unread(script[..size])).lines().filter(line => {
+      line.words().get(1) is not some("rough" | "exact" | "overload")
+    })
+
+    var expected = List<Str>(), end = 0
+    for (request, ending) in session {
+      end += request.size
+      if end <= size { expected.push(ending) }
+    }
+
+    expect endings.sorted() == expected
+  })
+}
+
 test "a shutdown doesn't wait for an idle client" {
   with_server(() => {
     expect send("a", source_request(1, "kick", [1])) == "1 ok\n"
