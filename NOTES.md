@@ -34,7 +34,8 @@
 - The `ok` for a `cancel` confirms it, whether or not the call had already ended.
 - A reversed clip reverses each pass, so it starts with the last sample that it keeps. Its last pass
   may be cut short.
-- A client that closes only its sending side still gets the answers to its calls.
+- A client that closes only its sending side still gets the answers to its calls. A request that it
+  hadn't finished sending is ignored.
 - A client may be silent between requests for as long as it likes. It's disconnected if it stops for a
   minute in the middle of a request, or leaves replies unread for that long.
 - A shutdown doesn't promise to finish calls.

@@ -50,36 +50,30 @@ pub fn handle_connection(edit connection: Connection) fails EndReason {
   _ = Sockets.set_option(connection.socket, :unsent_limit, :number(max_unsent_bytes))
 
   var calls = Calls(), forecast = Forecast()
-  loop {
-    invariant cancels_hold(calls) and forecast.is_for(calls)
+  {
+    loop {
+      invariant cancels_hold(calls) and forecast.is_for(calls)
 
-    connection.mark_idle()
-    has_work = calls.has_work()
-    if not has_work { forecast = Forecast() }
-    next_line = connection.read_line_or(
-      request.max_line_size,
-      never_woken,
-      () => has_work,
-    ) catch :closed {
-      // A client that has closed only its sending side still wants its answers.
-      while calls.has_work() { work(edit connection, edit calls, edit forecast) }
+      connection.mark_idle()
+      has_work = calls.has_work()
+      if not has_work { forecast = Forecast() }
+      line = connection.read_line_or(request.max_line_size, never_woken, () => has_work) else {
+        work(edit connection, edit calls, edit forecast)
+        continue
+      }
 
-      return
+      // What follows a bad line may be samples, or some other protocol, so it can't be read.
+      parsed = request.parse(line) else return say_bye(edit connection, "bad_request")
+      if not calls.admit(parsed.id) { return say_bye(edit connection, "bad_id") }
+      replies = carry_out(edit connection, edit calls, parsed) catch Refusal(why) {
+        [Reply { id: parsed.id, body: :error(why) }]
+      }
+
+      send_replies(edit connection, replies)
     }
-
-    line = next_line else {
-      work(edit connection, edit calls, edit forecast)
-      continue
-    }
-
-    // What follows a bad line may be samples, or some other protocol, so it can't be read.
-    parsed = request.parse(line) else return say_bye(edit connection, "bad_request")
-    if not calls.admit(parsed.id) { return say_bye(edit connection, "bad_id") }
-    replies = carry_out(edit connection, edit calls, parsed) catch Refusal(why) {
-      [Reply { id: parsed.id, body: :error(why) }]
-    }
-
-    send_replies(edit connection, replies)
+  } catch :closed {
+    // A client that has closed only its sending side still wants its answers.
+    while calls.has_work() { work(edit connection, edit calls, edit forecast) }
   }
 }
 
