@@ -111,3 +111,28 @@ test "clients that make the same requests of different tracks each get their own
     () => tasks.each_index(helpers, _ => crew.help()),
   )
 }
+
+// Each clip plays one sample, and the next starts where it ends.
+fn track_of_clips(count: Size) -> Frozen<Track> {
+  clips = List.filled_by(count, at => {
+    (span, kept) = (Span { from: at, to: at + 1 }, Span { from: 0, to: 2 })
+    Clip { source: 0, edits: Edits { span, kept, direction: :forward, gain: 1 } }
+  })
+
+  Frozen.of(Track([model.source_of([1, 2])], clips))
+}
+
+fn Calls.draw(edit self, track: Frozen<Track>, picture: Picture) {
+  expect @admit(@latest_id + 1)
+  @start("drums", track, :rough(picture))
+}
+
+test "requests are heard after each outline of a track that has very many clips" {
+  track = track_of_clips(20_000)
+  var calls = Calls()
+  for _ in 0..16 {
+    calls.draw(track, Picture { span: Span { from: 0, to: 20_000 }, columns: 100 })
+  }
+
+  expect next_batch(edit calls).size == 1
+}
