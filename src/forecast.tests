@@ -136,3 +136,36 @@ test "requests are heard after each outline of a track that has very many clips"
 
   expect next_batch(edit calls).size == 1
 }
+
+// The columns that a step writes, and the clips that it has to visit, counted one by one.
+fn columns_and_clips(step: Step) -> (Int, Int) {
+  (picture, first, end, columns) = match step.output {
+    :rough(picture) => (picture, 0, Int(picture.columns), picture.columns.ceil_div(16))
+    :exact(picture, first) => {
+      columns = min(512, picture.columns - first)
+      (picture, Int(first), first + columns, columns)
+    }
+    :overload(_) | :done => return (0, 0)
+  }
+
+  (from, to) = (picture.column_start(first), picture.column_end(end - 1))
+  (columns, step.track.clips.count(clip => from < clip.edits.span.to and clip.edits.span.from < to))
+}
+
+test "a batch ends once it has 4,096 columns or has crossed 4,096 clips" {
+  var rng = random.new(each(0..8)), calls = Calls()
+  tracks = [10, 1500, 6000].map(count => track_of_clips(count))
+  for _ in 0..20 {
+    from = rng.below(1 << rng.below(13))
+    span = Span { from, to: from + 1 + rng.below(8000) }
+    calls.draw(tracks[rng.below(3)], Picture { span, columns: 1 + rng.below(1 << rng.below(14)) })
+  }
+
+  while calls.has_work() {
+    steps = next_batch(edit calls)
+    expect not steps.is_empty()
+    costs = steps[..steps.size - 1].map(step => columns_and_clips(step))
+    expect costs.sum(((columns, _)) => columns) < 4096
+    expect costs.sum(((_, clips)) => clips) < 4096
+  }
+}
