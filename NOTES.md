@@ -29,7 +29,8 @@
 - A source can't be replaced, or forgotten while a track uses it. One whose upload is cut off isn't kept.
 - Sources and tracks outlast the connection that supplied them, and any client may replace or forget them.
 - Until its first `view`, a connection is taken to show everything, and that first view drops nothing.
-- Replies are written about 60 KB at a time, and a `cancel` or a `view` takes effect between writes.
+- Replies are written about 60 KB at a time, or less where they cross thousands of clips. A `cancel` or
+  a `view` takes effect between writes.
 - A draw whose columns have all been sent ends with `done`, even if the view then moves.
 - The `ok` for a `cancel` confirms it, whether or not the call had already ended.
 - A reversed clip reverses each pass, so it starts with the last sample that it keeps. Its last pass

@@ -7,7 +7,8 @@ import ./crew { Crew, Ticket }
 import ./lines { Drawing, Lines, Plan }
 import ./step { Step, are_alike, write_all }
 
-// A batch is about 60 KB of replies, which is small enough for a new request to be heard soon.
+// A batch is about 60 KB of replies, or less where it crosses many clips. No request is heard while
+// one is drawn, so it has to be short.
 const batch_work = 4096
 const batches_per_core = 3
 

@@ -86,7 +86,7 @@ pub fn write_all(steps: [Step]) -> List<u8> {
   claim result == lines_of(steps)
 
   var out = List<u8>(), done: Size = 0
-  out.reserve(20 * steps.sum(step => step.work()) + 4096)
+  out.reserve(20 * steps.sum(step => step.width()) + 4096)
   while steps.get(done) is some(step) {
     invariant done <= steps.size and out == lines_of(steps[..done])
 
@@ -134,10 +134,22 @@ fn is_part(step: Step, leader: Step, picture: Picture, column: Int) -> Bool {
   step.id == leader.id and step.output is :exact(own, first) and own == picture and first == column
 }
 
-// Roughly how long a step takes, counted in columns. Even a narrow outline may cross many clips.
+// Roughly how long a step takes, counted in columns or in the clips that it crosses.
 pub fn Step.work(self) -> Int {
+  (from, to) = match @output {
+    :rough(picture) => (Int(picture.span.from), Int(picture.span.to))
+    :exact(picture, first) =>
+      (picture.column_start(first), picture.column_end(end_column(picture, first) - 1))
+    :overload(_) | :done => return @width()
+  }
+
+  max(@width(), @track.most_clips_in(from, to))
+}
+
+// The columns in a step's line. A narrow outline counts as more, since any takes time to set up.
+fn Step.width(self) -> Int {
   match @output {
-    :rough(picture) => max(picture.columns / rough_width, 256)
+    :rough(picture) => max(picture.columns.ceil_div(rough_width), 256)
     :exact(picture, first) => max(end_column(picture, first) - first, 128)
     :overload(_) | :done => 2
   }

@@ -184,6 +184,11 @@ fn Track.next_clip(self, position: Int) -> Size {
   @clip_ends.partition_point(to => to <= position)
 }
 
+// The number of clips in a stretch, or one more.
+pub fn Track.most_clips_in(self, from: Int, to: Int) -> Int {
+  @next_clip(to - 1) + 1 - @next_clip(from)
+}
+
 pub spec fn Track.stays_within(self, allowed: Extent, from: Int, to: Int) -> Bool {
   every position in from..to { allowed.low <= @sample_at(position) <= allowed.high }
 }
