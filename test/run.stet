@@ -230,6 +230,20 @@ fn run_out_of_memory(port: net.Port) {
   client.read_expected("5 ok")
 }
 
+// Whether a request was accepted. The only other answer that it may get is that there's no room.
+fn Client.read_whether_it_fit(edit self, id: Int) -> Bool {
+  line = @read()
+  check(line == "{id} ok" or line == "{id} error full", "a request fits or is refused")
+  line == "{id} ok"
+}
+
+// This server has 512 MB. The samples fit in what it may keep, but their summaries hardly do.
+fn upload_a_source_that_nearly_fits(port: net.Port) {
+  var client = Client(port)
+  client.send_source(1, "take", 172 << 20)
+  _ = client.read_whether_it_fit(1)
+}
+
 fn with_server<E>(variables: List<exec.EnvVar>, scenario: fn(net.Port) fails E) {
   program = Env.get("PROGRAM") else panic("PROGRAM isn't set")
   port = settings.port("PORT") else panic("PORT isn't set")
@@ -251,4 +265,8 @@ fn main() {
   })
 
   with_server([exec.EnvVar { name: "STET_MEMORY", value: "256M" }], run_out_of_memory)
+  with_server(
+    [exec.EnvVar { name: "STET_MEMORY", value: "512M" }],
+    upload_a_source_that_nearly_fits,
+  )
 }
