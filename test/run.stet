@@ -244,6 +244,64 @@ fn upload_a_source_that_nearly_fits(port: net.Port) {
   _ = client.read_whether_it_fit(1)
 }
 
+fn Client.send_clips(self, id: Int, name: Str, count: Int, source_of: fn(Int) -> Text) {
+  var request = "{id} track {name} {count}\n"
+  for n in 0..count { request.add("{source_of(n)} {n} {n + 1} 0 1 forward 1\n") }
+  @socket.add(request)
+}
+
+// This server has 256 MB. Each thing that takes memory is asked for until there's no more room, and
+// then by many clients at once. Every request has to be answered.
+fn crowd_a_full_server(port: net.Port) {
+  var client = Client(port), rng = random.new(1), id = 2
+  samples = client.send_noisy_track(edit rng, "noise", 4)
+  for count in [100_000, 10_000] {
+    loop {
+      id += 1
+      client.send_clips(id, "track-{id}", count, _ => "noise")
+      if not client.read_whether_it_fit(id) { break }
+    }
+  }
+
+  check(id > 15, "a dozen of the largest tracks fit")
+  for bits in reverse 15..23 {
+    loop {
+      id += 1
+      client.send_source(id, "take-{id}", 1 << bits)
+      if not client.read_whether_it_fit(id) { break }
+    }
+  }
+
+  draw_with_many_clients(port, samples)
+
+  // This leaves room for any one of the requests below, but not for all of them.
+  for old_id in 3..10 {
+    id += 1
+    client.socket.add("{id} forget track track-{old_id}\n")
+    client.read_expected("{id} ok")
+  }
+
+  tasks.each_index(12, n => {
+    var other = Client(port)
+    other.send_clips(1, "crowd", 100_000, _ => "noise")
+    _ = other.read_whether_it_fit(1)
+    other.send_source(2, "crowd-{n}", 8 << 20)
+    _ = other.read_whether_it_fit(2)
+    other.send_clips(3, "crowd", 100_000, clip => clip.zero_pad(128))
+    check(other.read() is "3 error full" | "3 error no_such_source", "unknown sources are refused")
+  })
+}
+
+// They all leave wide outlines unread for a while.
+fn draw_with_many_clients(port: net.Port, samples: [Int]) {
+  tasks.each_index(100, _ => {
+    var client = Client(port)
+    client.socket.add("1 draw noise 0 65536 65536\n")
+    _ = tasks.sleep(500ms)
+    client.check_draw(1, samples[..65_536], 65_536)
+  })
+}
+
 fn with_server<E>(variables: List<exec.EnvVar>, scenario: fn(net.Port) fails E) {
   program = Env.get("PROGRAM") else panic("PROGRAM isn't set")
   port = settings.port("PORT") else panic("PORT isn't set")
@@ -265,6 +323,7 @@ fn main() {
   })
 
   with_server([exec.EnvVar { name: "STET_MEMORY", value: "256M" }], run_out_of_memory)
+  with_server([exec.EnvVar { name: "STET_MEMORY", value: "256M" }], crowd_a_full_server)
   with_server(
     [exec.EnvVar { name: "STET_MEMORY", value: "512M" }],
     upload_a_source_that_nearly_fits,
