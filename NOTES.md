@@ -27,6 +27,9 @@
 ## Other rules that a user would notice
 - A call uses its track as it was when the request was read, even if it's then replaced or forgotten.
 - A source can't be replaced, or forgotten while a track uses it. One whose upload is cut off isn't kept.
+- A request needs spare memory while it's carried out, or it gets `error full`: a seventh more than a
+  source's samples, and about 400 bytes for each clip, even to replace a track with a smaller one. A
+  full server still draws, on one core, and still forgets.
 - Sources and tracks outlast the connection that supplied them, and any client may replace or forget them.
 - Until its first `view`, a connection is taken to show everything, and that first view drops nothing.
 - Replies are written about 60 KB at a time, or less where they cross thousands of clips. A `cancel` or

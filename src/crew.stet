@@ -2,6 +2,7 @@
 // replies, and they get pages of memory from the system, which takes as long as filling them.
 import tasks
 import ./lines { Drawing, Plan }
+import ./memory
 
 const posted = tasks.Notify.new()
 const ended = tasks.Notify.new()
@@ -129,9 +130,13 @@ pub fn await_job(ticket: Ticket) {
   _ = ended.derive(ticket.number).wait_until(forever, () => Crew.has_ended(ticket.number))
 }
 
-// Does jobs until the board is closed. A panic ends only the job.
+// Does jobs until the board is closed. A panic ends only the job. Lines that are drawn early wait
+// in memory, so none are if that's short.
 pub fn help() {
-  work_through_jobs(plan => tasks.isolated(() => plan.draw()) catch tasks.StopReport(_) { none })
+  work_through_jobs(plan => {
+    if not memory.has_room() { return none }
+    tasks.isolated(() => plan.draw()) catch tasks.StopReport(_) { none }
+  })
 }
 
 pub fn work_through_jobs(draw: fn(Plan) -> Frozen<Drawing>?) {

@@ -5,6 +5,7 @@
 import ./calls { Calls, steps_are_sent, steps_have_their_tracks }
 import ./crew { Crew, Ticket }
 import ./lines { Drawing, Lines, Plan }
+import ./memory
 import ./step { Step, are_alike, write_all }
 
 // A batch is about 60 KB of replies, or less where it crosses many clips. No request is heard while
@@ -93,7 +94,7 @@ fn Forecast.await(edit self, ticket: Ticket, calls: ProofOnly<Calls>) -> Frozen<
 
   if Crew.claim_job(ticket.number) { return none }
   for i in 0..@batches.size {
-    if Crew.has_ended(ticket.number) { break }
+    if Crew.has_ended(ticket.number) or not memory.has_room() { break }
     edit later = @batches[i]
     if Crew.claim_job(later.ticket.number) { later.drawing = later.plan.draw() }
   }

@@ -1,6 +1,7 @@
 // These tests run the real main on a simulated network and clock, so a wait takes no time and a
 // race can be repeated.
 import net
+import runtime
 import tasks
 import server/scenarios { checkpoint, close, send_sigterm, wait, write_bytes }
 import ./source { overlap, page_size }
@@ -359,6 +360,15 @@ test "a source isn't both forgotten and put to use at once" {
     replies = simulate(only: [], () => tasks.map_index(2, i => send("client-{i}", requests[i])))
     expect replies == ["1 ok\n", "1 error no_such_source\n"]
       or replies == ["1 error source_in_use\n", "1 ok\n"]
+  })
+}
+
+test "a full server refuses sources and tracks, reads past them, and still draws and forgets" {
+  with_loop(() => {
+    runtime.simulate_memory_shortage(true)
+    requests = "1 source a s16 2\na\nb\n2 track loop 2\ntake 0 1 0 1 forward 1\nnonsense\n"
+    expect send("a", requests + "3 draw loop 0 3 1\n4 forget track loop\n")
+      == "1 error full\n2 error full\n4 ok\n3 rough -2 3\n3 exact 0 -2 3\n3 done\n"
   })
 }
 

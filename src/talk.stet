@@ -3,11 +3,11 @@ import net
 import shared_state
 import sockets
 import tasks
-import server/config
 import server/listener { Connection, EndReason }
 import ./calls { Calls, Work, sending_keeps_calls, steps_are_sent }
 import ./forecast { Forecast, crew_keeps_tracks }
 import ./lines { Lines }
+import ./memory { Memory, Room }
 import ./quick_clip
 import ./refusal { Refusal }
 import ./reply { Reply }
@@ -21,6 +21,10 @@ const max_unsent_bytes = 16 << 10
 // A batch of overloads ends at either of these, so that new requests and other clients get a turn.
 const batch_bytes = 64 << 10
 const batch_time = 1ms
+
+// The most memory that a clip takes while its track is read and built, and a source's name too.
+const bytes_per_clip = 400
+const bytes_per_name = 1000
 
 // Only a connection's own requests give it work, so no other task has to wake it.
 const never_woken = tasks.Notify.new()
@@ -192,8 +196,8 @@ fn carry_out(edit connection: Connection, edit calls: Calls, parsed: Request) ->
       [ok]
     }
     :track(name, count) => {
-      clips = read_clips(edit connection, count)
-      if not config.has_memory_for_growth() { fail Refusal.full }
+      room = Memory.open()
+      clips = read_clips(edit connection, count, room)
       shared_state.change(Shared, (studio, _) => studio.set_track(name, clips))
       [ok]
     }
@@ -226,9 +230,18 @@ spec fn has_started(calls: Calls, name: Str, work: Work) -> Bool {
     and call.work == work
 }
 
-fn read_clips(edit connection: Connection, count: ClipCount) -> ClipList {
+// If the clips don't fit, the rest are still read, so that the next request can be.
+fn read_clips(edit connection: Connection, count: ClipCount, room: Room) -> ClipList {
   var list = ClipList(), left: Int = count
-  while left > 0 {
+  loop {
+    needed = list.clips.size * bytes_per_clip + list.numbers.size * bytes_per_name
+    if not room.hold(needed, left * bytes_per_clip) {
+      list = ClipList()
+      for _ in 0..left { _ = connection.read_line(request.max_line_size) }
+      fail Refusal.full
+    }
+
+    if left == 0 { break }
     var used = 0
     while left > 0 and quick_clip.read(connection.buffered()[used..]) is some(found) {
       list.add(found.source, found.edits)
@@ -237,7 +250,7 @@ fn read_clips(edit connection: Connection, count: ClipCount) -> ClipList {
     }
 
     connection.skip(used)
-    if left == 0 { break }
+    if left == 0 { continue }
 
     // The next line is unusual, or hasn't all arrived.
     line = connection.read_line(request.max_line_size)

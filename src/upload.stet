@@ -5,9 +5,9 @@
 import cores
 import net
 import tasks
-import server/config
 import server/listener { Connection, EndReason }
 import ./crew { Crew }
+import ./memory { Memory }
 import ./pcm { Format }
 import ./refusal { Refusal }
 import ./source { Draft, Page, SampleCount, Source, overlap, page_size, samples_in_page }
@@ -16,6 +16,10 @@ import ./source { Draft, Page, SampleCount, Source, overlap, page_size, samples_
 const blanks_per_order = 6
 
 const max_quick_samples = 1 << 25  // Their summaries are finished in about a millisecond.
+
+// Summaries are a 28th of the samples' size. Finishing them takes three copies, and the first grows
+// by doubling.
+fn room_for_summaries(sample_bytes: Size) -> Size { sample_bytes / 7 }
 
 pub shared port Intake = OpenPages { begin, open, add, receive, close, end }
 
@@ -70,10 +74,11 @@ pub fn read_source(
 ) -> Frozen<Source> fails EndReason | Refusal {
   width = format.bytes_per_sample
   upload = Intake.begin()
+  room = Memory.open()
   var draft = Draft(format, count), read_ahead = List<u8>(), ordered = 1
   for start in 0..count by page_size(width) {
     left = (count - start) * width - read_ahead.size
-    if not config.has_memory_for_growth(left) {
+    if not room.hold(room_for_summaries(start * width), left + room_for_summaries(left)) {
       draft = Draft(format, count)
       Intake.end(upload.key)
       skip(edit connection, left)

@@ -237,11 +237,15 @@ fn Client.read_whether_it_fit(edit self, id: Int) -> Bool {
   line == "{id} ok"
 }
 
-// This server has 512 MB. The samples fit in what it may keep, but their summaries hardly do.
+// This server has 512 MB. Each source is a little smaller than the last, until one just fits.
 fn upload_a_source_that_nearly_fits(port: net.Port) {
   var client = Client(port)
-  client.send_source(1, "take", 172 << 20)
-  _ = client.read_whether_it_fit(1)
+  for id in 1..=8 {
+    client.send_source(id, "take", (175 - 3 * id) << 20)
+    if client.read_whether_it_fit(id) { return }
+  }
+
+  panic("even 302 MB of samples were refused")
 }
 
 fn Client.send_clips(self, id: Int, name: Str, count: Int, source_of: fn(Int) -> Text) {
