@@ -157,11 +157,7 @@ pub fn Calls.scroll(edit self, take view: View) -> List<Reply> {
     @waiting.has(call) != result.has(Reply { id: call.id, body: :dropped })
   }
 
-  claim result
-    == (old @waiting)
-      .filter(call => call.is_scrolled_past(old @view, old view))
-      .map(call => Reply { id: call.id, body: :dropped })
-  claim @waiting == (old @waiting).filter(call => not call.is_scrolled_past(old @view, old view))
+  claim result == (old self).drops_for(old view) and @waiting == (old self).kept_by(old view)
 
   dropped = @waiting.filter_map(call => {
     if call.is_scrolled_past(@view, view) { Reply { id: call.id, body: :dropped } } else { none }
@@ -171,6 +167,18 @@ pub fn Calls.scroll(edit self, take view: View) -> List<Reply> {
   @view = view
   @ranks = @waiting.map(call => call.rank(@view))
   dropped
+}
+
+// A `dropped` for each draw that a move to this view scrolls past.
+pub spec fn Calls.drops_for(self, view: View) -> [Reply] {
+  @waiting
+    .filter(call => call.is_scrolled_past(@view, view))
+    .map(call => Reply { id: call.id, body: :dropped })
+}
+
+// All of the other calls.
+pub spec fn Calls.kept_by(self, view: View) -> [Call] {
+  @waiting.filter(call => not call.is_scrolled_past(@view, view))
 }
 
 pub fn Calls.step(edit self) -> Step {

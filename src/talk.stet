@@ -49,6 +49,9 @@ pub fn handle_connection(edit connection: Connection) fails EndReason {
     (last carry_out returned due and replies == due) or replies is [Reply { body: :error(_), .. }]
   }
 
+  // **The replies that a request is due are all sent.**
+  claim replies_are_sent()
+
   // Replies that wait in the system's buffer can't be dropped or overtaken, so keep few there.
   // Where there's no such option, scrolling just takes effect later.
   _ = Sockets.set_option(connection.socket, :unsent_limit, :number(max_unsent_bytes))
@@ -56,7 +59,7 @@ pub fn handle_connection(edit connection: Connection) fails EndReason {
   var calls = Calls(), forecast = Forecast()
   {
     loop {
-      invariant cancels_hold(calls) and forecast.is_for(calls)
+      invariant cancels_hold(calls) and forecast.is_for(calls) and replies_are_sent()
 
       connection.mark_idle()
       has_work = calls.has_work()
@@ -94,6 +97,10 @@ fn send_replies(edit connection: Connection, replies: [Reply]) fails EndReason {
   for reply in replies { reply.write(edit out) }
 
   connection.send(out)
+}
+
+spec fn replies_are_sent() -> Bool {
+  after carry_out(_, _, _) returned due { send_replies(_, due) called }
 }
 
 spec fn cancels_hold(calls: Calls) -> Bool {
@@ -188,6 +195,17 @@ fn carry_out(edit connection: Connection, edit calls: Calls, parsed: Request) ->
         and any reply in result { reply.id == call.id and reply.body is :canceled | :dropped })
   }
 
+  // **Only a view or its own cancel ends a call early,** and a view only what it has scrolled past.
+  claim if parsed.command is :view(view) {
+    succeeds and calls.waiting == (old calls).kept_by(view)
+  } else {
+    identical(calls.view, old calls.view) and every call in old calls.waiting {
+      calls.waiting.has(call) or (parsed.command is :cancel(id) and id == call.id)
+    }
+  }
+
+  claim if succeeds { result == replies_due(old calls, parsed) }
+
   ok = Reply { id: parsed.id, body: :ok }
   match parsed.command {
     :source(name, format, count) => {
@@ -220,6 +238,17 @@ fn carry_out(edit connection: Connection, edit calls: Calls, parsed: Request) ->
     :cancel(id) => if calls.cancel(id) is some(last) { [last, ok] } else { [ok] }
     :view(view) => calls.scroll(view) + [ok]
     :bad_arguments => fail Refusal.bad_arguments
+  }
+}
+
+// README.md's table of replies, for a request that isn't refused.
+spec fn replies_due(calls: Calls, parsed: Request) -> [Reply] {
+  ok = Reply { id: parsed.id, body: :ok }
+  match parsed.command {
+    :draw(_, _) | :hunt(_, _) => []
+    :view(view) => calls.drops_for(view) + [ok]
+    :cancel(id) if not calls.has_ended(id) => [Reply { id, body: :canceled }, ok]
+    else => [ok]
   }
 }
 
