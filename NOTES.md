@@ -12,6 +12,11 @@
   behind, or its track leaves the screen. What's still ahead of the scrolling is kept.
 - **Is a hunt visible once it has searched past the screen?** Here it isn't. Only what it has left to
   search counts, so it then waits for the hunts that can still report something on the screen.
+- **Should an edit end the draws of that track that are under way?** Here it doesn't: they finish with
+  the old clips. So sound that was just trimmed can still arrive after the edit's `ok`, in a draw that
+  was asked for before it. A workstation has to cancel those draws, or ignore them.
+- **Should one client's visible tracks go before another's hidden ones?** Here they don't. Each
+  connection orders its own calls, and connections take turns.
 - **Who may connect, and is anything saved?** The spec has no accounts, and the workstation has the
   originals. So the server listens only on this machine, and keeps everything in memory.
 
