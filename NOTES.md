@@ -1,36 +1,31 @@
 # Notes
 
 ## Open questions about the spec
-- **May clips on one track overlap?** The spec lists trimming, repeating, reversing and amplifying,
-  and not mixing. The extremes of a sum can't be worked out from summaries, so a track whose clips
-  overlap is refused. A workstation draws a crossfade as two tracks.
-- **What is an amplified integer sample?** Here it's the sample times the gain, rounded to the
-  nearest integer, with halves away from zero. It isn't clipped, or there would be no overload to find.
-- **What is an overload?** The spec gives no level, so each hunt names the lowest and highest sample
-  that it allows.
-- **When has a request been scrolled past?** Here it's when the view moves on and leaves its stretch
-  behind, or its track leaves the screen. What's still ahead of the scrolling is kept.
-- **Is a hunt visible once it has searched past the screen?** Here it isn't. Only what it has left to
-  search counts, so it then waits for the hunts that can still report something on the screen.
-- **Should an edit end the draws of that track that are under way?** Here it doesn't: they finish with
-  the old clips. So sound that was just trimmed can still arrive after the edit's `ok`, in a draw that
-  was asked for before it. A workstation has to cancel those draws, or ignore them.
-- **Should one client's visible tracks go before another's hidden ones?** Here they don't. Each
-  connection orders its own calls, and connections take turns.
-- **Who may connect, and is anything saved?** The spec has no accounts, and the workstation has the
-  originals. So the server listens only on this machine, and keeps everything in memory.
+None.
 
 ## Rules that must always hold
-1. A final column shows exactly the lowest and highest edited sample under it.
+1. A final column shows exactly the lowest and highest edited sample under it. Through a fade or a
+   crossfade that's what I'd hear, and never an estimate.
 2. A single loud click shows at every zoom, and a rough outline never hides it.
-3. Sound that I trimmed out of a clip never appears in its final outline.
+3. Sound that I trimmed out of a clip never appears in its final outline, even inside a crossfade.
 4. Once my cancellation is confirmed, nothing more is sent for that call.
 5. What I can see is drawn before what I can't, and rough comes before exact.
 6. Scrolling drops what I've scrolled past, and never what I can see.
-7. A hunt misses no overload, and reports none that isn't there.
+7. A hunt misses no overload, and reports none that isn't there. It finds one that only a crossfade's
+   sum makes, and none that a fade or the other clip takes away.
+8. Fades never keep another client's request, or a cancel sent during draws and hunts, waiting for
+   more than a second.
 
 ## Other rules that a user would notice
-- A call uses its track as it was when the request was read, even if it's then replaced or forgotten.
+- A sample is amplified and rounded, then multiplied by its fade's level and rounded again. Where two
+  clips cross, the two results are added, and nothing is clipped.
+- Two clips may overlap only if one both starts and ends before the other, and all that they share is
+  in the first's fade-out and the second's fade-in.
+- A track's fades may add up to 67,108,864 samples, and both fades of a crossfade count. Any other error
+  about its clips comes before `fades_too_long`, and that comes before a `full` for its fades' memory.
+- A call uses its track as it was when the request was read, fades included, even if it's then replaced
+  or forgotten. So sound that was just trimmed can still arrive after the edit's `ok`, in an earlier draw.
+- Each connection orders its own calls, and connections take turns, whatever each has on its screen.
 - A source can't be replaced, or forgotten while a track uses it. One whose upload is cut off isn't kept.
 - A request needs spare memory while it's carried out, or it gets `error full`: a seventh more than a
   source's samples, and about 400 bytes for each clip, even to replace a track with a smaller one. A
