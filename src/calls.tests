@@ -1,12 +1,13 @@
 import random
 import ./extent { Extent }
+import ./mix { Mix }
 import ./model
 
 fn Calls.draw(edit self, from: Int = 0, columns: Int = 1) {
   expect @admit(@latest_id + 1)
   @start(
     "drums",
-    Frozen.of(Track([], [])),
+    Frozen.of(Track(Mix([], []))),
     :rough(Picture { span: Span { from, to: from + 10 }, columns }),
   )
 }

@@ -1,4 +1,5 @@
 import ./extent { Extent }
+import ./mix { Mix }
 import ./model
 import ./track { Track }
 
@@ -11,7 +12,7 @@ fn looped(direction: Direction, gain: Gain) -> Track {
     gain,
   }
 
-  Track([model.source_of([99, 1, 2, 3, -99])], [Clip { source: 0, edits }])
+  Track(Mix([model.source_of([99, 1, 2, 3, -99])], [Clip { source: 0, edits }]))
 }
 
 fn samples_of(clip: Track) -> List<Int> {
@@ -38,5 +39,5 @@ test "every stretch has the extent of its samples" {
 test "a clip can't keep more than its source has" {
   span = Span { from: 0, to: 3 }
   edits = Edits { span, kept: span, direction: :forward, gain: 1 }
-  expect Track([model.source_of([1, 2])], [Clip { source: 0, edits }]) fails :outside_source
+  expect Mix([model.source_of([1, 2])], [Clip { source: 0, edits }]) fails :outside_source
 }

@@ -1,3 +1,4 @@
+import ./mix { Mix }
 import ./step { Step }
 import ./track { Track }
 
@@ -31,7 +32,7 @@ type Progress = posted | begun | drawn | given_up | gone
 
 // The proofs of what's sent suppose this. Each job's step has its own id, by which it's told apart.
 test "a ticket only ever collects the drawing of its own plan" (actions: List<Action>) {
-  track = Frozen.of(Track([], []))
+  track = Frozen.of(Track(Mix([], [])))
   var tickets = List<Ticket>(), model = List<Progress>(), in_hand = List<(Int, Plan)>()
   for action in [Action.post, :post, :post, :begin, :begin, :finish(1)] + actions {
     match action {

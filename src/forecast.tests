@@ -3,6 +3,7 @@ import tasks
 import ./calls { Work }
 import ./clip { Clip, Edits, Span }
 import ./crew { Board }
+import ./mix { Mix }
 import ./model
 import ./picture { Picture }
 import ./track { Track }
@@ -67,7 +68,7 @@ test "a batch that a helper has begun is waited for, and drawn here if the helpe
   Crew.count_helper()
   _ = tasks.all(
     () => {
-      play_client(1, Frozen.of(Track([], [])))
+      play_client(1, Frozen.of(Track(Mix([], []))))
       Crew.close()
     },
     () => crew.work_through_jobs(plan => {
@@ -86,7 +87,7 @@ test "lines that a helper drew for other steps aren't sent" {
       Plan(plan.steps.map(step => Step { ..step, id: step.id + 1 })).draw()
     }),
     () => {
-      play_client(1, Frozen.of(Track([], [])))
+      play_client(1, Frozen.of(Track(Mix([], []))))
       Crew.close()
     },
   )
@@ -100,7 +101,7 @@ test "clients that make the same requests of different tracks each get their own
   tracks = List.filled_by(3, n => {
     span = Span { from: 0, to: 40 }
     edits = Edits { span, kept: Span { from: 0, to: 1 }, direction: :forward, gain: 1 }
-    Frozen.of(Track([model.source_of([i32(n)])], [Clip { source: 0, edits }]))
+    Frozen.of(Track(Mix([model.source_of([i32(n)])], [Clip { source: 0, edits }])))
   })
 
   _ = tasks.all(
@@ -119,7 +120,7 @@ fn track_of_clips(count: Size) -> Frozen<Track> {
     Clip { source: 0, edits: Edits { span, kept, direction: :forward, gain: 1 } }
   })
 
-  Frozen.of(Track([model.source_of([1, 2])], clips))
+  Frozen.of(Track(Mix([model.source_of([1, 2])], clips)))
 }
 
 fn Calls.draw(edit self, track: Frozen<Track>, picture: Picture) {
@@ -149,7 +150,10 @@ fn columns_and_clips(step: Step) -> (Int, Int) {
   }
 
   (from, to) = (picture.column_start(first), picture.column_end(end - 1))
-  (columns, step.track.clips.count(clip => from < clip.edits.span.to and clip.edits.span.from < to))
+  (
+    columns,
+    step.track.mix.clips.count(clip => from < clip.edits.span.to and clip.edits.span.from < to),
+  )
 }
 
 test "a batch ends once it has 4,096 columns or has crossed 4,096 clips" {

@@ -1,5 +1,6 @@
 import random
 import ./clip { Clip, Direction, Edits }
+import ./mix { Mix }
 import ./model
 import ./source { page_size }
 
@@ -52,7 +53,7 @@ test "a click at the edge of a block or a page is found from either direction, u
   for click in clicks { samples[click] = -7 }
   kept = Span { from: 10, to: size - 10 }
   edits = Edits { span: Span { from: 0, to: size - 20 }, kept, direction, gain: -0.5 }
-  track = Track([model.source_of(samples, :s24)], [Clip { source: 0, edits }])
+  track = Track(Mix([model.source_of(samples, :s24)], [Clip { source: 0, edits }]))
 
   hunt = Hunt { span: Span { from: 0, to: size }, allowed: Extent { low: -2, high: 3 }, hold: 1 }
   expect all_overloads(hunt, track).map(found => Int(found.span.from))

@@ -4,6 +4,7 @@ import random
 import ./clip { Clip, Edits, Span }
 import ./extent { Extent }
 import ./gain { Gain }
+import ./mix { Mix }
 import ./pcm { Format }
 import ./source { Draft, Source, overlap, page_size, samples_in_page }
 import ./track { Track }
@@ -89,7 +90,7 @@ pub fn example(edit rng: random.Rng) -> Example {
 
   samples.grow_by(3, 0)
   rng.shuffle(edit clips)
-  Example { track: Track(sources, clips), samples }
+  Example { track: Track(Mix(sources, clips)), samples }
 }
 
 pub fn Example.some_span(self, edit rng: random.Rng) -> Span {

@@ -1,6 +1,7 @@
 // What the workstation has supplied, which all connections share.
 import shared_state { SharedState, Table, Visitor }
 import ./clip { Clip }
+import ./mix { Mix }
 import ./refusal { Refusal }
 import ./request { ClipList }
 import ./source { Source }
@@ -45,10 +46,10 @@ pub fn Studio.set_track(edit self, name: Str, list: ClipList) fails Refusal {
   // **A track has the clips that were sent, each with the source that it names.**
   claim if succeeds {
     @tracks.get(name) is some(entry)
-      and is_permutation(entry.track.clips, list.clips)
+      and is_permutation(entry.track.mix.clips, list.clips)
       and every clip in list.clips {
         list.name_of(clip) is some(source)
-          and @sources.get(source) == entry.track.sources.get(clip.source)
+          and @sources.get(source) == entry.track.mix.sources.get(clip.source)
       }
   }
 
@@ -70,7 +71,7 @@ pub fn Studio.set_track(edit self, name: Str, list: ClipList) fails Refusal {
     if edits.kept.to > sources[source].size { fail :outside_source }
   }
 
-  track = Frozen.of(Track(sources, list.clips))
+  track = Frozen.of(Track(Mix(sources, list.clips)))
   @tracks.put(name, TrackEntry { track, source_names: Set.of(list.numbers.keys()) })
 }
 

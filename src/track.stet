@@ -1,31 +1,24 @@
-// A list of clips, with silence between them.
+// A mix of clips, with what it takes to draw and search them quickly.
 part proofs/track
 
 import ./clip { Clip, Edits, max_position }
 import ./extent { Extent, Outline, no_peak, silence }
 import ./gain { amplified, amplify, scale_of, scaling_is_amplifying, unamplified_limits }
+import ./mix { Mix, are_inside, peak_is_least, peak_splits }
 import ./pieces { Pass, Pieces, are_rising, lanes, scaled_peak, scaled_peak_is_least }
-import ./refusal { Refusal }
 import ./search { find_outside, is_first_outside }
 import ./source { Source }
 import ./summary { on_side }
 
 pub type Track {
-  pub readonly sources: List<Frozen<Source>>,
-  pub readonly clips: List<Clip>,
+  pub readonly mix: Mix,
   clip_ends: List<Int>,  // A search of these reads far less memory than one of the clips.
   // Any stretch of a clip that's as long as a pass has this.
   pub readonly whole_passes: List<Extent>,
 }
-  claim every j in 0..@clips.size {
-    every i in 0..j { @clips[i].edits.span.to <= @clips[j].edits.span.from }
-  }
-  claim every clip in @clips {
-    clip.source < @sources.size and clip.edits.kept.to <= @sources[clip.source].size
-  }
-  claim @clip_ends.size == @clips.size
-    and every i, clip in @clips { @clip_ends[i] == clip.edits.span.to }
-  claim are_whole_passes(@whole_passes, @sources, @clips)
+  claim @clip_ends.size == @mix.clips.size
+    and every i, clip in @mix.clips { @clip_ends[i] == clip.edits.span.to }
+  claim are_whole_passes(@whole_passes, @mix.sources, @mix.clips)
 
 spec fn are_whole_passes(extents: [Extent], sources: [Frozen<Source>], clips: [Clip]) -> Bool {
   extents.size == clips.size and every i, clip in clips {
@@ -46,55 +39,13 @@ spec fn kept_peak(sources: [Frozen<Source>], clip: Clip, side: Int) -> Int {
   )
 }
 
-spec fn are_inside(clips: [Clip], sources: [Frozen<Source>]) -> Bool {
-  every clip in clips {
-    clip.source < sources.size and clip.edits.kept.to <= sources[clip.source].size
-  }
-}
+pub fn Track.new(take mix: Mix) -> Track {
+  claim result.mix == mix
 
-// Whether no position is in two of these clips.
-spec fn are_apart(clips: [Clip]) -> Bool {
-  every j in 0..clips.size {
-    every i in 0..j { not overlap(clips[i], clips[j]) }
-  }
-}
-
-spec fn overlap(a: Clip, b: Clip) -> Bool {
-  a.edits.span.from < b.edits.span.to and b.edits.span.from < a.edits.span.to
-}
-
-// The clips may come in any order.
-pub fn Track.new(take sources: List<Frozen<Source>>, take clips: List<Clip>) -> Track
-    fails Refusal {
-  require every clip in clips { clip.source < sources.size }
-
-  // **A track is what was supplied.** Each clip keeps its edits and its source.
-  claim if succeeds {
-    is_permutation(result.clips, old clips) and result.sources == old sources
-  }
-
-  // **Just the valid tracks are accepted.**
-  claim if not are_inside(old clips, old sources) {
-    fails :outside_source
-  } else if not are_apart(old clips) {
-    fails :clips_overlap
-  } else {
-    succeeds
-  }
-
-  if clips.any(clip => clip.edits.kept.to > sources[clip.source].size) { fail :outside_source }
-  var sorted = clips
-  sorted.sort_by(clip => clip.edits.span.from)
-  for i in 1..sorted.size {
-    if sorted[i].edits.span.from < sorted[i - 1].edits.span.to { fail :clips_overlap }
-  }
-
-  whole_passes = measure_passes(sources, sorted)
   Track {
-    sources,
-    clip_ends: sorted.map(clip => Int(clip.edits.span.to)),
-    clips: sorted,
-    whole_passes,
+    clip_ends: mix.clips.map(clip => Int(clip.edits.span.to)),
+    whole_passes: measure_passes(mix.sources, mix.clips),
+    mix,
   }
 }
 
@@ -125,14 +76,7 @@ fn measure_passes(sources: [Frozen<Source>], clips: [Clip]) -> List<Extent> {
 }
 
 // The edited sample at a position. Every claim about an outline or an overload is in terms of this.
-pub spec fn Track.sample_at(self, position: Int) -> Int {
-  opaque
-
-  index =
-    @clips.find_where(clip => clip.edits.span.from <= position < clip.edits.span.to) else return 0
-  source = @sources.get(@clips[index].source) else return 0
-  @clips[index].edits.sample_at(source.value, position)
-}
+pub spec fn Track.sample_at(self, position: Int) -> Int { @mix.sample_at(position) }
 
 // Whether `extent` has exactly the lowest and the highest edited sample in a stretch.
 pub spec fn Track.has_extent(self, extent: Extent, from: Int, to: Int) -> Bool {
@@ -145,14 +89,14 @@ pub spec fn Track.has_extent(self, extent: Extent, from: Int, to: Int) -> Bool {
 
 // The lowest edited sample in a stretch, for side 0, or the highest, for side 1.
 pub spec fn Track.extreme(self, side: Int, from: Int, to: Int) -> Int {
-  on_side(side, @peak(side, from, to))
+  on_side(side, @mix.peak(side, from, to))
 }
 
 // Whether two tracks have the same clips, and differ at most in samples that those trim out.
 pub spec fn Track.keeps_same_sound(self, other: Track) -> Bool {
-  @clips == other.clips and every clip in @clips {
+  @mix.clips == other.mix.clips and every clip in @mix.clips {
     every index in clip.edits.kept.from..clip.edits.kept.to {
-      @sources[clip.source].sample_at(index) == other.sources[clip.source].sample_at(index)
+      @mix.sources[clip.source].sample_at(index) == other.mix.sources[clip.source].sample_at(index)
     }
   }
 }
@@ -170,9 +114,9 @@ fn Track.sample(self, position: Int) -> Int {
   claim result == @sample_at(position)
 
   index = @next_clip(position)
-  Clip { source, edits } = @clips.get(index) else return 0
+  Clip { source, edits } = @mix.clips.get(index) else return 0
   if position < edits.span.from { return 0 }
-  sample = @sources[source].sample(edits.index_at(edits.offset_at(position)))
+  sample = @mix.sources[source].sample(edits.index_at(edits.offset_at(position)))
   proof scaling_is_amplifying(sample, edits.gain)
   amplify(sample, scale_of(edits.gain))
 }
@@ -207,12 +151,12 @@ pub fn Track.first_outside(self, allowed: Extent, from: Int, to: Int) -> Int? {
   claim @is_first_outside(result, allowed, from, to)
 
   var position = from, index = @next_clip(from)
-  while index < @clips.size and @clips[index].edits.span.from < to {
+  while index < @mix.clips.size and @mix.clips[index].edits.span.from < to {
     invariant from <= position
       and @is_next_clip(index, position)
       and @stays_within(allowed, from, min(position, to))
 
-    span = @clips[index].edits.span
+    span = @mix.clips[index].edits.span
     proof gap_is_silent(self, index, position, span.from)
     if position < span.from and not allowed.covers(silence) { return position }
     (start, end) = (max(position, span.from), min(to, span.to))
@@ -234,11 +178,11 @@ pub fn Track.first_outside(self, allowed: Extent, from: Int, to: Int) -> Int? {
 
 // After one pass's length there's nothing new, so this looks at two parts of passes at most.
 fn Track.first_in_clip(self, index: Size, allowed: Extent, from: Int, to: Int) -> Int? {
-  proved require index < @clips.size,
-    @clips[index].edits.span.from <= from < to <= @clips[index].edits.span.to
+  proved require index < @mix.clips.size,
+    @mix.clips[index].edits.span.from <= from < to <= @mix.clips[index].edits.span.to
   claim @is_first_outside(result, allowed, from, to)
 
-  Clip { source, edits } = @clips[index]
+  Clip { source, edits } = @mix.clips[index]
   limits = unamplified_limits(allowed, edits.gain)
   end = min(to, from + edits.pass_size())
   var position = from
@@ -247,7 +191,7 @@ fn Track.first_in_clip(self, index: Size, allowed: Extent, from: Int, to: Int) -
     size = min(edits.pass_size() - offset, end - position)
     (first, last) = (edits.index_at(offset), edits.index_at(offset + size - 1))
     found = find_outside(
-      @sources[source].value,
+      @mix.sources[source].value,
       limits,
       edits.direction,
       min(first, last),
@@ -284,9 +228,14 @@ pub simd fn Track.outline(self, take edges: List<Int>) -> Outline {
     // The outline and the waiting pieces together have just the samples before `position`.
     invariant @is_drawn(edges, size, position, outline, pieces)
 
-    @clips.prefetch(index + 8)
+    @mix.clips.prefetch(index + 8)
     @whole_passes.prefetch(index + 16)
-    gap_end = if index < @clips.size { min(@clips[index].edits.span.from, end) } else { end }
+    gap_end = if index < @mix.clips.size {
+      min(@mix.clips[index].edits.span.from, end)
+    } else {
+      end
+    }
+
     if position < gap_end {
       spec before = outline
       column = add_silence(edges, size, column, position, gap_end, edit outline)
@@ -295,7 +244,7 @@ pub simd fn Track.outline(self, take edges: List<Int>) -> Outline {
       continue
     }
 
-    Clip { source, edits } = @clips[index]
+    Clip { source, edits } = @mix.clips[index]
     column_end = min(edges[column + 1], edits.span.to)
     if column_end - position >= edits.pass_size() {
       spec before = outline
@@ -306,12 +255,12 @@ pub simd fn Track.outline(self, take edges: List<Int>) -> Outline {
       column += Int(column_end == edges[column + 1])
       position = column_end
     } else {
-      if not pieces.has_room_for(source) { pieces.flush(@sources, edit outline) }
+      if not pieces.has_room_for(source) { pieces.flush(@mix.sources, edit outline) }
 
-      (pass, pass_end) = pass_at(@clips[index], position)
+      (pass, pass_end) = pass_at(@mix.clips[index], position)
       spec (from, waiting) = (position, pieces)
       (column, position) =
-        pieces.add_pass(pass, position, min(pass_end, end), edges, column, proof_only(@sources))
+        pieces.add_pass(pass, position, min(pass_end, end), edges, column, proof_only(@mix.sources))
       proof pass_is_drawn(
         self, edges, size, index, pass, from, position, pass_end, outline, waiting, pieces,
       )
@@ -320,7 +269,7 @@ pub simd fn Track.outline(self, take edges: List<Int>) -> Outline {
     index += Int(position == edits.span.to)
   }
 
-  pieces.flush(@sources, edit outline)
+  pieces.flush(@mix.sources, edit outline)
   proof all_is_drawn(self, edges, size, outline, pieces)
   outline.numbers.truncate(2 * size)
   outline

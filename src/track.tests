@@ -17,12 +17,12 @@ fn steady(from: Int, to: Int) -> Clip {
 }
 
 test "clips may touch, with no silence between them" {
-  track = Track([model.source_of([7])], [steady(5, 9), steady(0, 5), steady(10, 11)])
+  track = Track(Mix([model.source_of([7])], [steady(5, 9), steady(0, 5), steady(10, 11)]))
   expect track.extent(0, 9) == Extent { low: 7, high: 7 }
   expect track.extent(0, 11) == Extent { low: 0, high: 7 }
 }
 
 test "clips may not overlap" {
   other = each(steady(0, 6), steady(5, 9), steady(6, 7), steady(8, 20), steady(0, 20))
-  expect Track([model.source_of([7])], [steady(5, 9), steady(30, 31), other]) fails :clips_overlap
+  expect Mix([model.source_of([7])], [steady(5, 9), steady(30, 31), other]) fails :clips_overlap
 }

@@ -3,46 +3,12 @@ part of track
 
 // ## A track's peaks
 
-// One side of the extent of some edited samples.
-spec fn Track.peak(self, side: Int, from: Int, to: Int) -> Int {
-  opaque
-
-  decreases to - from
-  claim result <= no_peak and (from < to or result == no_peak)
-
-  if to <= from { return no_peak }
-  min(@peak(side, from, to - 1), on_side(side, @sample_at(to - 1)))
-}
-
-proof fn peak_is_least(track: Track, side: Int, from: Int, to: Int) {
-  require from < to
-  decreases to - from
-  claim every position in from..to {
-    track.peak(side, from, to) <= on_side(side, track.sample_at(position))
-  }
-
-  claim any position in from..to {
-    track.peak(side, from, to) == on_side(side, track.sample_at(position))
-  }
-
-  if from < to - 1 { peak_is_least(track, side, from, to - 1) }
-}
-
-proof fn peak_splits(track: Track, side: Int, from: Int, middle: Int, to: Int) {
-  require from <= middle <= to
-  decreases to - middle
-  claim track.peak(side, from, to)
-    == min(track.peak(side, from, middle), track.peak(side, middle, to))
-
-  if middle < to { peak_splits(track, side, from, middle, to - 1) }
-}
-
 pub proof fn extent_has_extremes(track: Track, extent: Extent, from: Int, to: Int) {
   require track.has_extent(extent, from, to)
   claim extent.low == track.extreme(0, from, to) and extent.high == track.extreme(1, from, to)
 
-  peak_is_least(track, 0, from, to)
-  peak_is_least(track, 1, from, to)
+  peak_is_least(track.mix, 0, from, to)
+  peak_is_least(track.mix, 1, from, to)
 }
 
 pub proof fn extremes_are_samples(track: Track, from: Int, to: Int) {
@@ -53,7 +19,7 @@ pub proof fn extremes_are_samples(track: Track, from: Int, to: Int) {
   claim any position in from..to { track.sample_at(position) == low }
   claim any position in from..to { track.sample_at(position) == high }
 
-  peak_is_least(track, 0, from, to)
+  peak_is_least(track.mix, 0, from, to)
 }
 
 pub proof fn same_sound_has_same_extremes(a: Track, b: Track, side: Int, from: Int, to: Int) {
@@ -67,14 +33,14 @@ pub proof fn same_sound_has_same_extremes(a: Track, b: Track, side: Int, from: I
 // ## Clips and gaps
 
 spec fn Track.is_next_clip(self, index: Int, position: Int) -> Bool {
-  0 <= index <= @clips.size
-    and (index == 0 or @clips[index - 1].edits.span.to <= position)
-    and (index == @clips.size or position < @clips[index].edits.span.to)
+  0 <= index <= @mix.clips.size
+    and (index == 0 or @mix.clips[index - 1].edits.span.to <= position)
+    and (index == @mix.clips.size or position < @mix.clips[index].edits.span.to)
 }
 
 proof fn gap_is_silent(track: Track, index: Int, from: Int, to: Int) {
   require track.is_next_clip(index, from)
-  require index == track.clips.size or to <= track.clips[index].edits.span.from
+  require index == track.mix.clips.size or to <= track.mix.clips[index].edits.span.from
   claim every position in from..to { track.sample_at(position) == 0 }
 
   claim if from < to { track.sample_at(from) == 0 }
@@ -82,16 +48,16 @@ proof fn gap_is_silent(track: Track, index: Int, from: Int, to: Int) {
 
 // The sample that plays this far into a pass.
 proof fn sample_in_pass(track: Track, index: Int, position: Int, offset: Int) {
-  require 0 <= index < track.clips.size
+  require 0 <= index < track.mix.clips.size
 
-  spec edits = track.clips[index].edits
+  spec edits = track.mix.clips[index].edits
 
   require edits.span.from <= position < edits.span.to,
     offset == (position - edits.span.from) % edits.pass_size()
 
   claim 0 <= offset < edits.pass_size()
   claim track.sample_at(position) == amplified(
-    track.sources[track.clips[index].source].sample_at(edits.index_at(offset)),
+    track.mix.sources[track.mix.clips[index].source].sample_at(edits.index_at(offset)),
     edits.gain,
   )
 }
@@ -131,15 +97,15 @@ proof fn pass_has_peak(
   from: Int,
   to: Int,
 ) {
-  require 0 <= index < track.clips.size,
+  require 0 <= index < track.mix.clips.size,
     0 <= side <= 1,
-    is_pass_of(track.clips[index], pass, pass_from, pass_to)
+    is_pass_of(track.mix.clips[index], pass, pass_from, pass_to)
   require pass_from <= from < to <= pass_to
 
-  spec source = track.sources[pass.source].value
-  claim track.peak(side, from, to) == pass.peak(source, side, from, to)
+  spec source = track.mix.sources[pass.source].value
+  claim track.mix.peak(side, from, to) == pass.peak(source, side, from, to)
 
-  edits = track.clips[index].edits
+  edits = track.mix.clips[index].edits
   (start, played) = (pass.start(from, to), pass_from - edits.span.from)
   prove every position in from..to {
     track.sample_at(position)
@@ -148,10 +114,10 @@ proof fn pass_has_peak(
     offsets_count_up(played, position - pass_from, edits.pass_size())
   }
 
-  peak_is_least(track, side, from, to)
+  peak_is_least(track.mix, side, from, to)
   scaled_peak_is_least(source, edits.gain, side, start, start + to - from)
   prove every i in start..start + to - from {
-    track.peak(side, from, to) <= on_side(side, amplified(source.sample_at(i), edits.gain))
+    track.mix.peak(side, from, to) <= on_side(side, amplified(source.sample_at(i), edits.gain))
   } by {
     position = if pass.is_reversed { pass.origin - 1 - i } else { i - pass.origin }
     prove track.sample_at(position) == amplified(source.sample_at(i), edits.gain)
@@ -160,20 +126,20 @@ proof fn pass_has_peak(
 
 // Any stretch of a clip that's as long as a pass plays all that the clip keeps.
 proof fn long_stretch_has_peak(track: Track, index: Int, side: Int, from: Int, to: Int) {
-  require 0 <= index < track.clips.size, 0 <= side <= 1
+  require 0 <= index < track.mix.clips.size, 0 <= side <= 1
 
-  spec edits = track.clips[index].edits
+  spec edits = track.mix.clips[index].edits
 
   require edits.span.from <= from, from + edits.pass_size() <= to <= edits.span.to
 
-  claim track.peak(side, from, to) == track.whole_passes[index].peak(side)
+  claim track.mix.peak(side, from, to) == track.whole_passes[index].peak(side)
 
-  (source, size) = (track.sources[track.clips[index].source].value, edits.pass_size())
-  peak_is_least(track, side, from, to)
+  (source, size) = (track.mix.sources[track.mix.clips[index].source].value, edits.pass_size())
+  peak_is_least(track.mix, side, from, to)
   scaled_peak_is_least(source, edits.gain, side, edits.kept.from, edits.kept.to)
 
   prove every i in edits.kept.from..edits.kept.to {
-    track.peak(side, from, to) <= on_side(side, amplified(source.sample_at(i), edits.gain))
+    track.mix.peak(side, from, to) <= on_side(side, amplified(source.sample_at(i), edits.gain))
   } by {
     offset = if edits.direction is :forward { i - edits.kept.from } else { edits.kept.to - 1 - i }
     first = (from - edits.span.from) % size
@@ -183,15 +149,15 @@ proof fn long_stretch_has_peak(track: Track, index: Int, side: Int, from: Int, t
 }
 
 proof fn whole_pass_covers(track: Track, index: Int, position: Int) {
-  require 0 <= index < track.clips.size
+  require 0 <= index < track.mix.clips.size
 
-  spec edits = track.clips[index].edits
+  spec edits = track.mix.clips[index].edits
 
   require edits.span.from <= position < edits.span.to
 
   claim track.whole_passes[index].low <= track.sample_at(position) <= track.whole_passes[index].high
 
-  source = track.sources[track.clips[index].source].value
+  source = track.mix.sources[track.mix.clips[index].source].value
   sample_in_pass(track, index, position, (position - edits.span.from) % edits.pass_size())
   scaled_peak_is_least(source, edits.gain, 0, edits.kept.from, edits.kept.to)
   scaled_peak_is_least(source, edits.gain, 1, edits.kept.from, edits.kept.to)
@@ -209,10 +175,10 @@ proof fn pass_is_searched(
   size: Int,
   found: Int?,
 ) {
-  require 0 <= index < track.clips.size
+  require 0 <= index < track.mix.clips.size
 
-  spec edits = track.clips[index].edits
-  spec source = track.sources[track.clips[index].source].value
+  spec edits = track.mix.clips[index].edits
+  spec source = track.mix.sources[track.mix.clips[index].source].value
   spec offset = (from - edits.span.from) % edits.pass_size()
 
   require edits.span.from <= from < from + size <= edits.span.to,
@@ -247,9 +213,9 @@ proof fn pass_is_searched(
 }
 
 proof fn one_pass_is_enough(track: Track, index: Int, allowed: Extent, from: Int, to: Int) {
-  require 0 <= index < track.clips.size
+  require 0 <= index < track.mix.clips.size
 
-  spec edits = track.clips[index].edits
+  spec edits = track.mix.clips[index].edits
   spec end = from + edits.pass_size()
 
   require edits.span.from <= from,
@@ -260,8 +226,8 @@ proof fn one_pass_is_enough(track: Track, index: Int, allowed: Extent, from: Int
 
   long_stretch_has_peak(track, index, 0, from, end)
   long_stretch_has_peak(track, index, 1, from, end)
-  peak_is_least(track, 0, from, end)
-  peak_is_least(track, 1, from, end)
+  peak_is_least(track.mix, 0, from, end)
+  peak_is_least(track.mix, 1, from, end)
   prove every position in from..to { allowed.low <= track.sample_at(position) <= allowed.high } by {
     whole_pass_covers(track, index, position)
   }
@@ -298,15 +264,15 @@ spec fn Track.is_drawn(
   opaque
 
   claim if result {
-    0 <= size < edges.size and outline.numbers.size >= 2 * size and pieces.are_in(@sources)
+    0 <= size < edges.size and outline.numbers.size >= 2 * size and pieces.are_in(@mix.sources)
   }
 
   0 <= size < edges.size
     and outline.numbers.size >= 2 * size
-    and pieces.are_in(@sources)
+    and pieces.are_in(@mix.sources)
     and every k in 0..2 * size {
-      min(outline.peak(k), pieces.peak(@sources, k))
-        == @peak(k % 2, edges[k / 2], min(edges[k / 2 + 1], position))
+      min(outline.peak(k), pieces.peak(@mix.sources, k))
+        == @mix.peak(k % 2, edges[k / 2], min(edges[k / 2 + 1], position))
     }
 }
 
@@ -323,22 +289,22 @@ proof fn more_is_drawn(
   pieces: Pieces,
 ) {
   require track.is_drawn(edges, size, from, before, waiting), from <= to
-  require outline.numbers.size == before.numbers.size, pieces.are_in(track.sources)
+  require outline.numbers.size == before.numbers.size, pieces.are_in(track.mix.sources)
   require every k in 0..2 * size {
-    min(outline.peak(k), pieces.peak(track.sources, k)) == min(
-      min(before.peak(k), waiting.peak(track.sources, k)),
-      track.peak(k % 2, max(edges[k / 2], from), min(edges[k / 2 + 1], to)),
+    min(outline.peak(k), pieces.peak(track.mix.sources, k)) == min(
+      min(before.peak(k), waiting.peak(track.mix.sources, k)),
+      track.mix.peak(k % 2, max(edges[k / 2], from), min(edges[k / 2 + 1], to)),
     )
   }
 
   claim track.is_drawn(edges, size, to, outline, pieces)
 
   prove every k in 0..2 * size {
-    min(outline.peak(k), pieces.peak(track.sources, k))
-      == track.peak(k % 2, edges[k / 2], min(edges[k / 2 + 1], to))
+    min(outline.peak(k), pieces.peak(track.mix.sources, k))
+      == track.mix.peak(k % 2, edges[k / 2], min(edges[k / 2 + 1], to))
   } by {
     if edges[k / 2] <= from <= edges[k / 2 + 1] {
-      peak_splits(track, k % 2, edges[k / 2], from, min(edges[k / 2 + 1], to))
+      peak_splits(track.mix, k % 2, edges[k / 2], from, min(edges[k / 2 + 1], to))
     }
   }
 }
@@ -357,7 +323,7 @@ proof fn gap_is_drawn(
   require track.is_drawn(edges, size, from, before, pieces),
     track.is_next_clip(index, from),
     from < to
-  require index == track.clips.size or to <= track.clips[index].edits.span.from
+  require index == track.mix.clips.size or to <= track.mix.clips[index].edits.span.from
   require outline.numbers.size == before.numbers.size
   require every k in 0..2 * size {
     outline.peak(k)
@@ -388,9 +354,9 @@ proof fn whole_pass_is_drawn(
   pieces: Pieces,
 ) {
   require are_padded(edges, size), is_under(edges, size, column, from), to <= edges[column + 1]
-  require track.is_drawn(edges, size, from, before, pieces), 0 <= index < track.clips.size
+  require track.is_drawn(edges, size, from, before, pieces), 0 <= index < track.mix.clips.size
 
-  spec edits = track.clips[index].edits
+  spec edits = track.mix.clips[index].edits
 
   require edits.span.from <= from, from + edits.pass_size() <= to <= edits.span.to
   require outline.numbers.size == before.numbers.size
@@ -423,16 +389,16 @@ proof fn pass_is_drawn(
   waiting: Pieces,
   pieces: Pieces,
 ) {
-  require track.is_drawn(edges, size, from, outline, waiting), 0 <= index < track.clips.size
-  require is_pass_of(track.clips[index], pass, from, pass_end),
+  require track.is_drawn(edges, size, from, outline, waiting), 0 <= index < track.mix.clips.size
+  require is_pass_of(track.mix.clips[index], pass, from, pass_end),
     from < to <= pass_end,
-    pieces.are_in(track.sources)
+    pieces.are_in(track.mix.sources)
 
-  spec source = track.sources[pass.source].value
+  spec source = track.mix.sources[pass.source].value
 
   require every k in 0..2 * (edges.size - 1) {
-    pieces.peak(track.sources, k) == min(
-      waiting.peak(track.sources, k),
+    pieces.peak(track.mix.sources, k) == min(
+      waiting.peak(track.mix.sources, k),
       pass.peak(source, k % 2, max(edges[k / 2], from), min(edges[k / 2 + 1], to)),
     )
   }
@@ -440,7 +406,7 @@ proof fn pass_is_drawn(
   claim track.is_drawn(edges, size, to, outline, pieces)
 
   prove every k in 0..2 * size {
-    track.peak(k % 2, max(edges[k / 2], from), min(edges[k / 2 + 1], to))
+    track.mix.peak(k % 2, max(edges[k / 2], from), min(edges[k / 2 + 1], to))
       == pass.peak(source, k % 2, max(edges[k / 2], from), min(edges[k / 2 + 1], to))
   } by {
     if max(edges[k / 2], from) < min(edges[k / 2 + 1], to) {
@@ -465,7 +431,7 @@ proof fn all_is_drawn(track: Track, edges: [Int], size: Int, outline: Outline, p
     track.is_drawn(edges, size, edges[size], outline, pieces),
     pieces.is_empty()
   claim every c in 0..size { track.has_extent(outline.at(c), edges[c], edges[c + 1]) } by {
-    peak_is_least(track, 0, edges[c], edges[c + 1])
-    peak_is_least(track, 1, edges[c], edges[c + 1])
+    peak_is_least(track.mix, 0, edges[c], edges[c + 1])
+    peak_is_least(track.mix, 1, edges[c], edges[c + 1])
   }
 }
