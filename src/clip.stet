@@ -1,4 +1,5 @@
-// A part of a source, which is trimmed, and may be repeated, reversed and amplified.
+// A part of a source, which is trimmed, and may be repeated, reversed, amplified and faded.
+import ./fade { Fade, faded, no_fade }
 import ./gain { Gain, amplified }
 import ./source { Source }
 
@@ -13,7 +14,25 @@ pub data Span { from: Position, to: Position } where from < to
 pub type Direction = forward | reversed
 
 // A clip keeps the part `kept` of its source, and plays it over and over until `span` is filled.
-pub data Edits { span: Span, kept: Span, direction: Direction, gain: Gain }
+pub data Edits {
+  span: Span,
+  kept: Span,
+  direction: Direction,
+  gain: Gain,
+  fade_in: Fade = no_fade,
+  fade_out: Fade = no_fade,
+} where fades_fit(span, fade_in, fade_out)
+
+pub fn fades_fit(span: Span, fade_in: Fade, fade_out: Fade) -> Bool {
+  Int(fade_in.length) + fade_out.length <= span.to - span.from
+}
+
+// A clip's body is what lies between its fades. It may be empty.
+pub fn Edits.body_from(self) -> Int { @span.from + @fade_in.length }
+
+pub fn Edits.body_to(self) -> Int { @span.to - @fade_out.length }
+
+pub fn Edits.faded_size(self) -> Size { Int(@fade_in.length) + @fade_out.length }
 
 pub fn Edits.pass_size(self) -> Int { @kept.to - @kept.from }
 
@@ -34,7 +53,7 @@ pub fn Edits.index_at(self, offset: Int) -> Int {
 // `source` is a place in the track's list of sources.
 pub data Clip { source: Size, edits: Edits }
 
-// The edited sample at a position on the track.
+// What a clip plays at a position on the track.
 pub spec fn Edits.sample_at(self, source: Source, position: Int) -> Int {
   offset = (position - @span.from) % @pass_size()
   index = match @direction {
@@ -42,13 +61,30 @@ pub spec fn Edits.sample_at(self, source: Source, position: Int) -> Int {
     :reversed => @kept.to - 1 - offset
   }
 
-  amplified(source.sample_at(index), @gain)
+  @faded_at(position, amplified(source.sample_at(index), @gain))
+}
+
+// What the fades make of an amplified sample. Each numbers its positions from the clip's edge.
+pub spec fn Edits.faded_at(self, position: Int, sample: Int) -> Int {
+  opaque
+
+  claim if @body_from() <= position < @body_to() { result == sample }
+
+  (from_start, from_end) = (position - @span.from + 1, @span.to - position)
+  if 1 <= from_start <= @fade_in.length {
+    faded(sample, @fade_in.level(from_start))
+  } else if 1 <= from_end <= @fade_out.length {
+    faded(sample, @fade_out.level(from_end))
+  } else {
+    sample
+  }
 }
 
 // **What's trimmed out is never heard.** A clip plays only samples from the part that it keeps.
 pub proof fn only_kept_sound_is_played(edits: Edits, source: Source, position: Int) {
   require edits.span.from <= position
   claim any index in edits.kept.from..edits.kept.to {
-    edits.sample_at(source, position) == amplified(source.sample_at(index), edits.gain)
+    edits.sample_at(source, position)
+      == edits.faded_at(position, amplified(source.sample_at(index), edits.gain))
   }
 }

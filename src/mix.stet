@@ -1,15 +1,18 @@
-// A track's clips, in order, with silence between them. This defines the sound that it plays.
+// A track's clips, in order, with silence between them and sums where they cross. This defines the
+// sound that it plays.
 part proofs/mix
 
-import ./clip { Clip }
+import ./clip { Clip, Edits }
 import ./extent { no_peak }
 import ./refusal { Refusal }
 import ./source { Source }
 import ./summary { on_side }
 
+const max_faded_size = 1 << 26
+
 pub type Mix { pub readonly sources: List<Frozen<Source>>, pub readonly clips: List<Clip> }
   claim every j in 0..@clips.size {
-    every i in 0..j { @clips[i].edits.span.to <= @clips[j].edits.span.from }
+    every i in 0..j { precedes(@clips[i].edits, @clips[j].edits) }
   }
   claim are_inside(@clips, @sources)
 
@@ -19,15 +22,37 @@ pub spec fn are_inside(clips: [Clip], sources: [Frozen<Source>]) -> Bool {
   }
 }
 
-// Whether no position is in two of these clips.
-spec fn are_apart(clips: [Clip]) -> Bool {
+// Whether any two of these clips that overlap make a crossfade.
+spec fn may_be_mixed(clips: [Clip]) -> Bool {
   every j in 0..clips.size {
-    every i in 0..j { not overlap(clips[i], clips[j]) }
+    every i in 0..j { may_meet(clips[i].edits, clips[j].edits) }
   }
 }
 
-spec fn overlap(a: Clip, b: Clip) -> Bool {
-  a.edits.span.from < b.edits.span.to and b.edits.span.from < a.edits.span.to
+spec fn may_meet(a: Edits, b: Edits) -> Bool {
+  if a.span.from < b.span.to and b.span.from < a.span.to {
+    is_crossfade(a, b) or is_crossfade(b, a)
+  }
+}
+
+// The first both starts and ends before the second does, and every position that they share is in
+// its fade-out and in the second's fade-in.
+spec fn is_crossfade(first: Edits, second: Edits) -> Bool {
+  first.span.from < second.span.from
+    and first.span.to < second.span.to
+    and every position in second.span.from..first.span.to {
+      first.span.to - position <= first.fade_out.length
+        and position - second.span.from < second.fade_in.length
+    }
+}
+
+// Whether one clip ends before another starts, or crossfades into it. If each clip does so with the
+// next, it does with all that follow, so only neighbors can overlap.
+pub fn precedes(first: Edits, second: Edits) -> Bool {
+  first.span.from < second.span.from
+    and first.span.to < second.span.to
+    and first.body_to() <= second.span.from
+    and first.span.to <= second.body_from()
 }
 
 // The clips may come in any order.
@@ -42,28 +67,35 @@ pub fn Mix.new(take sources: List<Frozen<Source>>, take clips: List<Clip>) -> Mi
   // **Just the valid tracks are accepted.**
   claim if not are_inside(old clips, old sources) {
     fails :outside_source
-  } else if not are_apart(old clips) {
+  } else if not may_be_mixed(old clips) {
     fails :clips_overlap
+  } else if (old clips).sum(clip => clip.edits.faded_size()) > 67_108_864 {
+    fails :fades_too_long
   } else {
     succeeds
   }
 
   if clips.any(clip => clip.edits.kept.to > sources[clip.source].size) { fail :outside_source }
+  faded_size = clips.sum(clip => clip.edits.faded_size())
   var sorted = clips
   sorted.sort_by(clip => clip.edits.span.from)
   for i in 1..sorted.size {
-    if sorted[i].edits.span.from < sorted[i - 1].edits.span.to { fail :clips_overlap }
+    if not precedes(sorted[i - 1].edits, sorted[i].edits) { fail :clips_overlap }
   }
 
+  if faded_size > max_faded_size { fail :fades_too_long }
   Mix { sources, clips: sorted }
 }
 
-// The edited sample at a position.
+// The edited sample at a position, which is the sum of what the clips play there.
 pub spec fn Mix.sample_at(self, position: Int) -> Int {
   opaque
 
-  index =
-    @clips.find_where(clip => clip.edits.span.from <= position < clip.edits.span.to) else return 0
-  source = @sources.get(@clips[index].source) else return 0
-  @clips[index].edits.sample_at(source.value, position)
+  @clips.sum(clip => @share_of(clip, position))
+}
+
+pub spec fn Mix.share_of(self, clip: Clip, position: Int) -> Int {
+  if not (clip.edits.span.from <= position < clip.edits.span.to) { return 0 }
+  source = @sources.get(clip.source) else return 0
+  clip.edits.sample_at(source.value, position)
 }

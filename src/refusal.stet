@@ -9,5 +9,6 @@ pub type Refusal =
   | source_in_use
   | outside_source
   | clips_overlap
+  | fades_too_long
   | too_many_calls
   | full
