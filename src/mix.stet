@@ -99,3 +99,10 @@ pub spec fn Mix.share_of(self, clip: Clip, position: Int) -> Int {
   source = @sources.get(clip.source) else return 0
   clip.edits.sample_at(source.value, position)
 }
+
+// Whether a clip is the first that's playing all through a stretch. Only the next can play with it.
+pub spec fn Mix.leads(self, index: Int, from: Int, to: Int) -> Bool {
+  0 <= index < @clips.size
+    and @clips[index].edits.span.from <= from < to <= @clips[index].edits.span.to
+    and (index == 0 or @clips[index - 1].edits.span.to <= from)
+}

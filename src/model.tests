@@ -3,6 +3,7 @@
 import random
 import ./clip { Clip, Edits, Span }
 import ./extent { Extent }
+import ./fade { Fade, Shape }
 import ./gain { Gain }
 import ./mix { Mix }
 import ./pcm { Format }
@@ -57,11 +58,56 @@ fn render(raw: [i32], edits: Edits) -> List<Int> {
   var samples = List<Int>()
   while samples.size < edits.span.to - edits.span.from { samples.extend(pass) }
   samples.truncate(edits.span.to - edits.span.from)
-  samples
+  fade_start(edit samples, edits.fade_in)
+  samples.reverse()
+  fade_start(edit samples, edits.fade_out)
+  samples.reversed()
+}
+
+// Each level is found a digit at a time, as the highest that isn't above the true one.
+fn fade_start(edit samples: [Int], fade: Fade) {
+  for n in 1..=Int(fade.length) {
+    var level = 0
+    for step in [100_000, 10_000, 1000, 100, 10, 1] {
+      while is_reached(fade, n, level + step) { level += step }
+    }
+
+    samples[n - 1] = samples[n - 1].mul_div(level, 1_000_000, :half_up) else panic("it fits")
+  }
+}
+
+fn is_reached(fade: Fade, n: Int, level: Int) -> Bool {
+  match fade.shape {
+    :linear => level * (fade.length + 1) <= n * 1_000_000
+    :power => level * level * (fade.length + 1) <= n * 1_000_000_000_000
+  }
+}
+
+// A fade that's often missing, and often takes all the room that it may.
+fn some_fade(edit rng: random.Rng, room: Int) -> Fade {
+  length = [0, room, rng.below(room + 1), rng.below(room + 1)][rng.below(4)]
+  Fade { length: u32(length), shape: Shape.all[rng.below(2)] }
+}
+
+// Fades a clip, and may move it back to cross the one before.
+fn with_fades(edit rng: random.Rng, edits: Edits, earlier: Clip?) -> Edits {
+  size = edits.span.to - edits.span.from
+  fade_in = some_fade(edit rng, size)
+  fade_out = some_fade(edit rng, size - fade_in.length)
+  var from: Int = edits.span.from
+  if earlier is some(Clip { edits: before, .. }) and rng.below(4) > 0 {
+    room = min(
+      min(Int(before.fade_out.length), before.span.to - before.span.from - 1),
+      min(Int(fade_in.length), size - 1),
+    )
+    from = before.span.to - [room, rng.below(room + 1)][rng.below(2)]
+  }
+
+  Edits { ..edits, span: Span { from, to: from + size }, fade_in, fade_out }
 }
 
 // Makes up to six clips, in which some sound never crosses zero, so that a silence can be told.
-pub fn example(edit rng: random.Rng) -> Example {
+pub fn example(edit rng: random.Rng, has_fades: Bool = false) -> Example {
   gains: List<Gain> = [1, 1, -1, 0, 0.5, -0.333333, 2.5, 1000]
   scale = [3, 40, 700][rng.below(3)]
   var raws = List<List<i32>>(), sources = List<Frozen<Source>>()
@@ -76,15 +122,17 @@ pub fn example(edit rng: random.Rng) -> Example {
 
     raw = raws[source]
     start = rng.below(raw.size)
-    samples.grow_by(rng.below(2) * rng.below(scale), 0)
-    edits = Edits {
-      span: Span { from: samples.size, to: samples.size + 1 + rng.below(2 * scale) },
+    from = samples.size + rng.below(2) * rng.below(scale)
+    var edits = Edits {
+      span: Span { from, to: from + 1 + rng.below(2 * scale) },
       kept: Span { from: start, to: start + 1 + rng.below(raw.size - start) },
       direction: if rng.below(2) == 0 { :forward } else { :reversed },
       gain: gains[rng.below(gains.size)],
     }
 
-    samples.append(render(raw, edits))
+    if has_fades { edits = with_fades(edit rng, edits, clips.last()) }
+    samples.grow_to(edits.span.to, 0)
+    for i, sample in render(raw, edits) { samples[edits.span.from + i] += sample }
     clips.push(Clip { source, edits })
   }
 
