@@ -1,0 +1,56 @@
+import random
+import ./clip { Clip, Edits, Span }
+import ./fade { Fade }
+import ./model
+
+test "a summary measures and searches any stretch of its slope" (seed: u32) {
+  var rng = random.new(seed)
+  example = model.example(edit rng, has_fades: true)
+  mix = example.track.mix
+  for found in summarize_all(mix) {
+    summary = found else continue
+    Slope { from: start, to: end, .. } = summary.slope
+    expect summary.extent(mix, start, end) == model.extent_of(example.samples[start..end])
+    for _ in 0..5 {
+      from = start + rng.below(end - start)
+      to = from + 1 + rng.below(end - from)
+      samples = example.samples[from..to]
+      expect summary.extent(mix, from, to) == model.extent_of(samples)
+
+      allowed = model.extent_of(samples[..1 + rng.below(samples.size)])
+      expect summary.first_outside(mix, allowed, from, to)
+        == samples
+          .find_where(sample => not (allowed.low <= sample <= allowed.high))
+          .map(at => from + at)
+    }
+  }
+}
+
+// Each clip fades in and out over ten positions, and shares four with the next.
+fn chain(count: Size) -> Mix {
+  fade = Fade { length: 10, shape: :linear }
+  clips = List.filled_by(count, n => {
+    (span, kept) = (Span { from: 20 * n, to: 20 * n + 24 }, Span { from: 0, to: 1 })
+    edits = Edits { span, kept, direction: :forward, gain: 1, fade_in: fade, fade_out: fade }
+    Clip { source: 0, edits }
+  })
+
+  Mix([model.source_of([1000])], clips)
+}
+
+test "a crossfade is in just one slope" {
+  expect summarize_all(chain(2)).filter_map(found => found.map(summary => summary.slope)) == [
+    Slope { clip: 0, from: 0, to: 10 },
+    Slope { clip: 0, from: 14, to: 24 },
+    Slope { clip: 1, from: 24, to: 30 },
+    Slope { clip: 1, from: 34, to: 44 },
+  ]
+}
+
+test "summaries from several jobs are kept in order" {
+  mix = chain(job_size / 15)
+  expect jobs_of(mix).size == 2
+  summaries = summarize_all(mix)
+  expect summaries.size == 2 * mix.clips.size
+  for number, found in summaries { expect found?.slope == slope_of(mix, number) }
+}
