@@ -41,8 +41,28 @@ pub fn Studio.forget_source(edit self, name: Str) fails Refusal {
   @sources.remove(name)
 }
 
-// Adds a track, or replaces all of its clips.
-pub fn Studio.set_track(edit self, name: Str, list: ClipList) fails Refusal {
+// Looks up the sources of some clips, and checks that they make a track.
+pub fn Studio.mix_of(self, list: ClipList) -> Mix fails Refusal {
+  claim if succeeds { is_permutation(result.clips, list.clips) }
+
+  // Sources are numbered as they first appear, so the first clip that's wrong decides the refusal.
+  var sources = List<Frozen<Source>>()
+  for Clip { source, edits } in list.clips {
+    if source == sources.size {
+      sources.push(@sources.get(list.numbers.key_at(source)) else fail :no_such_source)
+    }
+
+    if edits.kept.to > sources[source].size { fail :outside_source }
+  }
+
+  Mix(sources, list.clips)
+}
+
+// Adds a track that was built from `mix_of`, or replaces all of its clips. It's refused if one of
+// its sources was forgotten meanwhile, even if other sound now has that name.
+pub fn Studio.set_track(edit self, name: Str, list: ClipList, track: Frozen<Track>) fails Refusal {
+  proved require is_permutation(track.mix.clips, list.clips)
+
   // **A track has the clips that were sent, each with the source that it names.**
   claim if succeeds {
     @tracks.get(name) is some(entry)
@@ -58,20 +78,11 @@ pub fn Studio.set_track(edit self, name: Str, list: ClipList) fails Refusal {
     other == name or identical(@tracks.get(other), (old @tracks).get(other))
   }
 
-  // Sources are numbered as they first appear, so the first clip that's wrong decides the refusal.
-  var sources = List<Frozen<Source>>()
-  for Clip { source, edits } in list.clips {
-    invariant sources.size <= list.numbers.size
-      and every i in 0..sources.size { @sources.get(list.numbers.key_at(i)) == sources[i] }
-
-    if source == sources.size {
-      sources.push(@sources.get(list.numbers.key_at(source)) else fail :no_such_source)
-    }
-
-    if edits.kept.to > sources[source].size { fail :outside_source }
+  // A source that hasn't changed is the same frozen value, so its samples aren't compared.
+  for i, source in track.mix.sources {
+    if @sources.get(list.numbers.key_at(i)) != source { fail :no_such_source }
   }
 
-  track = Frozen.of(Track(Mix(sources, list.clips)))
   @tracks.put(name, TrackEntry { track, source_names: Set.of(list.numbers.keys()) })
 }
 

@@ -14,6 +14,7 @@ import ./reply { Reply }
 import ./request { ClipCount, ClipList, Request }
 import ./step { Step, lines_of }
 import ./studio { Shared }
+import ./track { Track }
 import ./upload
 
 const max_unsent_bytes = 16 << 10
@@ -214,9 +215,7 @@ fn carry_out(edit connection: Connection, edit calls: Calls, parsed: Request) ->
       [ok]
     }
     :track(name, count) => {
-      room = Memory.open()
-      clips = read_clips(edit connection, count, room)
-      shared_state.change(Shared, (studio, _) => studio.set_track(name, clips))
+      replace_track(edit connection, name, count)
       [ok]
     }
     :forget_source(name) => {
@@ -257,6 +256,16 @@ spec fn has_started(calls: Calls, name: Str, work: Work) -> Bool {
     and call.id == calls.latest_id
     and call.track_name == name
     and call.work == work
+}
+
+// The track is built outside the studio, which other clients use meanwhile.
+fn replace_track(edit connection: Connection, name: Str, count: ClipCount)
+    fails EndReason | Refusal {
+  room = Memory.open()
+  list = read_clips(edit connection, count, room)
+  mix = shared_state.read(Shared, studio => studio.mix_of(list))
+  track = Frozen.of(Track(mix))
+  shared_state.change(Shared, (studio, _) => studio.set_track(name, list, track))
 }
 
 // If the clips don't fit, the rest are still read, so that the next request can be.
