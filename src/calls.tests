@@ -15,7 +15,7 @@ fn Calls.draw(edit self, from: Int = 0, columns: Int = 1) {
 test "a wide outline comes in pieces that join up" {
   columns = each(511, 512, 513, 1024, 1500)
   var rng = random.new(each(1, 2, 3))
-  example = model.example(edit rng)
+  example = model.example(edit rng, has_fades: each(false, true))
   var calls = Calls(), joined = List<Extent>()
   expect calls.admit(1)
   span = Span { from: 0, to: example.samples.size }

@@ -16,7 +16,7 @@ fn all_overloads(hunt: Hunt, track: Track) -> List<Overload> {
 
 test "a hunt agrees with a look at each rendered sample" (seed: u32) {
   var rng = random.new(seed)
-  example = model.example(edit rng)
+  example = model.example(edit rng, has_fades: each(false, true))
   samples = example.samples
   span = example.some_span(edit rng)
 

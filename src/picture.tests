@@ -14,7 +14,7 @@ test "columns share out the samples, or repeat them when there are too few" {
 
 test "final columns agree with the rendered samples" (seed: u32, width: u8) {
   var rng = random.new(seed)
-  example = model.example(edit rng)
+  example = model.example(edit rng, has_fades: each(false, true))
   picture = Picture { span: example.some_span(edit rng), columns: Int(width) + 1 }
   expect picture.exact(example.track, 0, picture.columns).list()
     == model.outline(example.samples[picture.span.from..picture.span.to], picture.columns)
@@ -22,7 +22,7 @@ test "final columns agree with the rendered samples" (seed: u32, width: u8) {
 
 test "a rough extent is the union of its final columns" (seed: u32, width: u8) {
   var rng = random.new(seed)
-  example = model.example(edit rng)
+  example = model.example(edit rng, has_fades: each(false, true))
   picture = Picture { span: example.some_span(edit rng), columns: Int(width) + 1 }
   columns = model.outline(example.samples[picture.span.from..picture.span.to], picture.columns)
   expect picture.rough(example.track).list()

@@ -7,14 +7,16 @@ import ./gain { amplified, amplify, scale_of, scaling_is_amplifying, unamplified
 import ./mix { Mix, are_inside, peak_is_least, peak_splits }
 import ./pieces { Pass, Pieces, are_rising, lanes, scaled_peak, scaled_peak_is_least }
 import ./search { find_outside, is_first_outside }
+import ./slope { Summary, summarize_all }
 import ./source { Source }
 import ./summary { on_side }
 
 pub type Track {
   pub readonly mix: Mix,
   clip_ends: List<Int>,  // A search of these reads far less memory than one of the clips.
-  // Any stretch of a clip that's as long as a pass has this.
+  // Any stretch of a clip's body that's as long as a pass has this.
   pub readonly whole_passes: List<Extent>,
+  slopes: List<Frozen<Summary>?>,
 }
   claim @clip_ends.size == @mix.clips.size
     and every i, clip in @mix.clips { @clip_ends[i] == clip.edits.span.to }
@@ -45,6 +47,7 @@ pub fn Track.new(take mix: Mix) -> Track {
   Track {
     clip_ends: mix.clips.map(clip => Int(clip.edits.span.to)),
     whole_passes: measure_passes(mix.sources, mix.clips),
+    slopes: summarize_all(mix),
     mix,
   }
 }
@@ -116,6 +119,10 @@ fn Track.sample(self, position: Int) -> Int {
   index = @next_clip(position)
   Clip { source, edits } = @mix.clips.get(index) else return 0
   if position < edits.span.from { return 0 }
+  if edits.is_fading(position) {
+    return @slope_at(index, position).extent(@mix, position, position + 1).low
+  }
+
   sample = @mix.sources[source].sample(edits.index_at(edits.offset_at(position)))
   proof scaling_is_amplifying(sample, edits.gain)
   amplify(sample, scale_of(edits.gain))
@@ -128,7 +135,13 @@ fn Track.next_clip(self, position: Int) -> Size {
   @clip_ends.partition_point(to => to <= position)
 }
 
-// The number of clips in a stretch, or one more.
+// The summary of the slope that has a position, which is in the fades of its next clip.
+fn Track.slope_at(self, index: Size, position: Int) -> read Summary {
+  number = 2 * index + Int(position >= @mix.clips[index].edits.body_from())
+  (@slopes[number] else panic("a slope that isn't empty has a summary")).value
+}
+
+// The number of clips in a stretch, give or take one.
 pub fn Track.most_clips_in(self, from: Int, to: Int) -> Int {
   @next_clip(to - 1) + 1 - @next_clip(from)
 }
@@ -151,16 +164,20 @@ pub fn Track.first_outside(self, allowed: Extent, from: Int, to: Int) -> Int? {
   claim @is_first_outside(result, allowed, from, to)
 
   var position = from, index = @next_clip(from)
-  while index < @mix.clips.size and @mix.clips[index].edits.span.from < to {
+  while position < to and index < @mix.clips.size and @mix.clips[index].edits.span.from < to {
     invariant from <= position
       and @is_next_clip(index, position)
       and @stays_within(allowed, from, min(position, to))
 
-    span = @mix.clips[index].edits.span
-    proof gap_is_silent(self, index, position, span.from)
-    if position < span.from and not allowed.covers(silence) { return position }
-    (start, end) = (max(position, span.from), min(to, span.to))
-    if not allowed.covers(@whole_passes[index]) {
+    edits = @mix.clips[index].edits
+    proof gap_is_silent(self, index, position, edits.span.from)
+    if position < edits.span.from and not allowed.covers(silence) { return position }
+    start = max(position, edits.span.from)
+    end = min(to, edits.part_end(start))
+    if edits.is_fading(start) {
+      found = @slope_at(index, start).first_outside(@mix, allowed, start, end)
+      if found is not none { return found }
+    } else if not allowed.covers(@whole_passes[index]) {
       found = @first_in_clip(index, allowed, start, end)
       if found is not none { return found }
     } else {
@@ -169,8 +186,8 @@ pub fn Track.first_outside(self, allowed: Extent, from: Int, to: Int) -> Int? {
       }
     }
 
-    position = span.to
-    index += 1
+    position = end
+    index += Int(end == edits.span.to)
   }
 
   if position < to and not allowed.covers(silence) { position } else { none }
@@ -179,7 +196,7 @@ pub fn Track.first_outside(self, allowed: Extent, from: Int, to: Int) -> Int? {
 // After one pass's length there's nothing new, so this looks at two parts of passes at most.
 fn Track.first_in_clip(self, index: Size, allowed: Extent, from: Int, to: Int) -> Int? {
   proved require index < @mix.clips.size,
-    @mix.clips[index].edits.span.from <= from < to <= @mix.clips[index].edits.span.to
+    @mix.clips[index].edits.body_from() <= from < to <= @mix.clips[index].edits.body_to()
   claim @is_first_outside(result, allowed, from, to)
 
   Clip { source, edits } = @mix.clips[index]
@@ -245,8 +262,12 @@ pub simd fn Track.outline(self, take edges: List<Int>) -> Outline {
     }
 
     Clip { source, edits } = @mix.clips[index]
-    column_end = min(edges[column + 1], edits.span.to)
-    if column_end - position >= edits.pass_size() {
+    column_end = min(edges[column + 1], edits.part_end(position))
+    if edits.is_fading(position) {
+      outline.widen(column, @slope_at(index, position).extent(@mix, position, column_end))
+      column += Int(column_end == edges[column + 1])
+      position = column_end
+    } else if column_end - position >= edits.pass_size() {
       spec before = outline
       outline.widen(column, @whole_passes[index])
       proof whole_pass_is_drawn(
@@ -313,9 +334,10 @@ inline fn add_silence(
   column - Int(edges[column] > to)
 }
 
-// Returns the pass of a clip that's playing at a position, and where it ends.
+// Returns the pass of a clip that's playing at a position in its body, and where it or the body
+// ends.
 inline fn pass_at(clip: Clip, position: Int) -> (Pass, Int) {
-  require clip.edits.span.from <= position < clip.edits.span.to
+  require clip.edits.body_from() <= position < clip.edits.body_to()
   claim position < result.1 and is_pass_of(clip, result.0, position, result.1)
 
   Clip { source, edits } = clip
@@ -323,5 +345,5 @@ inline fn pass_at(clip: Clip, position: Int) -> (Pass, Int) {
   is_reversed = edits.direction is :reversed
   origin = if is_reversed { edits.kept.to + start } else { edits.kept.from - start }
   pass = Pass { source, origin, is_reversed, scale: scale_of(edits.gain) }
-  (pass, min(start + edits.pass_size(), edits.span.to))
+  (pass, min(start + edits.pass_size(), edits.body_to()))
 }

@@ -4,7 +4,7 @@ import ./model
 
 test "a track agrees with its rendered samples" (seed: u32) {
   var rng = random.new(seed)
-  example = model.example(edit rng)
+  example = model.example(edit rng, has_fades: each(false, true))
   for _ in 0..20 {
     Span { from, to } = example.some_span(edit rng)
     expect example.track.extent(from, to) == model.extent_of(example.samples[from..to])
