@@ -1,6 +1,7 @@
 // Reads a clip's line in place, if it's written the usual way. A track may have thousands of them.
 // Any other line is left to `request.parse_clip`, which is the rule.
-import ./clip { Direction, Edits, Position, Span }
+import ./clip { Direction, Edits, Position, Span, fades_fit }
+import ./fade { Fade, Length, no_fade }
 import ./gain { Factor, Gain }
 import ./request { max_name_size }
 
@@ -26,8 +27,18 @@ pub inline fn read(bytes: [u8]) -> QuickClip? {
   }
 
   gain = try read_gain(bytes, edit at)
-  if not skip(bytes, edit at, '\n') { return none }
-  QuickClip { source: name.as_str(), edits: Edits { span, kept, direction, gain }, size: at }
+  fade_in = try read_fade(bytes, edit at, " in ")
+  fade_out = try read_fade(bytes, edit at, " out ")
+  if not (skip(bytes, edit at, '\n') and fades_fit(span, fade_in, fade_out)) { return none }
+  edits = Edits { span, kept, direction, gain, fade_in, fade_out }
+  QuickClip { source: name.as_str(), edits, size: at }
+}
+
+inline fn read_fade(bytes: [u8], edit at: Size, opening: Str) -> Fade? {
+  if not skip_words(bytes, edit at, opening) { return no_fade }
+  length = try Length.of(try read_digits(bytes, edit at))
+  if skip_words(bytes, edit at, " linear") { return Fade { length, shape: :linear } }
+  if skip_words(bytes, edit at, " power") { Fade { length, shape: :power } } else { none }
 }
 
 inline fn read_span(bytes: [u8], edit at: Size) -> Span? {
@@ -68,5 +79,11 @@ inline fn read_digits(bytes: [u8], edit at: Size) -> Int? {
 inline fn skip(bytes: [u8], edit at: Size, wanted: u8) -> Bool {
   is_there = bytes.get(at) == wanted
   at += Int(is_there)
+  is_there
+}
+
+inline fn skip_words(bytes: [u8], edit at: Size, wanted: Str) -> Bool {
+  is_there = bytes[at..].starts_with(wanted)
+  if is_there { at += wanted.size }
   is_there
 }

@@ -15,6 +15,9 @@ const usual_lines: List<Text> = [
   "x 5 6 1 3 forward 1000.000000",
   "x 05 6 1 3 reversed -999.000001",
   "x 5 6 1 3 forward -0",
+  "x 0 19 1 3 forward 1 in 9 linear out 10 power",
+  "x 0 9000000 1 3 reversed 0.5 in 4194304 power",
+  "x 5 6 1 3 forward 1 out 0 linear",
 ]
 
 test "a usual line is read here, and only once it has all arrived" {

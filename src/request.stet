@@ -1,6 +1,7 @@
 // Parses the lines that a client sends. Every number's range is checked here.
-import ./clip { Clip, Direction, Edits, Position, Span }
+import ./clip { Clip, Direction, Edits, Position, Span, fades_fit }
 import ./extent { Extent }
+import ./fade { Fade, Length, Shape, no_fade }
 import ./gain { Factor, Gain }
 import ./hunt { Hold, Hunt }
 import ./pcm
@@ -130,15 +131,35 @@ fn parse_cancel(words: [Str], own_id: Id) -> Command? {
 
 pub fn parse_clip(line: [u8]) -> ClipLine? {
   words = (try line.utf8()).words().list()
-  [name, from, to, kept_from, kept_to, direction, factor] = words else return none
+  [name, from, to, kept_from, kept_to, direction, factor, ..] = words else return none
+  span = try parse_span(from, to)
+  (fade_in, fade_out) = try parse_fades(words[7..])
+  if not fades_fit(span, fade_in, fade_out) { return none }
   edits = Edits {
-    span: try parse_span(from, to),
+    span,
     kept: try parse_span(kept_from, kept_to),
     direction: try Direction.from_name(direction),
     gain: try Gain.of(try Factor.read(factor)),
+    fade_in,
+    fade_out,
   }
 
   ClipLine { source: try Name.of(name), edits }
+}
+
+fn parse_fades(words: [Str]) -> (Fade, Fade)? {
+  match words {
+    [] => (no_fade, no_fade)
+    ["in", length, shape] => (try parse_fade(length, shape), no_fade)
+    ["out", length, shape] => (no_fade, try parse_fade(length, shape))
+    ["in", in_length, in_shape, "out", out_length, out_shape] =>
+      (try parse_fade(in_length, in_shape), try parse_fade(out_length, out_shape))
+    else => none
+  }
+}
+
+fn parse_fade(length: Str, shape: Str) -> Fade? {
+  Fade { length: try Length.of(try length.to_int()), shape: try Shape.from_name(shape) }
 }
 
 fn parse_span(from_text: Str, to_text: Str) -> Span? {
