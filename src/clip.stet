@@ -36,17 +36,6 @@ pub inline fn Edits.is_fading(self, position: Int) -> Bool {
   position < @body_from() or position >= @body_to()
 }
 
-// Where the fade or the body ends that has a position.
-pub inline fn Edits.part_end(self, position: Int) -> Int {
-  if position < @body_from() {
-    @body_from()
-  } else if position < @body_to() {
-    @body_to()
-  } else {
-    @span.to
-  }
-}
-
 pub fn Edits.faded_size(self) -> Size { Int(@fade_in.length) + @fade_out.length }
 
 pub fn Edits.pass_size(self) -> Int { @kept.to - @kept.from }

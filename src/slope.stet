@@ -1,9 +1,10 @@
 // The stretches of a track where some clip is fading, and the summaries that measure them.
 //
-// Each clip has two *slopes*, either of which may be empty. The second is its fade-out, with the
-// next clip's sound where that crosses it. The first is whatever is left of its fade-in, once the
-// clip before has ended. So slopes, bodies and gaps cover a track, and none overlap.
+// These *slopes* are cut from each clip's fade-out, with the next clip's sound where that crosses
+// it, and from whatever is left of its fade-in once the clip before has ended. So slopes, bodies
+// and gaps cover a track, and none overlap.
 import cores
+import ./clip { Clip }
 import ./extent { Extent }
 import ./mix { Mix }
 import ./pyramid { Pyramid }
@@ -13,24 +14,32 @@ import ./render
 // larger blocks would leave more samples to render at each column's edge.
 const block_size = 16
 
-// A core summarizes about this many positions at a time.
-const job_size = 1 << 16
+// The other cores take work in the order that it comes. So a track only gives them a few short jobs
+// at a time, or another client's track would wait for all of it. A job's work is counted in
+// positions.
+const max_slope_size = 1 << 16
+const job_work = 1 << 18
+const work_per_slope = 32
+const jobs_at_once = 8
 
 // `clip` is the first that's playing from `from` up to `to`.
 pub data Slope { clip: Size, from: Int, to: Int }
 
-// Clip `i` has the slopes `2 * i` and `2 * i + 1`.
-pub fn slope_of(mix: Mix, number: Size) -> Slope {
-  require number < 2 * mix.clips.size
-
-  clip = number / 2
-  edits = mix.clips[clip].edits
-  if number % 2 == 1 {
-    return Slope { clip, from: edits.body_to(), to: edits.span.to }
+fn slopes_of(mix: Mix) -> List<Slope> {
+  var slopes = List<Slope>(), earlier_end = 0
+  for clip, Clip { edits, .. } in mix.clips {
+    add_slopes(edit slopes, clip, max(edits.span.from, earlier_end), edits.body_from())
+    add_slopes(edit slopes, clip, edits.body_to(), edits.span.to)
+    earlier_end = edits.span.to
   }
 
-  earlier_end = if clip > 0 { mix.clips[clip - 1].edits.span.to } else { 0 }
-  Slope { clip, from: max(edits.span.from, earlier_end), to: edits.body_from() }
+  slopes
+}
+
+inline fn add_slopes(edit slopes: List<Slope>, clip: Size, from: Int, to: Int) {
+  for start in from..to by max_slope_size {
+    slopes.push(Slope { clip, from: start, to: min(start + max_slope_size, to) })
+  }
 }
 
 // Blocks start where their slope does, and the last may be short.
@@ -46,38 +55,35 @@ fn Summary.new(mix: Mix, slope: Slope) -> Summary {
   Summary { slope, blocks: Pyramid(blocks) }
 }
 
-// Returns a summary of each slope that isn't empty, or an empty list if there are no fades. This
-// renders every faded sample, so it's done on other cores, and this one serves other clients.
-pub fn summarize_all(mix: Mix) -> List<Frozen<Summary>?> {
-  if mix.clips.all(clip => clip.edits.faded_size() == 0) { return [] }
-  var summaries = List<Frozen<Summary>?>()
-  for part in cores.map(jobs_of(mix), job => summarize_some(mix, job)) { summaries.extend(part) }
+// Returns a summary of each slope, in order. This renders every faded sample, so it's done on other
+// cores, while this one serves other clients.
+pub fn summarize_all(mix: Mix) -> List<Frozen<Summary>> {
+  var summaries = List<Frozen<Summary>>()
+  for jobs in jobs_of(slopes_of(mix)).chunks(jobs_at_once) {
+    for part in cores.map(jobs, job => summarize(mix, job)) { summaries.extend(part) }
+  }
+
   summaries
 }
 
-// The slopes from `first` up to `end`.
-data Job { first: Size, end: Size }
-
-fn jobs_of(mix: Mix) -> List<Job> {
-  var jobs = List<Job>(), first: Size = 0, size = 0
-  for number in 0..2 * mix.clips.size {
-    slope = slope_of(mix, number)
-    size += slope.to - slope.from
-    if size >= job_size or number + 1 == 2 * mix.clips.size {
-      jobs.push(Job { first, end: number + 1 })
-      (first, size) = (number + 1, 0)
+fn jobs_of(slopes: [Slope]) -> List<List<Slope>> {
+  var jobs = List<List<Slope>>(), work = job_work
+  for slope in slopes {
+    if work >= job_work {
+      jobs.push([])
+      work = 0
     }
+
+    jobs[jobs.size - 1].push(slope)
+    work += slope.to - slope.from + work_per_slope
   }
 
   jobs
 }
 
 // They're frozen one by one, so that they're never copied again.
-fn summarize_some(mix: Mix, job: Job) -> List<Frozen<Summary>?> {
-  List.filled_by(job.end - job.first, i => {
-    slope = slope_of(mix, job.first + i)
-    if slope.from < slope.to { Frozen.of(Summary(mix, slope)) } else { none }
-  })
+fn summarize(mix: Mix, slopes: [Slope]) -> List<Frozen<Summary>> {
+  slopes.map(slope => Frozen.of(Summary(mix, slope)))
 }
 
 // Measures a stretch of the slope by its whole blocks, and renders its two ragged ends. But an end

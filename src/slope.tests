@@ -1,14 +1,13 @@
 import random
 import ./clip { Clip, Edits, Span }
-import ./fade { Fade }
+import ./fade { Fade, max_length }
 import ./model
 
 test "a summary measures and searches any stretch of its slope" (seed: u32) {
   var rng = random.new(seed)
   example = model.example(edit rng, has_fades: true)
   mix = example.track.mix
-  for found in summarize_all(mix) {
-    summary = found else continue
+  for summary in summarize_all(mix) {
     Slope { from: start, to: end, .. } = summary.slope
     expect summary.extent(mix, start, end) == model.extent_of(example.samples[start..end])
     for _ in 0..5 {
@@ -39,7 +38,7 @@ fn chain(count: Size) -> Mix {
 }
 
 test "a crossfade is in just one slope" {
-  expect summarize_all(chain(2)).filter_map(found => found.map(summary => summary.slope)) == [
+  expect slopes_of(chain(2)) == [
     Slope { clip: 0, from: 0, to: 10 },
     Slope { clip: 0, from: 14, to: 24 },
     Slope { clip: 1, from: 24, to: 30 },
@@ -48,9 +47,15 @@ test "a crossfade is in just one slope" {
 }
 
 test "summaries from several jobs are kept in order" {
-  mix = chain(job_size / 15)
-  expect jobs_of(mix).size == 2
-  summaries = summarize_all(mix)
-  expect summaries.size == 2 * mix.clips.size
-  for number, found in summaries { expect found?.slope == slope_of(mix, number) }
+  mix = chain(job_work / 75)
+  expect jobs_of(slopes_of(mix)).size == 2
+  expect summarize_all(mix).map(summary => summary.slope) == slopes_of(mix)
+}
+
+test "the longest fade is shared out in short jobs" {
+  (span, kept) = (Span { from: 5, to: 5 + max_length }, Span { from: 0, to: 1 })
+  fade_out = Fade { length: max_length, shape: :power }
+  edits = Edits { span, kept, direction: :forward, gain: 1, fade_out }
+  jobs = jobs_of(slopes_of(Mix([model.source_of([1000])], [Clip { source: 0, edits }])))
+  expect jobs.map(job => job.sum(slope => slope.to - slope.from)) == List.filled(16, job_work)
 }

@@ -16,7 +16,8 @@ pub type Track {
   clip_ends: List<Int>,  // A search of these reads far less memory than one of the clips.
   // Any stretch of a clip's body that's as long as a pass has this.
   pub readonly whole_passes: List<Extent>,
-  slopes: List<Frozen<Summary>?>,
+  summaries: List<Frozen<Summary>>,
+  slope_ends: List<Int>,
 }
   claim @clip_ends.size == @mix.clips.size
     and every i, clip in @mix.clips { @clip_ends[i] == clip.edits.span.to }
@@ -44,10 +45,12 @@ spec fn kept_peak(sources: [Frozen<Source>], clip: Clip, side: Int) -> Int {
 pub fn Track.new(take mix: Mix) -> Track {
   claim result.mix == mix
 
+  summaries = summarize_all(mix)
   Track {
     clip_ends: mix.clips.map(clip => Int(clip.edits.span.to)),
     whole_passes: measure_passes(mix.sources, mix.clips),
-    slopes: summarize_all(mix),
+    slope_ends: summaries.map(summary => summary.slope.to),
+    summaries,
     mix,
   }
 }
@@ -120,7 +123,7 @@ fn Track.sample(self, position: Int) -> Int {
   Clip { source, edits } = @mix.clips.get(index) else return 0
   if position < edits.span.from { return 0 }
   if edits.is_fading(position) {
-    return @slope_at(index, position).extent(@mix, position, position + 1).low
+    return @summary_at(position).extent(@mix, position, position + 1).low
   }
 
   sample = @mix.sources[source].sample(edits.index_at(edits.offset_at(position)))
@@ -135,10 +138,9 @@ fn Track.next_clip(self, position: Int) -> Size {
   @clip_ends.partition_point(to => to <= position)
 }
 
-// The summary of the slope that has a position, which is in the fades of its next clip.
-fn Track.slope_at(self, index: Size, position: Int) -> read Summary {
-  number = 2 * index + Int(position >= @mix.clips[index].edits.body_from())
-  (@slopes[number] else panic("a slope that isn't empty has a summary")).value
+// The summary of the slope that has a position where some clip is fading.
+fn Track.summary_at(self, position: Int) -> read Summary {
+  @summaries[@slope_ends.partition_point(to => to <= position)].value
 }
 
 // The number of clips in a stretch, give or take one.
@@ -173,9 +175,11 @@ pub fn Track.first_outside(self, allowed: Extent, from: Int, to: Int) -> Int? {
     proof gap_is_silent(self, index, position, edits.span.from)
     if position < edits.span.from and not allowed.covers(silence) { return position }
     start = max(position, edits.span.from)
-    end = min(to, edits.part_end(start))
+    var end = min(to, edits.body_to())
     if edits.is_fading(start) {
-      found = @slope_at(index, start).first_outside(@mix, allowed, start, end)
+      summary = @summary_at(start)
+      end = min(to, summary.slope.to)
+      found = summary.first_outside(@mix, allowed, start, end)
       if found is not none { return found }
     } else if not allowed.covers(@whole_passes[index]) {
       found = @first_in_clip(index, allowed, start, end)
@@ -262,11 +266,13 @@ pub simd fn Track.outline(self, take edges: List<Int>) -> Outline {
     }
 
     Clip { source, edits } = @mix.clips[index]
-    column_end = min(edges[column + 1], edits.part_end(position))
+    column_end = min(edges[column + 1], edits.body_to())
     if edits.is_fading(position) {
-      outline.widen(column, @slope_at(index, position).extent(@mix, position, column_end))
-      column += Int(column_end == edges[column + 1])
-      position = column_end
+      summary = @summary_at(position)
+      slope_end = min(edges[column + 1], summary.slope.to)
+      outline.widen(column, summary.extent(@mix, position, slope_end))
+      column += Int(slope_end == edges[column + 1])
+      position = slope_end
     } else if column_end - position >= edits.pass_size() {
       spec before = outline
       outline.widen(column, @whole_passes[index])
