@@ -6,6 +6,7 @@
 import cores
 import ./clip { Clip }
 import ./extent { Extent }
+import ./fade { Fade }
 import ./mix { Mix }
 import ./pyramid { Pyramid }
 import ./render
@@ -53,6 +54,16 @@ fn Summary.new(mix: Mix, slope: Slope) -> Summary {
   })
 
   Summary { slope, blocks: Pyramid(blocks) }
+}
+
+// The most memory that `summarize_all` takes. A position's share of a summary is 8/7 of a byte,
+// which the allocator rounds up, and each slope has about 200 bytes of its own.
+pub fn room_for_summaries(mix: Mix) -> Size {
+  mix.clips.sum(clip => room_for(clip.edits.fade_in) + room_for(clip.edits.fade_out))
+}
+
+fn room_for(fade: Fade) -> Size {
+  if fade.length == 0 { 0 } else { 300 + Int(fade.length) * 3 / 2 }
 }
 
 // Returns a summary of each slope, in order. This renders every faded sample, so it's done on other

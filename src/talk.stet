@@ -12,6 +12,7 @@ import ./quick_clip
 import ./refusal { Refusal }
 import ./reply { Reply }
 import ./request { ClipCount, ClipList, Request }
+import ./slope { room_for_summaries }
 import ./step { Step, lines_of }
 import ./studio { Shared }
 import ./track { Track }
@@ -264,16 +265,20 @@ fn replace_track(edit connection: Connection, name: Str, count: ClipCount)
   room = Memory.open()
   list = read_clips(edit connection, count, room)
   mix = shared_state.read(Shared, studio => studio.mix_of(list))
+  if not room.hold(room_for_clips(list) + room_for_summaries(mix), 0) { fail Refusal.full }
   track = Frozen.of(Track(mix))
   shared_state.change(Shared, (studio, _) => studio.set_track(name, list, track))
+}
+
+fn room_for_clips(list: ClipList) -> Size {
+  list.clips.size * bytes_per_clip + list.numbers.size * bytes_per_name
 }
 
 // If the clips don't fit, the rest are still read, so that the next request can be.
 fn read_clips(edit connection: Connection, count: ClipCount, room: Room) -> ClipList {
   var list = ClipList(), left: Int = count
   loop {
-    needed = list.clips.size * bytes_per_clip + list.numbers.size * bytes_per_name
-    if not room.hold(needed, left * bytes_per_clip) {
+    if not room.hold(room_for_clips(list), left * bytes_per_clip) {
       list = ClipList()
       for _ in 0..left { _ = connection.read_line(request.max_line_size) }
       fail Refusal.full

@@ -306,6 +306,62 @@ fn draw_with_many_clients(port: net.Port, samples: [Int]) {
   })
 }
 
+// Sixteen clips of the source `flat` lie end to end, and each is all fade-in.
+fn longest_fades() -> Text {
+  List
+    .filled_by(16, n => "flat {n << 22} {(n + 1) << 22} 0 8 forward 1 in 4194304 linear\n")
+    .join("")
+}
+
+fn Client.send_flat(edit self, id: Int) {
+  var request = concat(["{id} source flat s16 8\n"])
+  for _ in 0..8 { request.put_le16(1000) }
+  @socket.add(request)
+  @read_expected("{id} ok")
+}
+
+// This server has 288 MB, which is room for the longest fades two times over, but not for three.
+fn run_out_of_memory_for_fades(port: net.Port) {
+  var client = Client(port), id = 1
+  client.send_flat(1)
+  fades = "16\n{longest_fades()}"
+  for (request, reply) in [
+    ("track a {fades}", "ok"),
+    ("track b {fades}", "ok"),
+    ("track c 1\nflat 0 1 0 8 forward 1 in 1 linear\n", "ok"),
+    ("track c {fades}", "error full"),
+    ("track c 17\n{longest_fades()}flat 0 1 0 8 forward 1\n", "error clips_overlap"),
+    ("track a 0\n", "ok"),
+    ("track d {fades}", "ok"),
+    ("track a {fades}", "error full"),
+    ("forget track b\n", "ok"),
+    ("track a {fades}", "ok"),
+    ("forget track a\n", "ok"),
+  ] {
+    id += 1
+    client.socket.add("{id} {request}")
+    client.read_expected("{id} {reply}")
+  }
+
+  client.socket.add("{id + 1} draw c 0 1 1\n")
+  client.check_draw(id + 1, [500], 1)
+
+  // There's room for any one of these, but not for all. Every request has to be answered.
+  var short_fades = ""
+  for n in 0..50_000 {
+    short_fades.add("flat {n * 600} {n * 600 + 514} 0 8 forward 1 in 257 power out 257 power\n")
+  }
+
+  tasks.each_index(8, n => {
+    var other = Client(port)
+    for turn in 1..=2 {
+      clips = if (n + turn) % 2 == 0 { copy fades } else { "50000\n{short_fades}" }
+      other.socket.add("{turn} track crowd {clips}")
+      _ = other.read_whether_it_fit(turn)
+    }
+  })
+}
+
 fn with_server<E>(variables: List<exec.EnvVar>, scenario: fn(net.Port) fails E) {
   program = Env.get("PROGRAM") else panic("PROGRAM isn't set")
   port = settings.port("PORT") else panic("PORT isn't set")
@@ -328,6 +384,7 @@ fn main() {
 
   with_server([exec.EnvVar { name: "STET_MEMORY", value: "256M" }], run_out_of_memory)
   with_server([exec.EnvVar { name: "STET_MEMORY", value: "256M" }], crowd_a_full_server)
+  with_server([exec.EnvVar { name: "STET_MEMORY", value: "288M" }], run_out_of_memory_for_fades)
   with_server(
     [exec.EnvVar { name: "STET_MEMORY", value: "512M" }],
     upload_a_source_that_nearly_fits,
