@@ -3,12 +3,14 @@
 //
 // With CHECKSUM set, it also prints a checksum of the replies, by which two builds can be compared.
 // With SMOOTH set, the takes are slow ramps, in which every extreme is at the edge of its column.
+// With FADES set, it then gives every track fades, and times that too.
 import crc
 import net
 import random
 import settings
 
 const song = 48_000 * 180
+const faded_song = 48_000 * 300
 const tracks = 100
 const columns = 2560
 const zooms = [song, 48_000 * 30, 48_000 * 2, 1920]
@@ -89,6 +91,21 @@ fn edit_list(edit rng: random.Rng, track: Int) -> Text {
   text
 }
 
+// Five minutes with 200 crossfades of 480 samples, and a fade of five seconds at each end.
+fn faded_edit_list(edit rng: random.Rng, track: Int) -> Text {
+  var text = "track track-{track} 201\n", from = 0
+  for n in 0..=200 {
+    to = if n == 200 { faded_song } else { 300_000 + n * (faded_song - 600_000) / 199 }
+    start = rng.below(song - (to - from))
+    (fade_in, fade_out) = (if n == 0 { 240_000 } else { 480 }, if n == 200 { 240_000 } else { 480 })
+    text.add("take-{track} {from} {to} {start} {start + to - from} forward 0.8")
+    text.add(" in {fade_in} power out {fade_out} power\n")
+    from = to - 480
+  }
+
+  text
+}
+
 fn Client.upload(edit self, tapes: [List<u8>], edit_lists: [Text]) {
   for track in 0..tracks {
     width = bytes_per_sample(track)
@@ -101,8 +118,8 @@ fn Client.upload(edit self, tapes: [List<u8>], edit_lists: [Text]) {
 }
 
 // Even a view of the whole song is moved a little, so that no two views are the same.
-fn Client.look(edit self, edit rng: random.Rng, size: Int) {
-  from = rng.below(max(song - size, 48_000))
+fn Client.look(edit self, edit rng: random.Rng, size: Int, end: Int = song) {
+  from = rng.below(max(end - size, 48_000))
   top = rng.below(tracks - 20 + 1)
   var requests = "{@next_id()} view {from} {from + size}"
   for track in top..top + 20 { requests.add(" track-{track}") }
@@ -130,6 +147,23 @@ fn time<E>(work: fn() fails E) -> Duration {
   start = Clock.monotonic()
   work()
   Clock.monotonic() - start
+}
+
+// Each view starts inside the opening fade, which is the slowest place to draw.
+fn Client.time_fades(edit self, edit rng: random.Rng) {
+  edits = List.filled_by(tracks, track => {
+    text = faded_edit_list(edit rng, track)
+    time(() => {
+      @socket.add("{@next_id()} {text}")
+      @await_ends(1)
+    })
+  })
+
+  Console.print("with fades, the slowest edit took {edits.max() else 0s}")
+  for size in [faded_song, 1_440_000, 240_000, 120_000, 75_000, 40_000, 10_000, 1920] {
+    views = List.filled_by(10, _ => time(() => @look(edit rng, size, end: 0)))
+    Console.print("the slowest view of {size} samples took {views.max() else 0s}")
+  }
 }
 
 fn main() {
@@ -162,4 +196,6 @@ fn main() {
   if client.keeps_checksum {
     Console.print("{client.received} bytes, sum {client.checksum}")
   }
+
+  if Env.get("FADES") is not none { client.time_fades(edit rng) }
 }
