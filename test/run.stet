@@ -129,7 +129,7 @@ fn Client.send_noisy_track(edit self, edit rng: random.Rng, name: Str, width: In
   @read_expected("1 ok")
 
   // The first clip is the whole source, so that each of its pages is drawn.
-  var samples = copy raw, lines = "2 track {name} 301\n{name} 0 {raw.size} 0 {raw.size} forward 1\n"
+  var samples = copy raw, lines = "2 track {name} 341\n{name} 0 {raw.size} 0 {raw.size} forward 1\n"
   for _ in 0..300 {
     (from, is_reversed, eighths) = (rng.below(raw.size), rng.below(2) == 0, rng.below(41) - 20)
     to = min(from + 1 + rng.below(1 << rng.below(15)), raw.size)
@@ -146,9 +146,50 @@ fn Client.send_noisy_track(edit self, edit rng: random.Rng, name: Str, width: In
     for i in 0..size { samples.push(pass[i % pass.size]) }
   }
 
+  add_crossfades(edit rng, name, raw, edit samples, edit lines)
   @socket.add(lines)
   @read_expected("2 ok")
   samples
+}
+
+// Adds forty clips that each cross the one before. The first two have long fades, and then they
+// vary from one sample to many thousands.
+fn add_crossfades(
+  edit rng: random.Rng,
+  name: Str,
+  raw: [Int],
+  edit samples: List<Int>,
+  edit lines: Text,
+) {
+  var earlier_fade = 0
+  for n in 0..40 {
+    fades =
+      List.filled_by(2, _ => if n < 2 { 150_000 + n } else { 1 + rng.below(1 << rng.below(16)) })
+    shapes = List.filled_by(2, _ => if rng.below(2) == 0 { "linear" } else { "power" })
+    size = fades[0] + fades[1] + rng.below(2) * rng.below(500)
+    start = samples.size - min(earlier_fade, fades[0]) * (1 + rng.below(2)) / 2
+    (from, is_reversed) = (rng.below(raw.size), rng.below(2) == 0)
+    var pass = copy raw[from..min(from + 1 + rng.below(2 * size), raw.size)]
+    if is_reversed { pass.reverse() }
+
+    lines.add("{name} {start} {start + size} {from} {from + pass.size}")
+    lines.add(if is_reversed { " reversed" } else { " forward" })
+    lines.add(" 1 in {fades[0]} {shapes[0]} out {fades[1]} {shapes[1]}\n")
+    samples.grow_to(start + size, 0)
+    for i in 0..size {
+      level = min(level_of(i + 1, fades[0], shapes[0]), level_of(size - i, fades[1], shapes[1]))
+      sample = pass[i % pass.size].mul_div(level, 1_000_000, :half_up) else panic("it fits")
+      samples[start + i] += sample
+    }
+
+    earlier_fade = fades[1]
+  }
+}
+
+fn level_of(n: Int, length: Int, shape: Str) -> Int {
+  if n > length { return 1_000_000 }
+  if shape == "linear" { return n * 1_000_000 / (length + 1) }
+  (n * 1_000_000_000_000 / (length + 1)).isqrt()
 }
 
 fn extremes(samples: [Int]) -> Text { " {samples.min() else 0} {samples.max() else 0}" }
@@ -191,6 +232,7 @@ fn compare_with_rendered_samples(port: net.Port) {
     for from in 0..2_000_000 by 500_000 { pictures.push((from, from + 500_000, 65_536)) }
     for bits in 0..19 {
       pictures.push((1_990_000 - bits, 1_990_000 + (1 << bits), 1 + 97 * bits))
+      pictures.push((samples.size - (2 << bits), samples.size - bits, 1 + 131 * bits))
     }
 
     for (from, to, columns) in pictures {
@@ -320,6 +362,67 @@ fn Client.send_flat(edit self, id: Int) {
   @read_expected("{id} ok")
 }
 
+fn Client.check_prompt_reply(edit self, request: Str, last: Str) {
+  start = Clock.monotonic()
+  @socket.add(request)
+  _ = @read_until(last)
+  check(Clock.monotonic() - start < 1s, "`{last}` comes within a second")
+}
+
+fn draw_the_longest_fades(port: net.Port) {
+  var client = Client(port)
+  client.send_flat(1)
+  start = Clock.monotonic()
+  client.socket.add("2 track fades 16\n{longest_fades()}")
+  client.read_expected("2 ok")
+  Console.print("the longest fades took {Clock.monotonic() - start}")
+
+  client.socket.add("3 track fades 17\n{longest_fades()}")
+  client.socket.add("flat 67108864 67108865 0 8 forward 1 in 1 linear\n4 draw fades 0 67108864 1\n")
+  for line in ["3 error fades_too_long", "4 rough 0 1000", "4 exact 0 0 1000", "4 done"] {
+    client.read_expected(line)
+  }
+
+  // A level first reaches 0.9995 at sample 4,192,208 of each fade.
+  client.socket.add("5 hunt fades 0 67108864 0 999 2097\n")
+  for n in 0..16 {
+    client.read_expected("5 overload {(n << 22) + 4_192_207} {(n + 1) << 22} 1000 1000")
+  }
+
+  client.read_expected("5 done")
+}
+
+fn Client.edit_and_cancel(edit self, id: Int) {
+  small = "{id + 1} track small 1\nflat 0 999999 0 8 forward 1 in 240000 power\n"
+  @check_prompt_reply(small, "{id + 1} ok")
+  @socket.add("{id + 2} hunt crossed 0 50000000 0 0 1\n")
+  @check_prompt_reply("{id + 3} draw crossed 0 50000000 2560\n", "{id + 3} done")
+  @check_prompt_reply("{id + 4} cancel {id + 2}\n", "{id + 4} ok")
+}
+
+// Eight clients supply the longest fades at once, half of them in the most clips. Meanwhile another
+// keeps editing a small track, and canceling calls on a large one.
+fn stay_responsive_among_fades(port: net.Port) {
+  var client = Client(port), crossfades = "100000\n"
+  for n in 0..100_000 {
+    crossfades.add("flat {n * 500} {n * 500 + 700} 0 8 reversed 1 in 335 power out 335 power\n")
+  }
+
+  client.socket.add("1 track crossed {crossfades}")
+  client.read_expected("1 ok")
+  _ = tasks.all(
+    () => {
+      for turn in 0..20 { client.edit_and_cancel(1 + 4 * turn) }
+    },
+    () => tasks.each_index(8, n => {
+      var other = Client(port)
+      other.socket.add("1 track large-{n % 2} ")
+      other.socket.add(if n % 2 == 0 { copy crossfades } else { "16\n{longest_fades()}" })
+      other.read_expected("1 ok")
+    }),
+  )
+}
+
 // This server has 288 MB, which is room for the longest fades two times over, but not for three.
 fn run_out_of_memory_for_fades(port: net.Port) {
   var client = Client(port), id = 1
@@ -380,6 +483,11 @@ fn main() {
     draw_a_session(port)
     scroll_past_the_most_calls(port)
     draw_the_largest_track(port)
+  })
+
+  with_server([], port => {
+    draw_the_longest_fades(port)
+    stay_responsive_among_fades(port)
   })
 
   with_server([exec.EnvVar { name: "STET_MEMORY", value: "256M" }], run_out_of_memory)
