@@ -74,6 +74,9 @@ pub spec fn Edits.faded_at(self, position: Int, sample: Int) -> Int {
 
   claim if @body_from() <= position < @body_to() { result == sample }
 
+  // A fade never makes a sample louder, or turns it over.
+  claim min(sample, 0) <= result <= max(sample, 0)
+
   (from_start, from_end) = (position - @span.from + 1, @span.to - position)
   if 1 <= from_start <= @fade_in.length {
     faded(sample, @fade_in.level(from_start))
@@ -91,4 +94,10 @@ pub proof fn only_kept_sound_is_played(edits: Edits, source: Source, position: I
     edits.sample_at(source, position)
       == edits.faded_at(position, amplified(source.sample_at(index), edits.gain))
   }
+}
+
+pub proof fn offsets_count_up(played: Int, more: Int, size: Int) {
+  require 0 <= played, 0 <= more < size
+  claim (played + more) % size
+    == if played % size + more < size { played % size + more } else { played % size + more - size }
 }

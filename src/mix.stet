@@ -3,7 +3,7 @@
 part proofs/mix
 
 import ./clip { Clip, Edits }
-import ./extent { no_peak }
+import ./extent { Extent, no_peak }
 import ./refusal { Refusal }
 import ./source { Source }
 import ./summary { on_side }
@@ -69,7 +69,8 @@ pub fn Mix.new(take sources: List<Frozen<Source>>, take clips: List<Clip>) -> Mi
     fails :outside_source
   } else if not may_be_mixed(old clips) {
     fails :clips_overlap
-  } else if (old clips).sum(clip => clip.edits.faded_size()) > 67_108_864 {
+  } else if (old clips).sum(clip => Int(clip.edits.fade_in.length) + clip.edits.fade_out.length)
+      > 67_108_864 {
     fails :fades_too_long
   } else {
     succeeds
@@ -95,14 +96,29 @@ pub spec fn Mix.sample_at(self, position: Int) -> Int {
 }
 
 pub spec fn Mix.share_of(self, clip: Clip, position: Int) -> Int {
+  claim -1 << 43 <= result <= 1 << 43
+
   if not (clip.edits.span.from <= position < clip.edits.span.to) { return 0 }
   source = @sources.get(clip.source) else return 0
   clip.edits.sample_at(source.value, position)
 }
 
 // Whether a clip is the first that's playing all through a stretch. Only the next can play with it.
-pub spec fn Mix.leads(self, index: Int, from: Int, to: Int) -> Bool {
+pub fn Mix.leads(self, index: Int, from: Int, to: Int) -> Bool {
   0 <= index < @clips.size
     and @clips[index].edits.span.from <= from < to <= @clips[index].edits.span.to
     and (index == 0 or @clips[index - 1].edits.span.to <= from)
+}
+
+pub spec fn Mix.stays_within(self, allowed: Extent, from: Int, to: Int) -> Bool {
+  every position in from..to { allowed.low <= @sample_at(position) <= allowed.high }
+}
+
+// Whether this is the first position in a stretch whose edited sample isn't allowed, if there's
+// one.
+pub spec fn Mix.is_first_outside(self, found: Int?, allowed: Extent, from: Int, to: Int) -> Bool {
+  position = found else return @stays_within(allowed, from, to)
+  from <= position < to
+    and not (allowed.low <= @sample_at(position) <= allowed.high)
+    and @stays_within(allowed, from, position)
 }

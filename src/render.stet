@@ -1,12 +1,12 @@
 // Works out edited samples one by one. In a fade that's the only way to find their extremes, since
 // each has a level of its own, and the extremes of a sum don't follow from those of its parts.
-import ./clip { Clip, Edits }
+import ./clip { Clip, Edits, offsets_count_up }
 import ./extent { Extent, empty }
 import ./fade
-import ./gain { amplify, scale_of }
-import ./mix { Mix }
+import ./gain { amplify, scale_of, scaling_is_amplifying }
+import ./mix { Mix, two_clips_are_enough }
 import ./pcm { load }
-import ./source { Source, page_size }
+import ./source { Source, page_has_sample, page_size }
 
 pub const max_size = 32
 
@@ -14,6 +14,7 @@ pub const max_size = 32
 pub fn measure(mix: Mix, index: Size, from: Int, to: Int) -> Extent {
   require to - from <= max_size
   proved require mix.leads(index, from, to)
+  claim mix.has_peaks(result, from, to)
 
   var row = [0; max_size]
   edit samples = row[..to - from]
@@ -23,13 +24,29 @@ pub fn measure(mix: Mix, index: Size, from: Int, to: Int) -> Extent {
     add_clip(mix, next, start, edit samples[start - from..])
   }
 
+  prove every i in 0..to - from { samples[i] == mix.sample_at(from + i) } by {
+    two_clips_are_enough(mix, index, from + i)
+  }
+
   var extent = empty
-  for sample in samples { extent = extent.union(Extent { low: sample, high: sample }) }
+  for i, sample in samples {
+    invariant mix.has_peaks(extent, from, from + i)
+
+    extent = extent.union(Extent { low: sample, high: sample })
+  }
+
   extent
 }
 
 // Adds what a clip plays, from the position `from` on.
 fn add_clip(mix: Mix, clip: Clip, from: Int, edit samples: [Int]) {
+  proved require mix.clips.has(clip),
+    clip.edits.span.from <= from,
+    from + samples.size <= clip.edits.span.to
+  claim every i in 0..samples.size {
+    samples[i] == (old samples)[i] + mix.share_of(clip, from + i)
+  }
+
   source = mix.sources[clip.source].value
   match source.format {
     :s16 => add_samples<2>(source, clip.edits, from, edit samples)
@@ -39,23 +56,49 @@ fn add_clip(mix: Mix, clip: Clip, from: Int, edit samples: [Int]) {
 }
 
 fn add_samples<width>(source: Source, edits: Edits, from: Int, edit samples: [Int]) {
+  proved require width == source.width(), edits.kept.to <= source.size
+  proved require edits.span.from <= from, from + samples.size <= edits.span.to
+  claim every i in 0..samples.size {
+    samples[i] == (old samples)[i] + edits.sample_at(source, from + i)
+  }
+
   scale = scale_of(edits.gain)
   var offset = edits.offset_at(from)
   for i in 0..samples.size {
-    index = u32(edits.index_at(offset))
-    page = source.pages[index / u32(page_size(width))].value
-    sample = amplify(load<width>(page, index % u32(page_size(width))), scale)
-    samples[i] += fade.apply(sample, level_at(edits, from + i))
+    invariant offset == (from + i - edits.span.from) % edits.pass_size()
+    invariant every j in 0..samples.size {
+      samples[j] == (old samples)[j] + if j < i { edits.sample_at(source, from + j) } else { 0 }
+    }
+
+    sample = sample_of<width>(source, u32(edits.index_at(offset)))
+    proof scaling_is_amplifying(sample, edits.gain)
+    samples[i] += apply_fades(edits, from + i, amplify(sample, scale))
+    proof if edits.pass_size() > 1 {
+      offsets_count_up(from + i - edits.span.from, 1, edits.pass_size())
+    }
+
     offset = if offset + 1 < edits.pass_size() { offset + 1 } else { 0 }
   }
 }
 
-inline fn level_at(edits: Edits, position: Int) -> fade.Level {
+inline fn sample_of<width>(source: Source, index: u32) -> i32 {
+  proved require width == source.width(), index < source.size
+  claim result == source.sample_at(index)
+
+  (page, place) = (index / u32(page_size(width)), index % u32(page_size(width)))
+  proof page_has_sample(source, page, place)
+  load<width>(source.pages[page].value, place)
+}
+
+inline fn apply_fades(edits: Edits, position: Int, sample: Int) -> Int {
+  proved require edits.span.from <= position < edits.span.to
+  claim result == edits.faded_at(position, sample)
+
   if position < edits.body_from() {
-    edits.fade_in.level(position - edits.span.from + 1)
+    fade.apply(sample, edits.fade_in.level(position - edits.span.from + 1))
   } else if position >= edits.body_to() {
-    edits.fade_out.level(edits.span.to - position)
+    fade.apply(sample, edits.fade_out.level(edits.span.to - position))
   } else {
-    fade.full_level
+    sample
   }
 }

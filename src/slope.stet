@@ -3,12 +3,14 @@
 // These *slopes* are cut from each clip's fade-out, with the next clip's sound where that crosses
 // it, and from whatever is left of its fade-in once the clip before has ended. So slopes, bodies
 // and gaps cover a track, and none overlap.
+part proofs/slope
+
 import cores
-import ./clip { Clip }
+import ./clip { Clip, Position }
 import ./extent { Extent }
 import ./fade { Fade }
-import ./mix { Mix }
-import ./pyramid { Pyramid }
+import ./mix { Mix, peak_is_least, peak_splits }
+import ./pyramid { Pyramid, joined }
 import ./render
 
 // A summary has an extent for each block of this many positions. Those take a byte a position, and
@@ -24,7 +26,7 @@ const work_per_slope = 32
 const jobs_at_once = 8
 
 // `clip` is the first that's playing from `from` up to `to`.
-pub data Slope { clip: Size, from: Int, to: Int }
+pub data Slope { clip: Size, from: Position, to: Position }
 
 fn slopes_of(mix: Mix) -> List<Slope> {
   var slopes = List<Slope>(), earlier_end = 0
@@ -46,9 +48,29 @@ inline fn add_slopes(edit slopes: List<Slope>, clip: Size, from: Int, to: Int) {
 // Blocks start where their slope does, and the last may be short.
 pub type Summary { pub readonly slope: Slope, blocks: Pyramid }
 
-fn Slope.block_start(self, block: Int) -> Int { min(@from + block * block_size, @to) }
+fn Slope.block_start(self, block: Size) -> Int { min(@from + block * block_size, @to) }
+
+// Whether each block has just the lowest and the highest edited sample in it.
+pub spec fn Summary.is_of(self, mix: Mix) -> Bool {
+  opaque
+
+  claim if result { mix.leads(@slope.clip, @slope.from, @slope.to) }
+
+  mix.leads(@slope.clip, @slope.from, @slope.to)
+    and @blocks.base().size == (@slope.to - @slope.from).ceil_div(block_size)
+    and every block, extent in @blocks.base() {
+      mix.has_peaks(extent, @slope.block_start(block), @slope.block_start(block + 1))
+    }
+}
+
+pub spec fn are_summaries(summaries: [Frozen<Summary>], mix: Mix) -> Bool {
+  every summary in summaries { summary.is_of(mix) }
+}
 
 fn Summary.new(mix: Mix, slope: Slope) -> Summary {
+  require mix.leads(slope.clip, slope.from, slope.to)
+  claim result.is_of(mix)
+
   blocks = List.filled_by((slope.to - slope.from).ceil_div(block_size), block => {
     render.measure(mix, slope.clip, slope.block_start(block), slope.block_start(block + 1))
   })
@@ -69,9 +91,13 @@ fn room_for(fade: Fade) -> Size {
 // Returns a summary of each slope, in order. This renders every faded sample, so it's done on other
 // cores, while this one serves other clients.
 pub fn summarize_all(mix: Mix) -> List<Frozen<Summary>> {
+  claim are_summaries(result, mix)
+
   var summaries = List<Frozen<Summary>>()
-  for jobs in jobs_of(slopes_of(mix)).chunks(jobs_at_once) {
-    for part in cores.map(jobs, job => summarize(mix, job)) { summaries.extend(part) }
+  jobs = jobs_of(slopes_of(mix))
+  for first in 0..jobs.size by jobs_at_once {
+    parts = cores.map(jobs[first..].first_items(jobs_at_once), job => summarize(mix, job))
+    for part in parts { summaries.extend(part) }
   }
 
   summaries
@@ -94,6 +120,8 @@ fn jobs_of(slopes: [Slope]) -> List<List<Slope>> {
 
 // They're frozen one by one, so that they're never copied again.
 fn summarize(mix: Mix, slopes: [Slope]) -> List<Frozen<Summary>> {
+  claim are_summaries(result, mix)
+
   slopes.map(slope => Frozen.of(Summary(mix, slope)))
 }
 
@@ -101,6 +129,10 @@ fn summarize(mix: Mix, slopes: [Slope]) -> List<Frozen<Summary>> {
 // is skipped if its whole block is within what's been found.
 pub fn Summary.extent(self, mix: Mix, from: Int, to: Int) -> Extent {
   require @slope.from <= from < to <= @slope.to
+  proved require @is_of(mix)
+
+  // **A slope is measured exactly,** wherever the stretch starts and ends.
+  claim mix.has_peaks(result, from, to)
 
   blocks = @blocks.base()
   first = (from - @slope.from).ceil_div(block_size)
@@ -109,6 +141,10 @@ pub fn Summary.extent(self, mix: Mix, from: Int, to: Int) -> Extent {
 
   (start, stop) = (@slope.block_start(first), @slope.block_start(end))
   var extent = @blocks.join(first, end)
+  proof blocks_have_peak(self, mix, 0, first, end)
+  proof blocks_have_peak(self, mix, 1, first, end)
+  proof stretch_has_three_parts(self, mix, 0, from, first, end, to)
+  proof stretch_has_three_parts(self, mix, 1, from, first, end, to)
   if from < start and not extent.covers(blocks[first - 1]) {
     extent = extent.union(render.measure(mix, @slope.clip, from, start))
   }
@@ -124,11 +160,19 @@ pub fn Summary.extent(self, mix: Mix, from: Int, to: Int) -> Extent {
 // strides while they're clear, and shorter ones once they aren't.
 pub fn Summary.first_outside(self, mix: Mix, allowed: Extent, from: Int, to: Int) -> Int? {
   require @slope.from <= from < to <= @slope.to
+  proved require @is_of(mix)
+  claim mix.is_first_outside(result, allowed, from, to)
 
+  proof peak_is_least(mix, 0, from, to)
+  proof peak_is_least(mix, 1, from, to)
   if allowed.covers(@extent(mix, from, to)) { return none }
   var position = from, stride = 1
   while position < to {
+    invariant from <= position <= to and stride >= 1 and mix.stays_within(allowed, from, position)
+
     end = min(position + stride, to)
+    proof peak_is_least(mix, 0, position, end)
+    proof peak_is_least(mix, 1, position, end)
     if allowed.covers(@extent(mix, position, end)) {
       (position, stride) = (end, 2 * stride)
     } else if end - position == 1 {

@@ -1,13 +1,13 @@
 // A mix of clips, with what it takes to draw and search them quickly.
 part proofs/track
 
-import ./clip { Clip, Edits, max_position }
+import ./clip { Clip, Edits, max_position, offsets_count_up }
 import ./extent { Extent, Outline, no_peak, silence }
 import ./gain { amplified, amplify, scale_of, scaling_is_amplifying, unamplified_limits }
-import ./mix { Mix, are_inside, peak_is_least, peak_splits }
+import ./mix { Mix, are_inside, peak_is_least, peak_splits, two_clips_are_enough }
 import ./pieces { Pass, Pieces, are_rising, lanes, scaled_peak, scaled_peak_is_least }
 import ./search { find_outside, is_first_outside }
-import ./slope { Summary, summarize_all }
+import ./slope { Summary, are_summaries, summarize_all }
 import ./source { Source }
 import ./summary { on_side }
 
@@ -22,6 +22,7 @@ pub type Track {
   claim @clip_ends.size == @mix.clips.size
     and every i, clip in @mix.clips { @clip_ends[i] == clip.edits.span.to }
   claim are_whole_passes(@whole_passes, @mix.sources, @mix.clips)
+  claim are_summaries(@summaries, @mix)
 
 spec fn are_whole_passes(extents: [Extent], sources: [Frozen<Source>], clips: [Clip]) -> Bool {
   extents.size == clips.size and every i, clip in clips {
@@ -120,6 +121,7 @@ fn Track.sample(self, position: Int) -> Int {
   claim result == @sample_at(position)
 
   index = @next_clip(position)
+  proof two_clips_are_enough(@mix, index, position)
   Clip { source, edits } = @mix.clips.get(index) else return 0
   if position < edits.span.from { return 0 }
   if edits.is_fading(position) {
@@ -133,14 +135,18 @@ fn Track.sample(self, position: Int) -> Int {
 
 // The index of the first clip that ends after a position.
 fn Track.next_clip(self, position: Int) -> Size {
-  claim @is_next_clip(result, position)
+  claim @mix.is_next_clip(result, position)
 
   @clip_ends.partition_point(to => to <= position)
 }
 
 // The summary of the slope that has a position where some clip is fading.
 fn Track.summary_at(self, position: Int) -> read Summary {
-  @summaries[@slope_ends.partition_point(to => to <= position)].value
+  claim result.is_of(@mix) and result.slope.from <= position < result.slope.to
+
+  summary = @summaries[@slope_ends.partition_point(to => to <= position)].value
+  if not (summary.slope.from <= position < summary.slope.to) { panic("slopes cover every fade") }
+  summary
 }
 
 // The number of clips in a stretch, give or take one.
@@ -148,28 +154,15 @@ pub fn Track.most_clips_in(self, from: Int, to: Int) -> Int {
   @next_clip(to - 1) + 1 - @next_clip(from)
 }
 
-pub spec fn Track.stays_within(self, allowed: Extent, from: Int, to: Int) -> Bool {
-  every position in from..to { allowed.low <= @sample_at(position) <= allowed.high }
-}
-
-// Whether this is the first position in a stretch whose edited sample isn't allowed, if there's
-// one.
-pub spec fn Track.is_first_outside(self, found: Int?, allowed: Extent, from: Int, to: Int) -> Bool {
-  position = found else return @stays_within(allowed, from, to)
-  from <= position < to
-    and not (allowed.low <= @sample_at(position) <= allowed.high)
-    and @stays_within(allowed, from, position)
-}
-
 pub fn Track.first_outside(self, allowed: Extent, from: Int, to: Int) -> Int? {
   require from < to
-  claim @is_first_outside(result, allowed, from, to)
+  claim @mix.is_first_outside(result, allowed, from, to)
 
   var position = from, index = @next_clip(from)
   while position < to and index < @mix.clips.size and @mix.clips[index].edits.span.from < to {
     invariant from <= position
-      and @is_next_clip(index, position)
-      and @stays_within(allowed, from, min(position, to))
+      and @mix.is_next_clip(index, position)
+      and @mix.stays_within(allowed, from, min(position, to))
 
     edits = @mix.clips[index].edits
     proof gap_is_silent(self, index, position, edits.span.from)
@@ -201,7 +194,7 @@ pub fn Track.first_outside(self, allowed: Extent, from: Int, to: Int) -> Int? {
 fn Track.first_in_clip(self, index: Size, allowed: Extent, from: Int, to: Int) -> Int? {
   proved require index < @mix.clips.size,
     @mix.clips[index].edits.body_from() <= from < to <= @mix.clips[index].edits.body_to()
-  claim @is_first_outside(result, allowed, from, to)
+  claim @mix.is_first_outside(result, allowed, from, to)
 
   Clip { source, edits } = @mix.clips[index]
   limits = unamplified_limits(allowed, edits.gain)
@@ -270,7 +263,12 @@ pub simd fn Track.outline(self, take edges: List<Int>) -> Outline {
     if edits.is_fading(position) {
       summary = @summary_at(position)
       slope_end = min(edges[column + 1], summary.slope.to)
-      outline.widen(column, summary.extent(@mix, position, slope_end))
+      extent = summary.extent(@mix, position, slope_end)
+      spec before = outline
+      outline.widen(column, extent)
+      proof slope_is_drawn(
+        self, edges, size, column, position, slope_end, extent, before, outline, pieces,
+      )
       column += Int(slope_end == edges[column + 1])
       position = slope_end
     } else if column_end - position >= edits.pass_size() {

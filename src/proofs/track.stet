@@ -20,6 +20,7 @@ pub proof fn extremes_are_samples(track: Track, from: Int, to: Int) {
   claim any position in from..to { track.sample_at(position) == high }
 
   peak_is_least(track.mix, 0, from, to)
+  peak_is_least(track.mix, 1, from, to)
 }
 
 pub proof fn same_sound_has_same_extremes(a: Track, b: Track, side: Int, from: Int, to: Int) {
@@ -32,16 +33,12 @@ pub proof fn same_sound_has_same_extremes(a: Track, b: Track, side: Int, from: I
 
 // ## Clips and gaps
 
-spec fn Track.is_next_clip(self, index: Int, position: Int) -> Bool {
-  0 <= index <= @mix.clips.size
-    and (index == 0 or @mix.clips[index - 1].edits.span.to <= position)
-    and (index == @mix.clips.size or position < @mix.clips[index].edits.span.to)
-}
-
 proof fn gap_is_silent(track: Track, index: Int, from: Int, to: Int) {
-  require track.is_next_clip(index, from)
+  require track.mix.is_next_clip(index, from)
   require index == track.mix.clips.size or to <= track.mix.clips[index].edits.span.from
-  claim every position in from..to { track.sample_at(position) == 0 }
+  claim every position in from..to { track.sample_at(position) == 0 } by {
+    two_clips_are_enough(track.mix, index, position)
+  }
 
   claim if from < to { track.sample_at(from) == 0 }
 }
@@ -52,7 +49,7 @@ proof fn sample_in_pass(track: Track, index: Int, position: Int, offset: Int) {
 
   spec edits = track.mix.clips[index].edits
 
-  require edits.span.from <= position < edits.span.to,
+  require edits.body_from() <= position < edits.body_to(),
     offset == (position - edits.span.from) % edits.pass_size()
 
   claim 0 <= offset < edits.pass_size()
@@ -60,20 +57,16 @@ proof fn sample_in_pass(track: Track, index: Int, position: Int, offset: Int) {
     track.mix.sources[track.mix.clips[index].source].sample_at(edits.index_at(offset)),
     edits.gain,
   )
-}
 
-proof fn offsets_count_up(played: Int, more: Int, size: Int) {
-  require 0 <= played, 0 <= more < size
-  claim (played + more) % size
-    == if played % size + more < size { played % size + more } else { played % size + more - size }
+  two_clips_are_enough(track.mix, index, position)
 }
 
 // Whether a pass is the one of a clip that plays from `from` up to `to`.
 spec fn is_pass_of(clip: Clip, pass: Pass, from: Int, to: Int) -> Bool {
   edits = clip.edits
   offset = (from - edits.span.from) % edits.pass_size()
-  edits.span.from <= from
-    and to <= edits.span.to
+  edits.body_from() <= from
+    and to <= edits.body_to()
     and 0 <= offset
     and offset + to - from <= edits.pass_size()
     and pass.source == clip.source
@@ -112,6 +105,7 @@ proof fn pass_has_peak(
       == amplified(source.sample_at(pass.start(position, position + 1)), edits.gain)
   } by {
     offsets_count_up(played, position - pass_from, edits.pass_size())
+    sample_in_pass(track, index, position, (position - edits.span.from) % edits.pass_size())
   }
 
   peak_is_least(track.mix, side, from, to)
@@ -130,7 +124,7 @@ proof fn long_stretch_has_peak(track: Track, index: Int, side: Int, from: Int, t
 
   spec edits = track.mix.clips[index].edits
 
-  require edits.span.from <= from, from + edits.pass_size() <= to <= edits.span.to
+  require edits.body_from() <= from, from + edits.pass_size() <= to <= edits.body_to()
 
   claim track.mix.peak(side, from, to) == track.whole_passes[index].peak(side)
 
@@ -146,6 +140,12 @@ proof fn long_stretch_has_peak(track: Track, index: Int, side: Int, from: Int, t
     more = if offset >= first { offset - first } else { offset + size - first }
     sample_in_pass(track, index, from + more, offset)
   }
+
+  prove every position in from..to {
+    track.whole_passes[index].peak(side) <= on_side(side, track.sample_at(position))
+  } by {
+    whole_pass_covers(track, index, position)
+  }
 }
 
 proof fn whole_pass_covers(track: Track, index: Int, position: Int) {
@@ -153,7 +153,7 @@ proof fn whole_pass_covers(track: Track, index: Int, position: Int) {
 
   spec edits = track.mix.clips[index].edits
 
-  require edits.span.from <= position < edits.span.to
+  require edits.body_from() <= position < edits.body_to()
 
   claim track.whole_passes[index].low <= track.sample_at(position) <= track.whole_passes[index].high
 
@@ -181,7 +181,7 @@ proof fn pass_is_searched(
   spec source = track.mix.sources[track.mix.clips[index].source].value
   spec offset = (from - edits.span.from) % edits.pass_size()
 
-  require edits.span.from <= from < from + size <= edits.span.to,
+  require edits.body_from() <= from < from + size <= edits.body_to(),
     0 <= offset,
     offset + size <= edits.pass_size()
 
@@ -197,7 +197,7 @@ proof fn pass_is_searched(
     max(first, last) + 1,
   )
 
-  claim track.is_first_outside(
+  claim track.mix.is_first_outside(
     found.map(at => from + (at - first).abs()),
     allowed,
     from,
@@ -209,6 +209,7 @@ proof fn pass_is_searched(
       == (limits.low <= source.sample_at(edits.index_at(offset + position - from)) <= limits.high)
   } by {
     offsets_count_up(from - edits.span.from, position - from, edits.pass_size())
+    sample_in_pass(track, index, position, offset + position - from)
   }
 }
 
@@ -218,11 +219,11 @@ proof fn one_pass_is_enough(track: Track, index: Int, allowed: Extent, from: Int
   spec edits = track.mix.clips[index].edits
   spec end = from + edits.pass_size()
 
-  require edits.span.from <= from,
-    end <= to <= edits.span.to,
-    track.stays_within(allowed, from, end)
+  require edits.body_from() <= from,
+    end <= to <= edits.body_to(),
+    track.mix.stays_within(allowed, from, end)
 
-  claim track.stays_within(allowed, from, to)
+  claim track.mix.stays_within(allowed, from, to)
 
   long_stretch_has_peak(track, index, 0, from, end)
   long_stretch_has_peak(track, index, 1, from, end)
@@ -321,7 +322,7 @@ proof fn gap_is_drawn(
   pieces: Pieces,
 ) {
   require track.is_drawn(edges, size, from, before, pieces),
-    track.is_next_clip(index, from),
+    track.mix.is_next_clip(index, from),
     from < to
   require index == track.mix.clips.size or to <= track.mix.clips[index].edits.span.from
   require outline.numbers.size == before.numbers.size
@@ -337,6 +338,33 @@ proof fn gap_is_drawn(
   claim track.is_drawn(edges, size, to, outline, pieces)
 
   gap_is_silent(track, index, from, to)
+
+  more_is_drawn(track, edges, size, from, to, before, pieces, outline, pieces)
+}
+
+proof fn slope_is_drawn(
+  track: Track,
+  edges: [Int],
+  size: Int,
+  column: Int,
+  from: Int,
+  to: Int,
+  extent: Extent,
+  before: Outline,
+  outline: Outline,
+  pieces: Pieces,
+) {
+  require are_padded(edges, size),
+    is_under(edges, size, column, from),
+    from < to <= edges[column + 1]
+  require track.is_drawn(edges, size, from, before, pieces), track.mix.has_peaks(extent, from, to)
+  require outline.numbers.size == before.numbers.size
+  require every k in 0..outline.numbers.size {
+    outline.peak(k)
+      == if k / 2 == column { min(before.peak(k), extent.peak(k % 2)) } else { before.peak(k) }
+  }
+
+  claim track.is_drawn(edges, size, to, outline, pieces)
 
   more_is_drawn(track, edges, size, from, to, before, pieces, outline, pieces)
 }
@@ -358,7 +386,7 @@ proof fn whole_pass_is_drawn(
 
   spec edits = track.mix.clips[index].edits
 
-  require edits.span.from <= from, from + edits.pass_size() <= to <= edits.span.to
+  require edits.body_from() <= from, from + edits.pass_size() <= to <= edits.body_to()
   require outline.numbers.size == before.numbers.size
   require every k in 0..outline.numbers.size {
     outline.peak(k)
