@@ -95,9 +95,3 @@ pub proof fn only_kept_sound_is_played(edits: Edits, source: Source, position: I
       == edits.faded_at(position, amplified(source.sample_at(index), edits.gain))
   }
 }
-
-pub proof fn offsets_count_up(played: Int, more: Int, size: Int) {
-  require 0 <= played, 0 <= more < size
-  claim (played + more) % size
-    == if played % size + more < size { played % size + more } else { played % size + more - size }
-}

@@ -54,11 +54,7 @@ fn union_of(extents: [Extent], first: Int, end: Int) -> Extent {
   claim is_union(result, extents, first, end)
 
   var union = empty
-  for i in first..end {
-    invariant is_union(union, extents, first, i)
-
-    union = union.union(extents[i])
-  }
+  for i in first..end { union = union.union(extents[i]) }
 
   union
 }
@@ -73,7 +69,6 @@ pub fn Pyramid.join(self, first: Int, end: Int) -> Extent {
 
   var union = empty, layer = 0, from = first, to = end
   while to - from > 2 * fan_out {
-    invariant 0 <= layer
     invariant layer >= @layers.size
       or (0 <= from <= to <= @layers[layer].size and every side in 0..2 {
         joined(@base(), side, first, end)

@@ -1,12 +1,12 @@
 // Works out edited samples one by one. In a fade that's the only way to find their extremes, since
 // each has a level of its own, and the extremes of a sum don't follow from those of its parts.
-import ./clip { Clip, Edits, offsets_count_up }
+import ./clip { Clip, Edits }
 import ./extent { Extent, empty }
 import ./fade
 import ./gain { amplify, scale_of, scaling_is_amplifying }
 import ./mix { Mix, two_clips_are_enough }
 import ./pcm { load }
-import ./source { Source, page_has_sample, page_size }
+import ./source { Source, page_size }
 
 pub const max_size = 32
 
@@ -29,11 +29,7 @@ pub fn measure(mix: Mix, index: Size, from: Int, to: Int) -> Extent {
   }
 
   var extent = empty
-  for i, sample in samples {
-    invariant mix.has_peaks(extent, from, from + i)
-
-    extent = extent.union(Extent { low: sample, high: sample })
-  }
+  for sample in samples { extent = extent.union(Extent { low: sample, high: sample }) }
 
   extent
 }
@@ -73,10 +69,6 @@ fn add_samples<width>(source: Source, edits: Edits, from: Int, edit samples: [In
     sample = sample_of<width>(source, u32(edits.index_at(offset)))
     proof scaling_is_amplifying(sample, edits.gain)
     samples[i] += apply_fades(edits, from + i, amplify(sample, scale))
-    proof if edits.pass_size() > 1 {
-      offsets_count_up(from + i - edits.span.from, 1, edits.pass_size())
-    }
-
     offset = if offset + 1 < edits.pass_size() { offset + 1 } else { 0 }
   }
 }
@@ -86,7 +78,6 @@ inline fn sample_of<width>(source: Source, index: u32) -> i32 {
   claim result == source.sample_at(index)
 
   (page, place) = (index / u32(page_size(width)), index % u32(page_size(width)))
-  proof page_has_sample(source, page, place)
   load<width>(source.pages[page].value, place)
 }
 

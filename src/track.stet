@@ -1,7 +1,7 @@
 // A mix of clips, with what it takes to draw and search them quickly.
 part proofs/track
 
-import ./clip { Clip, Edits, max_position, offsets_count_up }
+import ./clip { Clip, Edits, max_position }
 import ./extent { Extent, Outline, no_peak, silence }
 import ./gain { amplified, amplify, scale_of, scaling_is_amplifying, unamplified_limits }
 import ./mix { Mix, are_inside, peak_is_least, peak_splits, two_clips_are_enough }

@@ -48,7 +48,6 @@ proof fn stretch_has_three_parts(
   claim if stop < to { end < blocks.size and blocks[end].peak(side) <= right }
 
   peak_splits(mix, side, from, start, to)
-  peak_splits(mix, side, start, stop, to)
   if from < start {
     peak_splits(mix, side, slope.block_start(first - 1), from, start)
   }

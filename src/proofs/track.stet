@@ -8,7 +8,6 @@ pub proof fn extent_has_extremes(track: Track, extent: Extent, from: Int, to: In
   claim extent.low == track.extreme(0, from, to) and extent.high == track.extreme(1, from, to)
 
   peak_is_least(track.mix, 0, from, to)
-  peak_is_least(track.mix, 1, from, to)
 }
 
 pub proof fn extremes_are_samples(track: Track, from: Int, to: Int) {
@@ -20,7 +19,6 @@ pub proof fn extremes_are_samples(track: Track, from: Int, to: Int) {
   claim any position in from..to { track.sample_at(position) == high }
 
   peak_is_least(track.mix, 0, from, to)
-  peak_is_least(track.mix, 1, from, to)
 }
 
 pub proof fn same_sound_has_same_extremes(a: Track, b: Track, side: Int, from: Int, to: Int) {
@@ -36,9 +34,7 @@ pub proof fn same_sound_has_same_extremes(a: Track, b: Track, side: Int, from: I
 proof fn gap_is_silent(track: Track, index: Int, from: Int, to: Int) {
   require track.mix.is_next_clip(index, from)
   require index == track.mix.clips.size or to <= track.mix.clips[index].edits.span.from
-  claim every position in from..to { track.sample_at(position) == 0 } by {
-    two_clips_are_enough(track.mix, index, position)
-  }
+  claim every position in from..to { track.sample_at(position) == 0 }
 
   claim if from < to { track.sample_at(from) == 0 }
 }
@@ -59,6 +55,12 @@ proof fn sample_in_pass(track: Track, index: Int, position: Int, offset: Int) {
   )
 
   two_clips_are_enough(track.mix, index, position)
+}
+
+proof fn offsets_count_up(played: Int, more: Int, size: Int) {
+  require 0 <= played, 0 <= more < size
+  claim (played + more) % size
+    == if played % size + more < size { played % size + more } else { played % size + more - size }
 }
 
 // Whether a pass is the one of a clip that plays from `from` up to `to`.
@@ -208,7 +210,6 @@ proof fn pass_is_searched(
     (allowed.low <= track.sample_at(position) <= allowed.high)
       == (limits.low <= source.sample_at(edits.index_at(offset + position - from)) <= limits.high)
   } by {
-    offsets_count_up(from - edits.span.from, position - from, edits.pass_size())
     sample_in_pass(track, index, position, offset + position - from)
   }
 }
