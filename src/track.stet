@@ -17,7 +17,6 @@ pub type Track {
   // Any stretch of a clip's body that's as long as a pass has this.
   pub readonly whole_passes: List<Extent>,
   summaries: List<Frozen<Summary>>,
-  slope_ends: List<Int>,
 }
   claim @clip_ends.size == @mix.clips.size
     and every i, clip in @mix.clips { @clip_ends[i] == clip.edits.span.to }
@@ -46,12 +45,10 @@ spec fn kept_peak(sources: [Frozen<Source>], clip: Clip, side: Int) -> Int {
 pub fn Track.new(take mix: Mix) -> Track {
   claim result.mix == mix
 
-  summaries = summarize_all(mix)
   Track {
     clip_ends: mix.clips.map(clip => Int(clip.edits.span.to)),
     whole_passes: measure_passes(mix.sources, mix.clips),
-    slope_ends: summaries.map(summary => summary.slope.to),
-    summaries,
+    summaries: summarize_all(mix),
     mix,
   }
 }
@@ -125,7 +122,7 @@ fn Track.sample(self, position: Int) -> Int {
   Clip { source, edits } = @mix.clips.get(index) else return 0
   if position < edits.span.from { return 0 }
   if edits.is_fading(position) {
-    return @summary_at(position).extent(@mix, position, position + 1).low
+    return @summary_at(@next_slope(position), position).extent(@mix, position, position + 1).low
   }
 
   sample = @mix.sources[source].sample(edits.index_at(edits.offset_at(position)))
@@ -140,13 +137,16 @@ fn Track.next_clip(self, position: Int) -> Size {
   @clip_ends.partition_point(to => to <= position)
 }
 
-// The summary of the slope that has a position where some clip is fading.
-fn Track.summary_at(self, position: Int) -> read Summary {
-  claim result.is_of(@mix) and result.slope.from <= position < result.slope.to
+// The number of the first slope that ends after a position.
+fn Track.next_slope(self, position: Int) -> Size {
+  @summaries.partition_point(summary => summary.slope.to <= position)
+}
 
-  summary = @summaries[@slope_ends.partition_point(to => to <= position)].value
-  if not (summary.slope.from <= position < summary.slope.to) { panic("slopes cover every fade") }
-  summary
+// The summary of a slope, which has to have this position.
+fn Track.summary_at(self, number: Size, position: Int) -> read Summary {
+  require @summaries[number].slope.from <= position < @summaries[number].slope.to
+
+  @summaries[number].value
 }
 
 // The number of clips in a stretch, give or take one.
@@ -158,7 +158,7 @@ pub fn Track.first_outside(self, allowed: Extent, from: Int, to: Int) -> Int? {
   require from < to
   claim @mix.is_first_outside(result, allowed, from, to)
 
-  var position = from, index = @next_clip(from)
+  var position = from, index = @next_clip(from), slope = @next_slope(from)
   while position < to and index < @mix.clips.size and @mix.clips[index].edits.span.from < to {
     invariant from <= position
       and @mix.is_next_clip(index, position)
@@ -170,8 +170,9 @@ pub fn Track.first_outside(self, allowed: Extent, from: Int, to: Int) -> Int? {
     start = max(position, edits.span.from)
     var end = min(to, edits.body_to())
     if edits.is_fading(start) {
-      summary = @summary_at(start)
+      summary = @summary_at(slope, start)
       end = min(to, summary.slope.to)
+      slope += 1
       found = summary.first_outside(@mix, allowed, start, end)
       if found is not none { return found }
     } else if not allowed.covers(@whole_passes[index]) {
@@ -235,9 +236,10 @@ pub simd fn Track.outline(self, take edges: List<Int>) -> Outline {
   edges.grow_by(lanes, Int.max_value())
   var outline = Outline.empty(size + lanes), pieces = Pieces(min(size + size / 8, 1536))
 
-  // Each time around, `column` has `position`, and `index` is the first clip that ends after it.
+  // Each time around, `column` has `position`, and `index` and `slope` are the first clip and slope
+  // that end after it.
   var position = edges[0], column: Size = 0
-  var index = @next_clip(position)
+  var index = @next_clip(position), slope = @next_slope(position)
   while position < end {
     // The outline and the waiting pieces together have just the samples before `position`.
     invariant @is_drawn(edges, size, position, outline, pieces)
@@ -261,7 +263,7 @@ pub simd fn Track.outline(self, take edges: List<Int>) -> Outline {
     Clip { source, edits } = @mix.clips[index]
     column_end = min(edges[column + 1], edits.body_to())
     if edits.is_fading(position) {
-      summary = @summary_at(position)
+      summary = @summary_at(slope, position)
       slope_end = min(edges[column + 1], summary.slope.to)
       extent = summary.extent(@mix, position, slope_end)
       spec before = outline
@@ -270,6 +272,7 @@ pub simd fn Track.outline(self, take edges: List<Int>) -> Outline {
         self, edges, size, column, position, slope_end, extent, before, outline, pieces,
       )
       column += Int(slope_end == edges[column + 1])
+      slope += Int(slope_end == summary.slope.to)
       position = slope_end
     } else if column_end - position >= edits.pass_size() {
       spec before = outline
