@@ -1,7 +1,9 @@
 # Notes
 
 ## Open questions about the spec
-None.
+- **Must a cancel overtake its own connection's `track` request?** Here it doesn't, since a connection's
+  requests are carried out in order. One track at the limits delays it by about 0.3 s. Several in a row,
+  or one while many other clients supply theirs, can delay it by more than a second.
 
 ## Rules that must always hold
 1. A final column shows exactly the lowest and highest edited sample under it. Through a fade or a
@@ -14,7 +16,7 @@ None.
 7. A hunt misses no overload, and reports none that isn't there. It finds one that only a crossfade's
    sum makes, and none that a fade or the other clip takes away.
 8. Fades never keep another client's request, or a cancel sent during draws and hunts, waiting for
-   more than a second.
+   more than a second, apart from the time that a connection's own `track` requests take.
 
 ## Other rules that a user would notice
 - A sample is amplified and rounded, then multiplied by its fade's level and rounded again. Where two
@@ -30,6 +32,10 @@ None.
 - A request needs spare memory while it's carried out, or it gets `error full`: a seventh more than a
   source's samples, and about 400 bytes for each clip, even to replace a track with a smaller one. A
   full server still draws, on one core, and still forgets.
+- Fades need another 1.5 bytes for each sample and 300 for each fade, while the old track is still kept.
+  A track's memory comes back once it's replaced or forgotten, and the calls that use it have ended.
+- A track takes effect, and its sources come into use, only once its fades are summarized. If another
+  client forgets one of them before that, the track gets `no_such_source`.
 - Sources and tracks outlast the connection that supplied them, and any client may replace or forget them.
 - Until its first `view`, a connection is taken to show everything, and that first view drops nothing.
 - Replies are written about 60 KB at a time, or less where they cross thousands of clips. A `cancel` or
