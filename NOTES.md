@@ -1,22 +1,31 @@
 # Notes
 
 ## Open questions about the spec
-- **Must a cancel overtake its own connection's `track` request?** Here it doesn't, since a connection's
-  requests are carried out in order. One track at the limits delays it by about 0.3 s. Several in a row,
-  or one while many other clients supply theirs, can delay it by more than a second.
+- **Should a canceled draw still be told that it's stale?** The ticket remembers a draw "whether or not
+  it has ended", but rule 4 says that nothing follows a confirmed cancel. Rule 4 is kept: canceling a
+  draw, even one that's `done`, gives up its notice. The draw that it replaced doesn't come back, so that
+  track isn't watched until it's drawn again.
+- **Should a watcher hear that a forgotten track is back?** Here it doesn't, if it has had its notice and
+  drawn again in between. That draw gets `no_such_track`, and refused draws don't count.
 
 ## Rules that must always hold
 1. A final column shows exactly the lowest and highest edited sample under it. Through a fade or a
    crossfade that's what I'd hear, and never an estimate.
 2. A single loud click shows at every zoom, and a rough outline never hides it.
 3. Sound that I trimmed out of a clip never appears in its final outline, even inside a crossfade.
-4. Once my cancellation is confirmed, nothing more is sent for that call.
+4. Once my cancellation is confirmed, nothing more is sent for that call, not even `stale`.
 5. What I can see is drawn before what I can't, and rough comes before exact.
 6. Scrolling drops what I've scrolled past, and never what I can see.
 7. A hunt misses no overload, and reports none that isn't there. It finds one that only a crossfade's
    sum makes, and none that a fade or the other clip takes away.
 8. Fades never keep another client's request, or a cancel sent during draws and hunts, waiting for
    more than a second, apart from the time that a connection's own `track` requests take.
+9. I'm only told that a picture is stale if its track was replaced or forgotten after that draw was
+   read, and never twice.
+10. If I watch, and draw again at each notice, I end up with the track as it is now, however edits and
+    draws race. That holds while my latest draw is neither canceled nor refused.
+11. A connection that doesn't ask to watch gets no notices, and is served as fast as if there were none.
+    A watcher that isn't reading holds up nobody's edit.
 
 ## Other rules that a user would notice
 - A sample is amplified and rounded, then multiplied by its fade's level and rounded again. Where two
@@ -27,6 +36,10 @@
   about its clips comes before `fades_too_long`, and that comes before a `full` for its fades' memory.
 - A call uses its track as it was when the request was read, fades included, even if it's then replaced
   or forgotten. So sound that was just trimmed can still arrive after the edit's `ok`, in an earlier draw.
+- A connection's requests are carried out in order, so none overtakes its own `track` request.
+- A draw that's `dropped` still gets its notice, after the `ok` of the view that dropped it.
+- A notice waits while its connection is in the middle of an upload or a `track` request. Notices that
+  are due together come in no promised order.
 - Each connection orders its own calls, and connections take turns, whatever each has on its screen.
 - A source can't be replaced, or forgotten while a track uses it. One whose upload is cut off isn't kept.
 - A request needs spare memory while it's carried out, or it gets `error full`: a seventh more than a
@@ -44,8 +57,8 @@
 - The `ok` for a `cancel` confirms it, whether or not the call had already ended.
 - A reversed clip reverses each pass, so it starts with the last sample that it keeps. Its last pass
   may be cut short.
-- A client that closes only its sending side still gets the answers to its calls. A request that it
-  hadn't finished sending is ignored.
+- A client that closes only its sending side still gets the answers to its calls, and the notices that
+  are due by the last of them. A request that it hadn't finished sending is ignored.
 - A client may be silent between requests for as long as it likes. It's disconnected if it stops for a
   minute in the middle of a request, or leaves replies unread for that long.
 - A shutdown doesn't promise to finish calls.
