@@ -84,6 +84,10 @@ pub fn Calls.new() -> Calls { Calls {} }
 
 pub fn Calls.has_work(self) -> Bool { not @waiting.is_empty() }
 
+pub fn Calls.is_waiting(self, id: Int) -> Bool {
+  @waiting.get(@waiting.partition_point(call => call.id < id))?.id == id
+}
+
 // Whether there's a next step, and it needs no hunting.
 pub fn Calls.is_drawing_next(self) -> Bool {
   @has_work() and @waiting[first_lowest(@ranks)].work is not :hunt(_)

@@ -501,6 +501,140 @@ test "a full server refuses sources and tracks, reads past them, and still draws
   })
 }
 
+// ## Watching
+
+// Supplies `flat`, which is eight samples of 1000, and the tracks `t` and `u`, which each play it.
+fn with_flat_tracks(scenario: fn()) {
+  with_server(() => {
+    tracks = track_request(2, "t", gain: 1) + track_request(3, "u", gain: 1)
+    expect send("setup", concat([source_request(1, "flat", [1000; 8]), tracks]))
+      == "1 ok\n2 ok\n3 ok\n"
+    scenario()
+  })
+}
+
+fn track_request(id: Int, name: Str, gain: Int = 2) -> Text {
+  "{id} track {name} 1\nflat 0 8 0 8 forward {gain}\n"
+}
+
+fn flat_outline(id: Int, level: Int = 1000) -> Text {
+  "{id} rough {level} {level}\n{id} exact 0 {level} {level}\n{id} done\n"
+}
+
+fn start_watching(connection: Str, id: Int) {
+  expect send(connection, "{id} watch\n") == "{id} ok\n"
+}
+
+fn draw_flat(connection: Str, id: Int, name: Str, level: Int = 1000) {
+  expect send(connection, "{id} draw {name} 0 8 1\n") == flat_outline(id, level)
+}
+
+fn edit_on_b(id: Int, name: Str) { expect send("b", track_request(id, name)) == "{id} ok\n" }
+
+test "a watcher is told once when the track that it drew is replaced or forgotten" {
+  with_flat_tracks(() => {
+    start_watching("a", 1)
+    expect send("a", "2 draw t 0 8 1\n") == "2 rough 1000 1000\n2 exact 0 1000 1000\n2 done\n"
+    edit_on_b(1, "t")
+    expect send("a", "") == "2 stale\n"
+    edit_on_b(2, "t")
+    expect send("a", "") == ""
+    draw_flat("a", 3, "t", 2000)
+    expect send("b", "3 forget track t\n") == "3 ok\n"
+    expect send("a", "") == "3 stale\n"
+  })
+}
+
+test "only the latest draw of each track gets a notice, and watching again changes nothing" {
+  with_flat_tracks(() => {
+    start_watching("a", 1)
+    for (id, name) in [(2, "t"), (3, "u"), (4, "t")] { draw_flat("a", id, name) }
+    start_watching("a", 5)
+    edit_on_b(1, "t")
+    expect send("a", "") == "4 stale\n"
+    edit_on_b(2, "u")
+    expect send("a", "") == "3 stale\n"
+  })
+}
+
+test "the same clips count as an edit, and every watcher is told, the editor after its ok" {
+  with_flat_tracks(() => {
+    start_watching("a", 1)
+    draw_flat("a", 2, "t")
+    start_watching("b", 6)
+    draw_flat("b", 7, "t")
+    expect send("b", track_request(8, "t", gain: 1)) == "8 ok\n7 stale\n"
+    expect send("a", "") == "2 stale\n"
+  })
+}
+
+test "refused edits, refused draws and hunts don't count" {
+  with_flat_tracks(() => {
+    start_watching("a", 1)
+    draw_flat("a", 2, "t")
+    expect send("b", "1 track t 1\nflat 0 8 0 9 forward 1\n") == "1 error outside_source\n"
+    expect send("a", "") == ""
+    expect send("a", "3 draw t 0 8 0\n") == "3 error bad_arguments\n"
+    expect send("a", "4 hunt t 0 8 -2000 2000 1\n") == "4 done\n"
+    edit_on_b(2, "t")
+    expect send("a", "") == "2 stale\n"
+  })
+}
+
+test "a draw under way keeps the old clips, and its notice follows its last reply" {
+  with_flat_tracks(() => {
+    expect send("a", "1 watch\n2 draw t 0 8 1\n{track_request(3, "t")}")
+      == "1 ok\n3 ok\n{flat_outline(2)}2 stale\n"
+  })
+}
+
+test "a draw that's no longer on the screen gets its notice" {
+  with_flat_tracks(() => {
+    start_watching("a", 1)
+    expect send("a", "2 view 0 8 t\n") == "2 ok\n"
+    draw_flat("a", 3, "t")
+    expect send("a", "4 view 100 108 u\n") == "4 ok\n"
+    edit_on_b(1, "t")
+    expect send("a", "") == "3 stale\n"
+  })
+}
+
+test "a draw that was made without watching gets no notice" {
+  with_flat_tracks(() => {
+    expect send("a", "1 watch t\n") == "1 error bad_arguments\n"
+    draw_flat("a", 2, "t")
+    start_watching("a", 3)
+    draw_flat("a", 4, "u")
+    draw_flat("b", 1, "t")
+    edit_on_b(2, "t")
+    expect send("a", "") == "" and send("b", "") == ""
+  })
+}
+
+test "a draw that's canceled gets no notice, even if it was done, and nor does an older one" {
+  is_done = each(false, true)
+  with_flat_tracks(() => {
+    start_watching("a", 1)
+    draw_flat("a", 2, "t")
+    if is_done {
+      draw_flat("a", 3, "t")
+      expect send("a", "4 cancel 3\n") == "4 ok\n"
+    } else {
+      expect send("a", "3 draw t 0 8 1\n4 cancel 3\n") == "3 canceled\n4 ok\n"
+    }
+
+    edit_on_b(1, "t")
+    expect send("a", "") == ""
+  })
+}
+
+test "a draw that's already stale gets no notice once it's canceled" {
+  with_flat_tracks(() => {
+    expect send("a", "1 watch\n2 draw t 0 8 1\n{track_request(3, "t")}4 cancel 2\n")
+      == "1 ok\n3 ok\n2 canceled\n4 ok\n"
+  })
+}
+
 // ## Connections
 
 test "a line that isn't a request closes the connection" {

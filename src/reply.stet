@@ -15,6 +15,7 @@ pub type Body =
   | done
   | canceled
   | dropped
+  | stale
 
 pub spec fn line_of(id: Int, words: [u8], numbers: [Int]) -> [u8] {
   opaque
@@ -37,6 +38,7 @@ pub spec fn Reply.line(self) -> [u8] {
     :done => line_of(@id, " done", [])
     :canceled => line_of(@id, " canceled", [])
     :dropped => line_of(@id, " dropped", [])
+    :stale => line_of(@id, " stale", [])
   }
 }
 
@@ -53,6 +55,7 @@ pub fn Reply.write(self, edit out: List<u8>) {
     :done => write_line(edit out, @id, " done", [])
     :canceled => write_line(edit out, @id, " canceled", [])
     :dropped => write_line(edit out, @id, " dropped", [])
+    :stale => write_line(edit out, @id, " stale", [])
   }
 }
 

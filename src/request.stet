@@ -28,6 +28,7 @@ pub type Command =
   | hunt(track: Name, hunt: Hunt)
   | cancel(Id)
   | view(View)
+  | watch
   | bad_arguments
 
 // One of the lines that follow a `track` request.
@@ -83,6 +84,8 @@ pub fn parse(line: [u8]) -> Request? {
     ["hunt", ..] => parse_hunt(words[2..]) else :bad_arguments
     ["cancel", ..] => parse_cancel(words[2..], id) else :bad_arguments
     ["view", ..] => parse_view(words[2..]) else :bad_arguments
+    ["watch"] => :watch
+    ["watch", ..] => :bad_arguments
     else => return none
   }
 

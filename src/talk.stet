@@ -17,6 +17,8 @@ import ./step { Step, lines_of }
 import ./studio { Shared }
 import ./track { Track }
 import ./upload
+import ./watch { Watch }
+import ./watchers { Watchers }
 
 const max_unsent_bytes = 16 << 10
 
@@ -27,9 +29,6 @@ const batch_time = 1ms
 // The most memory that a clip takes while its track is read and built, and a source's name too.
 const bytes_per_clip = 400
 const bytes_per_name = 1000
-
-// Only a connection's own requests give it work, so no other task has to wake it.
-const never_woken = tasks.Notify.new()
 
 pub const options: listener.Options = listener.Options {
   idle_timeout: forever,  // A workstation asks for nothing while its screen is still.
@@ -44,7 +43,7 @@ pub fn handle_connection(edit connection: Connection) fails EndReason {
   // **Once a cancel has been carried out, every later batch and request finds that its call has
   // ended.**
   claim before work(_, calls, _) { cancels_hold(calls) }
-  claim before carry_out(_, calls, _) { cancels_hold(calls) }
+  claim before carry_out(_, calls, _, _) { cancels_hold(calls) }
   claim never uses Calls.step except [work]
   claim never uses Connection.send except [work, send_replies, say_bye]
   claim before send_replies(_, replies) {
@@ -58,23 +57,28 @@ pub fn handle_connection(edit connection: Connection) fails EndReason {
   // Where there's no such option, scrolling just takes effect later.
   _ = Sockets.set_option(connection.socket, :unsent_limit, :number(max_unsent_bytes))
 
-  var calls = Calls(), forecast = Forecast()
+  var calls = Calls(), forecast = Forecast(), watch = Watch()
   {
     loop {
       invariant cancels_hold(calls) and forecast.is_for(calls) and replies_are_sent()
 
+      send_notices(edit connection, edit watch, calls)
       connection.mark_idle()
       has_work = calls.has_work()
       if not has_work { forecast = Forecast() }
-      line = connection.read_line_or(request.max_line_size, never_woken, () => has_work) else {
-        work(edit connection, edit calls, edit forecast)
+      line = connection.read_line_or(
+        request.max_line_size,
+        watch.alarm(),
+        () => has_work or watch.has_stale(),
+      ) else {
+        if has_work { work(edit connection, edit calls, edit forecast) }
         continue
       }
 
       // What follows a bad line may be samples, or some other protocol, so it can't be read.
       parsed = request.parse(line) else return say_bye(edit connection, "bad_request")
       if not calls.admit(parsed.id) { return say_bye(edit connection, "bad_id") }
-      replies = carry_out(edit connection, edit calls, parsed) catch Refusal(why) {
+      replies = carry_out(edit connection, edit calls, edit watch, parsed) catch Refusal(why) {
         [Reply { id: parsed.id, body: :error(why) }]
       }
 
@@ -82,7 +86,11 @@ pub fn handle_connection(edit connection: Connection) fails EndReason {
     }
   } catch :closed {
     // A client that has closed only its sending side still wants its answers.
-    while calls.has_work() { work(edit connection, edit calls, edit forecast) }
+    loop {
+      send_notices(edit connection, edit watch, calls)
+      if not calls.has_work() { break }
+      work(edit connection, edit calls, edit forecast)
+    }
   }
 }
 
@@ -101,12 +109,20 @@ fn send_replies(edit connection: Connection, replies: [Reply]) fails EndReason {
   connection.send(out)
 }
 
+fn send_notices(edit connection: Connection, edit watch: Watch, calls: Calls) fails EndReason {
+  if not watch.has_stale() { return }
+  notices = watch.take_notices(calls)
+  if notices.is_empty() { return }
+  send_replies(edit connection, notices)
+  connection.flush()  // Otherwise half a request could hold them back while a long hunt runs.
+}
+
 spec fn replies_are_sent() -> Bool {
-  after carry_out(_, _, _) returned due { send_replies(_, due) called }
+  after carry_out(_, _, _, _) returned due { send_replies(_, due) called }
 }
 
 spec fn cancels_hold(calls: Calls) -> Bool {
-  every carry_out(_, _, parsed) returned _ {
+  every carry_out(_, _, _, parsed) returned _ {
     if parsed.command is :cancel(id) { calls.has_ended(id) }
   }
 }
@@ -162,8 +178,12 @@ fn hunt_batch(edit calls: Calls) -> Lines {
 }
 
 // Returns the replies that are due at once. A call's come later.
-fn carry_out(edit connection: Connection, edit calls: Calls, parsed: Request) -> List<Reply>
-    fails EndReason | Refusal {
+fn carry_out(
+  edit connection: Connection,
+  edit calls: Calls,
+  edit watch: Watch,
+  parsed: Request,
+) -> List<Reply> fails EndReason | Refusal {
   proved require parsed.id == calls.latest_id
   claim calls.latest_id == parsed.id
     and every call in calls.waiting { call.id == parsed.id or (old calls.waiting).has(call) }
@@ -225,18 +245,27 @@ fn carry_out(edit connection: Connection, edit calls: Calls, parsed: Request) ->
     }
     :forget_track(name) => {
       shared_state.change(Shared, (studio, _) => studio.forget_track(name))
+      Watchers.note_edit(name)
       [ok]
     }
     :draw(name, picture) => {
       calls.start(name, shared_state.read(Shared, studio => studio.track(name)), :rough(picture))
+      watch.remember(name, parsed.id)
       []
     }
     :hunt(name, hunt) => {
       calls.start(name, shared_state.read(Shared, studio => studio.track(name)), :hunt(hunt))
       []
     }
-    :cancel(id) => if calls.cancel(id) is some(last) { [last, ok] } else { [ok] }
+    :cancel(id) => {
+      watch.forget(id)
+      if calls.cancel(id) is some(last) { [last, ok] } else { [ok] }
+    }
     :view(view) => calls.scroll(view) + [ok]
+    :watch => {
+      watch.begin()
+      [ok]
+    }
     :bad_arguments => fail Refusal.bad_arguments
   }
 }
@@ -268,6 +297,7 @@ fn replace_track(edit connection: Connection, name: Str, count: ClipCount)
   if not room.hold(room_for_clips(list) + room_for_summaries(mix), 0) { fail Refusal.full }
   track = Frozen.of(Track(mix))
   shared_state.change(Shared, (studio, _) => studio.set_track(name, list, track))
+  Watchers.note_edit(name)
 }
 
 fn room_for_clips(list: ClipList) -> Size {

@@ -61,6 +61,7 @@ fn Register.note_draw(edit self, key: Int, track: Str, id: Int) -> Int? {
   latest.note_draw(track, id)
 }
 
+// Nothing may wait between an edit and this call, or a draw of the new clips could be marked.
 fn Register.note_edit(edit self, track: Str) {
   for key, edit latest in @watchers {
     if latest.note_edit(track) { went_stale.derive(key).wake_all() }
