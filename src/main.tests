@@ -635,6 +635,199 @@ test "a draw that's already stale gets no notice once it's canceled" {
   })
 }
 
+test "a draw that's dropped gets its notice afterward" {
+  with_flat_tracks(() => {
+    expect send("a", "1 watch\n2 view 0 8 t\n3 draw t 0 8 1\n{track_request(4, "t")}5 view 0 8 u\n")
+      == "1 ok\n2 ok\n4 ok\n3 dropped\n5 ok\n3 stale\n"
+  })
+}
+
+test "a newer draw takes the place of one whose notice is waiting" {
+  with_flat_tracks(() => {
+    received = send("a", "1 watch\n2 draw t 0 8 1\n{track_request(3, "t")}4 draw t 0 8 1\n")
+    expect received.ends_with("\n2 done\n4 exact 0 2000 2000\n4 done\n")
+    edit_on_b(1, "t")
+    expect send("a", "") == "4 stale\n"
+  })
+}
+
+test "a draw of a forgotten track doesn't take the place of one whose notice is waiting" {
+  with_flat_tracks(() => {
+    expect send("a", "1 watch\n2 draw t 0 8 1\n3 forget track t\n4 draw t 0 8 1\n")
+      == "1 ok\n3 ok\n4 error no_such_track\n{flat_outline(2)}2 stale\n"
+  })
+}
+
+test "a draw that's one call too many doesn't take an older one's place" {
+  with_flat_tracks(() => {
+    start_watching("a", 1)
+    draw_flat("a", 2, "t")
+
+    // The first of these never ends, so the others wait, and fill the queue.
+    drone = "3 track drone 1\nflat 0 1099511627776 0 8 forward 1\n"
+    hunts = List.filled_by(4096, n => "{4 + n} hunt drone 0 1099511627776 0 0 1\n").join("")
+    cancels = List.filled_by(4096, n => "{6000 + n} cancel {4 + n}\n").join("")
+    received = send("a", "{drone}{hunts}5000 draw t 0 8 1\n{cancels}")
+    expect received.contains("\n5000 error too_many_calls\n")
+    edit_on_b(1, "t")
+    expect send("a", "") == "2 stale\n"
+  })
+}
+
+test "a notice comes at once, however long the watcher was silent, or if it sent half a line" {
+  (silence, partial) = each((5m, ""), (5s, "3 draw"))
+  with_flat_tracks(() => {
+    socket = send_unread("1 watch\n2 draw t 0 8 1\n")
+    expect socket.next() == "1 ok\n{flat_outline(2)}".bytes
+    socket.add(partial)
+    wait(silence)
+    start = Clock.monotonic()
+    (_, took) = tasks.all(
+      () => edit_on_b(1, "t"),
+      () => {
+        expect socket.next() == "2 stale\n".bytes
+        Clock.monotonic() - start
+      },
+    )
+    expect took < 100ms
+  })
+}
+
+test "a notice doesn't wait for other calls to end" {
+  with_flat_tracks(() => {
+    socket = send_unread("1 watch\n2 draw t 0 8 1\n3 draw u 0 8 65536\n")
+    edit_on_b(1, "t")
+    received = read_to_end(socket)
+    expect received.contains("\n2 stale\n3 exact ") and received.count("stale") == 1
+  })
+}
+
+test "a watcher that isn't reading holds up no edit, and one that stops sending isn't kept open" {
+  with_flat_tracks(() => {
+    slow = send_unread("1 watch\n2 draw u 0 8 1\n3 draw t 0 8 65536\n")
+    for id in 1..=3 { edit_on_b(id, "t") }
+    received = read_to_end(slow)
+    expect received.count(" 1000 1000") == 2 + 4096 + 65_536 and not received.contains("2000")
+    expect received.ends_with("\n3 done\n3 stale\n") and received.count("stale") == 1
+    edit_on_b(4, "u")
+  })
+}
+
+test "a full server still tells its watchers" {
+  with_flat_tracks(() => {
+    runtime.simulate_memory_shortage(true)
+    start_watching("a", 1)
+    draw_flat("a", 2, "t")
+    expect send("b", "1 forget track t\n") == "1 ok\n"
+    expect send("a", "") == "2 stale\n"
+  })
+}
+
+// Draws `t` again at each notice, until there's a pause. Returns the level of each draw.
+fn follow_edits(connection: Str) -> List<Int> {
+  start_watching(connection, 1)
+  var levels = List<Int>()
+  loop {
+    id = 2 + levels.size
+    var received = send(connection, "{id} draw t 0 8 1\n")
+    levels.push(received.words().get(2)?.to_int() else panic("it's a rough outline"))
+    if not received.contains("stale") { received.add(send(connection, "")) }
+    outline = flat_outline(id, levels[id - 2])
+    if received == outline { return levels }
+    expect received == "{outline}{id} stale\n"
+  }
+}
+
+test "watchers that draw at each notice end up with the track as it is, however edits race" {
+  fade = each("", "flat 8 9 0 8 forward 1 in 1 linear\n")
+  with_flat_tracks(() => {
+    (followed, _) = simulate(
+      only: [],
+      () => tasks.all(
+        () => tasks.map_index(2, n => follow_edits("watcher-{n}")),
+        () => tasks.each_index(2, n => {
+          for id in 1..=2 {
+            clips = "flat 0 8 0 8 forward {2 * id + n}\n{fade}"
+            expect send("editor-{n}", "{id} track t {clips.lines().size}\n{clips}") == "{id} ok\n"
+          }
+        }),
+      ),
+    )
+
+    // No two edits have the same gain, so a level would only repeat after a false notice.
+    for levels in followed { expect Set.of(levels).size == levels.size }
+    for n, levels in followed { draw_flat("late-{n}", 1, "t", levels[levels.size - 1]) }
+  })
+}
+
+type Client = a | b
+type FlatTrack = t | u
+type StepsBack = Int where 1 <= it <= 4
+
+type Move =
+  | watch
+  | draw(FlatTrack)
+  | hunt(FlatTrack)
+  | replace(FlatTrack)
+  | refused_edit(FlatTrack)
+  | forget(FlatTrack)
+  | cancel(StepsBack)
+
+data Remembered { client: Client, track: FlatTrack, id: Int }
+
+test "notices agree with a plain list of the draws that are remembered" (
+  moves: List<(Client, Move)>,
+) {
+  with_flat_tracks(() => {
+    start_watching("a", 1)
+    var watching = Set.of([Client.a]), tracks = Set.of(FlatTrack.all), draws = List<Remembered>()
+    for n, (client, move) in moves {
+      id = 10 + n
+      var due = List<Remembered>()
+      if move is :replace(track) | :forget(track) {
+        due = draws.filter(draw => draw.track == track)
+        draws.retain(draw => draw.track != track)
+      }
+
+      request = match move {
+        :watch => {
+          watching.add(client)
+          "{id} watch\n"
+        }
+        :draw(track) => {
+          if watching.has(client) and tracks.has(track) {
+            draws.retain(draw => draw.client != client or draw.track != track)
+            draws.push(Remembered { client, track, id })
+          }
+
+          "{id} draw {track.name} 0 8 1\n"
+        }
+        :hunt(track) => "{id} hunt {track.name} 0 8 0 0 8\n"
+        :replace(track) => {
+          tracks.add(track)
+          track_request(id, track.name)
+        }
+        :refused_edit(track) => "{id} track {track.name} 1\nflat 0 8 0 9 forward 1\n"
+        :forget(track) => {
+          tracks.swap_remove(track)
+          "{id} forget track {track.name}\n"
+        }
+        :cancel(steps_back) => {
+          draws.retain(draw => draw.client != client or draw.id != id - steps_back)
+          "{id} cancel {id - steps_back}\n"
+        }
+      }
+
+      replies = send(client.name, request)
+      for hearer in Client.all {
+        received = if hearer == client { copy replies } else { send(hearer.name, "") }
+        expect received.lines().filter(line => line.ends_with(" stale")).join(",")
+          == due.filter(draw => draw.client == hearer).map(draw => "{draw.id} stale").join(",")
+      }
+    }
+  })
+}
+
 // ## Connections
 
 test "a line that isn't a request closes the connection" {
