@@ -45,6 +45,8 @@
 - A request needs spare memory while it's carried out, or it gets `error full`: a seventh more than a
   source's samples, and about 400 bytes for each clip, even to replace a track with a smaller one. A
   full server still draws, on one core, and still forgets.
+- A watcher takes up to 512 bytes for each track that it has drawn, and keeps its room until it closes.
+  Past its first 1,024 tracks, a draw of yet another gets `error full` if there's no memory to remember it.
 - Fades need another 1.5 bytes for each sample and 300 for each fade, while the old track is still kept.
   A track's memory comes back once it's replaced or forgotten, and the calls that use it have ended.
 - A track takes effect, and its sources come into use, only once its fades are summarized. If another

@@ -723,6 +723,25 @@ test "a full server still tells its watchers" {
   })
 }
 
+test "a full server remembers 1,024 tracks for a watcher, and more once there's room" {
+  with_flat_tracks(() => {
+    _ = send("b", List.filled_by(1023, n => "{1 + n} track bare-{n} 0\n").join(""))
+    runtime.simulate_memory_shortage(true)
+    start_watching("a", 1)
+    draws = List.filled_by(1023, n => "{2 + n} draw bare-{n} 0 8 1\n").join("")
+    expect send("a", draws).count(" done\n") == 1023
+    draw_flat("a", 2000, "t")
+    expect send("a", "2001 draw u 0 8 1\n2002 draw v 0 8 1\n")
+      == "2001 error full\n2002 error no_such_track\n"
+    draw_flat("a", 2003, "t")
+
+    runtime.simulate_memory_shortage(false)
+    draw_flat("a", 2004, "u")
+    for (id, name) in [(2000, "t"), (2001, "u")] { edit_on_b(id, name) }
+    expect send("a", "") == "2003 stale\n2004 stale\n"
+  })
+}
+
 // Draws `t` again at each notice, until there's a pause. Returns the level of each draw.
 fn follow_edits(connection: Str) -> List<Int> {
   start_watching(connection, 1)

@@ -40,3 +40,11 @@ pub fn Room.hold(self, bytes: Size, to_come: Size) -> Bool {
   if not fits { Memory.close(@key) }
   fits
 }
+
+// Holds `bytes` in all, if there's room for `extra` more than it holds now. Otherwise it still
+// holds what it did.
+pub fn Room.grow_to(self, bytes: Size, extra: Size) -> Bool {
+  fits = has_room(extra)
+  if fits { Memory.set(@key, bytes) }
+  fits
+}

@@ -249,7 +249,9 @@ fn carry_out(
       [ok]
     }
     :draw(name, picture) => {
-      calls.start(name, shared_state.read(Shared, studio => studio.track(name)), :rough(picture))
+      track = shared_state.read(Shared, studio => studio.track(name))
+      watch.make_room_for(name)
+      calls.start(name, track, :rough(picture))
       watch.remember(name, parsed.id)
       []
     }

@@ -4,16 +4,37 @@
 // too. So silence after a cancel doesn't depend on anything that connections share.
 import tasks
 import ./calls { Calls }
+import ./memory { Memory, Room }
+import ./refusal { Refusal }
 import ./reply { Reply }
 import ./watchers { Seat, Watchers, went_stale }
 
-// `draws` has the track of each id. A connection has no seat until it asks to watch.
-pub unique type Watch { seat: Seat? = none, pub readonly draws: Map<Int, Text> = Map() }
+// Memory is asked for this many draws at a time. The first lot fits in a connection's own share, so
+// a full server still draws for a watcher.
+const draws_per_lot = 1024
+const bytes_per_draw = 256  // The most that one takes here. It takes as much again in the register.
 
-pub fn Watch.new() -> Watch { Watch {} }
+pub unique type Watch {
+  seat: Seat? = none,                          // A connection has none until it asks to watch.
+  pub readonly draws: Map<Int, Text> = Map(),  // The track of each id.
+  room: Room,
+  capacity: Size = draws_per_lot,
+}
+
+pub fn Watch.new() -> Watch { Watch { room: Memory.open() } }
 
 pub fn Watch.begin(edit self) {
   if @seat is none { @seat = Watchers.join() }
+}
+
+pub fn Watch.make_room_for(edit self, track: Str) fails Refusal {
+  key = @seat?.key else return
+  if @draws.size < @capacity or Watchers.has_drawn(key, track) { return }
+
+  // The maps grow by doubling, so one more draw can take about as much as all that are held.
+  bytes = (@capacity + draws_per_lot) * bytes_per_draw
+  if not @room.grow_to(bytes, extra: bytes) { fail :full }
+  @capacity += draws_per_lot
 }
 
 // Nothing may wait between reading a draw's track and calling this, or an edit could go unnoticed.

@@ -14,6 +14,7 @@ pub shared port Watchers = Register {
   note_draw,
   note_edit,
   forget,
+  has_drawn,
   has_stale,
   stale_ids,
 }
@@ -70,6 +71,10 @@ fn Register.note_edit(edit self, track: Str) {
 
 fn Register.forget(edit self, key: Int, track: Str) {
   if edit @watchers.get(key) is some(latest) { _ = latest.forget(track) }
+}
+
+fn Register.has_drawn(self, key: Int, track: Str) -> Bool {
+  @watchers.get(key) is some(latest) and (latest.fresh.has(track) or latest.stale.has(track))
 }
 
 fn Register.has_stale(self, key: Int) -> Bool {
