@@ -85,6 +85,8 @@ pub fn Calls.new() -> Calls { Calls {} }
 pub fn Calls.has_work(self) -> Bool { not @waiting.is_empty() }
 
 pub fn Calls.is_waiting(self, id: Int) -> Bool {
+  claim result == any call in @waiting { call.id == id }
+
   @waiting.get(@waiting.partition_point(call => call.id < id))?.id == id
 }
 

@@ -11,7 +11,7 @@ import ./memory { Memory, Room }
 import ./quick_clip
 import ./refusal { Refusal }
 import ./reply { Reply }
-import ./request { ClipCount, ClipList, Request }
+import ./request { ClipCount, ClipList, Command, Request }
 import ./slope { room_for_summaries }
 import ./step { Step, lines_of }
 import ./studio { Shared }
@@ -47,8 +47,14 @@ pub fn handle_connection(edit connection: Connection) fails EndReason {
   claim never uses Calls.step except [work]
   claim never uses Connection.send except [work, send_replies, say_bye]
   claim before send_replies(_, replies) {
-    (last carry_out returned due and replies == due) or replies is [Reply { body: :error(_), .. }]
+    (last carry_out returned due and replies == due)
+      or (last Watch.take_notices returned notices and replies == notices)
+      or replies is [Reply { body: :error(_), .. }]
   }
+
+  // **No notice is for a draw that was canceled, or that has had one,** and a connection that
+  // hasn't asked to watch has none.
+  claim before Watch.take_notices(watch, _) { owes_only_new_notices(watch) }
 
   // **The replies that a request is due are all sent.**
   claim replies_are_sent()
@@ -61,6 +67,14 @@ pub fn handle_connection(edit connection: Connection) fails EndReason {
   {
     loop {
       invariant cancels_hold(calls) and forecast.is_for(calls) and replies_are_sent()
+      invariant owes_only_new_notices(watch)
+      invariant every id: Int { not watch.draws.has(id) or id <= calls.latest_id }
+      invariant every Watch.take_notices(_, _) returned notices {
+        every notice in notices { notice.id <= calls.latest_id }
+      }
+
+      invariant not watch.is_on()
+        or any carry_out(_, _, _, parsed) returned _ { parsed.command is :watch }
 
       send_notices(edit connection, edit watch, calls)
       connection.mark_idle()
@@ -87,6 +101,8 @@ pub fn handle_connection(edit connection: Connection) fails EndReason {
   } catch :closed {
     // A client that has closed only its sending side still wants its answers.
     loop {
+      invariant owes_only_new_notices(watch)
+
       send_notices(edit connection, edit watch, calls)
       if not calls.has_work() { break }
       work(edit connection, edit calls, edit forecast)
@@ -110,6 +126,10 @@ fn send_replies(edit connection: Connection, replies: [Reply]) fails EndReason {
 }
 
 fn send_notices(edit connection: Connection, edit watch: Watch, calls: Calls) fails EndReason {
+  claim after Watch.take_notices(_, _) returned notices {
+    notices.is_empty() or send_replies(_, notices) called
+  }
+
   if not watch.has_stale() { return }
   notices = watch.take_notices(calls)
   if notices.is_empty() { return }
@@ -125,6 +145,17 @@ spec fn cancels_hold(calls: Calls) -> Bool {
   every carry_out(_, _, _, parsed) returned _ {
     if parsed.command is :cancel(id) { calls.has_ended(id) }
   }
+}
+
+spec fn owes_only_new_notices(watch: Watch) -> Bool {
+  (every carry_out(_, _, _, parsed) returned _ {
+    if parsed.command is :cancel(id) { not watch.draws.has(id) }
+  })
+    and (every Watch.take_notices(_, _) returned notices {
+      every notice in notices { not watch.draws.has(notice.id) }
+    })
+    and (watch.draws.is_empty()
+      or any carry_out(_, _, _, parsed) returned _ { parsed.command is :watch })
 }
 
 // Sends a batch of replies in one write.
@@ -228,6 +259,24 @@ fn carry_out(
 
   claim if succeeds { result == replies_due(old calls, parsed) }
 
+  // **Just a watcher's accepted draws are remembered,** and a cancel gives one up.
+  claim watch.is_on() == ((old watch).is_on() or parsed.command is :watch)
+  claim if parsed.command is :watch { succeeds }
+  claim if succeeds and watch.is_on() and parsed.command is :draw(name, _) {
+    watch.draws.get(parsed.id) == name and every id: Int {
+      id == parsed.id or not watch.draws.has(id) or (old watch).draws.has(id)
+    }
+  } else {
+    every id: Int {
+      watch.draws.has(id) == ((old watch).draws.has(id) and not cancels(parsed.command, id))
+    }
+  }
+
+  // **The register hears of every edit that's accepted, and of no other.**
+  claim before Watchers.note_edit(edited) { edits(parsed.command, edited) }
+  claim Watchers.note_edit.calls.size
+    == Int(succeeds and parsed.command is :track(_, _) | :forget_track(_))
+
   ok = Reply { id: parsed.id, body: :ok }
   match parsed.command {
     :source(name, format, count) => {
@@ -281,6 +330,12 @@ spec fn replies_due(calls: Calls, parsed: Request) -> [Reply] {
     :cancel(id) if not calls.has_ended(id) => [Reply { id, body: :canceled }, ok]
     else => [ok]
   }
+}
+
+spec fn cancels(command: Command, id: Int) -> Bool { command is :cancel(given) and given == id }
+
+spec fn edits(command: Command, track: Str) -> Bool {
+  command is :track(name, _) | :forget_track(name) and name == track
 }
 
 spec fn has_started(calls: Calls, name: Str, work: Work) -> Bool {

@@ -20,8 +20,15 @@ pub unique type Watch {
   room: Room,
   capacity: Size = draws_per_lot,
 }
+  claim @is_on() or @draws.is_empty()
 
-pub fn Watch.new() -> Watch { Watch { room: Memory.open() } }
+pub fn Watch.new() -> Watch {
+  claim not result.is_on() and result.draws.is_empty()
+
+  Watch { room: Memory.open() }
+}
+
+pub spec fn Watch.is_on(self) -> Bool { @seat is not none }
 
 pub fn Watch.begin(edit self) {
   if @seat is none { @seat = Watchers.join() }
@@ -46,15 +53,61 @@ pub fn Watch.remember(edit self, track: Str, id: Int) {
 
 // Gives up a draw's notice, if it could still get one.
 pub fn Watch.forget(edit self, id: Int) {
+  claim every other: Int {
+    @draws.has(other) == ((old @draws).has(other) and other != id)
+  }
+
+  claim @is_on() == (old self).is_on()
+
   track = @draws.swap_remove(id) else return
   if @seat is some(seat) { Watchers.forget(seat.key, track) }
 }
 
 // Returns a notice for each stale draw that has had its last reply.
 pub fn Watch.take_notices(edit self, calls: Calls) -> List<Reply> {
+  // **A notice is for a remembered draw that has ended, which is then forgotten.**
+  claim every j, notice in result {
+    notice.body is :stale
+      and (old @draws).has(notice.id)
+      and not @draws.has(notice.id)
+      and (every call in calls.waiting { call.id != notice.id })
+      and every i in 0..j { result[i].id != notice.id }
+  }
+
+  // **Just the draws that the register calls stale get one.**
+  claim every notice in result {
+    any Watchers.stale_ids(_) returned ids { ids.has(notice.id) }
+  }
+
+  claim every Watchers.stale_ids(_) returned ids {
+    every id in ids { not @draws.has(id) or calls.is_waiting(id) }
+  }
+
+  claim every id: Int {
+    (old @draws).has(id) == (@draws.has(id) or result.has(Reply { id, body: :stale }))
+  }
+
+  claim @is_on() == (old self).is_on()
+
   key = @seat?.key else return []
   var notices = List<Reply>()
-  for id in Watchers.stale_ids(key) {
+  stale = Watchers.stale_ids(key)
+  for at, id in stale {
+    invariant every j, notice in notices {
+      notice.body is :stale
+        and stale.has(notice.id)
+        and (old @draws).has(notice.id)
+        and not @draws.has(notice.id)
+        and not calls.is_waiting(notice.id)
+        and every i in 0..j { notices[i].id != notice.id }
+    }
+
+    invariant every seen in stale[..at] { not @draws.has(seen) or calls.is_waiting(seen) }
+    invariant every other: Int {
+      (old @draws).has(other)
+        == (@draws.has(other) or notices.has(Reply { id: other, body: :stale }))
+    }
+
     if not calls.is_waiting(id) and @draws.has(id) {
       @forget(id)
       notices.push(Reply { id, body: :stale })
