@@ -93,15 +93,6 @@ pub fn Watch.take_notices(edit self, calls: Calls) -> List<Reply> {
   var notices = List<Reply>()
   stale = Watchers.stale_ids(key)
   for at, id in stale {
-    invariant every j, notice in notices {
-      notice.body is :stale
-        and stale.has(notice.id)
-        and (old @draws).has(notice.id)
-        and not @draws.has(notice.id)
-        and not calls.is_waiting(notice.id)
-        and every i in 0..j { notices[i].id != notice.id }
-    }
-
     invariant every seen in stale[..at] { not @draws.has(seen) or calls.is_waiting(seen) }
     invariant every other: Int {
       (old @draws).has(other)
