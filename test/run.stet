@@ -1,54 +1,11 @@
 // Runs the built server on real sockets, with a whole session and with the largest requests.
 // Tests of behavior, races and failures are in src/main.tests.
-import exec
 import net
 import random
-import settings
-import streams
 import tasks
+import ./harness { Client, check, memory_limit, with_server }
 
 const hour = 48_000 * 3600
-
-unique type Client { socket: net.Conn, lines: streams.LineReader }
-
-fn Client.new(port: net.Port) -> Client {
-  Client { socket: net.connect("127.0.0.1", port), lines: streams.LineReader.new(4 << 20) }
-}
-
-fn Client.read(edit self) -> Text {
-  if not @socket.next_line(edit @lines) { panic("the server closed the connection") }
-  @lines.line().utf8_lossy()
-}
-
-fn Client.read_expected(edit self, wanted: Str) {
-  line = @read()
-  if line != wanted { panic("wanted {wanted}, but got {line.first_bytes(80)}") }
-}
-
-// Returns the lines before this one.
-fn Client.read_until(edit self, last: Str) -> List<Text> {
-  var lines = List<Text>()
-  loop {
-    line = @read()
-    if line == last { return lines }
-    lines.push(line)
-  }
-}
-
-// Supplies a source in which every sample is 257, but for a click of 32,513 at the very end.
-fn Client.send_source(self, id: Int, name: Str, count: Int) {
-  @socket.add("{id} source {name} s16 {count}\n")
-  block = List.filled(1 << 20, u8(1))
-  for done in 0..2 * count - 1 by block.size {
-    @socket.add(block.first_items(2 * count - 1 - done))
-  }
-
-  @socket.add([127])
-}
-
-fn check(condition: Bool, rule: Str) {
-  if not condition { panic("this didn't hold: {rule}") }
-}
 
 fn clicks_in_exact_lines(lines: [Text]) -> Int {
   lines.filter(line => line.contains(" exact ")).sum(line => line.count(" 32513"))
@@ -120,13 +77,13 @@ fn draw_the_largest_track(port: net.Port) {
 }
 
 // Supplies noise that fills a format, and a track that cuts it up. Returns all its edited samples.
-fn Client.send_noisy_track(edit self, edit rng: random.Rng, name: Str, width: Int) -> List<Int> {
+fn send_noisy_track(edit client: Client, edit rng: random.Rng, name: Str, width: Int) -> List<Int> {
   limit = 1 << (8 * width - 1)
   raw = List.filled_by(2_000_000 + rng.below(1000), _ => rng.below(2 * limit) - limit)
   var bytes = concat(["1 source {name} s{8 * width} {raw.size}\n"])
   for sample in raw { bytes.extend(u32.wrap(sample).le_bytes()[..width]) }
-  @socket.add(bytes)
-  @read_expected("1 ok")
+  client.socket.add(bytes)
+  client.read_expected("1 ok")
 
   // The first clip is the whole source, so that each of its pages is drawn.
   var samples = copy raw, lines = "2 track {name} 341\n{name} 0 {raw.size} 0 {raw.size} forward 1\n"
@@ -147,8 +104,8 @@ fn Client.send_noisy_track(edit self, edit rng: random.Rng, name: Str, width: In
   }
 
   add_crossfades(edit rng, name, raw, edit samples, edit lines)
-  @socket.add(lines)
-  @read_expected("2 ok")
+  client.socket.add(lines)
+  client.read_expected("2 ok")
   samples
 }
 
@@ -195,7 +152,7 @@ fn level_of(n: Int, length: Int, shape: Str) -> Int {
 fn extremes(samples: [Int]) -> Text { " {samples.min() else 0} {samples.max() else 0}" }
 
 // Reads the replies to a draw, and compares each with the samples under its columns.
-fn Client.check_draw(edit self, id: Int, samples: [Int], columns: Int) {
+fn check_draw(edit client: Client, id: Int, samples: [Int], columns: Int) {
   starts = List.filled_by(columns + 1, column => column * samples.size / columns)
   ends = List.filled_by(columns, column => max(starts[column + 1], starts[column] + 1))
   var rough = "{id} rough"
@@ -203,17 +160,17 @@ fn Client.check_draw(edit self, id: Int, samples: [Int], columns: Int) {
     rough.add(extremes(samples[starts[first]..ends[min(first + 16, columns) - 1]]))
   }
 
-  @read_expected(rough)
+  client.read_expected(rough)
   for first in 0..columns by 512 {
     var exact = "{id} exact {first}"
     for column in first..min(first + 512, columns) {
       exact.add(extremes(samples[starts[column]..ends[column]]))
     }
 
-    @read_expected(exact)
+    client.read_expected(exact)
   }
 
-  @read_expected("{id} done")
+  client.read_expected("{id} done")
 }
 
 // Three clients upload and draw at once, with the same ids and pictures. This covers what the
@@ -223,7 +180,7 @@ fn compare_with_rendered_samples(port: net.Port) {
   tasks.each_index(3, n => {
     var client = Client(port), rng = random.new(n), id = 2
     name = "noise-{n}"
-    samples = client.send_noisy_track(edit rng, name, 2 + n)
+    samples = send_noisy_track(edit client, edit rng, name, 2 + n)
     var pictures: List<(Int, Int, Int)> = [
       (0, samples.size, 65_536),
       (0, samples.size, 3),
@@ -238,7 +195,7 @@ fn compare_with_rendered_samples(port: net.Port) {
     for (from, to, columns) in pictures {
       id += 1
       client.socket.add("{id} draw {name} {from} {to} {columns}\n")
-      client.check_draw(id, samples[from..to], columns)
+      check_draw(edit client, id, samples[from..to], columns)
     }
 
     limit = (1 << (8 * (2 + n) - 1)) / 1000 * 999
@@ -272,13 +229,6 @@ fn run_out_of_memory(port: net.Port) {
   client.read_expected("5 ok")
 }
 
-// Whether a request was accepted. The only other answer that it may get is that there's no room.
-fn Client.read_whether_it_fit(edit self, id: Int) -> Bool {
-  line = @read()
-  check(line == "{id} ok" or line == "{id} error full", "a request fits or is refused")
-  line == "{id} ok"
-}
-
 // This server has 512 MB. Each source is a little smaller than the last, until one just fits.
 fn upload_a_source_that_nearly_fits(port: net.Port) {
   var client = Client(port)
@@ -290,21 +240,21 @@ fn upload_a_source_that_nearly_fits(port: net.Port) {
   panic("even 302 MB of samples were refused")
 }
 
-fn Client.send_clips(self, id: Int, name: Str, count: Int, source_of: fn(Int) -> Text) {
+fn send_clips(client: Client, id: Int, name: Str, count: Int, source_of: fn(Int) -> Text) {
   var request = "{id} track {name} {count}\n"
   for n in 0..count { request.add("{source_of(n)} {n} {n + 1} 0 1 forward 1\n") }
-  @socket.add(request)
+  client.socket.add(request)
 }
 
 // This server has 256 MB. Each thing that takes memory is asked for until there's no more room, and
 // then by many clients at once. Every request has to be answered.
 fn crowd_a_full_server(port: net.Port) {
   var client = Client(port), rng = random.new(1), id = 2
-  samples = client.send_noisy_track(edit rng, "noise", 4)
+  samples = send_noisy_track(edit client, edit rng, "noise", 4)
   for count in [100_000, 10_000] {
     loop {
       id += 1
-      client.send_clips(id, "track-{id}", count, _ => "noise")
+      send_clips(client, id, "track-{id}", count, _ => "noise")
       if not client.read_whether_it_fit(id) { break }
     }
   }
@@ -329,11 +279,11 @@ fn crowd_a_full_server(port: net.Port) {
 
   tasks.each_index(12, n => {
     var other = Client(port)
-    other.send_clips(1, "crowd", 100_000, _ => "noise")
+    send_clips(other, 1, "crowd", 100_000, _ => "noise")
     _ = other.read_whether_it_fit(1)
     other.send_source(2, "crowd-{n}", 8 << 20)
     _ = other.read_whether_it_fit(2)
-    other.send_clips(3, "crowd", 100_000, clip => clip.zero_pad(128))
+    send_clips(other, 3, "crowd", 100_000, clip => clip.zero_pad(128))
     check(other.read() is "3 error full" | "3 error no_such_source", "unknown sources are refused")
   })
 }
@@ -344,7 +294,7 @@ fn draw_with_many_clients(port: net.Port, samples: [Int]) {
     var client = Client(port)
     client.socket.add("1 draw noise 0 65536 65536\n")
     _ = tasks.sleep(500ms)
-    client.check_draw(1, samples[..65_536], 65_536)
+    check_draw(edit client, 1, samples[..65_536], 65_536)
   })
 }
 
@@ -353,20 +303,6 @@ fn longest_fades() -> Text {
   List
     .filled_by(16, n => "flat {n << 22} {(n + 1) << 22} 0 8 forward 1 in 4194304 linear\n")
     .join("")
-}
-
-fn Client.send_flat(edit self, id: Int) {
-  var request = concat(["{id} source flat s16 8\n"])
-  for _ in 0..8 { request.put_le16(1000) }
-  @socket.add(request)
-  @read_expected("{id} ok")
-}
-
-fn Client.check_prompt_reply(edit self, request: Str, last: Str) {
-  start = Clock.monotonic()
-  @socket.add(request)
-  _ = @read_until(last)
-  check(Clock.monotonic() - start < 1s, "`{last}` comes within a second")
 }
 
 fn draw_the_longest_fades(port: net.Port) {
@@ -392,12 +328,12 @@ fn draw_the_longest_fades(port: net.Port) {
   client.read_expected("5 done")
 }
 
-fn Client.edit_and_cancel(edit self, id: Int) {
+fn edit_and_cancel(edit client: Client, id: Int) {
   small = "{id + 1} track small 1\nflat 0 999999 0 8 forward 1 in 240000 power\n"
-  @check_prompt_reply(small, "{id + 1} ok")
-  @socket.add("{id + 2} hunt crossed 0 50000000 0 0 1\n")
-  @check_prompt_reply("{id + 3} draw crossed 0 50000000 2560\n", "{id + 3} done")
-  @check_prompt_reply("{id + 4} cancel {id + 2}\n", "{id + 4} ok")
+  client.check_prompt_reply(small, "{id + 1} ok")
+  client.socket.add("{id + 2} hunt crossed 0 50000000 0 0 1\n")
+  client.check_prompt_reply("{id + 3} draw crossed 0 50000000 2560\n", "{id + 3} done")
+  client.check_prompt_reply("{id + 4} cancel {id + 2}\n", "{id + 4} ok")
 }
 
 // Eight clients supply the longest fades at once, half of them in the most clips. Meanwhile another
@@ -412,7 +348,7 @@ fn stay_responsive_among_fades(port: net.Port) {
   client.read_expected("1 ok")
   _ = tasks.all(
     () => {
-      for turn in 0..20 { client.edit_and_cancel(1 + 4 * turn) }
+      for turn in 0..20 { edit_and_cancel(edit client, 1 + 4 * turn) }
     },
     () => tasks.each_index(8, n => {
       var other = Client(port)
@@ -447,7 +383,7 @@ fn run_out_of_memory_for_fades(port: net.Port) {
   }
 
   client.socket.add("{id + 1} draw c 0 1 1\n")
-  client.check_draw(id + 1, [500], 1)
+  check_draw(edit client, id + 1, [500], 1)
 
   // There's room for any one of these, but not for all. Every request has to be answered.
   var short_fades = ""
@@ -463,23 +399,6 @@ fn run_out_of_memory_for_fades(port: net.Port) {
       _ = other.read_whether_it_fit(turn)
     }
   })
-}
-
-// Sends the requests numbered `from..to`, and returns all of their replies.
-fn Client.exchange(edit self, from: Int, to: Int, request_of: fn(Int) -> Text) -> List<Text> {
-  var lines = List<Text>()
-  for first in from..to by 500 {
-    ids = List.filled_by(min(500, to - first), n => first + n)
-    @socket.add(ids.map(id => "{id} {request_of(id)}\n").join(""))
-    var ended = 0
-    while ended < ids.size {
-      line = @read()
-      if line.words().get(1) is some("ok" | "done" | "error") { ended += 1 }
-      lines.push(line)
-    }
-  }
-
-  lines
 }
 
 // One watcher has drawn 100,000 tracks, and another has stopped reading in the middle of a draw.
@@ -524,21 +443,9 @@ fn run_out_of_memory_for_watchers(port: net.Port) {
   editor.send_source(59_999, "take", 32 << 20)
   editor.read_expected("59999 error full")
   editor.socket.add("60000 draw {2.zero_pad(128)} 0 65536 65536\n")
-  editor.check_draw(60_000, List.filled(65_536, 0), 65_536)
+  check_draw(edit editor, 60_000, List.filled(65_536, 0), 65_536)
   editor.check_prompt_reply("60001 forget track {2.zero_pad(128)}\n", "60001 ok")
   for edit watcher in watchers { watcher.read_expected("2 stale") }
-}
-
-fn with_server<E>(variables: List<exec.EnvVar>, scenario: fn(net.Port) fails E) {
-  program = Env.get("PROGRAM") else panic("PROGRAM isn't set")
-  port = settings.port("PORT") else panic("PORT isn't set")
-  command = exec.any_program(program, ["--port", "{port}"])
-  start = exec.Start { output: :pipe, error: :inherit, settings: variables }
-  :started(server) = exec.start(command, start) else panic("the server didn't start")
-  if Exec.stream(server, :output)?.next() is none { panic("the server didn't start") }
-
-  scenario(port)
-  check(exec.stop(server, :term, 10s) is :exited(0), "the server stops cleanly")
 }
 
 fn main() {
@@ -555,12 +462,9 @@ fn main() {
   })
 
   with_server([], tell_watchers_promptly)
-  with_server([exec.EnvVar { name: "STET_MEMORY", value: "256M" }], run_out_of_memory_for_watchers)
-  with_server([exec.EnvVar { name: "STET_MEMORY", value: "256M" }], run_out_of_memory)
-  with_server([exec.EnvVar { name: "STET_MEMORY", value: "256M" }], crowd_a_full_server)
-  with_server([exec.EnvVar { name: "STET_MEMORY", value: "288M" }], run_out_of_memory_for_fades)
-  with_server(
-    [exec.EnvVar { name: "STET_MEMORY", value: "512M" }],
-    upload_a_source_that_nearly_fits,
-  )
+  with_server(memory_limit("256M"), run_out_of_memory_for_watchers)
+  with_server(memory_limit("256M"), run_out_of_memory)
+  with_server(memory_limit("256M"), crowd_a_full_server)
+  with_server(memory_limit("288M"), run_out_of_memory_for_fades)
+  with_server(memory_limit("512M"), upload_a_source_that_nearly_fits)
 }
