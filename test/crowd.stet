@@ -1,6 +1,7 @@
 // Runs the built server while it's busy or full, which a scene can't show, since work takes no time
 // there and memory has no limit.
 import net
+import random
 import tasks
 import ./harness { Client, check, with_server }
 
@@ -38,7 +39,28 @@ fn cancel_on_new_connections(port: net.Port, count: Int) {
   })
 }
 
+// Clients of every age keep the server busy with every kind of call. Each keeps asking for a cancel
+// and for a draw on the screen, from the moment that it connects.
+fn take_turns_at_any_age(port: net.Port) {
+  supply_many_clips(port)
+  end = Clock.monotonic() + 3s
+  tasks.each_index(18, n => {
+    var rng = random.new(n), id = 1001
+    _ = tasks.sleep(Duration.from_ms(rng.below(2) * rng.below(2000)))
+    var client = Client(port)
+    call = [slow_hunt, "hunt many 0 10000000 0 999 100000", "draw many 0 2000000 16"][n % 3]
+    client.check_prompt_reply(repeated(1, 1000, call) + "1001 view 0 8 t\n", "1001 ok")
+    while Clock.monotonic() < end {
+      _ = tasks.sleep(Duration.from_ms(rng.below(1200)))
+      client.check_prompt_reply("{id + 1} cancel {1 + rng.below(1000)}\n", "{id + 1} ok")
+      client.check_prompt_reply("{id + 2} draw t 0 8 1\n", "{id + 2} done")
+      id += 2
+    }
+  })
+}
+
 fn main() {
+  with_server([], take_turns_at_any_age)
   for count in [3, 8, 16] {
     with_server([], port => cancel_on_new_connections(port, count))
   }
