@@ -26,6 +26,8 @@
     draws race. That holds while my latest draw is neither canceled nor refused.
 11. A connection that doesn't ask to watch gets no notices, and is served as fast as if there were none.
     A watcher that isn't reading holds up nobody's edit.
+12. Connections take turns, and a new one waits no longer for its replies and cancels than one that has
+    been open for a while.
 
 ## Other rules that a user would notice
 - A sample is amplified and rounded, then multiplied by its fade's level and rounded again. Where two

@@ -34,6 +34,7 @@ pub const options: listener.Options = listener.Options {
   idle_timeout: forever,  // A workstation asks for nothing while its screen is still.
   read_timeout: 60s,
   shutdown_timeout: 4s,
+  queues_new_callers: false,  // A workstation is busiest just after it connects.
   files_per_connection: 0,
   memory_per_connection: 1 << 20,
 }
