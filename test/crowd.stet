@@ -59,7 +59,20 @@ fn take_turns_at_any_age(port: net.Port) {
   })
 }
 
+fn draw_before_half_a_line(port: net.Port) {
+  supply_many_clips(port)
+  var client = Client(port)
+  start = Clock.monotonic()
+  client.socket.add("1 draw t 0 8 1\n{repeated(2, 1001, slow_hunt)}2000 dra")
+  Net.shutdown(client.socket)
+  for line in ["1 rough 1000 1000", "1 exact 0 1000 1000", "1 done"] { client.read_expected(line) }
+  check(Clock.monotonic() - start < 500ms, "the draw doesn't wait for the hunts")
+  for id in 2..=1001 { client.read_expected("{id} done") }
+  check(client.socket.next() is none, "the half line gets no reply")
+}
+
 fn main() {
+  with_server([], draw_before_half_a_line)
   with_server([], take_turns_at_any_age)
   for count in [3, 8, 16] {
     with_server([], port => cancel_on_new_connections(port, count))
