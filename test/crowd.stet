@@ -71,7 +71,42 @@ fn draw_before_half_a_line(port: net.Port) {
   check(client.socket.next() is none, "the half line gets no reply")
 }
 
+// Each kind of reply is due ahead of seconds of hunting, with each kind of request left unfinished.
+// An upload or a track pauses the calls until its client stops sending.
+fn reply_before_any_unfinished_request(port: net.Port) {
+  supply_many_clips(port)
+  for (requests, last) in [
+    ("5001 draw t 0 8 1\n", "5001 done"),
+    ("5001 draw t 0 8 20000\n", "5001 done"),
+    (
+      "5001 view 20000000 20000001 t\n5002 hunt t 0 20000001 0 0 8\n",
+      "5002 overload 0 8 1000 1000",
+    ),
+    ("5001 cancel 4000\n", "5001 ok"),
+    ("5001 draw u 0 8 1\n", "5001 error no_such_track"),
+    ("5001 track u 0\n5002 watch\n5003 draw u 0 8 1\n5004 forget track u\n", "5003 stale"),
+  ] {
+    for (unfinished, stops_sending) in [
+      ("", false),
+      ("", true),
+      ("6000 dra", false),
+      ("6000 dra", true),
+      ("6000 source a s16 2\nabc", true),
+      ("6000 track a 1\nflat 0", true),
+    ] {
+      var client = Client(port)
+      start = Clock.monotonic()
+      client.socket.add(repeated(1, 4000, slow_hunt) + requests + unfinished)
+      if stops_sending { Net.shutdown(client.socket) }
+      _ = client.read_until(last)
+      check(Clock.monotonic() - start < 500ms, "`{last}` doesn't wait for `{unfinished}`")
+      Net.reset_on_close(client.socket)
+    }
+  }
+}
+
 fn main() {
+  with_server([], reply_before_any_unfinished_request)
   with_server([], draw_before_half_a_line)
   with_server([], take_turns_at_any_age)
   for count in [3, 8, 16] {
