@@ -63,6 +63,7 @@
   may be cut short.
 - A client that closes only its sending side still gets the answers to its calls, and the notices that
   are due by the last of them. A request that it hadn't finished sending is ignored.
+- Half a line makes no difference to when the earlier requests' replies come.
 - A client may be silent between requests for as long as it likes. It's disconnected if it stops for a
   minute in the middle of a request, or leaves replies unread for that long.
 - A shutdown doesn't promise to finish calls.

@@ -135,7 +135,7 @@ fn send_notices(edit connection: Connection, edit watch: Watch, calls: Calls) fa
   notices = watch.take_notices(calls)
   if notices.is_empty() { return }
   send_replies(edit connection, notices)
-  connection.flush()  // Otherwise half a request could hold them back while a long hunt runs.
+  connection.flush()  // Otherwise they'd wait for a `track` request that has already arrived.
 }
 
 spec fn replies_are_sent() -> Bool {
@@ -179,6 +179,8 @@ fn work(edit connection: Connection, edit calls: Calls, edit forecast: Forecast)
     if (old calls).has_ended(id) { calls.has_ended(id) }
   }
 
+  // The listener holds replies back while it has any input, though that may never be a request.
+  connection.flush()
   lines = if calls.is_drawing_next() {
     forecast.draw_batch(edit calls)
   } else {
@@ -187,6 +189,7 @@ fn work(edit connection: Connection, edit calls: Calls, edit forecast: Forecast)
 
   proof sending_keeps_calls(old calls, lines.bytes(), calls)
   connection.send(lines.bytes())
+  connection.flush()
   if not tasks.yield_now() { fail :aborted }
 }
 
