@@ -59,6 +59,18 @@ fn take_turns_at_any_age(port: net.Port) {
   })
 }
 
+// New connections each send a long burst of one kind of request, while eight others hunt.
+fn read_bursts_among_hunts(port: net.Port) {
+  supply_many_clips(port)
+  hunters = List.filled_by(8, _ => Client(port))
+  for hunter in hunters { hunter.socket.add(repeated(1, 4000, slow_hunt)) }
+  for turn in 0..16 {
+    var client = Client(port)
+    request = [slow_hunt, "cancel 1", "draw u 0 8 1", "view 0 8 t"][turn % 4]
+    client.check_prompt_reply(repeated(2, 4000, request) + "4001 cancel 4000\n", "4001 ok")
+  }
+}
+
 fn draw_before_half_a_line(port: net.Port) {
   supply_many_clips(port)
   var client = Client(port)
@@ -106,6 +118,7 @@ fn reply_before_any_unfinished_request(port: net.Port) {
 }
 
 fn main() {
+  with_server([], read_bursts_among_hunts)
   with_server([], reply_before_any_unfinished_request)
   with_server([], draw_before_half_a_line)
   with_server([], take_turns_at_any_age)
