@@ -81,11 +81,7 @@ pub fn handle_connection(edit connection: Connection) fails EndReason {
       connection.mark_idle()
       has_work = calls.has_work()
       if not has_work { forecast = Forecast() }
-      line = connection.read_line_or(
-        request.max_line_size,
-        watch.alarm(),
-        () => has_work or watch.has_stale(),
-      ) else {
+      line = next_line(edit connection, watch, has_work) else {
         if has_work { work(edit connection, edit calls, edit forecast) }
         continue
       }
@@ -109,6 +105,14 @@ pub fn handle_connection(edit connection: Connection) fails EndReason {
       work(edit connection, edit calls, edit forecast)
     }
   }
+}
+
+// Returns none if there's something else to do before a whole line has arrived.
+fn next_line(edit connection: Connection, watch: Watch, has_work: Bool) -> List<u8>?
+    fails EndReason {
+  // In a burst, `read_line_or` would give every busy connection a turn before each line.
+  if connection.buffered().has('\n') { return connection.read_line(request.max_line_size) }
+  connection.read_line_or(request.max_line_size, watch.alarm(), () => has_work or watch.has_stale())
 }
 
 fn say_bye(edit connection: Connection, why: Str) fails EndReason {
