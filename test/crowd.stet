@@ -3,7 +3,7 @@
 import net
 import random
 import tasks
-import ./harness { Client, check, with_server }
+import ./harness { Client, check, memory_limit, with_server }
 
 // The same request, under each of the ids `first..=last`.
 fn repeated(first: Int, last: Int, request: Str) -> Text {
@@ -117,7 +117,59 @@ fn reply_before_any_unfinished_request(port: net.Port) {
   }
 }
 
+// ## Forgetting
+
+// Every sample of `u` is an overload, so this goes on for as long as it's read.
+const endless_hunt = "hunt u 0 1000000000 -500 500 1"
+
+fn supply_endless_track(edit client: Client) {
+  client.send_flat(1)
+  client.socket.add("2 track u 1\nflat 0 1000000000 0 8 forward 1\n")
+  client.read_expected("2 ok")
+}
+
+// Forgets `t` and its source, and supplies another source of that size, which only fits in its
+// place.
+fn replace_big_take(edit client: Client, id: Int, samples: Int, when: Str) {
+  client.socket.add("{id} forget track t\n{id + 1} forget source big\n")
+  client.send_source(id + 2, "big", samples)
+  for n in 0..3 {
+    check(client.read() == "{id + n} ok", "a take's memory is free {when}")
+  }
+}
+
+// This server has 1 GB.
+fn forget_a_take_during_a_hunt(port: net.Port, cancels: Bool) {
+  var editor = Client(port), client = Client(port)
+  supply_endless_track(edit editor)
+  editor.send_source(3, "big", 200_000_000)
+  editor.socket.add("4 track t 1\nbig 0 200000000 0 200000000 forward 1\n")
+  for id in 3..=4 { editor.read_expected("{id} ok") }
+
+  if cancels {
+    client.socket.add(repeated(1, 50, "draw t 0 200000000 65536") + "51 {endless_hunt}\n")
+    _ = client.read()
+    for id in 1..=50 { client.socket.add("{51 + id} cancel {id}\n") }
+    _ = client.read_until("101 ok")
+  } else {
+    client.socket.add("1 draw u 0 8 65536\n2 hunt t 0 200000000 -500 500 1\n3 {endless_hunt}\n")
+    _ = client.read_until("2 done")
+  }
+
+  tasks.cancel_when(
+    () => replace_big_take(edit editor, 5, 200_000_000, "while another track is hunted"),
+    () => {
+      var bytes = List<u8>()
+      while Net.read(client.socket, edit bytes, 1 << 20) is :ok(_) { bytes.clear() }
+    },
+  )
+}
+
 fn main() {
+  for cancels in [false, true] {
+    with_server(memory_limit("1G"), port => forget_a_take_during_a_hunt(port, cancels))
+  }
+
   with_server([], read_bursts_among_hunts)
   with_server([], reply_before_any_unfinished_request)
   with_server([], draw_before_half_a_line)
