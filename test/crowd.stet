@@ -165,7 +165,54 @@ fn forget_a_take_during_a_hunt(port: net.Port, cancels: Bool) {
   )
 }
 
+type Ending = done | canceled | dropped
+
+// Makes ten calls on `t` among others on `u`, and reads until those ten have ended in this way.
+fn end_calls_among_others(edit client: Client, call: Str, ending: Ending, others: Str) {
+  client.socket.add("1 view 0 50000000 t u\n2 draw u 0 8 65536\n{repeated(3, 12, call)}{others}")
+  match ending {
+    :done => _ = client.read_until("12 done")
+    :canceled => {
+      while not client.read().starts_with("2 exact ") {}
+      client.socket.add(List.filled_by(10, n => "{100 + n} cancel {3 + n}\n").join(""))
+      _ = client.read_until("109 ok")
+    }
+    :dropped => {
+      while not client.read().starts_with("2 exact ") {}
+      client.socket.add("100 view 0 50000000 u\n")
+      _ = client.read_until("100 ok")
+    }
+  }
+}
+
+// This server has 256 MB. However a call ends, and whatever its connection has left, the take that
+// it used can be replaced at once. The track's many clips keep the other cores busy for a while.
+fn free_a_track_as_its_calls_end(port: net.Port) {
+  var editor = Client(port), id = 4, clips = "20000\n"
+  for n in 0..20_000 {
+    clips.add("big {2500 * n} {2500 * n + 2500} {n} {n + 999} forward 1 in 99 power\n")
+  }
+
+  supply_endless_track(edit editor)
+  editor.send_source(3, "big", 50_000_000)
+  editor.read_expected("3 ok")
+  for call in ["draw t 0 50000000 512", "draw t 0 50000000 65536", "hunt t 0 50000000 -500 500 1"] {
+    for ending in Ending.all {
+      if ending is :dropped and call.starts_with("hunt") { continue }
+      for others in ["", "13 {endless_hunt}\n", repeated(13, 32, "draw u 0 8 65536")] {
+        editor.check_prompt_reply("{id} track t {clips}", "{id} ok")
+        var client = Client(port)
+        end_calls_among_others(edit client, call, ending, others)
+        when = "once `{call}` is {ending}, before `{others.first_bytes(9)}`"
+        replace_big_take(edit editor, id + 1, 50_000_000, when)
+        id += 4
+      }
+    }
+  }
+}
+
 fn main() {
+  with_server(memory_limit("256M"), free_a_track_as_its_calls_end)
   for cancels in [false, true] {
     with_server(memory_limit("1G"), port => forget_a_take_during_a_hunt(port, cancels))
   }
