@@ -28,6 +28,7 @@
     A watcher that isn't reading holds up nobody's edit.
 12. Connections take turns, and a new one waits no longer for its replies and cancels than one that has
     been open for a while.
+13. A call keeps only its own track's memory, and only until it ends.
 
 ## Other rules that a user would notice
 - A sample is amplified and rounded, then multiplied by its fade's level and rounded again. Where two

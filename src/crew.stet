@@ -6,6 +6,7 @@ import ./memory
 
 const posted = tasks.Notify.new()
 const ended = tasks.Notify.new()
+const freed = tasks.Notify.new()
 
 pub locked port Crew = Board {
   count_helper,
@@ -21,6 +22,8 @@ pub locked port Crew = Board {
   add_blank,
   next,
   finish,
+  put_down,
+  jobs_in_hand,
   close,
 }
 
@@ -35,6 +38,7 @@ pub type Board {
   helper_count: u8 = 0,
   jobs: Map<Int, Stage> = Map(),
   queue: Deque<Int> = Deque(),  // It may have jobs that were since claimed or withdrawn.
+  in_hand: List<Int> = [],  // A helper has these jobs' tracks, even if they were since withdrawn.
   supplies: Map<Int, Supply> = Map(),
   last_number: Int = 0,
   is_closed: Bool = false,
@@ -101,7 +105,10 @@ fn Board.next(edit self) -> Job? {
   if @is_closed { return :stop }
   while @queue.pop_front() is some(number) {
     edit stage = @jobs.get(number) else continue
-    if take replace(edit stage, :begun) is :waiting(plan) { return :draw(number, plan) }
+    if take replace(edit stage, :begun) is :waiting(plan) {
+      @in_hand.push(number)
+      return :draw(number, plan)
+    }
   }
 
   for upload, edit supply in @supplies {
@@ -120,6 +127,13 @@ fn Board.finish(edit self, number: Int, take drawn: Frozen<Drawing>?) {
   ended.derive(number).wake_all()
 }
 
+fn Board.put_down(edit self, number: Int) {
+  @in_hand.retain(other => other != number)
+  freed.wake_all()
+}
+
+fn Board.jobs_in_hand(self) -> List<Int> { @in_hand }
+
 fn Board.close(edit self) {
   @is_closed = true
   posted.wake_all()
@@ -128,6 +142,12 @@ fn Board.close(edit self) {
 // Waits for a helper to end a job that it has begun, or for this task to be canceled.
 pub fn await_job(ticket: Ticket) {
   _ = ended.derive(ticket.number).wait_until(forever, () => Crew.has_ended(ticket.number))
+}
+
+// Waits until the helpers have let go of the tracks that they're drawing now.
+pub fn await_jobs_in_hand() {
+  numbers = Crew.jobs_in_hand()
+  _ = freed.wait_until(forever, () => not Crew.jobs_in_hand().any(number => numbers.has(number)))
 }
 
 // Does jobs until the board is closed. A panic ends only the job. Lines that are drawn early wait
@@ -140,9 +160,13 @@ pub fn help() {
 }
 
 pub fn work_through_jobs(draw: fn(Plan) -> Frozen<Drawing>?) {
-  while posted.wait_for_item(() => Crew.next()) is :ok(job) {
-    match job {
-      :draw(number, plan) => Crew.finish(number, draw(plan))
+  while take posted.wait_for_item(() => Crew.next()) is :ok(job) {
+    match take job {
+      :draw(number, plan) => {
+        Crew.finish(number, draw(plan))
+        _ = take plan
+        Crew.put_down(number)
+      }
       :make_blank(upload, size) => Crew.add_blank(upload, blank_page(size))
       :stop => return
     }

@@ -17,6 +17,8 @@ const batches_per_core = 3
 unique type Batch { plan: Plan, ticket: Ticket, drawing: Frozen<Drawing>? = none }
   claim if @drawing is some(drawing) { drawing.steps == @plan.steps }
 
+// It keeps its calls' tracks in memory, so it has to be dropped whenever a call could end other
+// than in `draw_batch`.
 pub unique type Forecast {
   batches: Deque<Batch> = Deque(),
   calls: Calls = Calls(),  // The queue as it will be after those batches.
@@ -59,7 +61,7 @@ pub fn Forecast.draw_batch(edit self, edit calls: Calls) -> Lines {
   if @batches.pop_front() is some(batch) and are_same(batch.plan.steps, steps) {
     @extend(proof_only(calls))
     drawn = batch.drawing else @await(batch.ticket, proof_only(calls))
-    if drawn is some(drawing) and are_same(drawing.steps, steps) { return :shared(drawing) }
+    if drawn is some(drawing) and are_same(drawing.steps, steps) { return :shared(drawing.bytes) }
   } else {
     @batches.clear()
     @calls = if calls.is_drawing_next() and Crew.helpers() > 0 { calls } else { Calls() }

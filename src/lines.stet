@@ -13,21 +13,22 @@ pub fn Plan.new(take steps: List<Step>) -> Plan {
 }
 
 // Whichever core drew these, and whenever, the bytes are the true lines of the steps.
-pub type Drawing { pub readonly steps: List<Step>, pub readonly bytes: List<u8> }
-  claim @bytes == lines_of(@steps)
+pub type Drawing { pub readonly steps: List<Step>, pub readonly bytes: Frozen<List<u8>> }
+  claim @bytes.value == lines_of(@steps)
 
 pub fn Plan.draw(self) -> Frozen<Drawing> {
   claim result.steps == @steps
 
-  Frozen.of(Drawing { steps: @steps, bytes: write_all(@steps) })
+  Frozen.of(Drawing { steps: @steps, bytes: Frozen.of(write_all(@steps)) })
 }
 
 // Bytes that are sent as soon as they're written aren't frozen, since that would copy them.
-pub type Lines = own(List<u8>) | shared(Frozen<Drawing>)
+// These have no steps, so a client that's slow to read them keeps no track in memory.
+pub type Lines = own(List<u8>) | shared(Frozen<List<u8>>)
 
 pub fn Lines.bytes(self) -> [u8] {
   match self {
     :own(bytes) => bytes
-    :shared(drawing) => drawing.bytes
+    :shared(bytes) => bytes.value
   }
 }

@@ -4,6 +4,7 @@
 // The runtime only counts what's been kept. This adds what unfinished requests are building, so
 // that two of them can't count on the same room.
 import server/config
+import ./crew
 
 pub locked port Memory = Ledger { open, set, close, total }
 
@@ -36,6 +37,10 @@ pub fn has_room(bytes: Int = 0) -> Bool { config.has_memory_for_growth(Memory.to
 // What's to come isn't held, so a client that stalls only keeps what it has sent.
 pub fn Room.hold(self, bytes: Size, to_come: Size) -> Bool {
   Memory.set(@key, bytes)
+  if has_room(to_come) { return true }
+
+  // A helper may still be drawing for a call that has ended, and be the last to have its track.
+  crew.await_jobs_in_hand()
   fits = has_room(to_come)
   if not fits { Memory.close(@key) }
   fits

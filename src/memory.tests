@@ -1,4 +1,7 @@
 import runtime
+import ./crew { Board, Crew }
+
+with Crew = Board()
 
 test "room is held until it's refused or its request ends" {
   first = Memory.open()

@@ -89,10 +89,12 @@ pub fn handle_connection(edit connection: Connection) fails EndReason {
       // What follows a bad line may be samples, or some other protocol, so it can't be read.
       parsed = request.parse(line) else return say_bye(edit connection, "bad_request")
       if not calls.admit(parsed.id) { return say_bye(edit connection, "bad_id") }
+      unfinished = calls.waiting.size
       replies = carry_out(edit connection, edit calls, edit watch, parsed) catch Refusal(why) {
         [Reply { id: parsed.id, body: :error(why) }]
       }
 
+      if calls.waiting.size < unfinished { forecast = Forecast() }
       send_replies(edit connection, replies)
     }
   } catch :closed {
@@ -188,6 +190,7 @@ fn work(edit connection: Connection, edit calls: Calls, edit forecast: Forecast)
   lines = if calls.is_drawing_next() {
     forecast.draw_batch(edit calls)
   } else {
+    forecast = Forecast()
     hunt_batch(edit calls)
   }
 
