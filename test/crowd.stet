@@ -211,7 +211,116 @@ fn free_a_track_as_its_calls_end(port: net.Port) {
   }
 }
 
+// ## A full server
+
+// Uploads large sources until one is refused, and then small ones.
+fn fill(edit client: Client, first_id: Int) {
+  var id = first_id
+  for samples in [5_000_000, 200_000] {
+    loop {
+      id += 1
+      client.send_source(id, "take-{id}", samples)
+      if not client.read_whether_it_fit(id) { break }
+    }
+  }
+}
+
+// Sends some draws of `t` in one write, and returns how many were refused. Each of the others has
+// to get all of its lines, in order.
+fn count_refused_draws(edit client: Client, first: Int, count: Int) -> Int {
+  columns = " 1000 1000".repeat(512)
+  wanted =
+    ["rough{columns[..1600]}"] + List.filled_by(5, n => "exact {512 * n}{columns}") + ["done"]
+  client.socket.add(repeated(first, first + count - 1, "draw t 0 1000000 2560"))
+  var lines_read = List.filled(count, 0), ended = 0, refused = 0
+  while ended < count {
+    line = client.read()
+    (id, rest) = line.cut(' ')
+    edit seen = lines_read[(id.to_int() else panic("a reply has an id")) - first]
+    if seen == 0 and rest == "error full" {
+      refused += 1
+      seen = wanted.size
+    } else {
+      check(wanted.get(seen) == rest, "a draw is refused, or gets its lines")
+      seen += 1
+    }
+
+    if seen == wanted.size { ended += 1 }
+  }
+
+  refused
+}
+
+// This server has 256 MB.
+fn draw_on_a_full_server(port: net.Port, connections: Int, draws: Int, may_refuse: Bool) {
+  var editor = Client(port)
+  editor.send_flat(1)
+  editor.check_prompt_reply("2 track t 1\nflat 0 100000000 0 8 forward 1\n", "2 ok")
+  fill(edit editor, 2)
+
+  var clients = List.filled_by(connections, _ => Client(port))
+  tasks.each(edit clients, (_, client) => {
+    refused = count_refused_draws(edit client, 1, draws)
+    check(may_refuse or refused == 0, "ordinary drawing isn't refused")
+  })
+
+  for edit client in clients {
+    check(count_refused_draws(edit client, draws + 1, 1) == 0, "there's room again afterward")
+  }
+}
+
+fn long_name(number: Int) -> Text { number.zero_pad(128) }
+
+// Returns the last reply to a request, without its id.
+fn ask(edit client: Client, id: Int, request: Str) -> Text {
+  client.socket.add("{id} {request}\n")
+  loop {
+    line = client.read()
+    reply = line.strip_prefix("{id} ") else panic("wanted a reply to {id}, but got {line}")
+    if reply.words().first() is not some("rough" | "exact") { return reply }
+  }
+}
+
+// This server has 256 MB. Each watcher draws the track that's named for an id under that id.
+fn watch_on_a_full_server(port: net.Port, count: Int, may_refuse: Bool) {
+  var editor = Client(port), watchers = List<(Client, Bool)>()
+  editor.send_flat(1)
+  _ = editor.exchange(2, 1026, id => "track {long_name(id)} 1\nflat 0 8 0 8 forward 1")
+  fill(edit editor, 1026)
+
+  for _ in 0..count {
+    var watcher = Client(port), is_owed_notice = true
+    for id in 1..1026 {
+      (request, usual) = if id == 1 {
+        ("watch", "ok")
+      } else {
+        ("draw {long_name(id)} 0 8 1", "done")
+      }
+
+      reply = ask(edit watcher, id, request)
+      check(reply == usual or (may_refuse and reply == "error full"), "a watcher is answered")
+      if id <= 2 and reply != usual { is_owed_notice = false }
+    }
+
+    watchers.push((watcher, is_owed_notice))
+  }
+
+  var other = Client(port)
+  check(ask(edit other, 1, "draw {long_name(2)} 0 8 65536") == "done", "there's room to draw")
+  check(ask(edit other, 2, "forget track {long_name(2)}") == "ok", "a full server forgets")
+  for edit watcher in watchers {
+    if watcher.1 { watcher.0.read_expected("2 stale") }
+    check(ask(edit watcher.0, 2000, "cancel 3") == "ok", "no other notice comes")
+  }
+}
+
 fn main() {
+  small = memory_limit("256M")
+  with_server(small, port => draw_on_a_full_server(port, 40, 4000, may_refuse: true))
+  with_server(small, port => draw_on_a_full_server(port, 40, 100, may_refuse: false))
+  with_server(small, port => draw_on_a_full_server(port, 1, 4000, may_refuse: false))
+  with_server(small, port => watch_on_a_full_server(port, 110, may_refuse: true))
+  with_server(small, port => watch_on_a_full_server(port, 10, may_refuse: false))
   with_server(memory_limit("256M"), free_a_track_as_its_calls_end)
   for cancels in [false, true] {
     with_server(memory_limit("1G"), port => forget_a_take_during_a_hunt(port, cancels))
