@@ -154,7 +154,7 @@ pub fn await_jobs_in_hand() {
 // in memory, so none are if that's short.
 pub fn help() {
   work_through_jobs(plan => {
-    if not memory.has_room() { return none }
+    if not memory.has_plenty() { return none }
     tasks.isolated(() => plan.draw()) catch tasks.StopReport(_) { none }
   })
 }

@@ -96,7 +96,7 @@ fn Forecast.await(edit self, ticket: Ticket, calls: ProofOnly<Calls>) -> Frozen<
 
   if Crew.claim_job(ticket.number) { return none }
   for i in 0..@batches.size {
-    if Crew.has_ended(ticket.number) or not memory.has_room() { break }
+    if Crew.has_ended(ticket.number) or not memory.has_plenty() { break }
     edit later = @batches[i]
     if Crew.claim_job(later.ticket.number) { later.drawing = later.plan.draw() }
   }

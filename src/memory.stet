@@ -1,55 +1,113 @@
 // Decides whether there's memory for more. The runtime resets a connection that takes too much, so
 // whatever a client can make large has to ask here first.
 //
-// The runtime only counts what's been kept. This adds what unfinished requests are building, so
+// The runtime only counts what's been kept. This adds what each connection has been promised, so
 // that two of them can't count on the same room.
-import server/config
+import runtime
+import serving { Split }
 import ./crew
 
-pub locked port Memory = Ledger { open, set, close, total }
+// A connection takes this much more for a moment, as it works out a batch.
+const scratch_bytes = 256 << 10
+
+pub locked port Memory = Ledger { open, set, close, total, kept, largest }
 
 default Memory = Ledger {}
 
-// The bytes that each request holds. A panic in a method that edits would end the server.
-pub type Ledger { held: Map<Int, Size> = Map(), last_key: Int = 0 }
+// What memory is held for. A connection has at most one room for each.
+pub type Use = storing | watching | drawing
 
-// What one request holds, until it ends.
-pub unique type Room { key: Int } cleanup Memory.close(key)
+// How far a request may fill the server. What's kept, which is all but the memory for drawing, has
+// to stay within a percentage of the limit. Only ordinary drawing may take the last of the room.
+pub table Need     | kept_percent: Int | leaves_room: Bool {
+  storage          | 70                | true
+  first_watches    | 73                | true
+  heavy_drawing    | 100               | true
+  ordinary_drawing | 100               | false
+}
 
-fn Ledger.open(edit self) -> Room {
+data Holding { use: Use, bytes: Size }
+
+// A panic in a method that edits would end the server.
+pub type Ledger { held: Map<Int, Holding> = Map(), totals: [Int; 3] = [0; 3], last_key: Int = 0 }
+
+// What one request or connection holds, until it ends.
+pub unique type Room { key: Int, use: Use } cleanup Memory.close(key)
+
+fn Ledger.open(edit self, use: Use) -> Room {
   @last_key +%= 1
-  Room { key: @last_key }
+  Room { key: @last_key, use }
 }
 
-fn Ledger.set(edit self, key: Int, bytes: Size) { @held[key] = bytes }
-
-fn Ledger.close(edit self, key: Int) { @held.swap_remove(key) }
-
-fn Ledger.total(self) -> Int {
-  var total = 0
-  for _, bytes in @held { total += bytes }
-  total
+// Returns the bytes that it held before.
+fn Ledger.set(edit self, key: Int, use: Use, bytes: Size) -> Size {
+  before = @held.get(key)?.bytes else 0
+  @held[key] = Holding { use, bytes }
+  @totals[Int(use)] += bytes - before
+  before
 }
 
-pub fn has_room(bytes: Int = 0) -> Bool { config.has_memory_for_growth(Memory.total() + bytes) }
+fn Ledger.close(edit self, key: Int) {
+  if @held.swap_remove(key) is some(holding) { @totals[Int(holding.use)] -= holding.bytes }
+}
 
-// Holds `bytes` in all, if there's room for those and for what's `to_come`, and otherwise nothing.
+fn Ledger.total(self) -> Int { @totals.sum() }
+
+fn Ledger.kept(self) -> Int { @total() - @totals[Int(Use.drawing)] }
+
+// No connection holds more than this in all of its rooms.
+fn Ledger.largest(self) -> Int {
+  var most = [0; 3]
+  for _, holding in @held {
+    most[Int(holding.use)] = max(most[Int(holding.use)], holding.bytes)
+  }
+
+  most.sum()
+}
+
+fn is_within(percent: Int, bytes: Int) -> Bool {
+  not serving.lasts_past(percent, bytes.ceil_div(4096))
+}
+
+// Whether there's so much room that work may be done early.
+pub fn has_plenty() -> Bool { is_within(Need.storage.kept_percent, Memory.total()) }
+
+fn has_room(need: Need, extra: Size) -> Bool {
+  if not is_within(need.kept_percent, Memory.kept() + extra) { return false }
+  limit = runtime.read(:memory_limit) else return true
+
+  // The listener admits a connection for each 2 MiB of the limit, so a 64th of it is the 32 KiB
+  // that each has without asking. As much again is left for ordinary drawing.
+  unasked = limit / 64 * if need.leaves_room { 2 } else { 1 }
+  lasting = runtime.read(:memory_long_lived) else panic("there's a limit, so it's counted")
+  used = lasting + Memory.total() + extra + unasked
+  if used + scratch_bytes <= Split.large.of(limit) { return true }
+
+  // From here on, the larger a connection is, the sooner the runtime stops it.
+  largest = Memory.largest()
+  largest + scratch_bytes <= serving.may_hold(used - largest, limit)
+}
+
+// Holds `bytes` in all, if there's room to store those and what's `to_come`, and otherwise nothing.
 // What's to come isn't held, so a client that stalls only keeps what it has sent.
 pub fn Room.hold(self, bytes: Size, to_come: Size) -> Bool {
-  Memory.set(@key, bytes)
-  if has_room(to_come) { return true }
+  _ = Memory.set(@key, @use, bytes)
+  if has_room(:storage, to_come) { return true }
 
   // A helper may still be drawing for a call that has ended, and be the last to have its track.
   crew.await_jobs_in_hand()
-  fits = has_room(to_come)
+  fits = has_room(:storage, to_come)
   if not fits { Memory.close(@key) }
   fits
 }
 
-// Holds `bytes` in all, if there's room for `extra` more than it holds now. Otherwise it still
-// holds what it did.
-pub fn Room.grow_to(self, bytes: Size, extra: Size) -> Bool {
-  fits = has_room(extra)
-  if fits { Memory.set(@key, bytes) }
+// Holds `bytes` in all, if there's room for those and `extra` more. Otherwise it still holds what
+// it did. This never waits.
+pub fn Room.grow_to(self, bytes: Size, need: Need, extra: Size = 0) -> Bool {
+  before = Memory.set(@key, @use, bytes)
+  fits = has_room(need, extra)
+  if not fits { @shrink_to(before) }
   fits
 }
+
+pub fn Room.shrink_to(self, bytes: Size) { _ = Memory.set(@key, @use, bytes) }

@@ -4,8 +4,8 @@ import ./crew { Board, Crew }
 with Crew = Board()
 
 test "room is held until it's refused or its request ends" {
-  first = Memory.open()
-  second = Memory.open()
+  first = Memory.open(:storing)
+  second = Memory.open(:storing)
   expect first.hold(10, 500) and first.hold(30, 500) and second.hold(4, 0)
   expect Memory.total() == 34
   _ = take second
@@ -13,4 +13,38 @@ test "room is held until it's refused or its request ends" {
   runtime.simulate_memory_shortage(true)
   expect not first.hold(40, 0)
   expect Memory.total() == 0
+}
+
+test "the ledger's totals are those of the rooms that are open" (changes: List<(Bool, Use, u16?)>) {
+  var ledger = Ledger {}, held = Map<(Bool, Use), Int>()
+  for (is_second, use, size) in changes {
+    key = 3 * Int(is_second) + Int(use)
+    if size is some(bytes) {
+      expect ledger.set(key, use, bytes) == (held.get((is_second, use)) else 0)
+    } else {
+      ledger.close(key)
+    }
+
+    held[(is_second, use)] = size else 0
+    expect ledger.total() == held.values().sum()
+    expect ledger.kept()
+      == held.map(((_, own), bytes) => if own is :drawing { 0 } else { bytes }).sum()
+    for connection in [false, true] {
+      expect Use.all.sum(own => held.get((connection, own)) else 0) <= ledger.largest()
+    }
+  }
+}
+
+test "a full server has room to draw, but less for everyone while one connection is large" {
+  runtime.simulate_memory_shortage(true)
+  limit = runtime.read(:memory_limit) else panic("a shortage has a limit")
+  (watcher, drawer) = (Memory.open(:watching), Memory.open(:drawing))
+  expect not watcher.grow_to(1, :storage) and not has_plenty()
+  expect drawer.grow_to(limit / 2000, :ordinary_drawing)
+
+  // At 79%, the runtime lets a connection have an eighth of what's left below 87.5%.
+  expect not drawer.grow_to(limit / 100, :ordinary_drawing)
+  expect Memory.total() == limit / 2000
+  _ = Memory.set(watcher.key, :watching, limit / 100)
+  expect not drawer.grow_to(limit / 2000 + 1, :ordinary_drawing)
 }

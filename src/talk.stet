@@ -359,7 +359,7 @@ spec fn has_started(calls: Calls, name: Str, work: Work) -> Bool {
 // The track is built outside the studio, which other clients use meanwhile.
 fn replace_track(edit connection: Connection, name: Str, count: ClipCount)
     fails EndReason | Refusal {
-  room = Memory.open()
+  room = Memory.open(:storing)
   list = read_clips(edit connection, count, room)
   mix = shared_state.read(Shared, studio => studio.mix_of(list))
   if not room.hold(room_for_clips(list) + room_for_summaries(mix), 0) { fail Refusal.full }

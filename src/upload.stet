@@ -74,7 +74,7 @@ pub fn read_source(
 ) -> Frozen<Source> fails EndReason | Refusal {
   width = format.bytes_per_sample
   upload = Intake.begin()
-  room = Memory.open()
+  room = Memory.open(:storing)
   var draft = Draft(format, count), read_ahead = List<u8>(), ordered = 1
   for start in 0..count by page_size(width) {
     left = (count - start) * width - read_ahead.size

@@ -25,7 +25,7 @@ pub unique type Watch {
 pub fn Watch.new() -> Watch {
   claim not result.is_on() and result.draws.is_empty()
 
-  Watch { room: Memory.open() }
+  Watch { room: Memory.open(:watching) }
 }
 
 pub spec fn Watch.is_on(self) -> Bool { @seat is not none }
@@ -40,7 +40,7 @@ pub fn Watch.make_room_for(edit self, track: Str) fails Refusal {
 
   // The maps grow by doubling, so one more draw can take about as much as all that are held.
   bytes = (@capacity + draws_per_lot) * bytes_per_draw
-  if not @room.grow_to(bytes, extra: bytes) { fail :full }
+  if not @room.grow_to(bytes, :storage, extra: bytes) { fail :full }
   @capacity += draws_per_lot
 }
 
