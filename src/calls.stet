@@ -11,7 +11,7 @@ import ./step { Output, Step, are_alike, end_column, have_own_tracks, lines_of }
 import ./track { Track }
 import ./view { View, has_scrolled_past }
 
-const max_calls = 4096
+pub const max_calls = 4096
 
 // What a call has to do next.
 pub type Work = rough(Picture) | exact(picture: Picture, first_column: Size) | hunt(Hunt) | finish
@@ -93,6 +93,20 @@ pub fn Calls.is_waiting(self, id: Int) -> Bool {
 // Whether there's a next step, and it needs no hunting.
 pub fn Calls.is_drawing_next(self) -> Bool {
   @has_work() and @waiting[first_lowest(@ranks)].work is not :hunt(_)
+}
+
+// Whether the next step is the rough outline of more than this many columns.
+pub fn Calls.is_rough_next(self, columns: Int) -> Bool {
+  @has_work()
+    and @waiting[first_lowest(@ranks)].work is :rough(picture)
+    and picture.columns > columns
+}
+
+pub fn Calls.shrink_to_fit(edit self) {
+  claim identical(self, old self)
+
+  @waiting.shrink_to_fit()
+  @ranks.shrink_to_fit()
 }
 
 // Takes note of a request's id. Returns false if it isn't higher than all before it.

@@ -13,6 +13,10 @@ import ./step { Step, are_alike, write_all }
 const batch_work = 4096
 const batches_per_core = 3
 
+// A wider picture's rough outline is longer than any other line. It only ever begins a batch, which
+// would otherwise be twice the memory that a connection holds for it.
+const wide_columns = 8192
+
 // `drawing` is set if this connection drew the batch itself, while it waited for an earlier one.
 unique type Batch { plan: Plan, ticket: Ticket, drawing: Frozen<Drawing>? = none }
   claim if @drawing is some(drawing) { drawing.steps == @plan.steps }
@@ -64,7 +68,8 @@ pub fn Forecast.draw_batch(edit self, edit calls: Calls) -> Lines {
     if drawn is some(drawing) and are_same(drawing.steps, steps) { return :shared(drawing.bytes) }
   } else {
     @batches.clear()
-    @calls = if calls.is_drawing_next() and Crew.helpers() > 0 { calls } else { Calls() }
+    is_worth_it = calls.is_drawing_next() and Crew.helpers() > 0 and memory.has_plenty()
+    @calls = if is_worth_it { calls } else { Calls() }
     @extend(proof_only(calls))
   }
 
@@ -110,6 +115,7 @@ fn next_batch(edit calls: Calls) -> List<Step> {
 
   var steps = List<Step>(), work = 0
   while calls.is_drawing_next() and work < batch_work {
+    if not steps.is_empty() and calls.is_rough_next(wide_columns) { break }
     step = calls.step()
     work += step.work()
     steps.push(step)

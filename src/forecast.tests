@@ -173,3 +173,15 @@ test "a batch ends once it has 4,096 columns or has crossed 4,096 clips" {
     expect costs.sum(((_, clips)) => clips) < 4096
   }
 }
+
+test "a batch has at most 4,608 columns, however wide its pictures are" (widths: List<u16>) {
+  track = track_of_clips(1)
+  var calls = Calls()
+  for width in [u16(64_000), 65_535] + widths.first_items(20) {
+    calls.draw(track, Picture { span: Span { from: 0, to: 8 }, columns: 1 + Int(width) })
+  }
+
+  while calls.has_work() {
+    expect next_batch(edit calls).sum(step => columns_and_clips(step).0) <= 4608
+  }
+}

@@ -91,7 +91,7 @@ fn has_room(need: Need, extra: Size) -> Bool {
 // Holds `bytes` in all, if there's room to store those and what's `to_come`, and otherwise nothing.
 // What's to come isn't held, so a client that stalls only keeps what it has sent.
 pub fn Room.hold(self, bytes: Size, to_come: Size) -> Bool {
-  _ = Memory.set(@key, @use, bytes)
+  @set(bytes)
   if has_room(:storage, to_come) { return true }
 
   // A helper may still be drawing for a call that has ended, and be the last to have its track.
@@ -106,8 +106,9 @@ pub fn Room.hold(self, bytes: Size, to_come: Size) -> Bool {
 pub fn Room.grow_to(self, bytes: Size, need: Need, extra: Size = 0) -> Bool {
   before = Memory.set(@key, @use, bytes)
   fits = has_room(need, extra)
-  if not fits { @shrink_to(before) }
+  if not fits { @set(before) }
   fits
 }
 
-pub fn Room.shrink_to(self, bytes: Size) { _ = Memory.set(@key, @use, bytes) }
+// Holds `bytes` in all without asking, which is for giving some back.
+pub fn Room.set(self, bytes: Size) { _ = Memory.set(@key, @use, bytes) }

@@ -45,6 +45,6 @@ test "a full server has room to draw, but less for everyone while one connection
   // At 79%, the runtime lets a connection have an eighth of what's left below 87.5%.
   expect not drawer.grow_to(limit / 100, :ordinary_drawing)
   expect Memory.total() == limit / 2000
-  _ = Memory.set(watcher.key, :watching, limit / 100)
+  watcher.set(limit / 100)
   expect not drawer.grow_to(limit / 2000 + 1, :ordinary_drawing)
 }

@@ -12,6 +12,7 @@ import ./quick_clip
 import ./refusal { Refusal }
 import ./reply { Reply }
 import ./request { ClipCount, ClipList, Command, Request }
+import ./share { Share }
 import ./slope { room_for_summaries }
 import ./step { Step, lines_of }
 import ./studio { Shared }
@@ -44,7 +45,7 @@ pub fn handle_connection(edit connection: Connection) fails EndReason {
   // **Once a cancel has been carried out, every later batch and request finds that its call has
   // ended.**
   claim before work(_, calls, _) { cancels_hold(calls) }
-  claim before carry_out(_, calls, _, _) { cancels_hold(calls) }
+  claim before carry_out(_, calls, _, _, _) { cancels_hold(calls) }
   claim never uses Calls.step except [work]
   claim never uses Connection.send except [work, send_replies, say_bye]
   claim before send_replies(_, replies) {
@@ -64,7 +65,7 @@ pub fn handle_connection(edit connection: Connection) fails EndReason {
   // Where there's no such option, scrolling just takes effect later.
   _ = Sockets.set_option(connection.socket, :unsent_limit, :number(max_unsent_bytes))
 
-  var calls = Calls(), forecast = Forecast(), watch = Watch()
+  var calls = Calls(), forecast = Forecast(), watch = Watch(), share = Share()
   {
     loop {
       invariant cancels_hold(calls) and forecast.is_for(calls) and replies_are_sent()
@@ -75,8 +76,9 @@ pub fn handle_connection(edit connection: Connection) fails EndReason {
       }
 
       invariant not watch.is_on()
-        or any carry_out(_, _, _, parsed) returned _ { parsed.command is :watch }
+        or any carry_out(_, _, _, _, parsed) returned _ { parsed.command is :watch }
 
+      share.give_back(edit calls)
       send_notices(edit connection, edit watch, calls)
       connection.mark_idle()
       has_work = calls.has_work()
@@ -90,7 +92,13 @@ pub fn handle_connection(edit connection: Connection) fails EndReason {
       parsed = request.parse(line) else return say_bye(edit connection, "bad_request")
       if not calls.admit(parsed.id) { return say_bye(edit connection, "bad_id") }
       unfinished = calls.waiting.size
-      replies = carry_out(edit connection, edit calls, edit watch, parsed) catch Refusal(why) {
+      replies = carry_out(
+        edit connection,
+        edit calls,
+        edit watch,
+        edit share,
+        parsed,
+      ) catch Refusal(why) {
         [Reply { id: parsed.id, body: :error(why) }]
       }
 
@@ -102,6 +110,7 @@ pub fn handle_connection(edit connection: Connection) fails EndReason {
     loop {
       invariant owes_only_new_notices(watch)
 
+      share.give_back(edit calls)
       send_notices(edit connection, edit watch, calls)
       if not calls.has_work() { break }
       work(edit connection, edit calls, edit forecast)
@@ -145,24 +154,24 @@ fn send_notices(edit connection: Connection, edit watch: Watch, calls: Calls) fa
 }
 
 spec fn replies_are_sent() -> Bool {
-  after carry_out(_, _, _, _) returned due { send_replies(_, due) called }
+  after carry_out(_, _, _, _, _) returned due { send_replies(_, due) called }
 }
 
 spec fn cancels_hold(calls: Calls) -> Bool {
-  every carry_out(_, _, _, parsed) returned _ {
+  every carry_out(_, _, _, _, parsed) returned _ {
     if parsed.command is :cancel(id) { calls.has_ended(id) }
   }
 }
 
 spec fn owes_only_new_notices(watch: Watch) -> Bool {
-  (every carry_out(_, _, _, parsed) returned _ {
+  (every carry_out(_, _, _, _, parsed) returned _ {
     if parsed.command is :cancel(id) { not watch.draws.has(id) }
   })
     and (every Watch.take_notices(_, _) returned notices {
       every notice in notices { not watch.draws.has(notice.id) }
     })
     and (watch.draws.is_empty()
-      or any carry_out(_, _, _, parsed) returned _ { parsed.command is :watch })
+      or any carry_out(_, _, _, _, parsed) returned _ { parsed.command is :watch })
 }
 
 // Sends a batch of replies in one write.
@@ -224,6 +233,7 @@ fn carry_out(
   edit connection: Connection,
   edit calls: Calls,
   edit watch: Watch,
+  edit share: Share,
   parsed: Request,
 ) -> List<Reply> fails EndReason | Refusal {
   proved require parsed.id == calls.latest_id
@@ -270,6 +280,13 @@ fn carry_out(
 
   claim if succeeds { result == replies_due(old calls, parsed) }
 
+  // **A request that's refused leaves the calls, the view and the watch as they were.**
+  claim if fails {
+    identical(calls, old calls) and watch.draws == (old watch).draws
+  }
+
+  claim if fails { Watchers.note_draw never called }
+
   // **Just a watcher's accepted draws are remembered,** and a cancel gives one up.
   claim watch.is_on() == ((old watch).is_on() or parsed.command is :watch)
   claim if parsed.command is :watch { succeeds }
@@ -310,13 +327,16 @@ fn carry_out(
     }
     :draw(name, picture) => {
       track = shared_state.read(Shared, studio => studio.track(name))
+      share.make_room_for_call(calls)
       watch.make_room_for(name)
       calls.start(name, track, :rough(picture))
       watch.remember(name, parsed.id)
       []
     }
     :hunt(name, hunt) => {
-      calls.start(name, shared_state.read(Shared, studio => studio.track(name)), :hunt(hunt))
+      track = shared_state.read(Shared, studio => studio.track(name))
+      share.make_room_for_call(calls)
+      calls.start(name, track, :hunt(hunt))
       []
     }
     :cancel(id) => {
