@@ -713,23 +713,40 @@ test "a watcher that isn't reading holds up no edit, and one that stops sending 
   })
 }
 
+// A simulated shortage leaves room to draw, but none for more watching.
 test "a full server still tells its watchers" {
   with_flat_tracks(() => {
-    runtime.simulate_memory_shortage(true)
     start_watching("a", 1)
+    runtime.simulate_memory_shortage(true)
     draw_flat("a", 2, "t")
+    start_watching("a", 3)
     expect send("b", "1 forget track t\n") == "1 ok\n"
     expect send("a", "") == "2 stale\n"
   })
 }
 
-test "a full server remembers 1,024 tracks for a watcher, and more once there's room" {
+test "a watch that there's no memory for is refused, and its connection draws without it" {
   with_flat_tracks(() => {
-    _ = send("b", List.filled_by(1023, n => "{1 + n} track bare-{n} 0\n").join(""))
     runtime.simulate_memory_shortage(true)
+    expect send("a", "1 watch\n") == "1 error full\n"
+    draw_flat("a", 2, "t")
+
+    runtime.simulate_memory_shortage(false)
+    start_watching("a", 3)
+    draw_flat("a", 4, "u")
+    for (id, name) in [(1, "t"), (2, "u")] { edit_on_b(id, name) }
+    expect send("a", "") == "4 stale\n"
+  })
+}
+
+test "a full server refuses a watcher's draw that it can't remember, until there's room" {
+  count = each(63, 1023)
+  with_flat_tracks(() => {
+    _ = send("b", List.filled_by(count, n => "{1 + n} track bare-{n} 0\n").join(""))
     start_watching("a", 1)
-    draws = List.filled_by(1023, n => "{2 + n} draw bare-{n} 0 8 1\n").join("")
-    expect send("a", draws).count(" done\n") == 1023
+    draws = List.filled_by(count, n => "{2 + n} draw bare-{n} 0 8 1\n").join("")
+    expect send("a", draws).count(" done\n") == count
+    runtime.simulate_memory_shortage(true)
     draw_flat("a", 2000, "t")
     expect send("a", "2001 draw u 0 8 1\n2002 draw v 0 8 1\n")
       == "2001 error full\n2002 error no_such_track\n"

@@ -288,8 +288,8 @@ fn carry_out(
   claim if fails { Watchers.note_draw never called }
 
   // **Just a watcher's accepted draws are remembered,** and a cancel gives one up.
-  claim watch.is_on() == ((old watch).is_on() or parsed.command is :watch)
-  claim if parsed.command is :watch { succeeds }
+  claim watch.is_on() == ((old watch).is_on() or (succeeds and parsed.command is :watch))
+  claim if parsed.command is :watch { succeeds or (fails Refusal.full and not (old watch).is_on()) }
   claim if succeeds and watch.is_on() and parsed.command is :draw(name, _) {
     watch.draws.get(parsed.id) == name and every id: Int {
       id == parsed.id or not watch.draws.has(id) or (old watch).draws.has(id)

@@ -4,21 +4,22 @@
 // too. So silence after a cancel doesn't depend on anything that connections share.
 import tasks
 import ./calls { Calls }
-import ./memory { Memory, Room }
+import ./memory { Memory, Need, Room }
 import ./refusal { Refusal }
 import ./reply { Reply }
 import ./watchers { Seat, Watchers, went_stale }
 
-// Memory is asked for this many draws at a time. The first lot fits in a connection's own share, so
-// a full server still draws for a watcher.
-const draws_per_lot = 1024
+// Memory is asked for this many draws at a time. A server that's too full to store anything may
+// still have room for a watcher's first draws.
+const draws_per_lot = 64
+const max_first_draws = 1024
 const bytes_per_draw = 256  // The most that one takes here. It takes as much again in the register.
 
 pub unique type Watch {
   seat: Seat? = none,                          // A connection has none until it asks to watch.
   pub readonly draws: Map<Int, Text> = Map(),  // The track of each id.
   room: Room,
-  capacity: Size = draws_per_lot,
+  capacity: Size = 0,
 }
   claim @is_on() or @draws.is_empty()
 
@@ -30,18 +31,25 @@ pub fn Watch.new() -> Watch {
 
 pub spec fn Watch.is_on(self) -> Bool { @seat is not none }
 
-pub fn Watch.begin(edit self) {
-  if @seat is none { @seat = Watchers.join() }
+pub fn Watch.begin(edit self) fails Refusal {
+  if @seat is not none { return }
+  @add_lot()
+  @seat = Watchers.join()
 }
 
 pub fn Watch.make_room_for(edit self, track: Str) fails Refusal {
   key = @seat?.key else return
-  if @draws.size < @capacity or Watchers.has_drawn(key, track) { return }
+  if @draws.size >= @capacity and not Watchers.has_drawn(key, track) { @add_lot() }
+}
+
+fn Watch.add_lot(edit self) fails Refusal {
+  wanted = @capacity + draws_per_lot
+  need: Need = if wanted <= max_first_draws { :first_watches } else { :storage }
 
   // The maps grow by doubling, so one more draw can take about as much as all that are held.
-  bytes = (@capacity + draws_per_lot) * bytes_per_draw
-  if not @room.grow_to(bytes, :storage, extra: bytes) { fail :full }
-  @capacity += draws_per_lot
+  bytes = wanted * bytes_per_draw
+  if not @room.grow_to(bytes, need, extra: bytes) { fail :full }
+  @capacity = wanted
 }
 
 // Nothing may wait between reading a draw's track and calling this, or an edit could go unnoticed.
