@@ -402,6 +402,14 @@ test "a draw that's scrolled past is dropped, even partway through" {
   })
 }
 
+test "a view shows all of its tracks, however many it has" {
+  with_loop(() => {
+    others = List.filled_by(300, n => "other-{n}").join(" ")
+    expect send("a", "1 view 0 12 loop\n2 draw loop 0 1 1\n3 view 0 12 {others} loop\n")
+      == "1 ok\n3 ok\n2 rough 1 1\n2 exact 0 1 1\n2 done\n"
+  })
+}
+
 test "a view needs a stretch, and may have no tracks" {
   with_server(() => {
     expect send("a", "1 view 5 5 a\n2 view 5\n3 view 5 6\n")

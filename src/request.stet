@@ -13,6 +13,9 @@ pub const max_line_size = 64 << 10
 pub const max_name_size = 128
 const max_clips = 100_000
 
+// Only a view has more words than a clip with two fades, which has 13.
+const max_words = 14
+
 pub type Id = Int where 1 <= it
 pub type Name = Text where 1 <= it.size <= max_name_size
 pub type ClipCount = Int where 0 <= it <= max_clips
@@ -30,6 +33,7 @@ pub type Command =
   | view(View)
   | watch
   | bad_arguments
+  | no_room
 
 // One of the lines that follow a `track` request.
 pub data ClipLine { source: Name, edits: Edits }
@@ -68,9 +72,22 @@ pub fn ClipList.add(edit self, source: Str, edits: Edits) {
   @clips.push(Clip { source: @last_number, edits })
 }
 
-// Returns none if the line isn't a request, or doesn't say how much follows it.
-pub fn parse(line: [u8]) -> Request? {
-  words = (try line.utf8()).words().list()
+// A list of all of a long line's words would take many times the line's memory.
+fn first_words(text: Str) -> List<Str> {
+  var words = List<Str>()
+  for word in text.words() {
+    if words.size == max_words { break }
+    words.push(word)
+  }
+
+  words
+}
+
+// Returns none if the line isn't a request, or doesn't say how much follows it. A view's tracks are
+// only read if there's room for that many.
+pub fn parse(line: [u8], make_room_for_view: fn(Int) -> Bool) -> Request? {
+  text = try line.utf8()
+  words = first_words(text)
   id = try Id.of(try (try words.first()).to_int())
   command: Command = match words[1..] {
     ["source", name, format, count] => :source(
@@ -83,7 +100,8 @@ pub fn parse(line: [u8]) -> Request? {
     ["draw", ..] => parse_draw(words[2..]) else :bad_arguments
     ["hunt", ..] => parse_hunt(words[2..]) else :bad_arguments
     ["cancel", ..] => parse_cancel(words[2..], id) else :bad_arguments
-    ["view", ..] => parse_view(words[2..]) else :bad_arguments
+    ["view", ..] if not make_room_for_view(text.words().count() - 4) => :no_room
+    ["view", ..] => parse_view(text.words().list()[2..]) else :bad_arguments
     ["watch"] => :watch
     ["watch", ..] => :bad_arguments
     else => return none
@@ -133,7 +151,7 @@ fn parse_cancel(words: [Str], own_id: Id) -> Command? {
 }
 
 pub fn parse_clip(line: [u8]) -> ClipLine? {
-  words = (try line.utf8()).words().list()
+  words = first_words(try line.utf8())
   [name, from, to, kept_from, kept_to, direction, factor, ..] = words else return none
   span = try parse_span(from, to)
   (fade_in, fade_out) = try parse_fades(words[7..])

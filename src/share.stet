@@ -2,6 +2,7 @@
 import ./calls { Calls, max_calls }
 import ./memory { Memory, Need, Room }
 import ./refusal { Refusal }
+import ./request { max_line_size }
 
 // A connection with any calls may have a batch of replies that its client is slow to read.
 const bytes_per_batch = 256 << 10
@@ -11,12 +12,21 @@ const calls_per_lot = 32
 const bytes_per_call = 512  // It has its track's name, and is copied into the forecast.
 const max_ordinary_calls = 512
 
-pub unique type Share { room: Room, calls: Size = 0 }
+// A view this small fits in what a connection has without asking, so it's never refused.
+const max_ordinary_tracks = 128
+const bytes_per_track = 96  // That's besides its name.
+
+// There's room for this many calls, and for a view of this many tracks.
+pub unique type Share { room: Room, calls: Size = 0, tracks: Size = max_ordinary_tracks }
 
 pub fn Share.new() -> Share { Share { room: Memory.open(:drawing) } }
 
-fn bytes_for(calls: Size) -> Size {
-  if calls == 0 { 0 } else { bytes_per_batch + calls * bytes_per_call }
+fn bytes_for(calls: Size, tracks: Size) -> Size {
+  for_calls = if calls == 0 { 0 } else { bytes_per_batch + calls * bytes_per_call }
+  if tracks <= max_ordinary_tracks { return for_calls }
+
+  // A view's names all came in one line, and the forecast has a copy of it.
+  for_calls + 2 * (tracks * bytes_per_track + max_line_size)
 }
 
 // A queue that's at its limit needs no more, since it refuses the call itself.
@@ -24,17 +34,27 @@ pub fn Share.make_room_for_call(edit self, calls: Calls) fails Refusal {
   if calls.waiting.size < @calls or calls.waiting.size >= max_calls { return }
   wanted = @calls + calls_per_lot
   need: Need = if wanted <= max_ordinary_calls { :ordinary_drawing } else { :heavy_drawing }
-  if not @room.grow_to(bytes_for(wanted), need) { fail :full }
+  if not @room.grow_to(bytes_for(wanted, @tracks), need) { fail :full }
   @calls = wanted
 }
 
-// Gives back the memory of the calls that have ended, once that's half of what's held.
+pub fn Share.make_room_for_view(edit self, tracks: Int) -> Bool {
+  if tracks <= @tracks { return true }
+  if not @room.grow_to(bytes_for(@calls, tracks), :heavy_drawing) { return false }
+  @tracks = tracks
+  true
+}
+
+// Gives back the memory of a view that's been replaced. That of the calls that have ended goes back
+// once it's half of what's held for calls.
 pub fn Share.give_back(edit self, edit calls: Calls) {
   claim identical(calls, old calls)
 
   wanted = calls.waiting.size.round_up(calls_per_lot)
-  if wanted == @calls or wanted > @calls / 2 { return }
+  tracks = max(calls.view?.tracks.size else 0, max_ordinary_tracks)
+  halves = wanted < @calls and wanted <= @calls / 2
+  if not halves and tracks == @tracks { return }
   calls.shrink_to_fit()
-  @calls = wanted
-  @room.set(bytes_for(wanted))
+  (@calls, @tracks) = (wanted, tracks)
+  @room.set(bytes_for(wanted, tracks))
 }

@@ -3,6 +3,7 @@ import ./clip { Span }
 import ./mix { Mix }
 import ./picture { Picture }
 import ./track { Track }
+import ./view { View }
 
 fn start_draw(edit share: Share, edit calls: Calls) {
   expect calls.admit(calls.latest_id + 1)
@@ -21,7 +22,7 @@ test "a share covers the unfinished calls, and no more than twice those" (turns:
 
     share.give_back(edit calls)
     count = calls.waiting.size
-    expect bytes_for(count) <= Memory.total() <= bytes_for(2 * count.round_up(calls_per_lot))
+    expect bytes_for(count, 0) <= Memory.total() <= bytes_for(2 * count.round_up(calls_per_lot), 0)
   }
 }
 
@@ -34,4 +35,22 @@ test "a call that there's no memory for is refused, until there is" {
   expect start_draw(edit share, edit calls) fails :full
   _ = take others
   start_draw(edit share, edit calls)
+}
+
+test "a view's memory is held until it's replaced, and an ordinary one is never refused" {
+  runtime.simulate_memory_shortage(true)
+  var share = Share(), calls = Calls()
+  expect share.make_room_for_view(200)
+  tracks = Set.of(List.filled_by(200, n => "{n}"))
+  _ = calls.scroll(View { span: Span { from: 0, to: 1 }, tracks })
+  share.give_back(edit calls)
+  expect Memory.total() == bytes_for(0, 200) > 0
+
+  _ = calls.scroll(View { span: Span { from: 0, to: 1 }, tracks: Set() })
+  share.give_back(edit calls)
+  expect Memory.total() == 0
+
+  others = Memory.open(:drawing)
+  others.set((runtime.read(:memory_limit) else panic("a shortage has a limit")) / 10)
+  expect share.make_room_for_view(128) and not share.make_room_for_view(129)
 }

@@ -89,7 +89,8 @@ pub fn handle_connection(edit connection: Connection) fails EndReason {
       }
 
       // What follows a bad line may be samples, or some other protocol, so it can't be read.
-      parsed = request.parse(line) else return say_bye(edit connection, "bad_request")
+      parsed = request.parse(line, tracks => share.make_room_for_view(tracks))
+        else return say_bye(edit connection, "bad_request")
       if not calls.admit(parsed.id) { return say_bye(edit connection, "bad_id") }
       unfinished = calls.waiting.size
       replies = carry_out(
@@ -349,6 +350,7 @@ fn carry_out(
       [ok]
     }
     :bad_arguments => fail Refusal.bad_arguments
+    :no_room => fail Refusal.full
   }
 }
 
