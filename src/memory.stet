@@ -18,12 +18,17 @@ default Memory = Ledger {}
 pub type Use = storing | watching | drawing
 
 // How far a request may fill the server. What's kept, which is all but the memory for drawing, has
-// to stay within a percentage of the limit. Only ordinary drawing may take the last of the room.
-pub table Need     | kept_percent: Int | leaves_room: Bool {
-  storage          | 70                | true
-  first_watches    | 73                | true
-  heavy_drawing    | 100               | true
-  ordinary_drawing | 100               | false
+// to stay within a percentage of the limit. It also has to leave some 64ths of the limit spare, so
+// each need leaves room for those below it.
+//
+// What's spare is also for the buffers that connections have without asking. The listener admits
+// one for each 2 MiB of the limit, so they take about a 64th if they're idle, and four if all are
+// full.
+pub table Need     | kept_percent: Int | spare: Int {
+  storage          | 70                | 5
+  heavy_drawing    | 100               | 4
+  first_watches    | 73                | 3
+  ordinary_drawing | 100               | 1
 }
 
 data Holding { use: Use, bytes: Size }
@@ -55,14 +60,14 @@ fn Ledger.total(self) -> Int { @totals.sum() }
 
 fn Ledger.kept(self) -> Int { @total() - @totals[Int(Use.drawing)] }
 
-// No connection holds more than this in all of its rooms.
-fn Ledger.largest(self) -> Int {
+// The most that any one connection holds for each use.
+fn Ledger.largest(self) -> [Int; 3] {
   var most = [0; 3]
   for _, holding in @held {
     most[Int(holding.use)] = max(most[Int(holding.use)], holding.bytes)
   }
 
-  most.sum()
+  most
 }
 
 fn is_within(percent: Int, bytes: Int) -> Bool {
@@ -75,17 +80,21 @@ pub fn has_plenty() -> Bool { is_within(Need.storage.kept_percent, Memory.total(
 fn has_room(need: Need, extra: Size) -> Bool {
   if not is_within(need.kept_percent, Memory.kept() + extra) { return false }
   limit = runtime.read(:memory_limit) else return true
-
-  // The listener admits a connection for each 2 MiB of the limit, so a 64th of it is the 32 KiB
-  // that each has without asking. As much again is left for ordinary drawing.
-  unasked = limit / 64 * if need.leaves_room { 2 } else { 1 }
   lasting = runtime.read(:memory_long_lived) else panic("there's a limit, so it's counted")
-  used = lasting + Memory.total() + extra + unasked
-  if used + scratch_bytes <= Split.large.of(limit) { return true }
+  used = lasting + Memory.total() + extra
+  with_spare = used + limit / 64 * need.spare
+  if with_spare + scratch_bytes <= Split.large.of(limit) { return true }
 
-  // From here on, the larger a connection is, the sooner the runtime stops it.
+  // An upload or a track is soon stored, so only the least is left spare on account of its size.
   largest = Memory.largest()
-  largest + scratch_bytes <= serving.may_hold(used - largest, limit)
+  may_hold(largest.sum(), used + limit / 64, limit)
+    and may_hold(largest.sum() - largest[Int(Use.storing)], with_spare, limit)
+}
+
+// Whether a connection may hold `bytes` of all that's `used`. Once that's three quarters of the
+// limit, the larger a connection is, the sooner the runtime stops it.
+fn may_hold(bytes: Int, used: Int, limit: Int) -> Bool {
+  bytes + scratch_bytes <= serving.may_hold(used - bytes, limit)
 }
 
 // Holds `bytes` in all, if there's room to store those and what's `to_come`, and otherwise nothing.

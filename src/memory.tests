@@ -30,7 +30,7 @@ test "the ledger's totals are those of the rooms that are open" (changes: List<(
     expect ledger.kept()
       == held.map(((_, own), bytes) => if own is :drawing { 0 } else { bytes }).sum()
     for connection in [false, true] {
-      expect Use.all.sum(own => held.get((connection, own)) else 0) <= ledger.largest()
+      expect Use.all.sum(own => held.get((connection, own)) else 0) <= ledger.largest().sum()
     }
   }
 }

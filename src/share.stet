@@ -14,7 +14,7 @@ const max_ordinary_calls = 512
 
 // A view this small fits in what a connection has without asking, so it's never refused.
 const max_ordinary_tracks = 128
-const bytes_per_track = 96  // That's besides its name.
+const bytes_per_track = 112  // That's besides its name, and allows for reading it.
 
 // There's room for this many calls, and for a view of this many tracks.
 pub unique type Share { room: Room, calls: Size = 0, tracks: Size = max_ordinary_tracks }
