@@ -938,6 +938,17 @@ test "wherever a client stops sending, just the requests that it finished are an
   })
 }
 
+// A scene has no memory limit, so the server's own listener never gives this reason.
+test "a connection that the runtime stops for lack of memory is told so" {
+  with_server(() => {
+    door = net.listen("127.0.0.1", 9100)
+    client = net.connect("127.0.0.1", 9100)
+    :ok(accepted) = door.next_client() else panic("it has connected")
+    talk.send_goodbye(accepted, :stopped(:memory))
+    expect client.next() == "0 bye full\n".bytes
+  })
+}
+
 test "a shutdown doesn't wait for an idle client" {
   with_server(() => {
     expect send("a", source_request(1, "kick", [1])) == "1 ok\n"

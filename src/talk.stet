@@ -425,9 +425,10 @@ fn read_clips(edit connection: Connection, count: ClipCount, room: Room) -> Clip
   list
 }
 
+// A stop may come partway through a reply. No newline is added, which would make that look whole.
 pub fn send_goodbye(socket: net.Conn, reason: EndReason) {
   why = match reason {
-    :full => "full"
+    :full | :stopped(:memory) => "full"
     :draining => "shutdown"
     :idle => "too_slow"
     :too_long => "too_long"
