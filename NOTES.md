@@ -1,12 +1,9 @@
 # Notes
 
 ## Open questions about the spec
-- **Should a canceled draw still be told that it's stale?** The ticket remembers a draw "whether or not
-  it has ended", but rule 4 says that nothing follows a confirmed cancel. Rule 4 is kept: canceling a
-  draw, even one that's `done`, gives up its notice. The draw that it replaced doesn't come back, so that
-  track isn't watched until it's drawn again.
-- **Should a watcher hear that a forgotten track is back?** Here it doesn't, if it has had its notice and
-  drawn again in between. That draw gets `no_such_track`, and refused draws don't count.
+- **May a very large `view` get `error full`?** The ticket names only draws, hunts and `watch`. But a view
+  of 13,000 tracks keeps over a megabyte, and enough of those would reset connections. So one of more than
+  128 tracks can be refused, and then the old view stays and nothing is dropped.
 
 ## Rules that must always hold
 1. A final column shows exactly the lowest and highest edited sample under it. Through a fade or a
@@ -29,6 +26,8 @@
 12. Connections take turns, and a new one waits no longer for its replies and cancels than one that has
     been open for a while.
 13. A call keeps only its own track's memory, and only until it ends.
+14. Lack of memory never resets a connection without a word. Each request is carried out, or I'm told
+    `full`. Idle watchers never use up the room for another connection's drawing.
 
 ## Other rules that a user would notice
 - A sample is amplified and rounded, then multiplied by its fade's level and rounded again. Where two
@@ -46,10 +45,11 @@
 - Each connection orders its own calls, and connections take turns, whatever each has on its screen.
 - A source can't be replaced, or forgotten while a track uses it. One whose upload is cut off isn't kept.
 - A request needs spare memory while it's carried out, or it gets `error full`: a seventh more than a
-  source's samples, and about 400 bytes for each clip, even to replace a track with a smaller one. A
-  full server still draws, on one core, and still forgets.
+  source's samples, and about 400 bytes for each clip, even to replace a track with a smaller one.
+- A full server draws on one core. `no_such_track` and `too_many_calls` come before `full`.
 - A watcher takes up to 512 bytes for each track that it has drawn, and keeps its room until it closes.
-  Past its first 1,024 tracks, a draw of yet another gets `error full` if there's no memory to remember it.
+- A connection whose `watch` was refused isn't watching, and may ask again.
+- Canceling a draw doesn't bring back the notice of the older draw that it replaced.
 - Fades need another 1.5 bytes for each sample and 300 for each fade, while the old track is still kept.
   A track's memory comes back once it's replaced or forgotten, and the calls that use it have ended.
 - A track takes effect, and its sources come into use, only once its fades are summarized. If another
