@@ -10,6 +10,9 @@ import ./crew
 // A connection takes this much more for a moment, as it works out a batch.
 const scratch_bytes = 256 << 10
 
+// Some connection always has to be able to hold this much, to draw a screenful of tracks.
+const ordinary_bytes = 256 << 10
+
 pub locked port Memory = Ledger { open, set, close, total, kept, largest }
 
 default Memory = Ledger {}
@@ -18,17 +21,15 @@ default Memory = Ledger {}
 pub type Use = storing | watching | drawing
 
 // How far a request may fill the server. What's kept, which is all but the memory for drawing, has
-// to stay within a percentage of the limit. It also has to leave some 64ths of the limit spare, so
-// each need leaves room for those below it.
+// to stay within a percentage of the limit. It also has to leave some 64ths of the limit spare.
 //
-// What's spare is also for the buffers that connections have without asking. The listener admits
-// one for each 2 MiB of the limit, so they take about a 64th if they're idle, and four if all are
-// full.
+// Four of those are for the buffers that connections have without asking, since the listener admits
+// one for each 2 MiB of the limit. The rest leave room for the needs below.
 pub table Need     | kept_percent: Int | spare: Int {
-  storage          | 70                | 5
-  heavy_drawing    | 100               | 4
-  first_watches    | 73                | 3
-  ordinary_drawing | 100               | 1
+  storage          | 70                | 7
+  first_watches    | 73                | 5
+  heavy_drawing    | 100               | 5
+  ordinary_drawing | 100               | 4
 }
 
 data Holding { use: Use, bytes: Size }
@@ -75,7 +76,9 @@ fn is_within(percent: Int, bytes: Int) -> Bool {
 }
 
 // Whether there's so much room that work may be done early.
-pub fn has_plenty() -> Bool { is_within(Need.storage.kept_percent, Memory.total()) }
+pub fn has_plenty() -> Bool {
+  is_within(Need.storage.kept_percent, Memory.total()) and has_room(:storage, 0)
+}
 
 fn has_room(need: Need, extra: Size) -> Bool {
   if not is_within(need.kept_percent, Memory.kept() + extra) { return false }
@@ -85,10 +88,12 @@ fn has_room(need: Need, extra: Size) -> Bool {
   with_spare = used + limit / 64 * need.spare
   if with_spare + scratch_bytes <= Split.large.of(limit) { return true }
 
-  // An upload or a track is soon stored, so only the least is left spare on account of its size.
   largest = Memory.largest()
-  may_hold(largest.sum(), used + limit / 64, limit)
-    and may_hold(largest.sum() - largest[Int(Use.storing)], with_spare, limit)
+  for_calls = largest[Int(Use.watching)] + max(largest[Int(Use.drawing)], ordinary_bytes)
+
+  // An upload or a track is soon stored, so it only allows for the buffers of idle connections.
+  may_hold(for_calls, with_spare, limit)
+    and may_hold(for_calls + largest[Int(Use.storing)], used + limit / 64, limit)
 }
 
 // Whether a connection may hold `bytes` of all that's `used`. Once that's three quarters of the

@@ -5,7 +5,7 @@ import ./refusal { Refusal }
 import ./request { max_line_size }
 
 // A connection with any calls may have a batch of replies that its client is slow to read.
-const bytes_per_batch = 256 << 10
+const bytes_per_batch = 192 << 10
 
 // Memory is asked for this many calls at a time.
 const calls_per_lot = 32

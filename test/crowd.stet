@@ -361,6 +361,14 @@ fn answer_every_load(port: net.Port, watched: Int) {
 
   var clients: List<Client> = [watcher]
   for _ in 0..120 { clients.push(Client(port)) }
+
+  // However large the watcher is, it leaves room for ordinary drawing.
+  draws = List.filled(100, "draw {long_name(2)} 0 1000000 2560")
+  tasks.each(
+    edit clients[1..41],
+    (_, client) => bear_load(edit client, 1, draws, may_refuse: false),
+  )
+
   for n, load in Load.all {
     (first, requests) = (100_000 * (n + 1), requests_for(load))
     tasks.each(edit clients, (number, client) => {
