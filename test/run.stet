@@ -1,5 +1,5 @@
 // Runs the built server on real sockets, with a whole session and with the largest requests.
-// Tests of behavior, races and failures are in src/main.tests.
+// Tests of behavior, races and failures are in src/scenes/.
 import net
 import random
 import tasks
