@@ -1,7 +1,9 @@
 // How connections end.
 import net
 import server/scenarios { checkpoint, send_sigterm, wait, write_bytes }
-import ../main { read_to_end, send, send_unread, source_request, with_loop, with_server }
+import ../main {
+  read_to_end, send, send_unread, source_request, with_flat_tracks, with_loop, with_server,
+}
 import ../talk
 
 with scenarios
@@ -11,6 +13,26 @@ test "a line that isn't a request closes the connection" {
   with_server(() => {
     reply = write_bytes("a", "{line}\n2 source b s16 1\nab", 1s)
     expect reply.bytes() == "0 bye bad_request\n"
+    expect reply.is_closed()
+  })
+}
+
+test "a line that's too long closes the connection" {
+  with_flat_tracks(() => {
+    reply = write_bytes("a", "1 view 0 8{" x".repeat(35_000)}\n", 1s)
+    expect reply.bytes() == "0 bye too_long\n"
+    expect reply.is_closed()
+  })
+}
+
+test "a name may have 128 bytes, and a longer one for a new track closes the connection" {
+  longest = "é".repeat(64)
+  too_long = "{longest}x"
+  requests = "1 track {longest} 0\n2 draw {too_long} 0 8 1\n3 view 0 8 {too_long}\n"
+  with_flat_tracks(() => {
+    reply = write_bytes("a", "{requests}4 track {too_long} 0\n", 1s)
+    expect reply.bytes()
+      == "1 ok\n2 error bad_arguments\n3 error bad_arguments\n0 bye bad_request\n"
     expect reply.is_closed()
   })
 }

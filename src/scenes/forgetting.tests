@@ -2,7 +2,7 @@
 import runtime
 import tasks
 import server/scenarios
-import ../main { send, source_request, with_loop, with_server }
+import ../main { send, source_request, with_flat_tracks, with_loop, with_server }
 
 with scenarios
 
@@ -40,5 +40,13 @@ test "a full server refuses sources and tracks, reads past them, and still draws
     requests = "1 source a s16 2\na\nb\n2 track loop 2\ntake 0 1 0 1 forward 1\nnonsense\n"
     expect send("a", requests + "3 draw loop 0 3 1\n4 forget track loop\n")
       == "1 error full\n2 error full\n4 ok\n3 rough -2 3\n3 exact 0 -2 3\n3 done\n"
+  })
+}
+
+test "a source can be forgotten once its last track is replaced with one that doesn't use it" {
+  with_flat_tracks(() => {
+    expect send("b", "1 forget track u\n") == "1 ok\n"
+    expect send("a", "1 forget source flat\n2 track t 0\n3 forget source flat\n4 draw t 0 8 1\n")
+      == "1 error source_in_use\n2 ok\n3 ok\n4 rough 0 0\n4 exact 0 0 0\n4 done\n"
   })
 }

@@ -1,6 +1,6 @@
 // Hunting for overloads.
 import server/scenarios
-import ../main { read_to_end, send, send_unread, with_loop }
+import ../main { read_to_end, send, send_unread, with_flat_tracks, with_loop }
 
 with scenarios
 
@@ -11,6 +11,13 @@ test "a hunt reports the overloads in the edited sound, and not those that were 
     expect send("a", "2 hunt loop 0 12 -3 3 3\n")
       == "2 overload 8 11 -4 6\n2 overload 11 12 6 6\n2 done\n"
     expect send("a", "3 hunt loop 0 1099511627776 -4 6 1\n") == "3 done\n"
+  })
+}
+
+test "silence is an overload if it's outside the limits" {
+  with_flat_tracks(() => {
+    expect send("a", "1 hunt t 6 14 1 2000 4\n")
+      == "1 overload 8 12 0 0\n1 overload 12 14 0 0\n1 done\n"
   })
 }
 

@@ -147,6 +147,18 @@ test "a draw of a forgotten track doesn't take the place of one whose notice is 
   })
 }
 
+test "a watcher isn't told when a track that it found missing is supplied again" {
+  with_flat_tracks(() => {
+    start_watching("a", 1)
+    draw_flat("a", 2, "t")
+    expect send("b", "1 forget track t\n") == "1 ok\n"
+    expect send("a", "") == "2 stale\n"
+    expect send("a", "3 draw t 0 8 1\n") == "3 error no_such_track\n"
+    edit_on_b(2, "t")
+    expect send("a", "") == ""
+  })
+}
+
 test "a draw that's one call too many doesn't take an older one's place" {
   with_flat_tracks(() => {
     start_watching("a", 1)
@@ -179,6 +191,17 @@ test "a notice comes at once, however long the watcher was silent, or if it sent
       },
     )
     expect took < 100ms
+  })
+}
+
+test "a notice waits for its connection's upload" {
+  with_flat_tracks(() => {
+    start_watching("a", 1)
+    draw_flat("a", 2, "t")
+    expect send("a", "3 source half s16 2\nab") == ""
+    edit_on_b(1, "t")
+    expect send("a", "") == ""
+    expect send("a", "cd") == "3 ok\n2 stale\n"
   })
 }
 
