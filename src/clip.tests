@@ -1,18 +1,10 @@
 import ./extent { Extent }
-import ./mix { Mix }
-import ./model
+import ./fixtures { clip_at, mix_of }
 import ./track { Track }
 
 // The clip is at 100 to 108, and keeps 1, 2, 3 from between two clicks.
 fn looped(direction: Direction, gain: Gain) -> Track {
-  edits = Edits {
-    span: Span { from: 100, to: 108 },
-    kept: Span { from: 1, to: 4 },
-    direction,
-    gain,
-  }
-
-  Track(Mix([model.source_of([99, 1, 2, 3, -99])], [Clip { source: 0, edits }]))
+  Track(mix_of([99, 1, 2, 3, -99], [clip_at(100, 108, Span { from: 1, to: 4 }, direction, gain)]))
 }
 
 fn samples_of(clip: Track) -> List<Int> {
@@ -37,7 +29,5 @@ test "every stretch has the extent of its samples" {
 }
 
 test "a clip can't keep more than its source has" {
-  span = Span { from: 0, to: 3 }
-  edits = Edits { span, kept: span, direction: :forward, gain: 1 }
-  expect Mix([model.source_of([1, 2])], [Clip { source: 0, edits }]) fails :outside_source
+  expect mix_of([1, 2], [clip_at(0, 3, kept: Span { from: 0, to: 3 })]) fails :outside_source
 }

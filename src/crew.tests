@@ -1,6 +1,5 @@
-import ./mix { Mix }
+import ./fixtures { silent_track }
 import ./step { Step }
-import ./track { Track }
 
 with Crew = Board()
 
@@ -32,7 +31,7 @@ type Progress = posted | begun | drawn | given_up | gone
 
 // The proofs of what's sent suppose this. Each job's step has its own id, by which it's told apart.
 test "a ticket only ever collects the drawing of its own plan" (actions: List<Action>) {
-  track = Frozen.of(Track(Mix([], [])))
+  track = silent_track()
   var tickets = List<Ticket>(), model = List<Progress>(), in_hand = List<(Int, Plan)>()
   for action in [Action.post, :post, :post, :begin, :begin, :finish(1)] + actions {
     match action {

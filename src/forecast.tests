@@ -1,11 +1,9 @@
 import random
 import tasks
-import ./calls { Work }
-import ./clip { Clip, Edits, Span }
+import ./clip { Span }
 import ./crew { Board }
-import ./mix { Mix }
+import ./fixtures { clip_at, silent_track, start_draw, track_of }
 import ./model
-import ./picture { Picture }
 import ./track { Track }
 import ./view { View }
 
@@ -13,16 +11,18 @@ with Crew = Board()
 
 // Starts a draw, cancels one or moves the view.
 fn make_request(edit rng: random.Rng, edit calls: Calls, track: Frozen<Track>) {
-  expect calls.admit(calls.latest_id + 1)
   (name, from) = ("track-{rng.below(2)}", rng.below(20))
   span = Span { from, to: from + 1 + rng.below(20) }
   match rng.below(6) {
-    0 => _ = calls.cancel(rng.below(calls.latest_id))
-    1 => _ = calls.scroll(View { span, tracks: Set.of([name]) })
-    else => {
-      picture = Picture { span, columns: 1 + rng.below(9) }
-      calls.start(name, track, Work.rough(picture))
+    0 => {
+      expect calls.admit(calls.latest_id + 1)
+      _ = calls.cancel(rng.below(calls.latest_id))
     }
+    1 => {
+      expect calls.admit(calls.latest_id + 1)
+      _ = calls.scroll(View { span, tracks: Set.of([name]) })
+    }
+    else => start_draw(edit calls, track, span, 1 + rng.below(9), name)
   }
 }
 
@@ -68,7 +68,7 @@ test "a batch that a helper has begun is waited for, and drawn here if the helpe
   Crew.count_helper()
   _ = tasks.all(
     () => {
-      play_client(1, Frozen.of(Track(Mix([], []))))
+      play_client(1, silent_track())
       Crew.close()
     },
     () => crew.work_through_jobs(plan => {
@@ -87,7 +87,7 @@ test "lines that a helper drew for other steps aren't sent" {
       Plan(plan.steps.map(step => Step { ..step, id: step.id + 1 })).draw()
     }),
     () => {
-      play_client(1, Frozen.of(Track(Mix([], []))))
+      play_client(1, silent_track())
       Crew.close()
     },
   )
@@ -98,12 +98,7 @@ test "lines that a helper drew for other steps aren't sent" {
 test "clients that make the same requests of different tracks each get their own lines" {
   helpers = each(1, 2)
   for _ in 0..helpers { Crew.count_helper() }
-  tracks = List.filled_by(3, n => {
-    span = Span { from: 0, to: 40 }
-    edits = Edits { span, kept: Span { from: 0, to: 1 }, direction: :forward, gain: 1 }
-    Frozen.of(Track(Mix([model.source_of([i32(n)])], [Clip { source: 0, edits }])))
-  })
-
+  tracks = List.filled_by(3, n => track_of([i32(n)], [clip_at(0, 40)]))
   _ = tasks.all(
     () => {
       tasks.each_index(3, n => play_client(10, tracks[n]))
@@ -115,24 +110,14 @@ test "clients that make the same requests of different tracks each get their own
 
 // Each clip plays one sample, and the next starts where it ends.
 fn track_of_clips(count: Size) -> Frozen<Track> {
-  clips = List.filled_by(count, at => {
-    (span, kept) = (Span { from: at, to: at + 1 }, Span { from: 0, to: 2 })
-    Clip { source: 0, edits: Edits { span, kept, direction: :forward, gain: 1 } }
-  })
-
-  Frozen.of(Track(Mix([model.source_of([1, 2])], clips)))
-}
-
-fn Calls.draw(edit self, track: Frozen<Track>, picture: Picture) {
-  expect @admit(@latest_id + 1)
-  @start("drums", track, :rough(picture))
+  track_of([1, 2], List.filled_by(count, at => clip_at(at, at + 1, kept: Span { from: 0, to: 2 })))
 }
 
 test "requests are heard after each outline of a track that has very many clips" {
   track = track_of_clips(20_000)
   var calls = Calls()
   for _ in 0..16 {
-    calls.draw(track, Picture { span: Span { from: 0, to: 20_000 }, columns: 100 })
+    start_draw(edit calls, track, Span { from: 0, to: 20_000 }, columns: 100)
   }
 
   expect next_batch(edit calls).size == 1
@@ -162,7 +147,7 @@ test "a batch ends once it has 4,096 columns or has crossed 4,096 clips" {
   for _ in 0..20 {
     from = rng.below(1 << rng.below(13))
     span = Span { from, to: from + 1 + rng.below(8000) }
-    calls.draw(tracks[rng.below(3)], Picture { span, columns: 1 + rng.below(1 << rng.below(14)) })
+    start_draw(edit calls, tracks[rng.below(3)], span, columns: 1 + rng.below(1 << rng.below(14)))
   }
 
   while calls.has_work() {
@@ -178,7 +163,7 @@ test "a batch has at most 4,608 columns, however wide its pictures are" (widths:
   track = track_of_clips(1)
   var calls = Calls()
   for width in [u16(64_000), 65_535] + widths.first_items(20) {
-    calls.draw(track, Picture { span: Span { from: 0, to: 8 }, columns: 1 + Int(width) })
+    start_draw(edit calls, track, columns: 1 + Int(width))
   }
 
   while calls.has_work() {

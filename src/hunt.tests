@@ -1,5 +1,6 @@
 import random
-import ./clip { Clip, Direction, Edits }
+import ./clip { Direction }
+import ./fixtures { clip_at }
 import ./mix { Mix }
 import ./model
 import ./source { page_size }
@@ -51,9 +52,8 @@ test "a click at the edge of a block or a page is found from either direction, u
   clicks = [9, 10, 63, 64, 4095, 4096, 32_768, page_size(3) - 1, page_size(3), size - 11, size - 10]
   var samples = List.filled(size, i32(3))
   for click in clicks { samples[click] = -7 }
-  kept = Span { from: 10, to: size - 10 }
-  edits = Edits { span: Span { from: 0, to: size - 20 }, kept, direction, gain: -0.5 }
-  track = Track(Mix([model.source_of(samples, :s24)], [Clip { source: 0, edits }]))
+  trimmed = clip_at(0, size - 20, Span { from: 10, to: size - 10 }, direction, gain: -0.5)
+  track = Track(Mix([model.source_of(samples, :s24)], [trimmed]))
 
   hunt = Hunt { span: Span { from: 0, to: size }, allowed: Extent { low: -2, high: 3 }, hold: 1 }
   expect all_overloads(hunt, track).map(found => Int(found.span.from))

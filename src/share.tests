@@ -1,21 +1,17 @@
 import runtime
 import ./clip { Span }
-import ./mix { Mix }
-import ./picture { Picture }
-import ./track { Track }
+import ./fixtures { silent_track, start_draw }
 import ./view { View }
 
-fn start_draw(edit share: Share, edit calls: Calls) {
-  expect calls.admit(calls.latest_id + 1)
+fn make_room_and_draw(edit share: Share, edit calls: Calls) {
   share.make_room_for_call(calls)
-  picture = Picture { span: Span { from: 0, to: 1 }, columns: 1 }
-  calls.start("drums", Frozen.of(Track(Mix([], []))), :rough(picture))
+  start_draw(edit calls, silent_track())
 }
 
 test "a share covers the unfinished calls, and no more than twice those" (turns: List<(u8, u8)>) {
   var share = Share(), calls = Calls()
   for (started, steps) in turns.first_items(12) {
-    for _ in 0..started { start_draw(edit share, edit calls) }
+    for _ in 0..started { make_room_and_draw(edit share, edit calls) }
     for _ in 0..3 * Int(steps) {
       if calls.has_work() { _ = calls.step() }
     }
@@ -29,12 +25,12 @@ test "a share covers the unfinished calls, and no more than twice those" (turns:
 test "a call that there's no memory for is refused, until there is" {
   runtime.simulate_memory_shortage(true)
   var share = Share(), calls = Calls()
-  for _ in 0..calls_per_lot { start_draw(edit share, edit calls) }
+  for _ in 0..calls_per_lot { make_room_and_draw(edit share, edit calls) }
   others = Memory.open(:drawing)
   others.set((runtime.read(:memory_limit) else panic("a shortage has a limit")) / 10)
-  expect start_draw(edit share, edit calls) fails :full
+  expect make_room_and_draw(edit share, edit calls) fails :full
   _ = take others
-  start_draw(edit share, edit calls)
+  make_room_and_draw(edit share, edit calls)
 }
 
 test "a view's memory is held until it's replaced, and an ordinary one is never refused" {

@@ -1,6 +1,6 @@
 import random
-import ./clip { Clip, Edits, Span }
 import ./fade { Fade, max_length }
+import ./fixtures { clip_at, mix_of }
 import ./model
 
 test "a summary measures and searches any stretch of its slope" (seed: u32) {
@@ -28,13 +28,8 @@ test "a summary measures and searches any stretch of its slope" (seed: u32) {
 // Each clip fades in and out over ten positions, and shares four with the next.
 fn chain(count: Size) -> Mix {
   fade = Fade { length: 10, shape: :linear }
-  clips = List.filled_by(count, n => {
-    (span, kept) = (Span { from: 20 * n, to: 20 * n + 24 }, Span { from: 0, to: 1 })
-    edits = Edits { span, kept, direction: :forward, gain: 1, fade_in: fade, fade_out: fade }
-    Clip { source: 0, edits }
-  })
-
-  Mix([model.source_of([1000])], clips)
+  clips = List.filled_by(count, n => clip_at(20 * n, 20 * n + 24, fade_in: fade, fade_out: fade))
+  mix_of([1000], clips)
 }
 
 test "a crossfade is in just one slope" {
@@ -53,9 +48,7 @@ test "summaries from several jobs are kept in order" {
 }
 
 test "the longest fade is shared out in short jobs" {
-  (span, kept) = (Span { from: 5, to: 5 + max_length }, Span { from: 0, to: 1 })
-  fade_out = Fade { length: max_length, shape: :power }
-  edits = Edits { span, kept, direction: :forward, gain: 1, fade_out }
-  jobs = jobs_of(slopes_of(Mix([model.source_of([1000])], [Clip { source: 0, edits }])))
+  longest = Fade { length: max_length, shape: :power }
+  jobs = jobs_of(slopes_of(mix_of([1000], [clip_at(5, 5 + max_length, fade_out: longest)])))
   expect jobs.map(job => job.sum(slope => slope.to - slope.from)) == List.filled(16, job_work)
 }

@@ -1,5 +1,6 @@
 import random
 import ./calls { Calls }
+import ./fixtures { start_draw }
 import ./model
 
 fn plain_write_all(steps: [Step]) -> List<u8> {
@@ -12,9 +13,8 @@ test "steps that are drawn together give the lines that they would one by one" {
   var rng = random.new(each(1, 2, 3)), calls = Calls(), steps = List<Step>()
   for columns in [1500, 1500, 512, 3] {
     example = model.example(edit rng)
-    picture = Picture { span: example.some_span(edit rng), columns }
-    expect calls.admit(calls.latest_id + 1)
-    calls.start("drums", Frozen.of(example.track), :rough(picture))
+    span = example.some_span(edit rng)
+    start_draw(edit calls, Frozen.of(example.track), span, columns)
   }
 
   while calls.has_work() { steps.push(calls.step()) }
