@@ -3,7 +3,7 @@
 import net
 import random
 import tasks
-import ./harness { Client, check, memory_limit, with_server }
+import ./harness { Client, check, with_memory_limit, with_server }
 
 // The same request, under each of the ids `first..=last`.
 fn repeated(first: Int, last: Int, request: Str) -> Text {
@@ -405,26 +405,26 @@ fn turn_away_one_connection_too_many(port: net.Port) {
 }
 
 fn main() {
-  for count in [3, 8, 16] {
-    with_server([], port => cancel_on_new_connections(port, count))
-  }
+  for count in [3, 8, 16] { with_server(port => cancel_on_new_connections(port, count)) }
 
-  with_server([], take_turns_at_any_age)
-  with_server([], read_bursts_among_hunts)
-  with_server([], draw_before_half_a_line)
-  with_server([], reply_before_any_unfinished_request)
+  with_server(take_turns_at_any_age)
+  with_server(read_bursts_among_hunts)
+  with_server(draw_before_half_a_line)
+  with_server(reply_before_any_unfinished_request)
 
-  small = memory_limit("256M")
-  with_server(small, free_a_track_as_its_calls_end)
+  with_memory_limit("256M", free_a_track_as_its_calls_end)
   for cancels in [false, true] {
-    with_server(memory_limit("1G"), port => forget_a_take_during_a_hunt(port, cancels))
+    with_memory_limit("1G", port => forget_a_take_during_a_hunt(port, cancels))
   }
 
-  with_server(small, port => draw_on_a_full_server(port, 40, 4000, may_refuse: true))
-  with_server(small, port => draw_on_a_full_server(port, 40, 100, may_refuse: false))
-  with_server(small, port => draw_on_a_full_server(port, 1, 4000, may_refuse: false))
-  with_server(small, port => watch_on_a_full_server(port, 110, may_refuse: true))
-  with_server(small, port => watch_on_a_full_server(port, 10, may_refuse: false))
-  for watched in [1, 20_000] { with_server(small, port => answer_every_load(port, watched)) }
-  with_server(memory_limit("32M"), turn_away_one_connection_too_many)
+  with_memory_limit("256M", port => draw_on_a_full_server(port, 40, 4000, may_refuse: true))
+  with_memory_limit("256M", port => draw_on_a_full_server(port, 40, 100, may_refuse: false))
+  with_memory_limit("256M", port => draw_on_a_full_server(port, 1, 4000, may_refuse: false))
+  with_memory_limit("256M", port => watch_on_a_full_server(port, 110, may_refuse: true))
+  with_memory_limit("256M", port => watch_on_a_full_server(port, 10, may_refuse: false))
+  for watched in [1, 20_000] {
+    with_memory_limit("256M", port => answer_every_load(port, watched))
+  }
+
+  with_memory_limit("32M", turn_away_one_connection_too_many)
 }

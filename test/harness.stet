@@ -83,7 +83,18 @@ pub fn check(condition: Bool, rule: Str) {
   if not condition { panic("this didn't hold: {rule}") }
 }
 
-pub fn with_server<E>(variables: List<exec.EnvVar>, scenario: fn(net.Port) fails E) {
+pub fn check_ok(reply: Str) {
+  if reply != "ok" { panic("wanted ok, but got {reply}") }
+}
+
+// Runs a scenario on a new server, which then has to stop cleanly.
+pub fn with_server<E>(scenario: fn(net.Port) fails E) { run_server([], scenario) }
+
+pub fn with_memory_limit<E>(limit: Setting, scenario: fn(net.Port) fails E) {
+  run_server([exec.EnvVar { name: "STET_MEMORY", value: limit }], scenario)
+}
+
+fn run_server<E>(variables: List<exec.EnvVar>, scenario: fn(net.Port) fails E) {
   program = Env.get("PROGRAM") else panic("PROGRAM isn't set")
   port = settings.port("PORT") else panic("PORT isn't set")
   command = exec.any_program(program, ["--port", "{port}"])
@@ -93,8 +104,4 @@ pub fn with_server<E>(variables: List<exec.EnvVar>, scenario: fn(net.Port) fails
 
   scenario(port)
   check(exec.stop(server, :term, 10s) is :exited(0), "the server stops cleanly")
-}
-
-pub fn memory_limit(size: Setting) -> List<exec.EnvVar> {
-  [exec.EnvVar { name: "STET_MEMORY", value: size }]
 }

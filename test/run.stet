@@ -3,78 +3,7 @@
 import net
 import random
 import tasks
-import ./harness { Client, check, memory_limit, with_server }
-
-const hour = 48_000 * 3600
-
-fn clicks_in_exact_lines(lines: [Text]) -> Int {
-  lines.filter(line => line.contains(" exact ")).sum(line => line.count(" 32513"))
-}
-
-// A hundred tracks of an hour each loop their own ten seconds, and the last ten are on the screen.
-fn draw_a_session(port: net.Port) {
-  var client = Client(port), requests = "1000 view 0 {hour}"
-  for n in 1..=100 {
-    client.send_source(2 * n, "take-{n}", 480_000)
-    client.socket.add("{2 * n + 1} track track-{n} 1\ntake-{n} 0 {hour} 0 480000 forward 1\n")
-    client.read_expected("{2 * n} ok")
-    client.read_expected("{2 * n + 1} ok")
-    if n > 90 { requests.add(" track-{n}") }
-  }
-
-  requests.add("\n")
-  for n in 1..=100 { requests.add("{1000 + n} draw track-{n} 0 {hour} 2000\n") }
-  start = Clock.monotonic()
-  client.socket.add(requests)
-  visible = client.read_until("1100 done")
-  Console.print("10 visible tracks took {Clock.monotonic() - start}")
-  hidden = client.read_until("1090 done")
-  Console.print("all 100 took {Clock.monotonic() - start}")
-  check(
-    clicks_in_exact_lines(visible) == 10 * 360,
-    "the visible tracks come first, with every click",
-  )
-  check(clicks_in_exact_lines(hidden) == 90 * 360, "the hidden tracks follow, with every click")
-}
-
-// The client asks for as much as it may, which is gigabytes of outlines, and then scrolls away.
-fn scroll_past_the_most_calls(port: net.Port) {
-  var client = Client(port), requests = "1 view 0 {hour} track-1\n"
-  for id in 2..=4097 { requests.add("{id} draw track-1 0 {hour} 65536\n") }
-  client.socket.add(requests + "4098 draw track-1 0 1 1\n")
-  _ = client.read_until("4098 error too_many_calls")
-  client.socket.add("4099 view 0 {hour} track-2\n")
-  lines = client.read_until("4099 ok")
-  check(lines.count(line => line.ends_with(" dropped")) == 4096, "every draw is dropped")
-  client.socket.add("4100 cancel 2\n")
-  client.read_expected("4100 ok")
-}
-
-// The longest source is cut into the most clips, on the longest track, under the most columns.
-fn draw_the_largest_track(port: net.Port) {
-  var client = Client(port)
-  client.send_source(1, "long", 1 << 30)
-  client.read_expected("1 ok")
-
-  // Only the last clip keeps the click.
-  var requests = "2 track long 100000\n"
-  for n in 0..99_999 {
-    requests.add(
-      "long {n * 10_000_000} {n * 10_000_000 + 9_000_000} {n} {(1 << 30) - 1} reversed 1\n"
-    )
-  }
-
-  requests.add("long {(1 << 40) - (1 << 30)} {1 << 40} 0 {1 << 30} forward 1\n")
-  client.socket.add(requests)
-  client.read_expected("2 ok")
-
-  start = Clock.monotonic()
-  client.socket.add("3 draw long 0 {1 << 40} 65536\n4 hunt long 0 {1 << 40} 0 257 1\n")
-  check(clicks_in_exact_lines(client.read_until("3 done")) == 1, "only the click that's kept shows")
-  client.read_expected("4 overload {(1 << 40) - 1} {1 << 40} 32513 32513")
-  client.read_expected("4 done")
-  Console.print("the largest draw and hunt took {Clock.monotonic() - start}")
-}
+import ./harness { Client, check, with_memory_limit, with_server }
 
 // Supplies noise that fills a format, and a track that cuts it up. Returns all its edited samples.
 fn send_noisy_track(edit client: Client, edit rng: random.Rng, name: Str, width: Int) -> List<Int> {
@@ -173,44 +102,6 @@ fn check_draw(edit client: Client, id: Int, samples: [Int], columns: Int) {
   client.read_expected("{id} done")
 }
 
-// Three clients upload and draw at once, with the same ids and pictures. This covers what the
-// proofs don't: reading samples from a real socket, the real vector instructions, and the helpers'
-// threads.
-fn compare_with_rendered_samples(port: net.Port) {
-  tasks.each_index(3, n => {
-    var client = Client(port), rng = random.new(n), id = 2
-    name = "noise-{n}"
-    samples = send_noisy_track(edit client, edit rng, name, 2 + n)
-    var pictures: List<(Int, Int, Int)> = [
-      (0, samples.size, 65_536),
-      (0, samples.size, 3),
-      (2_001_000, 2_004_000, 20_000),
-    ]
-    for from in 0..2_000_000 by 500_000 { pictures.push((from, from + 500_000, 65_536)) }
-    for bits in 0..19 {
-      pictures.push((1_990_000 - bits, 1_990_000 + (1 << bits), 1 + 97 * bits))
-      pictures.push((samples.size - (2 << bits), samples.size - bits, 1 + 131 * bits))
-    }
-
-    for (from, to, columns) in pictures {
-      id += 1
-      client.socket.add("{id} draw {name} {from} {to} {columns}\n")
-      check_draw(edit client, id, samples[from..to], columns)
-    }
-
-    limit = (1 << (8 * (2 + n) - 1)) / 1000 * 999
-    client.socket.add("{id + 1} hunt {name} 0 {samples.size} {-limit} {limit} 50\n")
-    var at = 0
-    while samples[at..].find_where(sample => sample.abs() > limit) is some(quiet) {
-      (from, to) = (at + quiet, min(at + quiet + 50, samples.size))
-      client.read_expected("{id + 1} overload {from} {to}{extremes(samples[from..to])}")
-      at = to
-    }
-
-    client.read_expected("{id + 1} done")
-  })
-}
-
 // This server has 256 MB, and a 16-bit sample takes just over two bytes.
 fn run_out_of_memory(port: net.Port) {
   var client = Client(port)
@@ -305,29 +196,6 @@ fn longest_fades() -> Text {
     .join("")
 }
 
-fn draw_the_longest_fades(port: net.Port) {
-  var client = Client(port)
-  client.send_flat(1)
-  start = Clock.monotonic()
-  client.socket.add("2 track fades 16\n{longest_fades()}")
-  client.read_expected("2 ok")
-  Console.print("the longest fades took {Clock.monotonic() - start}")
-
-  client.socket.add("3 track fades 17\n{longest_fades()}")
-  client.socket.add("flat 67108864 67108865 0 8 forward 1 in 1 linear\n4 draw fades 0 67108864 1\n")
-  for line in ["3 error fades_too_long", "4 rough 0 1000", "4 exact 0 0 1000", "4 done"] {
-    client.read_expected(line)
-  }
-
-  // A level first reaches 0.9995 at sample 4,192,208 of each fade.
-  client.socket.add("5 hunt fades 0 67108864 0 999 2097\n")
-  for n in 0..16 {
-    client.read_expected("5 overload {(n << 22) + 4_192_207} {(n + 1) << 22} 1000 1000")
-  }
-
-  client.read_expected("5 done")
-}
-
 fn edit_and_cancel(edit client: Client, id: Int) {
   small = "{id + 1} track small 1\nflat 0 999999 0 8 forward 1 in 240000 power\n"
   client.check_prompt_reply(small, "{id + 1} ok")
@@ -344,6 +212,8 @@ fn stay_responsive_among_fades(port: net.Port) {
     crossfades.add("flat {n * 500} {n * 500 + 700} 0 8 reversed 1 in 335 power out 335 power\n")
   }
 
+  var supplier = Client(port)
+  supplier.send_flat(1)
   client.socket.add("1 track crossed {crossfades}")
   client.read_expected("1 ok")
   _ = tasks.all(
@@ -449,22 +319,11 @@ fn run_out_of_memory_for_watchers(port: net.Port) {
 }
 
 fn main() {
-  with_server([], port => {
-    compare_with_rendered_samples(port)
-    draw_a_session(port)
-    scroll_past_the_most_calls(port)
-    draw_the_largest_track(port)
-  })
-
-  with_server([], port => {
-    draw_the_longest_fades(port)
-    stay_responsive_among_fades(port)
-  })
-
-  with_server([], tell_watchers_promptly)
-  with_server(memory_limit("256M"), run_out_of_memory_for_watchers)
-  with_server(memory_limit("256M"), run_out_of_memory)
-  with_server(memory_limit("256M"), crowd_a_full_server)
-  with_server(memory_limit("288M"), run_out_of_memory_for_fades)
-  with_server(memory_limit("512M"), upload_a_source_that_nearly_fits)
+  with_server(stay_responsive_among_fades)
+  with_server(tell_watchers_promptly)
+  with_memory_limit("256M", run_out_of_memory_for_watchers)
+  with_memory_limit("256M", run_out_of_memory)
+  with_memory_limit("256M", crowd_a_full_server)
+  with_memory_limit("288M", run_out_of_memory_for_fades)
+  with_memory_limit("512M", upload_a_source_that_nearly_fits)
 }

@@ -1,0 +1,48 @@
+// The sources and tracks that scenarios supply.
+import ./client { Client }
+import ./harness { check_ok }
+
+// Sends a take, and returns the request's id. Every sample is 257, but for a click of
+// 32,513 at the very end.
+pub fn send_take(edit client: Client, name: Str, count: Int) -> Int {
+  id = client.send("source {name} s16 {count}")
+  block = List.filled(1 << 20, u8(1))
+  for done in 0..2 * count - 1 by block.size {
+    client.socket.add(block.first_items(2 * count - 1 - done))
+  }
+
+  client.socket.add([127])
+  id
+}
+
+// Uploads a take, and returns the reply.
+pub fn offer_take(edit client: Client, name: Str, count: Int) -> Text {
+  id = send_take(edit client, name, count)
+  client.read_reply_to(id)
+}
+
+// `width` is the number of bytes in a sample.
+pub fn supply_source(edit client: Client, name: Str, width: Int, samples: [Int]) {
+  var bytes = List<u8>()
+  for sample in samples { bytes.extend(u32.wrap(sample).le_bytes()[..width]) }
+  id = client.send("source {name} s{8 * width} {samples.size}")
+  client.socket.add(bytes)
+  client.read_expected(id, "ok")
+}
+
+pub fn supply_flat(edit client: Client) { supply_source(edit client, "flat", 2, [1000; 8]) }
+
+// Sixteen clips of `flat` lie end to end, and each is all fade-in.
+pub fn longest_fades() -> List<Text> {
+  List.filled_by(16, n => "flat {n << 22} {(n + 1) << 22} 0 8 forward 1 in 4194304 linear")
+}
+
+pub fn track_request(name: Str, clips: [Text]) -> Text {
+  var request = "track {name} {clips.size}"
+  for clip in clips { request.add("\n{clip}") }
+  request
+}
+
+pub fn supply_track(edit client: Client, name: Str, clips: [Text]) {
+  check_ok(client.ask(track_request(name, clips)))
+}
