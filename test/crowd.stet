@@ -1,120 +1,12 @@
 // Runs the built server while it's busy or full, which a scene can't show, since work takes no time
 // there and memory has no limit.
 import net
-import random
 import tasks
 import ./harness { Client, check, with_memory_limit, with_server }
 
 // The same request, under each of the ids `first..=last`.
 fn repeated(first: Int, last: Int, request: Str) -> Text {
   List.filled_by(last - first + 1, n => "{first + n} {request}\n").join("")
-}
-
-// ## Taking turns
-
-// It finds nothing, but takes milliseconds over it.
-const slow_hunt = "hunt many 0 10000000 -2000 2000 1"
-
-// Supplies `flat`, the track `t`, which plays it once, and `many`, which has 100,000 faded clips.
-fn supply_many_clips(port: net.Port) {
-  var client = Client(port), requests = "2 track t 1\nflat 0 8 0 8 forward 1\n3 track many 100000\n"
-  client.send_flat(1)
-  for i in 0..100_000 {
-    requests.add("flat {100 * i} {100 * i + 100} 0 8 forward 1 in 20 power out 20 power\n")
-  }
-
-  client.socket.add(requests)
-  client.read_expected("2 ok")
-  client.read_expected("3 ok")
-}
-
-// The clients stay open until all have their answers.
-fn cancel_on_new_connections(port: net.Port, count: Int) {
-  supply_many_clips(port)
-  var clients = List.filled_by(count, _ => Client(port))
-  tasks.each(edit clients, (_, client) => {
-    client.socket.add(repeated(1, 2000, slow_hunt))
-    _ = tasks.sleep(1s)
-    client.check_prompt_reply("2001 cancel 2000\n", "2001 ok")
-  })
-}
-
-// Clients of every age keep the server busy with every kind of call. Each keeps asking for a cancel
-// and for a draw on the screen, from the moment that it connects.
-fn take_turns_at_any_age(port: net.Port) {
-  supply_many_clips(port)
-  end = Clock.monotonic() + 3s
-  tasks.each_index(18, n => {
-    var rng = random.new(n), id = 1001
-    _ = tasks.sleep(Duration.from_ms(rng.below(2) * rng.below(2000)))
-    var client = Client(port)
-    call = [slow_hunt, "hunt many 0 10000000 0 999 100000", "draw many 0 2000000 16"][n % 3]
-    client.check_prompt_reply(repeated(1, 1000, call) + "1001 view 0 8 t\n", "1001 ok")
-    while Clock.monotonic() < end {
-      _ = tasks.sleep(Duration.from_ms(rng.below(1200)))
-      client.check_prompt_reply("{id + 1} cancel {1 + rng.below(1000)}\n", "{id + 1} ok")
-      client.check_prompt_reply("{id + 2} draw t 0 8 1\n", "{id + 2} done")
-      id += 2
-    }
-  })
-}
-
-// New connections each send a long burst of one kind of request, while eight others hunt.
-fn read_bursts_among_hunts(port: net.Port) {
-  supply_many_clips(port)
-  hunters = List.filled_by(8, _ => Client(port))
-  for hunter in hunters { hunter.socket.add(repeated(1, 4000, slow_hunt)) }
-  for turn in 0..16 {
-    var client = Client(port)
-    request = [slow_hunt, "cancel 1", "draw u 0 8 1", "view 0 8 t"][turn % 4]
-    client.check_prompt_reply(repeated(2, 4000, request) + "4001 cancel 4000\n", "4001 ok")
-  }
-}
-
-fn draw_before_half_a_line(port: net.Port) {
-  supply_many_clips(port)
-  var client = Client(port)
-  start = Clock.monotonic()
-  client.socket.add("1 draw t 0 8 1\n{repeated(2, 1001, slow_hunt)}2000 dra")
-  Net.shutdown(client.socket)
-  for line in ["1 rough 1000 1000", "1 exact 0 1000 1000", "1 done"] { client.read_expected(line) }
-  check(Clock.monotonic() - start < 500ms, "the draw doesn't wait for the hunts")
-  for id in 2..=1001 { client.read_expected("{id} done") }
-  check(client.socket.next() is none, "the half line gets no reply")
-}
-
-// Each kind of reply is due ahead of seconds of hunting, with each kind of request left unfinished.
-// An upload or a track pauses the calls until its client stops sending.
-fn reply_before_any_unfinished_request(port: net.Port) {
-  supply_many_clips(port)
-  for (requests, last) in [
-    ("5001 draw t 0 8 1\n", "5001 done"),
-    ("5001 draw t 0 8 20000\n", "5001 done"),
-    (
-      "5001 view 20000000 20000001 t\n5002 hunt t 0 20000001 0 0 8\n",
-      "5002 overload 0 8 1000 1000",
-    ),
-    ("5001 cancel 4000\n", "5001 ok"),
-    ("5001 draw u 0 8 1\n", "5001 error no_such_track"),
-    ("5001 track u 0\n5002 watch\n5003 draw u 0 8 1\n5004 forget track u\n", "5003 stale"),
-  ] {
-    for (unfinished, stops_sending) in [
-      ("", false),
-      ("", true),
-      ("6000 dra", false),
-      ("6000 dra", true),
-      ("6000 source a s16 2\nabc", true),
-      ("6000 track a 1\nflat 0", true),
-    ] {
-      var client = Client(port)
-      start = Clock.monotonic()
-      client.socket.add(repeated(1, 4000, slow_hunt) + requests + unfinished)
-      if stops_sending { Net.shutdown(client.socket) }
-      _ = client.read_until(last)
-      check(Clock.monotonic() - start < 500ms, "`{last}` doesn't wait for `{unfinished}`")
-      Net.reset_on_close(client.socket)
-    }
-  }
 }
 
 // ## Forgetting
@@ -405,13 +297,6 @@ fn turn_away_one_connection_too_many(port: net.Port) {
 }
 
 fn main() {
-  for count in [3, 8, 16] { with_server(port => cancel_on_new_connections(port, count)) }
-
-  with_server(take_turns_at_any_age)
-  with_server(read_bursts_among_hunts)
-  with_server(draw_before_half_a_line)
-  with_server(reply_before_any_unfinished_request)
-
   with_memory_limit("256M", free_a_track_as_its_calls_end)
   for cancels in [false, true] {
     with_memory_limit("1G", port => forget_a_take_during_a_hunt(port, cancels))

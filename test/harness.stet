@@ -87,6 +87,13 @@ pub fn check_ok(reply: Str) {
   if reply != "ok" { panic("wanted ok, but got {reply}") }
 }
 
+pub fn check_time<E>(limit: Duration, what: Str, work: fn() fails E) {
+  start = Clock.monotonic()
+  work()
+  took = Clock.monotonic() - start
+  if took >= limit { panic("{what} took {took}, and had to take under {limit}") }
+}
+
 // Runs a scenario on a new server, which then has to stop cleanly.
 pub fn with_server<E>(scenario: fn(net.Port) fails E) { run_server([], scenario) }
 

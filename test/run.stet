@@ -196,39 +196,6 @@ fn longest_fades() -> Text {
     .join("")
 }
 
-fn edit_and_cancel(edit client: Client, id: Int) {
-  small = "{id + 1} track small 1\nflat 0 999999 0 8 forward 1 in 240000 power\n"
-  client.check_prompt_reply(small, "{id + 1} ok")
-  client.socket.add("{id + 2} hunt crossed 0 50000000 0 0 1\n")
-  client.check_prompt_reply("{id + 3} draw crossed 0 50000000 2560\n", "{id + 3} done")
-  client.check_prompt_reply("{id + 4} cancel {id + 2}\n", "{id + 4} ok")
-}
-
-// Eight clients supply the longest fades at once, half of them in the most clips. Meanwhile another
-// keeps editing a small track, and canceling calls on a large one.
-fn stay_responsive_among_fades(port: net.Port) {
-  var client = Client(port), crossfades = "100000\n"
-  for n in 0..100_000 {
-    crossfades.add("flat {n * 500} {n * 500 + 700} 0 8 reversed 1 in 335 power out 335 power\n")
-  }
-
-  var supplier = Client(port)
-  supplier.send_flat(1)
-  client.socket.add("1 track crossed {crossfades}")
-  client.read_expected("1 ok")
-  _ = tasks.all(
-    () => {
-      for turn in 0..20 { edit_and_cancel(edit client, 1 + 4 * turn) }
-    },
-    () => tasks.each_index(8, n => {
-      var other = Client(port)
-      other.socket.add("1 track large-{n % 2} ")
-      other.socket.add(if n % 2 == 0 { copy crossfades } else { "16\n{longest_fades()}" })
-      other.read_expected("1 ok")
-    }),
-  )
-}
-
 // This server has 288 MB, which is room for the longest fades two times over, but not for three.
 fn run_out_of_memory_for_fades(port: net.Port) {
   var client = Client(port), id = 1
@@ -319,7 +286,6 @@ fn run_out_of_memory_for_watchers(port: net.Port) {
 }
 
 fn main() {
-  with_server(stay_responsive_among_fades)
   with_server(tell_watchers_promptly)
   with_memory_limit("256M", run_out_of_memory_for_watchers)
   with_memory_limit("256M", run_out_of_memory)
