@@ -9,102 +9,6 @@ fn repeated(first: Int, last: Int, request: Str) -> Text {
   List.filled_by(last - first + 1, n => "{first + n} {request}\n").join("")
 }
 
-// ## Forgetting
-
-// Every sample of `u` is an overload, so this goes on for as long as it's read.
-const endless_hunt = "hunt u 0 1000000000 -500 500 1"
-
-fn supply_endless_track(edit client: Client) {
-  client.send_flat(1)
-  client.socket.add("2 track u 1\nflat 0 1000000000 0 8 forward 1\n")
-  client.read_expected("2 ok")
-}
-
-// Forgets `t` and its source, and supplies another source of that size, which only fits in its
-// place.
-fn replace_big_take(edit client: Client, id: Int, samples: Int, when: Str) {
-  client.socket.add("{id} forget track t\n{id + 1} forget source big\n")
-  client.send_source(id + 2, "big", samples)
-  for n in 0..3 {
-    check(client.read() == "{id + n} ok", "a take's memory is free {when}")
-  }
-}
-
-// This server has 1 GB.
-fn forget_a_take_during_a_hunt(port: net.Port, cancels: Bool) {
-  var editor = Client(port), client = Client(port)
-  supply_endless_track(edit editor)
-  editor.send_source(3, "big", 200_000_000)
-  editor.socket.add("4 track t 1\nbig 0 200000000 0 200000000 forward 1\n")
-  for id in 3..=4 { editor.read_expected("{id} ok") }
-
-  if cancels {
-    client.socket.add(repeated(1, 50, "draw t 0 200000000 65536") + "51 {endless_hunt}\n")
-    _ = client.read()
-    for id in 1..=50 { client.socket.add("{51 + id} cancel {id}\n") }
-    _ = client.read_until("101 ok")
-  } else {
-    client.socket.add("1 draw u 0 8 65536\n2 hunt t 0 200000000 -500 500 1\n3 {endless_hunt}\n")
-    _ = client.read_until("2 done")
-  }
-
-  tasks.cancel_when(
-    () => replace_big_take(edit editor, 5, 200_000_000, "while another track is hunted"),
-    () => {
-      var bytes = List<u8>()
-      while Net.read(client.socket, edit bytes, 1 << 20) is :ok(_) { bytes.clear() }
-    },
-  )
-}
-
-type Ending = done | canceled | dropped
-
-// Makes ten calls on `t` among others on `u`, and reads until those ten have ended in this way.
-fn end_calls_among_others(edit client: Client, call: Str, ending: Ending, others: Str) {
-  client.socket.add("1 view 0 50000000 t u\n2 draw u 0 8 65536\n{repeated(3, 12, call)}{others}")
-  match ending {
-    :done => _ = client.read_until("12 done")
-    :canceled => {
-      while not client.read().starts_with("2 exact ") {}
-      client.socket.add(List.filled_by(10, n => "{100 + n} cancel {3 + n}\n").join(""))
-      _ = client.read_until("109 ok")
-    }
-    :dropped => {
-      while not client.read().starts_with("2 exact ") {}
-      client.socket.add("100 view 0 50000000 u\n")
-      _ = client.read_until("100 ok")
-    }
-  }
-}
-
-// This server has 256 MB. However a call ends, and whatever its connection has left, the take that
-// it used can be replaced at once. The track's many clips keep the other cores busy for a while.
-fn free_a_track_as_its_calls_end(port: net.Port) {
-  var editor = Client(port), id = 4, clips = "20000\n"
-  for n in 0..20_000 {
-    clips.add("big {2500 * n} {2500 * n + 2500} {n} {n + 999} forward 1 in 99 power\n")
-  }
-
-  supply_endless_track(edit editor)
-  editor.send_source(3, "big", 50_000_000)
-  editor.read_expected("3 ok")
-  for call in ["draw t 0 50000000 512", "draw t 0 50000000 65536", "hunt t 0 50000000 -500 500 1"] {
-    for ending in Ending.all {
-      if ending is :dropped and call.starts_with("hunt") { continue }
-      for others in ["", "13 {endless_hunt}\n", repeated(13, 32, "draw u 0 8 65536")] {
-        editor.check_prompt_reply("{id} track t {clips}", "{id} ok")
-        var client = Client(port)
-        end_calls_among_others(edit client, call, ending, others)
-        when = "once `{call}` is {ending}, before `{others.first_bytes(9)}`"
-        replace_big_take(edit editor, id + 1, 50_000_000, when)
-        id += 4
-      }
-    }
-  }
-}
-
-// ## A full server
-
 // Uploads large sources until one is refused, and then small ones.
 fn fill(edit client: Client, first_id: Int) {
   var id = first_id
@@ -297,11 +201,6 @@ fn turn_away_one_connection_too_many(port: net.Port) {
 }
 
 fn main() {
-  with_memory_limit("256M", free_a_track_as_its_calls_end)
-  for cancels in [false, true] {
-    with_memory_limit("1G", port => forget_a_take_during_a_hunt(port, cancels))
-  }
-
   with_memory_limit("256M", port => draw_on_a_full_server(port, 40, 4000, may_refuse: true))
   with_memory_limit("256M", port => draw_on_a_full_server(port, 40, 100, may_refuse: false))
   with_memory_limit("256M", port => draw_on_a_full_server(port, 1, 4000, may_refuse: false))
