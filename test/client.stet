@@ -86,21 +86,31 @@ pub fn Client.read_until(edit self, id: Int, text: Str) -> List<Reply> {
   }
 }
 
+// The next lines have to be a notice for each of these draws, in any order.
+pub fn Client.read_notices(edit self, draws: [Int]) {
+  var owed = Set.of(draws)
+  while not owed.is_empty() {
+    Reply { id, text } = @read()
+    if text != "stale" or not owed.has(id) { panic("wanted a notice, but got {id} {text}") }
+    owed.swap_remove(id)
+  }
+}
+
 // ## Asking
 
 // Sends some requests, and returns the reply that ends each. Nothing else may arrive meanwhile but
 // the outlines of those that are draws. They go in lots, since the server waits to be read.
-pub fn Client.ask_all(edit self, requests: [Text]) -> List<Text> {
-  var endings = List<Text>()
+pub fn Client.ask_all(edit self, requests: [Text]) -> List<Reply> {
+  var endings = List<Reply>()
   for lot in requests.chunks(500) {
     ids = @queue_all(lot)
     @flush()
-    var ended = Map<Int, Text>()
+    var ended = Map<Int, Reply>()
     while ended.size < lot.size {
       reply = @read()
       request = lot.get(reply.id - ids[0]) else panic("nobody asked for {reply.id} {reply.text}")
       if ended.has(reply.id) { panic("request {reply.id} had already ended") }
-      if not (reply.is_outline() and request.starts_with("draw ")) { ended[reply.id] = reply.text }
+      if not (reply.is_outline() and request.starts_with("draw ")) { ended[reply.id] = reply }
     }
 
     for id in ids { endings.push(ended.get(id) else panic("they've all ended")) }
@@ -109,4 +119,4 @@ pub fn Client.ask_all(edit self, requests: [Text]) -> List<Text> {
   endings
 }
 
-pub fn Client.ask(edit self, request: Str) -> Text { @ask_all([request])[0] }
+pub fn Client.ask(edit self, request: Str) -> Text { @ask_all([request])[0].text }

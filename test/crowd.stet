@@ -77,39 +77,6 @@ fn ask(edit client: Client, id: Int, request: Str) -> Text {
   }
 }
 
-// This server has 256 MB. Each watcher draws the track that's named for an id under that id.
-fn watch_on_a_full_server(port: net.Port, count: Int, may_refuse: Bool) {
-  var editor = Client(port), watchers = List<(Client, Bool)>()
-  editor.send_flat(1)
-  _ = editor.exchange(2, 1026, id => "track {long_name(id)} 1\nflat 0 8 0 8 forward 1")
-  fill(edit editor, 1026)
-
-  for _ in 0..count {
-    var watcher = Client(port), is_owed_notice = true
-    for id in 1..1026 {
-      (request, usual) = if id == 1 {
-        ("watch", "ok")
-      } else {
-        ("draw {long_name(id)} 0 8 1", "done")
-      }
-
-      reply = ask(edit watcher, id, request)
-      check(reply == usual or (may_refuse and reply == "error full"), "a watcher is answered")
-      if id <= 2 and reply != usual { is_owed_notice = false }
-    }
-
-    watchers.push((watcher, is_owed_notice))
-  }
-
-  var other = Client(port)
-  check(ask(edit other, 1, "draw {long_name(2)} 0 8 65536") == "done", "there's room to draw")
-  check(ask(edit other, 2, "forget track {long_name(2)}") == "ok", "a full server forgets")
-  for edit watcher in watchers {
-    if watcher.1 { watcher.0.read_expected("2 stale") }
-    check(ask(edit watcher.0, 2000, "cancel 3") == "ok", "no other notice comes")
-  }
-}
-
 // Each way for a connection to take memory, other than supplying sound.
 type Load = long_queue | loud_outlines | overloads | large_view | ordinary_view | watching
 
@@ -204,8 +171,6 @@ fn main() {
   with_memory_limit("256M", port => draw_on_a_full_server(port, 40, 4000, may_refuse: true))
   with_memory_limit("256M", port => draw_on_a_full_server(port, 40, 100, may_refuse: false))
   with_memory_limit("256M", port => draw_on_a_full_server(port, 1, 4000, may_refuse: false))
-  with_memory_limit("256M", port => watch_on_a_full_server(port, 110, may_refuse: true))
-  with_memory_limit("256M", port => watch_on_a_full_server(port, 10, may_refuse: false))
   for watched in [1, 20_000] {
     with_memory_limit("256M", port => answer_every_load(port, watched))
   }

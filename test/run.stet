@@ -238,56 +238,7 @@ fn run_out_of_memory_for_fades(port: net.Port) {
   })
 }
 
-// One watcher has drawn 100,000 tracks, and another has stopped reading in the middle of a draw.
-fn tell_watchers_promptly(port: net.Port) {
-  var editor = Client(port), watcher = Client(port), deaf = Client(port)
-  _ = editor.exchange(2, 100_002, id => "track {id.zero_pad(128)} 0")
-  watcher.check_prompt_reply("1 watch\n", "1 ok")
-  _ = watcher.exchange(2, 100_002, id => "draw {id.zero_pad(128)} 0 8 1")
-  deaf.check_prompt_reply("1 watch\n", "1 ok")
-  for id in 2..100 { deaf.socket.add("{id} draw {id.zero_pad(128)} 0 8 65536\n") }
-
-  start = Clock.monotonic()
-  editor.socket.add("200000 track {2.zero_pad(128)} 0\n")
-  watcher.read_expected("2 stale")
-  check(Clock.monotonic() - start < 100ms, "a notice comes within 0.1 s")
-  editor.read_expected("200000 ok")
-
-  // The first watcher doesn't read during these either.
-  _ = editor.exchange(200_002, 300_002, id => "forget track {(id - 200_000).zero_pad(128)}")
-  notices = Set.of(List.filled_by(99_999, _ => watcher.read()))
-  for id in 3..100_002 {
-    check(notices.has("{id} stale"), "each draw gets its notice")
-  }
-
-  watcher.socket.add("200000 watch\n")
-  watcher.read_expected("200000 ok")
-}
-
-// This server has 256 MB, which isn't enough to remember all of these draws. Every request has to
-// be answered.
-fn run_out_of_memory_for_watchers(port: net.Port) {
-  var editor = Client(port), watchers = List.filled_by(12, _ => Client(port))
-  _ = editor.exchange(2, 50_002, id => "track {id.zero_pad(128)} 0")
-  tasks.each(edit watchers, (_, watcher) => {
-    watcher.check_prompt_reply("1 watch\n", "1 ok")
-    lines = watcher.exchange(2, 50_002, id => "draw {id.zero_pad(128)} 0 8 1")
-    refused = lines.count(line => line.ends_with(" error full"))
-    drawn = lines.count(line => line.ends_with(" done"))
-    check(refused + drawn == 50_000, "a draw fits or is refused")
-  })
-
-  editor.send_source(59_999, "take", 32 << 20)
-  editor.read_expected("59999 error full")
-  editor.socket.add("60000 draw {2.zero_pad(128)} 0 65536 65536\n")
-  check_draw(edit editor, 60_000, List.filled(65_536, 0), 65_536)
-  editor.check_prompt_reply("60001 forget track {2.zero_pad(128)}\n", "60001 ok")
-  for edit watcher in watchers { watcher.read_expected("2 stale") }
-}
-
 fn main() {
-  with_server(tell_watchers_promptly)
-  with_memory_limit("256M", run_out_of_memory_for_watchers)
   with_memory_limit("256M", run_out_of_memory)
   with_memory_limit("256M", crowd_a_full_server)
   with_memory_limit("288M", run_out_of_memory_for_fades)

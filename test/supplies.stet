@@ -1,6 +1,6 @@
 // The sources and tracks that scenarios supply.
 import ./client { Client }
-import ./harness { check_ok }
+import ./harness { check, check_ok }
 
 // Sends a take, and returns the request's id. Every sample is 257, but for a click of
 // 32,513 at the very end.
@@ -45,4 +45,31 @@ pub fn track_request(name: Str, clips: [Text]) -> Text {
 
 pub fn supply_track(edit client: Client, name: Str, clips: [Text]) {
   check_ok(client.ask(track_request(name, clips)))
+}
+
+// A name that's as long as any may be.
+pub fn long_name(number: Int) -> Text { number.zero_pad(128) }
+
+// Supplies some tracks with the same clips, under the long names from 0 up. Returns those names.
+pub fn supply_many_tracks(edit client: Client, count: Int, clips: [Text]) -> List<Text> {
+  names = List.filled_by(count, n => long_name(n))
+  for reply in client.ask_all(names.map(name => track_request(name, clips))) {
+    check_ok(reply.text)
+  }
+
+  names
+}
+
+// Whether a request was accepted. The only other answer that it may get is that there's no room.
+pub fn did_fit(reply: Str, usual: Str = "ok") -> Bool {
+  check(reply == usual or reply == "error full", "a request fits or is refused")
+  reply == usual
+}
+
+// Uploads takes of each size in turn, until one of that size is refused.
+pub fn fill_server(edit client: Client, sizes: [Int] = [5_000_000, 200_000]) {
+  for size in sizes {
+    var count = 0
+    while did_fit(offer_take(edit client, "filler-{size}-{count}", size)) { count += 1 }
+  }
 }
