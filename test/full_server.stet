@@ -2,11 +2,12 @@
 import net
 import random
 import tasks
-import ./client { Client }
-import ./harness { check, check_ok, with_memory_limit }
+import ./client { Client, Reply }
+import ./harness { check, check_ok, check_time, with_memory_limit }
 import ./rendered { check_draw, supply_noisy_track }
 import ./supplies {
-  did_fit, fill_server, long_name, longest_fades, offer_take, supply_flat, track_request,
+  did_fit, draw_each, fill_server, long_name, longest_fades, offer_take, start_watching,
+  supply_flat, supply_many_tracks, supply_source, supply_track, track_request,
 }
 
 // ## Supplying sound
@@ -106,9 +107,147 @@ fn crowd_a_full_server(port: net.Port) {
   })
 }
 
+// ## Calls, views and connections
+
+// Sends some draws of `t` in one write, and returns how many were refused. Each of the others has
+// to get all of its lines, in order.
+fn count_refused_draws(edit client: Client, count: Int) -> Int {
+  columns = " 1000 1000".repeat(512)
+  wanted =
+    ["rough{columns[..1600]}"] + List.filled_by(5, n => "exact {512 * n}{columns}") + ["done"]
+  draws = client.queue_all(List.filled(count, "draw t 0 1000000 2560"))
+  client.flush()
+  var lines_read = List.filled(count, 0), ended = 0, refused = 0
+  while ended < count {
+    Reply { id, text } = client.read()
+    edit seen = lines_read[id - draws[0]]
+    if seen == 0 and text == "error full" {
+      refused += 1
+      seen = wanted.size
+    } else {
+      check(wanted.get(seen) == text, "a draw is refused, or gets its lines")
+      seen += 1
+    }
+
+    if seen == wanted.size { ended += 1 }
+  }
+
+  refused
+}
+
+fn draw_on_a_full_server(port: net.Port, connections: Int, draws: Int, may_refuse: Bool) {
+  var editor = Client(port)
+  supply_flat(edit editor)
+  check_time(1s, "supplying a track", () => supply_track(edit editor, "t", [
+    "flat 0 100000000 0 8 forward 1",
+  ]))
+  fill_server(edit editor)
+
+  var clients = List.filled_by(connections, _ => Client(port))
+  tasks.each(edit clients, (_, client) => {
+    refused = count_refused_draws(edit client, draws)
+    check(may_refuse or refused == 0, "ordinary drawing isn't refused")
+  })
+
+  for edit client in clients {
+    check(count_refused_draws(edit client, 1) == 0, "there's room again afterward")
+  }
+}
+
+// Each way for a connection to take memory, other than supplying sound.
+type Load = long_queue | loud_outlines | overloads | large_view | ordinary_view | watching
+
+fn requests_for(load: Load) -> List<Text> {
+  match load {
+    :long_queue => List.filled(1500, "draw {long_name(0)} 0 1000000 2560")
+    :loud_outlines => List.filled(8, "draw {long_name(0)} 0 1000000 65000")
+    :overloads => List.filled(500, "hunt {long_name(0)} 0 1000000000 0 0 1")
+    :large_view => ["view 0 8 " + List.filled_by(13_000, n => n.to_radix(36, 1)).join(" ")]
+    :ordinary_view => ["view 0 8 " + List.filled_by(100, n => long_name(n)).join(" ")]
+    :watching => ["watch"] + List.filled_by(1000, n => "draw {long_name(n)} 0 8 1")
+  }
+}
+
+// Sends some requests and leaves the replies unread for a while. It then cancels them all.
+fn bear_load(edit client: Client, requests: [Text], may_refuse: Bool) {
+  ids = client.queue_all(requests)
+  client.flush()
+  _ = tasks.sleep(300ms)
+  cancels = client.queue_all(ids.map(id => "cancel {id}"))
+  client.flush()
+
+  var ended = Set<Int>()
+  while ended.size < ids.size + cancels.size {
+    reply = client.read()
+    if reply.is_outline() or reply.text.starts_with("overload ") { continue }
+    is_refusal = may_refuse and reply.id < cancels[0] and reply.text == "error full"
+    check(
+      reply.text is "ok" | "done" | "canceled" or is_refusal,
+      "a request doesn't end in `{reply.text}`",
+    )
+    check(ended.add(reply.id), "a request ends once")
+  }
+}
+
+// Nearly all of the connections that there's room for take memory in each way in turn. The first
+// may be a large watcher, which the runtime would stop sooner than the others.
+fn answer_every_load(port: net.Port, watched: Int) {
+  var editor = Client(port), watcher = Client(port)
+  supply_source(edit editor, "loud", 4, [-1 << 31])
+  names = supply_many_tracks(edit editor, 20_000, ["loud 0 1000000000 0 1 forward 999"])
+  start_watching(edit watcher)
+  watched_draws = draw_each(edit watcher, names[..watched]).map(reply => reply.id)
+  fill_server(edit editor)
+
+  var clients: List<Client> = [watcher]
+  for _ in 0..120 { clients.push(Client(port)) }
+
+  // However large the watcher is, it leaves room for ordinary drawing.
+  draws = List.filled(100, "draw {names[0]} 0 1000000 2560")
+  tasks.each(edit clients[1..41], (_, client) => bear_load(edit client, draws, may_refuse: false))
+
+  for load in Load.all {
+    requests = requests_for(load)
+    tasks.each(edit clients, (number, client) => {
+      if number == 0 {
+        _ = tasks.sleep(200ms)
+        bear_load(edit client, requests_for(:large_view), may_refuse: true)
+      } else {
+        bear_load(edit client, requests, may_refuse: load is not :ordinary_view)
+      }
+    })
+
+    // The clients are idle now, but still have their views and their watches.
+    check(editor.ask("draw {names[0]} 0 8 65536") == "done", "there's room to draw after {load}")
+  }
+
+  _ = editor.ask_all(names[..watched].map(name => "forget track {name}"))
+  clients[0].read_notices(watched_draws)
+}
+
+// There's room for one connection for each 2 MiB of the limit.
+fn turn_away_one_connection_too_many(port: net.Port) {
+  var clients = List.filled_by(16, _ => Client(port))
+  fill_server(edit clients[0])
+  for edit client in clients { check(client.ask("view 0 8") == "ok", "sixteen fit") }
+
+  var late = Client(port)
+  late.read_expected(0, "bye full")
+}
+
 fn main() {
   with_memory_limit("256M", run_out_of_memory_for_sources)
   with_memory_limit("512M", upload_a_source_that_nearly_fits)
   with_memory_limit("288M", run_out_of_memory_for_fades)
   with_memory_limit("256M", crowd_a_full_server)
+
+  for (connections, draws, may_refuse) in [(40, 4000, true), (40, 100, false), (1, 4000, false)] {
+    with_memory_limit("256M", port => draw_on_a_full_server(port, connections, draws, may_refuse))
+  }
+
+  for watched in [1, 20_000] {
+    with_memory_limit("256M", port => answer_every_load(port, watched))
+  }
+
+  with_memory_limit("32M", turn_away_one_connection_too_many)
 }

@@ -1,6 +1,6 @@
-// The sources and tracks that scenarios supply.
-import ./client { Client }
-import ./harness { check, check_ok }
+// The sources, tracks and watches that scenarios supply a server with.
+import ./client { Client, Reply }
+import ./harness { check, check_ok, check_time }
 
 // Sends a take, and returns the request's id. Every sample is 257, but for a click of
 // 32,513 at the very end.
@@ -72,4 +72,13 @@ pub fn fill_server(edit client: Client, sizes: [Int] = [5_000_000, 200_000]) {
     var count = 0
     while did_fit(offer_take(edit client, "filler-{size}-{count}", size)) { count += 1 }
   }
+}
+
+pub fn start_watching(edit client: Client) {
+  check_time(1s, "watch", () => check_ok(client.ask("watch")))
+}
+
+// Draws a column of each track, and returns the reply that ends each draw.
+pub fn draw_each(edit client: Client, names: [Text]) -> List<Reply> {
+  client.ask_all(names.map(name => "draw {name} 0 8 1"))
 }

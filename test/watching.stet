@@ -1,17 +1,11 @@
 // Checks that watchers get their notices, however many there are and however much they've drawn.
 import net
 import tasks
-import ./client { Client, Reply }
+import ./client { Client }
 import ./harness { check, check_ok, check_time, with_memory_limit, with_server }
 import ./rendered { check_draw }
-import ./supplies { did_fit, fill_server, offer_take, supply_flat, supply_many_tracks }
-
-fn start_watching(edit client: Client) {
-  check_time(1s, "watch", () => check_ok(client.ask("watch")))
-}
-
-fn draw_each(edit client: Client, names: [Text]) -> List<Reply> {
-  client.ask_all(names.map(name => "draw {name} 0 8 1"))
+import ./supplies {
+  did_fit, draw_each, fill_server, offer_take, start_watching, supply_flat, supply_many_tracks,
 }
 
 // One watcher has drawn 100,000 tracks, and another has stopped reading in the middle of a draw.
