@@ -154,6 +154,33 @@ fn draw_on_a_full_server(port: net.Port, connections: Int, draws: Int, may_refus
   }
 }
 
+fn keep_the_old_view_if_a_large_one_is_refused(port: net.Port) {
+  var editor = Client(port), client = Client(port)
+  supply_flat(edit editor)
+  for name in ["t", "u"] { supply_track(edit editor, name, ["flat 0 8 0 8 forward 1"]) }
+  fill_server(edit editor)
+
+  first_view = client.queue("view 0 8 t")
+  draw = client.queue("draw t 0 8 1")
+  large_view = client.send("view 100 108{" x".repeat(30_000)}")
+  wanted = [
+    Reply { id: first_view, text: "ok" },
+    Reply { id: draw, text: "rough 1000 1000" },
+    Reply { id: draw, text: "exact 0 1000 1000" },
+    Reply { id: draw, text: "done" },
+    Reply { id: large_view, text: "error full" },
+  ]
+
+  // The draw may be served while the long line is still arriving, or after it.
+  replies = wanted.map(_ => client.read()).sorted_by(reply => reply.id)
+  check(replies == wanted, "the large view is refused, and drops nothing")
+
+  hidden = client.queue("draw t 100 108 1")
+  visible = client.send("draw t 0 8 1")
+  check_draw(edit client, visible, [1000; 8], 1)
+  check_draw(edit client, hidden, [0; 8], 1)
+}
+
 // Each way for a connection to take memory, other than supplying sound.
 type Load = long_queue | loud_outlines | overloads | large_view | ordinary_view | watching
 
@@ -245,6 +272,7 @@ fn main() {
     with_memory_limit("256M", port => draw_on_a_full_server(port, connections, draws, may_refuse))
   }
 
+  with_memory_limit("256M", keep_the_old_view_if_a_large_one_is_refused)
   for watched in [1, 20_000] {
     with_memory_limit("256M", port => answer_every_load(port, watched))
   }
