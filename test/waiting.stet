@@ -184,8 +184,10 @@ fn reply_before_any_unfinished_request(port: net.Port) {
 fn main() {
   for count in [3, 8, 16] { with_server(port => cancel_on_new_connections(port, count)) }
   with_server(take_turns_at_any_age)
-  with_server(read_bursts_among_hunts)
   with_server(stay_responsive_among_fades)
   with_server(draw_before_half_a_line)
   with_server(reply_before_any_unfinished_request)
+
+  // This has the least time to spare. By now, most of the scripts that run beside it have ended.
+  with_server(read_bursts_among_hunts)
 }
