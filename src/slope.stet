@@ -46,12 +46,12 @@ inline fn add_slopes(edit slopes: List<Slope>, clip: Size, from: Int, to: Int) {
 }
 
 // Blocks start where their slope does, and the last may be short.
-pub type Summary { pub readonly slope: Slope, blocks: Pyramid }
+pub type SlopeSummary { pub readonly slope: Slope, blocks: Pyramid }
 
 fn Slope.block_start(self, block: Size) -> Int { min(@from + block * block_size, @to) }
 
 // Whether each block has just the lowest and the highest edited sample in it.
-pub spec fn Summary.is_of(self, mix: Mix) -> Bool {
+pub spec fn SlopeSummary.is_of(self, mix: Mix) -> Bool {
   opaque
 
   claim if result { mix.leads(@slope.clip, @slope.from, @slope.to) }
@@ -63,11 +63,11 @@ pub spec fn Summary.is_of(self, mix: Mix) -> Bool {
     }
 }
 
-pub spec fn are_summaries(summaries: [Frozen<Summary>], mix: Mix) -> Bool {
+pub spec fn are_summaries(summaries: [Frozen<SlopeSummary>], mix: Mix) -> Bool {
   every summary in summaries { summary.is_of(mix) }
 }
 
-fn Summary.new(mix: Mix, slope: Slope) -> Summary {
+fn SlopeSummary.new(mix: Mix, slope: Slope) -> SlopeSummary {
   require mix.leads(slope.clip, slope.from, slope.to)
   claim result.is_of(mix)
 
@@ -75,25 +75,25 @@ fn Summary.new(mix: Mix, slope: Slope) -> Summary {
     render.measure(mix, slope.clip, slope.block_start(block), slope.block_start(block + 1))
   })
 
-  Summary { slope, blocks: Pyramid(blocks) }
+  SlopeSummary { slope, blocks: Pyramid(blocks) }
 }
 
 // The most memory that `summarize_all` takes. A position's share of a summary is 8/7 of a byte,
 // which the allocator rounds up, and each slope has about 200 bytes of its own.
-pub fn room_for_summaries(mix: Mix) -> Size {
-  mix.clips.sum(clip => room_for(clip.edits.fade_in) + room_for(clip.edits.fade_out))
+pub fn bytes_for_fades(mix: Mix) -> Size {
+  mix.clips.sum(clip => bytes_for_fade(clip.edits.fade_in) + bytes_for_fade(clip.edits.fade_out))
 }
 
-fn room_for(fade: Fade) -> Size {
+fn bytes_for_fade(fade: Fade) -> Size {
   if fade.length == 0 { 0 } else { 300 + Int(fade.length) * 3 / 2 }
 }
 
 // Returns a summary of each slope, in order. This renders every faded sample, so it's done on other
 // cores, while this one serves other clients.
-pub fn summarize_all(mix: Mix) -> List<Frozen<Summary>> {
+pub fn summarize_all(mix: Mix) -> List<Frozen<SlopeSummary>> {
   claim are_summaries(result, mix)
 
-  var summaries = List<Frozen<Summary>>()
+  var summaries = List<Frozen<SlopeSummary>>()
   jobs = jobs_of(slopes_of(mix))
   for first in 0..jobs.size by jobs_at_once {
     parts = cores.map(jobs[first..].first_items(jobs_at_once), job => summarize(mix, job))
@@ -119,15 +119,15 @@ fn jobs_of(slopes: [Slope]) -> List<List<Slope>> {
 }
 
 // They're frozen one by one, so that they're never copied again.
-fn summarize(mix: Mix, slopes: [Slope]) -> List<Frozen<Summary>> {
+fn summarize(mix: Mix, slopes: [Slope]) -> List<Frozen<SlopeSummary>> {
   claim are_summaries(result, mix)
 
-  slopes.map(slope => Frozen.of(Summary(mix, slope)))
+  slopes.map(slope => Frozen.of(SlopeSummary(mix, slope)))
 }
 
 // Measures a stretch of the slope by its whole blocks, and renders its two ragged ends. But an end
 // is skipped if its whole block is within what's been found.
-pub fn Summary.extent(self, mix: Mix, from: Int, to: Int) -> Extent {
+pub fn SlopeSummary.extent(self, mix: Mix, from: Int, to: Int) -> Extent {
   require @slope.from <= from < to <= @slope.to
   proved require @is_of(mix)
 
@@ -158,7 +158,7 @@ pub fn Summary.extent(self, mix: Mix, from: Int, to: Int) -> Extent {
 
 // Returns the first position in a stretch of the slope whose sample isn't allowed. It takes longer
 // strides while they're clear, and shorter ones once they aren't.
-pub fn Summary.first_outside(self, mix: Mix, allowed: Extent, from: Int, to: Int) -> Int? {
+pub fn SlopeSummary.first_outside(self, mix: Mix, allowed: Extent, from: Int, to: Int) -> Int? {
   require @slope.from <= from < to <= @slope.to
   proved require @is_of(mix)
   claim mix.is_first_outside(result, allowed, from, to)

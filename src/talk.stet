@@ -12,8 +12,8 @@ import ./quick_clip
 import ./refusal { Refusal }
 import ./reply { Reply }
 import ./request { ClipCount, ClipList, Command, Request }
-import ./share { Share }
-import ./slope { room_for_summaries }
+import ./allowance { Allowance }
+import ./slope { bytes_for_fades }
 import ./step { Step, lines_of }
 import ./studio { Shared }
 import ./track { Track }
@@ -65,7 +65,7 @@ pub fn handle_connection(edit connection: Connection) fails EndReason {
   // Where there's no such option, scrolling just takes effect later.
   _ = Sockets.set_option(connection.socket, :unsent_limit, :number(max_unsent_bytes))
 
-  var calls = Calls(), forecast = Forecast(), watch = Watch(), share = Share()
+  var calls = Calls(), forecast = Forecast(), watch = Watch(), allowance = Allowance()
   {
     loop {
       invariant cancels_hold(calls) and forecast.is_for(calls) and replies_are_sent()
@@ -78,7 +78,7 @@ pub fn handle_connection(edit connection: Connection) fails EndReason {
       invariant not watch.is_on()
         or any carry_out(_, _, _, _, parsed) returned _ { parsed.command is :watch }
 
-      share.give_back(edit calls)
+      allowance.give_back(edit calls)
       send_notices(edit connection, edit watch, calls)
       connection.mark_idle()
       has_work = calls.has_work()
@@ -89,7 +89,7 @@ pub fn handle_connection(edit connection: Connection) fails EndReason {
       }
 
       // What follows a bad line may be samples, or some other protocol, so it can't be read.
-      parsed = request.parse(line, tracks => share.make_room_for_view(tracks))
+      parsed = request.parse(line, tracks => allowance.make_room_for_view(tracks))
         else return say_bye(edit connection, "bad_request")
       if not calls.admit(parsed.id) { return say_bye(edit connection, "bad_id") }
       unfinished = calls.waiting.size
@@ -97,7 +97,7 @@ pub fn handle_connection(edit connection: Connection) fails EndReason {
         edit connection,
         edit calls,
         edit watch,
-        edit share,
+        edit allowance,
         parsed,
       ) catch Refusal(why) {
         [Reply { id: parsed.id, body: :error(why) }]
@@ -111,7 +111,7 @@ pub fn handle_connection(edit connection: Connection) fails EndReason {
     loop {
       invariant owes_only_new_notices(watch)
 
-      share.give_back(edit calls)
+      allowance.give_back(edit calls)
       send_notices(edit connection, edit watch, calls)
       if not calls.has_work() { break }
       work(edit connection, edit calls, edit forecast)
@@ -234,7 +234,7 @@ fn carry_out(
   edit connection: Connection,
   edit calls: Calls,
   edit watch: Watch,
-  edit share: Share,
+  edit allowance: Allowance,
   parsed: Request,
 ) -> List<Reply> fails EndReason | Refusal {
   proved require parsed.id == calls.latest_id
@@ -328,7 +328,7 @@ fn carry_out(
     }
     :draw(name, picture) => {
       track = shared_state.read(Shared, studio => studio.track(name))
-      share.make_room_for_call(calls)
+      allowance.make_room_for_call(calls)
       watch.make_room_for(name)
       calls.start(name, track, :rough(picture))
       watch.remember(name, parsed.id)
@@ -336,7 +336,7 @@ fn carry_out(
     }
     :hunt(name, hunt) => {
       track = shared_state.read(Shared, studio => studio.track(name))
-      share.make_room_for_call(calls)
+      allowance.make_room_for_call(calls)
       calls.start(name, track, :hunt(hunt))
       []
     }
@@ -384,13 +384,13 @@ fn replace_track(edit connection: Connection, name: Str, count: ClipCount)
   room = Memory.open(:storing)
   list = read_clips(edit connection, count, room)
   mix = shared_state.read(Shared, studio => studio.mix_of(list))
-  if not room.hold(room_for_clips(list) + room_for_summaries(mix), 0) { fail Refusal.full }
+  if not room.hold(bytes_for_clips(list) + bytes_for_fades(mix), 0) { fail Refusal.full }
   track = Frozen.of(Track(mix))
   shared_state.change(Shared, (studio, _) => studio.set_track(name, list, track))
   Watchers.note_edit(name)
 }
 
-fn room_for_clips(list: ClipList) -> Size {
+fn bytes_for_clips(list: ClipList) -> Size {
   list.clips.size * bytes_per_clip + list.numbers.size * bytes_per_name
 }
 
@@ -398,7 +398,7 @@ fn room_for_clips(list: ClipList) -> Size {
 fn read_clips(edit connection: Connection, count: ClipCount, room: Room) -> ClipList {
   var list = ClipList(), left: Int = count
   loop {
-    if not room.hold(room_for_clips(list), left * bytes_per_clip) {
+    if not room.hold(bytes_for_clips(list), left * bytes_per_clip) {
       list = ClipList()
       for _ in 0..left { _ = connection.read_line(request.max_line_size) }
       fail Refusal.full

@@ -7,7 +7,7 @@ import ./gain { amplified, amplify, scale_of, scaling_is_amplifying, unamplified
 import ./mix { Mix, are_inside, peak_is_least, peak_splits, two_clips_are_enough }
 import ./pieces { Pass, Pieces, are_rising, lanes, scaled_peak, scaled_peak_is_least }
 import ./search { find_outside, is_first_outside }
-import ./slope { Summary, are_summaries, summarize_all }
+import ./slope { SlopeSummary, are_summaries, summarize_all }
 import ./source { Source }
 import ./summary { on_side }
 
@@ -16,7 +16,7 @@ pub type Track {
   clip_ends: List<Int>,  // A search of these reads far less memory than one of the clips.
   // Any stretch of a clip's body that's as long as a pass has this.
   pub readonly whole_passes: List<Extent>,
-  summaries: List<Frozen<Summary>>,
+  summaries: List<Frozen<SlopeSummary>>,
 }
   claim @clip_ends.size == @mix.clips.size
     and every i, clip in @mix.clips { @clip_ends[i] == clip.edits.span.to }
@@ -143,7 +143,7 @@ fn Track.next_slope(self, position: Int) -> Size {
 }
 
 // The summary of a slope, which has to have this position.
-fn Track.summary_at(self, number: Size, position: Int) -> read Summary {
+fn Track.summary_at(self, number: Size, position: Int) -> read SlopeSummary {
   require @summaries[number].slope.from <= position < @summaries[number].slope.to
 
   @summaries[number].value

@@ -19,7 +19,7 @@ const max_quick_samples = 1 << 25  // Their summaries are finished in about a mi
 
 // Summaries are a 28th of the samples' size. Finishing them takes three copies, and the first grows
 // by doubling.
-fn room_for_summaries(sample_bytes: Size) -> Size { sample_bytes / 7 }
+fn bytes_for_layers(sample_bytes: Size) -> Size { sample_bytes / 7 }
 
 pub shared port Intake = OpenPages { begin, open, add, receive, close, end }
 
@@ -78,7 +78,7 @@ pub fn read_source(
   var draft = Draft(format, count), read_ahead = List<u8>(), ordered = 1
   for start in 0..count by page_size(width) {
     left = (count - start) * width - read_ahead.size
-    if not room.hold(room_for_summaries(start * width), left + room_for_summaries(left)) {
+    if not room.hold(bytes_for_layers(start * width), left + bytes_for_layers(left)) {
       draft = Draft(format, count)
       Intake.end(upload.key)
       skip(edit connection, left)

@@ -1,7 +1,7 @@
 // Why a stretch of a slope can be measured from its blocks.
 part of slope
 
-proof fn blocks_have_peak(summary: Summary, mix: Mix, side: Int, first: Int, end: Int) {
+proof fn blocks_have_peak(summary: SlopeSummary, mix: Mix, side: Int, first: Int, end: Int) {
   spec (slope, blocks) = (summary.slope, summary.blocks.base())
 
   require summary.is_of(mix), 0 <= side <= 1, 0 <= first <= end <= blocks.size
@@ -24,7 +24,7 @@ proof fn blocks_have_peak(summary: Summary, mix: Mix, side: Int, first: Int, end
 
 // A stretch is its whole blocks and two ends, and neither end goes beyond the block that it's in.
 proof fn stretch_has_three_parts(
-  summary: Summary,
+  summary: SlopeSummary,
   mix: Mix,
   side: Int,
   from: Int,

@@ -17,9 +17,9 @@ const max_ordinary_tracks = 128
 const bytes_per_track = 112  // That's besides its name, and allows for reading it.
 
 // There's room for this many calls, and for a view of this many tracks.
-pub unique type Share { room: Room, calls: Size = 0, tracks: Size = max_ordinary_tracks }
+pub unique type Allowance { room: Room, calls: Size = 0, tracks: Size = max_ordinary_tracks }
 
-pub fn Share.new() -> Share { Share { room: Memory.open(:drawing) } }
+pub fn Allowance.new() -> Allowance { Allowance { room: Memory.open(:drawing) } }
 
 fn bytes_for(calls: Size, tracks: Size) -> Size {
   for_calls = if calls == 0 { 0 } else { bytes_per_batch + calls * bytes_per_call }
@@ -30,7 +30,7 @@ fn bytes_for(calls: Size, tracks: Size) -> Size {
 }
 
 // A queue that's at its limit needs no more, since it refuses the call itself.
-pub fn Share.make_room_for_call(edit self, calls: Calls) fails Refusal {
+pub fn Allowance.make_room_for_call(edit self, calls: Calls) fails Refusal {
   if calls.waiting.size < @calls or calls.waiting.size >= max_calls { return }
   wanted = @calls + calls_per_lot
   need: Need = if wanted <= max_ordinary_calls { :ordinary_drawing } else { :heavy_drawing }
@@ -38,7 +38,7 @@ pub fn Share.make_room_for_call(edit self, calls: Calls) fails Refusal {
   @calls = wanted
 }
 
-pub fn Share.make_room_for_view(edit self, tracks: Int) -> Bool {
+pub fn Allowance.make_room_for_view(edit self, tracks: Int) -> Bool {
   if tracks <= @tracks { return true }
   if not @room.grow_to(bytes_for(@calls, tracks), :heavy_drawing) { return false }
   @tracks = tracks
@@ -47,7 +47,7 @@ pub fn Share.make_room_for_view(edit self, tracks: Int) -> Bool {
 
 // Gives back the memory of a view that's been replaced. That of the calls that have ended goes back
 // once it's half of what's held for calls.
-pub fn Share.give_back(edit self, edit calls: Calls) {
+pub fn Allowance.give_back(edit self, edit calls: Calls) {
   claim identical(calls, old calls)
 
   wanted = calls.waiting.size.round_up(calls_per_lot)
