@@ -34,13 +34,13 @@ pub fn Allowance.make_room_for_call(edit self, calls: Calls) fails Refusal {
   if calls.waiting.size < @calls or calls.waiting.size >= max_calls { return }
   wanted = @calls + calls_per_lot
   need: Need = if wanted <= max_ordinary_calls { :ordinary_drawing } else { :heavy_drawing }
-  if not @room.grow_to(bytes_for(wanted, @tracks), need) { fail :full }
+  @room.grow_to(bytes_for(wanted, @tracks), need)
   @calls = wanted
 }
 
 pub fn Allowance.make_room_for_view(edit self, tracks: Int) -> Bool {
   if tracks <= @tracks { return true }
-  if not @room.grow_to(bytes_for(@calls, tracks), :heavy_drawing) { return false }
+  @room.grow_to(bytes_for(@calls, tracks), :heavy_drawing) catch _ { return false }
   @tracks = tracks
   true
 }

@@ -5,7 +5,7 @@
 // that two of them can't count on the same room.
 import runtime
 import serving { Split }
-import ./crew
+import ./refusal { Refusal }
 
 // A connection takes this much more for a moment, as it works out a batch.
 const scratch_bytes = 256 << 10
@@ -80,7 +80,7 @@ pub fn has_plenty() -> Bool {
   is_within(Need.storage.kept_percent, Memory.total()) and has_room(:storage, 0)
 }
 
-fn has_room(need: Need, extra: Size) -> Bool {
+pub fn has_room(need: Need, extra: Size) -> Bool {
   if not is_within(need.kept_percent, Memory.kept() + extra) { return false }
   limit = runtime.read(:memory_limit) else return true
   lasting = runtime.read(:memory_long_lived) else panic("there's a limit, so it's counted")
@@ -102,27 +102,13 @@ fn may_hold(bytes: Int, used: Int, limit: Int) -> Bool {
   bytes + scratch_bytes <= serving.may_hold(used - bytes, limit)
 }
 
-// Holds `bytes` in all, if there's room to store those and what's `to_come`, and otherwise nothing.
-// What's to come isn't held, so a client that stalls only keeps what it has sent.
-pub fn Room.hold(self, bytes: Size, to_come: Size) -> Bool {
-  @set(bytes)
-  if has_room(:storage, to_come) { return true }
-
-  // A helper may still be drawing for a call that has ended, and be the last to have its track.
-  crew.await_jobs_in_hand()
-  fits = has_room(:storage, to_come)
-  if not fits { Memory.close(@key) }
-  fits
-}
-
-// Holds `bytes` in all, if there's room for those and `extra` more. Otherwise it still holds what
-// it did. This never waits.
-pub fn Room.grow_to(self, bytes: Size, need: Need, extra: Size = 0) -> Bool {
+// Holds `bytes` in all, if there's room for those and `extra` more. A refusal changes nothing.
+pub fn Room.grow_to(self, bytes: Size, need: Need, extra: Size = 0) fails Refusal {
   before = Memory.set(@key, @use, bytes)
-  fits = has_room(need, extra)
-  if not fits { @set(before) }
-  fits
+  if has_room(need, extra) { return }
+  @set(before)
+  fail :full
 }
 
-// Holds `bytes` in all without asking, which is for giving some back.
+// Holds `bytes` in all, without asking.
 pub fn Room.set(self, bytes: Size) { _ = Memory.set(@key, @use, bytes) }

@@ -1,19 +1,4 @@
 import runtime
-import ./crew { Board, Crew }
-
-with Crew = Board()
-
-test "room is held until it's refused or its request ends" {
-  first = Memory.open(:storing)
-  second = Memory.open(:storing)
-  expect first.hold(10, 500) and first.hold(30, 500) and second.hold(4, 0)
-  expect Memory.total() == 34
-  _ = take second
-  expect Memory.total() == 30
-  runtime.simulate_memory_shortage(true)
-  expect not first.hold(40, 0)
-  expect Memory.total() == 0
-}
 
 test "the ledger's totals are those of the rooms that are open" (changes: List<(Bool, Use, u16?)>) {
   var ledger = Ledger {}, held = Map<(Bool, Use), Int>()
@@ -39,12 +24,13 @@ test "a full server has room to draw, but less for everyone while one connection
   runtime.simulate_memory_shortage(true)
   limit = runtime.read(:memory_limit) else panic("a shortage has a limit")
   (watcher, drawer) = (Memory.open(:watching), Memory.open(:drawing))
-  expect not watcher.grow_to(1, :storage) and not has_plenty()
-  expect drawer.grow_to(limit / 2000, :ordinary_drawing)
+  expect watcher.grow_to(1, :storage) fails :full
+  expect not has_plenty()
+  expect drawer.grow_to(limit / 2000, :ordinary_drawing) succeeds
 
   // At 79%, the runtime lets a connection have an eighth of what's left below 87.5%.
-  expect not drawer.grow_to(limit / 100, :ordinary_drawing)
+  expect drawer.grow_to(limit / 100, :ordinary_drawing) fails :full
   expect Memory.total() == limit / 2000
   watcher.set(limit / 100)
-  expect not drawer.grow_to(limit / 2000 + 1, :ordinary_drawing)
+  expect drawer.grow_to(limit / 2000 + 1, :ordinary_drawing) fails :full
 }

@@ -15,6 +15,7 @@ import ./request { ClipCount, ClipList, Command, Request }
 import ./allowance { Allowance }
 import ./slope { bytes_for_fades }
 import ./step { Step, lines_of }
+import ./storage { await_room_or_release }
 import ./studio { Shared }
 import ./track { Track }
 import ./upload
@@ -384,7 +385,7 @@ fn replace_track(edit connection: Connection, name: Str, count: ClipCount)
   room = Memory.open(:storing)
   list = read_clips(edit connection, count, room)
   mix = shared_state.read(Shared, studio => studio.mix_of(list))
-  if not room.hold(bytes_for_clips(list) + bytes_for_fades(mix), 0) { fail Refusal.full }
+  await_room_or_release(room, bytes_for_clips(list) + bytes_for_fades(mix))
   track = Frozen.of(Track(mix))
   shared_state.change(Shared, (studio, _) => studio.set_track(name, list, track))
   Watchers.note_edit(name)
@@ -398,10 +399,10 @@ fn bytes_for_clips(list: ClipList) -> Size {
 fn read_clips(edit connection: Connection, count: ClipCount, room: Room) -> ClipList {
   var list = ClipList(), left: Int = count
   loop {
-    if not room.hold(bytes_for_clips(list), left * bytes_per_clip) {
+    await_room_or_release(room, bytes_for_clips(list), left * bytes_per_clip) catch refusal {
       list = ClipList()
       for _ in 0..left { _ = connection.read_line(request.max_line_size) }
-      fail Refusal.full
+      fail refusal
     }
 
     if left == 0 { break }

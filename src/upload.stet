@@ -11,6 +11,7 @@ import ./memory { Memory }
 import ./pcm { Format }
 import ./refusal { Refusal }
 import ./source { Draft, Page, SampleCount, Source, overlap, page_size, samples_in_page }
+import ./storage { await_room_or_release }
 
 // The blank pages that an upload orders at a time. It's about one of the system's huge pages.
 const blanks_per_order = 6
@@ -78,11 +79,12 @@ pub fn read_source(
   var draft = Draft(format, count), read_ahead = List<u8>(), ordered = 1
   for start in 0..count by page_size(width) {
     left = (count - start) * width - read_ahead.size
-    if not room.hold(bytes_for_layers(start * width), left + bytes_for_layers(left)) {
+    to_come = left + bytes_for_layers(left)
+    await_room_or_release(room, bytes_for_layers(start * width), to_come) catch refusal {
       draft = Draft(format, count)
       Intake.end(upload.key)
       skip(edit connection, left)
-      fail Refusal.full
+      fail refusal
     }
 
     number = start / page_size(width)

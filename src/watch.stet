@@ -48,7 +48,7 @@ fn Watch.add_lot(edit self) fails Refusal {
 
   // The maps grow by doubling, so one more draw can take about as much as all that are held.
   bytes = wanted * bytes_per_draw
-  if not @room.grow_to(bytes, need, extra: bytes) { fail :full }
+  @room.grow_to(bytes, need, extra: bytes)
   @capacity = wanted
 }
 
