@@ -18,6 +18,7 @@ const bytes_per_track = 112  // That's besides its name, and allows for reading 
 
 // There's room for this many calls, and for a view of this many tracks.
 pub unique type Allowance { room: Room, calls: Size = 0, tracks: Size = max_ordinary_tracks }
+  claim @tracks >= max_ordinary_tracks
 
 pub fn Allowance.new() -> Allowance { Allowance { room: Memory.open(:drawing) } }
 
@@ -38,11 +39,13 @@ pub fn Allowance.make_room_for_call(edit self, calls: Calls) fails Refusal {
   @calls = wanted
 }
 
-pub fn Allowance.make_room_for_view(edit self, tracks: Int) -> Bool {
-  if tracks <= @tracks { return true }
-  @room.grow_to(bytes_for(@calls, tracks), :heavy_drawing) catch _ { return false }
+pub fn Allowance.make_room_for_view(edit self, tracks: Int) fails Refusal {
+  // **A view of up to 128 tracks is never refused.**
+  claim succeeds or (fails :full and tracks > 128)
+
+  if tracks <= @tracks { return }
+  @room.grow_to(bytes_for(@calls, tracks), :heavy_drawing)
   @tracks = tracks
-  true
 }
 
 // Gives back the memory of a view that's been replaced. That of the calls that have ended goes back

@@ -38,7 +38,7 @@ test "a call that there's no memory for is refused, until there is" {
 test "a view's memory is held until it's replaced, and an ordinary one is never refused" {
   runtime.simulate_memory_shortage(true)
   var allowance = Allowance(), calls = Calls()
-  expect allowance.make_room_for_view(200)
+  expect allowance.make_room_for_view(200) succeeds
   tracks = Set.of(List.filled_by(200, n => "{n}"))
   _ = calls.scroll(View { span: Span { from: 0, to: 1 }, tracks })
   allowance.give_back(edit calls)
@@ -50,5 +50,6 @@ test "a view's memory is held until it's replaced, and an ordinary one is never 
 
   others = Memory.open(:drawing)
   others.set((runtime.read(:memory_limit) else panic("a shortage has a limit")) / 10)
-  expect allowance.make_room_for_view(128) and not allowance.make_room_for_view(129)
+  expect allowance.make_room_for_view(128) succeeds
+  expect allowance.make_room_for_view(129) fails :full
 }

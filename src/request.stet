@@ -30,10 +30,26 @@ pub type Command =
   | draw(track: Name, picture: Picture)
   | hunt(track: Name, hunt: Hunt)
   | cancel(Id)
-  | view(View)
+  | view(ViewLine)
   | watch
   | bad_arguments
-  | no_room
+
+// A view may name thousands of tracks, which take many times their line's memory once they're
+// parsed. So that's left to whoever carries it out, who can count them first.
+pub type ViewLine { text: Str }
+
+const words_before_tracks = 4  // ID view FROM TO
+
+pub fn ViewLine.track_count(self) -> Int { @text.words().count() - words_before_tracks }
+
+// Returns none if its arguments are bad.
+pub fn ViewLine.parse(self) -> View? {
+  words = @text.words().list()
+  [_, _, from, to, ..] = words else return none
+  var tracks = Set<Text>()
+  for name in words[words_before_tracks..] { tracks.add(try Name.of(name)) }
+  View { span: try parse_span(from, to), tracks }
+}
 
 // One of the lines that follow a `track` request.
 pub data ClipLine { source: Name, edits: Edits }
@@ -83,9 +99,8 @@ fn first_words(text: Str) -> List<Str> {
   words
 }
 
-// Returns none if the line isn't a request, or doesn't say how much follows it. A view's tracks are
-// only read if there's room for that many.
-pub fn parse(line: [u8], make_room_for_view: fn(Int) -> Bool) -> Request? {
+// Returns none if the line isn't a request, or doesn't say how much follows it.
+pub fn parse(line: [u8]) -> Request? {
   text = try line.utf8()
   words = first_words(text)
   id = try Id.of(try (try words.first()).to_int())
@@ -100,8 +115,7 @@ pub fn parse(line: [u8], make_room_for_view: fn(Int) -> Bool) -> Request? {
     ["draw", ..] => parse_draw(words[2..]) else :bad_arguments
     ["hunt", ..] => parse_hunt(words[2..]) else :bad_arguments
     ["cancel", ..] => parse_cancel(words[2..], id) else :bad_arguments
-    ["view", ..] if not make_room_for_view(text.words().count() - 4) => :no_room
-    ["view", ..] => parse_view(text.words().list()[2..]) else :bad_arguments
+    ["view", ..] => :view(ViewLine { text })
     ["watch"] => :watch
     ["watch", ..] => :bad_arguments
     else => return none
@@ -134,13 +148,6 @@ fn parse_hunt(words: [Str]) -> Command? {
   if allowed.low > allowed.high { return none }
   hunt = Hunt { span: try parse_span(from, to), allowed, hold: try Hold.of(try hold.to_int()) }
   :hunt(try Name.of(name), hunt)
-}
-
-fn parse_view(words: [Str]) -> Command? {
-  [from, to, ..] = words else return none
-  var tracks = Set<Text>()
-  for name in words[2..] { tracks.add(try Name.of(name)) }
-  :view(View { span: try parse_span(from, to), tracks })
 }
 
 // Only an earlier request can be canceled, since a later one would be answered after all.

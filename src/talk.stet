@@ -90,8 +90,7 @@ pub fn handle_connection(edit connection: Connection) fails EndReason {
       }
 
       // What follows a bad line may be samples, or some other protocol, so it can't be read.
-      parsed = request.parse(line, tracks => allowance.make_room_for_view(tracks))
-        else return say_bye(edit connection, "bad_request")
+      parsed = request.parse(line) else return say_bye(edit connection, "bad_request")
       if not calls.admit(parsed.id) { return say_bye(edit connection, "bad_id") }
       unfinished = calls.waiting.size
       replies = carry_out(
@@ -259,7 +258,7 @@ fn carry_out(
     match parsed.command {
       :draw(name, picture) => has_started(calls, name, :rough(picture)) and result.is_empty()
       :hunt(name, hunt) => has_started(calls, name, :hunt(hunt)) and result.is_empty()
-      :view(view) => calls.view == view
+      :view(line) => calls.view == line.parse()
       else => true
     }
   }
@@ -272,8 +271,12 @@ fn carry_out(
   }
 
   // **Only a view or its own cancel ends a call early,** and a view only what it has scrolled past.
-  claim if parsed.command is :view(view) {
-    succeeds and calls.waiting == (old calls).kept_by(view)
+  claim if parsed.command is :view(line) {
+    if succeeds {
+      line.parse() is some(view) and calls.waiting == (old calls).kept_by(view)
+    } else {
+      line.parse() is none or (fails Refusal.full and line.track_count() > 128)
+    }
   } else {
     identical(calls.view, old calls.view) and every call in old calls.waiting {
       calls.waiting.has(call) or (parsed.command is :cancel(id) and id == call.id)
@@ -345,13 +348,16 @@ fn carry_out(
       watch.forget(id)
       if calls.cancel(id) is some(last) { [last, ok] } else { [ok] }
     }
-    :view(view) => calls.scroll(view) + [ok]
+    :view(line) => {
+      allowance.make_room_for_view(line.track_count())
+      view = line.parse() else fail Refusal.bad_arguments
+      calls.scroll(view) + [ok]
+    }
     :watch => {
       watch.begin()
       [ok]
     }
     :bad_arguments => fail Refusal.bad_arguments
-    :no_room => fail Refusal.full
   }
 }
 
@@ -360,7 +366,7 @@ spec fn replies_due(calls: Calls, parsed: Request) -> [Reply] {
   ok = Reply { id: parsed.id, body: :ok }
   match parsed.command {
     :draw(_, _) | :hunt(_, _) => []
-    :view(view) => calls.drops_for(view) + [ok]
+    :view(line) if line.parse() is some(view) => calls.drops_for(view) + [ok]
     :cancel(id) if not calls.has_ended(id) => [Reply { id, body: :canceled }, ok]
     else => [ok]
   }
