@@ -20,22 +20,45 @@ default Memory = Ledger {}
 // What memory is held for. A connection has at most one room for each.
 pub type Use = storing | watching | drawing
 
-// How far a request may fill the server. What's kept, which is all but the memory for drawing, has
-// to stay within a percentage of the limit. It also has to leave some 64ths of the limit spare.
-//
-// Four of those are for the buffers that connections have without asking, since the listener admits
-// one for each 2 MiB of the limit. The rest leave room for the needs below.
-pub table Need     | kept_percent: Int | spare: Int {
-  storage          | 70                | 7
-  first_watches    | 73                | 5
-  heavy_drawing    | 100               | 5
-  ordinary_drawing | 100               | 4
+type BytesByUse { storing: Int = 0, watching: Int = 0, drawing: Int = 0 }
+
+fn BytesByUse.for_use(self, use: Use) -> edit Int {
+  match use {
+    :storing => @storing
+    :watching => @watching
+    :drawing => @drawing
+  }
 }
+
+// A part of the server's memory limit.
+pub type Percent = Decimal(4)
+
+// The rows of README.md's table under "A full server", in order. A request has to pass two tests:
+// - What's kept, which is all but the memory for drawing, stays within `max_kept_percent`.
+// - Everything together stays `spare_percent` below the point where the runtime would stop a
+//   connection. In 256 MB that's 86% of the limit, and a large connection brings it down to 75%.
+//   README.md's other figures are those two less the spare.
+//
+// Of the spare, 6.25% is for the buffers that connections have without asking, since the listener
+// admits one for each 2 MiB of the limit. The rest leaves room for the rows below.
+pub table Need     | max_kept_percent: Int | spare_percent: Percent {
+  storage          | 70                    | 10.9375
+  first_watches    | 73                    | 7.8125
+  heavy_drawing    | 100                   | 7.8125
+  ordinary_drawing | 100                   | 6.25
+}
+
+// An upload or a track is soon stored, so it only allows for the buffers of idle connections.
+const spare_percent_while_storing: Percent = 1.5625
 
 data Holding { use: Use, bytes: Size }
 
 // A panic in a method that edits would end the server.
-pub type Ledger { held: Map<Int, Holding> = Map(), totals: [Int; 3] = [0; 3], last_key: Int = 0 }
+pub type Ledger {
+  held: Map<Int, Holding> = Map(),
+  totals: BytesByUse = BytesByUse {},
+  last_key: Int = 0,
+}
 
 // What one request or connection holds, until it ends.
 pub unique type Room { key: Int, use: Use } cleanup Memory.close(key)
@@ -49,55 +72,66 @@ fn Ledger.open(edit self, use: Use) -> Room {
 fn Ledger.set(edit self, key: Int, use: Use, bytes: Size) -> Size {
   before = @held.get(key)?.bytes else 0
   @held[key] = Holding { use, bytes }
-  @totals[Int(use)] += bytes - before
+  @totals.for_use(use) += bytes - before
   before
 }
 
 fn Ledger.close(edit self, key: Int) {
-  if @held.swap_remove(key) is some(holding) { @totals[Int(holding.use)] -= holding.bytes }
+  if @held.swap_remove(key) is some(holding) { @totals.for_use(holding.use) -= holding.bytes }
 }
 
-fn Ledger.total(self) -> Int { @totals.sum() }
+fn Ledger.kept(self) -> Int { @totals.storing + @totals.watching }
 
-fn Ledger.kept(self) -> Int { @total() - @totals[Int(Use.drawing)] }
+fn Ledger.total(self) -> Int { @kept() + @totals.drawing }
 
 // The most that any one connection holds for each use.
-fn Ledger.largest(self) -> [Int; 3] {
-  var most = [0; 3]
+fn Ledger.largest(self) -> BytesByUse {
+  var largest = BytesByUse {}
   for _, holding in @held {
-    most[Int(holding.use)] = max(most[Int(holding.use)], holding.bytes)
+    edit most = largest.for_use(holding.use)
+    most = max(most, holding.bytes)
   }
 
-  most
+  largest
 }
 
-fn is_within(percent: Int, bytes: Int) -> Bool {
-  not serving.lasts_past(percent, bytes.ceil_div(4096))
+// Whether there's room for all that connections hold, and `extra` more.
+pub fn has_room(need: Need, extra: Size) -> Bool {
+  if not is_within(need.max_kept_percent, Memory.kept() + extra) { return false }
+  limit = runtime.read(:memory_limit) else return true
+  stored = runtime.read(:memory_long_lived) else panic("there's a limit, so it's counted")
+  leaves_spare(need, stored + Memory.total() + extra, limit)
 }
 
 // Whether there's so much room that work may be done early.
 pub fn has_plenty() -> Bool {
-  is_within(Need.storage.kept_percent, Memory.total()) and has_room(:storage, 0)
+  is_within(Need.storage.max_kept_percent, Memory.total()) and has_room(:storage, 0)
 }
 
-pub fn has_room(need: Need, extra: Size) -> Bool {
-  if not is_within(need.kept_percent, Memory.kept() + extra) { return false }
-  limit = runtime.read(:memory_limit) else return true
-  lasting = runtime.read(:memory_long_lived) else panic("there's a limit, so it's counted")
-  used = lasting + Memory.total() + extra
-  with_spare = used + limit / 64 * need.spare
-  if with_spare + scratch_bytes <= Split.large.of(limit) { return true }
+// Whether what's already stored, and `bytes` more, are within a percentage of the limit.
+fn is_within(percent: Int, bytes: Int) -> Bool {
+  not serving.lasts_past(percent, bytes.ceil_div(4096))
+}
+
+// Whether the runtime would stop no connection, even if the need's spare memory were `used` too.
+fn leaves_spare(need: Need, used: Int, limit: Int) -> Bool {
+  with_spare = used + part_of(limit, need.spare_percent)
+  if with_spare + scratch_bytes <= Split.large.of(limit) { return true }  // That's 75%.
 
   largest = Memory.largest()
-  for_calls = largest[Int(Use.watching)] + max(largest[Int(Use.drawing)], ordinary_bytes)
-
-  // An upload or a track is soon stored, so it only allows for the buffers of idle connections.
+  for_calls = largest.watching + max(largest.drawing, ordinary_bytes)
+  while_storing = used + part_of(limit, spare_percent_while_storing)
   may_hold(for_calls, with_spare, limit)
-    and may_hold(for_calls + largest[Int(Use.storing)], used + limit / 64, limit)
+    and may_hold(for_calls + largest.storing, while_storing, limit)
 }
 
-// Whether a connection may hold `bytes` of all that's `used`. Once that's three quarters of the
-// limit, the larger a connection is, the sooner the runtime stops it.
+fn part_of(limit: Int, percent: Percent) -> Int {
+  all: Percent = 100
+  limit.mul_div(percent.units, all.units, :down) else panic("a part is less than the whole")
+}
+
+// Whether a connection may hold `bytes` of all that's `used`. Past 75% of the limit, the larger a
+// connection is, the sooner the runtime stops it.
 fn may_hold(bytes: Int, used: Int, limit: Int) -> Bool {
   bytes + scratch_bytes <= serving.may_hold(used - bytes, limit)
 }
