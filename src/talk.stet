@@ -7,17 +7,13 @@ import server/listener { Connection, EndReason }
 import ./calls { Calls, Work, sending_keeps_calls, steps_are_sent }
 import ./forecast { Forecast, crew_keeps_tracks }
 import ./lines { Lines }
-import ./memory { Memory, Room }
-import ./quick_clip
 import ./refusal { Refusal }
 import ./reply { Reply }
-import ./request { ClipCount, ClipList, Command, Request }
+import ./request { Command, Request }
 import ./allowance { Allowance }
-import ./slope { bytes_for_fades }
 import ./step { Step, lines_of }
-import ./storage { await_room_or_release }
 import ./studio { Shared }
-import ./track { Track }
+import ./track_upload
 import ./upload
 import ./watch { Watch }
 import ./watchers { Watchers }
@@ -27,10 +23,6 @@ const max_unsent_bytes = 16 << 10
 // A batch of overloads ends at either of these, so that new requests and other clients get a turn.
 const batch_bytes = 64 << 10
 const batch_time = 1ms
-
-// The most memory that a clip takes while its track is read and built, and a source's name too.
-const bytes_per_clip = 400
-const bytes_per_name = 1000
 
 pub const options: listener.Options = listener.Options {
   idle_timeout: forever,  // A workstation asks for nothing while its screen is still.
@@ -318,7 +310,7 @@ fn carry_out(
       [ok]
     }
     :track(name, count) => {
-      replace_track(edit connection, name, count)
+      track_upload.replace_track(edit connection, name, count)
       [ok]
     }
     :forget_source(name) => {
@@ -383,53 +375,6 @@ spec fn has_started(calls: Calls, name: Str, work: Work) -> Bool {
     and call.id == calls.latest_id
     and call.track_name == name
     and call.work == work
-}
-
-// The track is built outside the studio, which other clients use meanwhile.
-fn replace_track(edit connection: Connection, name: Str, count: ClipCount)
-    fails EndReason | Refusal {
-  room = Memory.open(:storing)
-  list = read_clips(edit connection, count, room)
-  mix = shared_state.read(Shared, studio => studio.mix_of(list))
-  await_room_or_release(room, bytes_for_clips(list) + bytes_for_fades(mix))
-  track = Frozen.of(Track(mix))
-  shared_state.change(Shared, (studio, _) => studio.set_track(name, list, track))
-  Watchers.note_edit(name)
-}
-
-fn bytes_for_clips(list: ClipList) -> Size {
-  list.clips.size * bytes_per_clip + list.numbers.size * bytes_per_name
-}
-
-// If the clips don't fit, the rest are still read, so that the next request can be.
-fn read_clips(edit connection: Connection, count: ClipCount, room: Room) -> ClipList {
-  var list = ClipList(), left: Int = count
-  loop {
-    await_room_or_release(room, bytes_for_clips(list), left * bytes_per_clip) catch refusal {
-      list = ClipList()
-      for _ in 0..left { _ = connection.read_line(request.max_line_size) }
-      fail refusal
-    }
-
-    if left == 0 { break }
-    var used = 0
-    while left > 0 and quick_clip.read(connection.buffered()[used..]) is some(found) {
-      list.add(found.source, found.edits)
-      used += found.size
-      left -= 1
-    }
-
-    connection.skip(used)
-    if left == 0 { continue }
-
-    // The next line is unusual, or hasn't all arrived.
-    line = connection.read_line(request.max_line_size)
-    if request.parse_clip(line) is some(parsed) { list.add(parsed.source, parsed.edits) }
-    left -= 1
-  }
-
-  if list.clips.size < count { fail Refusal.bad_clip }
-  list
 }
 
 // A stop may come partway through a reply. No newline is added, which would make that look whole.
