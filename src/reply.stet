@@ -17,6 +17,11 @@ pub type Body =
   | dropped
   | stale
 
+// Why the server is closing a connection. That answers no request, so its id is 0.
+pub type Goodbye = bad_request | bad_id | too_long | too_slow | full | shutdown
+
+pub fn Goodbye.line(self) -> Text { "0 bye {@name}\n" }
+
 pub spec fn line_of(id: Int, words: [u8], numbers: [Int]) -> [u8] {
   opaque
 

@@ -8,7 +8,7 @@ import ./calls { Calls, Work, sending_keeps_calls, steps_are_sent }
 import ./forecast { Forecast, crew_keeps_tracks }
 import ./lines { Lines }
 import ./refusal { Refusal }
-import ./reply { Reply }
+import ./reply { Goodbye, Reply }
 import ./request { Command, Request }
 import ./allowance { Allowance }
 import ./step { Step, lines_of }
@@ -82,8 +82,8 @@ pub fn handle_connection(edit connection: Connection) fails EndReason {
       }
 
       // What follows a bad line may be samples, or some other protocol, so it can't be read.
-      parsed = request.parse(line) else return say_bye(edit connection, "bad_request")
-      if not calls.admit(parsed.id) { return say_bye(edit connection, "bad_id") }
+      parsed = request.parse(line) else return say_bye(edit connection, :bad_request)
+      if not calls.admit(parsed.id) { return say_bye(edit connection, :bad_id) }
       unfinished = calls.waiting.size
       replies = carry_out(
         edit connection,
@@ -119,8 +119,8 @@ fn next_line(edit connection: Connection, watch: Watch, has_work: Bool) -> List<
   connection.read_line_or(request.max_line_size, watch.alarm(), () => has_work or watch.has_stale())
 }
 
-fn say_bye(edit connection: Connection, why: Str) fails EndReason {
-  connection.send("0 bye {why}\n")
+fn say_bye(edit connection: Connection, why: Goodbye) fails EndReason {
+  connection.send(why.line())
 }
 
 fn send_replies(edit connection: Connection, replies: [Reply]) fails EndReason {
@@ -379,13 +379,13 @@ spec fn has_started(calls: Calls, name: Str, work: Work) -> Bool {
 
 // A stop may come partway through a reply. No newline is added, which would make that look whole.
 pub fn send_goodbye(socket: net.Conn, reason: EndReason) {
-  why = match reason {
-    :full | :stopped(:memory) => "full"
-    :draining => "shutdown"
-    :idle => "too_slow"
-    :too_long => "too_long"
+  why: Goodbye = match reason {
+    :full | :stopped(:memory) => :full
+    :draining => :shutdown
+    :idle => :too_slow
+    :too_long => :too_long
     :stopped(_) | :closed | :aborted => return
   }
 
-  _ = Net.write(socket, "0 bye {why}\n")
+  _ = Net.write(socket, why.line())
 }
