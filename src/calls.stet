@@ -253,18 +253,26 @@ pub spec fn Calls.gives_all(self, steps: [Step], after: Calls) -> Bool {
   }
 }
 
+// Whether some bytes are the lines of the queue's next steps, and `after` is the queue that's left.
+pub spec fn Calls.sends(self, bytes: [u8], after: Calls) -> Bool {
+  any steps: Steps {
+    @is_drawn_as(steps, bytes, after) and steps.drawn == steps.given
+  }
+}
+
+// The same, except that the lines may be of other tracks. They still have those steps' ids and
+// outputs. This much holds without any trust in the other cores.
+pub spec fn Calls.sends_alike(self, bytes: [u8], after: Calls) -> Bool {
+  any steps: Steps { @is_drawn_as(steps, bytes, after) }
+}
+
 // `drawn` is the steps that some lines were really drawn from.
 pub spec data Steps { given: List<Step>, drawn: List<Step> }
 
-// Whether some bytes are the lines of steps with the ids and outputs of the queue's next ones, and
-// `after` is the queue that's left. If `has_tracks`, they're just those steps.
-pub spec fn Calls.sends(self, bytes: [u8], after: Calls, has_tracks: Bool) -> Bool {
-  any steps: Steps {
-    @gives_all(steps.given, after)
-      and bytes == lines_of(steps.drawn)
-      and are_alike(steps.drawn, steps.given)
-      and if has_tracks { steps.drawn == steps.given }
-  }
+spec fn Calls.is_drawn_as(self, steps: Steps, bytes: [u8], after: Calls) -> Bool {
+  @gives_all(steps.given, after)
+    and bytes == lines_of(steps.drawn)
+    and are_alike(steps.drawn, steps.given)
 }
 
 // Whether an id has been used, and this is its call's track if that's still waiting.
@@ -286,7 +294,7 @@ pub spec fn Calls.has_call(self, id: Int, track: Frozen<Track>) -> Bool {
 // **Silence after a cancellation.** No line that's sent is that of a step for a call that had
 // ended.
 pub proof fn no_line_follows_the_end(first: Calls, bytes: [u8], after: Calls, id: Int) {
-  require first.sends(bytes, after, false), first.has_ended(id)
+  require first.sends_alike(bytes, after), first.has_ended(id)
   claim any steps: Steps {
     bytes == lines_of(steps.drawn) and every step in steps.drawn { step.id != id }
   }

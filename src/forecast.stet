@@ -57,8 +57,8 @@ pub fn Forecast.draw_batch(edit self, edit calls: Calls) -> Lines {
   claim @is_for(calls)
 
   // **A forecast doesn't change what's sent,** whatever requests came after it was made.
-  claim (old calls).sends(result.bytes(), calls, false)
-  claim if crew_keeps_tracks(old calls) { (old calls).sends(result.bytes(), calls, true) }
+  claim (old calls).sends_alike(result.bytes(), calls)
+  claim if crew_keeps_tracks(old calls) { (old calls).sends(result.bytes(), calls) }
 
   steps = next_batch(edit calls)
   proof steps_have_their_tracks(old calls, steps, calls)

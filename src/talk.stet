@@ -174,12 +174,12 @@ fn work(edit connection: Connection, edit calls: Calls, edit forecast: Forecast)
 
   // **What's sent for calls is just the true lines of the queue's next steps.**
   claim before Connection.send(_, bytes) {
-    any after: Calls { (old calls).sends(bytes, after, false) }
+    any after: Calls { (old calls).sends_alike(bytes, after) }
   }
 
   claim every Connection.send(_, bytes) returned _ {
-    (old calls).sends(bytes, calls, false)
-      and if crew_keeps_tracks(old calls) { (old calls).sends(bytes, calls, true) }
+    (old calls).sends_alike(bytes, calls)
+      and if crew_keeps_tracks(old calls) { (old calls).sends(bytes, calls) }
   }
 
   claim if succeeds { Connection.send.calls.size == 1 }
@@ -203,8 +203,8 @@ fn work(edit connection: Connection, edit calls: Calls, edit forecast: Forecast)
 }
 
 fn hunt_batch(edit calls: Calls) -> Lines {
-  claim (old calls).sends(result.bytes(), calls, false)
-  claim (old calls).sends(result.bytes(), calls, true)
+  claim (old calls).sends_alike(result.bytes(), calls)
+  claim (old calls).sends(result.bytes(), calls)
 
   var out = List<u8>()
   spec var steps = List<Step>()

@@ -3,12 +3,12 @@ part of calls
 
 pub proof fn steps_are_sent(first: Calls, given: [Step], drawn: [Step], after: Calls) {
   require first.gives_all(given, after), are_alike(drawn, given)
-  claim first.sends(lines_of(drawn), after, false)
+  claim first.sends_alike(lines_of(drawn), after)
   claim if every step in drawn { first.knows(step.id, step.track) } {
-    first.sends(lines_of(drawn), after, true)
+    first.sends(lines_of(drawn), after)
   }
 
-  claim if drawn == given { first.sends(lines_of(drawn), after, true) }
+  claim if drawn == given { first.sends(lines_of(drawn), after) }
 
   steps_have_their_tracks(first, given, after)
 }
@@ -52,7 +52,7 @@ proof fn ended_calls_are_silent(first: Calls, steps: [Step], after: Calls, id: I
 }
 
 pub proof fn sending_keeps_calls(first: Calls, bytes: [u8], after: Calls) {
-  require first.sends(bytes, after, false)
+  require first.sends_alike(bytes, after)
   claim after.follows(first) by {
     prove every steps: Steps {
       if first.gives_all(steps.given, after) { after.follows(first) }
