@@ -21,8 +21,6 @@ const wide_columns = 8192
 unique type Batch { plan: Plan, ticket: Ticket, drawing: Frozen<Drawing>? = none }
   claim if @drawing is some(drawing) { drawing.steps == @plan.steps }
 
-// It keeps its calls' tracks in memory, so it has to be dropped whenever a call could end other
-// than in `draw_batch`.
 pub unique type Forecast {
   batches: Deque<Batch> = Deque(),
   calls: Calls = Calls(),  // The queue as it will be after those batches.
@@ -50,6 +48,10 @@ pub fn Forecast.new() -> Forecast {
 
   Forecast {}
 }
+
+// Abandons the forecast. Its copy of the queue keeps each call's track in memory, so this is needed
+// whenever a call ends other than in `draw_batch`.
+pub fn Forecast.release_tracks(edit self) { self = Forecast() }
 
 // Takes the next batch of draws from the queue, and returns its lines.
 pub fn Forecast.draw_batch(edit self, edit calls: Calls) -> Lines {

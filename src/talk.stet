@@ -4,14 +4,13 @@ import shared_state
 import sockets
 import tasks
 import server/listener { Connection, EndReason }
-import ./calls { Calls, Work, sending_keeps_calls, steps_are_sent }
+import ./batches
+import ./calls { Calls, Work }
 import ./forecast { Forecast, crew_keeps_tracks }
-import ./lines { Lines }
 import ./refusal { Refusal }
 import ./reply { Goodbye, Reply }
 import ./request { Command, Request }
 import ./allowance { Allowance }
-import ./step { Step, lines_of }
 import ./studio { Shared }
 import ./track_upload
 import ./upload
@@ -19,10 +18,6 @@ import ./watch { Watch }
 import ./watchers { Watchers }
 
 const max_unsent_bytes = 16 << 10
-
-// A batch of overloads ends at either of these, so that new requests and other clients get a turn.
-const batch_bytes = 64 << 10
-const batch_time = 1ms
 
 pub const options: listener.Options = listener.Options {
   idle_timeout: forever,  // A workstation asks for nothing while its screen is still.
@@ -75,7 +70,6 @@ pub fn handle_connection(edit connection: Connection) fails EndReason {
       send_notices(edit connection, edit watch, calls)
       connection.mark_idle()
       has_work = calls.has_work()
-      if not has_work { forecast = Forecast() }
       line = next_line(edit connection, watch, has_work) else {
         if has_work { work(edit connection, edit calls, edit forecast) }
         continue
@@ -95,7 +89,7 @@ pub fn handle_connection(edit connection: Connection) fails EndReason {
         [Reply { id: parsed.id, body: :error(why) }]
       }
 
-      if calls.waiting.size < unfinished { forecast = Forecast() }
+      if calls.waiting.size < unfinished { forecast.release_tracks() }
       send_replies(edit connection, replies)
     }
   } catch :closed {
@@ -189,36 +183,10 @@ fn work(edit connection: Connection, edit calls: Calls, edit forecast: Forecast)
 
   // The listener holds replies back while it has any input, though that may never be a request.
   connection.flush()
-  lines = if calls.is_drawing_next() {
-    forecast.draw_batch(edit calls)
-  } else {
-    forecast = Forecast()
-    hunt_batch(edit calls)
-  }
-
-  proof sending_keeps_calls(old calls, lines.bytes(), calls)
+  lines = batches.take_next(edit calls, edit forecast)
   connection.send(lines.bytes())
   connection.flush()
   if not tasks.yield_now() { fail :aborted }
-}
-
-fn hunt_batch(edit calls: Calls) -> Lines {
-  claim (old calls).sends_alike(result.bytes(), calls)
-  claim (old calls).sends(result.bytes(), calls)
-
-  var out = List<u8>()
-  spec var steps = List<Step>()
-  start = Clock.monotonic()
-  while calls.has_work() and out.size < batch_bytes and Clock.monotonic() - start < batch_time {
-    invariant (old calls).gives_all(steps, calls) and out == lines_of(steps)
-
-    step = calls.step()
-    step.reply().write(edit out)
-    spec steps = steps + [step]
-  }
-
-  proof steps_are_sent(old calls, steps, steps, calls)
-  :own(out)
 }
 
 // Returns the replies that are due at once. A call's come later.
