@@ -33,6 +33,13 @@ pub spec fn Forecast.is_for(self, calls: Calls) -> Bool {
   }) and every call in @calls.waiting { calls.knows(call.id, call.track) }
 }
 
+// Whether every id in the forecast is lower than this one.
+pub spec fn Forecast.predates(self, id: Int) -> Bool {
+  (every batch in @batches {
+    every step in batch.plan.steps { step.id < id }
+  }) and every call in @calls.waiting { call.id < id }
+}
+
 // All that the proofs take on trust from the crew: it doesn't hand back a drawing of other tracks,
 // such as another connection's. Ids and outputs are checked.
 pub spec fn crew_keeps_tracks(calls: Calls) -> Bool {

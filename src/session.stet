@@ -1,0 +1,211 @@
+// What the server keeps for one connection, and what each request does.
+import shared_state
+import server/listener { Connection, EndReason }
+import ./allowance { Allowance }
+import ./batches
+import ./calls { Calls, Work }
+import ./forecast { Forecast }
+import ./lines { Lines }
+import ./refusal { Refusal }
+import ./reply { Reply }
+import ./request { Command, Request }
+import ./studio { Shared }
+import ./track_upload
+import ./upload
+import ./watch { Watch }
+import ./watchers { Watchers }
+
+pub unique type Session {
+  pub readonly calls: Calls,
+  pub readonly watch: Watch,
+  forecast: Forecast,
+  allowance: Allowance,
+}
+  claim @forecast.is_for(@calls)
+  claim every id: Int { not @watch.draws.has(id) or id <= @calls.latest_id }
+
+pub fn Session.new() -> Session {
+  Session { calls: Calls(), watch: Watch(), forecast: Forecast(), allowance: Allowance() }
+}
+
+// Takes note of a request's id. Returns false if it isn't higher than all before it.
+pub fn Session.admit(edit self, id: Int) -> Bool { @calls.admit(id) }
+
+pub spec fn Session.has_just_admitted(self, id: Int) -> Bool {
+  id == @calls.latest_id and @forecast.predates(id)
+}
+
+pub fn Session.give_back_memory(edit self) { @allowance.give_back(edit @calls) }
+
+pub fn Session.take_notices(edit self) -> List<Reply> { @watch.take_notices(@calls) }
+
+pub fn Session.take_batch(edit self) -> Lines { batches.take_next(edit @calls, edit @forecast) }
+
+// Carries out the request that was admitted last, and returns the replies that are due at once. A
+// call's come later.
+pub fn Session.answer(edit self, edit connection: Connection, parsed: Request) -> List<Reply>
+    fails EndReason {
+  proved require @has_just_admitted(parsed.id)
+
+  unfinished = @calls.waiting.size
+  replies = @carry_out(edit connection, parsed) catch Refusal(why) {
+    [Reply { id: parsed.id, body: :error(why) }]
+  }
+
+  // A call that was canceled or dropped mustn't keep its track in memory.
+  if @calls.waiting.size < unfinished { @forecast.release_tracks() }
+  replies
+}
+
+fn Session.carry_out(edit self, edit connection: Connection, parsed: Request) -> List<Reply>
+    fails EndReason | Refusal {
+  proved require @has_just_admitted(parsed.id)
+  claim @calls.latest_id == parsed.id
+    and every call in @calls.waiting { call.id == parsed.id or (old @calls.waiting).has(call) }
+  claim every id: Int {
+    if (old @calls).has_ended(id) { @calls.has_ended(id) }
+  }
+
+  claim if succeeds {
+    every reply in result { not (old @calls).has_ended(reply.id) }
+  }
+
+  // The `ok` of a cancel is its last reply, and by then the call has ended.
+  claim if parsed.command is :cancel(id) {
+    succeeds and @calls.has_ended(id) and result.last() == Reply { id: parsed.id, body: :ok }
+  }
+
+  // A draw, a hunt or a view reaches the queue as it was parsed.
+  claim if succeeds {
+    match parsed.command {
+      :draw(name, picture) => has_started(@calls, name, :rough(picture)) and result.is_empty()
+      :hunt(name, hunt) => has_started(@calls, name, :hunt(hunt)) and result.is_empty()
+      :view(line) => @calls.view == line.parse()
+      else => true
+    }
+  }
+
+  // A call only leaves the queue with its last reply.
+  claim every call in old @calls.waiting {
+    @calls.waiting.has(call)
+      or (succeeds
+        and any reply in result { reply.id == call.id and reply.body is :canceled | :dropped })
+  }
+
+  // **Only a view or its own cancel ends a call early,** and a view only what it has scrolled past.
+  claim if parsed.command is :view(line) {
+    if succeeds {
+      line.parse() is some(view) and @calls.waiting == (old @calls).kept_by(view)
+    } else {
+      line.parse() is none or (fails Refusal.full and line.track_count() > 128)
+    }
+  } else {
+    identical(@calls.view, old @calls.view) and every call in old @calls.waiting {
+      @calls.waiting.has(call) or (parsed.command is :cancel(id) and id == call.id)
+    }
+  }
+
+  claim if succeeds { result == replies_due(old @calls, parsed) }
+
+  // **A request that's refused leaves the calls, the view and the watch as they were.**
+  claim if fails {
+    identical(@calls, old @calls) and @watch.draws == (old @watch).draws
+  }
+
+  claim if fails { Watchers.note_draw never called }
+
+  // **Just a watcher's accepted draws are remembered,** and a cancel gives one up.
+  claim @watch.is_on() == ((old @watch).is_on() or (succeeds and parsed.command is :watch))
+  claim if parsed.command is :watch {
+    succeeds or (fails Refusal.full and not (old @watch).is_on())
+  }
+
+  claim if succeeds and @watch.is_on() and parsed.command is :draw(name, _) {
+    @watch.draws.get(parsed.id) == name and every id: Int {
+      id == parsed.id or not @watch.draws.has(id) or (old @watch).draws.has(id)
+    }
+  } else {
+    every id: Int {
+      @watch.draws.has(id) == ((old @watch).draws.has(id) and not cancels(parsed.command, id))
+    }
+  }
+
+  // **The register hears of every edit that's accepted, and of no other.**
+  claim before Watchers.note_edit(edited) { edits(parsed.command, edited) }
+  claim Watchers.note_edit.calls.size
+    == Int(succeeds and parsed.command is :track(_, _) | :forget_track(_))
+
+  ok = Reply { id: parsed.id, body: :ok }
+  match parsed.command {
+    :source(name, format, count) => {
+      source = upload.read_source(edit connection, format, count)
+      shared_state.change(Shared, (studio, _) => studio.add_source(name, source))
+      [ok]
+    }
+    :track(name, count) => {
+      track_upload.replace_track(edit connection, name, count)
+      [ok]
+    }
+    :forget_source(name) => {
+      shared_state.change(Shared, (studio, _) => studio.forget_source(name))
+      [ok]
+    }
+    :forget_track(name) => {
+      shared_state.change(Shared, (studio, _) => studio.forget_track(name))
+      Watchers.note_edit(name)
+      [ok]
+    }
+    :draw(name, picture) => {
+      track = shared_state.read(Shared, studio => studio.track(name))
+      @allowance.make_room_for_call(@calls)
+      @watch.make_room_for(name)
+      @calls.start(name, track, :rough(picture))
+      @watch.remember(name, parsed.id)
+      []
+    }
+    :hunt(name, hunt) => {
+      track = shared_state.read(Shared, studio => studio.track(name))
+      @allowance.make_room_for_call(@calls)
+      @calls.start(name, track, :hunt(hunt))
+      []
+    }
+    :cancel(id) => {
+      @watch.forget(id)
+      if @calls.cancel(id) is some(last) { [last, ok] } else { [ok] }
+    }
+    :view(line) => {
+      @allowance.make_room_for_view(line.track_count())
+      view = line.parse() else fail Refusal.bad_arguments
+      @calls.scroll(view) + [ok]
+    }
+    :watch => {
+      @watch.begin()
+      [ok]
+    }
+    :bad_arguments => fail Refusal.bad_arguments
+  }
+}
+
+// README.md's table of replies, for a request that isn't refused.
+spec fn replies_due(calls: Calls, parsed: Request) -> [Reply] {
+  ok = Reply { id: parsed.id, body: :ok }
+  match parsed.command {
+    :draw(_, _) | :hunt(_, _) => []
+    :view(line) if line.parse() is some(view) => calls.drops_for(view) + [ok]
+    :cancel(id) if not calls.has_ended(id) => [Reply { id, body: :canceled }, ok]
+    else => [ok]
+  }
+}
+
+spec fn cancels(command: Command, id: Int) -> Bool { command is :cancel(given) and given == id }
+
+spec fn edits(command: Command, track: Str) -> Bool {
+  command is :track(name, _) | :forget_track(name) and name == track
+}
+
+spec fn has_started(calls: Calls, name: Str, work: Work) -> Bool {
+  calls.waiting.last() is some(call)
+    and call.id == calls.latest_id
+    and call.track_name == name
+    and call.work == work
+}
