@@ -155,29 +155,16 @@ pub fn Calls.cancel(edit self, id: Int) -> Reply? {
 
 // Moves the view, and returns the last reply of each draw that it has scrolled past.
 pub fn Calls.scroll(edit self, take view: View) -> List<Reply> {
+  // **A view drops just the draws that it has scrolled past,** and each gets its `dropped`.
+  claim result == (old self).drops_for(old view) and @waiting == (old self).kept_by(old view)
+  claim @view == old view
+
+  // That rule shares `is_scrolled_past` with the code, so these say without it what's never
+  // dropped.
+  claim if old @view is none { @waiting == old @waiting }
   claim every call in old @waiting {
     if call.is_visible_draw(@view) or call.work is :hunt(_) | :finish { @waiting.has(call) }
   }
-
-  claim if old @view is none { @waiting == old @waiting }
-
-  claim every call in old @waiting {
-    if old @view is not none
-        and call.is_visible_draw(old @view)
-        and not call.is_visible_draw(@view) {
-      not @waiting.has(call)
-    }
-  }
-
-  claim every reply in result { not (old self).has_ended(reply.id) }
-  claim @view == old view
-
-  // **Each draw that's removed gets its `dropped`,** and no other call does.
-  claim every call in old @waiting {
-    @waiting.has(call) != result.has(Reply { id: call.id, body: :dropped })
-  }
-
-  claim result == (old self).drops_for(old view) and @waiting == (old self).kept_by(old view)
 
   dropped = @waiting.filter_map(call => {
     if call.is_scrolled_past(@view, view) { Reply { id: call.id, body: :dropped } } else { none }
@@ -203,14 +190,6 @@ pub spec fn Calls.kept_by(self, view: View) -> [Call] {
 
 pub fn Calls.step(edit self) -> Step {
   require @has_work()
-
-  // **Silence after a cancellation.** No step is for a call that has ended.
-  claim not (old self).has_ended(result.id)
-
-  // **Order.** No call that should go before this one was waiting.
-  claim any call in old @waiting {
-    call.id == result.id and every other in old @waiting { not goes_before(other, call, old @view) }
-  }
 
   // **Calls are carried out in full,** in the order that README.md gives.
   claim (old self).gives(result, self)

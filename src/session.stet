@@ -60,52 +60,19 @@ pub fn Session.answer(edit self, edit connection: Connection, parsed: Request) -
 fn Session.carry_out(edit self, edit connection: Connection, parsed: Request) -> List<Reply>
     fails EndReason | Refusal {
   proved require @has_just_admitted(parsed.id)
-  claim @calls.latest_id == parsed.id
-    and every call in @calls.waiting { call.id == parsed.id or (old @calls.waiting).has(call) }
-  claim every id: Int {
-    if (old @calls).has_ended(id) { @calls.has_ended(id) }
-  }
 
+  // **A request that isn't refused gets the replies that README.md gives it,** and changes the
+  // queue only as it should. So only a view or its own cancel ends a call early.
   claim if succeeds {
-    every reply in result { not (old @calls).has_ended(reply.id) }
+    result == replies_due(old @calls, parsed) and changes_queue(parsed, old @calls, @calls)
   }
 
-  // The `ok` of a cancel is its last reply, and by then the call has ended.
-  claim if parsed.command is :cancel(id) {
-    succeeds and @calls.has_ended(id) and result.last() == Reply { id: parsed.id, body: :ok }
+  // That says nothing of which requests are refused. A cancel never is, and a view only if it's bad
+  // or very large.
+  claim if parsed.command is :cancel(_) { succeeds }
+  claim if fails and parsed.command is :view(line) {
+    line.parse() is none or (fails Refusal.full and line.track_count() > 128)
   }
-
-  // A draw, a hunt or a view reaches the queue as it was parsed.
-  claim if succeeds {
-    match parsed.command {
-      :draw(name, picture) => has_started(@calls, name, :rough(picture)) and result.is_empty()
-      :hunt(name, hunt) => has_started(@calls, name, :hunt(hunt)) and result.is_empty()
-      :view(line) => @calls.view == line.parse()
-      else => true
-    }
-  }
-
-  // A call only leaves the queue with its last reply.
-  claim every call in old @calls.waiting {
-    @calls.waiting.has(call)
-      or (succeeds
-        and any reply in result { reply.id == call.id and reply.body is :canceled | :dropped })
-  }
-
-  // **Only a view or its own cancel ends a call early,** and a view only what it has scrolled past.
-  claim if parsed.command is :view(line) {
-    if succeeds {
-      line.parse() is some(view) and @calls.waiting == (old @calls).kept_by(view)
-    } else {
-      line.parse() is none or (fails Refusal.full and line.track_count() > 128)
-    }
-  } else {
-    identical(@calls.view, old @calls.view) and every call in old @calls.waiting {
-      @calls.waiting.has(call) or (parsed.command is :cancel(id) and id == call.id)
-    }
-  }
-
-  claim if succeeds { result == replies_due(old @calls, parsed) }
 
   // **A request that's refused leaves the calls, the view and the watch as they were.**
   claim if fails {
@@ -197,15 +164,32 @@ spec fn replies_due(calls: Calls, parsed: Request) -> [Reply] {
   }
 }
 
+// Whether `after` is the queue that a request leaves, if it isn't refused.
+spec fn changes_queue(parsed: Request, before: Calls, after: Calls) -> Bool {
+  after.latest_id == before.latest_id
+    and (parsed.command is :view(_) or identical(after.view, before.view))
+    and match parsed.command {
+      :draw(name, picture) => adds_call(before, after, name, :rough(picture))
+      :hunt(name, hunt) => adds_call(before, after, name, :hunt(hunt))
+      :cancel(id) => after.has_ended(id)
+        and (every call in before.waiting { call.id == id or after.waiting.has(call) })
+        and every call in after.waiting { before.waiting.has(call) }
+      :view(line) =>
+        line.parse() is some(view) and after.view == view and after.waiting == before.kept_by(view)
+      else => after.waiting == before.waiting
+    }
+}
+
+spec fn adds_call(before: Calls, after: Calls, name: Str, work: Work) -> Bool {
+  after.waiting.last() is some(call)
+    and after.waiting == before.waiting + [call]
+    and call.id == before.latest_id
+    and call.track_name == name
+    and call.work == work
+}
+
 spec fn cancels(command: Command, id: Int) -> Bool { command is :cancel(given) and given == id }
 
 spec fn edits(command: Command, track: Str) -> Bool {
   command is :track(name, _) | :forget_track(name) and name == track
-}
-
-spec fn has_started(calls: Calls, name: Str, work: Work) -> Bool {
-  calls.waiting.last() is some(call)
-    and call.id == calls.latest_id
-    and call.track_name == name
-    and call.work == work
 }
