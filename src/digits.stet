@@ -219,10 +219,7 @@ inline fn eight_digits(numbers: [u32; 16]) -> [u8; 128] {
   proved require every k in 0..16 { numbers[k] < 100_000_000 }
   claim every i in 0..128 { result[i] == digit_at(numbers[i / 8], 7 - i % 8) }
 
-  fours = halves_of(numbers)
-  digits = four_digits(fours)
-
-  digits
+  four_digits(halves_of(numbers))
 }
 
 inline fn halves_of(numbers: [u32; 16]) -> [u16; 32] {

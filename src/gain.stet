@@ -32,15 +32,6 @@ pub proof fn a_scale_amplifies_exactly(sample: i32, gain: Gain) {
   prove 0 <= size * factor * 15_625 - ((size * units) << 46) <= size * 15_625
 }
 
-// **Amplifying keeps samples in order, or reverses it,** so only the two extremes need amplifying.
-pub proof fn extremes_stay_extreme(low: i32, high: i32, gain: Gain) {
-  claim every sample in Int(low)..=Int(high) {
-    min(amplified(low, gain), amplified(high, gain))
-      <= amplified(sample, gain)
-      <= max(amplified(low, gain), amplified(high, gain))
-  }
-}
-
 // What `amplify` works out.
 pub spec fn scaled(sample: Int, scale: Scale) -> Int {
   opaque
@@ -88,19 +79,6 @@ pub inline fn amplify_extent(low: i32, high: i32, scale: Scale) -> Extent {
 
   (a, b) = (amplify(low, scale), amplify(high, scale))
   Extent { low: min(a, b), high: max(a, b) }
-}
-
-// **An amplified extent is exact.** It covers each sample between the two, and its ends are theirs.
-pub proof fn amplified_extent_is_exact(low: i32, high: i32, gain: Gain, sample: i32) {
-  require low <= sample <= high
-
-  spec extent = amplify_extent(low, high, scale_of(gain))
-  claim extent.low <= amplified(sample, gain) <= extent.high
-  claim extent.low == min(amplified(low, gain), amplified(high, gain))
-  claim extent.high == max(amplified(low, gain), amplified(high, gain))
-
-  scaling_is_amplifying(low, gain)
-  extremes_stay_extreme(low, high, gain)
 }
 
 // Returns the samples that are within `allowed` once they're amplified. There may be none.

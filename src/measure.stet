@@ -401,9 +401,7 @@ inline fn Blocks.wanted_ends<width>(
   left = exceeding<width>(load_row<width>(lefts, 2 * at), found)
   right = exceeding<width>(load_row<width>(rights, 2 * at), found)
   two_ends = @have_two_ends(at)
-  wanted = either_side(left, right, two_ends)
-
-  wanted
+  either_side(left, right, two_ends)
 }
 
 // Turns a bit for each side of the left and right entries into a bit for each end.

@@ -44,9 +44,7 @@ pub fn Picture.exact(self, track: Track, first: Int, end: Int) -> Outline {
   if first == end { return Outline.empty(0) }
   starts = @column_starts(first, 1, end - first + 1)
   if @repeats_samples() { return @exact_with_repeats(track, first, starts) }
-  outline = track.outline(starts)
-
-  outline
+  track.outline(starts)
 }
 
 // Whether an extent has exactly the lowest and the highest edited sample under a column.
@@ -95,9 +93,7 @@ fn Picture.exact_with_repeats(self, track: Track, first: Int, starts: [Int]) -> 
     numbers.chunk(i, 2).copy_from(samples.numbers.chunk(start - from, 2))
   }
 
-  outline = Outline { numbers }
-
-  outline
+  Outline { numbers }
 }
 
 fn Picture.repeats_samples(self) -> Bool { @span.to - @span.from < @columns }
