@@ -3,11 +3,6 @@ import net
 import sockets
 import tasks
 import server/listener { Connection, EndReason }
-import ./batches
-import ./calls { Calls, Work }
-import ./forecast { Forecast, crew_keeps_tracks }
-import ./reply { Goodbye, Reply }
-import ./request { Command, Request }
 import ./calls { Calls }
 import ./forecast { crew_keeps_tracks }
 import ./reply { Goodbye, Reply }
