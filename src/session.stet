@@ -42,8 +42,8 @@ pub fn Session.take_notices(edit self) -> List<Reply> { @watch.take_notices(@cal
 pub fn Session.take_batch(edit self) -> Lines { batches.take_next(edit @calls, edit @forecast) }
 
 // Carries out the request that was admitted last, and returns the replies that are due at once. A
-// call's come later.
-pub fn Session.answer(edit self, edit connection: Connection, parsed: Request) -> List<Reply>
+// call's come later. Without `inline`, each request would allocate another frame.
+pub inline fn Session.answer(edit self, edit connection: Connection, parsed: Request) -> List<Reply>
     fails EndReason {
   proved require @has_just_admitted(parsed.id)
 
